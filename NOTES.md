@@ -1,0 +1,16 @@
+# Notes
+
+## Open questions
+- SPEC.md asks for demonstration programs "built by calls". This is taken to mean that code
+  assembles them by calling a builder. The machine itself has no call instruction.
+- SPEC.md asks for "every program". The hunt takes two programs that differ only in lines or jumps
+  that never run to be the same candidate, as it does two that differ only in their names.
+
+## Rules that must always hold
+1. A leap leaves exactly the line, the counters and the step count that single stepping would.
+2. A program that would stop is never called endless.
+3. No number ever wraps or is rounded. A run whose numbers don't fit is reported as undecided.
+4. The hunt misses no program: each one, up to the chosen length, runs like one of its candidates.
+5. The hunt tries no program twice under different names for its lines or counters.
+6. The champion really stops, and no candidate that was shown to stop takes more steps.
+7. A run that uses up its budget is reported as undecided, and never as stopping or endless.
