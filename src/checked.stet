@@ -1,0 +1,6 @@
+// Arithmetic that's exact, or else fails.
+
+// A number doesn't fit in an Int.
+pub data TooLarge {}
+
+pub fn sum(a: Int, b: Int) -> Int { a.checked_add(b) else fail TooLarge {} }

@@ -1,0 +1,56 @@
+// The counter machine, and what one step of it does.
+//
+// It has four counters, which start at 0, and runs a program from its first line. A line either
+// adds to a counter or subtracts 1 from one, and then names the line to run next.
+import ./checked
+
+pub const counter_count = 4
+pub const max_lines = 26  // Each line is named by a letter.
+
+// A jump to this line stops the machine, since no program is long enough to have it.
+pub const stop = max_lines
+
+pub type Counter = Int where 0 <= it < counter_count
+pub type Line = Int where 0 <= it <= stop
+pub type Count = Int where it >= 0
+pub type Amount = Int where it >= 1
+pub type Counters = [Count; counter_count]
+
+// Subtracting from a counter that's 0 leaves it alone, and jumps to `if_zero` in place of `next`.
+pub type Instruction =
+  | add(counter: Counter, amount: Amount, next: Line)
+  | subtract(counter: Counter, next: Line, if_zero: Line)
+
+// Returns the lines that it can jump to. An add has only one, which is given twice.
+pub fn Instruction.targets(self) -> [Line; 2] {
+  match self {
+    :add(_, _, next) => [next, next]
+    :subtract(_, next, if_zero) => [next, if_zero]
+  }
+}
+
+pub type Program = [Instruction]
+
+pub data State { line: Line = 0, counters: Counters = [0; counter_count], steps: Count = 0 }
+
+pub fn State.has_stopped(self, program: Program) -> Bool { @line >= program.size }
+
+// Returns the state after one step. It fails if a number would be too large.
+pub fn State.stepped(self, program: Program) -> State {
+  require @line < program.size
+
+  var after = State { ..self, steps: checked.sum(@steps, 1) }
+  match program[@line] {
+    :add(counter, amount, next) => {
+      after.counters[counter] = checked.sum(@counters[counter], amount)
+      after.line = next
+    }
+    :subtract(counter, _, if_zero) if @counters[counter] == 0 => after.line = if_zero
+    :subtract(counter, next, _) => {
+      after.counters[counter] -= 1
+      after.line = next
+    }
+  }
+
+  after
+}
