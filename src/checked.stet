@@ -4,3 +4,5 @@
 pub data TooLarge {}
 
 pub fn sum(a: Int, b: Int) -> Int { a.checked_add(b) else fail TooLarge {} }
+
+pub fn product(a: Int, b: Int) -> Int { a.checked_mul(b) else fail TooLarge {} }

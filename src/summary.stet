@@ -1,0 +1,124 @@
+// A summary says what a path through a program does, and when the machine is sure to follow it.
+//
+// One step has a summary, and so do two summaries in a row, and a summary that's repeated. So a
+// path that contains whole loops is summarized in the same way as one that doesn't.
+import ./checked
+import ./machine { Count, Counters, Line, Program, State, counter_count }
+
+// How many rounds of a loop can run.
+pub type Rounds = limited(Count) | forever
+
+pub fn Rounds.fewer(self, other: Rounds) -> Rounds {
+  match (self, other) {
+    (:limited(a), :limited(b)) => :limited(min(a, b))
+    (:forever, _) => other
+    (_, :forever) => self
+  }
+}
+
+// What a path does to one counter: if it holds `needs`, the path leaves it holding `leaves`. Any
+// surplus is carried along, unless `is_exact`, when a surplus would lead down another path.
+pub data Effect { needs: Count = 0, leaves: Count = 0, is_exact: Bool = false }
+
+pub fn Effect.change(self) -> Int { @leaves - @needs }
+
+pub fn Effect.admits(self, value: Int) -> Bool {
+  if @is_exact { value == @needs } else { value >= @needs }
+}
+
+// Returns for how many rounds it admits a counter that starts at `value`, and moves by `drift` in
+// each.
+pub fn Effect.rounds_admitted(self, value: Int, drift: Int) -> Rounds {
+  if not @admits(value) { return :limited(0) }
+  if @is_exact and drift != 0 { return :limited(1) }
+  if drift >= 0 { return :forever }
+  :limited(checked.sum(-((value - @needs) / drift), 1))
+}
+
+// Returns none if no value could pass through both.
+fn Effect.then(self, next: Effect) -> Effect? {
+  is_exact = @is_exact or next.is_exact
+  surplus = @leaves - next.needs
+  if (surplus < 0 and @is_exact) or (surplus > 0 and next.is_exact) { return none }
+  if surplus < 0 {
+    return Effect { needs: checked.sum(@needs, -surplus), leaves: next.leaves, is_exact }
+  }
+
+  Effect { needs: @needs, leaves: checked.sum(next.leaves, surplus), is_exact }
+}
+
+// Returns none if no value could pass through it that many times.
+fn Effect.repeated(self, rounds: Int) -> Effect? {
+  require rounds >= 1
+
+  later_change = checked.product(@change().abs(), rounds - 1)
+  if @is_exact and later_change != 0 { return none }
+  if @change() < 0 {
+    return Effect { ..self, needs: checked.sum(@needs, later_change) }
+  }
+
+  Effect { ..self, leaves: checked.sum(@leaves, later_change) }
+}
+
+// If the machine is at line `from` and each effect admits its counter, then after `steps` steps
+// it's at line `to`, with the counters that the effects leave.
+pub data Summary { from: Line, to: Line, effects: [Effect; counter_count], steps: Count }
+
+// Summarizes the step that the machine takes next.
+pub fn Summary.of_step(program: Program, state: State) -> Summary {
+  require state.line < program.size
+
+  (counter, effect, to) = match program[state.line] {
+    :add(counter, amount, next) => (counter, Effect { leaves: amount }, next)
+    :subtract(counter, _, if_zero) if state.counters[counter] == 0 =>
+      (counter, Effect { is_exact: true }, if_zero)
+    :subtract(counter, next, _) => (counter, Effect { needs: 1 }, next)
+  }
+
+  var effects = [Effect {}; counter_count]
+  effects[counter] = effect
+  Summary { from: state.line, to, effects, steps: 1 }
+}
+
+// Summarizes this path followed by the next. Returns none if no run could follow both.
+pub fn Summary.then(self, next: Summary) -> Summary? {
+  if @to != next.from { return none }
+  var effects = @effects
+  for i in 0..counter_count { effects[i] = try @effects[i].then(next.effects[i]) }
+  Summary { from: @from, to: next.to, effects, steps: checked.sum(@steps, next.steps) }
+}
+
+// Summarizes this path taken `rounds` times in a row. Returns none if no run could do that.
+pub fn Summary.repeated(self, rounds: Int) -> Summary? {
+  require rounds >= 1
+
+  if rounds == 1 { return self }
+  if @to != @from { return none }
+  var effects = @effects
+  for i in 0..counter_count { effects[i] = try @effects[i].repeated(rounds) }
+  Summary { ..self, effects, steps: checked.product(@steps, rounds) }
+}
+
+// Returns how many times in a row the machine follows this loop, if it starts with these counters.
+pub fn Summary.rounds_from(self, counters: Counters) -> Rounds {
+  require @from == @to
+
+  var rounds = Rounds.forever
+  for i, effect in @effects {
+    rounds = rounds.fewer(effect.rounds_admitted(counters[i], effect.change()))
+  }
+
+  rounds
+}
+
+// Returns the state at the end of the path, or none if the machine wouldn't follow it from there.
+pub fn Summary.applied(self, state: State) -> State? {
+  if state.line != @from { return none }
+  var counters = state.counters
+  for i, effect in @effects {
+    if not effect.admits(state.counters[i]) { return none }
+    counters[i] = checked.sum(state.counters[i], effect.change())
+  }
+
+  State { line: @to, counters, steps: checked.sum(state.steps, @steps) }
+}

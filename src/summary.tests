@@ -1,0 +1,79 @@
+import random
+import ./checked { TooLarge }
+import ./notation
+import ./plain
+
+// Summarizes the next steps of a run, or fewer if it stops.
+fn path_from(program: Program, start: State, steps: Int) -> Summary {
+  var path = Summary.of_step(program, start), state = start.stepped(program)
+  while path.steps < steps and not state.has_stopped(program) {
+    path = path.then(Summary.of_step(program, state)) else panic("the run took this path")
+    state = state.stepped(program)
+  }
+
+  path
+}
+
+test "a path's summary has its conditions and its changes" {
+  path = path_from(notation.parse("a-B. a-C. b+7D c-.A"), State { counters: [9, 9, 0, 9] }, 4)
+  expect path.from == 0 and path.to == 0 and path.steps == 4
+  expect path.effects
+    == [Effect { needs: 2 }, Effect { leaves: 7 }, Effect { is_exact: true }, Effect {}]
+
+  expect path.rounds_from([9, 0, 0, 0]) == :limited(4)
+  expect path.rounds_from([1, 0, 0, 0]) == :limited(0)
+  expect path.rounds_from([9, 0, 1, 0]) == :limited(0)
+}
+
+test "a path that needs an exact value and changes it can't be repeated" {
+  path = path_from(notation.parse("a-.B a+1A"), State {}, 2)
+  expect path.rounds_from([0, 0, 0, 0]) == :limited(1)
+  expect path.repeated(2) is none and path.then(path) is none
+}
+
+test "a loop that uses nothing up runs forever" {
+  path = path_from(notation.parse("a-B. a+1C b+1A"), State { counters: [1, 0, 0, 0] }, 3)
+  expect path.rounds_from([1, 0, 0, 0]) == :forever
+  expect path.rounds_from([0, 0, 0, 0]) == :limited(0)
+}
+
+test "a summary fails rather than overflow" {
+  path = path_from(notation.parse("a+7A"), State {}, 1)
+  expect path.repeated(Int.max_value() / 7)?.steps == Int.max_value() / 7
+  expect path.repeated(Int.max_value() / 7 + 1) fails TooLarge {}
+  expect path.applied(State { counters: [Int.max_value() - 6, 0, 0, 0] }) fails TooLarge {}
+}
+
+test "wherever a summary applies, it gives what single steps give" (seed: u64) {
+  var rng = random.new(seed)
+  program = plain.random_program(edit rng)
+  start = State { counters: plain.random_counters(edit rng) }
+  path = path_from(program, start, 1 + rng.below(12))
+  expect path.applied(start) == plain.run(program, start, path.steps)
+
+  for _ in 0..20 {
+    other = State { counters: plain.random_counters(edit rng), steps: 5 }
+    if path.repeated(1 + rng.below(4)) is some(longer) and longer.applied(other) is some(end) {
+      expect end == plain.run(program, other, longer.steps)
+    }
+  }
+}
+
+test "a loop runs for as many rounds as its summary says, and no more" (seed: u64) {
+  var rng = random.new(seed)
+  program = plain.random_program(edit rng)
+  start = State { counters: plain.random_counters(edit rng) }
+  for steps in 1..12 {
+    round = path_from(program, start, steps)
+    if round.to != round.from { continue }
+    var state = start, rounds = 0
+    while rounds < 50 and round.applied(state) is some(end) {
+      state = end
+      rounds += 1
+    }
+
+    expect round.rounds_from(start.counters)
+      == if rounds < 50 { :limited(rounds) } else { :forever }
+    expect round.repeated(rounds)?.applied(start) == state
+  }
+}
