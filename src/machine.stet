@@ -35,6 +35,16 @@ pub data State { line: Line = 0, counters: Counters = [0; counter_count], steps:
 
 pub fn State.has_stopped(self, program: Program) -> Bool { @line >= program.size }
 
+// One of the ways out of a line. Only a subtraction has one for a counter that's 0.
+pub data Exit { line: Line, found_zero: Bool }
+
+pub fn State.next_exit(self, program: Program) -> Exit {
+  require @line < program.size
+
+  found_zero = program[@line] is :subtract(counter, _, _) and @counters[counter] == 0
+  Exit { line: @line, found_zero }
+}
+
 // Returns the state after one step. It fails if a number would be too large.
 pub fn State.stepped(self, program: Program) -> State {
   require @line < program.size

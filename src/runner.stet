@@ -1,0 +1,89 @@
+// Runs a program, and leaps over each loop that it can summarize.
+import ./checked { TooLarge }
+import ./loops { Loop, Pattern }
+import ./machine { Count, Exit, Program, State }
+import ./trail { Move, Trail }
+
+// Why a program can never stop.
+pub type Proof = no_stop | endless_loop(Pattern)
+
+pub type Limit = budget | number_size
+pub type Verdict = stops(Exit) | endless(Proof) | undecided(Limit)
+
+// The state is the last one that the run reached. A move is one step or one leap.
+pub data Outcome { verdict: Verdict, state: State, moves: Count }
+
+pub data Leap { pattern: Pattern, rounds: Int, depth: Size, before: State, after: State }
+
+// One runner can be used for many programs, which saves allocating a trail for each.
+pub type Runner { state: State = State {}, moves: Count = 0, trail: Trail = Trail.new() }
+
+pub fn Runner.new() -> Runner { Runner {} }
+
+// Runs the program from its start, for at most `budget` moves.
+pub fn Runner.run(edit self, program: Program, budget: Count, on_leap: fn(Leap)) -> Outcome {
+  require 1 <= program.size <= machine.max_lines
+
+  @state = State {}
+  @moves = 0
+  @trail.clear()
+  verdict = if can_stop(program) {
+    @run_until(program, budget, on_leap)
+  } else {
+    :endless(:no_stop)
+  }
+
+  Outcome { verdict, state: @state, moves: @moves }
+}
+
+fn can_stop(program: Program) -> Bool {
+  program.any(instruction => instruction.targets().any(line => line >= program.size))
+}
+
+fn Runner.run_until(edit self, program: Program, moves: Count, on_leap: fn(Leap)) -> Verdict {
+  while @moves < moves {
+    @moves += 1
+    verdict = @move(program, on_leap) catch TooLarge {} { return :undecided(:number_size) }
+    if verdict is some(reached) { return reached }
+  }
+
+  :undecided(:budget)
+}
+
+// Takes a leap if the trail ends in a loop, and otherwise a step. Returns a verdict if that settles
+// the run.
+fn Runner.move(edit self, program: Program, on_leap: fn(Leap)) -> Verdict? {
+  (found, period) = @find_loop(program) else return @step(program)
+  :limited(rounds) = found.rounds else return :endless(:endless_loop(found.pattern))
+
+  // The leap starts from the first round that was seen, so that it replaces the whole loop.
+  seen = @trail.moves.last_items(2 * period)
+  before = seen[0].before
+  depth = 1 + (seen.max_by(move => move.depth)?.depth else 0)
+  stretch = found.pattern.stretch(rounds)
+  @state = loops.whole(stretch).applied(before) else panic("the loop was proved from this state")
+  @trail.fold(2 * period, Move { before, leap: stretch, depth }, stretch.round)
+  on_leap(Leap { pattern: found.pattern, rounds, depth, before, after: @state })
+  none
+}
+
+// Returns the shortest loop that the trail ends in, and the number of moves in its round.
+fn Runner.find_loop(self, program: Program) -> (Loop, Size)? {
+  var period = 0
+  loop {
+    period = try @trail.next_period(period)
+    seen = @trail.moves.last_items(2 * period)
+    if loops.infer(program, seen[..period], seen[period..]) is some(found) {
+      return (found, period)
+    }
+  }
+}
+
+fn Runner.step(edit self, program: Program) -> Verdict? {
+  before = @state
+  exit = before.next_exit(program)
+  @state = before.stepped(program)
+  if @state.has_stopped(program) { return :stops(exit) }
+  @trail.add_step(before, exit)
+  none
+}

@@ -1,0 +1,87 @@
+import random
+import ./notation
+import ./plain
+
+fn outcome_of(text: Str, budget: Count = 1000) -> Outcome {
+  var runner = Runner.new()
+  runner.run(notation.parse(text), budget, _ => {})
+}
+
+test "a program with no loop is stepped to its stop" {
+  expect outcome_of("a+7B b-A.") == Outcome {
+    verdict: :stops(Exit { line: 1, found_zero: true }),
+    state: State { line: machine.stop, counters: [7, 0, 0, 0], steps: 2 },
+    moves: 2,
+  }
+}
+
+test "one leap crosses trillions of steps" {
+  outcome = outcome_of("a+3000000000001B a-C. a-D. b+5B")
+  expect outcome.verdict is :stops(_) and outcome.moves < 12
+  expect outcome.state.counters == [0, 7_500_000_000_000, 0, 0]
+  expect outcome.state.steps == 1 + 3 * 1_500_000_000_000 + 2
+}
+
+test "loops inside loops are leapt as one" {
+  // This counts to a million cubed in d.
+  outcome = outcome_of("a+1000000B a-C. b+1000000D b-EB c+1000000F c-GD d+1F", budget: 200)
+  expect outcome.verdict is :stops(_)
+  expect outcome.state.counters == [0, 0, 0, 1_000_000.pow(3)]
+  expect outcome.state.steps == 2 + 1_000_000 * (3 + 1_000_000 * (3 + 1_000_000 * 2))
+}
+
+test "a loop that uses nothing up is endless, and so is a program that has no stop" {
+  expect outcome_of("a+2B a-A.").verdict is :endless(:endless_loop(_))
+  expect outcome_of("a-.A").verdict is :endless(:endless_loop(_))
+  expect outcome_of("a+1B a-BA").verdict == :endless(:no_stop)
+}
+
+test "a run that uses up its budget is undecided" {
+  expect outcome_of("a+1B a+1C a+1.", budget: 3).verdict is :stops(_)
+  expect outcome_of("a+1B a+1C a+1.", budget: 2).verdict == :undecided(:budget)
+  expect outcome_of("a+1.", budget: 0).verdict == :undecided(:budget)
+}
+
+test "the largest step count is exact, and one more is undecided" {
+  largest = Int.max_value()
+  expect outcome_of("a+{largest - 2}B a-B.").state.steps == largest
+  expect outcome_of("a+{largest - 2}B a-B.").verdict is :stops(_)
+  expect outcome_of("a+{largest - 1}B a-B.").verdict == :undecided(:number_size)
+  expect outcome_of("a+{largest}B a-B.").verdict == :undecided(:number_size)
+}
+
+test "a counter that outgrows 64 bits in a leap makes the run undecided" {
+  expect outcome_of("a+4000000000B a-C. b+4000000000B").verdict == :undecided(:number_size)
+}
+
+test "an outer loop with no summary is run a round at a time" {
+  // This doubles a 55 times, so no two rounds of its outer loop are alike.
+  outcome = outcome_of("c+55B a+1C c-D. a-EF b+2D b-GC a+1F", budget: 10_000)
+  expect outcome.verdict is :stops(_) and outcome.state.counters == [1 << 55, 0, 0, 0]
+}
+
+// The plain machine is only run this far.
+const plain_steps = 20_000
+
+test "every leap and every verdict agrees with single steps" (seed: u64) {
+  var rng = random.new(seed), runner = Runner.new()
+  for _ in 0..10 {
+    program = plain.random_program(edit rng)
+    var known = State {}
+    outcome = runner.run(program, 300, leap => {
+      if leap.after.steps <= plain_steps {
+        known = plain.run(program, known, leap.after.steps - known.steps)
+        expect leap.after == known
+      }
+    })
+
+    if outcome.state.steps <= plain_steps {
+      expect outcome.state == plain.run(program, State {}, outcome.state.steps)
+    }
+
+    expect (outcome.verdict is :stops(_)) == (outcome.state.line == machine.stop)
+    if outcome.verdict is :endless(_) {
+      expect plain.run(program, State {}, plain_steps).line != machine.stop
+    }
+  }
+}

@@ -1,0 +1,80 @@
+// The recent moves of a run, in which it looks for a path that has just been taken twice.
+//
+// The rounds of a loop are replaced by the one move that leapt them. So the path of an outer loop
+// stays short, and looks the same in each round however long its inner loops ran.
+import splitmix
+import ./machine { Exit, Program, State }
+import ./summary { Summary }
+
+// The most moves that a round can have and still be noticed.
+const max_period = 64
+
+// A summary that's applied `rounds` times in a row.
+pub data Stretch { round: Summary, rounds: Int } where rounds >= 1
+
+// Without a leap, it's a single step. Its depth is how many loops are nested in it.
+pub data Move { before: State, leap: Stretch? = none, depth: Size = 0 }
+
+pub fn Move.rounds(self) -> Int { @leap?.rounds else 1 }
+
+pub fn Move.stretch(self, program: Program) -> Stretch {
+  @leap else Stretch { round: Summary.of_step(program, @before), rounds: 1 }
+}
+
+// Moves have the same shape if they follow the same path, for any number of rounds. A shape is only
+// a hash, so it can suggest a loop, and can't prove one.
+pub type Trail { pub readonly moves: List<Move> = [], shapes: List<u64> = [] }
+  where moves.size == shapes.size
+
+pub fn Trail.new() -> Trail { Trail {} }
+
+pub fn Trail.clear(edit self) { @truncate(0) }
+
+pub fn Trail.add_step(edit self, before: State, exit: Exit) {
+  @add(Move { before }, u64(2 * exit.line + Int(exit.found_zero)))
+}
+
+// Replaces the last `count` moves with a leap that starts where they did.
+pub fn Trail.fold(edit self, count: Size, leap: Move, round: Summary) {
+  @truncate(@moves.size - count)
+  @add(leap, shape_of(round))
+}
+
+// Returns the smallest period above `shorter` for which the trail ends with the same path twice.
+pub fn Trail.next_period(self, shorter: Size) -> Size? {
+  shapes = @shapes[..]
+  end = shapes.size
+  last = try shapes.last()
+  for period in shorter + 1..=min(end / 2, max_period) {
+    if shapes[end - 1 - period] != last { continue }
+    if shapes[end - 2 * period..end - period] == shapes[end - period..] { return period }
+  }
+
+  none
+}
+
+fn Trail.add(edit self, move: Move, shape: u64) {
+  if @moves.size == 8 * max_period {
+    @moves.remove_range(0, 4 * max_period)
+    @shapes.remove_range(0, 4 * max_period)
+  }
+
+  @moves.push(move)
+  @shapes.push(shape)
+}
+
+fn Trail.truncate(edit self, size: Size) {
+  @moves.truncate(size)
+  @shapes.truncate(size)
+}
+
+fn shape_of(round: Summary) -> u64 {
+  var hash = mix(u64(round.from), round.steps)
+  for effect in round.effects {
+    hash = mix(mix(hash ^ u64(Int(effect.is_exact)), effect.needs), effect.leaves)
+  }
+
+  hash
+}
+
+fn mix(hash: u64, n: Int) -> u64 { splitmix.mix(hash +% splitmix.increment +% u64.wrap(n)) }
