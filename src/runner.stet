@@ -15,6 +15,8 @@ pub data Outcome { verdict: Verdict, state: State, moves: Count }
 
 pub data Leap { pattern: Pattern, rounds: Int, depth: Size, before: State, after: State }
 
+pub fn Leap.steps(self) -> Int { @after.steps - @before.steps }
+
 // One runner can be used for many programs, which saves allocating a trail for each.
 pub type Runner { state: State = State {}, moves: Count = 0, trail: Trail = Trail.new() }
 
