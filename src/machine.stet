@@ -21,6 +21,12 @@ pub type Instruction =
   | add(counter: Counter, amount: Amount, next: Line)
   | subtract(counter: Counter, next: Line, if_zero: Line)
 
+pub fn Instruction.counter(self) -> Counter {
+  match self {
+    :add(counter, _, _) | :subtract(counter, _, _) => counter
+  }
+}
+
 // Returns the lines that it can jump to. An add has only one, which is given twice.
 pub fn Instruction.targets(self) -> [Line; 2] {
   match self {
