@@ -2,16 +2,26 @@
 import cli
 import io
 import system
-import ./machine { Count, Program }
+import ./candidates { Length, Space }
+import ./hunt { Plan }
+import ./machine { Amount, Count, Program }
 import ./notation
 import ./report
 import ./runner { Leap, Runner }
 
 // Hunts for the tiny counter machine program that runs longest and still stops.
 type Command =
-  | run(program: Words, RunOptions)  // run one program, such as: a+7B a-C. b+7B
+  | hunt(lines: Length, HuntOptions)  // try every program of up to LINES lines
+  | run(program: Words, RunOptions)   // run one program, such as: a+7B a-C. b+7B
 
 type Words = List<Text> where it.size > 0
+
+data HuntOptions {
+  gain: Amount = 7,  // how much each add gives
+  // give up on a program after N moves, each of which is one step or one leap
+  budget: Count = 10_000,
+  list: Count = 5,  // print the first N undecided programs
+}
 
 data RunOptions {
   budget: Count = 10_000_000,  // give up after N moves, each of which is one step or one leap
@@ -19,11 +29,20 @@ data RunOptions {
 }
 
 Command is cli.Cli
+
+HuntOptions is cli.Cli {
+  gain as "--gain N", budget as "--budget N", list as "--list N"
+}
+
 RunOptions is cli.Cli { budget as "--budget N" }
 
 fn main() -> u8 {
   command = cli.read<Command>("beaver") catch e { return cli.report(e) }
   match command {
+    :hunt(length, options) => {
+      space = Space { length, gain: options.gain }
+      crown(Plan { space, budget: options.budget, listed: options.list })
+    }
     :run(words, options) => {
       program = notation.parse(words.join(" ")) catch e { return refuse("{e}") }
       explain(program, options)
@@ -34,6 +53,23 @@ fn main() -> u8 {
 }
 
 fn refuse(message: Str) -> u8 { io.report(2, "beaver: {system.unquoted_line(message)}") }
+
+// Hunts, and prints the tallies, the champion and what's left undecided.
+fn crown(plan: Plan) {
+  tallies = hunt.hunt(plan)
+  lines = plan.space.length.with_noun("line", "lines")
+  Console.print("Programs of up to {lines}, in which each add gives {plan.space.gain}:\n")
+  Console.print(report.tally_table(tallies))
+  total = hunt.total(tallies, plan.listed)
+  if total.champion is some(champion) {
+    Console.print("The champion is the slowest program that's known to stop:\n")
+    explain(champion.program, RunOptions { budget: plan.budget, trace: false })
+  } else {
+    Console.print("There's no champion, as no program stopped within the budget.")
+  }
+
+  Console.print("\n{report.holdouts(total)}")
+}
 
 // Runs a program, and prints it with its verdict and its longest leap.
 fn explain(program: Program, options: RunOptions) {

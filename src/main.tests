@@ -34,6 +34,14 @@ test "run gives the reason for each other verdict" with scenarios {
   })
 }
 
+test "run shows how a sliding loop changes from round to round" with scenarios {
+  with_tool(() => {
+    expect run_command("run a+90B a-CE b+1D c+1B b-FG a+1E a-B.").stdout.ends_with(
+      "if a = 90 - k and b = 0, round k (from 0) of 453 - 5k steps gives a -1, c +(90 - k)\n"
+    )
+  })
+}
+
 test "--trace prints every leap" with scenarios {
   with_tool(() => {
     output = run_command("run a+7B a-CD b+7B b-D. --trace").stdout
@@ -52,4 +60,45 @@ test "a bad program or option is refused" with scenarios {
     expect run_command("run").exit_code == 2
     expect run_command("run a+1. --budget -1").exit_code == 2
   })
+}
+
+test "hunt prints its tallies and crowns a champion" with scenarios {
+  expected = """
+    Programs of up to 2 lines, in which each add gives 3:
+
+    lines  candidates  stop  endless  undecided  most steps  taken by
+        1           4     2        2          0           1  a+3.
+        2          28    10       18          0           5  a+3B a-B.
+      all          32    12       20          0
+
+    The champion is the slowest program that's known to stop:
+
+      A  a+3B  add 3 to a and go to B
+      B  a-B.  take 1 from a and go to B, or if it's 0, stop
+
+    It stops after 5 steps, with a = 0, b = 0, c = 0, d = 0.
+
+    The run took 5 moves, with 1 leap.
+    Longest leap: 3 steps from step 1, in 3 rounds
+      at B, if a >= 1, a round of 1 step gives a -1
+
+    Every candidate was decided.
+
+    """
+  with_tool(() => {
+    expect run_command("hunt 2 --gain 3") == CommandResult { stdout: expected }
+  })
+}
+
+test "hunt lists the programs that outrun its budget" with scenarios {
+  with_tool(() => {
+    output = run_command("hunt 1 --budget 0 --list 1").stdout
+    expect output.contains("There's no champion") and output.contains("Undecided: 2 candidates.")
+    expect output.ends_with("\n  a+7.  (the budget ran out)\n  and 1 more\n")
+  })
+}
+
+test "hunt refuses a length or a gain that's out of range" with scenarios {
+  arguments = each("hunt", "hunt 0", "hunt 27", "hunt 2 --gain 0", "hunt 2 --list -1")
+  with_tool(() => { expect run_command(arguments).exit_code == 2 })
 }

@@ -1,8 +1,11 @@
 // Words programs and their results for a person.
+import unicode
+import ./hunt { Tally }
 import ./loops { Pattern }
 import ./machine { Counters, Instruction, Line, Program }
 import ./notation { counter_name, line_name }
 import ./runner { Leap, Limit, Outcome, Proof }
+import ./slide { Lane, Linear }
 
 // Returns a row for each line, as it's written and in words.
 pub fn listing(program: Program) -> Text {
@@ -50,6 +53,47 @@ table limit_text(limit: Limit) -> Str {
   :number_size => "its numbers were about to outgrow 64 bits"
 }
 
+// Returns a row for each length, and one for them all.
+pub fn tally_table(tallies: [Tally]) -> Text {
+  var rows: List<List<Text>> = [
+    ["lines", "candidates", "stop", "endless", "undecided", "most steps", "taken by"],
+  ]
+  for index, tally in tallies {
+    var row = tally_row("{index + 1}", tally)
+    if tally.champion is some(champion) {
+      row.extend([champion.steps.with_commas(), notation.format(champion.program)])
+    }
+
+    rows.push(row)
+  }
+
+  rows.push(tally_row("all", hunt.total(tallies, 0)))
+  unicode.format_table(rows, [:right; 6])
+}
+
+fn tally_row(label: Str, tally: Tally) -> List<Text> {
+  counts = [tally.candidates(), tally.stopping, tally.endless, tally.undecided]
+  var row: List<Text> = [label]
+  row.append(counts.map(count => count.with_commas()))
+  row
+}
+
+pub fn holdouts(tally: Tally) -> Text {
+  if tally.undecided == 0 { return "Every candidate was decided." }
+  var text = "Undecided: {tally.undecided.with_noun("candidate", "candidates")}. "
+  text += "One of those, or a program that extends one, may yet run longer and stop."
+  for holdout in tally.holdouts {
+    text += "\n  {notation.format(holdout.program)}  ({limit_text(holdout.limit)})"
+  }
+
+  unlisted = tally.undecided - tally.holdouts.size
+  if unlisted > 0 and not tally.holdouts.is_empty() {
+    text += "\n  and {unlisted.with_commas()} more"
+  }
+
+  text
+}
+
 pub fn leap_text(leap: Leap) -> Text {
   nesting = if leap.depth > 1 { " of loops nested {leap.depth} deep" } else { "" }
   span = "{steps(leap.steps())} from step {leap.before.steps.with_commas()}"
@@ -59,19 +103,39 @@ pub fn leap_text(leap: Leap) -> Text {
 fn pattern_text(pattern: Pattern) -> Text {
   match pattern {
     :steady(round) => {
-      conditions = each_counter(round.effects, (name, effect) => {
-        if effect.is_exact { return "{name} = {effect.needs.with_commas()}" }
-        if effect.needs > 0 { "{name} >= {effect.needs.with_commas()}" } else { none }
+      lanes = round.effects.map(effect => Lane {
+        needs: Linear { first: effect.needs },
+        is_exact: effect.is_exact,
+        change: Linear { first: effect.change() },
       })
 
-      changes = each_counter(round.effects, (name, effect) => {
-        if effect.change() == 0 { none } else { "{name} {signed(effect.change())}" }
-      })
-
-      start = "at {line_name(round.from)}, {condition_text(conditions)}"
-      "  {start}, a round of {steps(round.steps)} {change_text(changes)}"
+      round_text(round.from, lanes, "a round of {steps(round.steps)}")
     }
+    :sliding(found) =>
+      round_text(found.line, found.lanes, "round k (from 0) of {linear(found.steps)} steps")
   }
+}
+
+fn round_text(line: Line, lanes: [Lane], round: Str) -> Text {
+  conditions = each_counter(lanes, (name, lane) => {
+    if lane.is_exact { return "{name} = {linear(lane.needs)}" }
+    if lane.needs == Linear {} { none } else { "{name} >= {linear(lane.needs)}" }
+  })
+
+  changes = each_counter(lanes, (name, lane) => {
+    if lane.change.growth != 0 { return "{name} +({linear(lane.change)})" }
+    if lane.change.first == 0 { none } else { "{name} {signed(lane.change.first)}" }
+  })
+
+  "  at {line_name(line)}, {condition_text(conditions)}, {round} {change_text(changes)}"
+}
+
+fn linear(value: Linear) -> Text {
+  first = value.first.with_commas()
+  if value.growth == 0 { return first }
+  sign = if value.growth > 0 { "+" } else { "-" }
+  factor = value.growth.with_commas().trim_prefix("-")
+  "{first} {sign} {if factor == "1" { "" } else { factor }}k"
 }
 
 fn each_counter<T>(parts: [T], describe: fn(Char, T) -> Text?) -> List<Text> {

@@ -75,7 +75,7 @@ fn Runner.find_loop(self, program: Program) -> (Loop, Size)? {
   loop {
     period = try @trail.next_period(period)
     seen = @trail.moves.last_items(2 * period)
-    if loops.infer(program, seen[..period], seen[period..]) is some(found) {
+    if loops.infer(program, seen[..period], seen[period..], @state.counters) is some(found) {
       return (found, period)
     }
   }

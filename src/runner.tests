@@ -30,6 +30,25 @@ test "loops inside loops are leapt as one" {
   expect outcome.state.steps == 2 + 1_000_000 * (3 + 1_000_000 * (3 + 1_000_000 * 2))
 }
 
+test "an outer loop is leapt though its inner loops shrink" {
+  // This adds up the numbers to a billion.
+  outcome = outcome_of("a+1000000000B a-CE b+1D c+1B b-FG a+1E a-B.", budget: 100)
+  total = 500_000_000_500_000_000
+  expect outcome.verdict is :stops(_) and outcome.state.counters == [0, 0, total, 0]
+  expect outcome.state.steps == 1 + 5 * total + 3 * 1_000_000_000 + 3
+}
+
+test "a sliding loop can be the inner loop of another, even if they count down the same counter" {
+  // Each round of the outer loop loads a with 1,000, and takes 1 from d for each time that a falls.
+  outcome = outcome_of("d+1000000000B a+1000C a-DF b+1E c+1C b-GH a+1F a-IB d-C.")
+  expect outcome.verdict is :stops(_)
+  expect outcome.state.counters == [999, 0, 1_000_000 * 500_500 + 1000, 0]
+}
+
+test "a loop whose inner loops grow without end is endless" {
+  expect outcome_of("a+1B a-CD b+1B b-EF a+1D c-.A").verdict is :endless(:endless_loop(:sliding(_)))
+}
+
 test "a loop that uses nothing up is endless, and so is a program that has no stop" {
   expect outcome_of("a+2B a-A.").verdict is :endless(:endless_loop(_))
   expect outcome_of("a-.A").verdict is :endless(:endless_loop(_))

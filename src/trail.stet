@@ -3,7 +3,7 @@
 // The rounds of a loop are replaced by the one move that leapt them. So the path of an outer loop
 // stays short, and looks the same in each round however long its inner loops ran.
 import splitmix
-import ./machine { Exit, Program, State }
+import ./machine { Counter, Exit, Program, State }
 import ./summary { Summary }
 
 // The most moves that a round can have and still be noticed.
@@ -19,6 +19,16 @@ pub fn Move.rounds(self) -> Int { @leap?.rounds else 1 }
 
 pub fn Move.stretch(self, program: Program) -> Stretch {
   @leap else Stretch { round: Summary.of_step(program, @before), rounds: 1 }
+}
+
+// Returns true if the move depends on what the counter holds.
+pub fn Move.tests(self, program: Program, counter: Counter) -> Bool {
+  if @leap is some(leap) {
+    effect = leap.round.effects[counter]
+    return effect.is_exact or effect.needs > 0
+  }
+
+  program[@before.line] is :subtract(tested, _, _) and tested == counter
 }
 
 // Moves have the same shape if they follow the same path, for any number of rounds. A shape is only

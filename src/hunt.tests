@@ -1,0 +1,56 @@
+import ./machine { State }
+import ./plain
+
+fn plan_for(length: Int, gain: Int, budget: Count = 1000) -> Plan {
+  Plan { space: Space { length, gain }, budget, listed: 3 }
+}
+
+fn longest_runs(tallies: [Tally]) -> List<Int?> { tallies.map(tally => tally.champion?.steps) }
+
+// With a gain of 1 this is Minsky's register machine, for which these numbers are known.
+test "it finds the busy beavers of the classic register machine" {
+  expect longest_runs(hunt(plan_for(5, 1))) == [1, 3, 5, 10, 24]
+}
+
+test "its counts and champions are those that single steps give" {
+  plan = plan_for(4, each(2, 7))
+  var stopping = [0; 4], others = [0; 4], longest: List<Int?> = [0, 0, 0, 0]
+  var waiting = List<Candidate>()
+  plan.space.each_first((take first) => waiting.push(first))
+  while waiting.pop() is some(program) {
+    index = program.size - 1
+    end = plain.run(program, State {}, 3000)
+    if end.line != machine.stop {
+      others[index] += 1
+      continue
+    }
+
+    stopping[index] += 1
+    longest[index] = max(longest[index] else 0, end.steps)
+    exit = plain.run(program, State {}, end.steps - 1).next_exit(program)
+    plan.space.each_extension(program, exit, (take next) => waiting.push(next))
+  }
+
+  tallies = hunt_in_jobs(plan, each(1, 50, job_count))
+  expect tallies.map(tally => tally.stopping) == stopping
+  expect tallies.map(tally => tally.endless + tally.undecided) == others
+  expect longest_runs(tallies) == longest
+  for tally in tallies {
+    champion = tally.champion else panic("every length has a program that stops")
+    end = plain.run(champion.program, State {}, 3000)
+    expect end.line == machine.stop and end.steps == champion.steps
+  }
+}
+
+test "a small budget leaves programs undecided, and they can't be champion" {
+  sum = total(hunt(plan_for(3, 7, budget: 2)), 3)
+  expect sum.champion?.steps == 2 and sum.undecided > 3
+  expect sum.holdouts.map(holdout => holdout.limit) == [:budget, :budget, :budget]
+  expect total(hunt(plan_for(3, 7, budget: 0)), 3).champion is none
+}
+
+test "in a tie the shorter program is champion" {
+  short = Champion { program: [:add(0, 1, machine.stop)], steps: 5 }
+  long = Champion { program: short.program + short.program, steps: 5 }
+  expect total([Tally { champion: short }, Tally { champion: long }], 0).champion == short
+}
