@@ -13,4 +13,4 @@
 4. The hunt misses no program: each one, up to the chosen length, runs like one of its candidates.
 5. The hunt tries no program twice under different names for its lines or counters.
 6. The champion really stops, and no candidate that was shown to stop takes more steps.
-7. A run that uses up its budget is reported as undecided, and never as stopping or endless.
+7. A run that uses up its budget with no proof either way is reported as undecided.

@@ -12,6 +12,11 @@ test "it finds the busy beavers of the classic register machine" {
   expect longest_runs(hunt(plan_for(5, 1))) == [1, 3, 5, 10, 24]
 }
 
+test "it decides every program of up to five lines" {
+  sum = total(hunt(plan_for(5, 7)), 3)
+  expect sum.undecided == 0 and sum.champion?.steps == 33_567_114
+}
+
 test "its counts and champions are those that single steps give" {
   plan = plan_for(4, each(2, 7))
   var stopping = [0; 4], others = [0; 4], longest: List<Int?> = [0, 0, 0, 0]

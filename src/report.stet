@@ -1,5 +1,6 @@
 // Words programs and their results for a person.
 import unicode
+import ./fence { Fence }
 import ./hunt { Tally }
 import ./loops { Pattern }
 import ./machine { Counters, Instruction, Line, Program }
@@ -45,7 +46,15 @@ fn proof_text(proof: Proof) -> Text {
     :no_stop => "none of its jumps is a stop."
     :endless_loop(pattern) =>
       "it reaches a loop in which every round sets up the next.\n{pattern_text(pattern)}"
+    :fenced(found) => fence_text(found)
   }
+}
+
+fn fence_text(found: Fence) -> Text {
+  grain = found.grain
+  large = if grain.modulus == 1 { "as alike" } else { "by their remainder modulo {grain.modulus}" }
+  "it's fenced in to {found.cells.with_noun("state", "states")}, none of which leads to a stop.\n"
+    + "  A state is a line and the counters, with values from {grain.exact_below} up taken {large}."
 }
 
 table limit_text(limit: Limit) -> Str {

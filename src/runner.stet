@@ -1,11 +1,26 @@
 // Runs a program, and leaps over each loop that it can summarize.
 import ./checked { TooLarge }
+import ./fence { Fence, Grain }
 import ./loops { Loop, Pattern }
 import ./machine { Count, Exit, Program, State }
 import ./trail { Move, Trail }
 
+// Few runs last this many moves, and most of those that do can be fenced in.
+const early_moves = 100
+
+// The coarser grains are quicker to try, and the finer ones prove more.
+const grains = [
+  Grain { exact_below: 1, modulus: 1 },
+  Grain { exact_below: 3, modulus: 2 },
+  Grain { exact_below: 9, modulus: 1 },
+  Grain { exact_below: 4, modulus: 12 },
+  Grain { exact_below: 4, modulus: 7 },
+  Grain { exact_below: 4, modulus: 5 },
+  Grain { exact_below: 15, modulus: 42 },
+]
+
 // Why a program can never stop.
-pub type Proof = no_stop | endless_loop(Pattern)
+pub type Proof = no_stop | endless_loop(Pattern) | fenced(Fence)
 
 pub type Limit = budget | number_size
 pub type Verdict = stops(Exit) | endless(Proof) | undecided(Limit)
@@ -29,17 +44,29 @@ pub fn Runner.run(edit self, program: Program, budget: Count, on_leap: fn(Leap))
   @state = State {}
   @moves = 0
   @trail.clear()
-  verdict = if can_stop(program) {
-    @run_until(program, budget, on_leap)
-  } else {
-    :endless(:no_stop)
-  }
+  verdict = if can_stop(program) { @decide(program, budget, on_leap) } else { :endless(:no_stop) }
 
   Outcome { verdict, state: @state, moves: @moves }
 }
 
 fn can_stop(program: Program) -> Bool {
   program.any(instruction => instruction.targets().any(line => line >= program.size))
+}
+
+fn Runner.decide(edit self, program: Program, budget: Count, on_leap: fn(Leap)) -> Verdict {
+  early = @run_and_fence(program, min(budget, early_moves), on_leap)
+  if early != :undecided(:budget) or budget <= early_moves { return early }
+  @run_and_fence(program, budget, on_leap)
+}
+
+fn Runner.run_and_fence(edit self, program: Program, moves: Count, on_leap: fn(Leap)) -> Verdict {
+  verdict = @run_until(program, moves, on_leap)
+  if verdict is not :undecided(_) { return verdict }
+  for grain in grains {
+    if Fence.around(program, @state, grain) is some(found) { return :endless(:fenced(found)) }
+  }
+
+  verdict
 }
 
 fn Runner.run_until(edit self, program: Program, moves: Count, on_leap: fn(Leap)) -> Verdict {

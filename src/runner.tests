@@ -55,6 +55,10 @@ test "a loop that uses nothing up is endless, and so is a program that has no st
   expect outcome_of("a+1B a-BA").verdict == :endless(:no_stop)
 }
 
+test "a run that multiplies without end is fenced in" {
+  expect outcome_of("a+7B a-C. b-AD a-EC b+7D").verdict is :endless(:fenced(_))
+}
+
 test "a run that uses up its budget is undecided" {
   expect outcome_of("a+1B a+1C a+1.", budget: 3).verdict is :stops(_)
   expect outcome_of("a+1B a+1C a+1.", budget: 2).verdict == :undecided(:budget)
