@@ -1,5 +1,5 @@
 // Infers a loop from two rounds that followed the same path, and works out how long it goes on.
-import ./machine { Counters, Program, counter_count }
+import ./machine { Amount, Counters, Program, counter_count }
 import ./slide { Linear, Piece, Slide }
 import ./summary { Rounds, Summary }
 import ./trail { Move, Stretch }
@@ -27,15 +27,18 @@ pub fn infer(program: Program, first: [Move], second: [Move], end: Counters) -> 
 }
 
 // Guesses that the inner loops, and the counters that the round tests, will go on changing as they
-// did from the first round to the second.
+// did from the first round to the second, or that those changes are multiplied in each round.
 fn infer_sliding(program: Program, first: [Move], second: [Move], end: Counters) -> Loop? {
   start = first[0].before.counters
   middle = second[0].before.counters
-  var needs = [Linear {}; counter_count]
+  var needs = [Linear {}; counter_count], ratio: Amount? = none
   for i in 0..counter_count {
     if not first.any(move => move.tests(program, i)) { continue }
-    if middle[i] - start[i] != end[i] - middle[i] { return none }
-    needs[i] = Linear { first: start[i], growth: middle[i] - start[i] }
+    drift = middle[i] - start[i]
+    next_drift = end[i] - middle[i]
+    if drift != 0 and ratio is none { ratio = try Amount.of(next_drift / drift) }
+    if i128(ratio else 1) * drift != next_drift { return none }
+    needs[i] = Linear { first: start[i], growth: drift }
   }
 
   pieces = List.filled_by(first.size, i => {
@@ -43,11 +46,12 @@ fn infer_sliding(program: Program, first: [Move], second: [Move], end: Counters)
     Piece { path: first[i].stretch(program).round, times }
   })
 
-  var found = try Slide.verify(pieces, needs)
+  var found = try Slide.verify(pieces, needs, ratio else 1)
   rounds = found.rounds
   if rounds is :limited(count) {
-    // Any two rounds lie on a straight line.
-    if count <= 2 { return none }
+    // Any two rounds lie on a straight line. And a loop that multiplies needs no leap, as it can't
+    // have many rounds before its numbers are too large.
+    if count <= 2 or found.ratio > 1 { return none }
     found = try Slide.verify(pieces, least_needs(pieces, needs, count))
     if found.rounds.fewer(rounds) != rounds { return none }
   }

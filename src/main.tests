@@ -26,7 +26,7 @@ test "run gives the reason for each other verdict" with scenarios {
     expect run_command("run a+1A").stdout.ends_with("never stops: none of its jumps is a stop.\n")
     expect run_command("run b-.B a+2A").stdout
       .ends_with("sets up the next.\n  at A, if b = 0, a round of 2 steps gives a +2\n")
-    expect run_command("run a+7B a-C. b-AD a-EC b+7D").stdout
+    expect run_command("run a+7B b-FC a-DE b+7C c-.A b-EB").stdout
       .contains("It never stops: it's fenced in to ")
     expect run_command("run a+1B a+1. --budget 1").stdout.ends_with(
       "It's undecided: the budget ran out after 1 step, with a = 1, b = 0, c = 0, d = 0.\n"

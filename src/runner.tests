@@ -55,8 +55,18 @@ test "a loop that uses nothing up is endless, and so is a program that has no st
   expect outcome_of("a+1B a-BA").verdict == :endless(:no_stop)
 }
 
-test "a run that multiplies without end is fenced in" {
-  expect outcome_of("a+7B a-C. b-AD a-EC b+7D").verdict is :endless(:fenced(_))
+test "a loop that multiplies is endless if it keeps two counters in step" {
+  // It would stop if b ran out before a. No fence can rule that out, as both get large.
+  verdict = outcome_of("a+7B b+7C c-AD a-EC b-F. c+7D").verdict
+  expect verdict is :endless(:endless_loop(:sliding(found))) and found.ratio == 49
+}
+
+test "a loop that multiplies isn't endless if it counts something down" {
+  expect outcome_of("d+9B a+7C b+7D c-BE a-FH b-G. c+1E d-D.").verdict is :stops(_)
+}
+
+test "a run that multiplies along no fixed path is fenced in" {
+  expect outcome_of("a+7B b-FC a-DE b+7C c-.A b-EB").verdict is :endless(:fenced(_))
 }
 
 test "a run that uses up its budget is undecided" {

@@ -3,8 +3,11 @@
 // Number the rounds k = 0, 1, 2 and so on. Every quantity in round k is taken to be a straight line
 // in k. Then so is each condition that the round has to meet, and a division says how many rounds
 // meet it. Nothing is taken on trust: a wrong guess about the lines only gives fewer rounds.
+//
+// A loop that multiplies its counters visits only some of the points on those lines: round k leads
+// to round 1 + ratio * k. If the conditions hold all along the lines, that loop is endless too.
 import ./checked
-import ./machine { Count, Line, counter_count }
+import ./machine { Amount, Line, counter_count }
 import ./summary { Effect, Rounds, Summary }
 
 // A quantity that's `first + k * growth` in round k.
@@ -48,22 +51,25 @@ fn Lane.extend(edit self, effect: Effect, times: Linear) -> Rounds {
 
 // Returns true if each round leaves the counter ready for the next. That's so if it moves in step
 // with what's needed, or if nothing is needed of it and it's only ever added to.
-fn Lane.closes(self) -> Bool {
-  @change == Linear { first: @needs.growth } or (@needs == Linear {} and not @is_exact)
+fn Lane.closes(self, ratio: Amount) -> Bool {
+  if @needs == Linear {} and not @is_exact { return true }
+  drift = @needs.growth
+  @change.first == drift and @change.growth == i128(ratio - 1) * drift
 }
 
 // For each k below `rounds`: if the machine is at `line` and each counter has what its lane needs
-// in round k, then it's back there after that round's `steps`, with what round k + 1 needs.
+// in round k, then it's back there after that round's `steps`, with what round 1 + ratio * k needs.
 pub type Slide {
   pub readonly line: Line,
   pub readonly lanes: [Lane; counter_count],
   pub readonly steps: Linear,
   pub readonly rounds: Rounds,
+  pub readonly ratio: Amount,
 }
 
 // Follows the pieces from counters that have what's needed, for all rounds at once. Returns none if
 // they don't make a loop, or if one round doesn't lead into the next.
-pub fn Slide.verify(pieces: [Piece], needs: [Linear; counter_count]) -> Slide? {
+pub fn Slide.verify(pieces: [Piece], needs: [Linear; counter_count], ratio: Amount = 1) -> Slide? {
   line = (try pieces.first()).path.from
   var lanes = [Lane { needs: Linear {} }; counter_count]
   for i in 0..counter_count { lanes[i].needs = needs[i] }
@@ -80,13 +86,13 @@ pub fn Slide.verify(pieces: [Piece], needs: [Linear; counter_count]) -> Slide? {
     }
   }
 
-  if at != line or not lanes.all(lane => lane.closes()) { return none }
-  Slide { line, lanes, steps, rounds }
+  if at != line or not lanes.all(lane => lane.closes(ratio)) { return none }
+  Slide { line, lanes, steps, rounds, ratio }
 }
 
 // Summarizes its first `rounds` rounds as one path.
 pub fn Slide.summary(self, rounds: Int) -> Summary {
-  require rounds >= 1, @rounds.fewer(:limited(rounds)) == :limited(rounds)
+  require @ratio == 1, rounds >= 1, @rounds.fewer(:limited(rounds)) == :limited(rounds)
 
   var effects = [Effect {}; counter_count]
   for i, lane in @lanes {
