@@ -41,11 +41,6 @@ fn Space.each_new_line(self, program: Program, visit: fn(Instruction)) {
 
 fn redirected(program: Program, exit: Exit, target: Line) -> Candidate {
   var changed = copy program
-  changed[exit.line] = match program[exit.line] {
-    :add(counter, amount, _) => :add(counter, amount, target)
-    :subtract(counter, next, _) if exit.found_zero => :subtract(counter, next, target)
-    :subtract(counter, _, if_zero) => :subtract(counter, target, if_zero)
-  }
-
+  changed[exit.line] = program[exit.line].redirected(exit.found_zero, target)
   changed
 }

@@ -35,6 +35,15 @@ pub fn Instruction.targets(self) -> [Line; 2] {
   }
 }
 
+// Returns it with one of its jumps changed.
+pub fn Instruction.redirected(self, found_zero: Bool, target: Line) -> Instruction {
+  match self {
+    :add(counter, amount, _) => :add(counter, amount, target)
+    :subtract(counter, next, _) if found_zero => :subtract(counter, next, target)
+    :subtract(counter, _, if_zero) => :subtract(counter, target, if_zero)
+  }
+}
+
 pub type Program = [Instruction]
 
 pub data State { line: Line = 0, counters: Counters = [0; counter_count], steps: Count = 0 }
@@ -51,22 +60,22 @@ pub fn State.next_exit(self, program: Program) -> Exit {
   Exit { line: @line, found_zero }
 }
 
-// Returns the state after one step. It fails if a number would be too large.
-pub fn State.stepped(self, program: Program) -> State {
+// Takes one step. If a number would be too large, it fails and changes nothing.
+pub fn State.step(edit self, program: Program) {
   require @line < program.size
 
-  var after = State { ..self, steps: checked.sum(@steps, 1) }
+  steps = checked.sum(@steps, 1)
   match program[@line] {
     :add(counter, amount, next) => {
-      after.counters[counter] = checked.sum(@counters[counter], amount)
-      after.line = next
+      @counters[counter] = checked.sum(@counters[counter], amount)
+      @line = next
     }
-    :subtract(counter, _, if_zero) if @counters[counter] == 0 => after.line = if_zero
+    :subtract(counter, _, if_zero) if @counters[counter] == 0 => @line = if_zero
     :subtract(counter, next, _) => {
-      after.counters[counter] -= 1
-      after.line = next
+      @counters[counter] -= 1
+      @line = next
     }
   }
 
-  after
+  @steps = steps
 }

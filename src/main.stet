@@ -3,6 +3,7 @@ import cli
 import io
 import system
 import ./candidates { Length, Space }
+import ./demos { Demo }
 import ./hunt { Plan }
 import ./machine { Amount, Count, Program }
 import ./notation
@@ -13,6 +14,7 @@ import ./runner { Leap, Runner }
 type Command =
   | hunt(lines: Length, HuntOptions)  // try every program of up to LINES lines
   | run(program: Words, RunOptions)   // run one program, such as: a+7B a-C. b+7B
+  | demo(name: Demo?, RunOptions)     // run a long demonstration, or with no name, list them
 
 type Words = List<Text> where it.size > 0
 
@@ -46,6 +48,11 @@ fn main() -> u8 {
     :run(words, options) => {
       program = notation.parse(words.join(" ")) catch e { return refuse("{e}") }
       explain(program, options)
+    }
+    :demo(none, _) => for demo in Demo.all { Console.print("{demo.name.pad_end(10)} {demo.about}") }
+    :demo(some(demo), options) => {
+      Console.print("This {demo.about}:\n")
+      explain(demo.program(), options)
     }
   }
 

@@ -104,3 +104,11 @@ test "hunt refuses a length or a gain that's out of range" with scenarios {
   arguments = each("hunt", "hunt 0", "hunt 27", "hunt 2 --gain 0", "hunt 2 --list -1")
   with_tool(() => { expect run_command(arguments).exit_code == 2 })
 }
+
+test "demo lists the demonstrations, or runs one" with scenarios {
+  with_tool(() => {
+    expect run_command("demo").stdout.lines().size == Demo.all.size
+    expect run_command("demo square").stdout.contains("b = 0, c = 9,000,000,000,000, d = 0.\n")
+    expect run_command("demo nonsense").exit_code == 2
+  })
+}

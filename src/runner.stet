@@ -109,10 +109,8 @@ fn Runner.find_loop(self, program: Program) -> (Loop, Size)? {
 }
 
 fn Runner.step(edit self, program: Program) -> Verdict? {
-  before = @state
-  exit = before.next_exit(program)
-  @state = before.stepped(program)
-  if @state.has_stopped(program) { return :stops(exit) }
-  @trail.add_step(before, exit)
-  none
+  exit = @state.next_exit(program)
+  @trail.add_step(@state, exit)
+  @state.step(program)
+  if @state.has_stopped(program) { :stops(exit) } else { none }
 }

@@ -11,7 +11,7 @@ fn path(line: Line, counters: machine.Counters, steps: Int) -> Summary {
   program = notation.parse(triangle)
   var state = State { line, counters }, found = Summary.of_step(program, state)
   for _ in 1..steps {
-    state = state.stepped(program)
+    state = plain.run(program, state, 1)
     found = found.then(Summary.of_step(program, state)) else panic("the run took this path")
   }
 

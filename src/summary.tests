@@ -5,10 +5,10 @@ import ./plain
 
 // Summarizes the next steps of a run, or fewer if it stops.
 fn path_from(program: Program, start: State, steps: Int) -> Summary {
-  var path = Summary.of_step(program, start), state = start.stepped(program)
+  var path = Summary.of_step(program, start), state = plain.run(program, start, 1)
   while path.steps < steps and not state.has_stopped(program) {
     path = path.then(Summary.of_step(program, state)) else panic("the run took this path")
-    state = state.stepped(program)
+    state = plain.run(program, state, 1)
   }
 
   path
