@@ -3,6 +3,7 @@
 // It has four counters, which start at 0, and runs a program from its first line. A line either
 // adds to a counter or subtracts 1 from one, and then names the line to run next.
 import ./checked
+import ./meaning
 
 pub const counter_count = 4
 pub const max_lines = 26  // Each line is named by a letter.
@@ -63,6 +64,11 @@ pub fn State.next_exit(self, program: Program) -> Exit {
 // Takes one step. If a number would be too large, it fails and changes nothing.
 pub fn State.step(edit self, program: Program) {
   require @line < program.size
+  claim if succeeds {
+    meaning.snapshot(self) == meaning.step(program, meaning.snapshot(old self))
+  }
+
+  claim if fails { self == old self }
 
   steps = checked.sum(@steps, 1)
   match program[@line] {

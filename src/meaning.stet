@@ -1,0 +1,78 @@
+// What it means to run a program, one step at a time and with numbers that have no limit. The
+// claims about leaps and verdicts are stated in these terms. None of this is ever run.
+import ./machine { Program, State, counter_count }
+
+pub spec data Snapshot { line: Int, counters: [Int; counter_count], steps: Int }
+
+// A number with no limit, for a claim to range over.
+pub spec data Number { value: Int }
+
+pub spec fn snapshot(state: State) -> Snapshot {
+  values = state.counters
+  Snapshot {
+    line: state.line,
+    counters: [values[0], values[1], values[2], values[3]],
+    steps: state.steps,
+  }
+}
+
+pub spec fn is_running(program: Program, now: Snapshot) -> Bool { 0 <= now.line < program.size }
+
+// A machine that has stopped stays as it is, and counts no more steps.
+pub spec fn step(program: Program, now: Snapshot) -> Snapshot {
+  if not is_running(program, now) { return now }
+  var next = Snapshot { ..now, steps: now.steps + 1 }
+  match program[now.line] {
+    :add(counter, amount, line) => {
+      next.counters[counter] += amount
+      next.line = line
+    }
+    :subtract(counter, line, if_zero) => if now.counters[counter] > 0 {
+      next.counters[counter] -= 1
+      next.line = line
+    } else {
+      next.line = if_zero
+    }
+  }
+
+  next
+}
+
+pub spec fn after(program: Program, now: Snapshot, steps: Int) -> Snapshot {
+  if steps <= 0 { now } else { step(program, after(program, now, steps - 1)) }
+}
+
+pub spec fn start() -> Snapshot { Snapshot { line: 0, counters: [0, 0, 0, 0], steps: 0 } }
+
+// Single steps from the start give just this line, these counters and this step count.
+pub spec fn is_reached(program: Program, state: State) -> Bool {
+  after(program, start(), state.steps) == snapshot(state)
+}
+
+pub spec fn never_stops(program: Program, now: Snapshot) -> Bool {
+  every steps: Number { is_running(program, after(program, now, steps.value)) }
+}
+
+pub proof fn after_both(program: Program, now: Snapshot, first: Int, second: Int) {
+  require first >= 0, second >= 0
+  claim after(program, after(program, now, first), second) == after(program, now, first + second)
+}
+
+pub proof fn stays_stopped(program: Program, now: Snapshot, first: Int, second: Int) {
+  require first <= second, not is_running(program, after(program, now, first))
+  claim after(program, now, second) == after(program, now, first)
+}
+
+pub proof fn endless_from_start(program: Program, state: State) {
+  require is_reached(program, state), never_stops(program, snapshot(state))
+  claim never_stops(program, start())
+
+  prove every n: Number { is_running(program, after(program, start(), n.value)) } by {
+    later = Number { value: max(n.value, 0) }
+    after_both(program, start(), state.steps, later.value)
+    prove is_running(program, after(program, snapshot(state), later.value))
+    if not is_running(program, after(program, start(), n.value)) {
+      stays_stopped(program, start(), n.value, state.steps + later.value)
+    }
+  }
+}
