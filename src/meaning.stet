@@ -16,6 +16,20 @@ pub spec fn snapshot(state: State) -> Snapshot {
   }
 }
 
+// Goes to the change's line, and adds its counters and its steps.
+pub spec fn Snapshot.moved(self, change: Snapshot) -> Snapshot {
+  Snapshot {
+    line: change.line,
+    counters: [
+      @counters[0] + change.counters[0],
+      @counters[1] + change.counters[1],
+      @counters[2] + change.counters[2],
+      @counters[3] + change.counters[3],
+    ],
+    steps: @steps + change.steps,
+  }
+}
+
 pub spec fn is_running(program: Program, now: Snapshot) -> Bool { 0 <= now.line < program.size }
 
 // A machine that has stopped stays as it is, and counts no more steps.
@@ -75,4 +89,20 @@ pub proof fn endless_from_start(program: Program, state: State) {
       stays_stopped(program, start(), n.value, state.steps + later.value)
     }
   }
+}
+
+// A machine that's still counting steps after some number of them was running until then.
+pub proof fn ran_until(program: Program, now: Snapshot, earlier: Int, later: Int) {
+  require 0 <= earlier < later, after(program, now, later).steps == now.steps + later
+  claim is_running(program, after(program, now, earlier))
+
+  counts_at_most(program, now, earlier)
+  if not is_running(program, after(program, now, earlier)) {
+    stays_stopped(program, now, earlier, later)
+  }
+}
+
+proof fn counts_at_most(program: Program, now: Snapshot, steps: Int) {
+  require steps >= 0
+  claim after(program, now, steps).steps <= now.steps + steps
 }

@@ -2,11 +2,21 @@
 //
 // One step has a summary, and so do two summaries in a row, and a summary that's repeated. So a
 // path that contains whole loops is summarized in the same way as one that doesn't.
+part proofs/summary
+
 import ./checked
 import ./machine { Count, Counters, Line, Program, State, counter_count }
+import ./meaning { Number, Snapshot, after, is_running, never_stops, snapshot }
 
 // How many rounds of a loop can run.
 pub type Rounds = limited(Count) | forever
+
+pub spec fn Rounds.includes(self, k: Int) -> Bool {
+  match self {
+    :limited(count) => 0 <= k < count
+    :forever => 0 <= k
+  }
+}
 
 pub fn Rounds.fewer(self, other: Rounds) -> Rounds {
   match (self, other) {
@@ -22,13 +32,27 @@ pub data Effect { needs: Count = 0, leaves: Count = 0, is_exact: Bool = false }
 
 pub fn Effect.change(self) -> Int { @leaves - @needs }
 
+pub spec fn Effect.allows(self, value: Int) -> Bool {
+  value == @needs or (value > @needs and not @is_exact)
+}
+
 pub fn Effect.admits(self, value: Int) -> Bool {
+  claim result == @allows(value)
+
   if @is_exact { value == @needs } else { value >= @needs }
 }
 
 // Returns for how many rounds it admits a counter that starts at `value`, and moves by `drift` in
 // each.
 pub fn Effect.rounds_admitted(self, value: Int, drift: Int) -> Rounds {
+  claim if succeeds {
+    every k: Number {
+      if result.includes(k.value) { @allows(value + k.value * drift) }
+    }
+  }
+
+  claim if succeeds and result is :limited(count) { not @allows(value + count * drift) }
+
   if not @admits(value) { return :limited(0) }
   if @is_exact and drift != 0 { return :limited(1) }
   if drift >= 0 { return :forever }
@@ -37,6 +61,8 @@ pub fn Effect.rounds_admitted(self, value: Int, drift: Int) -> Rounds {
 
 // Returns none if no value could pass through both.
 fn Effect.then(self, next: Effect) -> Effect? {
+  claim if succeeds and result is some(both) { both.joins(self, next) }
+
   is_exact = @is_exact or next.is_exact
   surplus = @leaves - next.needs
   if (surplus < 0 and @is_exact) or (surplus > 0 and next.is_exact) { return none }
@@ -50,6 +76,7 @@ fn Effect.then(self, next: Effect) -> Effect? {
 // Returns none if no value could pass through it that many times.
 fn Effect.repeated(self, rounds: Int) -> Effect? {
   require rounds >= 1
+  claim if succeeds and result is some(all) { all.repeats(self, rounds) }
 
   later_change = checked.product(@change().abs(), rounds - 1)
   if @is_exact and later_change != 0 { return none }
@@ -64,9 +91,37 @@ fn Effect.repeated(self, rounds: Int) -> Effect? {
 // it's at line `to`, with the counters that the effects leave.
 pub data Summary { from: Line, to: Line, effects: [Effect; counter_count], steps: Count }
 
+pub spec fn Summary.applies(self, now: Snapshot) -> Bool {
+  now.line == @from and every i in 0..counter_count { @effects[i].allows(now.counters[i]) }
+}
+
+// Where that many rounds of it end, if they all apply.
+pub spec fn Summary.end(self, now: Snapshot, rounds: Int) -> Snapshot {
+  now.moved(Snapshot {
+    line: @to,
+    counters: [
+      rounds * @effects[0].change(),
+      rounds * @effects[1].change(),
+      rounds * @effects[2].change(),
+      rounds * @effects[3].change(),
+    ],
+    steps: rounds * @steps,
+  })
+}
+
+// Wherever it applies, it gives what single steps of this program give.
+pub spec fn Summary.holds(self, program: Program) -> Bool {
+  opaque
+
+  @steps >= 1 and every now: Snapshot {
+    if @applies(now) { after(program, now, @steps) == @end(now, 1) }
+  }
+}
+
 // Summarizes the step that the machine takes next.
 pub fn Summary.of_step(program: Program, state: State) -> Summary {
   require state.line < program.size
+  claim result.holds(program)
 
   (counter, effect, to) = match program[state.line] {
     :add(counter, amount, next) => (counter, Effect { leaves: amount }, next)
@@ -82,6 +137,8 @@ pub fn Summary.of_step(program: Program, state: State) -> Summary {
 
 // Summarizes this path followed by the next. Returns none if no run could follow both.
 pub fn Summary.then(self, next: Summary) -> Summary? {
+  claim if succeeds and result is some(both) { both.joins(self, next) }
+
   if @to != next.from { return none }
   var effects = @effects
   for i in 0..counter_count { effects[i] = try @effects[i].then(next.effects[i]) }
@@ -91,6 +148,7 @@ pub fn Summary.then(self, next: Summary) -> Summary? {
 // Summarizes this path taken `rounds` times in a row. Returns none if no run could do that.
 pub fn Summary.repeated(self, rounds: Int) -> Summary? {
   require rounds >= 1
+  claim if succeeds and result is some(all) { all.repeats(self, rounds) }
 
   if rounds == 1 { return self }
   if @to != @from { return none }
@@ -102,6 +160,7 @@ pub fn Summary.repeated(self, rounds: Int) -> Summary? {
 // Returns how many times in a row the machine follows this loop, if it starts with these counters.
 pub fn Summary.rounds_from(self, counters: Counters) -> Rounds {
   require @from == @to
+  claim if succeeds and result is :forever { @renews(counters) }
 
   var rounds = Rounds.forever
   for i, effect in @effects {
@@ -113,6 +172,9 @@ pub fn Summary.rounds_from(self, counters: Counters) -> Rounds {
 
 // Returns the state at the end of the path, or none if the machine wouldn't follow it from there.
 pub fn Summary.applied(self, state: State) -> State? {
+  claim if succeeds { (result is not none) == @applies(snapshot(state)) }
+  claim if succeeds and result is some(end) { snapshot(end) == @end(snapshot(state), 1) }
+
   if state.line != @from { return none }
   var counters = state.counters
   for i, effect in @effects {

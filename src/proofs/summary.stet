@@ -1,0 +1,119 @@
+// Why summaries that are built from ones that hold also hold.
+part of summary
+
+// It allows only values that pass through both, and changes them as both do.
+pub spec fn Effect.joins(self, first: Effect, second: Effect) -> Bool {
+  @change() == first.change() + second.change()
+    and first.allows(@needs)
+    and second.allows(@needs + first.change())
+    and (@is_exact or not (first.is_exact or second.is_exact))
+}
+
+// It allows only values that pass through the first round and the last.
+pub spec fn Effect.repeats(self, round: Effect, rounds: Int) -> Bool {
+  @change() == rounds * round.change()
+    and round.allows(@needs)
+    and round.allows(@needs + (rounds - 1) * round.change())
+    and @is_exact == round.is_exact
+}
+
+pub spec fn Summary.joins(self, first: Summary, second: Summary) -> Bool {
+  @from == first.from
+    and first.to == second.from
+    and @to == second.to
+    and @steps == first.steps + second.steps
+    and every i in 0..counter_count { @effects[i].joins(first.effects[i], second.effects[i]) }
+}
+
+pub spec fn Summary.repeats(self, round: Summary, rounds: Int) -> Bool {
+  @from == round.from
+    and @to == round.to
+    and (rounds == 1 or @from == @to)
+    and @steps == rounds * round.steps
+    and every i in 0..counter_count { @effects[i].repeats(round.effects[i], rounds) }
+}
+
+// It admits these counters, and uses none of them up.
+pub spec fn Summary.renews(self, counters: Counters) -> Bool {
+  every i in 0..counter_count {
+    @effects[i].allows(counters[i])
+      and @effects[i].allows(counters[i] + @effects[i].change())
+      and @effects[i].change() >= 0
+  }
+}
+
+pub proof fn holds_at(program: Program, path: Summary, now: Snapshot) {
+  require path.holds(program)
+  claim path.steps >= 1
+  claim if path.applies(now) { after(program, now, path.steps) == path.end(now, 1) }
+}
+
+pub proof fn joined_holds(program: Program, first: Summary, second: Summary, both: Summary) {
+  require first.holds(program), second.holds(program), both.joins(first, second)
+  claim both.holds(program)
+
+  prove every now: Snapshot {
+    if both.applies(now) { after(program, now, both.steps) == both.end(now, 1) }
+  } by {
+    holds_at(program, first, now)
+    holds_at(program, second, first.end(now, 1))
+    meaning.after_both(program, now, first.steps, second.steps)
+  }
+}
+
+// A value that moves steadily, and is allowed at both ends, is allowed in between.
+proof fn allowed_between(effect: Effect, value: Int, k: Int, last: Int) {
+  require 0 <= k <= last, effect.allows(value), effect.allows(value + last * effect.change())
+  claim effect.allows(value + k * effect.change())
+}
+
+// If a path applies in its first round and in its last, then all of the rounds run.
+pub proof fn rounds_run(program: Program, round: Summary, now: Snapshot, rounds: Int) {
+  require round.holds(program), rounds >= 1, rounds == 1 or round.from == round.to
+  require round.applies(now)
+  require every i in 0..counter_count {
+    round.effects[i].allows(now.counters[i] + (rounds - 1) * round.effects[i].change())
+  }
+
+  claim after(program, now, rounds * round.steps) == round.end(now, rounds)
+  decreases rounds
+
+  holds_at(program, round, now)
+  if rounds > 1 {
+    prove every i in 0..counter_count {
+      round.effects[i].allows(now.counters[i] + (rounds - 2) * round.effects[i].change())
+    } by {
+      allowed_between(round.effects[i], now.counters[i], rounds - 2, rounds - 1)
+    }
+
+    rounds_run(program, round, now, rounds - 1)
+    holds_at(program, round, round.end(now, rounds - 1))
+    meaning.after_both(program, now, (rounds - 1) * round.steps, round.steps)
+  }
+}
+
+pub proof fn repeated_holds(program: Program, round: Summary, rounds: Int, all: Summary) {
+  require round.holds(program), rounds >= 1, all.repeats(round, rounds)
+  claim all.holds(program)
+
+  holds_at(program, round, meaning.start())
+  prove every now: Snapshot {
+    if all.applies(now) { after(program, now, all.steps) == all.end(now, 1) }
+  } by {
+    rounds_run(program, round, now, rounds)
+  }
+}
+
+pub proof fn renewed_forever(program: Program, round: Summary, state: State) {
+  require round.holds(program), round.from == round.to == state.line, round.renews(state.counters)
+  claim never_stops(program, snapshot(state))
+
+  now = snapshot(state)
+  holds_at(program, round, now)
+  prove every n: Number { is_running(program, after(program, now, n.value)) } by {
+    steps = max(n.value, 0)
+    rounds_run(program, round, now, steps + 1)
+    mul_monotonic(1, round.steps, steps + 1)
+    meaning.ran_until(program, now, steps, (steps + 1) * round.steps)
+  }
+}
