@@ -46,14 +46,14 @@ fn infer_sliding(program: Program, first: [Move], second: [Move], end: Counters)
     Piece { path: first[i].stretch(program).round, times }
   })
 
-  var found = try Slide.verify(pieces, needs, ratio else 1)
-  rounds = found.rounds
+  var found = try Slide.verify(proof_only(program), pieces, needs, ratio else 1)
+  rounds = found.round.rounds
   if rounds is :limited(count) {
     // Any two rounds lie on a straight line. And a loop that multiplies needs no leap, as it can't
     // have many rounds before its numbers are too large.
     if count <= 2 or found.ratio > 1 { return none }
-    found = try Slide.verify(pieces, least_needs(pieces, needs, count))
-    if found.rounds.fewer(rounds) != rounds { return none }
+    found = try Slide.verify(proof_only(program), pieces, least_needs(pieces, needs, count))
+    if found.round.rounds.fewer(rounds) != rounds { return none }
   }
 
   Loop { pattern: :sliding(found), rounds }

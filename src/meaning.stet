@@ -106,3 +106,8 @@ proof fn counts_at_most(program: Program, now: Snapshot, steps: Int) {
   require steps >= 0
   claim after(program, now, steps).steps <= now.steps + steps
 }
+
+pub proof fn never_negative(program: Program, now: Snapshot, steps: Int, counter: Int) {
+  require 0 <= counter < counter_count
+  claim now.counters[counter] < 0 or after(program, now, steps).counters[counter] >= 0
+}

@@ -121,7 +121,8 @@ fn pattern_text(pattern: Pattern) -> Text {
       round_text(round.from, lanes, "a round of {steps(round.steps)}")
     }
     :sliding(found) => {
-      text = round_text(found.line, found.lanes, "round k (from 0) of {linear(found.steps)} steps")
+      round = found.round
+      text = round_text(round.from, round.lanes, "round k (from 0) of {linear(round.steps)} steps")
       if found.ratio == 1 { return text }
       "{text},\n  which leads to round {linear(Linear { first: 1, growth: found.ratio })}"
     }

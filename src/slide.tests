@@ -1,5 +1,4 @@
 import random
-import ./machine { State }
 import ./notation
 import ./plain
 
@@ -28,15 +27,20 @@ fn triangle_pieces(out: Linear, back: Linear) -> List<Piece> {
   ]
 }
 
+fn verify(pieces: [Piece], needs: [Linear; counter_count]) -> Slide? {
+  program = notation.parse(triangle)
+  Slide.verify(proof_only(program), pieces, needs)
+}
+
 fn counting_down(a: Int) -> Slide? {
   down = Linear { first: a, growth: -1 }
-  Slide.verify(triangle_pieces(down, down), [down, Linear {}, Linear {}, Linear {}])
+  verify(triangle_pieces(down, down), [down, Linear {}, Linear {}, Linear {}])
 }
 
 test "inner loops that shrink are added up exactly" {
   found = counting_down(1_000_000) else panic("it's a loop")
-  expect found.rounds == :limited(1_000_000)
-  expect found.steps == Linear { first: 5_000_003, growth: -5 }
+  expect found.round.rounds == :limited(1_000_000)
+  expect found.round.steps == Linear { first: 5_000_003, growth: -5 }
   expect found.summary(1_000_000).applied(State { counters: [1_000_000, 0, 4, 9] })
     == State { counters: [0, 0, 500_000_500_004, 9], steps: 5 * 500_000_500_000 + 3_000_000 }
 }
@@ -52,9 +56,9 @@ test "pieces that don't join up aren't a loop" {
   down = Linear { first: 9, growth: -1 }
   pieces = triangle_pieces(down, down)
   needs = [down, Linear {}, Linear {}, Linear {}]
-  expect Slide.verify(pieces[..3], needs) is none
-  expect Slide.verify([pieces[0], pieces[2]], needs) is none
-  expect Slide.verify([], needs) is none
+  expect verify(pieces[..3], needs) is none
+  expect verify([pieces[0], pieces[2]], needs) is none
+  expect verify([], needs) is none
 }
 
 test "however wrong the guess, each round that's accepted agrees with single steps" (seed: u64) {
@@ -67,8 +71,8 @@ test "however wrong the guess, each round that's accepted agrees with single ste
     }
 
     needs = [guesses[2], Linear { growth: Int(rng.below(9) == 0) }, Linear {}, Linear {}]
-    found = Slide.verify(triangle_pieces(guesses[0], guesses[1]), needs) else continue
-    :limited(rounds) = found.rounds else panic("this program always stops")
+    found = verify(triangle_pieces(guesses[0], guesses[1]), needs) else continue
+    :limited(rounds) = found.round.rounds else panic("this program always stops")
     for count in 1..=rounds {
       start = State { counters: [guesses[2].first, 0, rng.below(5), 0] }
       whole = found.summary(count)
