@@ -1,5 +1,6 @@
 // Infers a loop from two rounds that followed the same path, and works out how long it goes on.
-import ./machine { Amount, Counters, Program, counter_count }
+import ./machine { Amount, Counters, Program, State, counter_count }
+import ./meaning { never_stops, snapshot }
 import ./slide { Linear, Piece, Slide }
 import ./summary { Rounds, Summary }
 import ./trail { Move, Stretch }
@@ -8,27 +9,64 @@ import ./trail { Move, Stretch }
 // or shorter from round to round.
 pub type Pattern = steady(Summary) | sliding(Slide)
 
+pub spec fn Pattern.holds(self, program: Program) -> Bool {
+  match self {
+    :steady(round) => round.holds(program)
+    :sliding(found) => found.holds(program)
+  }
+}
+
 // Its rounds are counted from the first of the two that were seen.
 pub data Loop { pattern: Pattern, rounds: Rounds }
+
+pub spec fn Loop.is_true_of(self, program: Program, start: State) -> Bool {
+  @pattern.holds(program) and if @rounds is :forever { never_stops(program, snapshot(start)) }
+}
 
 // `end` has the counters after the second round. Returns none unless a loop is proved.
 pub fn infer(program: Program, first: [Move], second: [Move], end: Counters) -> Loop? {
   require first.size == second.size, first.size > 0
+  proved require every move in first { move.is_true_of(program) }
+  claim if succeeds and result is some(found) { found.is_true_of(program, first[0].before) }
 
   for i, move in first {
     if move.rounds() != second[i].rounds() { return infer_sliding(program, first, second, end) }
   }
 
-  round = joined(first.size, i => first[i].stretch(program))
-  if round.to != round.from { return none }
-  rounds = round.rounds_from(first[0].before.counters)
+  start = first[0].before
+  round = path_of(program, first)
+  if round.from != start.line or round.to != start.line { return none }
+  rounds = round.rounds_from(start.counters)
   if rounds is :limited(count) and count < 2 { return none }
+  proof {
+    if rounds is :forever { summary.renewed_forever(program, round, start) }
+  }
+
   Loop { pattern: :steady(round), rounds }
+}
+
+// Summarizes moves that the run has just made.
+fn path_of(program: Program, moves: [Move]) -> Summary {
+  proved require every move in moves { move.is_true_of(program) }
+  claim if succeeds { result.holds(program) }
+
+  var path = moves[0].stretch(program).whole()
+  for move in moves[1..] {
+    invariant path.holds(program)
+
+    path = path.then(move.stretch(program).whole()) else panic("the run has taken this path")
+  }
+
+  path
 }
 
 // Guesses that the inner loops, and the counters that the round tests, will go on changing as they
 // did from the first round to the second, or that those changes are multiplied in each round.
 fn infer_sliding(program: Program, first: [Move], second: [Move], end: Counters) -> Loop? {
+  require first.size == second.size, first.size > 0
+  proved require every move in first { move.is_true_of(program) }
+  claim if succeeds and result is some(found) { found.is_true_of(program, first[0].before) }
+
   start = first[0].before.counters
   middle = second[0].before.counters
   var needs = [Linear {}; counter_count], ratio: Amount? = none
@@ -56,6 +94,13 @@ fn infer_sliding(program: Program, first: [Move], second: [Move], end: Counters)
     if found.round.rounds.fewer(rounds) != rounds { return none }
   }
 
+  if not found.starts_at(first[0].before) { panic("the needs were taken from this state") }
+  proof {
+    if rounds is :forever {
+      slide.slides_forever(program, found, snapshot(first[0].before))
+    }
+  }
+
   Loop { pattern: :sliding(found), rounds }
 }
 
@@ -78,29 +123,27 @@ fn least_needs(
 }
 
 fn round_at(pieces: [Piece], k: Int) -> Summary {
-  joined(pieces.size, i => Stretch { round: pieces[i].path, rounds: pieces[i].times.at(k) })
-}
-
-// Summarizes a path that's known to be possible.
-fn joined<E>(count: Size, stretch: fn(Int) -> Stretch fails E) -> Summary {
-  var path = whole(stretch(0))
-  for i in 1..count {
-    path = path.then(whole(stretch(i))) else panic("a run can take this path")
+  paths = pieces.map(piece => Stretch { round: piece.path, rounds: piece.times.at(k) }.whole())
+  var round = paths[0]
+  for path in paths[1..] {
+    round = round.then(path) else panic("this round was verified")
   }
 
-  path
+  round
 }
 
 // Returns the loop's first `rounds` rounds, as one move of an outer loop.
-pub fn Pattern.stretch(self, rounds: Int) -> Stretch {
+pub fn Pattern.stretch(self, program: ProofOnly<Program>, rounds: Int) -> Stretch {
   require rounds >= 1
+  proved require @holds(program)
+  claim if succeeds { result.round.holds(program) }
 
   match self {
     :steady(round) => Stretch { round, rounds }
-    :sliding(found) => Stretch { round: found.summary(rounds), rounds: 1 }
+    :sliding(found) => {
+      all = found.summary(rounds)
+      proof slide.total_holds(program, found, rounds, all)
+      Stretch { round: all, rounds: 1 }
+    }
   }
-}
-
-pub fn whole(stretch: Stretch) -> Summary {
-  stretch.round.repeated(stretch.rounds) else panic("a stretch is made only of rounds that can run")
 }

@@ -3,6 +3,8 @@ import ./checked { TooLarge }
 import ./fence { Fence, Grain }
 import ./loops { Loop, Pattern }
 import ./machine { Count, Exit, Program, State }
+import ./meaning { is_reached, never_stops }
+import ./summary
 import ./trail { Move, Trail }
 
 // Few runs last this many moves, and most of those that do can be fenced in.
@@ -35,11 +37,16 @@ pub fn Leap.steps(self) -> Int { @after.steps - @before.steps }
 // One runner can be used for many programs, which saves allocating a trail for each.
 pub type Runner { state: State = State {}, moves: Count = 0, trail: Trail = Trail.new() }
 
+spec fn Runner.is_true_of(self, program: Program) -> Bool {
+  is_reached(program, @state) and @trail.is_true_of(program)
+}
+
 pub fn Runner.new() -> Runner { Runner {} }
 
 // Runs the program from its start, for at most `budget` moves.
 pub fn Runner.run(edit self, program: Program, budget: Count, on_leap: fn(Leap)) -> Outcome {
   require 1 <= program.size <= machine.max_lines
+  claim is_reached(program, result.state)
 
   @state = State {}
   @moves = 0
@@ -54,12 +61,18 @@ fn can_stop(program: Program) -> Bool {
 }
 
 fn Runner.decide(edit self, program: Program, budget: Count, on_leap: fn(Leap)) -> Verdict {
+  proved require @is_true_of(program)
+  claim @is_true_of(program)
+
   early = @run_and_fence(program, min(budget, early_moves), on_leap)
   if early != :undecided(:budget) or budget <= early_moves { return early }
   @run_and_fence(program, budget, on_leap)
 }
 
 fn Runner.run_and_fence(edit self, program: Program, moves: Count, on_leap: fn(Leap)) -> Verdict {
+  proved require @is_true_of(program)
+  claim @is_true_of(program)
+
   verdict = @run_until(program, moves, on_leap)
   if verdict is not :undecided(_) { return verdict }
   for grain in grains {
@@ -70,6 +83,9 @@ fn Runner.run_and_fence(edit self, program: Program, moves: Count, on_leap: fn(L
 }
 
 fn Runner.run_until(edit self, program: Program, moves: Count, on_leap: fn(Leap)) -> Verdict {
+  proved require @is_true_of(program)
+  claim @is_true_of(program)
+
   while @moves < moves {
     @moves += 1
     verdict = @move(program, on_leap) catch TooLarge {} { return :undecided(:number_size) }
@@ -82,6 +98,9 @@ fn Runner.run_until(edit self, program: Program, moves: Count, on_leap: fn(Leap)
 // Takes a leap if the trail ends in a loop, and otherwise a step. Returns a verdict if that settles
 // the run.
 fn Runner.move(edit self, program: Program, on_leap: fn(Leap)) -> Verdict? {
+  proved require @is_true_of(program)
+  claim @is_true_of(program)
+
   (found, period) = @find_loop(program) else return @step(program)
   :limited(rounds) = found.rounds else return :endless(:endless_loop(found.pattern))
 
@@ -89,8 +108,10 @@ fn Runner.move(edit self, program: Program, on_leap: fn(Leap)) -> Verdict? {
   seen = @trail.moves.last_items(2 * period)
   before = seen[0].before
   depth = 1 + (seen.max_by(move => move.depth)?.depth else 0)
-  stretch = found.pattern.stretch(rounds)
-  @state = loops.whole(stretch).applied(before) else panic("the loop was proved from this state")
+  stretch = found.pattern.stretch(proof_only(program), rounds)
+  whole = stretch.whole()
+  @state = whole.applied(before) else panic("the loop was proved from this state")
+  proof summary.end_is_reached(program, whole, before, @state)
   @trail.fold(2 * period, Move { before, leap: stretch, depth }, stretch.round)
   on_leap(Leap { pattern: found.pattern, rounds, depth, before, after: @state })
   none
@@ -98,6 +119,12 @@ fn Runner.move(edit self, program: Program, on_leap: fn(Leap)) -> Verdict? {
 
 // Returns the shortest loop that the trail ends in, and the number of moves in its round.
 fn Runner.find_loop(self, program: Program) -> (Loop, Size)? {
+  proved require @is_true_of(program)
+  claim if succeeds and result is some((found, period)) {
+    0 < 2 * period <= @trail.moves.size
+      and found.is_true_of(program, @trail.moves[@trail.moves.size - 2 * period].before)
+  }
+
   var period = 0
   loop {
     period = try @trail.next_period(period)
@@ -109,6 +136,9 @@ fn Runner.find_loop(self, program: Program) -> (Loop, Size)? {
 }
 
 fn Runner.step(edit self, program: Program) -> Verdict? {
+  proved require @is_true_of(program)
+  claim @is_true_of(program)
+
   exit = @state.next_exit(program)
   @trail.add_step(@state, exit)
   @state.step(program)

@@ -4,6 +4,7 @@
 // stays short, and looks the same in each round however long its inner loops ran.
 import splitmix
 import ./machine { Counter, Exit, Program, State }
+import ./meaning { is_reached }
 import ./summary { Summary }
 
 // The most moves that a round can have and still be noticed.
@@ -12,12 +13,25 @@ const max_period = 64
 // A summary that's applied `rounds` times in a row.
 pub data Stretch { round: Summary, rounds: Int } where rounds >= 1
 
+pub fn Stretch.whole(self) -> Summary {
+  claim if succeeds { result.repeats(@round, @rounds) }
+
+  @round.repeated(@rounds) else panic("a stretch is made only of rounds that can run")
+}
+
 // Without a leap, it's a single step. Its depth is how many loops are nested in it.
 pub data Move { before: State, leap: Stretch? = none, depth: Size = 0 }
+
+// It starts from a state that the run really reaches, and its summary holds.
+pub spec fn Move.is_true_of(self, program: Program) -> Bool {
+  is_reached(program, @before) and if @leap is some(leap) { leap.round.holds(program) }
+}
 
 pub fn Move.rounds(self) -> Int { @leap?.rounds else 1 }
 
 pub fn Move.stretch(self, program: Program) -> Stretch {
+  claim if @is_true_of(program) { result.round.holds(program) }
+
   @leap else Stretch { round: Summary.of_step(program, @before), rounds: 1 }
 }
 
@@ -37,6 +51,10 @@ pub type Trail { pub readonly moves: List<Move> = [], shapes: List<u64> = [] }
   where moves.size == shapes.size
 
 pub fn Trail.new() -> Trail { Trail {} }
+
+pub spec fn Trail.is_true_of(self, program: Program) -> Bool {
+  every move in @moves { move.is_true_of(program) }
+}
 
 pub fn Trail.clear(edit self) { @truncate(0) }
 

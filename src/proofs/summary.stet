@@ -50,6 +50,8 @@ pub proof fn holds_at(program: Program, path: Summary, now: Snapshot) {
 
 pub proof fn joined_holds(program: Program, first: Summary, second: Summary, both: Summary) {
   require first.holds(program), second.holds(program), both.joins(first, second)
+
+  about first.holds(program), both.joins(first, second)
   claim both.holds(program)
 
   prove every now: Snapshot {
@@ -94,6 +96,8 @@ pub proof fn rounds_run(program: Program, round: Summary, now: Snapshot, rounds:
 
 pub proof fn repeated_holds(program: Program, round: Summary, rounds: Int, all: Summary) {
   require round.holds(program), rounds >= 1, all.repeats(round, rounds)
+
+  about round.holds(program), all.repeats(round, rounds)
   claim all.holds(program)
 
   holds_at(program, round, meaning.start())
@@ -116,4 +120,14 @@ pub proof fn renewed_forever(program: Program, round: Summary, state: State) {
     mul_monotonic(1, round.steps, steps + 1)
     meaning.ran_until(program, now, steps, (steps + 1) * round.steps)
   }
+}
+
+// Applying a summary to a state that the run reaches gives another one.
+pub proof fn end_is_reached(program: Program, path: Summary, before: State, end: State) {
+  require path.holds(program), meaning.is_reached(program, before)
+  require path.applies(snapshot(before)), snapshot(end) == path.end(snapshot(before), 1)
+  claim meaning.is_reached(program, end)
+
+  holds_at(program, path, snapshot(before))
+  meaning.after_both(program, meaning.start(), before.steps, path.steps)
 }
