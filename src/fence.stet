@@ -4,7 +4,10 @@
 // A counter's value is blurred, so that a large one is known only by its remainder. That leaves
 // finitely many cells for the machine to be in. If no stop can be reached from the current cell,
 // whichever values the cells stand for, then the real machine can't reach one either.
+part proofs/fence
+
 import ./machine { Amount, Count, Counters, Line, Program, State, counter_count }
+import ./meaning { Number, Snapshot, after, is_running, never_stops, snapshot }
 
 // Past this, a fence is given up.
 const max_cells = 5000
@@ -14,17 +17,23 @@ pub data Grain { exact_below: Amount, modulus: Amount } where exact_below <= 100
 
 // Returns the smallest value that can't be told from this one.
 fn Grain.blur(self, value: Count) -> Count {
+  claim result == @blurred(value)
+
   if value < @exact_below { value } else { @exact_below + (value - @exact_below) % @modulus }
 }
 
 // Returns the blur of a sum, without forming a sum that may be too large.
 fn Grain.blur_sum(self, value: Count, amount: Count) -> Count {
+  claim result == @blurred(@blurred(value) + @blurred(amount))
+
   @blur(@blur(value) + @blur(amount))
 }
 
 data Cell { line: Line, counters: Counters }
 
 fn Grain.cell(self, state: State) -> Cell {
+  claim @covers(result, snapshot(state))
+
   var counters = state.counters
   for i in 0..counter_count { counters[i] = @blur(state.counters[i]) }
   Cell { line: state.line, counters }
@@ -34,21 +43,30 @@ pub data Fence { grain: Grain, cells: Size }
 
 // Returns none if a stop can't be ruled out at this grain.
 pub fn Fence.around(program: Program, state: State, grain: Grain) -> Fence? {
+  claim if result is not none { never_stops(program, snapshot(state)) }
+
   start = grain.cell(state)
   var inside = Set.of([start]), waiting: List<Cell> = [start]
   while waiting.pop() is some(cell) {
+    invariant inside.has(start)
+    invariant every each in inside { waiting.has(each) or grain.stays_in(program, each, inside) }
+
     if cell.line >= program.size or inside.size > max_cells { return none }
-    for next in cell.successors(program, grain) {
-      if inside.add(next) { waiting.push(next) }
-    }
+    [one, other] = cell.successors(program, grain)
+    if inside.add(one) { waiting.push(one) }
+    if inside.add(other) { waiting.push(other) }
   }
 
+  proof fenced_forever(program, grain, inside, start, snapshot(state))
   Fence { grain, cells: inside.size }
 }
 
 // Returns the cells that one step can lead to. If there's only one, it's given twice.
 fn Cell.successors(self, program: Program, grain: Grain) -> [Cell; 2] {
   require @line < program.size
+  claim grain.leads_to(program, self, result[0], result[1]) by {
+    successors_cover(program, grain, self, result[0], result[1])
+  }
 
   counter = program[@line].counter()
   value = @counters[counter]

@@ -11,7 +11,7 @@ pub type Pattern = steady(Summary) | sliding(Slide)
 
 pub spec fn Pattern.holds(self, program: Program) -> Bool {
   match self {
-    :steady(round) => round.holds(program)
+    :steady(round) => round.holds(program) and round.from == round.to
     :sliding(found) => found.holds(program)
   }
 }
@@ -136,7 +136,9 @@ fn round_at(pieces: [Piece], k: Int) -> Summary {
 pub fn Pattern.stretch(self, program: ProofOnly<Program>, rounds: Int) -> Stretch {
   require rounds >= 1
   proved require @holds(program)
-  claim if succeeds { result.round.holds(program) }
+  claim if succeeds {
+    result.round.holds(program) and result.round.from == result.round.to
+  }
 
   match self {
     :steady(round) => Stretch { round, rounds }

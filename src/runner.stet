@@ -27,6 +27,15 @@ pub type Proof = no_stop | endless_loop(Pattern) | fenced(Fence)
 pub type Limit = budget | number_size
 pub type Verdict = stops(Exit) | endless(Proof) | undecided(Limit)
 
+// The verdict is right about a run that has got to this state.
+pub spec fn Verdict.is_true_of(self, program: Program, state: State) -> Bool {
+  match self {
+    :stops(_) => state.line >= program.size
+    :endless(_) => never_stops(program, meaning.start())
+    :undecided(_) => state.line < program.size
+  }
+}
+
 // The state is the last one that the run reached. A move is one step or one leap.
 pub data Outcome { verdict: Verdict, state: State, moves: Count }
 
@@ -47,6 +56,7 @@ pub fn Runner.new() -> Runner { Runner {} }
 pub fn Runner.run(edit self, program: Program, budget: Count, on_leap: fn(Leap)) -> Outcome {
   require 1 <= program.size <= machine.max_lines
   claim is_reached(program, result.state)
+  claim result.verdict.is_true_of(program, result.state)
 
   @state = State {}
   @moves = 0
@@ -57,12 +67,15 @@ pub fn Runner.run(edit self, program: Program, budget: Count, on_leap: fn(Leap))
 }
 
 fn can_stop(program: Program) -> Bool {
+  claim if not result and program.size > 0 { never_stops(program, meaning.start()) }
+
   program.any(instruction => instruction.targets().any(line => line >= program.size))
 }
 
 fn Runner.decide(edit self, program: Program, budget: Count, on_leap: fn(Leap)) -> Verdict {
-  proved require @is_true_of(program)
+  proved require @is_true_of(program), @state.line < program.size
   claim @is_true_of(program)
+  claim result.is_true_of(program, @state)
 
   early = @run_and_fence(program, min(budget, early_moves), on_leap)
   if early != :undecided(:budget) or budget <= early_moves { return early }
@@ -70,21 +83,26 @@ fn Runner.decide(edit self, program: Program, budget: Count, on_leap: fn(Leap)) 
 }
 
 fn Runner.run_and_fence(edit self, program: Program, moves: Count, on_leap: fn(Leap)) -> Verdict {
-  proved require @is_true_of(program)
+  proved require @is_true_of(program), @state.line < program.size
   claim @is_true_of(program)
+  claim result.is_true_of(program, @state)
 
   verdict = @run_until(program, moves, on_leap)
   if verdict is not :undecided(_) { return verdict }
   for grain in grains {
-    if Fence.around(program, @state, grain) is some(found) { return :endless(:fenced(found)) }
+    if Fence.around(program, @state, grain) is some(found) {
+      proof meaning.endless_from_start(program, @state)
+      return :endless(:fenced(found))
+    }
   }
 
   verdict
 }
 
 fn Runner.run_until(edit self, program: Program, moves: Count, on_leap: fn(Leap)) -> Verdict {
-  proved require @is_true_of(program)
+  proved require @is_true_of(program), @state.line < program.size
   claim @is_true_of(program)
+  claim result.is_true_of(program, @state)
 
   while @moves < moves {
     @moves += 1
@@ -98,15 +116,23 @@ fn Runner.run_until(edit self, program: Program, moves: Count, on_leap: fn(Leap)
 // Takes a leap if the trail ends in a loop, and otherwise a step. Returns a verdict if that settles
 // the run.
 fn Runner.move(edit self, program: Program, on_leap: fn(Leap)) -> Verdict? {
-  proved require @is_true_of(program)
+  proved require @is_true_of(program), @state.line < program.size
   claim @is_true_of(program)
+  claim if succeeds and result is some(verdict) {
+    verdict.is_true_of(program, @state)
+  } else {
+    @state.line < program.size
+  }
 
   (found, period) = @find_loop(program) else return @step(program)
-  :limited(rounds) = found.rounds else return :endless(:endless_loop(found.pattern))
-
-  // The leap starts from the first round that was seen, so that it replaces the whole loop.
   seen = @trail.moves.last_items(2 * period)
   before = seen[0].before
+  :limited(rounds) = found.rounds else {
+    proof meaning.endless_from_start(program, before)
+    return :endless(:endless_loop(found.pattern))
+  }
+
+  // The leap starts from the first round that was seen, so that it replaces the whole loop.
   depth = 1 + (seen.max_by(move => move.depth)?.depth else 0)
   stretch = found.pattern.stretch(proof_only(program), rounds)
   whole = stretch.whole()
@@ -136,8 +162,13 @@ fn Runner.find_loop(self, program: Program) -> (Loop, Size)? {
 }
 
 fn Runner.step(edit self, program: Program) -> Verdict? {
-  proved require @is_true_of(program)
+  proved require @is_true_of(program), @state.line < program.size
   claim @is_true_of(program)
+  claim if succeeds and result is some(verdict) {
+    verdict.is_true_of(program, @state)
+  } else {
+    @state.line < program.size
+  }
 
   exit = @state.next_exit(program)
   @trail.add_step(@state, exit)

@@ -127,7 +127,9 @@ pub proof fn end_is_reached(program: Program, path: Summary, before: State, end:
   require path.holds(program), meaning.is_reached(program, before)
   require path.applies(snapshot(before)), snapshot(end) == path.end(snapshot(before), 1)
   claim meaning.is_reached(program, end)
+  claim before.line < program.size
 
   holds_at(program, path, snapshot(before))
   meaning.after_both(program, meaning.start(), before.steps, path.steps)
+  meaning.ran_until(program, snapshot(before), 0, path.steps)
 }
