@@ -2,6 +2,7 @@
 import parallel
 import ./candidates { Candidate, Space }
 import ./machine { Count, Program }
+import ./meaning { is_reached, stops_after }
 import ./runner { Limit, Outcome, Runner }
 
 // The search is split into about this many jobs, whose sizes vary a lot. The number doesn't depend
@@ -11,7 +12,9 @@ const job_count = 4096
 // `listed` is how many of each length's undecided programs to keep.
 pub data Plan { space: Space, budget: Count, listed: Count }
 
-pub data Champion { program: Candidate, steps: Count }
+pub type Champion { pub readonly program: Candidate, pub readonly steps: Count }
+  claim stops_after(@program, @steps)
+
 pub data Holdout { program: Candidate, limit: Limit }
 
 // The results for the candidates of one length.
@@ -26,6 +29,9 @@ pub data Tally {
 pub fn Tally.candidates(self) -> Int { @stopping + @endless + @undecided }
 
 fn Tally.record(edit self, program: Program, outcome: Outcome, listed: Count) {
+  proved require is_reached(program, outcome.state)
+  proved require outcome.verdict.is_true_of(program, outcome.state)
+
   match outcome.verdict {
     :stops(_) => {
       @stopping += 1
@@ -41,6 +47,8 @@ fn Tally.record(edit self, program: Program, outcome: Outcome, listed: Count) {
 
 // In a tie, the champion keeps its title.
 fn Tally.challenge(edit self, program: Program, steps: Count) {
+  proved require stops_after(program, steps)
+
   if @champion is some(holder) and holder.steps >= steps { return }
   @champion = Champion { program, steps }
 }

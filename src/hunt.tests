@@ -1,4 +1,5 @@
 import ./machine { State }
+import ./notation
 import ./plain
 
 fn plan_for(length: Int, gain: Int, budget: Count = 1000) -> Plan {
@@ -55,7 +56,7 @@ test "a small budget leaves programs undecided, and they can't be champion" {
 }
 
 test "in a tie the shorter program is champion" {
-  short = Champion { program: [:add(0, 1, machine.stop)], steps: 5 }
-  long = Champion { program: short.program + short.program, steps: 5 }
+  short = Champion { program: notation.parse("a+3B a-B."), steps: 5 }
+  long = Champion { program: notation.parse("a+2B a-BC a+2."), steps: 5 }
   expect total([Tally { champion: short }, Tally { champion: long }], 0).champion == short
 }

@@ -63,6 +63,11 @@ pub spec fn is_reached(program: Program, state: State) -> Bool {
   after(program, start(), state.steps) == snapshot(state)
 }
 
+pub spec fn stops_after(program: Program, steps: Int) -> Bool {
+  end = after(program, start(), steps)
+  end.steps == steps and not is_running(program, end)
+}
+
 pub spec fn never_stops(program: Program, now: Snapshot) -> Bool {
   every steps: Number { is_running(program, after(program, now, steps.value)) }
 }
