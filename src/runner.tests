@@ -118,3 +118,18 @@ test "every leap and every verdict agrees with single steps" (seed: u64) {
     }
   }
 }
+
+// The proofs only cover runs that return, so this looks for panics, near the limits of an Int.
+test "no program makes the runner panic, however large its amounts" (seed: u64) {
+  var rng = random.new(seed), runner = Runner.new()
+  for _ in 0..10 {
+    var program = plain.random_program(edit rng)
+    for edit instruction in program {
+      if instruction is :add(counter, _, next) and rng.below(2) == 0 {
+        instruction = :add(counter, Int.max_value() >> rng.below(63), next)
+      }
+    }
+
+    expect runner.run(program, 300, _ => {}).moves <= 300
+  }
+}
