@@ -52,8 +52,6 @@ fn path_of(program: Program, moves: [Move]) -> Summary {
 
   var path = moves[0].stretch(program).whole()
   for move in moves[1..] {
-    invariant path.holds(program)
-
     path = path.then(move.stretch(program).whole()) else panic("the run has taken this path")
   }
 

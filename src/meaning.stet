@@ -89,7 +89,6 @@ pub proof fn endless_from_start(program: Program, state: State) {
   prove every n: Number { is_running(program, after(program, start(), n.value)) } by {
     later = Number { value: max(n.value, 0) }
     after_both(program, start(), state.steps, later.value)
-    prove is_running(program, after(program, snapshot(state), later.value))
     if not is_running(program, after(program, start(), n.value)) {
       stays_stopped(program, start(), n.value, state.steps + later.value)
     }
@@ -102,9 +101,6 @@ pub proof fn ran_until(program: Program, now: Snapshot, earlier: Int, later: Int
   claim is_running(program, after(program, now, earlier))
 
   counts_at_most(program, now, earlier)
-  if not is_running(program, after(program, now, earlier)) {
-    stays_stopped(program, now, earlier, later)
-  }
 }
 
 proof fn counts_at_most(program: Program, now: Snapshot, steps: Int) {

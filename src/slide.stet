@@ -122,8 +122,8 @@ pub fn Slide.verify(
     lanes: arrays.map(needs, each => Lane { needs: each }),
   }
 
-  proof empty_holds(program, round)
   for index, piece in pieces {
+    // The pieces so far hold in every round that's left, and take a step once there are any.
     invariant round.holds(program, min(index, 1))
 
     longer = try round.then(piece)

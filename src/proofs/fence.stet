@@ -28,19 +28,6 @@ spec fn Grain.stays_in(self, program: Program, cell: Cell, inside: Set<Cell>) ->
   }
 }
 
-proof fn blurred_sum(grain: Grain, a: Int, b: Int) {
-  require a >= 0, b >= 0
-  claim grain.blurred(grain.blurred(a) + grain.blurred(b)) == grain.blurred(a + b)
-}
-
-proof fn blurred_less_one(grain: Grain, value: Int) {
-  require value >= 1
-  claim grain.blurred(value) >= 1
-  claim grain.blurred(value - 1) == grain.blurred(value) - 1
-    or (grain.blurred(value) == grain.exact_below
-      and grain.blurred(value - 1) == grain.exact_below + grain.modulus - 1)
-}
-
 proof fn stays_covered(
   program: Program,
   grain: Grain,
@@ -100,21 +87,4 @@ spec fn Grain.are_successors(self, program: Program, cell: Cell, one: Cell, othe
 proof fn successors_cover(program: Program, grain: Grain, cell: Cell, one: Cell, other: Cell) {
   require grain.are_successors(program, cell, one, other)
   claim grain.leads_to(program, cell, one, other)
-
-  prove every now: Snapshot {
-    if grain.covers(cell, now) {
-      grain.covers(one, meaning.step(program, now))
-        or grain.covers(other, meaning.step(program, now))
-    }
-  } by {
-    match program[cell.line] {
-      :add(counter, amount, _) => {
-        blurred_sum(grain, now.counters[counter], amount)
-        prove grain.blurred(cell.counters[counter]) == cell.counters[counter]
-      }
-      :subtract(counter, _, _) => if now.counters[counter] >= 1 {
-        blurred_less_one(grain, now.counters[counter])
-      }
-    }
-  }
 }

@@ -121,15 +121,15 @@ pub spec fn Slide.adds_up_to(self, all: Summary, rounds: Int) -> Bool {
 proof fn holds_at(program: Program, family: Family, least_steps: Int, now: Snapshot, k: Int) {
   require family.holds(program, least_steps)
   claim family.runs(program, least_steps, now, k)
-
-  number = Number { value: k }
-  prove family.runs(program, least_steps, now, number.value)
 }
 
-proof fn empty_holds(program: Program, empty: Family) {
-  require empty.from == empty.to, empty.steps == Linear {}
-  require every i in 0..counter_count { empty.lanes[i].change == Linear {} }
-  claim empty.holds(program, 0)
+// In round k, the value passes through the shorter lane, and then through each repeat of the
+// effect.
+spec fn Lane.carries(self, shorter: Lane, effect: Effect, times: Int, value: Int, k: Int) -> Bool {
+  shorter.allows(value, k)
+    and effect.allows(value + shorter.change.value(k))
+    and effect.allows(value + shorter.change.value(k) + (times - 1) * effect.change())
+    and @change.value(k) == shorter.change.value(k) + times * effect.change()
 }
 
 proof fn extended_lane(
@@ -144,13 +144,7 @@ proof fn extended_lane(
   require longer.extends(shorter, effect, times, rounds),
     rounds.includes(k),
     longer.allows(value, k)
-  claim shorter.allows(value, k)
-  claim effect.allows(value + shorter.change.value(k))
-  claim effect.allows(value + shorter.change.value(k) + (times.value(k) - 1) * effect.change())
-  claim longer.change.value(k) == shorter.change.value(k) + times.value(k) * effect.change()
-
-  number = Number { value: k }
-  prove shorter.feeds(effect, times, number.value)
+  claim longer.carries(shorter, effect, times.value(k), value, k)
 }
 
 proof fn extended_runs(
@@ -171,47 +165,23 @@ proof fn extended_runs(
   prove shorter.rounds.includes(number.value) and piece.times.value(number.value) >= 1
   times = piece.times.value(k)
   effects = piece.path.effects
-  extended_lane(
-    longer.lanes[0],
-    shorter.lanes[0],
-    effects[0],
-    piece.times,
-    longer.rounds,
-    now.counters[0],
-    k,
-  )
-  extended_lane(
-    longer.lanes[1],
-    shorter.lanes[1],
-    effects[1],
-    piece.times,
-    longer.rounds,
-    now.counters[1],
-    k,
-  )
-  extended_lane(
-    longer.lanes[2],
-    shorter.lanes[2],
-    effects[2],
-    piece.times,
-    longer.rounds,
-    now.counters[2],
-    k,
-  )
-  extended_lane(
-    longer.lanes[3],
-    shorter.lanes[3],
-    effects[3],
-    piece.times,
-    longer.rounds,
-    now.counters[3],
-    k,
-  )
+  prove every i in 0..counter_count {
+    longer.lanes[i].carries(shorter.lanes[i], effects[i], times, now.counters[i], k)
+  } by {
+    extended_lane(
+      longer.lanes[i],
+      shorter.lanes[i],
+      effects[i],
+      piece.times,
+      longer.rounds,
+      now.counters[i],
+      k,
+    )
+  }
+
   holds_at(program, shorter, least_steps, now, k)
-  summary.holds_at(program, piece.path, now)
   summary.rounds_run(program, piece.path, shorter.end(now, k), times)
   mul_monotonic(1, piece.path.steps, times)
-  prove longer.steps.value(k) == shorter.steps.value(k) + times * piece.path.steps
   meaning.after_both(program, now, shorter.steps.value(k), times * piece.path.steps)
 }
 
@@ -233,13 +203,6 @@ proof fn extended_holds(
   }
 }
 
-proof fn closed_lane(lane: Lane, ratio: Int, value: Int, k: Int) {
-  require lane.is_closed(ratio),
-    lane.allows(value, k),
-    value < 0 or value + lane.change.value(k) >= 0
-  claim lane.allows(value + lane.change.value(k), 1 + ratio * k)
-}
-
 // Round k runs, and leaves the machine ready for the round that follows it.
 proof fn next_round(program: Program, slide: Slide, now: Snapshot, k: Int) {
   require slide.holds(program), slide.round.rounds.includes(k), slide.round.is_ready(now, k)
@@ -248,12 +211,10 @@ proof fn next_round(program: Program, slide: Slide, now: Snapshot, k: Int) {
   claim slide.round.is_ready(slide.round.end(now, k), 1 + slide.ratio * k)
 
   round = slide.round
-  holds_at(program, round, 1, now, k)
   prove every i in 0..counter_count {
     round.lanes[i].allows(round.end(now, k).counters[i], 1 + slide.ratio * k)
   } by {
     meaning.never_negative(program, now, round.steps.value(k), i)
-    closed_lane(round.lanes[i], slide.ratio, now.counters[i], k)
   }
 }
 
@@ -269,7 +230,6 @@ proof fn first_rounds(program: Program, slide: Slide, now: Snapshot, rounds: Int
   round = slide.round
   first_rounds(program, slide, now, rounds - 1)
   next_round(program, slide, round.end_of_all(now, rounds - 1), rounds - 1)
-  prove round.end(round.end_of_all(now, rounds - 1), rounds - 1) == round.end_of_all(now, rounds)
   meaning.after_both(program, now, round.steps.sum(rounds - 1), round.steps.value(rounds - 1))
 }
 

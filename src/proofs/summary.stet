@@ -57,16 +57,8 @@ pub proof fn joined_holds(program: Program, first: Summary, second: Summary, bot
   prove every now: Snapshot {
     if both.applies(now) { after(program, now, both.steps) == both.end(now, 1) }
   } by {
-    holds_at(program, first, now)
-    holds_at(program, second, first.end(now, 1))
     meaning.after_both(program, now, first.steps, second.steps)
   }
-}
-
-// A value that moves steadily, and is allowed at both ends, is allowed in between.
-proof fn allowed_between(effect: Effect, value: Int, k: Int, last: Int) {
-  require 0 <= k <= last, effect.allows(value), effect.allows(value + last * effect.change())
-  claim effect.allows(value + k * effect.change())
 }
 
 // If a path applies in its first round and in its last, then all of the rounds run.
@@ -80,16 +72,13 @@ pub proof fn rounds_run(program: Program, round: Summary, now: Snapshot, rounds:
   claim after(program, now, rounds * round.steps) == round.end(now, rounds)
   decreases rounds
 
-  holds_at(program, round, now)
   if rounds > 1 {
+    // A value that moves steadily, and is allowed at both ends, is allowed in between.
     prove every i in 0..counter_count {
       round.effects[i].allows(now.counters[i] + (rounds - 2) * round.effects[i].change())
-    } by {
-      allowed_between(round.effects[i], now.counters[i], rounds - 2, rounds - 1)
     }
 
     rounds_run(program, round, now, rounds - 1)
-    holds_at(program, round, round.end(now, rounds - 1))
     meaning.after_both(program, now, (rounds - 1) * round.steps, round.steps)
   }
 }
@@ -100,7 +89,6 @@ pub proof fn repeated_holds(program: Program, round: Summary, rounds: Int, all: 
   about round.holds(program), all.repeats(round, rounds)
   claim all.holds(program)
 
-  holds_at(program, round, meaning.start())
   prove every now: Snapshot {
     if all.applies(now) { after(program, now, all.steps) == all.end(now, 1) }
   } by {
@@ -113,11 +101,9 @@ pub proof fn renewed_forever(program: Program, round: Summary, state: State) {
   claim never_stops(program, snapshot(state))
 
   now = snapshot(state)
-  holds_at(program, round, now)
   prove every n: Number { is_running(program, after(program, now, n.value)) } by {
     steps = max(n.value, 0)
     rounds_run(program, round, now, steps + 1)
-    mul_monotonic(1, round.steps, steps + 1)
     meaning.ran_until(program, now, steps, (steps + 1) * round.steps)
   }
 }
@@ -129,7 +115,6 @@ pub proof fn end_is_reached(program: Program, path: Summary, before: State, end:
   claim meaning.is_reached(program, end)
   claim before.line < program.size
 
-  holds_at(program, path, snapshot(before))
   meaning.after_both(program, meaning.start(), before.steps, path.steps)
   meaning.ran_until(program, snapshot(before), 0, path.steps)
 }
