@@ -8,7 +8,6 @@
 // to round 1 + ratio * k. If the conditions hold all along the lines, that loop is endless too.
 part proofs/slide
 
-import arrays
 import ./checked
 import ./machine { Amount, Line, Program, State, counter_count }
 import ./meaning { Number, Snapshot, after, is_running, never_stops, snapshot }
@@ -116,12 +115,10 @@ pub fn Slide.verify(
   claim if succeeds and result is some(found) { found.holds(program) and found.ratio == ratio }
 
   line = (try pieces.first()).path.from
-  var round = Family {
-    from: line,
-    to: line,
-    lanes: arrays.map(needs, each => Lane { needs: each }),
-  }
+  var lanes = [Lane { needs: Linear {} }; counter_count]
+  for i in 0..counter_count { lanes[i].needs = needs[i] }
 
+  var round = Family { from: line, to: line, lanes }
   for index, piece in pieces {
     // The pieces so far hold in every round that's left, and take a step once there are any.
     invariant round.holds(program, min(index, 1))
