@@ -14,3 +14,12 @@
 5. The hunt tries no program twice under different names for its lines or counters.
 6. The champion really stops, and no candidate that was shown to stop takes more steps.
 7. A run that uses up its budget with no proof either way is reported as undecided.
+
+## Other rules
+- Of programs that tie for champion, a shorter one wins. At one length, the first that's found does,
+  and that's the same on any number of cores.
+- The step that jumps to a stop is counted, and so is a subtraction that finds 0.
+- A program that has used up its budget is still called endless if a fence proves that it is.
+- An undecided candidate isn't extended, so it stands for all the programs that begin as it does.
+- A loop is only noticed if its round has at most 64 moves, counting each inner loop as one.
+- Every verdict exits with 0. A bad program or option exits with 2.
