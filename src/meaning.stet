@@ -112,3 +112,31 @@ pub proof fn never_negative(program: Program, now: Snapshot, steps: Int, counter
   require 0 <= counter < counter_count
   claim now.counters[counter] < 0 or after(program, now, steps).counters[counter] >= 0
 }
+
+pub spec fn has_no_stop(program: Program) -> Bool {
+  every instruction in program {
+    match instruction {
+      :add(_, _, next) => next < program.size
+      :subtract(_, next, if_zero) => next < program.size and if_zero < program.size
+    }
+  }
+}
+
+proof fn runs_without_stop(program: Program, steps: Int) {
+  require program.size > 0, has_no_stop(program)
+  claim is_running(program, after(program, start(), steps))
+  decreases max(steps, 0)
+
+  // Each step goes from one of the program's lines to another.
+  if steps > 0 { runs_without_stop(program, steps - 1) }
+}
+
+pub proof fn endless_without_stop(program: Program) {
+  require program.size > 0, has_no_stop(program)
+  claim never_stops(program, start())
+
+  // It's still running after any number of steps.
+  prove every n: Number { is_running(program, after(program, start(), n.value)) } by {
+    runs_without_stop(program, n.value)
+  }
+}

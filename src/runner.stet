@@ -67,7 +67,10 @@ pub fn Runner.run(edit self, program: Program, budget: Count, on_leap: fn(Leap))
 }
 
 fn can_stop(program: Program) -> Bool {
-  claim if not result and program.size > 0 { never_stops(program, meaning.start()) }
+  claim if not result and program.size > 0 { never_stops(program, meaning.start()) } by {
+    // The prover finds this induction by itself, but only after a long search.
+    meaning.endless_without_stop(program)
+  }
 
   program.any(instruction => instruction.targets().any(line => line >= program.size))
 }
