@@ -132,21 +132,6 @@ spec fn Lane.carries(self, shorter: Lane, effect: Effect, times: Int, value: Int
     and @change.value(k) == shorter.change.value(k) + times * effect.change()
 }
 
-proof fn extended_lane(
-  longer: Lane,
-  shorter: Lane,
-  effect: Effect,
-  times: Linear,
-  rounds: Rounds,
-  value: Int,
-  k: Int,
-) {
-  require longer.extends(shorter, effect, times, rounds),
-    rounds.includes(k),
-    longer.allows(value, k)
-  claim longer.carries(shorter, effect, times.value(k), value, k)
-}
-
 proof fn extended_runs(
   program: Program,
   shorter: Family,
@@ -167,16 +152,6 @@ proof fn extended_runs(
   effects = piece.path.effects
   prove every i in 0..counter_count {
     longer.lanes[i].carries(shorter.lanes[i], effects[i], times, now.counters[i], k)
-  } by {
-    extended_lane(
-      longer.lanes[i],
-      shorter.lanes[i],
-      effects[i],
-      piece.times,
-      longer.rounds,
-      now.counters[i],
-      k,
-    )
   }
 
   holds_at(program, shorter, least_steps, now, k)
