@@ -10,20 +10,31 @@ import ./machine { Amount, Count, Counters, Line, Program, State, counter_count 
 import ./meaning { Number, Snapshot, after, is_running, never_stops, snapshot }
 
 // Past this, a fence is given up.
-const max_cells = 5000
+pub const max_cells = 5000
 
 // Values below `exact_below` are told apart, and the rest only by their remainder.
 pub data Grain { exact_below: Amount, modulus: Amount } where exact_below <= 1000, modulus <= 1000
 
+// The coarser grains are quicker to try, and the finer ones prove more.
+pub const grains = [
+  Grain { exact_below: 1, modulus: 1 },
+  Grain { exact_below: 3, modulus: 2 },
+  Grain { exact_below: 9, modulus: 1 },
+  Grain { exact_below: 4, modulus: 12 },
+  Grain { exact_below: 4, modulus: 7 },
+  Grain { exact_below: 4, modulus: 5 },
+  Grain { exact_below: 15, modulus: 42 },
+]
+
 // Returns the smallest value that can't be told from this one.
-fn Grain.blur(self, value: Count) -> Count {
+pub fn Grain.blur(self, value: Count) -> Count {
   claim result == @blurred(value)
 
   if value < @exact_below { value } else { @exact_below + (value - @exact_below) % @modulus }
 }
 
 // Returns the blur of a sum, without forming a sum that may be too large.
-fn Grain.blur_sum(self, value: Count, amount: Count) -> Count {
+pub fn Grain.blur_sum(self, value: Count, amount: Count) -> Count {
   claim result == @blurred(@blurred(value) + @blurred(amount))
 
   @blur(@blur(value) + @blur(amount))

@@ -1,9 +1,10 @@
 // Runs every candidate, on all cores, and keeps count of the verdicts.
 import parallel
 import ./candidates { Candidate, Space }
-import ./machine { Count, Program }
+import ./judge { Judge, Ruling }
+import ./machine { Count, Program, State }
 import ./meaning { is_reached, stops_after }
-import ./runner { Limit, Outcome, Runner }
+import ./runner { Limit }
 
 // The search is split into about this many jobs, whose sizes vary a lot. The number doesn't depend
 // on the machine, so the results don't either.
@@ -28,16 +29,17 @@ pub data Tally {
 
 pub fn Tally.candidates(self) -> Int { @stopping + @endless + @undecided }
 
-fn Tally.record(edit self, program: Program, outcome: Outcome, listed: Count) {
-  proved require is_reached(program, outcome.state)
-  proved require outcome.verdict.is_true_of(program, outcome.state)
+fn Tally.record(edit self, program: Program, ruling: Ruling, listed: Count) {
+  proved require if ruling is :stops(_, end) {
+    is_reached(program, end) and end.line >= program.size
+  }
 
-  match outcome.verdict {
-    :stops(_) => {
+  match ruling {
+    :stops(_, end) => {
       @stopping += 1
-      @challenge(program, outcome.state.steps)
+      @challenge(program, end.steps)
     }
-    :endless(_) => @endless += 1
+    :endless => @endless += 1
     :undecided(limit) => {
       @undecided += 1
       if @holdouts.size < listed { @holdouts.push(Holdout { program, limit }) }
@@ -72,39 +74,48 @@ pub fn total(tallies: [Tally], listed: Count) -> Tally {
 // Returns a tally for each length, starting with one line.
 pub fn hunt(plan: Plan) -> List<Tally> { hunt_in_jobs(plan, job_count) }
 
+// A candidate, and a state that its run is known to reach within the budget.
+data Branch { program: Candidate, reached: State }
+
 fn hunt_in_jobs(plan: Plan, jobs: Size) -> List<Tally> {
   // Go breadth first until there are enough branches to share out.
-  var hunter = Hunter.new(plan), branches = List<Candidate>()
-  plan.space.each_first((take first) => branches.push(first))
+  var hunter = Hunter.new(plan), branches = List<Branch>()
+  plan.space.each_first((take program) => branches.push(Branch { program, reached: State {} }))
   while 0 < branches.size < jobs {
-    for program in replace(edit branches, []) { hunter.examine(program, edit branches) }
+    for branch in replace(edit branches, []) { hunter.examine(branch, edit branches) }
   }
 
-  for found in parallel.map(branches, branch => search(plan, branch)) {
+  for found in parallel.map(
+    branches.chunks(64).list(),
+    some_branches => search(plan, some_branches),
+  ) {
     for index, tally in found { hunter.tallies[index].merge(tally, plan.listed) }
   }
 
   hunter.tallies
 }
 
-// Tallies a candidate and all that extend it.
-fn search(plan: Plan, branch: Program) -> List<Tally> {
-  var hunter = Hunter.new(plan), waiting: List<Candidate> = [copy branch]
-  while waiting.pop() is some(program) { hunter.examine(program, edit waiting) }
+// Tallies these candidates and all that extend them.
+fn search(plan: Plan, branches: [Branch]) -> List<Tally> {
+  var hunter = Hunter.new(plan), waiting = branches.reversed()
+  while waiting.pop() is some(branch) { hunter.examine(branch, edit waiting) }
   hunter.tallies
 }
 
-type Hunter { plan: Plan, runner: Runner, tallies: List<Tally> }
+type Hunter { plan: Plan, judge: Judge, tallies: List<Tally> }
 
 fn Hunter.new(plan: Plan) -> Hunter {
-  Hunter { plan, runner: Runner.new(), tallies: List.filled(plan.space.length, Tally {}) }
+  judge = Judge.new(plan.space.gain, plan.budget)
+  Hunter { plan, judge, tallies: List.filled(plan.space.length, Tally {}) }
 }
 
-// Runs a candidate, and if it stops, adds its extensions to those that are waiting.
-fn Hunter.examine(edit self, program: Program, edit waiting: List<Candidate>) {
-  outcome = @runner.run(program, @plan.budget, _ => {})
-  @tallies[program.size - 1].record(program, outcome, @plan.listed)
-  if outcome.verdict is :stops(exit) {
-    @plan.space.each_extension(program, exit, (take next) => waiting.push(next))
-  }
+// Judges a candidate, and if it stops, adds its extensions to those that are waiting.
+fn Hunter.examine(edit self, branch: Branch, edit waiting: List<Branch>) {
+  ruling = @judge.rule(branch.program, branch.reached)
+  @tallies[branch.program.size - 1].record(branch.program, ruling, @plan.listed)
+  :stops(exit, end) = ruling else return
+  @plan.space.each_extension(branch.program, exit, (take program) => {
+    reached = State { ..end, line: program[exit.line].targets()[Int(exit.found_zero)] }
+    waiting.push(Branch { program, reached })
+  })
 }

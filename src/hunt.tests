@@ -1,6 +1,7 @@
 import ./machine { State }
 import ./notation
 import ./plain
+import ./plain_hunt
 
 fn plan_for(length: Int, gain: Int, budget: Count = 1000) -> Plan {
   Plan { space: Space { length, gain }, budget, listed: 3 }
@@ -59,4 +60,21 @@ test "in a tie the shorter program is champion" {
   short = Champion { program: notation.parse("a+3B a-B."), steps: 5 }
   long = Champion { program: notation.parse("a+2B a-BC a+2."), steps: 5 }
   expect total([Tally { champion: short }, Tally { champion: long }], 0).champion == short
+}
+
+fn expect_plain_results(plan: Plan) {
+  expect plain_hunt.results(hunt(plan)) == plain_hunt.hunt(plan)
+}
+
+test "it gives the plain hunt's results at any gain and budget" {
+  gain = each(1, 2, 7, 20, 300, 70_000, 1 << 40, Int.max_value())
+  budget = each(0, 3, 11, 40, 10_000)
+  expect_plain_results(Plan { space: Space { length: 4, gain }, budget, listed: 9 })
+}
+
+// These have enough candidates for the order to change from breadth first to depth first.
+test "it lists the same undecided programs as the plain hunt, and breaks ties in the same way" {
+  set_time_limit(120s)
+  (gain, budget) = each((1, 12), (7, 10_000), (5000, 10_000))
+  expect_plain_results(Plan { space: Space { length: 5, gain }, budget, listed: 1_000_000 })
 }

@@ -45,3 +45,11 @@ pub fn random_program(edit rng: random.Rng) -> List<Instruction> {
 pub fn random_counters(edit rng: random.Rng) -> machine.Counters {
   [rng.below(4), rng.below(4), rng.below(9), rng.below(30)]
 }
+
+// Makes every add give the same amount, as in a hunt.
+pub fn with_gain(program: Program, gain: Int) -> List<Instruction> {
+  program.map(instruction => match instruction {
+    :add(counter, _, next) => Instruction.add(counter, gain, next)
+    :subtract(_, _, _) => instruction
+  })
+}

@@ -1,6 +1,6 @@
 // Runs a program, and leaps over each loop that it can summarize.
 import ./checked { TooLarge }
-import ./fence { Fence, Grain }
+import ./fence { Fence, grains }
 import ./loops { Loop, Pattern }
 import ./machine { Count, Exit, Program, State }
 import ./meaning { is_reached, never_stops }
@@ -8,18 +8,7 @@ import ./summary
 import ./trail { Move, Trail }
 
 // Few runs last this many moves, and most of those that do can be fenced in.
-const early_moves = 100
-
-// The coarser grains are quicker to try, and the finer ones prove more.
-const grains = [
-  Grain { exact_below: 1, modulus: 1 },
-  Grain { exact_below: 3, modulus: 2 },
-  Grain { exact_below: 9, modulus: 1 },
-  Grain { exact_below: 4, modulus: 12 },
-  Grain { exact_below: 4, modulus: 7 },
-  Grain { exact_below: 4, modulus: 5 },
-  Grain { exact_below: 15, modulus: 42 },
-]
+pub const early_moves = 100
 
 // Why a program can never stop.
 pub type Proof = no_stop | endless_loop(Pattern) | fenced(Fence)
@@ -44,9 +33,13 @@ pub data Leap { pattern: Pattern, rounds: Int, depth: Size, before: State, after
 pub fn Leap.steps(self) -> Int { @after.steps - @before.steps }
 
 // One runner can be used for many programs, which saves allocating a trail for each.
-pub type Runner { state: State = State {}, moves: Count = 0, trail: Trail = Trail.new() }
+pub type Runner {
+  pub readonly state: State = State {},
+  moves: Count = 0,
+  trail: Trail = Trail.new(),
+}
 
-spec fn Runner.is_true_of(self, program: Program) -> Bool {
+pub spec fn Runner.is_true_of(self, program: Program) -> Bool {
   is_reached(program, @state) and @trail.is_true_of(program)
 }
 
@@ -58,15 +51,19 @@ pub fn Runner.run(edit self, program: Program, budget: Count, on_leap: fn(Leap))
   claim is_reached(program, result.state)
   claim result.verdict.is_true_of(program, result.state)
 
-  @state = State {}
-  @moves = 0
-  @trail.clear()
+  @restart()
   verdict = if can_stop(program) { @decide(program, budget, on_leap) } else { :endless(:no_stop) }
 
   Outcome { verdict, state: @state, moves: @moves }
 }
 
-fn can_stop(program: Program) -> Bool {
+pub fn Runner.restart(edit self) {
+  @state = State {}
+  @moves = 0
+  @trail.clear()
+}
+
+pub fn can_stop(program: Program) -> Bool {
   claim if not result and program.size > 0 { never_stops(program, meaning.start()) } by {
     // The prover finds this induction by itself, but only after a long search.
     meaning.endless_without_stop(program)
@@ -102,7 +99,8 @@ fn Runner.run_and_fence(edit self, program: Program, moves: Count, on_leap: fn(L
   verdict
 }
 
-fn Runner.run_until(edit self, program: Program, moves: Count, on_leap: fn(Leap)) -> Verdict {
+// Goes on until the run is settled or has made that many moves in all. It tries no fence.
+pub fn Runner.run_until(edit self, program: Program, moves: Count, on_leap: fn(Leap)) -> Verdict {
   proved require @is_true_of(program), @state.line < program.size
   claim @is_true_of(program)
   claim result.is_true_of(program, @state)

@@ -1,0 +1,65 @@
+// What the hunt is compared with: one that runs each candidate from its start, one at a time.
+import ./candidates { Candidate }
+import ./hunt { Holdout, Plan, Tally }
+import ./runner { Runner }
+
+// The order decides ties, and which undecided programs are listed. It's breadth first until a level
+// has this many candidates, and then depth first.
+const broad_level = 4096
+
+// The results for the candidates of one length.
+pub data Results {
+  stopping: Int = 0,
+  endless: Int = 0,
+  undecided: Int = 0,
+  champion: (Candidate, Int)? = none,
+  holdouts: List<Holdout> = [],
+}
+
+pub fn results(tallies: [Tally]) -> List<Results> {
+  tallies.map(tally => Results {
+    stopping: tally.stopping,
+    endless: tally.endless,
+    undecided: tally.undecided,
+    champion: tally.champion.map(champion => (copy champion.program, Int(champion.steps))),
+    holdouts: tally.holdouts,
+  })
+}
+
+pub fn hunt(plan: Plan) -> List<Results> {
+  var hunter = Hunter {
+    plan,
+    runner: Runner.new(),
+    found: List.filled(plan.space.length, Results {}),
+  }
+
+  var level = List<Candidate>()
+  plan.space.each_first((take first) => level.push(first))
+  while 0 < level.size < broad_level {
+    for program in replace(edit level, []) { hunter.examine(program, edit level) }
+  }
+
+  var waiting = level.reversed()
+  while waiting.pop() is some(program) { hunter.examine(program, edit waiting) }
+  hunter.found
+}
+
+type Hunter { plan: Plan, runner: Runner, found: List<Results> }
+
+fn Hunter.examine(edit self, program: Candidate, edit waiting: List<Candidate>) {
+  outcome = @runner.run(program, @plan.budget, _ => {})
+  edit found = @found[program.size - 1]
+  match outcome.verdict {
+    :stops(exit) => {
+      found.stopping += 1
+      steps = Int(outcome.state.steps)
+      if steps > (found.champion?.1 else 0) { found.champion = (program, steps) }
+      @plan.space.each_extension(program, exit, (take next) => waiting.push(next))
+    }
+    :endless(_) => found.endless += 1
+    :undecided(limit) => {
+      found.undecided += 1
+      if found.holdouts.size < @plan.listed { found.holdouts.push(Holdout { program, limit }) }
+    }
+  }
+}
