@@ -29,11 +29,19 @@ pub fn Space.each_extension(self, program: Program, exit: Exit, visit: fn(take C
   })
 }
 
+pub fn Space.extension_count(self, program: Program) -> Int {
+  program.size + if program.size < @length { 2 * usable_counters(program) } else { 0 }
+}
+
 // A new line can use any counter that the program has used, or the first that it hasn't.
-fn Space.each_new_line(self, program: Program, visit: fn(Instruction)) {
+fn usable_counters(program: Program) -> Int {
   var used = 0
   for instruction in program { used = max(used, instruction.counter() + 1) }
-  for counter in 0..min(used + 1, machine.counter_count) {
+  min(used + 1, machine.counter_count)
+}
+
+fn Space.each_new_line(self, program: Program, visit: fn(Instruction)) {
+  for counter in 0..usable_counters(program) {
     visit(:add(counter, @gain, stop))
     visit(:subtract(counter, stop, stop))
   }

@@ -1,22 +1,18 @@
 // Runs every candidate, on all cores, and keeps count of the verdicts.
 import parallel
-import ./candidates { Candidate, Space }
-import ./judge { Judge, Ruling }
-import ./machine { Count, Program, State }
-import ./meaning { is_reached, stops_after }
-import ./runner { Limit }
+import ./candidates { Candidate }
+import ./findings { Findings, Holdout }
+import ./hunter { Hunter, Parent, Plan }
+import ./machine { Count, Program }
+import ./meaning { stops_after }
+import ./order { Order }
+import ./runner { Runner }
 
-// The search is split into about this many jobs, whose sizes vary a lot. The number doesn't depend
-// on the machine, so the results don't either.
-const job_count = 4096
-
-// `listed` is how many of each length's undecided programs to keep.
-pub data Plan { space: Space, budget: Count, listed: Count }
+// The search is split into this many jobs. The results don't depend on it.
+const job_count = 128
 
 pub type Champion { pub readonly program: Candidate, pub readonly steps: Count }
   claim stops_after(@program, @steps)
-
-pub data Holdout { program: Candidate, limit: Limit }
 
 // The results for the candidates of one length.
 pub data Tally {
@@ -29,22 +25,21 @@ pub data Tally {
 
 pub fn Tally.candidates(self) -> Int { @stopping + @endless + @undecided }
 
-fn Tally.record(edit self, program: Program, ruling: Ruling, listed: Count) {
-  proved require if ruling is :stops(_, end) {
-    is_reached(program, end) and end.line >= program.size
+// The slowest program is run again, so that its title rests on the proofs about the runner.
+fn Tally.new(take found: Findings, budget: Count) -> Tally {
+  var tally = Tally { stopping: found.stopping, endless: found.endless, undecided: found.undecided }
+  if found.slowest() is some(program) {
+    var runner = Runner.new()
+    outcome = runner.run(program, budget, _ => {})
+    if outcome.verdict is not :stops(_) or outcome.state.steps != found.most_steps {
+      panic("the hunt and the runner agree on every candidate")
+    }
+
+    tally.challenge(program, outcome.state.steps)
   }
 
-  match ruling {
-    :stops(_, end) => {
-      @stopping += 1
-      @challenge(program, end.steps)
-    }
-    :endless => @endless += 1
-    :undecided(limit) => {
-      @undecided += 1
-      if @holdouts.size < listed { @holdouts.push(Holdout { program, limit }) }
-    }
-  }
+  tally.holdouts = found.into_holdouts()
+  tally
 }
 
 // In a tie, the champion keeps its title.
@@ -74,48 +69,27 @@ pub fn total(tallies: [Tally], listed: Count) -> Tally {
 // Returns a tally for each length, starting with one line.
 pub fn hunt(plan: Plan) -> List<Tally> { hunt_in_jobs(plan, job_count) }
 
-// A candidate, and a state that its run is known to reach within the budget.
-data Branch { program: Candidate, reached: State }
-
 fn hunt_in_jobs(plan: Plan, jobs: Size) -> List<Tally> {
-  // Go breadth first until there are enough branches to share out.
-  var hunter = Hunter.new(plan), branches = List<Branch>()
-  plan.space.each_first((take program) => branches.push(Branch { program, reached: State {} }))
-  while 0 < branches.size < jobs {
-    for branch in replace(edit branches, []) { hunter.examine(branch, edit branches) }
+  // Go breadth first until the next level is broad, and then share it out.
+  var hunter = Hunter.new(plan, Order {}), parents = hunter.begin()
+  while 0 < parents.sum(parent => plan.space.extension_count(parent.program)) < order.broad_size {
+    for parent in replace(edit parents, []) { hunter.extend(parent, edit parents) }
   }
 
-  for found in parallel.map(
-    branches.chunks(64).list(),
-    some_branches => search(plan, some_branches),
-  ) {
-    for index, tally in found { hunter.tallies[index].merge(tally, plan.listed) }
+  var found = take hunter.found
+  if parents.first() is some(first) {
+    below = Order { broad_level: first.choices.size + 1 }
+    for part in take parallel.filled_by(jobs, job => search(plan, below, parents, job, jobs)) {
+      for index, more in take part { found[index].merge(more) }
+    }
   }
 
-  hunter.tallies
+  found.map(each => Tally.new(each, plan.budget))
 }
 
-// Tallies these candidates and all that extend them.
-fn search(plan: Plan, branches: [Branch]) -> List<Tally> {
-  var hunter = Hunter.new(plan), waiting = branches.reversed()
-  while waiting.pop() is some(branch) { hunter.examine(branch, edit waiting) }
-  hunter.tallies
-}
-
-type Hunter { plan: Plan, judge: Judge, tallies: List<Tally> }
-
-fn Hunter.new(plan: Plan) -> Hunter {
-  judge = Judge.new(plan.space.gain, plan.budget)
-  Hunter { plan, judge, tallies: List.filled(plan.space.length, Tally {}) }
-}
-
-// Judges a candidate, and if it stops, adds its extensions to those that are waiting.
-fn Hunter.examine(edit self, branch: Branch, edit waiting: List<Branch>) {
-  ruling = @judge.rule(branch.program, branch.reached)
-  @tallies[branch.program.size - 1].record(branch.program, ruling, @plan.listed)
-  :stops(exit, end) = ruling else return
-  @plan.space.each_extension(branch.program, exit, (take program) => {
-    reached = State { ..end, line: program[exit.line].targets()[Int(exit.found_zero)] }
-    waiting.push(Branch { program, reached })
-  })
+// Neighbors have subtrees of like sizes, so a job takes parents from all along the level.
+fn search(plan: Plan, below: Order, parents: [Parent], job: Int, jobs: Size) -> List<Findings> {
+  var hunter = Hunter.new(plan, below)
+  for index in job..parents.size by jobs { hunter.search(parents[index]) }
+  take hunter.found
 }

@@ -1,3 +1,4 @@
+import ./candidates { Space }
 import ./machine { State }
 import ./notation
 import ./plain

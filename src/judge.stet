@@ -4,7 +4,6 @@
 // be no larger. So one that's found early is one that the runner would have found in the end.
 import ./fencer { Fencer }
 import ./machine { Amount, Count, Exit, Program, State }
-import ./meaning { is_reached }
 import ./runner { Limit, Runner, can_stop, early_moves }
 
 // This many of the grains are quicker to try than the run itself.
@@ -21,7 +20,6 @@ pub fn Judge.new(gain: Amount, budget: Count) -> Judge {
 // The runner has to get at least as far as `reached`, unless it settles the run sooner.
 pub fn Judge.rule(edit self, program: Program, reached: State) -> Ruling {
   require 1 <= program.size <= machine.max_lines
-  claim if result is :stops(_, end) { is_reached(program, end) and end.line >= program.size }
 
   if not can_stop(program) or @fencer.encloses(program, reached, end: quick_grains) {
     return :endless

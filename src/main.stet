@@ -4,7 +4,8 @@ import io
 import system
 import ./candidates { Length, Space }
 import ./demos { Demo }
-import ./hunt { Plan }
+import ./hunt
+import ./hunter { Plan }
 import ./machine { Amount, Count, Program }
 import ./notation
 import ./report

@@ -1,6 +1,8 @@
 // What the hunt is compared with: one that runs each candidate from its start, one at a time.
 import ./candidates { Candidate }
-import ./hunt { Holdout, Plan, Tally }
+import ./findings { Holdout }
+import ./hunt { Tally }
+import ./hunter { Plan }
 import ./runner { Runner }
 
 // The order decides ties, and which undecided programs are listed. It's breadth first until a level

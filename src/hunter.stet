@@ -1,0 +1,67 @@
+// Walks the tree of candidates, and has each one judged.
+import ./candidates { Candidate, Space }
+import ./findings { Findings }
+import ./judge { Judge }
+import ./machine { Count, Exit, State }
+import ./order { Choices, Order }
+
+// `listed` is how many of each length's undecided programs to keep.
+pub data Plan { space: Space, budget: Count, listed: Count }
+
+// A candidate that stops, with the exit at which it does and the state that it's left in.
+pub data Parent { program: Candidate, choices: Choices, exit: Exit, end: State }
+
+// It has the findings for each length, starting with one line.
+pub type Hunter { plan: Plan, order: Order, judge: Judge, pub found: List<Findings> }
+
+pub fn Hunter.new(plan: Plan, order: Order) -> Hunter {
+  judge = Judge.new(plan.space.gain, plan.budget)
+  Hunter { plan, order, judge, found: List.filled(plan.space.length, Findings.new(plan.listed)) }
+}
+
+// Judges the candidates that the others all extend, and returns those that stop.
+pub fn Hunter.begin(edit self) -> List<Parent> {
+  var parents = List<Parent>(), choice: u8 = 0
+  space = copy @plan.space
+  space.each_first((take program) => {
+    if @examine(program, [choice], State {}) is some(parent) { parents.push(parent) }
+    choice += 1
+  })
+
+  parents
+}
+
+// Judges each extension of a candidate, and adds those that stop to `parents`.
+pub fn Hunter.extend(edit self, parent: Parent, edit parents: List<Parent>) {
+  exit = parent.exit
+  var choices = parent.choices + [0], choice: u8 = 0
+  space = copy @plan.space
+  space.each_extension(parent.program, exit, (take program) => {
+    choices[parent.choices.size] = choice
+    reached = State { ..parent.end, line: program[exit.line].targets()[Int(exit.found_zero)] }
+    if @examine(program, choices, reached) is some(next) { parents.push(next) }
+    choice += 1
+  })
+}
+
+// Judges all the candidates that descend from this one.
+pub fn Hunter.search(edit self, take first: Parent) {
+  var parents: List<Parent> = [first]
+  while parents.pop() is some(parent) { @extend(parent, edit parents) }
+}
+
+// Judges a candidate whose run gets as far as `reached`. Returns none unless it stops.
+fn Hunter.examine(edit self, take program: Candidate, choices: [u8], reached: State) -> Parent? {
+  edit found = @found[program.size - 1]
+  match @judge.rule(program, reached) {
+    :stops(exit, end) => {
+      found.stopping += 1
+      if end.steps >= found.most_steps { found.challenge(program, end.steps, @order.rank(choices)) }
+      return Parent { program, choices, exit, end }
+    }
+    :endless => found.endless += 1
+    :undecided(limit) => found.add_undecided(program, limit, @order.rank(choices))
+  }
+
+  none
+}

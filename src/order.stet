@@ -1,0 +1,25 @@
+// The order of the candidates, which breaks ties and says which undecided programs are listed.
+//
+// It's breadth first until a level of the tree is broad, and from there it's depth first, with the
+// last extension first. The hunt visits candidates in whatever order is fastest, and ranks the few
+// that matter.
+
+// A level is broad if it has this many candidates.
+pub const broad_size = 4096
+
+// The way to a candidate: at each level, the position of its ancestor among that one's siblings.
+pub type Choices = List<u8>
+
+// Candidates come in the order of their ranks.
+pub type Rank = List<u8>
+
+const last = u8.max_value()
+
+// Levels are numbered by how many choices their candidates have. While the broad one is still being
+// looked for, any candidate is above it.
+pub data Order { broad_level: Size? = none }
+
+pub fn Order.rank(self, choices: [u8]) -> Rank {
+  some(broad) = @broad_level else return [u8(choices.size)] + choices
+  [last] + choices[..broad] + choices[broad..].map(choice => last - choice)
+}
