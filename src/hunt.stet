@@ -7,6 +7,7 @@ import ./machine { Count, Program }
 import ./meaning { stops_after }
 import ./order { Order }
 import ./runner { Runner }
+import ./sweeper { Sweeper }
 
 // The search is split into this many jobs. The results don't depend on it.
 const job_count = 128
@@ -89,7 +90,7 @@ fn hunt_in_jobs(plan: Plan, jobs: Size) -> List<Tally> {
 
 // Neighbors have subtrees of like sizes, so a job takes parents from all along the level.
 fn search(plan: Plan, below: Order, parents: [Parent], job: Int, jobs: Size) -> List<Findings> {
-  var hunter = Hunter.new(plan, below)
-  for index in job..parents.size by jobs { hunter.search(parents[index]) }
-  take hunter.found
+  var sweeper = Sweeper.new(plan, below)
+  for index in job..parents.size by jobs { sweeper.add(parents[index]) }
+  sweeper.finish()
 }

@@ -11,6 +11,17 @@ pub data Plan { space: Space, budget: Count, listed: Count }
 // A candidate that stops, with the exit at which it does and the state that it's left in.
 pub data Parent { program: Candidate, choices: Choices, exit: Exit, end: State }
 
+// Returns the state from which it takes its last step.
+pub fn Parent.before_stop(self) -> State {
+  var state = State { ..@end, line: @exit.line, steps: @end.steps - 1 }
+  match @program[@exit.line] {
+    :add(counter, amount, _) => state.counters[counter] -= amount
+    :subtract(counter, _, _) => state.counters[counter] += Int(not @exit.found_zero)
+  }
+
+  state
+}
+
 // It has the findings for each length, starting with one line.
 pub type Hunter { plan: Plan, order: Order, judge: Judge, pub found: List<Findings> }
 
@@ -48,6 +59,15 @@ pub fn Hunter.extend(edit self, parent: Parent, edit parents: List<Parent>) {
 pub fn Hunter.search(edit self, take first: Parent) {
   var parents: List<Parent> = [first]
   while parents.pop() is some(parent) { @extend(parent, edit parents) }
+}
+
+// Judges a candidate whose run gets as far as `reached`, and all that descend from it.
+pub fn Hunter.take_over(edit self, take program: Candidate, choices: [u8], reached: State) {
+  if @examine(program, choices, reached) is some(parent) { @search(parent) }
+}
+
+pub fn Hunter.encloses(edit self, program: machine.Program, state: State, grains: Size) -> Bool {
+  @judge.fencer.encloses(program, state, end: grains)
 }
 
 // Judges a candidate whose run gets as far as `reached`. Returns none unless it stops.

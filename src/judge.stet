@@ -11,7 +11,7 @@ const quick_grains = 3
 
 pub type Ruling = stops(Exit, State) | endless | undecided(Limit)
 
-pub type Judge { budget: Count, runner: Runner, fencer: Fencer }
+pub type Judge { budget: Count, runner: Runner, pub fencer: Fencer }
 
 pub fn Judge.new(gain: Amount, budget: Count) -> Judge {
   Judge { budget, runner: Runner.new(), fencer: Fencer.new(gain) }

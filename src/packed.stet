@@ -1,0 +1,124 @@
+// A short candidate and the state of its run, in four words.
+//
+// A run is never taken past a stop. It waits at the line that would stop it, so an extension only
+// has to change that jump and go on.
+import ./candidates { Candidate }
+import ./machine { Amount, Counter, Instruction, Program, State, counter_count }
+import ./order { Choices }
+
+pub const max_lines = 8
+
+// Counters and step counts have 16 bits.
+pub const max_number = 0xffff
+
+// A jump is a line or `stop`, and an operation is a counter with these flags. Each has 4 bits.
+pub const stop = 8
+pub const adds = 4
+const exists = 8
+
+const stops = 0x8888_8888_8888_8888
+
+pub data Run {
+  // The low half has each line's `next`, and the high half its `if_zero`. An add's are the same.
+  jumps: u64 = 0,
+  // From the bottom, each line's operation, the step count, and 4 times the line that's next.
+  status: u64 = 0,
+  counters: u64 = 0,
+  // 4 bits for each choice, below a 1. The first choice needs only one bit.
+  choices: u64 = 0,
+}
+
+pub fn Run.size(self) -> Int { u32.wrap(@status).bit_width() / 4 }
+
+pub fn Run.steps(self) -> Int { u16.wrap(@status >> 32) }
+
+pub fn Run.line(self) -> Int { Int(@status >> 50) % max_lines }
+
+pub fn Run.value(self, counter: Counter) -> Int { u16.wrap(@counters >> (16 * counter)) }
+
+fn nibble(word: u64, index: Int) -> Int { Int((word >> (4 * index)) & 15) }
+
+fn Run.counter(self, line: Int) -> Counter { nibble(@status, line) % counter_count }
+
+fn Run.is_add(self, line: Int) -> Bool { (nibble(@status, line) & adds) != 0 }
+
+// Has a 1 at the bottom of the jump that the run takes next.
+fn Run.exit(self) -> u64 {
+  line = @line()
+  is_zero = @value(@counter(line)) == 0
+  is_add = @is_add(line)
+  (u64(Int(is_add | (not is_zero))) | (u64(Int(is_add | is_zero)) << 32)) << (4 * line)
+}
+
+// Returns true if it has a stop apart from the one that it's waiting at.
+pub fn Run.has_other_stop(self) -> Bool { (@jumps & stops & ~(@exit() * stop)) != 0 }
+
+// Returns the extension of a waiting run that goes to `line` instead of stopping.
+pub fn Run.redirected(self, line: Int) -> Run { @chosen(line, line) }
+
+// Returns the extension of a waiting run that goes to a new line.
+pub fn Run.lengthened(self, counter: Counter, is_add: Bool) -> Run {
+  line = @size()
+  var longer = @chosen(line, line + 2 * counter + Int(not is_add))
+  longer.set_line(line, counter, is_add, [stop, stop])
+  longer
+}
+
+fn Run.chosen(self, line: Int, choice: Int) -> Run {
+  jumps = @jumps ^ (@exit() * u64(stop ^ line))
+  Run { ..self, jumps, choices: (@choices << 4) | u64(choice) }
+}
+
+fn Run.set_line(edit self, line: Int, counter: Counter, is_add: Bool, targets: [Int; 2]) {
+  @status |= u64(exists | counter | if is_add { adds } else { 0 }) << (4 * line)
+  @jumps |= (u64(targets[0]) | (u64(targets[1]) << 32)) << (4 * line)
+}
+
+// A new line can use any counter that the program has used, or the first that it hasn't.
+pub fn Run.usable_counters(self) -> Int {
+  var used = 0
+  for line in 0..max_lines { used = max(used, @counter(line) + 1) }
+  min(used + 1, counter_count)
+}
+
+// The program and the state's numbers have to fit.
+pub fn Run.new(program: Program, state: State, choices: [u8]) -> Run {
+  var run = Run { choices: 2 | u64(choices[0]) }
+  for line, instruction in program {
+    targets = instruction.targets()
+    is_add = instruction is :add(_, _, _)
+    run.set_line(line, instruction.counter(), is_add, [
+      min(targets[0], stop),
+      min(targets[1], stop),
+    ])
+  }
+
+  run.status |= (u64(u16(state.steps)) << 32) | (u64(state.line) << 50)
+  for counter, value in state.counters { run.counters |= u64(u16(value)) << (16 * counter) }
+  for choice in choices[1..] { run.choices = (run.choices << 4) | u64(choice) }
+  run
+}
+
+pub fn Run.program(self, gain: Amount) -> Candidate {
+  List.filled_by(@size(), line => {
+    next = unpacked_line(nibble(@jumps, line))
+    if @is_add(line) { return Instruction.add(@counter(line), gain, next) }
+    Instruction.subtract(@counter(line), next, unpacked_line(nibble(@jumps, max_lines + line)))
+  })
+}
+
+fn unpacked_line(jump: Int) -> machine.Line {
+  if jump == stop { machine.stop } else { jump }
+}
+
+pub fn Run.state(self) -> State {
+  State { line: @line(), counters: [@value(0), @value(1), @value(2), @value(3)], steps: @steps() }
+}
+
+pub fn Run.choice_list(self) -> Choices {
+  last = @choices.bit_width() / 4
+  List.filled_by(
+    last + 1,
+    level => u8(nibble(@choices, last - level) % if level == 0 { 2 } else { 16 }),
+  )
+}

@@ -1,0 +1,115 @@
+// Settles the candidates that are short and have small numbers, many at a time, and leaves the rest
+// to a Hunter.
+//
+// Every verdict is the one that the runner would give. Each of its leaps shortens its trail, so it
+// takes fewer leaps than single steps, and gets through half its budget in steps at the very least.
+// While numbers have 16 bits, no leap can overflow either. So within that horizon, a run that stops
+// is one that the runner sees stop, and any state is one that it gets to.
+import masks
+import ./batch { Batch }
+import ./findings { Findings }
+import ./hunter { Hunter, Parent, Plan }
+import ./order { Order }
+import ./packed { Run }
+
+// A run that outlasts one stage goes on to the next. `grains` is how many grains of fence are tried
+// before it.
+data Stage { steps: u16, grains: Size = 0 }
+
+const stages = [
+  Stage { steps: 16 },
+  Stage { steps: 64 },
+  Stage { steps: 256, grains: 3 },
+  Stage { steps: 1024 },
+]
+
+pub type Sweeper {
+  plan: Plan,
+  order: Order,
+  horizon: Int,
+  hunter: Hunter,
+  waiting: [List<Run>; stages.size] = [[]; stages.size],
+}
+
+pub fn Sweeper.new(plan: Plan, order: Order) -> Sweeper {
+  fits = plan.space.length <= packed.max_lines
+  horizon = if fits { min(plan.budget / 2, packed.max_number / plan.space.gain) } else { 0 }
+  Sweeper { plan, order, horizon, hunter: Hunter.new(plan, order) }
+}
+
+// Adds all the candidates that descend from this one to the work.
+pub fn Sweeper.add(edit self, parent: Parent) {
+  if parent.end.steps > @horizon { return @hunter.search(parent) }
+  @extend(Run.new(parent.program, parent.before_stop(), parent.choices))
+}
+
+// Does the work, and returns the findings for each length.
+pub fn Sweeper.finish(take self) -> List<Findings> {
+  while @next_stage() is some(stage) { @run_batch(stage) }
+  take @hunter.found
+}
+
+// A full batch is better than a part of one. Later stages make less new work, so they go first.
+fn Sweeper.next_stage(self) -> Int? {
+  @waiting.find_last_where(runs => runs.size >= batch.size)
+    else @waiting.find_where(runs => not runs.is_empty())
+}
+
+fn Sweeper.run_batch(edit self, stage: Int) {
+  var runs: Batch = [Run {}; batch.size]
+  count = min(@waiting[stage].size, batch.size)
+  left = @waiting[stage].size - count
+  runs[..count].copy_from(@waiting[stage][left..])
+  @waiting[stage].truncate(left)
+
+  used = u64.max_value() >> (batch.size - count)
+  stopped = batch.advance(edit runs, u16(@plan.space.gain), stages[stage].steps)
+  each_bit(used & stopped, k => @stop(runs[k]))
+  each_bit(used & ~stopped, k => @pass_to(stage + 1, runs[k]))
+}
+
+inline fn each_bit(mask: u64, visit: fn(Int)) {
+  var left = mask
+  while left != 0 {
+    visit(masks.first_set_bit(left))
+    left = masks.clear_first_set_bit(left)
+  }
+}
+
+fn Sweeper.pass_to(edit self, stage: Int, run: Run) {
+  if stage == stages.size or run.steps() + stages[stage].steps > @horizon {
+    @hunter.take_over(run.program(@plan.space.gain), run.choice_list(), run.state())
+  } else if stages[stage].grains > 0
+      and @hunter.encloses(run.program(@plan.space.gain), run.state(), stages[stage].grains) {
+    @hunter.found[run.size() - 1].endless += 1
+  } else {
+    @waiting[stage].push(run)
+  }
+}
+
+fn Sweeper.stop(edit self, run: Run) {
+  edit found = @hunter.found[run.size() - 1]
+  found.stopping += 1
+  steps = run.steps() + 1
+  if steps >= found.most_steps {
+    found.challenge(run.program(@plan.space.gain), steps, @order.rank(run.choice_list()))
+  }
+
+  @extend(run)
+}
+
+// Starts each extension of a run that's waiting at a stop.
+fn Sweeper.extend(edit self, run: Run) {
+  size = run.size()
+  if run.has_other_stop() {
+    for line in 0..size { @pass_to(0, run.redirected(line)) }
+  } else {
+    @hunter.found[size - 1].endless += size
+  }
+
+  if size >= @plan.space.length { return }
+  for counter in 0..run.usable_counters() {
+    @pass_to(0, run.lengthened(counter, true))
+    @pass_to(0, run.lengthened(counter, false))
+  }
+}
