@@ -43,7 +43,7 @@ fn Run.counter(self, line: Int) -> Counter { nibble(@status, line) % counter_cou
 fn Run.is_add(self, line: Int) -> Bool { (nibble(@status, line) & adds) != 0 }
 
 // Has a 1 at the bottom of the jump that the run takes next.
-fn Run.exit(self) -> u64 {
+pub fn Run.exit(self) -> u64 {
   line = @line()
   is_zero = @value(@counter(line)) == 0
   is_add = @is_add(line)
@@ -52,6 +52,26 @@ fn Run.exit(self) -> u64 {
 
 // Returns true if it has a stop apart from the one that it's waiting at.
 pub fn Run.has_other_stop(self) -> Bool { (@jumps & stops & ~(@exit() * stop)) != 0 }
+
+// Returns the first counter that's never added to or never tested, or `counter_count` if none is.
+pub fn Run.idle_counter(self) -> Int {
+  var seen = 0
+  for pair in u32.wrap(@status).le_bytes() { seen |= operation_sets[pair] }
+  u8.wrap(~(seen & (seen >> adds) & 15)).trailing_zeros()
+}
+
+// For any two lines' operations, has a bit for each.
+const operation_sets =
+  List.filled_by(256, pair => u8(((1 << (pair % 16)) | (1 << (pair / 16))) >> exists))
+
+// Has a bit for each counter that won't be 0 after the next step.
+pub fn Run.in_use_after_exit(self) -> Int {
+  var in_use = 0
+  for counter in 0..counter_count { in_use |= Int(@value(counter) != 0) << counter }
+  counter = @counter(@line())
+  stays = @is_add(@line()) | (@value(counter) > 1)
+  (in_use & ~(1 << counter)) | (Int(stays) << counter)
+}
 
 // Returns the extension of a waiting run that goes to `line` instead of stopping.
 pub fn Run.redirected(self, line: Int) -> Run { @chosen(line, line) }

@@ -11,6 +11,7 @@ import ./findings { Findings }
 import ./hunter { Hunter, Parent, Plan }
 import ./order { Order }
 import ./packed { Run }
+import ./sieve
 
 // A run that outlasts one stage goes on to the next. `grains` is how many grains of fence are tried
 // before it.
@@ -28,6 +29,7 @@ pub type Sweeper {
   order: Order,
   horizon: Int,
   hunter: Hunter,
+  unsifted: List<Run> = [],  // These are waiting at a stop, and haven't been redirected yet.
   waiting: [List<Run>; stages.size] = [[]; stages.size],
 }
 
@@ -45,7 +47,11 @@ pub fn Sweeper.add(edit self, parent: Parent) {
 
 // Does the work, and returns the findings for each length.
 pub fn Sweeper.finish(take self) -> List<Findings> {
-  while @next_stage() is some(stage) { @run_batch(stage) }
+  loop {
+    while not @unsifted.is_empty() { @sift() }
+    @run_batch(@next_stage() else break)
+  }
+
   take @hunter.found
 }
 
@@ -101,15 +107,29 @@ fn Sweeper.stop(edit self, run: Run) {
 // Starts each extension of a run that's waiting at a stop.
 fn Sweeper.extend(edit self, run: Run) {
   size = run.size()
-  if run.has_other_stop() {
-    for line in 0..size { @pass_to(0, run.redirected(line)) }
-  } else {
-    @hunter.found[size - 1].endless += size
-  }
+  if run.has_other_stop() { @unsifted.push(run) } else { @hunter.found[size - 1].endless += size }
 
   if size >= @plan.space.length { return }
   for counter in 0..run.usable_counters() {
     @pass_to(0, run.lengthened(counter, true))
     @pass_to(0, run.lengthened(counter, false))
   }
+}
+
+// Starts those redirections of a few runs that the sieve can't rule out.
+fn Sweeper.sift(edit self) {
+  var runs = [Run {}; sieve.size], lines: u32 = 0
+  for index in 0..sieve.size {
+    runs[index] = @unsifted.pop() else break
+    lines |= ((u32(1) << runs[index].size()) - 1) << (packed.max_lines * index)
+  }
+
+  open = sieve.sift(runs) & lines
+  for index, run in runs {
+    if run.size() == 0 { break }
+    @hunter.found[run.size() - 1].endless += u8.wrap((lines & ~open) >> (packed.max_lines * index))
+      .count_ones()
+  }
+
+  each_bit(open, k => @pass_to(0, runs[k / packed.max_lines].redirected(k % packed.max_lines)))
 }
