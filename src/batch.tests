@@ -1,5 +1,6 @@
 import random
 import ./machine { State }
+import ./notation
 import ./plain
 
 fn random_batch(edit rng: random.Rng, gain: Int) -> Batch {
@@ -30,4 +31,30 @@ test "each lane gets where single steps do, or waits just before its stop" (seed
     expect after[k].state()
       == plain.run(program, run.state(), end.steps - run.steps() - Int(has_stopped))
   }
+}
+
+test "watching doesn't change a run, and one that has cycled never stops" (seed: u64) {
+  var rng = random.new(seed)
+  gain = 1 + rng.below(9)
+  var watched = random_batch(edit rng, gain), unwatched = copy watched
+  (stopped, cycled) = advance_watching(edit watched, u16(gain), 64)
+  expect stopped == advance(edit unwatched, u16(gain), 64) and watched == unwatched
+  for k, run in watched {
+    if ((cycled >> k) & 1) == 0 { continue }
+    expect plain.run(run.program(gain), run.state(), 3000).line != machine.stop
+  }
+}
+
+fn has_cycled(text: Str, gain: u16, counters: machine.Counters) -> Bool {
+  var runs = [Run.new(notation.parse(text), State { counters }, [0]); size]
+  advance_watching(edit runs, gain, 64).1 != 0
+}
+
+test has_cycled {
+  "a+2B a-A.", 2, [1, 0, 0, 0]           => true   // A counter may grow.
+  "a-A.", 1, [100, 0, 0, 0]              => false  // It mustn't shrink,
+  "a-BC a-B. a+99A", 99, [0, 0, 0, 0]    => false  // or grow after being found to be 0.
+  "a+62B a-BA", 62, [0, 0, 0, 0]         => true   // This takes 64 steps,
+  "a+63B a-BA", 63, [0, 0, 0, 0]         => false  // and this takes 65.
+  "a-BB b-CD a+1A b+1A", 1, [0, 0, 0, 0] => false  // It isn't in its cycle yet.
 }

@@ -12,17 +12,26 @@ import ./hunter { Hunter, Parent, Plan }
 import ./order { Order }
 import ./packed { Run }
 import ./sieve
+import ./trail { max_period }
 
 // A run that outlasts one stage goes on to the next. `grains` is how many grains of fence are tried
 // before it.
-data Stage { steps: u16, grains: Size = 0 }
+data Stage { steps: u16, grains: Size = 0, is_watched: Bool = false }
 
 const stages = [
   Stage { steps: 16 },
-  Stage { steps: 64 },
-  Stage { steps: 256, grains: 3 },
-  Stage { steps: 1024 },
+  Stage { steps: max_period, is_watched: true },
+  Stage { steps: 256 },
+  Stage { steps: 1024, grains: 3 },
 ]
+
+// The runner finds an endless loop within this many single steps of entering a cycle of at most
+// `max_period` steps. No inner loop can include the line that the cycle runs just once, so from
+// there each round leaves the same moves in the trail, and three rounds are enough. A leap that
+// reaches back before the cycle can spoil that. But each such leap has the one before it inside its
+// round, which is then over twice as long, so in a run whose steps fit 16 bits there are at
+// most 17.
+const cycle_allowance = 3 * max_period * 18
 
 pub type Sweeper {
   plan: Plan,
@@ -69,9 +78,16 @@ fn Sweeper.run_batch(edit self, stage: Int) {
   @waiting[stage].truncate(left)
 
   used = u64.max_value() >> (batch.size - count)
-  stopped = batch.advance(edit runs, u16(@plan.space.gain), stages[stage].steps)
+  (gain, steps) = (u16(@plan.space.gain), stages[stage].steps)
+  (stopped, cycled) = if stages[stage].is_watched {
+    batch.advance_watching(edit runs, gain, steps)
+  } else {
+    (batch.advance(edit runs, gain, steps), 0)
+  }
+
   each_bit(used & stopped, k => @stop(runs[k]))
-  each_bit(used & ~stopped, k => @pass_to(stage + 1, runs[k]))
+  each_bit(used & cycled, k => @cycle(stage, runs[k]))
+  each_bit(used & ~(stopped | cycled), k => @pass_to(stage + 1, runs[k]))
 }
 
 inline fn each_bit(mask: u64, visit: fn(Int)) {
@@ -91,6 +107,11 @@ fn Sweeper.pass_to(edit self, stage: Int, run: Run) {
   } else {
     @waiting[stage].push(run)
   }
+}
+
+fn Sweeper.cycle(edit self, stage: Int, run: Run) {
+  if run.steps() + cycle_allowance > @plan.budget / 2 { return @pass_to(stage + 1, run) }
+  @hunter.found[run.size() - 1].endless += 1
 }
 
 fn Sweeper.stop(edit self, run: Run) {

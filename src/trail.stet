@@ -8,7 +8,7 @@ import ./meaning { is_reached }
 import ./summary { Summary }
 
 // The most moves that a round can have and still be noticed.
-const max_period = 64
+pub const max_period = 64
 
 // A summary that's applied `rounds` times in a row.
 pub data Stretch { round: Summary, rounds: Int } where rounds >= 1
