@@ -2,7 +2,7 @@
 import ./candidates { Candidate, Space }
 import ./findings { Findings }
 import ./judge { Judge }
-import ./machine { Count, Exit, State }
+import ./machine { Count, Exit, Program, State }
 import ./order { Choices, Order }
 
 // `listed` is how many of each length's undecided programs to keep.
@@ -35,7 +35,7 @@ pub fn Hunter.begin(edit self) -> List<Parent> {
   var parents = List<Parent>(), choice: u8 = 0
   space = copy @plan.space
   space.each_first((take program) => {
-    if @examine(program, [choice], State {}) is some(parent) { parents.push(parent) }
+    if @examine(program, [choice]) is some(parent) { parents.push(parent) }
     choice += 1
   })
 
@@ -50,7 +50,10 @@ pub fn Hunter.extend(edit self, parent: Parent, edit parents: List<Parent>) {
   space.each_extension(parent.program, exit, (take program) => {
     choices[parent.choices.size] = choice
     reached = State { ..parent.end, line: program[exit.line].targets()[Int(exit.found_zero)] }
-    if @examine(program, choices, reached) is some(next) { parents.push(next) }
+    if not @dismiss(program, reached) and @examine(program, choices) is some(next) {
+      parents.push(next)
+    }
+
     choice += 1
   })
 }
@@ -61,19 +64,22 @@ pub fn Hunter.search(edit self, take first: Parent) {
   while parents.pop() is some(parent) { @extend(parent, edit parents) }
 }
 
-// Judges a candidate whose run gets as far as `reached`, and all that descend from it.
-pub fn Hunter.take_over(edit self, take program: Candidate, choices: [u8], reached: State) {
-  if @examine(program, choices, reached) is some(parent) { @search(parent) }
+// Judges a candidate and all that descend from it.
+pub fn Hunter.take_over(edit self, take program: Candidate, choices: [u8]) {
+  if @examine(program, choices) is some(parent) { @search(parent) }
 }
 
-pub fn Hunter.encloses(edit self, program: machine.Program, state: State, grains: Size) -> Bool {
-  @judge.fencer.encloses(program, state, end: grains)
+// Counts a candidate as endless, if that's quick to show from a state that its run gets to.
+pub fn Hunter.dismiss(edit self, program: Program, reached: State, first_grain: Size = 0) -> Bool {
+  is_endless = @judge.dismisses(program, reached, first_grain)
+  @found[program.size - 1].endless += Int(is_endless)
+  is_endless
 }
 
-// Judges a candidate whose run gets as far as `reached`. Returns none unless it stops.
-fn Hunter.examine(edit self, take program: Candidate, choices: [u8], reached: State) -> Parent? {
+// Judges a candidate. Returns none unless it stops.
+fn Hunter.examine(edit self, take program: Candidate, choices: [u8]) -> Parent? {
   edit found = @found[program.size - 1]
-  match @judge.rule(program, reached) {
+  match @judge.rule(program) {
     :stops(exit, end) => {
       found.stopping += 1
       if end.steps >= found.most_steps { found.challenge(program, end.steps, @order.rank(choices)) }

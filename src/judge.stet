@@ -11,20 +11,22 @@ const quick_grains = 3
 
 pub type Ruling = stops(Exit, State) | endless | undecided(Limit)
 
-pub type Judge { budget: Count, runner: Runner, pub fencer: Fencer }
+pub type Judge { budget: Count, runner: Runner, fencer: Fencer }
 
 pub fn Judge.new(gain: Amount, budget: Count) -> Judge {
   Judge { budget, runner: Runner.new(), fencer: Fencer.new(gain) }
 }
 
-// The runner has to get at least as far as `reached`, unless it settles the run sooner.
-pub fn Judge.rule(edit self, program: Program, reached: State) -> Ruling {
+// Returns true if the ruling is sure to be endless, which saves running the program. The runner has
+// to get at least as far as `reached`, unless it settles the run sooner.
+pub fn Judge.dismisses(edit self, program: Program, reached: State, first_grain: Size = 0) -> Bool {
+  not can_stop(program) or @fencer.encloses(program, reached, first_grain, quick_grains)
+}
+
+pub fn Judge.rule(edit self, program: Program) -> Ruling {
   require 1 <= program.size <= machine.max_lines
 
-  if not can_stop(program) or @fencer.encloses(program, reached, end: quick_grains) {
-    return :endless
-  }
-
+  if not can_stop(program) { return :endless }
   @runner.restart()
   early = @run_and_fence(program, min(@budget, early_moves))
   if early != :undecided(:budget) or @budget <= early_moves { return early }

@@ -120,11 +120,21 @@ pub fn Run.new(program: Program, state: State, choices: [u8]) -> Run {
 }
 
 pub fn Run.program(self, gain: Amount) -> Candidate {
-  List.filled_by(@size(), line => {
+  var program = List<Instruction>()
+  @unpack(gain, edit program)
+  program
+}
+
+pub fn Run.unpack(self, gain: Amount, edit program: Candidate) {
+  program.clear()
+  for line in 0..@size() {
     next = unpacked_line(nibble(@jumps, line))
-    if @is_add(line) { return Instruction.add(@counter(line), gain, next) }
-    Instruction.subtract(@counter(line), next, unpacked_line(nibble(@jumps, max_lines + line)))
-  })
+    if_zero = unpacked_line(nibble(@jumps, max_lines + line))
+    counter = @counter(line)
+    program.push(
+      if @is_add(line) { :add(counter, gain, next) } else { :subtract(counter, next, if_zero) }
+    )
+  }
 }
 
 fn unpacked_line(jump: Int) -> machine.Line {

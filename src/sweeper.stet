@@ -7,6 +7,7 @@
 // is one that the runner sees stop, and any state is one that it gets to.
 import masks
 import ./batch { Batch }
+import ./candidates { Candidate }
 import ./findings { Findings }
 import ./hunter { Hunter, Parent, Plan }
 import ./order { Order }
@@ -14,16 +15,18 @@ import ./packed { Run }
 import ./sieve
 import ./trail { max_period }
 
-// A run that outlasts one stage goes on to the next. `grains` is how many grains of fence are tried
-// before it.
-data Stage { steps: u16, grains: Size = 0, is_watched: Bool = false }
+// A run that outlasts one stage goes on to the next.
+data Stage { steps: u16, is_watched: Bool = false }
 
 const stages = [
   Stage { steps: 16 },
   Stage { steps: max_period, is_watched: true },
   Stage { steps: 256 },
-  Stage { steps: 1024, grains: 3 },
+  Stage { steps: 1024 },
 ]
+
+// Few of the runs that get this far will stop, so the quick fences are tried first.
+const fenced_stage = 3
 
 // The runner finds an endless loop within this many single steps of entering a cycle of at most
 // `max_period` steps. No inner loop can include the line that the cycle runs just once, so from
@@ -38,6 +41,7 @@ pub type Sweeper {
   order: Order,
   horizon: Int,
   hunter: Hunter,
+  program: Candidate = [],   // This is room to unpack one.
   unsifted: List<Run> = [],  // These are waiting at a stop, and haven't been redirected yet.
   waiting: [List<Run>; stages.size] = [[]; stages.size],
 }
@@ -98,15 +102,24 @@ inline fn each_bit(mask: u64, visit: fn(Int)) {
   }
 }
 
-fn Sweeper.pass_to(edit self, stage: Int, run: Run) {
+inline fn Sweeper.pass_to(edit self, stage: Int, run: Run) {
+  if stage == fenced_stage and @dismiss(run) { return }
   if stage == stages.size or run.steps() + stages[stage].steps > @horizon {
-    @hunter.take_over(run.program(@plan.space.gain), run.choice_list(), run.state())
-  } else if stages[stage].grains > 0
-      and @hunter.encloses(run.program(@plan.space.gain), run.state(), stages[stage].grains) {
-    @hunter.found[run.size() - 1].endless += 1
-  } else {
-    @waiting[stage].push(run)
+    return @hand_over(stage, run)
   }
+
+  @waiting[stage].push(run)
+}
+
+// The sieve has tried the first grain already.
+fn Sweeper.dismiss(edit self, run: Run) -> Bool {
+  run.unpack(@plan.space.gain, edit @program)
+  @hunter.dismiss(@program, run.state(), first_grain: 1)
+}
+
+fn Sweeper.hand_over(edit self, stage: Int, run: Run) {
+  if stage < fenced_stage and @dismiss(run) { return }
+  @hunter.take_over(run.program(@plan.space.gain), run.choice_list())
 }
 
 fn Sweeper.cycle(edit self, stage: Int, run: Run) {
