@@ -47,8 +47,21 @@ pub fn Move.tests(self, program: Program, counter: Counter) -> Bool {
 
 // Moves have the same shape if they follow the same path, for any number of rounds. A shape is only
 // a hash, so it can suggest a loop, and can't prove one.
-pub type Trail { pub readonly moves: List<Move> = [], shapes: List<u64> = [] }
-  where moves.size == shapes.size
+//
+// Bit p - 1 of `echoes` is set if the move that's p places earlier has the same shape. `back` is
+// how far it is to the one before it in its bucket.
+data Mark { shape: u64, echoes: u64, back: Int }
+
+const bucket_count = 128
+
+fn bucket_of(shape: u64) -> Int { Int(shape % bucket_count) }
+
+// `latest` has the position of each bucket's last move, which is negative if it has none.
+pub type Trail {
+  pub readonly moves: List<Move> = [],
+  marks: List<Mark> = [],
+  latest: [Int; bucket_count] = [-1; bucket_count],
+} where moves.size == marks.size
 
 pub fn Trail.new() -> Trail { Trail {} }
 
@@ -70,30 +83,57 @@ pub fn Trail.fold(edit self, count: Size, leap: Move, round: Summary) {
 
 // Returns the smallest period above `shorter` for which the trail ends with the same path twice.
 pub fn Trail.next_period(self, shorter: Size) -> Size? {
-  shapes = @shapes[..]
-  end = shapes.size
-  last = try shapes.last()
-  for period in shorter + 1..=min(end / 2, max_period) {
-    if shapes[end - 1 - period] != last { continue }
-    if shapes[end - 2 * period..end - period] == shapes[end - period..] { return period }
+  claim if result is some(period) { 0 < 2 * period <= @moves.size }
+
+  if shorter >= max_period { return none }
+
+  // Each of the last p moves has to echo the one that's p places before it.
+  var periods = u64.max_value() <<% shorter, checked = 0
+  for mark in reverse @marks {
+    periods &= mark.echoes | ~(u64.max_value() <<% checked)
+    checked += 1
+    if checked == max_period or (periods >> checked) == 0 { break }
   }
 
-  none
+  period = periods.trailing_zeros() + 1
+  if period <= min(@marks.size / 2, max_period) { period } else { none }
 }
 
-fn Trail.add(edit self, move: Move, shape: u64) {
-  if @moves.size == 8 * max_period {
-    @moves.remove_range(0, 4 * max_period)
-    @shapes.remove_range(0, 4 * max_period)
+inline fn Trail.add(edit self, move: Move, shape: u64) {
+  if @moves.size == 8 * max_period { @forget(4 * max_period) }
+  position = @marks.size
+  previous = replace(edit @latest[bucket_of(shape)], position)
+  mark = Mark { shape, echoes: @echoes(shape, previous), back: position - previous }
+  @moves.push(move)
+  @marks.push(mark)
+}
+
+// A new move echoes the last one of its shape, and all that that one echoes.
+fn Trail.echoes(self, shape: u64, last_in_bucket: Int) -> u64 {
+  var at = last_in_bucket
+  while at >= max(@marks.size - max_period, 0) {
+    mark = @marks[at]
+    if mark.shape == shape { return ((mark.echoes <<% 1) | 1) <<% (@marks.size - at - 1) }
+    at -= mark.back
   }
 
-  @moves.push(move)
-  @shapes.push(shape)
+  0
+}
+
+fn Trail.forget(edit self, count: Size) {
+  @moves.remove_range(0, count)
+  @marks.remove_range(0, count)
+  for edit position in @latest { position = max(position - count, -1) }
 }
 
 fn Trail.truncate(edit self, size: Size) {
+  for position in reverse size..@marks.size {
+    mark = @marks[position]
+    @latest[bucket_of(mark.shape)] = position - mark.back
+  }
+
   @moves.truncate(size)
-  @shapes.truncate(size)
+  @marks.truncate(size)
 }
 
 fn shape_of(round: Summary) -> u64 {
