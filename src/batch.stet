@@ -1,7 +1,10 @@
 // Takes single steps of many packed runs side by side, one in each lane of a vector.
+part watch
+
 import masks
 import ./machine { counter_count }
 import ./packed { Run, adds, stop }
+import ./trail { max_period }
 
 const lanes = 32
 
@@ -28,8 +31,8 @@ pub simd fn advance(edit batch: Batch, gain: u16, steps: u16) -> u64 {
   var low = Rows.of(batch[..lanes]), high = Rows.of(batch[lanes..])
   (low_start, high_start) = (low.steps, high.steps)
   for _ in 0..steps {
-    low.step(gain)
-    high.step(gain)
+    _ = low.step(gain)
+    _ = high.step(gain)
   }
 
   low.store(edit batch[..lanes])
@@ -37,80 +40,14 @@ pub simd fn advance(edit batch: Batch, gain: u16, steps: u16) -> u64 {
   u64(low.fell_short(low_start, steps)) | (u64(high.fell_short(high_start, steps)) << lanes)
 }
 
-// Like `advance`, and also returns a bit for each run that has gone round a cycle from where it
-// began. In a cycle some line is run just once, and the path is sure to be repeated forever.
-pub simd fn advance_watching(edit batch: Batch, gain: u16, steps: u16) -> (u64, u64) {
-  var low = Rows.of(batch[..lanes]), high = Rows.of(batch[lanes..])
-  (low_start, high_start) = (low.steps, high.steps)
-  var low_watch = Watch.from(low), high_watch = Watch.from(high)
-  for _ in 0..steps {
-    low_watch.note(low)
-    low.step(gain)
-    low_watch.check(low)
-    high_watch.note(high)
-    high.step(gain)
-    high_watch.check(high)
-  }
-
-  low.store(edit batch[..lanes])
-  high.store(edit batch[lanes..])
-  stopped =
-    u64(low.fell_short(low_start, steps)) | (u64(high.fell_short(high_start, steps)) << lanes)
-  cycled = u64(low_watch.cycled()) | (u64(high_watch.cycled()) << lanes)
-  (stopped, cycled & ~stopped)
-}
-
-// A path is repeated if it ends on the line where it began, and each counter is between its bounds.
-// None can have fallen, and one that has been 0 on the way can't have risen either.
-data Watch {
-  place: Row,
-  least: [Row; counter_count],
-  most: [Row; counter_count] = [[u16.max_value(); lanes]; counter_count],
-  lines_run: Row = [0; lanes],
-  lines_rerun: Row = [0; lanes],
-  has_cycled: Row = [0; lanes],
-}
-
-inline fn Watch.from(rows: Rows) -> Watch { Watch { place: rows.place, least: rows.counters } }
-
-// Notes the step that's about to be taken.
-inline fn Watch.note(edit self, rows: Rows) {
-  for k in 0..lanes {
-    line = u16(1) << Int((rows.place[k] >> 2) & 7)
-    @lines_rerun[k] |= @lines_run[k] & line
-    @lines_run[k] |= line
-  }
-
-  for counter in 0..counter_count {
-    for k in 0..lanes {
-      if rows.counters[counter][k] == 0 { @most[counter][k] = @least[counter][k] }
-    }
-  }
-}
-
-inline fn Watch.check(edit self, rows: Rows) {
-  var misses = [u16(0); lanes]
-  for k in 0..lanes { misses[k] = rows.place[k] ^ @place[k] }
-  for counter in 0..counter_count {
-    for k in 0..lanes {
-      value = rows.counters[counter][k]
-      misses[k] |= @least[counter][k].saturating_sub(value)
-        | value.saturating_sub(@most[counter][k])
-    }
-  }
-
-  for k in 0..lanes {
-    if misses[k] == 0 { @has_cycled[k] |= @lines_run[k] ^ @lines_rerun[k] }
-  }
-}
-
-inline fn Watch.cycled(self) -> u32 { masks.bitmask_x32(k => @has_cycled[k] != 0) }
-
 inline fn Rows.fell_short(self, start: Row, steps: u16) -> u32 {
   masks.bitmask_x32(k => @steps[k] -% start[k] != steps)
 }
 
-inline fn Rows.step(edit self, gain: u16) {
+// Returns the exit that each lane took, as twice its line, plus 1 if it's a subtraction's
+// `if_zero`.
+inline fn Rows.step(edit self, gain: u16) -> Row {
+  var exits = [u16(0); lanes]
   for k in 0..lanes {
     shift = Int(@place[k] & 12)
     is_early = @place[k] < 16
@@ -125,7 +62,9 @@ inline fn Rows.step(edit self, gain: u16) {
     target = ((if value == 0 { if_zero } else { next }) >> shift) & 15
     moves = target < stop
 
-    changed = if (operation & adds) != 0 { value +% gain } else { value.saturating_sub(1) }
+    is_add = (operation & adds) != 0
+    exits[k] = (@place[k] >> 1) | if is_add or value != 0 { 0 } else { 1 }
+    changed = if is_add { value +% gain } else { value.saturating_sub(1) }
     kept = if moves { changed } else { value }
     @counters[0][k] = if counter == 0 { kept } else { @counters[0][k] }
     @counters[1][k] = if counter == 1 { kept } else { @counters[1][k] }
@@ -134,6 +73,8 @@ inline fn Rows.step(edit self, gain: u16) {
     @place[k] = if moves { target << 2 } else { @place[k] }
     @steps[k] = if moves { @steps[k] +% 1 } else { @steps[k] }
   }
+
+  exits
 }
 
 inline fn Rows.of(runs: [Run]) -> Rows {

@@ -45,16 +45,18 @@ test "watching doesn't change a run, and one that has cycled never stops" (seed:
   }
 }
 
-fn has_cycled(text: Str, gain: u16, counters: machine.Counters) -> Bool {
+fn has_cycled(text: Str, gain: u16, steps: u16, counters: machine.Counters) -> Bool {
   var runs = [Run.new(notation.parse(text), State { counters }, [0]); size]
-  advance_watching(edit runs, gain, 64).1 != 0
+  advance_watching(edit runs, gain, steps).1 != 0
 }
 
 test has_cycled {
-  "a+2B a-A.", 2, [1, 0, 0, 0]           => true   // A counter may grow.
-  "a-A.", 1, [100, 0, 0, 0]              => false  // It mustn't shrink,
-  "a-BC a-B. a+99A", 99, [0, 0, 0, 0]    => false  // or grow after being found to be 0.
-  "a+62B a-BA", 62, [0, 0, 0, 0]         => true   // This takes 64 steps,
-  "a+63B a-BA", 63, [0, 0, 0, 0]         => false  // and this takes 65.
-  "a-BB b-CD a+1A b+1A", 1, [0, 0, 0, 0] => false  // It isn't in its cycle yet.
+  "a+2B a-A.", 2, 64, [1, 0, 0, 0]               => true   // A counter may grow.
+  "a-A.", 1, 64, [100, 0, 0, 0]                  => false  // It mustn't shrink,
+  "a-BC a-B. a+99A", 99, 64, [0, 0, 0, 0]        => false  // or grow after being found to be 0.
+  "a+62B a-BA", 62, 64, [0, 0, 0, 0]             => true   // This takes 64 steps,
+  "a+63B a-BA", 63, 64, [0, 0, 0, 0]             => false  // and this takes 65.
+  "a-BB b-CD a+1A b+1A", 1, 64, [0, 0, 0, 0]     => false  // It isn't in its cycle yet.
+  "a+900B a-BA", 900, 999, [0, 0, 0, 0]          => true   // One inner loop leaves few moves,
+  "a+20B a-CA b+20D b-DB", 20, 999, [0, 0, 0, 0] => false  // but twenty might leave too many.
 }

@@ -13,28 +13,20 @@ import ./hunter { Hunter, Parent, Plan }
 import ./order { Order }
 import ./packed { Run }
 import ./sieve
-import ./trail { max_period }
 
 // A run that outlasts one stage goes on to the next.
 data Stage { steps: u16, is_watched: Bool = false }
 
 const stages = [
   Stage { steps: 16 },
-  Stage { steps: max_period, is_watched: true },
-  Stage { steps: 256 },
+  Stage { steps: 48, is_watched: true },
+  Stage { steps: 176, is_watched: true },
+  Stage { steps: 128 },
   Stage { steps: 1024 },
 ]
 
 // Few of the runs that get this far will stop, so the quick fences are tried first.
-const fenced_stage = 3
-
-// The runner finds an endless loop within this many single steps of entering a cycle of at most
-// `max_period` steps. No inner loop can include the line that the cycle runs just once, so from
-// there each round leaves the same moves in the trail, and three rounds are enough. A leap that
-// reaches back before the cycle can spoil that. But each such leap has the one before it inside its
-// round, which is then over twice as long, so in a run whose steps fit 16 bits there are at
-// most 17.
-const cycle_allowance = 3 * max_period * 18
+const fenced_stage = 4
 
 pub type Sweeper {
   plan: Plan,
@@ -123,7 +115,10 @@ fn Sweeper.hand_over(edit self, stage: Int, run: Run) {
 }
 
 fn Sweeper.cycle(edit self, stage: Int, run: Run) {
-  if run.steps() + cycle_allowance > @plan.budget / 2 { return @pass_to(stage + 1, run) }
+  if batch.found_by(run.steps(), stages[stage].steps) > @plan.budget / 2 {
+    return @pass_to(stage + 1, run)
+  }
+
   @hunter.found[run.size() - 1].endless += 1
 }
 

@@ -4,7 +4,7 @@ import ./plain
 import ./runner { Runner }
 
 // The runs are watched from various steps, so that cycles are entered at all sorts of places.
-test "the runner finds a loop in each cycle, well within its allowance" (seed: u64) {
+test "the runner finds a loop in each cycle, with room to spare" (seed: u64) {
   var rng = random.new(seed), runner = Runner.new()
   gain = 1 + rng.below(20)
   var runs: Batch = [Run {}; batch.size]
@@ -18,10 +18,12 @@ test "the runner finds a loop in each cycle, well within its allowance" (seed: u
     }
   }
 
-  (_, cycled) = batch.advance_watching(edit runs, u16(gain), max_period)
+  watched = 1 + rng.below(400)
+  (_, cycled) = batch.advance_watching(edit runs, u16(gain), u16(watched))
   each_bit(cycled, k => {
     runner.restart()
-    moves = 2 * runs[k].steps() + cycle_allowance / 10
-    expect runner.run_until(runs[k].program(gain), moves, _ => {}) is :endless(_)
+    limit = batch.found_by(runs[k].steps(), watched)
+    expect runner.run_until(runs[k].program(gain), 2 * limit, _ => {}) is :endless(_)
+    expect runner.state.steps <= limit / 2
   })
 }

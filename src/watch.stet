@@ -1,0 +1,111 @@
+// Watches lanes for cycles in which the runner is sure to find an endless loop.
+//
+// A cycle is a path that will be repeated forever, takes some exit just once, and leaves at most
+// `max_period` moves in the runner's trail. No inner loop can include that exit, so each round from
+// there leaves the same moves, and the runner sees them twice within three rounds.
+part of batch
+
+// Returns a step count by which the runner has found the loop, for a cycle that was seen in the
+// `watched` steps up to `end`. Three rounds may be spoiled by a leap that reaches back before the
+// cycle, but such a leap has few rounds, and none that's longer than the run up to then.
+pub fn found_by(end: Int, watched: Int) -> Int { 4 * (end + 2 * watched) }
+
+// Like `advance`, and also returns a bit for each run that has gone round a cycle from where it
+// began.
+pub simd fn advance_watching(edit batch: Batch, gain: u16, steps: u16) -> (u64, u64) {
+  var stopped: u64 = 0, cycled: u64 = 0
+  for first in 0..size by lanes {
+    var rows = Rows.of(batch[first..first + lanes])
+    start = rows.steps
+
+    // A short path can't leave too many moves, so they needn't be counted.
+    found = if steps <= max_period {
+      rows.watch(gain, steps, false)
+    } else {
+      rows.watch(gain, steps, true)
+    }
+
+    rows.store(edit batch[first..first + lanes])
+    stopped |= u64(rows.fell_short(start, steps)) << first
+    cycled |= u64(found) << first
+  }
+
+  (stopped, cycled & ~stopped)
+}
+
+inline fn Rows.watch(edit self, gain: u16, steps: u16, counts_moves: Bool) -> u32 {
+  var bounds = Bounds { place: @place, least: @counters }, exits = ExitSet {}, moves = MoveCount {}
+  var once = [u16(0); lanes]
+  for _ in 0..steps {
+    bounds.narrow(self)
+    taken = @step(gain)
+    exits.add(taken)
+    if counts_moves { moves.add(taken) }
+    misses = bounds.misses(self)
+    for k in 0..lanes {
+      excess = if counts_moves { moves.count[k].saturating_sub(max_period) } else { 0 }
+      if (misses[k] | excess) == 0 { once[k] |= exits.taken[k] ^ exits.retaken[k] }
+    }
+  }
+
+  masks.bitmask_x32(k => once[k] != 0)
+}
+
+// A path is repeated if it ends on the line where it began, and each counter is between its bounds.
+// None can have fallen, and one that has been 0 on the way can't have risen either.
+data Bounds {
+  place: Row,
+  least: [Row; counter_count],
+  most: [Row; counter_count] = [[u16.max_value(); lanes]; counter_count],
+}
+
+inline fn Bounds.narrow(edit self, rows: Rows) {
+  for counter in 0..counter_count {
+    for k in 0..lanes {
+      if rows.counters[counter][k] == 0 { @most[counter][k] = @least[counter][k] }
+    }
+  }
+}
+
+// Returns 0 for each lane that's within its bounds.
+inline fn Bounds.misses(self, rows: Rows) -> Row {
+  var misses = [u16(0); lanes]
+  for k in 0..lanes { misses[k] = rows.place[k] ^ @place[k] }
+  for counter in 0..counter_count {
+    for k in 0..lanes {
+      value = rows.counters[counter][k]
+      misses[k] |= @least[counter][k].saturating_sub(value)
+        | value.saturating_sub(@most[counter][k])
+    }
+  }
+
+  misses
+}
+
+// A bit for each exit that has been taken, and for each that has been taken again.
+data ExitSet { taken: Row = [0; lanes], retaken: Row = [0; lanes] }
+
+inline fn ExitSet.add(edit self, exits: Row) {
+  for k in 0..lanes {
+    @retaken[k] |= @taken[k] & exit_bit(exits[k])
+    @taken[k] |= exit_bit(exits[k])
+  }
+}
+
+inline fn exit_bit(exit: u16) -> u16 { u16(1) << Int(exit & 15) }
+
+// The most moves that a path can leave in the runner's trail. Until some line takes its other exit,
+// the path can only go round one simple loop, which is leapt as soon as it has been seen twice. So
+// in such a stretch, only the first two uses of an exit count.
+data MoveCount { count: Row = [0; lanes], stretch: ExitSet = ExitSet {} }
+
+inline fn MoveCount.add(edit self, exits: Row) {
+  for k in 0..lanes {
+    is_new_stretch = (@stretch.taken[k] & exit_bit(exits[k] ^ 1)) != 0
+    @stretch.taken[k] = if is_new_stretch { 0 } else { @stretch.taken[k] }
+    @stretch.retaken[k] = if is_new_stretch { 0 } else { @stretch.retaken[k] }
+    if (@stretch.retaken[k] & exit_bit(exits[k])) == 0 { @count[k] = @count[k] +% 1 }
+  }
+
+  @stretch.add(exits)
+}
