@@ -16,7 +16,7 @@ pub const stop = 8
 pub const adds = 4
 const exists = 8
 
-const stops = 0x8888_8888_8888_8888
+const nibble_ones = 0x1111_1111_1111_1111
 
 pub data Run {
   // The low half has each line's `next`, and the high half its `if_zero`. An add's are the same.
@@ -42,17 +42,6 @@ fn Run.counter(self, line: Int) -> Counter { nibble(@status, line) % counter_cou
 
 fn Run.is_add(self, line: Int) -> Bool { (nibble(@status, line) & adds) != 0 }
 
-// Has a 1 at the bottom of the jump that the run takes next.
-pub fn Run.exit(self) -> u64 {
-  line = @line()
-  is_zero = @value(@counter(line)) == 0
-  is_add = @is_add(line)
-  (u64(Int(is_add | (not is_zero))) | (u64(Int(is_add | is_zero)) << 32)) << (4 * line)
-}
-
-// Returns true if it has a stop apart from the one that it's waiting at.
-pub fn Run.has_other_stop(self) -> Bool { (@jumps & stops & ~(@exit() * stop)) != 0 }
-
 // Returns the first counter that's never added to or never tested, or `counter_count` if none is.
 pub fn Run.idle_counter(self) -> Int {
   var seen = 0
@@ -73,20 +62,33 @@ pub fn Run.in_use_after_exit(self) -> Int {
   (in_use & ~(1 << counter)) | (Int(stays) << counter)
 }
 
-// Returns the extension of a waiting run that goes to `line` instead of stopping.
-pub fn Run.redirected(self, line: Int) -> Run { @chosen(line, line) }
+// A run that's waiting at a stop. `exit` has a 1 at the bottom of that jump.
+pub data Waiting { run: Run = Run {}, exit: u64 = 0 }
 
-// Returns the extension of a waiting run that goes to a new line.
-pub fn Run.lengthened(self, counter: Counter, is_add: Bool) -> Run {
-  line = @size()
+pub inline fn Waiting.new(run: Run) -> Waiting {
+  line = run.line()
+  is_zero = run.value(run.counter(line)) == 0
+  is_add = run.is_add(line)
+  halves = u64(Int(is_add | (not is_zero))) | (u64(Int(is_add | is_zero)) << 32)
+  Waiting { run, exit: halves << (4 * line) }
+}
+
+pub fn Waiting.has_other_stop(self) -> Bool { ((@run.jumps >> 3) & nibble_ones) != @exit }
+
+// Returns the extension that goes to `line` instead of stopping.
+pub fn Waiting.redirected(self, line: Int) -> Run { @chosen(line, line) }
+
+// Returns the extension that goes to a new line.
+pub fn Waiting.lengthened(self, counter: Counter, is_add: Bool) -> Run {
+  line = @run.size()
   var longer = @chosen(line, line + 2 * counter + Int(not is_add))
   longer.set_line(line, counter, is_add, [stop, stop])
   longer
 }
 
-fn Run.chosen(self, line: Int, choice: Int) -> Run {
-  jumps = @jumps ^ (@exit() * u64(stop ^ line))
-  Run { ..self, jumps, choices: (@choices << 4) | u64(choice) }
+inline fn Waiting.chosen(self, line: Int, choice: Int) -> Run {
+  jumps = @run.jumps ^ (@exit * u64(stop ^ line))
+  Run { ..@run, jumps, choices: (@run.choices << 4) | u64(choice) }
 }
 
 fn Run.set_line(edit self, line: Int, counter: Counter, is_add: Bool, targets: [Int; 2]) {

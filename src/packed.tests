@@ -16,11 +16,12 @@ test "a packed run has the same extensions as a candidate" (seed: u64) {
 
     var expected = List<Candidate>()
     space.each_extension(program, state.next_exit(program), (take next) => expected.push(next))
-    expect run.has_other_stop() == expected[0].any(line => line.targets().has(machine.stop))
+    waiting = Waiting.new(run)
+    expect waiting.has_other_stop() == expected[0].any(line => line.targets().has(machine.stop))
 
-    var extensions = List.filled_by(run.size(), line => run.redirected(line))
+    var extensions = List.filled_by(run.size(), line => waiting.redirected(line))
     for counter in 0..if run.size() < max_lines { run.usable_counters() } else { 0 } {
-      extensions.extend([run.lengthened(counter, true), run.lengthened(counter, false)])
+      extensions.extend([waiting.lengthened(counter, true), waiting.lengthened(counter, false)])
     }
 
     expect extensions.map(each => each.program(space.gain)) == expected

@@ -7,7 +7,7 @@
 // bits spread backward from the other stops, until they mark all that can reach one.
 import masks
 import ./machine { counter_count }
-import ./packed { Run, adds, max_lines, stop }
+import ./packed { Waiting, adds, max_lines, stop }
 
 // This many runs are sifted together, as each spends most of its time waiting for results.
 pub const size = 4
@@ -19,9 +19,9 @@ type Row = [u8; cell_count]
 // A cell's number is 8 times its pattern, plus its line. A step leads from it to `one` or `other`.
 data Cells { one: Row, other: Row, is_exit: Row, can_stop: Row, start: Int }
 
-// Returns 8 bits for each run, which has to be waiting at a stop. A bit is clear if redirecting
+// Returns 8 bits for each run. A bit is clear if redirecting
 // that stop to the bit's line gives a program that's fenced in.
-pub simd fn sift(runs: [Run; size]) -> u32 {
+pub simd fn sift(runs: [Waiting; size]) -> u32 {
   var all = [Cells.of(runs[0]), Cells.of(runs[1]), Cells.of(runs[2]), Cells.of(runs[3])]
   loop {
     var changes = [u8(0); cell_count]
@@ -44,11 +44,13 @@ pub simd fn sift(runs: [Run; size]) -> u32 {
   open
 }
 
-inline fn Cells.of(run: Run) -> Cells {
+inline fn Cells.of(waiting: Waiting) -> Cells {
+  run = waiting.run
+
   // Counter d takes the place in a pattern of one that doesn't matter.
   idle = run.idle_counter()
   spare = u8(8) << (idle & 3)
-  jumps = run.jumps | run.exit()  // So the exit is the only jump that's above `stop`.
+  jumps = run.jumps | waiting.exit  // So the exit is the only jump that's above `stop`.
   (next, if_zero, operations) = (by_line(jumps), by_line(jumps >> 32), by_line(run.status))
   gives_up = if idle == counter_count { u8.max_value() } else { 0 }
 

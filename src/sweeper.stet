@@ -5,13 +5,14 @@
 // takes fewer leaps than single steps, and gets through half its budget in steps at the very least.
 // While numbers have 16 bits, no leap can overflow either. So within that horizon, a run that stops
 // is one that the runner sees stop, and any state is one that it gets to.
+import hint
 import masks
 import ./batch { Batch }
 import ./candidates { Candidate }
 import ./findings { Findings }
 import ./hunter { Hunter, Parent, Plan }
 import ./order { Order }
-import ./packed { Run }
+import ./packed { Run, Waiting, max_lines }
 import ./sieve
 
 // A run that outlasts one stage goes on to the next.
@@ -33,13 +34,13 @@ pub type Sweeper {
   order: Order,
   horizon: Int,
   hunter: Hunter,
-  program: Candidate = [],   // This is room to unpack one.
-  unsifted: List<Run> = [],  // These are waiting at a stop, and haven't been redirected yet.
-  waiting: [List<Run>; stages.size] = [[]; stages.size],
+  program: Candidate = [],  // This is room to unpack one.
+  unsifted: List<Waiting> = [],
+  queues: [List<Run>; stages.size] = [[]; stages.size],
 }
 
 pub fn Sweeper.new(plan: Plan, order: Order) -> Sweeper {
-  fits = plan.space.length <= packed.max_lines
+  fits = plan.space.length <= max_lines
   horizon = if fits { min(plan.budget / 2, packed.max_number / plan.space.gain) } else { 0 }
   Sweeper { plan, order, horizon, hunter: Hunter.new(plan, order) }
 }
@@ -51,9 +52,10 @@ pub fn Sweeper.add(edit self, parent: Parent) {
 }
 
 // Does the work, and returns the findings for each length.
-pub fn Sweeper.finish(take self) -> List<Findings> {
+pub simd fn Sweeper.finish(take self) -> List<Findings> {
   loop {
-    while not @unsifted.is_empty() { @sift() }
+    while @unsifted.size >= sieve.size { @sift(sieve.size) }
+    if @queues[0].size < batch.size and not @unsifted.is_empty() { @sift(@unsifted.size) }
     @run_batch(@next_stage() else break)
   }
 
@@ -62,16 +64,16 @@ pub fn Sweeper.finish(take self) -> List<Findings> {
 
 // A full batch is better than a part of one. Later stages make less new work, so they go first.
 fn Sweeper.next_stage(self) -> Int? {
-  @waiting.find_last_where(runs => runs.size >= batch.size)
-    else @waiting.find_where(runs => not runs.is_empty())
+  @queues.find_last_where(runs => runs.size >= batch.size)
+    else @queues.find_where(runs => not runs.is_empty())
 }
 
 fn Sweeper.run_batch(edit self, stage: Int) {
   var runs: Batch = [Run {}; batch.size]
-  count = min(@waiting[stage].size, batch.size)
-  left = @waiting[stage].size - count
-  runs[..count].copy_from(@waiting[stage][left..])
-  @waiting[stage].truncate(left)
+  count = min(@queues[stage].size, batch.size)
+  left = @queues[stage].size - count
+  runs[..count].copy_from(@queues[stage][left..])
+  @queues[stage].truncate(left)
 
   used = u64.max_value() >> (batch.size - count)
   (gain, steps) = (u16(@plan.space.gain), stages[stage].steps)
@@ -100,7 +102,7 @@ inline fn Sweeper.pass_to(edit self, stage: Int, run: Run) {
     return @hand_over(stage, run)
   }
 
-  @waiting[stage].push(run)
+  @queues[stage].push(run)
 }
 
 // The sieve has tried the first grain already.
@@ -122,43 +124,55 @@ fn Sweeper.cycle(edit self, stage: Int, run: Run) {
   @hunter.found[run.size() - 1].endless += 1
 }
 
-fn Sweeper.stop(edit self, run: Run) {
+inline fn Sweeper.stop(edit self, run: Run) {
   edit found = @hunter.found[run.size() - 1]
   found.stopping += 1
-  steps = run.steps() + 1
-  if steps >= found.most_steps {
-    found.challenge(run.program(@plan.space.gain), steps, @order.rank(run.choice_list()))
-  }
-
+  if run.steps() + 1 >= found.most_steps { @challenge(run) }
   @extend(run)
 }
 
-// Starts each extension of a run that's waiting at a stop.
-fn Sweeper.extend(edit self, run: Run) {
-  size = run.size()
-  if run.has_other_stop() { @unsifted.push(run) } else { @hunter.found[size - 1].endless += size }
+fn Sweeper.challenge(edit self, run: Run) {
+  hint.cold_path()
+  rank = @order.rank(run.choice_list())
+  @hunter.found[run.size() - 1].challenge(run.program(@plan.space.gain), run.steps() + 1, rank)
+}
 
-  if size >= @plan.space.length { return }
-  for counter in 0..run.usable_counters() {
-    @pass_to(0, run.lengthened(counter, true))
-    @pass_to(0, run.lengthened(counter, false))
+// Starts each extension of a run that's waiting at a stop.
+inline fn Sweeper.extend(edit self, run: Run) {
+  waiting = Waiting.new(run)
+  size = run.size()
+
+  // With no other stop, its redirections are all endless. A branch here would be hard to predict.
+  has_no_stop = Int(not waiting.has_other_stop())
+  @hunter.found[size - 1].endless += size * has_no_stop
+  @unsifted.push(waiting)
+  @unsifted.truncate(@unsifted.size - has_no_stop)
+
+  if size < @plan.space.length { @lengthen(waiting) }
+}
+
+fn Sweeper.lengthen(edit self, waiting: Waiting) {
+  for counter in 0..waiting.run.usable_counters() {
+    @pass_to(0, waiting.lengthened(counter, true))
+    @pass_to(0, waiting.lengthened(counter, false))
   }
 }
 
-// Starts those redirections of a few runs that the sieve can't rule out.
-fn Sweeper.sift(edit self) {
-  var runs = [Run {}; sieve.size], lines: u32 = 0
-  for index in 0..sieve.size {
-    runs[index] = @unsifted.pop() else break
-    lines |= ((u32(1) << runs[index].size()) - 1) << (packed.max_lines * index)
+// Starts those redirections of the last few waiting runs that the sieve can't rule out.
+inline fn Sweeper.sift(edit self, count: Size) {
+  var group = [Waiting {}; sieve.size]
+  left = @unsifted.size - count
+  group[..count].copy_from(@unsifted[left..])
+  @unsifted.truncate(left)
+
+  sifted = sieve.sift(group)
+  var open: u64 = 0
+  for index in 0..count {
+    size = group[index].run.size()
+    lines = u64(sifted >> (max_lines * index)) & ((u64(1) << size) - 1)
+    @hunter.found[size - 1].endless += size - lines.count_ones()
+    open |= lines << (max_lines * index)
   }
 
-  open = sieve.sift(runs) & lines
-  for index, run in runs {
-    if run.size() == 0 { break }
-    @hunter.found[run.size() - 1].endless += u8.wrap((lines & ~open) >> (packed.max_lines * index))
-      .count_ones()
-  }
-
-  each_bit(open, k => @pass_to(0, runs[k / packed.max_lines].redirected(k % packed.max_lines)))
+  each_bit(open, k => @pass_to(0, group[k / max_lines].redirected(k % max_lines)))
 }

@@ -87,8 +87,14 @@ pub fn Trail.next_period(self, shorter: Size) -> Size? {
 
   if shorter >= max_period { return none }
 
-  // Each of the last p moves has to echo the one that's p places before it.
+  // Each of the last p moves has to echo the one that's p places before it. The last four usually
+  // rule out every period, and testing them at once saves a branch that's hard to predict.
   var periods = u64.max_value() <<% shorter, checked = 0
+  if @marks.last_items(4) is [a, b, c, d] {
+    periods &= d.echoes & (c.echoes | 1) & (b.echoes | 3) & (a.echoes | 7)
+    if periods == 0 { return none }
+  }
+
   for mark in reverse @marks {
     periods &= mark.echoes | ~(u64.max_value() <<% checked)
     checked += 1
