@@ -1,6 +1,6 @@
 // Runs every candidate, on all cores, and keeps count of the verdicts.
 import parallel
-import ./candidates { Candidate }
+import ./candidates { Candidate, Length }
 import ./findings { Findings, Holdout }
 import ./hunter { Hunter, Parent, Plan }
 import ./machine { Count, Program }
@@ -9,8 +9,9 @@ import ./order { Order }
 import ./runner { Runner }
 import ./sweeper { Sweeper }
 
-// The search is split into this many jobs. The results don't depend on it.
-const job_count = 128
+// Returns how many jobs to split a search into. The results don't depend on it. A small job leaves
+// its batches part empty, so a short hunt has few.
+fn job_count(length: Length) -> Size { 1 << (2 * length - 7).clamp(0, 10) }
 
 pub type Champion { pub readonly program: Candidate, pub readonly steps: Count }
   claim stops_after(@program, @steps)
@@ -68,7 +69,7 @@ pub fn total(tallies: [Tally], listed: Count) -> Tally {
 }
 
 // Returns a tally for each length, starting with one line.
-pub fn hunt(plan: Plan) -> List<Tally> { hunt_in_jobs(plan, job_count) }
+pub fn hunt(plan: Plan) -> List<Tally> { hunt_in_jobs(plan, job_count(plan.space.length)) }
 
 fn hunt_in_jobs(plan: Plan, jobs: Size) -> List<Tally> {
   // Go breadth first until the next level is broad, and then share it out.

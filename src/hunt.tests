@@ -39,7 +39,7 @@ test "its counts and champions are those that single steps give" {
     plan.space.each_extension(program, exit, (take next) => waiting.push(next))
   }
 
-  tallies = hunt_in_jobs(plan, each(1, 50, job_count))
+  tallies = hunt_in_jobs(plan, each(1, 50, 4096))
   expect tallies.map(tally => tally.stopping) == stopping
   expect tallies.map(tally => tally.endless + tally.undecided) == others
   expect longest_runs(tallies) == longest

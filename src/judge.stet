@@ -4,10 +4,18 @@
 // be no larger. So one that's found early is one that the runner would have found in the end.
 import ./fencer { Fencer }
 import ./machine { Amount, Count, Exit, Program, State }
-import ./runner { Limit, Runner, can_stop, early_moves }
+import ./runner { Limit, Runner, can_stop }
 
 // This many of the grains are quicker to try than the run itself.
 const quick_grains = 3
+
+// A long run is paused after this many moves, to try the grains from `first_grain` on.
+data Pause { moves: Count, first_grain: Size }
+
+const pauses = [
+  Pause { moves: 250, first_grain: quick_grains },
+  Pause { moves: 1000, first_grain: 0 },
+]
 
 pub type Ruling = stops(Exit, State) | endless | undecided(Limit)
 
@@ -28,19 +36,28 @@ pub fn Judge.rule(edit self, program: Program) -> Ruling {
 
   if not can_stop(program) { return :endless }
   @runner.restart()
-  early = @run_and_fence(program, min(@budget, early_moves))
-  if early != :undecided(:budget) or @budget <= early_moves { return early }
-  @run_and_fence(program, @budget)
+  for pause in pauses {
+    if pause.moves >= @budget { break }
+    ruling = @run_and_fence(program, pause.moves, pause.first_grain)
+    if ruling != :undecided(:budget) { return ruling }
+  }
+
+  @run_and_fence(program, @budget, 0)
 }
 
-inline fn Judge.run_and_fence(edit self, program: Program, moves: Count) -> Ruling {
+inline fn Judge.run_and_fence(
+  edit self,
+  program: Program,
+  moves: Count,
+  first_grain: Size,
+) -> Ruling {
   match @runner.run_until(program, moves, _ => {}) {
     :stops(exit) => :stops(exit, @runner.state)
     :endless(_) => :endless
-    :undecided(limit) => if @fencer.encloses(program, @runner.state) {
-      :endless
-    } else {
-      :undecided(limit)
+    :undecided(limit) => {
+      // A run that overflows can't go on, so this is its last chance.
+      first = if limit is :number_size { 0 } else { first_grain }
+      if @fencer.encloses(program, @runner.state, first) { :endless } else { :undecided(limit) }
     }
   }
 }

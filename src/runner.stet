@@ -8,7 +8,7 @@ import ./summary
 import ./trail { Move, Trail }
 
 // Few runs last this many moves, and most of those that do can be fenced in.
-pub const early_moves = 100
+const early_moves = 100
 
 // Why a program can never stop.
 pub type Proof = no_stop | endless_loop(Pattern) | fenced(Fence)
