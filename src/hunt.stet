@@ -72,21 +72,42 @@ pub fn total(tallies: [Tally], listed: Count) -> Tally {
 pub fn hunt(plan: Plan) -> List<Tally> { hunt_in_jobs(plan, job_count(plan.space.length)) }
 
 fn hunt_in_jobs(plan: Plan, jobs: Size) -> List<Tally> {
-  // Go breadth first until the next level is broad, and then share it out.
-  var hunter = Hunter.new(plan, Order {}), parents = hunter.begin()
-  while 0 < parents.sum(parent => plan.space.extension_count(parent.program)) < order.broad_size {
-    for parent in replace(edit parents, []) { hunter.extend(parent, edit parents) }
-  }
-
-  var found = take hunter.found
+  Top { found: above, parents } = take Top.new(plan)
+  var found = above
   if parents.first() is some(first) {
-    below = Order { broad_level: first.choices.size + 1 }
+    below = Order { broad_level: first.choices.size + 2 }
     for part in take parallel.filled_by(jobs, job => search(plan, below, parents, job, jobs)) {
       for index, more in take part { found[index].merge(more) }
     }
   }
 
   found.map(each => Tally.new(each, plan.budget))
+}
+
+// The findings for the top of the tree, and the candidates that stop on the last of its levels.
+data Top { found: List<Findings>, parents: List<Parent> }
+
+// Goes breadth first, until the broad level is two below. The jobs do the one between, as it would
+// take more memory than all the rest of the hunt.
+fn Top.new(plan: Plan) -> Top {
+  var hunter = Hunter.new(plan, Order {}), parents = hunter.begin()
+  while not parents.is_empty() and not has_broad_grandchildren(plan, parents) {
+    for parent in replace(edit parents, []) { hunter.extend(parent, edit parents) }
+  }
+
+  Top { found: take hunter.found, parents }
+}
+
+fn has_broad_grandchildren(plan: Plan, parents: [Parent]) -> Bool {
+  var scout = Hunter.new(plan, Order {}), count = 0
+  for parent in parents {
+    var children = List<Parent>()
+    scout.extend(parent, edit children)
+    count += children.sum(child => plan.space.extension_count(child.program))
+    if count >= order.broad_size { return true }
+  }
+
+  false
 }
 
 // Neighbors have subtrees of like sizes, so a job takes parents from all along the level.

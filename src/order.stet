@@ -20,6 +20,7 @@ const last = u8.max_value()
 pub data Order { broad_level: Size? = none }
 
 pub fn Order.rank(self, choices: [u8]) -> Rank {
-  some(broad) = @broad_level else return [u8(choices.size)] + choices
+  broad = @broad_level else Int.max_value()
+  if choices.size < broad { return [u8(choices.size)] + choices }
   [last] + choices[..broad] + choices[broad..].map(choice => last - choice)
 }
