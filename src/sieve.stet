@@ -19,8 +19,8 @@ type Row = [u8; cell_count]
 // A cell's number is 8 times its pattern, plus its line. A step leads from it to `one` or `other`.
 data Cells { one: Row, other: Row, is_exit: Row, can_stop: Row, start: Int }
 
-// Returns 8 bits for each run. A bit is clear if redirecting
-// that stop to the bit's line gives a program that's fenced in.
+// Returns 8 bits for each run. A bit is clear if redirecting the run's stop to that bit's line
+// gives a program that's fenced in.
 pub simd fn sift(runs: [Waiting; size]) -> u32 {
   var all = [Cells.of(runs[0]), Cells.of(runs[1]), Cells.of(runs[2]), Cells.of(runs[3])]
   loop {

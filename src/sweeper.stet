@@ -5,7 +5,6 @@
 // takes fewer leaps than single steps, and gets through half its budget in steps at the very least.
 // While numbers have 16 bits, no leap can overflow either. So within that horizon, a run that stops
 // is one that the runner sees stop, and any state is one that it gets to.
-import hint
 import masks
 import ./batch { Batch }
 import ./candidates { Candidate }
@@ -52,7 +51,7 @@ pub fn Sweeper.add(edit self, parent: Parent) {
 }
 
 // Does the work, and returns the findings for each length.
-pub simd fn Sweeper.finish(take self) -> List<Findings> {
+pub fn Sweeper.finish(take self) -> List<Findings> {
   loop {
     while @unsifted.size >= sieve.size { @sift(sieve.size) }
     if @queues[0].size < batch.size and not @unsifted.is_empty() { @sift(@unsifted.size) }
@@ -132,7 +131,6 @@ inline fn Sweeper.stop(edit self, run: Run) {
 }
 
 fn Sweeper.challenge(edit self, run: Run) {
-  hint.cold_path()
   rank = @order.rank(run.choice_list())
   @hunter.found[run.size() - 1].challenge(run.program(@plan.space.gain), run.steps() + 1, rank)
 }
