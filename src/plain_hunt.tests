@@ -2,7 +2,7 @@
 import ./candidates { Candidate }
 import ./findings { Holdout }
 import ./hunt { Tally }
-import ./hunter { Plan }
+import ./hunter { Parent, Plan }
 import ./runner { Runner }
 
 // The order decides ties, and which undecided programs are listed. It's breadth first until a level
@@ -29,13 +29,7 @@ pub fn results(tallies: [Tally]) -> List<Results> {
 }
 
 pub fn hunt(plan: Plan) -> List<Results> {
-  var hunter = Hunter {
-    plan,
-    runner: Runner.new(),
-    found: List.filled(plan.space.length, Results {}),
-  }
-
-  var level = List<Candidate>()
+  var hunter = Hunter.new(plan), level = List<Candidate>()
   plan.space.each_first((take first) => level.push(first))
   while 0 < level.size < broad_level {
     for program in replace(edit level, []) { hunter.examine(program, edit level) }
@@ -46,7 +40,19 @@ pub fn hunt(plan: Plan) -> List<Results> {
   hunter.found
 }
 
+// Goes depth first through the candidates that descend from this one.
+pub fn search(plan: Plan, parent: Parent) -> List<Results> {
+  var hunter = Hunter.new(plan), waiting = List<Candidate>()
+  plan.space.each_extension(parent.program, parent.exit, (take next) => waiting.push(next))
+  while waiting.pop() is some(program) { hunter.examine(program, edit waiting) }
+  hunter.found
+}
+
 type Hunter { plan: Plan, runner: Runner, found: List<Results> }
+
+fn Hunter.new(plan: Plan) -> Hunter {
+  Hunter { plan, runner: Runner.new(), found: List.filled(plan.space.length, Results {}) }
+}
 
 fn Hunter.examine(edit self, program: Candidate, edit waiting: List<Candidate>) {
   outcome = @runner.run(program, @plan.budget, _ => {})

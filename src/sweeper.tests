@@ -1,6 +1,9 @@
 import random
-import ./machine { State }
+import ./candidates { Space }
+import ./machine { Program, State }
+import ./notation
 import ./plain
+import ./plain_hunt { Results }
 import ./runner { Runner }
 
 // The runs are watched from various steps, so that cycles are entered at all sorts of places.
@@ -26,4 +29,75 @@ test "the runner finds a loop in each cycle, with room to spare" (seed: u64) {
     expect runner.run_until(runs[k].program(gain), 2 * limit, _ => {}) is :endless(_)
     expect runner.state.steps <= limit / 2
   })
+}
+
+fn parent_of(program: Program, budget: Int) -> Parent? {
+  var runner = Runner.new()
+  outcome = runner.run(program, budget, _ => {})
+  :stops(exit) = outcome.verdict else return none
+  Parent { program, choices: [0], exit, end: outcome.state }
+}
+
+fn expect_plain_results(plan: Plan, parent: Parent) {
+  var sweeper = Sweeper.new(plan, Order { broad_level: 1 })
+  sweeper.add(parent)
+  results = sweeper.finish().map(found => Results {
+    stopping: found.stopping,
+    endless: found.endless,
+    undecided: found.undecided,
+    champion: found.slowest().map(program => (copy program, Int(found.most_steps))),
+    holdouts: found.into_holdouts(),
+  })
+
+  expect results == plain_hunt.search(plan, parent)
+}
+
+fn stop_count(program: Program) -> Int {
+  program.sum(line => match line {
+    :add(_, _, next) => Int(next == machine.stop)
+    :subtract(_, next, if_zero) => Int(next == machine.stop) + Int(if_zero == machine.stop)
+  })
+}
+
+// Goes down the tree by random choices, until what's left below is small. It favors slow programs.
+fn random_parent(edit rng: random.Rng, plan: Plan) -> Parent {
+  var parent = parent_of([:add(0, plan.space.gain, machine.stop)], 1) else panic("it stops at once")
+  while stop_count(parent.program) + 2 * (plan.space.length - parent.program.size) > 3 {
+    var children = List<Parent>()
+    plan.space.each_extension(parent.program, parent.exit, (take program) => {
+      if parent_of(program, plan.budget) is some(child) { children.push(child) }
+    })
+
+    one = rng.choice(children) else break
+    other = rng.choice(children) else break
+    parent = if one.end.steps > other.end.steps { one } else { other }
+  }
+
+  parent
+}
+
+test "deep in a long hunt, it gives the plain hunt's results" (seed: u64) {
+  var rng = random.new(seed)
+  space = Space { length: 6 + rng.below(4), gain: 1 + rng.below(2 << rng.below(9)) }
+  plan = Plan {
+    space,
+    budget: if rng.below(2) == 0 { 10_000 } else { 1 + rng.below(4000) },
+    listed: 5,
+  }
+
+  for _ in 0..5 { expect_plain_results(plan, random_parent(edit rng, plan)) }
+}
+
+// The first two have numbers too large to pack, and in the last all four counters matter.
+test "it gives the plain hunt's results near the champions" {
+  set_time_limit(120s)
+  program = notation.parse(
+    each(
+      "a+7B b-DC c-ED b-GE b+7F a-C. c+7A",
+      "a+7B b-FC a-DE b+7C b-AG b-EB c-..",
+      "a+7B b+7C c+7D d+7E a-EF b-FG c-GH d-..",
+    )
+  )
+  plan = Plan { space: Space { length: 8, gain: 7 }, budget: 10_000, listed: 50 }
+  expect_plain_results(plan, parent_of(program, plan.budget) else panic("it stops"))
 }
