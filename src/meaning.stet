@@ -1,6 +1,6 @@
 // What it means to run a program, one step at a time and with numbers that have no limit. The
 // claims about leaps and verdicts are stated in these terms. None of this is ever run.
-import ./machine { Program, State, counter_count }
+import ./machine { Exit, Program, State, counter_count }
 
 pub spec data Snapshot { line: Int, counters: [Int; counter_count], steps: Int }
 
@@ -66,6 +66,21 @@ pub spec fn is_reached(program: Program, state: State) -> Bool {
 pub spec fn stops_after(program: Program, steps: Int) -> Bool {
   end = after(program, start(), steps)
   end.steps == steps and not is_running(program, end)
+}
+
+// The step from here leaves its line by this exit.
+pub spec fn takes(program: Program, now: Snapshot, exit: Exit) -> Bool {
+  is_running(program, now)
+    and exit.line == now.line
+    and exit.found_zero
+      == (program[now.line] is :subtract(counter, _, _) and now.counters[counter] <= 0)
+}
+
+// It stops after that many steps, the last of which takes this exit.
+pub spec fn stops_at(program: Program, exit: Exit, steps: Int) -> Bool {
+  steps >= 1
+    and stops_after(program, steps)
+    and takes(program, after(program, start(), steps - 1), exit)
 }
 
 pub spec fn never_stops(program: Program, now: Snapshot) -> Bool {

@@ -19,7 +19,7 @@ pub type Verdict = stops(Exit) | endless(Proof) | undecided(Limit)
 // The verdict is right about a run that has got to this state.
 pub spec fn Verdict.is_true_of(self, program: Program, state: State) -> Bool {
   match self {
-    :stops(_) => state.line >= program.size
+    :stops(exit) => state.line >= program.size and meaning.stops_at(program, exit, state.steps)
     :endless(_) => never_stops(program, meaning.start())
     :undecided(_) => state.line < program.size
   }
@@ -43,6 +43,10 @@ pub spec fn Runner.is_true_of(self, program: Program) -> Bool {
   is_reached(program, @state) and @trail.is_true_of(program)
 }
 
+pub spec fn Runner.has_kept_to(self, budget: Int, verdict: Verdict) -> Bool {
+  @moves <= budget and if verdict == :undecided(:budget) { @moves == budget }
+}
+
 pub fn Runner.new() -> Runner { Runner {} }
 
 // Runs the program from its start, for at most `budget` moves.
@@ -50,6 +54,10 @@ pub fn Runner.run(edit self, program: Program, budget: Count, on_leap: fn(Leap))
   require 1 <= program.size <= machine.max_lines
   claim is_reached(program, result.state)
   claim result.verdict.is_true_of(program, result.state)
+
+  // It keeps to its budget, and only blames the budget when that's used up.
+  claim result.moves <= budget
+  claim if result.verdict == :undecided(:budget) { result.moves == budget }
 
   @restart()
   verdict = if can_stop(program) { @decide(program, budget, on_leap) } else { :endless(:no_stop) }
@@ -73,9 +81,10 @@ pub fn can_stop(program: Program) -> Bool {
 }
 
 fn Runner.decide(edit self, program: Program, budget: Count, on_leap: fn(Leap)) -> Verdict {
-  proved require @is_true_of(program), @state.line < program.size
+  proved require @is_true_of(program), @state.line < program.size, @moves == 0
   claim @is_true_of(program)
   claim result.is_true_of(program, @state)
+  claim @has_kept_to(budget, result)
 
   early = @run_and_fence(program, min(budget, early_moves), on_leap)
   if early != :undecided(:budget) or budget <= early_moves { return early }
@@ -86,6 +95,7 @@ fn Runner.run_and_fence(edit self, program: Program, moves: Count, on_leap: fn(L
   proved require @is_true_of(program), @state.line < program.size
   claim @is_true_of(program)
   claim result.is_true_of(program, @state)
+  claim if old @moves <= moves { @has_kept_to(moves, result) }
 
   verdict = @run_until(program, moves, on_leap)
   if verdict is not :undecided(_) { return verdict }
@@ -104,6 +114,7 @@ pub fn Runner.run_until(edit self, program: Program, moves: Count, on_leap: fn(L
   proved require @is_true_of(program), @state.line < program.size
   claim @is_true_of(program)
   claim result.is_true_of(program, @state)
+  claim if old @moves <= moves { @has_kept_to(moves, result) }
 
   while @moves < moves {
     @moves += 1
@@ -120,7 +131,7 @@ fn Runner.move(edit self, program: Program, on_leap: fn(Leap)) -> Verdict? {
   proved require @is_true_of(program), @state.line < program.size
   claim @is_true_of(program)
   claim if succeeds and result is some(verdict) {
-    verdict.is_true_of(program, @state)
+    verdict is not :undecided(_) and verdict.is_true_of(program, @state)
   } else {
     @state.line < program.size
   }
@@ -166,7 +177,7 @@ fn Runner.step(edit self, program: Program) -> Verdict? {
   proved require @is_true_of(program), @state.line < program.size
   claim @is_true_of(program)
   claim if succeeds and result is some(verdict) {
-    verdict.is_true_of(program, @state)
+    verdict is not :undecided(_) and verdict.is_true_of(program, @state)
   } else {
     @state.line < program.size
   }
