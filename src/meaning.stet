@@ -128,6 +128,16 @@ pub proof fn never_negative(program: Program, now: Snapshot, steps: Int, counter
   claim now.counters[counter] < 0 or after(program, now, steps).counters[counter] >= 0
 }
 
+pub spec fn tests(program: Program, counter: Int) -> Bool {
+  any instruction in program { instruction is :subtract(tested, _, _) and tested == counter }
+}
+
+pub spec fn adds_only(program: Program, gain: Int) -> Bool {
+  every instruction in program {
+    if instruction is :add(_, amount, _) { amount == gain }
+  }
+}
+
 pub spec fn has_no_stop(program: Program) -> Bool {
   every instruction in program {
     match instruction {

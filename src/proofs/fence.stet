@@ -1,7 +1,7 @@
 // Why a run can't leave a fence.
 part of fence
 
-spec fn Grain.blurred(self, value: Int) -> Int {
+pub spec fn Grain.blurred(self, value: Int) -> Int {
   if value < @exact_below { value } else { @exact_below + (value - @exact_below) % @modulus }
 }
 
