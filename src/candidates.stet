@@ -4,51 +4,76 @@
 // it matter where that jump might have gone instead, so that's when the alternatives are generated.
 // Lines and counters are named in the order in which the run first uses them. So no candidate is a
 // renaming of another, and none differs from another only in code that never runs.
-import ./machine { Amount, Exit, Instruction, Line, Program, stop }
+part proofs/candidates
+
+import ./likeness { Naming, begins_like, gift, jump, matches }
+import ./machine { Amount, Exit, Instruction, Program, State, counter_count, stop }
+import ./meaning { adds_only, after, is_reached, is_running, start, stops_after, stops_at }
 
 pub type Length = Int where 1 <= it <= machine.max_lines
 
 // The programs that have at most `length` lines, and in which every add gives `gain`.
 pub data Space { length: Length, gain: Amount }
 
-pub type Candidate = List<Instruction>
-
-// Calls `visit` with each candidate of one line.
-pub fn Space.each_first(self, visit: fn(take Candidate)) {
-  @each_new_line([], instruction => visit([instruction]))
+pub spec fn Space.has(self, program: Program) -> Bool {
+  1 <= program.size <= @length and adds_only(program, @gain)
 }
 
-// Calls `visit` with each candidate that goes on from the exit at which `program` stopped.
-pub fn Space.each_extension(self, program: Program, exit: Exit, visit: fn(take Candidate)) {
-  for line in 0..program.size { visit(redirected(program, exit, line)) }
-  if program.size >= @length { return }
-  @each_new_line(program, instruction => {
-    var longer = redirected(program, exit, program.size)
-    longer.push(instruction)
-    visit(longer)
+pub type Candidate = List<Instruction>
+
+// Returns the candidates of one line.
+pub fn Space.firsts(self) -> [Candidate; 2] {
+  claim every first in result { @has_candidate(first) }
+
+  // Each program begins like just one of them.
+  claim every program: Candidate {
+    if @has(program) {
+      begins_like(program, result[0]) != begins_like(program, result[1])
+    }
+  } by {
+    if @has(program) { begins_like_one_first(self, program) }
+  }
+
+  [[@new_line(0)], [@new_line(1)]]
+}
+
+// Returns the candidates that go on from the exit at which `program` stopped.
+pub fn Space.extensions(self, program: Program, exit: Exit) -> List<Candidate> {
+  require exit.line < program.size <= @length
+  claim result.size == @choice_count(program)
+  claim every choice, extension in result { extension == @extension(program, exit, choice) }
+
+  List.filled_by(@extension_count(program), choice => {
+    var changed = copy program
+    changed[exit.line] = program[exit.line].redirected(exit.found_zero, min(choice, program.size))
+    if choice >= program.size { changed.push(@new_line(choice - program.size)) }
+    changed
   })
 }
 
 pub fn Space.extension_count(self, program: Program) -> Int {
+  claim result == @choice_count(program)
+
   program.size + if program.size < @length { 2 * usable_counters(program) } else { 0 }
 }
 
 // A new line can use any counter that the program has used, or the first that it hasn't.
 fn usable_counters(program: Program) -> Int {
+  claim result == min(used_counters(program) + 1, counter_count)
+
   var used = 0
-  for instruction in program { used = max(used, instruction.counter() + 1) }
-  min(used + 1, machine.counter_count)
-}
+  for line, instruction in program {
+    invariant used == used_counters(program[..line])
 
-fn Space.each_new_line(self, program: Program, visit: fn(Instruction)) {
-  for counter in 0..usable_counters(program) {
-    visit(:add(counter, @gain, stop))
-    visit(:subtract(counter, stop, stop))
+    used = max(used, instruction.counter() + 1)
   }
+
+  min(used + 1, counter_count)
 }
 
-fn redirected(program: Program, exit: Exit, target: Line) -> Candidate {
-  var changed = copy program
-  changed[exit.line] = program[exit.line].redirected(exit.found_zero, target)
-  changed
+// The new lines are numbered by counter, with each add before its subtraction.
+pub fn Space.new_line(self, number: Int) -> Instruction {
+  require 0 <= number < 2 * counter_count
+
+  if number % 2 == 0 { :add(number / 2, @gain, stop) } else { :subtract(number / 2, stop, stop) }
 }

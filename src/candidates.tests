@@ -39,14 +39,12 @@ fn normal_form(program: Program) -> (Candidate, Exit?) {
 
 fn all_candidates(space: Space) -> List<Text> {
   var waiting = List<Candidate>(), found = List<Text>()
-  space.each_first((take first) => waiting.push(first))
+  waiting.extend(space.firsts())
   while waiting.pop() is some(program) {
     (normal, last) = normal_form(program)
     expect normal == program
     found.push(notation.format(program))
-    if last is some(exit) {
-      space.each_extension(program, exit, (take next) => waiting.push(next))
-    }
+    if last is some(exit) { waiting.append(space.extensions(program, exit)) }
   }
 
   found

@@ -24,7 +24,7 @@ test "its counts and champions are those that single steps give" {
   plan = plan_for(4, each(2, 7))
   var stopping = [0; 4], others = [0; 4], longest: List<Int?> = [0, 0, 0, 0]
   var waiting = List<Candidate>()
-  plan.space.each_first((take first) => waiting.push(first))
+  waiting.extend(plan.space.firsts())
   while waiting.pop() is some(program) {
     index = program.size - 1
     end = plain.run(program, State {}, 3000)
@@ -36,7 +36,7 @@ test "its counts and champions are those that single steps give" {
     stopping[index] += 1
     longest[index] = max(longest[index] else 0, end.steps)
     exit = plain.run(program, State {}, end.steps - 1).next_exit(program)
-    plan.space.each_extension(program, exit, (take next) => waiting.push(next))
+    waiting.append(plan.space.extensions(program, exit))
   }
 
   tallies = hunt_in_jobs(plan, each(1, 50, 4096))

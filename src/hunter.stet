@@ -32,12 +32,10 @@ pub fn Hunter.new(plan: Plan, order: Order) -> Hunter {
 
 // Judges the candidates that the others all extend, and returns those that stop.
 pub fn Hunter.begin(edit self) -> List<Parent> {
-  var parents = List<Parent>(), choice: u8 = 0
-  space = copy @plan.space
-  space.each_first((take program) => {
-    if @examine(program, [choice]) is some(parent) { parents.push(parent) }
-    choice += 1
-  })
+  var parents = List<Parent>()
+  for choice, program in @plan.space.firsts() {
+    if @examine(program, [u8(choice)]) is some(parent) { parents.push(parent) }
+  }
 
   parents
 }
@@ -45,17 +43,14 @@ pub fn Hunter.begin(edit self) -> List<Parent> {
 // Judges each extension of a candidate, and adds those that stop to `parents`.
 pub fn Hunter.extend(edit self, parent: Parent, edit parents: List<Parent>) {
   exit = parent.exit
-  var choices = parent.choices + [0], choice: u8 = 0
-  space = copy @plan.space
-  space.each_extension(parent.program, exit, (take program) => {
-    choices[parent.choices.size] = choice
+  var choices = parent.choices + [0]
+  for choice, program in take @plan.space.extensions(parent.program, exit) {
+    choices[parent.choices.size] = u8(choice)
     reached = State { ..parent.end, line: program[exit.line].targets()[Int(exit.found_zero)] }
     if not @dismiss(program, reached) and @examine(program, choices) is some(next) {
       parents.push(next)
     }
-
-    choice += 1
-  })
+  }
 }
 
 // Judges all the candidates that descend from this one.

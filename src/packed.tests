@@ -14,8 +14,7 @@ test "a packed run has the same extensions as a candidate" (seed: u64) {
     expect run.program(space.gain) == program and run.state() == state
     expect run.choice_list() == choices
 
-    var expected = List<Candidate>()
-    space.each_extension(program, state.next_exit(program), (take next) => expected.push(next))
+    expected = space.extensions(program, state.next_exit(program))
     waiting = Waiting.new(run)
     expect waiting.has_other_stop() == expected[0].any(line => line.targets().has(machine.stop))
 

@@ -30,7 +30,7 @@ pub fn results(tallies: [Tally]) -> List<Results> {
 
 pub fn hunt(plan: Plan) -> List<Results> {
   var hunter = Hunter.new(plan), level = List<Candidate>()
-  plan.space.each_first((take first) => level.push(first))
+  level.extend(plan.space.firsts())
   while 0 < level.size < broad_level {
     for program in replace(edit level, []) { hunter.examine(program, edit level) }
   }
@@ -43,7 +43,7 @@ pub fn hunt(plan: Plan) -> List<Results> {
 // Goes depth first through the candidates that descend from this one.
 pub fn search(plan: Plan, parent: Parent) -> List<Results> {
   var hunter = Hunter.new(plan), waiting = List<Candidate>()
-  plan.space.each_extension(parent.program, parent.exit, (take next) => waiting.push(next))
+  waiting.append(plan.space.extensions(parent.program, parent.exit))
   while waiting.pop() is some(program) { hunter.examine(program, edit waiting) }
   hunter.found
 }
@@ -62,7 +62,7 @@ fn Hunter.examine(edit self, program: Candidate, edit waiting: List<Candidate>) 
       found.stopping += 1
       steps = Int(outcome.state.steps)
       if steps > (found.champion?.1 else 0) { found.champion = (program, steps) }
-      @plan.space.each_extension(program, exit, (take next) => waiting.push(next))
+      waiting.append(@plan.space.extensions(program, exit))
     }
     :endless(_) => found.endless += 1
     :undecided(limit) => {

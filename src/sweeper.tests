@@ -64,9 +64,9 @@ fn random_parent(edit rng: random.Rng, plan: Plan) -> Parent {
   var parent = parent_of([:add(0, plan.space.gain, machine.stop)], 1) else panic("it stops at once")
   while stop_count(parent.program) + 2 * (plan.space.length - parent.program.size) > 3 {
     var children = List<Parent>()
-    plan.space.each_extension(parent.program, parent.exit, (take program) => {
+    for program in plan.space.extensions(parent.program, parent.exit) {
       if parent_of(program, plan.budget) is some(child) { children.push(child) }
-    })
+    }
 
     one = rng.choice(children) else break
     other = rng.choice(children) else break

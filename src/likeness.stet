@@ -1,0 +1,99 @@
+// What it means for a program to begin like a candidate, and why the two then share their fate.
+// None of this is ever run.
+import ./machine { Exit, Instruction, Program }
+import ./meaning { Number, after, is_running, never_stops, start, stops_after, stops_at }
+
+// For each line of a candidate, the line of another program that plays its part.
+pub spec data Naming { lines: List<Int> }
+
+pub spec fn jump(instruction: Instruction, found_zero: Bool) -> Int {
+  match instruction {
+    :add(_, _, next) => next
+    :subtract(_, next, if_zero) => if found_zero { if_zero } else { next }
+  }
+}
+
+// A subtraction gives nothing.
+pub spec fn gift(instruction: Instruction) -> Int {
+  if instruction is :add(_, amount, _) { amount } else { 0 }
+}
+
+// Under other names for its lines and counters, the program has each line of the candidate, and
+// each jump that isn't a stop. It may have more lines, and may go on where the candidate stops.
+pub spec fn matches(candidate: Program, program: Program, lines: [Int]) -> Bool {
+  0 < candidate.size == lines.size
+    and lines[0] == 0
+    and (every i in 0..lines.size { 0 <= lines[i] < program.size })
+    and (every i in 0..lines.size {
+      (mine, theirs) = (candidate[i], program[lines[i]])
+      (next, if_zero) = (jump(mine, false), jump(mine, true))
+      gift(mine) == gift(theirs)
+        and (next >= lines.size or jump(theirs, false) == lines[next])
+        and (if_zero >= lines.size or jump(theirs, true) == lines[if_zero])
+    })
+    and every i in 0..lines.size {
+      every j in 0..lines.size {
+        (i == j) == (lines[i] == lines[j])
+          and (candidate[i].counter() == candidate[j].counter())
+            == (program[lines[i]].counter() == program[lines[j]].counter())
+      }
+    }
+}
+
+pub spec fn begins_like(program: Program, candidate: Program) -> Bool {
+  opaque
+
+  any naming: Naming { matches(candidate, program, naming.lines) }
+}
+
+pub proof fn named(candidate: Program, program: Program, naming: Naming) {
+  require matches(candidate, program, naming.lines)
+  claim begins_like(program, candidate)
+}
+
+// For as long as the candidate runs, the program is at the same line with the same counters.
+proof fn keeps_in_step(candidate: Program, program: Program, lines: [Int], steps: Int) {
+  require matches(candidate, program, lines), steps >= 0
+  require is_running(candidate, after(candidate, start(), steps))
+
+  spec mine = after(candidate, start(), steps)
+  spec theirs = after(program, start(), steps)
+  claim theirs.line == lines[mine.line] and theirs.steps == steps
+  claim every i in 0..lines.size {
+    mine.counters[candidate[i].counter()] == theirs.counters[program[lines[i]].counter()]
+  }
+
+  decreases steps
+
+  if steps > 0 { keeps_in_step(candidate, program, lines, steps - 1) }
+}
+
+// A program that begins like an endless candidate is endless, so that one needn't be extended.
+pub proof fn endless_alike(candidate: Program, program: Program) {
+  require begins_like(program, candidate), never_stops(candidate, start())
+  claim never_stops(program, start())
+
+  prove every naming: Naming {
+    if matches(candidate, program, naming.lines) { never_stops(program, start()) }
+  } by {
+    prove every n: Number { is_running(program, after(program, start(), n.value)) } by {
+      prove is_running(candidate, after(candidate, start(), n.value))
+      if n.value > 0 { keeps_in_step(candidate, program, naming.lines, n.value) }
+    }
+  }
+}
+
+// The program gets to the candidate's last exit, and stops with it just if that's a stop there too.
+pub proof fn stops_alike(
+  candidate: Program,
+  program: Program,
+  lines: [Int],
+  exit: Exit,
+  steps: Int,
+) {
+  require matches(candidate, program, lines), stops_at(candidate, exit, steps)
+  claim stops_after(program, steps)
+    == (jump(program[lines[exit.line]], exit.found_zero) >= program.size)
+
+  keeps_in_step(candidate, program, lines, steps - 1)
+}
