@@ -2,8 +2,13 @@
 //
 // A run is never taken past a stop. It waits at the line that would stop it, so an extension only
 // has to change that jump and go on.
-import ./candidates { Candidate }
-import ./machine { Amount, Counter, Instruction, Program, State, counter_count }
+part proofs/packed
+
+import arrays
+import ./candidates { Candidate, Space, has_no_stray_jump, used_counters }
+import ./likeness { jump }
+import ./machine { Amount, Counter, Exit, Instruction, Program, State, counter_count }
+import ./meaning { adds_only, is_reached, is_running, snapshot, stops_at }
 import ./order { Choices }
 
 pub const max_lines = 8
@@ -17,6 +22,10 @@ pub const adds = 4
 const exists = 8
 
 const nibble_ones = 0x1111_1111_1111_1111
+
+pub type Line = Int where 0 <= it < max_lines
+pub type Place = Int where 0 <= it < 16
+type Jump = Int where 0 <= it <= stop
 
 pub data Run {
   // The low half has each line's `next`, and the high half its `if_zero`. An add's are the same.
@@ -36,11 +45,11 @@ pub fn Run.line(self) -> Int { Int(@status >> 50) % max_lines }
 
 pub fn Run.value(self, counter: Counter) -> Int { u16.wrap(@counters >> (16 * counter)) }
 
-fn nibble(word: u64, index: Int) -> Int { Int((word >> (4 * index)) & 15) }
+pub fn nibble(word: u64, index: Place) -> Int { Int((word >> (4 * index)) & 15) }
 
-fn Run.counter(self, line: Int) -> Counter { nibble(@status, line) % counter_count }
+fn Run.counter(self, line: Line) -> Counter { nibble(@status, line) % counter_count }
 
-fn Run.is_add(self, line: Int) -> Bool { (nibble(@status, line) & adds) != 0 }
+fn Run.is_add(self, line: Line) -> Bool { (nibble(@status, line) & adds) != 0 }
 
 // Returns the first counter that's never added to or never tested, or `counter_count` if none is.
 pub fn Run.idle_counter(self) -> Int {
@@ -66,6 +75,8 @@ pub fn Run.in_use_after_exit(self) -> Int {
 pub data Waiting { run: Run = Run {}, exit: u64 = 0 }
 
 pub inline fn Waiting.new(run: Run) -> Waiting {
+  claim result.run == run and result.marks_exit() by { cases run.line() }
+
   line = run.line()
   is_zero = run.value(run.counter(line)) == 0
   is_add = run.is_add(line)
@@ -76,37 +87,113 @@ pub inline fn Waiting.new(run: Run) -> Waiting {
 pub fn Waiting.has_other_stop(self) -> Bool { ((@run.jumps >> 3) & nibble_ones) != @exit }
 
 // Returns the extension that goes to `line` instead of stopping.
-pub fn Waiting.redirected(self, line: Int) -> Run { @chosen(line, line) }
+pub fn Waiting.redirected(self, line: Line) -> Run {
+  claim every space: Space {
+    if @is_in(space) and line < @run.size() { @leads_to(space, line, result) }
+  } by {
+    extends(space, self, line, result)
+  }
+
+  @chosen(line, line)
+}
 
 // Returns the extension that goes to a new line.
 pub fn Waiting.lengthened(self, counter: Counter, is_add: Bool) -> Run {
+  spec choice = @run.size() + 2 * counter + Int(not is_add)
+  claim every space: Space {
+    if @is_in(space) and choice < space.choice_count(@run.code(space.gain)) {
+      @leads_to(space, choice, result)
+    }
+  } by {
+    extends(space, self, choice, result)
+  }
+
   line = @run.size()
   var longer = @chosen(line, line + 2 * counter + Int(not is_add))
   longer.set_line(line, counter, is_add, [stop, stop])
   longer
 }
 
-inline fn Waiting.chosen(self, line: Int, choice: Int) -> Run {
-  jumps = @run.jumps ^ (@exit * u64(stop ^ line))
+inline fn Waiting.chosen(self, line: Line, choice: Size) -> Run {
+  claim result.status == @run.status and result.counters == @run.counters
+  claim if @is_well_formed() {
+    every each in 0..max_lines { result.parts(each) == @turned(each, line) }
+  } by {
+    turns_exit(self, line, result)
+  }
+
+  jumps = @run.jumps ^ (@exit *% u64(stop ^ line))
   Run { ..@run, jumps, choices: (@run.choices << 4) | u64(choice) }
 }
 
-fn Run.set_line(edit self, line: Int, counter: Counter, is_add: Bool, targets: [Int; 2]) {
-  @status |= u64(exists | counter | if is_add { adds } else { 0 }) << (4 * line)
-  @jumps |= (u64(targets[0]) | (u64(targets[1]) << 32)) << (4 * line)
+fn Run.set_line(edit self, line: Line, counter: Counter, is_add: Bool, targets: [Jump; 2]) {
+  claim @counters == old @counters and @status >> 32 == old @status >> 32
+  claim every other in 0..max_lines { other == line or @parts(other) == (old self).parts(other) }
+  claim if (old self).parts(line) == Parts {} {
+    @parts(line) == Parts {
+      operation: exists + counter + adds * Int(is_add),
+      next: targets[0],
+      if_zero: targets[1],
+    }
+  }
+
+  @status = with_nibble(@status, line, exists | counter | if is_add { adds } else { 0 })
+  @jumps = with_nibble(with_nibble(@jumps, line, targets[0]), max_lines + line, targets[1])
+}
+
+// The nibble has to be 0 so far.
+inline fn with_nibble(word: u64, index: Place, value: Int) -> u64 {
+  require 0 <= value < 16
+  claim every other in 0..16 {
+    other == index or nibble(result, other) == nibble(word, other)
+  } by {
+    cases index
+  }
+
+  claim if nibble(word, index) == 0 { nibble(result, index) == value } by { cases index }
+  claim if index < max_lines { result >> 32 == word >> 32 }
+
+  word | (u64(value) << (4 * index))
 }
 
 // A new line can use any counter that the program has used, or the first that it hasn't.
 pub fn Run.usable_counters(self) -> Int {
+  claim every gain: Amount {
+    if @is_well_formed() { result == min(used_counters(@code(gain)) + 1, counter_count) }
+  }
+
   var used = 0
-  for line in 0..max_lines { used = max(used, @counter(line) + 1) }
+  for line in 0..max_lines {
+    invariant every done in 0..line { @counter(done) < used }
+    invariant used == 0 or any done in 0..line { @counter(done) == used - 1 }
+
+    used = max(used, @counter(line) + 1)
+  }
+
   min(used + 1, counter_count)
 }
 
 // The program and the state's numbers have to fit.
 pub fn Run.new(program: Program, state: State, choices: [u8]) -> Run {
-  var run = Run { choices: 2 | u64(choices[0]) }
+  require state.line < program.size <= max_lines
+  claim result.state() == state
+  claim every gain: Amount {
+    if has_no_stray_jump(program) and adds_only(program, gain) {
+      result.is_well_formed() and result.code(gain) == program
+    }
+  } by {
+    if has_no_stray_jump(program) and adds_only(program, gain) {
+      spelled_out(result, program, gain)
+    }
+  }
+
+  var run = Run {}
   for line, instruction in program {
+    invariant run.status >> 32 == 0
+    invariant every each in 0..max_lines {
+      run.parts(each) == if each < line { Parts.of(program[each]) } else { Parts {} }
+    }
+
     targets = instruction.targets()
     is_add = instruction is :add(_, _, _)
     run.set_line(line, instruction.counter(), is_add, [
@@ -115,21 +202,38 @@ pub fn Run.new(program: Program, state: State, choices: [u8]) -> Run {
     ])
   }
 
-  run.status |= (u64(u16(state.steps)) << 32) | (u64(state.line) << 50)
-  for counter, value in state.counters { run.counters |= u64(u16(value)) << (16 * counter) }
+  run.set_state(state)
+  run.choices = 2 | u64(choices[0])
   for choice in choices[1..] { run.choices = (run.choices << 4) | u64(choice) }
   run
 }
 
+fn Run.set_state(edit self, state: State) {
+  require state.line < max_lines
+  claim @state() == state and @status >> 48 == 4 * state.line
+  claim every line in 0..max_lines { @parts(line) == (old self).parts(line) }
+
+  [a, b, c, d] = arrays.map(state.counters, value => u64(u16(value)))
+  @counters = a | (b << 16) | (c << 32) | (d << 48)
+  @status = (@status & 0xffff_ffff) | (u64(u16(state.steps)) << 32) | (u64(state.line) << 50)
+}
+
 pub fn Run.program(self, gain: Amount) -> Candidate {
+  claim result == @code(gain)
+
   var program = List<Instruction>()
   @unpack(gain, edit program)
   program
 }
 
 pub fn Run.unpack(self, gain: Amount, edit program: Candidate) {
+  claim program == @code(gain)
+
   program.clear()
   for line in 0..@size() {
+    invariant program.size == line
+      and every done in 0..line { program[done] == @parts(done).instruction(gain) }
+
     next = unpacked_line(nibble(@jumps, line))
     if_zero = unpacked_line(nibble(@jumps, max_lines + line))
     counter = @counter(line)
