@@ -1,9 +1,11 @@
 // Takes single steps of many packed runs side by side, one in each lane of a vector.
-part watch
+part watch, proofs/batch
 
 import masks
-import ./machine { counter_count }
-import ./packed { Run, adds, stop }
+import ./candidates
+import ./machine { Amount, Program, counter_count }
+import ./meaning { Snapshot, adds_only, after, is_running, never_stops, snapshot, start }
+import ./packed { Parts, Run, adds, max_lines, max_number, stop }
 import ./trail { max_period }
 
 const lanes = 32
@@ -28,27 +30,56 @@ data Rows {
 // Takes `steps` steps of each run, whose numbers mustn't outgrow 16 bits. Returns a bit for each
 // one that came to a stop, and is waiting there.
 pub simd fn advance(edit batch: Batch, gain: u16, steps: u16) -> u64 {
+  claim every k in 0..size {
+    goes_on(old batch[k], batch[k], gain, steps, has_bit(result, k))
+  } by {
+    advances(old batch[k], batch[k], gain, steps, has_bit(result, k))
+  }
+
   var low = Rows.of(batch[..lanes]), high = Rows.of(batch[lanes..])
   (low_start, high_start) = (low.steps, high.steps)
-  for _ in 0..steps {
+  for taken in 0..steps {
+    invariant every k in 0..lanes {
+      low.lane(k) == Lane.of(batch[k]).advanced(gain, taken)
+        and high.lane(k) == Lane.of(batch[lanes + k]).advanced(gain, taken)
+    }
+
     _ = low.step(gain)
     _ = high.step(gain)
   }
 
   low.store(edit batch[..lanes])
   high.store(edit batch[lanes..])
-  u64(low.fell_short(low_start, steps)) | (u64(high.fell_short(high_start, steps)) << lanes)
+  joined(low.fell_short(low_start, steps), high.fell_short(high_start, steps))
 }
 
-inline fn Rows.fell_short(self, start: Row, steps: u16) -> u32 {
-  masks.bitmask_x32(k => @steps[k] -% start[k] != steps)
+inline fn joined(low: u32, high: u32) -> u64 {
+  claim every k in 0..size {
+    has_bit(result, k) == if k < lanes { has_bit(low, k) } else { has_bit(high, k - lanes) }
+  } by {
+    cases k
+  }
+
+  u64(low) | (u64(high) << lanes)
+}
+
+inline fn Rows.fell_short(self, first: Row, steps: u16) -> u32 {
+  claim every k in 0..lanes { has_bit(result, k) == (@steps[k] -% first[k] != steps) }
+
+  masks.bitmask_x32(k => @steps[k] -% first[k] != steps)
 }
 
 // Returns the exit that each lane took, as twice its line, plus 1 if it's a subtraction's
 // `if_zero`.
 inline fn Rows.step(edit self, gain: u16) -> Row {
+  claim every k in 0..lanes { @lane(k) == (old self).lane(k).stepped(gain) }
+
   var exits = [u16(0); lanes]
   for k in 0..lanes {
+    invariant every j in 0..k { @lane(j) == (old self).lane(j).stepped(gain) }
+    invariant every j in k..lanes { @lane(j) == (old self).lane(j) }
+
+    spec before = @lane(k)
     shift = Int(@place[k] & 12)
     is_early = @place[k] < 16
     operation = (if is_early { @operations[0][k] } else { @operations[1][k] }) >> shift
@@ -72,6 +103,7 @@ inline fn Rows.step(edit self, gain: u16) -> Row {
     @counters[3][k] = if counter == 3 { kept } else { @counters[3][k] }
     @place[k] = if moves { target << 2 } else { @place[k] }
     @steps[k] = if moves { @steps[k] +% 1 } else { @steps[k] }
+    prove @lane(k) == before.stepped(gain)
   }
 
   exits
@@ -79,6 +111,7 @@ inline fn Rows.step(edit self, gain: u16) -> Row {
 
 inline fn Rows.of(runs: [Run]) -> Rows {
   require runs.size == lanes
+  claim every k in 0..lanes { result.lane(k) == Lane.of(runs[k]) }
 
   var jumps = [u64(0); lanes], status = [u64(0); lanes], counters = [u64(0); lanes]
   for k in 0..lanes {
@@ -103,6 +136,9 @@ inline fn Rows.of(runs: [Run]) -> Rows {
 }
 
 inline fn quarter(words: [u64; lanes], index: Int) -> Row {
+  require 0 <= index < 4
+  claim every k in 0..lanes { result[k] == u16.wrap(words[k] >> (16 * index)) }
+
   var row = [u16(0); lanes]
   for k in 0..lanes { row[k] = u16.wrap(words[k] >> (16 * index)) }
   row
@@ -110,6 +146,7 @@ inline fn quarter(words: [u64; lanes], index: Int) -> Row {
 
 inline fn Rows.store(self, edit runs: [Run]) {
   require runs.size == lanes
+  claim runs.size == lanes and every k in 0..lanes { runs[k] == @lane(k).stored_in(old runs[k]) }
 
   var status = [u64(0); lanes], counters = [u64(0); lanes]
   for k in 0..lanes { status[k] = (u64(@steps[k]) << 32) | (u64(@place[k]) << 48) }

@@ -128,6 +128,14 @@ pub proof fn never_negative(program: Program, now: Snapshot, steps: Int, counter
   claim now.counters[counter] < 0 or after(program, now, steps).counters[counter] >= 0
 }
 
+pub proof fn grows_slowly(program: Program, gain: Int, steps: Int, counter: Int) {
+  require adds_only(program, gain), gain >= 0, steps >= 0, 0 <= counter < counter_count
+  claim 0 <= after(program, start(), steps).counters[counter] <= steps * gain
+  decreases steps
+
+  if steps > 0 { grows_slowly(program, gain, steps - 1, counter) }
+}
+
 pub spec fn tests(program: Program, counter: Int) -> Bool {
   any instruction in program { instruction is :subtract(tested, _, _) and tested == counter }
 }

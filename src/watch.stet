@@ -16,7 +16,7 @@ pub simd fn advance_watching(edit batch: Batch, gain: u16, steps: u16) -> (u64, 
   var stopped: u64 = 0, cycled: u64 = 0
   for first in 0..size by lanes {
     var rows = Rows.of(batch[first..first + lanes])
-    start = rows.steps
+    first_steps = rows.steps
 
     // A short path can't leave too many moves, so they needn't be counted.
     found = if steps <= max_period {
@@ -26,7 +26,7 @@ pub simd fn advance_watching(edit batch: Batch, gain: u16, steps: u16) -> (u64, 
     }
 
     rows.store(edit batch[first..first + lanes])
-    stopped |= u64(rows.fell_short(start, steps)) << first
+    stopped |= u64(rows.fell_short(first_steps, steps)) << first
     cycled |= u64(found) << first
   }
 
