@@ -1,10 +1,10 @@
 // Takes single steps of many packed runs side by side, one in each lane of a vector.
-part watch, proofs/batch
+part watch, proofs/batch, proofs/watch
 
 import masks
 import ./candidates
 import ./machine { Amount, Program, counter_count }
-import ./meaning { Snapshot, adds_only, after, is_running, never_stops, snapshot, start }
+import ./meaning { Number, Snapshot, adds_only, after, is_running, never_stops, snapshot, start }
 import ./packed { Parts, Run, adds, max_lines, max_number, stop }
 import ./trail { max_period }
 

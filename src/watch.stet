@@ -13,8 +13,27 @@ pub fn found_by(end: Int, watched: Int) -> Int { 4 * (end + 2 * watched) }
 // Like `advance`, and also returns a bit for each run that has gone round a cycle from where it
 // began.
 pub simd fn advance_watching(edit batch: Batch, gain: u16, steps: u16) -> (u64, u64) {
-  var stopped: u64 = 0, cycled: u64 = 0
-  for first in 0..size by lanes {
+  claim every k in 0..size {
+    goes_on(old batch[k], batch[k], gain, steps, has_bit(result.0, k))
+  }
+
+  claim every k in 0..size {
+    if has_bit(result.1, k) {
+      not has_bit(result.0, k) and is_endless(old batch[k], gain, steps)
+    }
+  }
+
+  var stopped = [u32(0); 2], cycled = [u32(0); 2]
+  for half in 0..2 {
+    invariant every k in half * lanes..size { batch[k] == old batch[k] }
+    invariant every k in 0..half * lanes {
+      (has_stopped, has_cycled) =
+        (has_bit(stopped[k / lanes], k % lanes), has_bit(cycled[k / lanes], k % lanes))
+      goes_on(old batch[k], batch[k], gain, steps, has_stopped)
+        and if has_cycled { not has_stopped and is_endless(old batch[k], gain, steps) }
+    }
+
+    first = half * lanes
     var rows = Rows.of(batch[first..first + lanes])
     first_steps = rows.steps
 
@@ -26,23 +45,61 @@ pub simd fn advance_watching(edit batch: Batch, gain: u16, steps: u16) -> (u64, 
     }
 
     rows.store(edit batch[first..first + lanes])
-    stopped |= u64(rows.fell_short(first_steps, steps)) << first
-    cycled |= u64(found) << first
+    stopped[half] = rows.fell_short(first_steps, steps)
+    cycled[half] = found & ~stopped[half]
+    prove every k in 0..lanes {
+      (before, has_stopped) = (old batch[first + k], has_bit(stopped[half], k))
+      goes_on(before, batch[first + k], gain, steps, has_stopped)
+        and if has_bit(cycled[half], k) { not has_stopped and is_endless(before, gain, steps) }
+    } by {
+      advances(old batch[first + k], batch[first + k], gain, steps, has_bit(stopped[half], k))
+      prove has_bit(cycled[half], k) == (has_bit(found, k) and not has_bit(stopped[half], k)) by {
+        cases k
+      }
+
+      if has_bit(cycled[half], k) { cycles(old batch[first + k], gain, steps) }
+    }
   }
 
-  (stopped, cycled & ~stopped)
+  (joined(stopped[0], stopped[1]), joined(cycled[0], cycled[1]))
 }
 
 inline fn Rows.watch(edit self, gain: u16, steps: u16, counts_moves: Bool) -> u32 {
+  claim every k in 0..lanes { @lane(k) == (old self).lane(k).advanced(gain, steps) }
+  claim every k in 0..lanes {
+    if has_bit(result, k) { (old self).lane(k).repeats_within(gain, steps) }
+  }
+
   var bounds = Bounds { place: @place, least: @counters }, exits = ExitSet {}, moves = MoveCount {}
   var once = [u16(0); lanes]
-  for _ in 0..steps {
+  for count in 0..steps {
+    invariant every k in 0..lanes { @lane(k) == (old self).lane(k).advanced(gain, count) }
+    invariant bounds.place == old @place and bounds.least == old @counters
+    invariant every counter in 0..counter_count {
+      every k in 0..lanes {
+        bounds.most[counter][k] == bounds.least[counter][k]
+          or (old self).lane(k).spares(gain, counter, count)
+      }
+    }
+
+    invariant every k in 0..lanes {
+      once[k] == 0 or (old self).lane(k).repeats_within(gain, count)
+    }
+
     bounds.narrow(self)
     taken = @step(gain)
     exits.add(taken)
     if counts_moves { moves.add(taken) }
     misses = bounds.misses(self)
+    prove every k in 0..lanes {
+      misses[k] != 0 or (old self).lane(k).repeats_after(gain, count + 1)
+    }
+
     for k in 0..lanes {
+      invariant every j in 0..lanes {
+        once[j] == 0 or (old self).lane(j).repeats_within(gain, count + 1)
+      }
+
       excess = if counts_moves { moves.count[k].saturating_sub(max_period) } else { 0 }
       if (misses[k] | excess) == 0 { once[k] |= exits.taken[k] ^ exits.retaken[k] }
     }
@@ -60,7 +117,18 @@ data Bounds {
 }
 
 inline fn Bounds.narrow(edit self, rows: Rows) {
+  claim every counter in 0..counter_count {
+    every k in 0..lanes { @most[counter][k] == (old self).narrowed(rows, counter, k) }
+  }
+
   for counter in 0..counter_count {
+    invariant every each in 0..counter_count {
+      every k in 0..lanes {
+        @most[each][k]
+          == if each < counter { (old self).narrowed(rows, each, k) } else { old @most[each][k] }
+      }
+    }
+
     for k in 0..lanes {
       if rows.counters[counter][k] == 0 { @most[counter][k] = @least[counter][k] }
     }
@@ -69,10 +137,16 @@ inline fn Bounds.narrow(edit self, rows: Rows) {
 
 // Returns 0 for each lane that's within its bounds.
 inline fn Bounds.misses(self, rows: Rows) -> Row {
+  claim every k in 0..lanes { result[k] != 0 or @admit(rows, k, counter_count) }
+
   var misses = [u16(0); lanes]
   for k in 0..lanes { misses[k] = rows.place[k] ^ @place[k] }
   for counter in 0..counter_count {
+    invariant every k in 0..lanes { misses[k] != 0 or @admit(rows, k, counter) }
+
     for k in 0..lanes {
+      invariant every j in 0..lanes { misses[j] != 0 or @admit(rows, j, counter + Int(j < k)) }
+
       value = rows.counters[counter][k]
       misses[k] |= @least[counter][k].saturating_sub(value)
         | value.saturating_sub(@most[counter][k])
