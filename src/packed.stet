@@ -19,7 +19,7 @@ pub const max_number = 0xffff
 // A jump is a line or `stop`, and an operation is a counter with these flags. Each has 4 bits.
 pub const stop = 8
 pub const adds = 4
-const exists = 8
+pub const exists = 8
 
 const nibble_ones = 0x1111_1111_1111_1111
 
@@ -53,9 +53,18 @@ fn Run.is_add(self, line: Line) -> Bool { (nibble(@status, line) & adds) != 0 }
 
 // Returns the first counter that's never added to or never tested, or `counter_count` if none is.
 pub fn Run.idle_counter(self) -> Int {
-  var seen = 0
-  for pair in u32.wrap(@status).le_bytes() { seen |= operation_sets[pair] }
-  u8.wrap(~(seen & (seen >> adds) & 15)).trailing_zeros()
+  claim 0 <= result <= counter_count
+  claim result == counter_count or @lacks(exists + result) or @lacks(exists + adds + result)
+
+  [a, b, c, d] = u32.wrap(@status).le_bytes()
+  seen = operation_sets[a] | operation_sets[b] | operation_sets[c] | operation_sets[d]
+  idle = (~(seen & (seen >> adds) & 15)).trailing_zeros()
+  proof {
+    prove idle == counter_count or not has_bit(seen, idle) or not has_bit(seen, adds + idle) by bits
+    sees_operations(self, seen)
+  }
+
+  idle
 }
 
 // For any two lines' operations, has a bit for each.
@@ -64,6 +73,13 @@ const operation_sets =
 
 // Has a bit for each counter that won't be 0 after the next step.
 pub fn Run.in_use_after_exit(self) -> Int {
+  claim 0 <= result < 16
+  claim every each in 0..counter_count {
+    has_bit(u64(result), each) == @is_in_use_after_exit(each)
+  } by {
+    cases each
+  }
+
   var in_use = 0
   for counter in 0..counter_count { in_use |= Int(@value(counter) != 0) << counter }
   counter = @counter(@line())

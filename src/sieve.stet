@@ -5,9 +5,14 @@
 // programs. So there are 64 cells, for 8 lines and 8 patterns of counters that aren't 0. Each cell
 // is one byte of a vector, with a bit for each line that the run's stop might be redirected to. The
 // bits spread backward from the other stops, until they mark all that can reach one.
+part proofs/sieve
+
 import masks
-import ./machine { counter_count }
-import ./packed { Waiting, adds, max_lines, stop }
+import ./candidates { Space }
+import ./likeness
+import ./machine { Counter, Program, counter_count }
+import ./meaning { Number, Snapshot, after, is_running, never_stops, snapshot, start }
+import ./packed { Line, Parts, Waiting, nibble, adds, exists, max_lines, stop }
 
 // This many runs are sifted together, as each spends most of its time waiting for results.
 pub const size = 4
@@ -21,30 +26,75 @@ data Cells { one: Row, other: Row, is_exit: Row, can_stop: Row, start: Int }
 
 // Returns 8 bits for each run. A bit is clear if redirecting the run's stop to that bit's line
 // gives a program that's fenced in.
-pub simd fn sift(runs: [Waiting; size]) -> u32 {
+pub simd fn sift(runs: [Waiting; size]) -> [u8; size] {
+  claim every index in 0..size {
+    every line in 0..max_lines {
+      has_bit(result[index], line) or is_hopeless(runs[index], line)
+    }
+  }
+
   var all = [Cells.of(runs[0]), Cells.of(runs[1]), Cells.of(runs[2]), Cells.of(runs[3])]
   loop {
+    invariant every index in 0..size { all[index].describe(runs[index]) }
+
     var changes = [u8(0); cell_count]
     for index in 0..size {
+      invariant every each in 0..size { all[each].describe(runs[each]) }
+      invariant if every k in 0..cell_count { changes[k] == 0 } {
+        every done in 0..index { all[done].are_settled() }
+      }
+
+      spec earlier = all[index]
       before = all[index].can_stop
       all[index].spread()
-      for k in 0..cell_count { changes[k] |= all[index].can_stop[k] ^ before[k] }
+      proof still_describe(earlier, all[index], runs[index])
+      note_changes(edit changes, before, all[index].can_stop)
     }
 
     if masks.bitmask_x64(k => changes[k] != 0) == 0 { break }
   }
 
-  var open: u32 = 0
+  var open = [u8(0); size]
   for index in 0..size {
-    can_stop = all[index].can_stop
-    found = masks.bitmask_x64(k => (can_stop[k] & (u8(1) << (k & 7))) != 0)
-    open |= u32(u8.wrap(found >> (all[index].start & 63))) << (max_lines * index)
+    invariant every done in 0..index {
+      every line in 0..max_lines { has_bit(open[done], line) or is_hopeless(runs[done], line) }
+    }
+
+    open[index] = all[index].open_lines()
+    prove every line in 0..max_lines {
+      has_bit(open[index], line) or is_hopeless(runs[index], line)
+    } by {
+      if not has_bit(open[index], line) { fenced_forever(all[index], runs[index], line) }
+    }
   }
 
   open
 }
 
+inline fn note_changes(edit changes: Row, before: Row, now: Row) {
+  claim every k in 0..cell_count {
+    if changes[k] == 0 { old changes[k] == 0 and before[k] == now[k] }
+  }
+
+  for k in 0..cell_count { changes[k] |= now[k] ^ before[k] }
+}
+
+inline fn Cells.open_lines(self) -> u8 {
+  proved require 0 <= @start < cell_count, @start % 8 == 0
+  claim every line in 0..max_lines {
+    has_bit(result, line) == has_bit(@can_stop[@start + line], line)
+  } by {
+    cases line
+  }
+
+  can_stop = @can_stop
+  found = masks.bitmask_x64(k => (can_stop[k] & (u8(1) << (k & 7))) != 0)
+  u8.wrap(found >> (@start & 63))
+}
+
 inline fn Cells.of(waiting: Waiting) -> Cells {
+  claim result.describe(waiting)
+
   run = waiting.run
 
   // Counter d takes the place in a pattern of one that doesn't matter.
@@ -57,6 +107,11 @@ inline fn Cells.of(waiting: Waiting) -> Cells {
   var one = [u8(0); cell_count], other = [u8(0); cell_count]
   var is_exit = [u8(0); cell_count], can_stop = [u8(0); cell_count]
   for k in 0..cell_count {
+    invariant every done in 0..k {
+      Cell { one: one[done], other: other[done], is_exit: is_exit[done], can_stop: can_stop[done] }
+        == Cell.of(waiting, done)
+    }
+
     pattern = u8(k & 56)
     operation = operations[k & 7]
     own_bit = [u8(8), 16, 32, 64][Int(operation & 3)]
@@ -68,15 +123,34 @@ inline fn Cells.of(waiting: Waiting) -> Cells {
     other[k] = (jump & 7) | (pattern & ~bit) | added
     is_exit[k] = if jump > stop { u8.max_value() } else { 0 }
     can_stop[k] = if jump == stop { u8.max_value() } else { gives_up }
+    prove Cell { one: one[k], other: other[k], is_exit: is_exit[k], can_stop: can_stop[k] }
+      == Cell.of(waiting, k)
   }
 
-  in_use = run.in_use_after_exit()
-  pattern = (in_use & 7 & ~(1 << (idle & 3))) | (((in_use >> 3) << (idle & 3)) & 7)
-  Cells { one, other, is_exit, can_stop, start: 8 * pattern }
+  Cells { one, other, is_exit, can_stop, start: first_cell(idle, u8(run.in_use_after_exit())) }
+}
+
+// Returns the first cell with the pattern of these counters.
+inline fn first_cell(idle: Int, in_use: u8) -> Int {
+  require 0 <= idle <= counter_count, in_use < 16
+  claim 0 <= result < cell_count and result % 8 == 0
+  claim result == pattern_of(
+    idle,
+    has_bit(in_use, 0),
+    has_bit(in_use, 1),
+    has_bit(in_use, 2),
+    has_bit(in_use, 3),
+  ) by {
+    cases idle
+  }
+
+  8 * ((in_use & 7 & ~(u8(1) << (idle & 3))) | (((in_use >> 3) << (idle & 3)) & 7))
 }
 
 // Gives each of the lowest 8 nibbles a byte of its own.
 inline fn by_line(word: u64) -> [u8; max_lines] {
+  claim every line in 0..max_lines { result[line] == nibble(word, line) } by { cases line }
+
   var spread = word & 0xffff_ffff
   spread = (spread | (spread << 16)) & 0x0000_ffff_0000_ffff
   spread = (spread | (spread << 8)) & 0x00ff_00ff_00ff_00ff
@@ -84,23 +158,74 @@ inline fn by_line(word: u64) -> [u8; max_lines] {
 }
 
 inline fn Cells.spread(edit self) {
-  for _ in 0..4 {
+  claim self == Cells { ..old self, can_stop: @can_stop }
+  claim every k in 0..cell_count { has_all(@can_stop[k], old @can_stop[k]) }
+  claim if @can_stop == old @can_stop { @are_settled() }
+
+  for round in 0..4 {
+    invariant self == Cells { ..old self, can_stop: @can_stop }
+    invariant every k in 0..cell_count { has_all(@can_stop[k], old @can_stop[k]) }
+    invariant round == 0 or every k in 0..cell_count {
+      has_all(@can_stop[k], @led_to(old @can_stop, k) & ~@is_exit[k])
+    }
+
     before = @can_stop
     for k in 0..cell_count {
       @can_stop[k] |= (before[Int(@one[k] & 63)] | before[Int(@other[k] & 63)]) & ~@is_exit[k]
     }
   }
 
-  // Through the exit, each bit comes from its own line. So gather those into every line's cell.
-  var own = [u8(0); cell_count]
-  for k in 0..cell_count { own[k] = @can_stop[k] & (u8(1) << (k & 7)) }
-  gathered = shared(shared(shared(own, 1), 2), 4)
+  spec inside = @can_stop
+  gathered = gather(@can_stop)
   for k in 0..cell_count {
     @can_stop[k] |= (gathered[Int(@one[k] & 63)] | gathered[Int(@other[k] & 63)]) & @is_exit[k]
   }
+
+  prove every k in 0..cell_count {
+    @can_stop[k] == inside[k] | (@led_to(gathered, k) & @is_exit[k])
+  }
+
+  prove every k in 0..cell_count {
+    has_all(@can_stop[k], old @can_stop[k]) and has_all(@can_stop[k], inside[k])
+  }
+
+  proof {
+    if @can_stop == old @can_stop {
+      prove every k in 0..cell_count { inside[k] == @can_stop[k] }
+      prove inside == @can_stop
+      settles(self, gathered)
+    }
+  }
+}
+
+// Through the exit, each bit comes from its own line. So gather those into every line's cell.
+inline fn gather(can_stop: Row) -> Row {
+  claim has_gathered(result, can_stop)
+
+  var own = [u8(0); cell_count]
+  for k in 0..cell_count { own[k] = can_stop[k] & (u8(1) << (k & 7)) }
+  pairs = shared(own, 1)
+  fours = shared(pairs, 2)
+  eights = shared(fours, 4)
+  prove every k in 0..cell_count {
+    every line in 0..max_lines { has_all(eights[k], own[k / 8 * 8 + line]) }
+  } by {
+    four = k / 8 * 8 + line / 4 * 4 + k % 4
+    pair = k / 8 * 8 + line / 2 * 2 + k % 2
+    prove four == k or four == k ^ 4
+    prove pair == four or pair == four ^ 2
+    prove k / 8 * 8 + line == pair or k / 8 * 8 + line == pair ^ 1
+    prove has_all(eights[k], fours[four]) and has_all(fours[four], pairs[pair])
+    prove has_all(pairs[pair], own[k / 8 * 8 + line])
+  }
+
+  eights
 }
 
 inline fn shared(row: Row, distance: Int) -> Row {
+  require 0 <= distance < max_lines
+  claim every k in 0..cell_count { result[k] == row[k] | row[k ^ distance] }
+
   var both = [u8(0); cell_count]
   for k in 0..cell_count { both[k] = row[k] | row[k ^ distance] }
   both

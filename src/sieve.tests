@@ -32,7 +32,7 @@ test "it rules out just the redirections that the coarsest fence does" (seed: u6
     for line in 0..run.size() {
       program = waiting.redirected(line).program(2)
       is_fenced = Fence.around(program, plain.run(program, run.state(), 1), grains[0]) is not none
-      is_open = ((open >> (max_lines * index + line)) & 1) == 1
+      is_open = ((open[index] >> line) & 1) == 1
       expect is_open == (not is_fenced or run.idle_counter() == counter_count)
     }
   }
@@ -41,5 +41,5 @@ test "it rules out just the redirections that the coarsest fence does" (seed: u6
 test "it rules out nothing if all four counters matter" {
   program = notation.parse("a+1B b+1C c+1D d+1E a-EF b-FG c-GH d-..")
   run = Run.new(program, plain.run(program, State {}, 10), [0])
-  expect sift([Waiting.new(run); size]) == u32.max_value()
+  expect sift([Waiting.new(run); size]) == [u8.max_value(); size]
 }

@@ -167,7 +167,7 @@ inline fn Sweeper.sift(edit self, count: Size) {
   var open: u64 = 0
   for index in 0..count {
     size = group[index].run.size()
-    lines = u64(sifted >> (max_lines * index)) & ((u64(1) << size) - 1)
+    lines = u64(sifted[index]) & ((u64(1) << size) - 1)
     @hunter.found[size - 1].endless += size - lines.count_ones()
     open |= lines << (max_lines * index)
   }

@@ -129,7 +129,7 @@ pub proof fn packs_back(run: Run, gain: Amount) {
   claim every line in 0..run.size() { run.parts(line) == Parts.of(run.code(gain)[line]) }
 }
 
-proof fn reads_operation(run: Run, line: Int) {
+pub proof fn reads_operation(run: Run, line: Int) {
   require 0 <= line < max_lines
   claim run.is_add(line) == (run.parts(line).operation % exists >= adds)
 }
@@ -251,4 +251,50 @@ pub proof fn has_no_stop_left(space: Space, waiting: Waiting, to: Int) {
   }
 
   meaning.endless_without_stop(child)
+}
+
+pub spec fn Run.is_in_use_after_exit(self, counter: Counter) -> Bool {
+  if counter == @counter(@line()) {
+    @is_add(@line()) or @value(counter) > 1
+  } else {
+    @value(counter) > 0
+  }
+}
+
+// No line has this operation.
+pub spec fn Run.lacks(self, operation: Int) -> Bool {
+  every line in 0..max_lines { @parts(line).operation != operation }
+}
+
+proof fn sets_operations(pair: u8) {
+  claim if pair % 16 >= exists { has_bit(operation_sets[pair], pair % 16 - exists) } by {
+    cases pair
+  }
+
+  claim if pair / 16 >= exists { has_bit(operation_sets[pair], pair / 16 - exists) } by {
+    cases pair
+  }
+}
+
+proof fn sees_operations(run: Run, seen: u8) {
+  spec pairs = u32.wrap(run.status).le_bytes()
+
+  require seen
+    == operation_sets[pairs[0]]
+      | operation_sets[pairs[1]]
+      | operation_sets[pairs[2]]
+      | operation_sets[pairs[3]]
+
+  claim every line in 0..max_lines {
+    operation = run.parts(line).operation
+    operation < exists or has_bit(seen, operation - exists)
+  } by {
+    pair = pairs[line / 2]
+    sets_operations(pair)
+    prove run.parts(line).operation == if line % 2 == 0 { pair % 16 } else { pair / 16 } by {
+      cases line
+    }
+
+    prove operation_sets[pair] & ~seen == 0 by { cases line / 2 }
+  }
 }
