@@ -1,6 +1,8 @@
 // Collects the verdicts on the candidates of one length, in any order, with the same result.
 import ./candidates { Candidate }
+import ./ledger { Entry, are_counts, is_program_of, stop_within }
 import ./machine { Count, Program }
+import ./meaning { stops_after }
 import ./order { Rank }
 import ./runner { Limit }
 
@@ -12,35 +14,75 @@ data RankedHoldout { rank: Rank, holdout: Holdout }
 // `listed` is how many of the undecided programs to keep.
 pub type Findings {
   listed: Count,
-  pub stopping: Count = 0,
-  pub endless: Count = 0,
+  pub readonly stopping: Count = 0,
+  pub readonly endless: Count = 0,
   pub readonly undecided: Count = 0,
   pub readonly most_steps: Count = 0,
   leader: Leader? = none,
   holdouts: List<RankedHoldout> = [],
+  pub readonly judged: ProofOnly<List<Entry>> = proof_only([]),
+}
+  claim are_counts(@judged, @stopping, @endless, @undecided)
+  claim stop_within(@judged, @most_steps)
+  claim @leader is not none or @most_steps == 0
+
+// Its entries are true, its leader stops after the most steps, and all are programs of this kind.
+pub spec fn Findings.are_true_for(self, lines: Int, gain: Int) -> Bool {
+  (every entry in @judged { entry.is_true_for(lines, gain) })
+    and if @leader is some(leader) {
+      stops_after(leader.program, @most_steps) and is_program_of(leader.program, lines, gain)
+    }
 }
 
 pub fn Findings.new(listed: Count) -> Findings { Findings { listed } }
 
 // Makes a program that stops the leader, if it's slower, or as slow and earlier in the order.
 pub fn Findings.challenge(edit self, program: Program, steps: Count, take rank: Rank) {
+  claim @most_steps == max(old @most_steps, steps)
+
   if steps < @most_steps { return }
   if steps == @most_steps and @leader is some(holder) and holder.rank < rank { return }
   @most_steps = steps
   @leader = Leader { rank, program }
 }
 
+// If the program might be the slowest, it has to have challenged the leader first.
+pub inline fn Findings.add_stopping(edit self, program: ProofOnly<Program>, steps: Count) {
+  proved require steps <= @most_steps
+
+  @stopping += 1
+  @judged = proof_only(@judged + [Entry { candidate: program, fate: :stops(steps) }])
+}
+
+pub inline fn Findings.add_endless(edit self, count: Count, entries: ProofOnly<[Entry]>) {
+  proved require entries.size == count, every entry in entries { entry.fate == :endless }
+
+  @endless += count
+  @judged = proof_only(@judged + entries)
+}
+
 pub fn Findings.add_undecided(edit self, program: Program, limit: Limit, take rank: Rank) {
   @undecided += 1
+  @judged = proof_only(@judged + [Entry { candidate: program, fate: :undecided }])
   @holdouts.push(RankedHoldout { rank, holdout: Holdout { program, limit } })
   if @holdouts.size / 2 > @listed { @trim() }
 }
 
 pub fn Findings.merge(edit self, take other: Findings) {
+  claim @judged == old @judged + other.judged
+  claim every lines: Int {
+    every gain: Int {
+      if (old self).are_true_for(lines, gain) and other.are_true_for(lines, gain) {
+        @are_true_for(lines, gain)
+      }
+    }
+  }
+
+  if other.leader is some(rival) { @challenge(rival.program, other.most_steps, rival.rank) }
   @stopping += other.stopping
   @endless += other.endless
   @undecided += other.undecided
-  if other.leader is some(rival) { @challenge(rival.program, other.most_steps, rival.rank) }
+  @judged = proof_only(@judged + other.judged)
   @holdouts.append(take other.holdouts)
   if @holdouts.size / 2 > @listed { @trim() }
 }

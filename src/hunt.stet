@@ -1,8 +1,9 @@
 // Runs every candidate, on all cores, and keeps count of the verdicts.
 import parallel
-import ./candidates { Candidate, Length }
+import ./candidates { Candidate, Length, Space }
 import ./findings { Findings, Holdout }
-import ./hunter { Hunter, Parent, Plan }
+import ./hunter { Hunter, Parent, Plan, are_true_for }
+import ./ledger { Entry, are_counts, is_program_of, stop_within }
 import ./machine { Count, Program }
 import ./meaning { stops_after }
 import ./order { Order }
@@ -23,13 +24,41 @@ pub data Tally {
   undecided: Count = 0,
   champion: Champion? = none,
   holdouts: List<Holdout> = [],
+  judged: ProofOnly<List<Entry>> = proof_only([]),
+}
+
+// Each of its verdicts is true, its counts are of those verdicts, and no candidate that was shown
+// to stop takes more steps than its champion.
+pub spec fn Tally.is_true(self) -> Bool {
+  (every entry in @judged { entry.is_true() })
+    and are_counts(@judged, @stopping, @endless, @undecided)
+    and stop_within(@judged, @champion?.steps else 0)
+}
+
+// Its candidates and its champion have just this many lines, whose adds give this gain.
+pub spec fn Tally.is_for(self, lines: Int, gain: Int) -> Bool {
+  (every entry in @judged { is_program_of(entry.candidate, lines, gain) })
+    and if @champion is some(champion) { is_program_of(champion.program, lines, gain) }
 }
 
 pub fn Tally.candidates(self) -> Int { @stopping + @endless + @undecided }
 
-// The slowest program is run again, so that its title rests on the proofs about the runner.
+// The slowest program is run again, as the report will run it, to see that it's within the budget.
 fn Tally.new(take found: Findings, budget: Count) -> Tally {
-  var tally = Tally { stopping: found.stopping, endless: found.endless, undecided: found.undecided }
+  claim result.judged == found.judged
+  claim every lines: Int {
+    every gain: Int {
+      if found.are_true_for(lines, gain) { result.is_true() and result.is_for(lines, gain) }
+    }
+  }
+
+  var tally = Tally {
+    stopping: found.stopping,
+    endless: found.endless,
+    undecided: found.undecided,
+    judged: found.judged,
+  }
+
   if found.slowest() is some(program) {
     var runner = Runner.new()
     outcome = runner.run(program, budget, _ => {})
@@ -53,6 +82,10 @@ fn Tally.challenge(edit self, program: Program, steps: Count) {
 }
 
 fn Tally.merge(edit self, other: Tally, listed: Count) {
+  claim @judged == old @judged + other.judged
+  claim if (old self).is_true() and other.is_true() { @is_true() }
+
+  @judged = proof_only(@judged + other.judged)
   @stopping += other.stopping
   @endless += other.endless
   @undecided += other.undecided
@@ -63,25 +96,60 @@ fn Tally.merge(edit self, other: Tally, listed: Count) {
 
 // Adds up the tallies. Of programs that tie, the shortest is the champion.
 pub fn total(tallies: [Tally], listed: Count) -> Tally {
+  claim result.judged == tallies.flat_map(tally => tally.judged)
+  claim if every tally in tallies { tally.is_true() } { result.is_true() }
+
   var sum = Tally {}
-  for tally in tallies { sum.merge(tally, listed) }
+  for index, tally in tallies {
+    invariant sum.judged == tallies[..index].flat_map(each => each.judged)
+    invariant if every each in tallies { each.is_true() } { sum.is_true() }
+
+    sum.merge(tally, listed)
+  }
+
   sum
 }
 
 // Returns a tally for each length, starting with one line.
-pub fn hunt(plan: Plan) -> List<Tally> { hunt_in_jobs(plan, job_count(plan.space.length)) }
+pub fn hunt(plan: Plan) -> List<Tally> {
+  claim result.size == plan.space.length
+  claim every index, tally in result {
+    tally.is_true() and tally.is_for(index + 1, plan.space.gain)
+  }
+
+  hunt_in_jobs(plan, job_count(plan.space.length))
+}
 
 fn hunt_in_jobs(plan: Plan, jobs: Size) -> List<Tally> {
+  require jobs >= 1
+  claim result.size == plan.space.length
+  claim every index, tally in result {
+    tally.is_true() and tally.is_for(index + 1, plan.space.gain)
+  }
+
   Top { found: above, parents } = take Top.new(plan)
   var found = above
   if parents.first() is some(first) {
     below = Order { broad_level: first.choices.size + 2 }
     for part in take parallel.filled_by(jobs, job => search(plan, below, parents, job, jobs)) {
-      for index, more in take part { found[index].merge(more) }
+      invariant are_true_for(found, plan.space)
+
+      merge(proof_only(plan.space), edit found, part)
     }
   }
 
   found.map(each => Tally.new(each, plan.budget))
+}
+
+fn merge(space: ProofOnly<Space>, edit found: List<Findings>, take part: List<Findings>) {
+  proved require are_true_for(found, space), are_true_for(part, space)
+  claim are_true_for(found, space)
+
+  for index, more in take part {
+    invariant are_true_for(found, space)
+
+    found[index].merge(more)
+  }
 }
 
 // The findings for the top of the tree, and the candidates that stop on the last of its levels.
@@ -90,15 +158,26 @@ data Top { found: List<Findings>, parents: List<Parent> }
 // Goes breadth first, until the broad level is two below. The jobs do the one between, as it would
 // take more memory than all the rest of the hunt.
 fn Top.new(plan: Plan) -> Top {
+  claim are_true_for(result.found, plan.space)
+  claim every parent in result.parents { parent.is_in(plan.space) }
+
   var hunter = Hunter.new(plan, Order {}), parents = hunter.begin()
   while not parents.is_empty() and not has_broad_grandchildren(plan, parents) {
-    for parent in replace(edit parents, []) { hunter.extend(parent, edit parents) }
+    invariant every parent in parents { parent.is_in(plan.space) }
+
+    for parent in replace(edit parents, []) {
+      invariant every each in parents { each.is_in(plan.space) }
+
+      hunter.extend(parent, edit parents)
+    }
   }
 
-  Top { found: take hunter.found, parents }
+  Top { found: hunter.into_found(), parents }
 }
 
 fn has_broad_grandchildren(plan: Plan, parents: [Parent]) -> Bool {
+  proved require every parent in parents { parent.is_in(plan.space) }
+
   var scout = Hunter.new(plan, Order {}), count = 0
   for parent in parents {
     var children = List<Parent>()
@@ -112,6 +191,9 @@ fn has_broad_grandchildren(plan: Plan, parents: [Parent]) -> Bool {
 
 // Neighbors have subtrees of like sizes, so a job takes parents from all along the level.
 fn search(plan: Plan, below: Order, parents: [Parent], job: Int, jobs: Size) -> List<Findings> {
+  proved require every parent in parents { parent.is_in(plan.space) }
+  claim are_true_for(result, plan.space)
+
   var sweeper = Sweeper.new(plan, below)
   for index in job..parents.size by jobs { sweeper.add(parents[index]) }
   sweeper.finish()

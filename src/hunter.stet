@@ -2,8 +2,11 @@
 import ./candidates { Candidate, Space }
 import ./findings { Findings }
 import ./judge { Judge }
+import ./ledger { Entry }
 import ./machine { Count, Exit, Program, State }
+import ./meaning { after, is_reached, start, stops_after, stops_at }
 import ./order { Choices, Order }
+import ./runner { Limit }
 
 // `listed` is how many of each length's undecided programs to keep.
 pub data Plan { space: Space, budget: Count, listed: Count }
@@ -11,8 +14,21 @@ pub data Plan { space: Space, budget: Count, listed: Count }
 // A candidate that stops, with the exit at which it does and the state that it's left in.
 pub data Parent { program: Candidate, choices: Choices, exit: Exit, end: State }
 
+pub spec fn Parent.is_in(self, space: Space) -> Bool {
+  space.has_candidate(@program)
+    and stops_at(@program, @exit, @end.steps)
+    and is_reached(@program, @end)
+}
+
 // Returns the state from which it takes its last step.
 pub fn Parent.before_stop(self) -> State {
+  claim if stops_at(@program, @exit, @end.steps) and is_reached(@program, @end) {
+    is_reached(@program, result) and result.steps == @end.steps - 1
+  } by {
+    counter = @program[@exit.line].counter()
+    meaning.never_negative(@program, start(), @end.steps - 1, counter)
+  }
+
   var state = State { ..@end, line: @exit.line, steps: @end.steps - 1 }
   match @program[@exit.line] {
     :add(counter, amount, _) => state.counters[counter] -= amount
@@ -22,16 +38,34 @@ pub fn Parent.before_stop(self) -> State {
   state
 }
 
-// It has the findings for each length, starting with one line.
-pub type Hunter { plan: Plan, order: Order, judge: Judge, pub found: List<Findings> }
+// These are true findings for each of the space's lengths, starting with one line.
+pub spec fn are_true_for(found: [Findings], space: Space) -> Bool {
+  found.size == space.length
+    and every index, findings in found { findings.are_true_for(index + 1, space.gain) }
+}
+
+pub type Hunter {
+  pub readonly plan: Plan,
+  order: Order,
+  judge: Judge,
+  pub readonly found: List<Findings>,
+}
+  claim are_true_for(@found, @plan.space)
+  claim @judge.gain() == @plan.space.gain
 
 pub fn Hunter.new(plan: Plan, order: Order) -> Hunter {
+  claim result.plan == plan
+
   judge = Judge.new(plan.space.gain, plan.budget)
   Hunter { plan, order, judge, found: List.filled(plan.space.length, Findings.new(plan.listed)) }
 }
 
+pub fn Hunter.into_found(take self) -> List<Findings> { take @found }
+
 // Judges the candidates that the others all extend, and returns those that stop.
 pub fn Hunter.begin(edit self) -> List<Parent> {
+  claim every parent in result { parent.is_in(@plan.space) }
+
   var parents = List<Parent>()
   for choice, program in @plan.space.firsts() {
     if @examine(program, [u8(choice)]) is some(parent) { parents.push(parent) }
@@ -42,47 +76,131 @@ pub fn Hunter.begin(edit self) -> List<Parent> {
 
 // Judges each extension of a candidate, and adds those that stop to `parents`.
 pub fn Hunter.extend(edit self, parent: Parent, edit parents: List<Parent>) {
+  proved require parent.is_in(@plan.space), every each in parents { each.is_in(@plan.space) }
+  claim every each in parents { each.is_in(@plan.space) }
+
   exit = parent.exit
   var choices = parent.choices + [0]
   for choice, program in take @plan.space.extensions(parent.program, exit) {
+    invariant every each in parents { each.is_in(@plan.space) }
+
     choices[parent.choices.size] = u8(choice)
     reached = State { ..parent.end, line: program[exit.line].targets()[Int(exit.found_zero)] }
+    proof goes_past_stop(@plan.space, parent, choice, reached)
     if not @dismiss(program, reached) and @examine(program, choices) is some(next) {
       parents.push(next)
     }
   }
 }
 
+// An extension gets to the state that its parent stops in, but on another line.
+proof fn goes_past_stop(space: Space, parent: Parent, choice: Int, reached: State) {
+  spec child = space.extension(parent.program, parent.exit, choice)
+
+  require parent.is_in(space), 0 <= choice < space.choice_count(parent.program)
+  require reached.counters == parent.end.counters, reached.steps == parent.end.steps
+  require reached.line == min(choice, parent.program.size)
+
+  claim space.has_candidate(child) and is_reached(child, reached)
+
+  candidates.extension_is_candidate(space, parent.program, parent.exit, choice)
+  candidates.runs_as_parent(space, parent.program, parent.exit, choice, parent.end.steps - 1)
+}
+
 // Judges all the candidates that descend from this one.
 pub fn Hunter.search(edit self, take first: Parent) {
+  proved require first.is_in(@plan.space)
+
   var parents: List<Parent> = [first]
-  while parents.pop() is some(parent) { @extend(parent, edit parents) }
+  while parents.pop() is some(parent) {
+    invariant every each in parents { each.is_in(@plan.space) }
+
+    @extend(parent, edit parents)
+  }
 }
 
 // Judges a candidate and all that descend from it.
 pub fn Hunter.take_over(edit self, take program: Candidate, choices: [u8]) {
+  proved require @plan.space.has_candidate(program)
+
   if @examine(program, choices) is some(parent) { @search(parent) }
 }
 
 // Counts a candidate as endless, if that's quick to show from a state that its run gets to.
 pub fn Hunter.dismiss(edit self, program: Program, reached: State, first_grain: Size = 0) -> Bool {
+  proved require @plan.space.has(program), is_reached(program, reached)
+
   is_endless = @judge.dismisses(program, reached, first_grain)
-  @found[program.size - 1].endless += Int(is_endless)
+  spec entries: [Entry] = if is_endless {
+    [Entry { candidate: program, fate: :endless }]
+  } else {
+    []
+  }
+
+  @add_endless(program.size, Int(is_endless), proof_only(entries))
   is_endless
 }
 
 // Judges a candidate. Returns none unless it stops.
 fn Hunter.examine(edit self, take program: Candidate, choices: [u8]) -> Parent? {
-  edit found = @found[program.size - 1]
+  proved require @plan.space.has_candidate(program)
+  claim if result is some(parent) { parent.is_in(@plan.space) }
+
   match @judge.rule(program) {
     :stops(exit, end) => {
-      found.stopping += 1
-      if end.steps >= found.most_steps { found.challenge(program, end.steps, @order.rank(choices)) }
+      if @may_lead(program.size, end.steps) { @challenge(program, end.steps, choices) }
+      @add_stopping(program.size, proof_only(program), end.steps)
       return Parent { program, choices, exit, end }
     }
-    :endless => found.endless += 1
-    :undecided(limit) => found.add_undecided(program, limit, @order.rank(choices))
+    :endless =>
+      @add_endless(program.size, 1, proof_only([Entry { candidate: program, fate: :endless }]))
+    :undecided(limit) => @add_undecided(program, limit, choices)
   }
 
   none
+}
+
+// Returns true if no candidate with this many lines has yet taken more steps.
+pub inline fn Hunter.may_lead(self, lines: Size, steps: Count) -> Bool {
+  steps >= @found[lines - 1].most_steps
+}
+
+pub fn Hunter.challenge(edit self, program: Program, steps: Count, choices: [u8]) {
+  proved require @plan.space.has(program), stops_after(program, steps)
+  claim steps <= @found[program.size - 1].most_steps
+
+  @found[program.size - 1].challenge(program, steps, @order.rank(choices))
+}
+
+// Every verdict is counted by one of these three, and its caller has to prove that it's true.
+pub inline fn Hunter.add_stopping(
+  edit self,
+  lines: Size,
+  program: ProofOnly<Program>,
+  steps: Count,
+) {
+  proved require @plan.space.has(program), program.size == lines, stops_after(program, steps)
+  proved require steps <= @found[lines - 1].most_steps
+
+  @found[lines - 1].add_stopping(program, steps)
+}
+
+pub inline fn Hunter.add_endless(
+  edit self,
+  lines: Size,
+  count: Count,
+  entries: ProofOnly<[Entry]>,
+) {
+  proved require entries.size == count,
+    every entry in entries {
+      entry.fate == :endless and entry.is_true_for(lines, @plan.space.gain)
+    }
+
+  @found[lines - 1].add_endless(count, entries)
+}
+
+fn Hunter.add_undecided(edit self, program: Program, limit: Limit, choices: [u8]) {
+  proved require @plan.space.has(program)
+
+  @found[program.size - 1].add_undecided(program, limit, @order.rank(choices))
 }

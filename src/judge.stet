@@ -4,6 +4,7 @@
 // be no larger. So one that's found early is one that the runner would have found in the end.
 import ./fencer { Fencer }
 import ./machine { Amount, Count, Exit, Program, State }
+import ./meaning { adds_only, is_reached, never_stops, stops_at }
 import ./runner { Limit, Runner, can_stop }
 
 // This many of the grains are quicker to try than the run itself.
@@ -21,18 +22,41 @@ pub type Ruling = stops(Exit, State) | endless | undecided(Limit)
 
 pub type Judge { budget: Count, runner: Runner, fencer: Fencer }
 
+pub spec fn Judge.gain(self) -> Amount { @fencer.gain }
+
+pub spec fn Ruling.is_true_of(self, program: Program) -> Bool {
+  match self {
+    :stops(exit, end) => stops_at(program, exit, end.steps) and is_reached(program, end)
+    :endless => never_stops(program, meaning.start())
+    :undecided(_) => true
+  }
+}
+
 pub fn Judge.new(gain: Amount, budget: Count) -> Judge {
+  claim result.gain() == gain
+
   Judge { budget, runner: Runner.new(), fencer: Fencer.new(gain) }
 }
 
 // Returns true if the ruling is sure to be endless, which saves running the program. The runner has
 // to get at least as far as `reached`, unless it settles the run sooner.
 pub fn Judge.dismisses(edit self, program: Program, reached: State, first_grain: Size = 0) -> Bool {
+  proved require adds_only(program, @gain()), program.size > 0, is_reached(program, reached)
+  claim @gain() == (old self).gain()
+  claim if result { never_stops(program, meaning.start()) } by {
+    if never_stops(program, meaning.snapshot(reached)) {
+      meaning.endless_from_start(program, reached)
+    }
+  }
+
   not can_stop(program) or @fencer.encloses(program, reached, first_grain, quick_grains)
 }
 
 pub fn Judge.rule(edit self, program: Program) -> Ruling {
   require 1 <= program.size <= machine.max_lines
+  proved require adds_only(program, @gain())
+  claim @gain() == (old self).gain()
+  claim result.is_true_of(program)
 
   if not can_stop(program) { return :endless }
   @runner.restart()
@@ -51,13 +75,23 @@ inline fn Judge.run_and_fence(
   moves: Count,
   first_grain: Size,
 ) -> Ruling {
+  proved require adds_only(program, @gain())
+  proved require @runner.is_true_of(program), @runner.state.line < program.size
+  claim @gain() == (old self).gain()
+  claim result.is_true_of(program)
+  claim if result is :undecided(_) {
+    @runner.is_true_of(program) and @runner.state.line < program.size
+  }
+
   match @runner.run_until(program, moves, _ => {}) {
     :stops(exit) => :stops(exit, @runner.state)
     :endless(_) => :endless
     :undecided(limit) => {
       // A run that overflows can't go on, so this is its last chance.
       first = if limit is :number_size { 0 } else { first_grain }
-      if @fencer.encloses(program, @runner.state, first) { :endless } else { :undecided(limit) }
+      if not @fencer.encloses(program, @runner.state, first) { return :undecided(limit) }
+      proof meaning.endless_from_start(program, @runner.state)
+      :endless
     }
   }
 }

@@ -23,12 +23,12 @@ test "the runner finds a loop in each cycle, with room to spare" (seed: u64) {
 
   watched = 1 + rng.below(400)
   (_, cycled) = batch.advance_watching(edit runs, u16(gain), u16(watched))
-  each_bit(cycled, k => {
+  for k in bits_of(cycled) {
     runner.restart()
     limit = batch.found_by(runs[k].steps(), watched)
     expect runner.run_until(runs[k].program(gain), 2 * limit, _ => {}) is :endless(_)
     expect runner.state.steps <= limit / 2
-  })
+  }
 }
 
 fn parent_of(program: Program, budget: Int) -> Parent? {
