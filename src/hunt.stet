@@ -1,9 +1,11 @@
 // Runs every candidate, on all cores, and keeps count of the verdicts.
+part proofs/hunt
+
 import parallel
 import ./candidates { Candidate, Length, Space }
 import ./findings { Findings, Holdout }
-import ./hunter { Hunter, Parent, Plan, are_true_for }
-import ./ledger { Entry, are_counts, is_program_of, stop_within }
+import ./hunter { Hunter, Parent, Plan, are_true_for, share_below, share_found }
+import ./ledger { Entry, are_counts, is_program_of, share, stop_within }
 import ./machine { Count, Program }
 import ./meaning { stops_after }
 import ./order { Order }
@@ -117,6 +119,10 @@ pub fn hunt(plan: Plan) -> List<Tally> {
     tally.is_true() and tally.is_for(index + 1, plan.space.gain)
   }
 
+  claim every other: Candidate {
+    if plan.space.has(other) { result.sum(tally => share(tally.judged, other)) == 1 }
+  }
+
   hunt_in_jobs(plan, job_count(plan.space.length))
 }
 
@@ -127,26 +133,51 @@ fn hunt_in_jobs(plan: Plan, jobs: Size) -> List<Tally> {
     tally.is_true() and tally.is_for(index + 1, plan.space.gain)
   }
 
+  claim every other: Candidate {
+    if plan.space.has(other) { result.sum(tally => share(tally.judged, other)) == 1 }
+  }
+
   Top { found: above, parents } = take Top.new(plan)
   var found = above
   if parents.first() is some(first) {
     below = Order { broad_level: first.choices.size + 2 }
-    for part in take parallel.filled_by(jobs, job => search(plan, below, parents, job, jobs)) {
+    parts = parallel.filled_by(jobs, job => search(plan, below, parents, job, jobs))
+    proof deals_out(parents, plan.space, jobs)
+    for job, part in take parts {
       invariant are_true_for(found, plan.space)
+      invariant every other: Candidate {
+        if plan.space.has(other) {
+          share_found(found, other) + dealt_share(parents, plan.space, other, job, jobs, jobs) == 1
+        }
+      }
 
       merge(proof_only(plan.space), edit found, part)
     }
   }
 
-  found.map(each => Tally.new(each, plan.budget))
+  tallies = found.map(each => Tally.new(each, plan.budget))
+  prove every other: Candidate {
+    tallies.sum(tally => share(tally.judged, other)) == share_found(found, other)
+  } by {
+    same_shares(found, tallies, other)
+  }
+
+  tallies
 }
 
 fn merge(space: ProofOnly<Space>, edit found: List<Findings>, take part: List<Findings>) {
   proved require are_true_for(found, space), are_true_for(part, space)
   claim are_true_for(found, space)
+  claim every other: Candidate {
+    share_found(found, other) == share_found(old found, other) + share_found(part, other)
+  }
 
   for index, more in take part {
     invariant are_true_for(found, space)
+    invariant every other: Candidate {
+      share_found(found, other)
+        == share_found(old found, other) + share_found((old part)[..index], other)
+    }
 
     found[index].merge(more)
   }
@@ -160,13 +191,32 @@ data Top { found: List<Findings>, parents: List<Parent> }
 fn Top.new(plan: Plan) -> Top {
   claim are_true_for(result.found, plan.space)
   claim every parent in result.parents { parent.is_in(plan.space) }
+  claim every other: Candidate {
+    if plan.space.has(other) {
+      share_found(result.found, other) + share_below(result.parents, plan.space, other) == 1
+    }
+  }
 
   var hunter = Hunter.new(plan, Order {}), parents = hunter.begin()
   while not parents.is_empty() and not has_broad_grandchildren(plan, parents) {
     invariant every parent in parents { parent.is_in(plan.space) }
+    invariant every other: Candidate {
+      if plan.space.has(other) {
+        hunter.share(other) + share_below(parents, plan.space, other) == 1
+      }
+    }
 
-    for parent in replace(edit parents, []) {
+    level = replace(edit parents, [])
+    for index, parent in level {
       invariant every each in parents { each.is_in(plan.space) }
+      invariant every other: Candidate {
+        if plan.space.has(other) {
+          hunter.share(other)
+              + share_below(level[index..], plan.space, other)
+              + share_below(parents, plan.space, other)
+            == 1
+        }
+      }
 
       hunter.extend(parent, edit parents)
     }
@@ -190,11 +240,28 @@ fn has_broad_grandchildren(plan: Plan, parents: [Parent]) -> Bool {
 }
 
 // Neighbors have subtrees of like sizes, so a job takes parents from all along the level.
-fn search(plan: Plan, below: Order, parents: [Parent], job: Int, jobs: Size) -> List<Findings> {
+fn search(plan: Plan, below: Order, parents: [Parent], job: Size, jobs: Size) -> List<Findings> {
+  require jobs >= 1
   proved require every parent in parents { parent.is_in(plan.space) }
   claim are_true_for(result, plan.space)
+  claim every other: Candidate {
+    if plan.space.has(other) {
+      share_found(result, other) == job_share(parents, plan.space, other, job, jobs)
+    }
+  }
 
-  var sweeper = Sweeper.new(plan, below)
-  for index in job..parents.size by jobs { sweeper.add(parents[index]) }
+  var sweeper = Sweeper.new(plan, below), index: Int = job
+  while index < parents.size {
+    invariant every other: Candidate {
+      if plan.space.has(other) {
+        sweeper.share(other) + job_share(parents, plan.space, other, index, jobs)
+          == job_share(parents, plan.space, other, job, jobs)
+      }
+    }
+
+    sweeper.add(parents[index])
+    index += jobs
+  }
+
   sweeper.finish()
 }

@@ -2,7 +2,7 @@
 import ./candidates { Candidate, Space }
 import ./findings { Findings }
 import ./judge { Judge }
-import ./ledger { Entry }
+import ./ledger { Entry, share, tree_share }
 import ./machine { Count, Exit, Program, State }
 import ./meaning { after, is_reached, start, stops_after, stops_at }
 import ./order { Choices, Order }
@@ -18,6 +18,15 @@ pub spec fn Parent.is_in(self, space: Space) -> Bool {
   space.has_candidate(@program)
     and stops_at(@program, @exit, @end.steps)
     and is_reached(@program, @end)
+}
+
+// The share of all that descend from it.
+pub spec fn Parent.share(self, space: Space, other: Program) -> Int {
+  Int(space.choice_of(@program, @exit, other) >= 0)
+}
+
+pub spec fn share_below(parents: [Parent], space: Space, other: Program) -> Int {
+  parents.sum(parent => parent.share(space, other))
 }
 
 // Returns the state from which it takes its last step.
@@ -44,6 +53,10 @@ pub spec fn are_true_for(found: [Findings], space: Space) -> Bool {
     and every index, findings in found { findings.are_true_for(index + 1, space.gain) }
 }
 
+pub spec fn share_found(found: [Findings], other: Program) -> Int {
+  found.sum(findings => share(findings.judged, other))
+}
+
 pub type Hunter {
   pub readonly plan: Plan,
   order: Order,
@@ -53,8 +66,11 @@ pub type Hunter {
   claim are_true_for(@found, @plan.space)
   claim @judge.gain() == @plan.space.gain
 
+pub spec fn Hunter.share(self, other: Program) -> Int { share_found(@found, other) }
+
 pub fn Hunter.new(plan: Plan, order: Order) -> Hunter {
   claim result.plan == plan
+  claim every other: Candidate { result.share(other) == 0 }
 
   judge = Judge.new(plan.space.gain, plan.budget)
   Hunter { plan, order, judge, found: List.filled(plan.space.length, Findings.new(plan.listed)) }
@@ -65,9 +81,23 @@ pub fn Hunter.into_found(take self) -> List<Findings> { take @found }
 // Judges the candidates that the others all extend, and returns those that stop.
 pub fn Hunter.begin(edit self) -> List<Parent> {
   claim every parent in result { parent.is_in(@plan.space) }
+  claim every other: Candidate {
+    if @plan.space.has(other) {
+      @share(other) + share_below(result, @plan.space, other) == (old self).share(other) + 1
+    }
+  }
 
   var parents = List<Parent>()
-  for choice, program in @plan.space.firsts() {
+  firsts = @plan.space.firsts()
+  for choice, program in firsts {
+    invariant every parent in parents { parent.is_in(@plan.space) }
+    invariant every other: Candidate {
+      if @plan.space.has(other) {
+        @share(other) + share_below(parents, @plan.space, other)
+          == (old self).share(other) + firsts[..choice].sum(first => tree_share(first, other))
+      }
+    }
+
     if @examine(program, [u8(choice)]) is some(parent) { parents.push(parent) }
   }
 
@@ -78,15 +108,32 @@ pub fn Hunter.begin(edit self) -> List<Parent> {
 pub fn Hunter.extend(edit self, parent: Parent, edit parents: List<Parent>) {
   proved require parent.is_in(@plan.space), every each in parents { each.is_in(@plan.space) }
   claim every each in parents { each.is_in(@plan.space) }
+  claim every other: Candidate {
+    if @plan.space.has(other) {
+      @share(other) + share_below(parents, @plan.space, other)
+        == (old self).share(other)
+          + share_below(old parents, @plan.space, other)
+          + parent.share(@plan.space, other)
+    }
+  }
 
   exit = parent.exit
   var choices = parent.choices + [0]
   for choice, program in take @plan.space.extensions(parent.program, exit) {
     invariant every each in parents { each.is_in(@plan.space) }
+    invariant every other: Candidate {
+      if @plan.space.has(other) {
+        @share(other) + share_below(parents, @plan.space, other)
+          == (old self).share(other)
+            + share_below(old parents, @plan.space, other)
+            + Int(0 <= @plan.space.choice_of(parent.program, exit, other) < choice)
+      }
+    }
 
     choices[parent.choices.size] = u8(choice)
     reached = State { ..parent.end, line: program[exit.line].targets()[Int(exit.found_zero)] }
     proof goes_past_stop(@plan.space, parent, choice, reached)
+    proof ledger.shares_by_choice(@plan.space, parent.program, exit, choice)
     if not @dismiss(program, reached) and @examine(program, choices) is some(next) {
       parents.push(next)
     }
@@ -110,10 +157,22 @@ proof fn goes_past_stop(space: Space, parent: Parent, choice: Int, reached: Stat
 // Judges all the candidates that descend from this one.
 pub fn Hunter.search(edit self, take first: Parent) {
   proved require first.is_in(@plan.space)
+  claim every other: Candidate {
+    if @plan.space.has(other) {
+      @share(other) == (old self).share(other) + first.share(@plan.space, other)
+    }
+  }
 
+  spec root = first
   var parents: List<Parent> = [first]
   while parents.pop() is some(parent) {
     invariant every each in parents { each.is_in(@plan.space) }
+    invariant every other: Candidate {
+      if @plan.space.has(other) {
+        @share(other) + share_below(parents, @plan.space, other)
+          == (old self).share(other) + root.share(@plan.space, other)
+      }
+    }
 
     @extend(parent, edit parents)
   }
@@ -122,6 +181,11 @@ pub fn Hunter.search(edit self, take first: Parent) {
 // Judges a candidate and all that descend from it.
 pub fn Hunter.take_over(edit self, take program: Candidate, choices: [u8]) {
   proved require @plan.space.has_candidate(program)
+  claim every other: Candidate {
+    if @plan.space.has(other) {
+      @share(other) == (old self).share(other) + tree_share(program, other)
+    }
+  }
 
   if @examine(program, choices) is some(parent) { @search(parent) }
 }
@@ -129,6 +193,9 @@ pub fn Hunter.take_over(edit self, take program: Candidate, choices: [u8]) {
 // Counts a candidate as endless, if that's quick to show from a state that its run gets to.
 pub fn Hunter.dismiss(edit self, program: Program, reached: State, first_grain: Size = 0) -> Bool {
   proved require @plan.space.has(program), is_reached(program, reached)
+  claim every other: Candidate {
+    @share(other) == (old self).share(other) + if result { tree_share(program, other) } else { 0 }
+  }
 
   is_endless = @judge.dismisses(program, reached, first_grain)
   spec entries: [Entry] = if is_endless {
@@ -145,11 +212,18 @@ pub fn Hunter.dismiss(edit self, program: Program, reached: State, first_grain: 
 fn Hunter.examine(edit self, take program: Candidate, choices: [u8]) -> Parent? {
   proved require @plan.space.has_candidate(program)
   claim if result is some(parent) { parent.is_in(@plan.space) }
+  claim every other: Candidate {
+    if @plan.space.has(other) {
+      @share(other) + (result?.share(@plan.space, other) else 0)
+        == (old self).share(other) + tree_share(program, other)
+    }
+  }
 
   match @judge.rule(program) {
     :stops(exit, end) => {
       if @may_lead(program.size, end.steps) { @challenge(program, end.steps, choices) }
       @add_stopping(program.size, proof_only(program), end.steps)
+      proof ledger.splits_share(@plan.space, program, exit, end.steps)
       return Parent { program, choices, exit, end }
     }
     :endless =>
@@ -168,6 +242,7 @@ pub inline fn Hunter.may_lead(self, lines: Size, steps: Count) -> Bool {
 pub fn Hunter.challenge(edit self, program: Program, steps: Count, choices: [u8]) {
   proved require @plan.space.has(program), stops_after(program, steps)
   claim steps <= @found[program.size - 1].most_steps
+  claim every other: Candidate { @share(other) == (old self).share(other) }
 
   @found[program.size - 1].challenge(program, steps, @order.rank(choices))
 }
@@ -181,6 +256,11 @@ pub inline fn Hunter.add_stopping(
 ) {
   proved require @plan.space.has(program), program.size == lines, stops_after(program, steps)
   proved require steps <= @found[lines - 1].most_steps
+  claim every other: Candidate {
+    @share(other)
+      == (old self).share(other)
+        + Int(Entry { candidate: program, fate: :stops(steps) }.stands_for(other))
+  }
 
   @found[lines - 1].add_stopping(program, steps)
 }
@@ -196,11 +276,18 @@ pub inline fn Hunter.add_endless(
       entry.fate == :endless and entry.is_true_for(lines, @plan.space.gain)
     }
 
+  claim every other: Candidate {
+    @share(other) == (old self).share(other) + share(entries, other)
+  }
+
   @found[lines - 1].add_endless(count, entries)
 }
 
 fn Hunter.add_undecided(edit self, program: Program, limit: Limit, choices: [u8]) {
   proved require @plan.space.has(program)
+  claim every other: Candidate {
+    @share(other) == (old self).share(other) + tree_share(program, other)
+  }
 
   @found[program.size - 1].add_undecided(program, limit, @order.rank(choices))
 }

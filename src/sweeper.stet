@@ -12,8 +12,8 @@ import ./batch { Batch }
 import ./candidates { Candidate, Space }
 import ./findings { Findings }
 import ./hunter { Hunter, Parent, Plan }
-import ./ledger { Entry }
-import ./machine { Count }
+import ./ledger { Entry, share, tree_share }
+import ./machine { Count, Program }
 import ./meaning
 import ./order { Order }
 import ./packed { Run, Waiting, max_lines }
@@ -52,6 +52,7 @@ pub type Sweeper {
 
 pub fn Sweeper.new(plan: Plan, order: Order) -> Sweeper {
   claim result.hunter.plan == plan
+  claim every other: Candidate { result.share(other) == 0 }
 
   fits = plan.space.length <= max_lines
   horizon = if fits { min(plan.budget / 2, packed.max_number / plan.space.gain) } else { 0 }
@@ -63,6 +64,11 @@ pub inline fn Sweeper.space(self) -> Space { @hunter.plan.space }
 // Adds all the candidates that descend from this one to the work.
 pub fn Sweeper.add(edit self, parent: Parent) {
   proved require parent.is_in(@space())
+  claim every other: Candidate {
+    if @space().has(other) {
+      @share(other) == (old self).share(other) + parent.share(@space(), other)
+    }
+  }
 
   if parent.end.steps > @horizon { return @hunter.search(parent) }
   run = Run.new(parent.program, parent.before_stop(), parent.choices)
@@ -73,11 +79,31 @@ pub fn Sweeper.add(edit self, parent: Parent) {
 // Does the work, and returns the findings for each length.
 pub fn Sweeper.finish(take self) -> List<Findings> {
   claim hunter.are_true_for(result, @space())
+  claim every other: Candidate {
+    if @space().has(other) { hunter.share_found(result, other) == (old self).share(other) }
+  }
 
+  spec all = self
   loop {
-    while @unsifted.size >= sieve.size { @sift(sieve.size) }
+    invariant every other: Candidate {
+      if @space().has(other) { @share(other) == all.share(other) }
+    }
+
+    while @unsifted.size >= sieve.size {
+      invariant every other: Candidate {
+        if @space().has(other) { @share(other) == all.share(other) }
+      }
+
+      @sift(sieve.size)
+    }
+
     if @queues[0].size < batch.size and not @unsifted.is_empty() { @sift(@unsifted.size) }
     @run_batch(@next_stage() else break)
+  }
+
+  prove @unsifted.size == 0
+  prove every other: Candidate { @queues.sum(runs => runs_share(runs, @space(), other)) == 0 } by {
+    prove every runs in @queues { runs_share(runs, @space(), other) == 0 }
   }
 
   (take @hunter).into_found()
@@ -85,17 +111,31 @@ pub fn Sweeper.finish(take self) -> List<Findings> {
 
 // A full batch is better than a part of one. Later stages make less new work, so they go first.
 fn Sweeper.next_stage(self) -> Int? {
+  claim if result is none {
+    every stage in 0..stages.size { @queues[stage].size == 0 }
+  }
+
   @queues.find_last_where(runs => runs.size >= batch.size)
     else @queues.find_where(runs => not runs.is_empty())
 }
 
 fn Sweeper.run_batch(edit self, stage: Int) {
+  claim every other: Candidate {
+    if @space().has(other) { @share(other) == (old self).share(other) }
+  }
+
   var runs: Batch = [Run {}; batch.size]
   count = min(@queues[stage].size, batch.size)
   left = @queues[stage].size - count
+  spec taken = @queues[stage][left..]
   runs[..count].copy_from(@queues[stage][left..])
-  prove every k in 0..count { runs[k] == @queues[stage][left + k] }
+  prove every k in 0..count { runs[k] == taken[k] }
   @queues[stage].truncate(left)
+  prove every other: Candidate {
+    if @space().has(other) {
+      (old self).share(other) == @share(other) + runs_share(taken, @space(), other)
+    }
+  }
 
   used = first_bits(count)
   (gain, steps) = (u16(@space().gain), stages[stage].steps)
@@ -114,21 +154,58 @@ fn Sweeper.run_batch(edit self, stage: Int) {
   }
 
   (stopping, cycling, going) = sorted_bits(used, stopped, cycled)
-  for k in bits_of(stopping) {
-    invariant is_part_of(_rest.left, stopping)
+  prove every other: Candidate {
+    runs_share(taken, @space(), other)
+      == lanes_share(runs, stopping, @space(), other)
+        + lanes_share(runs, cycling, @space(), other)
+        + lanes_share(runs, going, @space(), other)
+  } by {
+    sorts_lanes(taken, runs, [stopping, cycling, going], @space(), other, batch.size)
+  }
 
+  var rest = stopping
+  while rest != 0 {
+    invariant is_part_of(rest, stopping)
+    invariant every other: Candidate {
+      if @space().has(other) {
+        (old self).share(other)
+          == @share(other)
+            + lanes_share(runs, rest, @space(), other)
+            + lanes_share(runs, cycling, @space(), other)
+            + lanes_share(runs, going, @space(), other)
+      }
+    }
+
+    k = take_lane(edit rest, proof_only(runs), proof_only(@space()))
     @stop(runs[k])
   }
 
-  for k in bits_of(cycling) {
-    invariant is_part_of(_rest.left, cycling)
+  rest = cycling
+  while rest != 0 {
+    invariant is_part_of(rest, cycling)
+    invariant every other: Candidate {
+      if @space().has(other) {
+        (old self).share(other)
+          == @share(other)
+            + lanes_share(runs, rest, @space(), other)
+            + lanes_share(runs, going, @space(), other)
+      }
+    }
 
+    k = take_lane(edit rest, proof_only(runs), proof_only(@space()))
     @cycle(stage, runs[k])
   }
 
-  for k in bits_of(going) {
-    invariant is_part_of(_rest.left, going)
+  rest = going
+  while rest != 0 {
+    invariant is_part_of(rest, going)
+    invariant every other: Candidate {
+      if @space().has(other) {
+        (old self).share(other) == @share(other) + lanes_share(runs, rest, @space(), other)
+      }
+    }
 
+    k = take_lane(edit rest, proof_only(runs), proof_only(@space()))
     @pass_to(stage + 1, runs[k])
   }
 }
@@ -154,22 +231,36 @@ inline fn sorted_bits(used: u64, stopped: u64, cycled: u64) -> (u64, u64, u64) {
   (used & stopped, used & cycled, used & ~(stopped | cycled))
 }
 
-// The positions of a mask's bits, from the lowest up.
-data Bits { left: u64 }
+// Clears a mask's lowest bit, and returns its position.
+inline fn take_first_bit(edit mask: u64) -> Int {
+  require mask != 0
+  claim is_without(mask, old mask, result)
 
-inline fn bits_of(mask: u64) -> Bits { Bits { left: mask } }
+  position = masks.first_set_bit(mask)
+  mask = masks.clear_first_set_bit(mask)
+  position
+}
 
-Bits is Iterator {
-  inline fn next(edit self) -> Int? {
-    if @left == 0 { return none }
-    position = masks.first_set_bit(@left)
-    @left = masks.clear_first_set_bit(@left)
-    position
+inline fn take_lane(edit mask: u64, runs: ProofOnly<Batch>, space: ProofOnly<Space>) -> Int {
+  require mask != 0
+  claim is_without(mask, old mask, result)
+  claim every other: Candidate {
+    lanes_share(runs, old mask, space, other)
+      == lanes_share(runs, mask, space, other) + run_share(runs[result], space, other)
+  } by {
+    takes_lane(runs, old mask, result, mask, space, other, batch.size)
   }
+
+  take_first_bit(edit mask)
 }
 
 inline fn Sweeper.pass_to(edit self, stage: Int, run: Run) {
   proved require run.is_in(@space())
+  claim every other: Candidate {
+    if @space().has(other) {
+      @share(other) == (old self).share(other) + run_share(run, @space(), other)
+    }
+  }
 
   if stage == fenced_stage and @dismiss(run) { return }
   if stage == stages.size or run.steps() + stages[stage].steps > @horizon {
@@ -182,6 +273,12 @@ inline fn Sweeper.pass_to(edit self, stage: Int, run: Run) {
 // The sieve has tried the first grain already.
 fn Sweeper.dismiss(edit self, run: Run) -> Bool {
   proved require run.is_in(@space())
+  claim every other: Candidate {
+    if @space().has(other) {
+      @share(other)
+        == (old self).share(other) + if result { run_share(run, @space(), other) } else { 0 }
+    }
+  }
 
   run.unpack(@space().gain, edit @program)
   @hunter.dismiss(@program, run.state(), first_grain: 1)
@@ -189,6 +286,11 @@ fn Sweeper.dismiss(edit self, run: Run) -> Bool {
 
 fn Sweeper.hand_over(edit self, stage: Int, run: Run) {
   proved require run.is_in(@space())
+  claim every other: Candidate {
+    if @space().has(other) {
+      @share(other) == (old self).share(other) + run_share(run, @space(), other)
+    }
+  }
 
   if stage < fenced_stage and @dismiss(run) { return }
   @hunter.take_over(run.program(@space().gain), run.choice_list())
@@ -196,6 +298,11 @@ fn Sweeper.hand_over(edit self, stage: Int, run: Run) {
 
 fn Sweeper.cycle(edit self, stage: Int, run: Run) {
   proved require run.is_in(@space()), endless_entry(run, @space()).is_true()
+  claim every other: Candidate {
+    if @space().has(other) {
+      @share(other) == (old self).share(other) + run_share(run, @space(), other)
+    }
+  }
 
   if batch.found_by(run.steps(), stages[stage].steps) > @hunter.plan.budget / 2 {
     return @pass_to(stage + 1, run)
@@ -206,8 +313,14 @@ fn Sweeper.cycle(edit self, stage: Int, run: Run) {
 
 inline fn Sweeper.stop(edit self, run: Run) {
   proved require run.is_in(@space()), run.is_waiting()
+  claim every other: Candidate {
+    if @space().has(other) {
+      @share(other) == (old self).share(other) + run_share(run, @space(), other)
+    }
+  }
 
   proof packed.stops_next(run, @space().gain)
+  proof ledger.splits_share(@space(), run.code(@space().gain), run.next_exit(), run.steps() + 1)
   if @hunter.may_lead(run.size(), run.steps() + 1) { @challenge(run) }
   @hunter.add_stopping(run.size(), proof_only(run.code(@space().gain)), run.steps() + 1)
   @extend(run)
@@ -216,6 +329,9 @@ inline fn Sweeper.stop(edit self, run: Run) {
 fn Sweeper.challenge(edit self, run: Run) {
   proved require run.is_in(@space()), meaning.stops_after(run.code(@space().gain), run.steps() + 1)
   claim run.steps() + 1 <= @hunter.found[run.size() - 1].most_steps
+  claim every other: Candidate {
+    if @space().has(other) { @share(other) == (old self).share(other) }
+  }
 
   @hunter.challenge(run.program(@space().gain), run.steps() + 1, run.choice_list())
 }
@@ -223,6 +339,11 @@ fn Sweeper.challenge(edit self, run: Run) {
 // Starts each extension of a run that's waiting at a stop.
 inline fn Sweeper.extend(edit self, run: Run) {
   proved require run.is_in(@space()), run.is_waiting()
+  claim every other: Candidate {
+    if @space().has(other) {
+      @share(other) == (old self).share(other) + Int(choice_of(run, @space(), other) >= 0)
+    }
+  }
 
   waiting = Waiting.new(run)
   size = run.size()
@@ -234,6 +355,7 @@ inline fn Sweeper.extend(edit self, run: Run) {
   }
 
   spec entries = ruled_out(@space(), waiting, 0, size * has_no_stop)
+  proof shares_ruled_out(@space(), waiting, 0, size * has_no_stop)
   @hunter.add_endless(size, size * has_no_stop, proof_only(entries))
   @unsifted.push(waiting)
   @unsifted.truncate(@unsifted.size - has_no_stop)
@@ -243,8 +365,26 @@ inline fn Sweeper.extend(edit self, run: Run) {
 
 fn Sweeper.lengthen(edit self, waiting: Waiting) {
   proved require waiting.is_in(@space()), waiting.run.size() < @space().length
+  claim every other: Candidate {
+    if @space().has(other) {
+      @share(other)
+        == (old self).share(other)
+          + Int(choice_of(waiting.run, @space(), other) >= waiting.run.size())
+    }
+  }
 
+  spec size = waiting.run.size()
   for counter in 0..waiting.run.usable_counters() {
+    invariant every other: Candidate {
+      if @space().has(other) {
+        @share(other)
+          == (old self).share(other)
+            + Int(size <= choice_of(waiting.run, @space(), other) < size + 2 * counter)
+      }
+    }
+
+    proof shares_by_choice(@space(), waiting, size + 2 * counter)
+    proof shares_by_choice(@space(), waiting, size + 2 * counter + 1)
     @pass_to(0, waiting.lengthened(counter, true))
     @pass_to(0, waiting.lengthened(counter, false))
   }
@@ -252,29 +392,59 @@ fn Sweeper.lengthen(edit self, waiting: Waiting) {
 
 // Starts those redirections of the last few waiting runs that the sieve can't rule out.
 inline fn Sweeper.sift(edit self, count: Size) {
+  require count <= min(@unsifted.size, sieve.size)
+  claim @unsifted.size == old @unsifted.size - count
+  claim every other: Candidate {
+    if @space().has(other) { @share(other) == (old self).share(other) }
+  }
+
   var group = [Waiting {}; sieve.size]
   left = @unsifted.size - count
+  spec taken = @unsifted[left..]
   group[..count].copy_from(@unsifted[left..])
-  prove every index in 0..count { group[index] == @unsifted[left + index] }
+  prove every index in 0..count { group[index] == taken[index] }
   @unsifted.truncate(left)
+  prove every other: Candidate {
+    if @space().has(other) {
+      (old self).share(other) == @share(other) + waiting_share(taken, @space(), other)
+    }
+  }
 
-  var open = sieve.sift(group)
-  spec sifted = open
-  for index in 0..sieve.size {
-    invariant every later in index..sieve.size { open[later] == sifted[later] }
-    invariant every done in 0..index {
-      every line in 0..max_lines {
-        if has_bit(open[done], line) { done < count and line < group[done].run.size() }
+  sifted = sieve.sift(group)
+  var open: u64 = 0
+  for index in 0..count {
+    invariant every k in 0..64 {
+      if has_bit(open, k) {
+        k / max_lines < index and k % max_lines < group[k / max_lines].run.size()
       }
     }
 
-    open[index] = if index < count { @rule_out(group[index], open[index]) } else { 0 }
+    invariant every other: Candidate {
+      if @space().has(other) {
+        (old self).share(other)
+          == @share(other)
+            + waiting_share(taken[index..], @space(), other)
+            + open_share(group, open, @space(), other)
+      }
+    }
+
+    lines = @rule_out(group[index], sifted[index])
+    proof opens_lines(group, open, index, lines, with_byte(open, index, lines), @space())
+    open = with_byte(open, index, lines)
   }
 
-  all = joined(open)
-  for k in bits_of(all) {
-    invariant is_part_of(_rest.left, all)
+  var rest = open
+  while rest != 0 {
+    invariant is_part_of(rest, open)
+    invariant every other: Candidate {
+      if @space().has(other) {
+        (old self).share(other) == @share(other) + open_share(group, rest, @space(), other)
+      }
+    }
 
+    spec earlier = rest
+    k = take_first_bit(edit rest)
+    proof closes_line(group, earlier, k, rest, @space())
     @pass_to(0, group[k / max_lines].redirected(k % max_lines))
   }
 }
@@ -290,9 +460,17 @@ inline fn Sweeper.rule_out(edit self, waiting: Waiting, open: u8) -> u8 {
     has_bit(result, line) == (has_bit(open, line) and line < waiting.run.size())
   }
 
+  claim every other: Candidate {
+    if @space().has(other) {
+      @share(other) + Int(has_bit(result, choice_of(waiting.run, @space(), other)))
+        == (old self).share(other) + waiting_share([waiting], @space(), other)
+    }
+  }
+
   size = waiting.run.size()
   lines = first_of(open, size)
   proof rules_out(@space(), waiting, open, size)
+  proof shares_ruled_out(@space(), waiting, open, size)
   @hunter.add_endless(
     size,
     size - lines.count_ones(),
@@ -312,13 +490,14 @@ inline fn first_of(bits: u8, count: Size) -> u8 {
   bits & u8((1 << count) - 1)
 }
 
-inline fn joined(bytes: [u8; 4]) -> u64 {
+inline fn with_byte(word: u64, index: Int, byte: u8) -> u64 {
+  require 0 <= index < sieve.size
   claim every k in 0..64 {
-    has_bit(result, k) == (k < 32 and has_bit(bytes[k / 8], k % 8))
+    has_bit(result, k) == (has_bit(word, k) or has_bit(byte, k - 8 * index))
   } by {
+    cases index
     cases k
   }
 
-  [a, b, c, d] = bytes
-  u64(a) | (u64(b) << 8) | (u64(c) << 16) | (u64(d) << 24)
+  word | (u64(byte) << (8 * index))
 }

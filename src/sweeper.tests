@@ -23,7 +23,8 @@ test "the runner finds a loop in each cycle, with room to spare" (seed: u64) {
 
   watched = 1 + rng.below(400)
   (_, cycled) = batch.advance_watching(edit runs, u16(gain), u16(watched))
-  for k in bits_of(cycled) {
+  for k in 0..batch.size {
+    if ((cycled >> k) & 1) == 0 { continue }
     runner.restart()
     limit = batch.found_by(runs[k].steps(), watched)
     expect runner.run_until(runs[k].program(gain), 2 * limit, _ => {}) is :endless(_)
