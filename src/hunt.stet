@@ -1,13 +1,14 @@
 // Runs every candidate, on all cores, and keeps count of the verdicts.
-part proofs/hunt
+part promises, proofs/hunt
 
 import parallel
 import ./candidates { Candidate, Length, Space }
 import ./findings { Findings, Holdout }
 import ./hunter { Hunter, Parent, Plan, are_true_for, share_below, share_found }
 import ./ledger { Entry, are_counts, is_program_of, share, stop_within }
+import ./likeness { begins_like, is_renaming }
 import ./machine { Count, Program }
-import ./meaning { stops_after }
+import ./meaning { Number, never_stops, start, stops_after }
 import ./order { Order }
 import ./runner { Runner }
 import ./sweeper { Sweeper }
@@ -41,6 +42,20 @@ pub spec fn Tally.is_true(self) -> Bool {
 pub spec fn Tally.is_for(self, lines: Int, gain: Int) -> Bool {
   (every entry in @judged { is_program_of(entry.candidate, lines, gain) })
     and if @champion is some(champion) { is_program_of(champion.program, lines, gain) }
+}
+
+pub spec fn Tally.is_within(self, space: Space) -> Bool {
+  (every entry in @judged { space.has(entry.candidate) })
+    and if @champion is some(champion) { space.has(champion.program) }
+}
+
+// There's a true tally for each length, and just one of all their verdicts stands for each program.
+pub spec fn are_complete(tallies: [Tally], space: Space) -> Bool {
+  tallies.size == space.length
+    and (every index, tally in tallies { tally.is_true() and tally.is_for(index + 1, space.gain) })
+    and every other: Candidate {
+      if space.has(other) { tallies.sum(tally => share(tally.judged, other)) == 1 }
+    }
 }
 
 pub fn Tally.candidates(self) -> Int { @stopping + @endless + @undecided }
@@ -85,6 +100,10 @@ fn Tally.challenge(edit self, program: Program, steps: Count) {
 
 fn Tally.merge(edit self, other: Tally, listed: Count) {
   claim @judged == old @judged + other.judged
+  claim every space: Space {
+    if (old self).is_within(space) and other.is_within(space) { @is_within(space) }
+  }
+
   claim if (old self).is_true() and other.is_true() { @is_true() }
 
   @judged = proof_only(@judged + other.judged)
@@ -98,12 +117,21 @@ fn Tally.merge(edit self, other: Tally, listed: Count) {
 
 // Adds up the tallies. Of programs that tie, the shortest is the champion.
 pub fn total(tallies: [Tally], listed: Count) -> Tally {
-  claim result.judged == tallies.flat_map(tally => tally.judged)
   claim if every tally in tallies { tally.is_true() } { result.is_true() }
+  claim every space: Space {
+    if are_complete(tallies, space) { result.accounts_for(space) }
+  }
 
   var sum = Tally {}
   for index, tally in tallies {
-    invariant sum.judged == tallies[..index].flat_map(each => each.judged)
+    invariant every other: Candidate {
+      share(sum.judged, other) == tallies[..index].sum(each => share(each.judged, other))
+    }
+
+    invariant every space: Space {
+      if are_complete(tallies, space) { sum.is_within(space) }
+    }
+
     invariant if every each in tallies { each.is_true() } { sum.is_true() }
 
     sum.merge(tally, listed)
@@ -114,28 +142,14 @@ pub fn total(tallies: [Tally], listed: Count) -> Tally {
 
 // Returns a tally for each length, starting with one line.
 pub fn hunt(plan: Plan) -> List<Tally> {
-  claim result.size == plan.space.length
-  claim every index, tally in result {
-    tally.is_true() and tally.is_for(index + 1, plan.space.gain)
-  }
-
-  claim every other: Candidate {
-    if plan.space.has(other) { result.sum(tally => share(tally.judged, other)) == 1 }
-  }
+  claim are_complete(result, plan.space)
 
   hunt_in_jobs(plan, job_count(plan.space.length))
 }
 
 fn hunt_in_jobs(plan: Plan, jobs: Size) -> List<Tally> {
   require jobs >= 1
-  claim result.size == plan.space.length
-  claim every index, tally in result {
-    tally.is_true() and tally.is_for(index + 1, plan.space.gain)
-  }
-
-  claim every other: Candidate {
-    if plan.space.has(other) { result.sum(tally => share(tally.judged, other)) == 1 }
-  }
+  claim are_complete(result, plan.space)
 
   Top { found: above, parents } = take Top.new(plan)
   var found = above

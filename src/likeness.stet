@@ -46,6 +46,25 @@ pub spec fn begins_like(program: Program, candidate: Program) -> Bool {
   any naming: Naming { matches(candidate, program, naming.lines) }
 }
 
+// The two differ only in their names, if at all.
+pub spec fn is_renaming(program: Program, candidate: Program) -> Bool {
+  any naming: Naming {
+    matches(candidate, program, naming.lines) and has_same_stops(candidate, program, naming.lines)
+  }
+}
+
+spec fn has_same_stops(candidate: Program, program: Program, lines: [Int]) -> Bool {
+  require matches(candidate, program, lines)
+
+  program.size == lines.size and every i in 0..lines.size {
+    every found_zero: Bool {
+      if jump(candidate[i], found_zero) >= lines.size {
+        jump(program[lines[i]], found_zero) >= lines.size
+      }
+    }
+  }
+}
+
 pub proof fn named(candidate: Program, program: Program, naming: Naming) {
   require matches(candidate, program, naming.lines)
   claim begins_like(program, candidate)
@@ -96,4 +115,34 @@ pub proof fn stops_alike(
     == (jump(program[lines[exit.line]], exit.found_zero) >= program.size)
 
   keeps_in_step(candidate, program, lines, steps - 1)
+}
+
+pub proof fn renames_itself(program: Program) {
+  require program.size > 0
+  claim is_renaming(program, program)
+
+  naming = Naming { lines: range_list(0, program.size) }
+  prove matches(program, program, naming.lines) and has_same_stops(program, program, naming.lines)
+}
+
+pub proof fn renamed_alike(candidate: Program, program: Program, steps: Int) {
+  require is_renaming(program, candidate), candidate.size <= machine.max_lines
+  claim begins_like(program, candidate)
+  claim if stops_after(candidate, steps) { stops_after(program, steps) }
+
+  prove every naming: Naming {
+    if matches(candidate, program, naming.lines)
+        and has_same_stops(candidate, program, naming.lines) {
+      begins_like(program, candidate)
+        and if stops_after(candidate, steps) { stops_after(program, steps) }
+    }
+  } by {
+    named(candidate, program, naming)
+    if stops_after(candidate, steps) {
+      meaning.ran_until(candidate, start(), steps - 1, steps)
+      last = after(candidate, start(), steps - 1)
+      found_zero = candidate[last.line] is :subtract(counter, _, _) and last.counters[counter] <= 0
+      stops_alike(candidate, program, naming.lines, Exit { line: last.line, found_zero }, steps)
+    }
+  }
 }

@@ -4,7 +4,7 @@ import io
 import system
 import ./candidates { Length, Space }
 import ./demos { Demo }
-import ./hunt
+import ./hunt { Tally }
 import ./hunter { Plan }
 import ./machine { Amount, Count, Program }
 import ./notation
@@ -44,7 +44,7 @@ fn main() -> u8 {
   match command {
     :hunt(length, options) => {
       space = Space { length, gain: options.gain }
-      crown(Plan { space, budget: options.budget, listed: options.list })
+      hold_hunt(Plan { space, budget: options.budget, listed: options.list })
     }
     :run(words, options) => {
       program = notation.parse(words.join(" ")) catch e { return refuse("{e}") }
@@ -63,12 +63,18 @@ fn main() -> u8 {
 fn refuse(message: Str) -> u8 { io.report(2, "beaver: {system.unquoted_line(message)}") }
 
 // Hunts, and prints the tallies, the champion and what's left undecided.
-fn crown(plan: Plan) {
+fn hold_hunt(plan: Plan) {
   tallies = hunt.hunt(plan)
   lines = plan.space.length.with_noun("line", "lines")
   Console.print("Programs of up to {lines}, in which each add gives {plan.space.gain}:\n")
   Console.print(report.tally_table(tallies))
-  total = hunt.total(tallies, plan.listed)
+  crown(plan, hunt.total(tallies, plan.listed))
+}
+
+fn crown(plan: Plan, total: Tally) {
+  // So all that src/promises.stet shows is true of what's printed.
+  proved require total.accounts_for(plan.space)
+
   if total.champion is some(champion) {
     Console.print("The champion is the slowest program that's known to stop:\n")
     explain(champion.program, RunOptions { budget: plan.budget, trace: false })

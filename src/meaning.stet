@@ -97,6 +97,13 @@ pub proof fn stays_stopped(program: Program, now: Snapshot, first: Int, second: 
   claim after(program, now, second) == after(program, now, first)
 }
 
+pub proof fn stops_once(program: Program, one: Int, other: Int) {
+  require stops_after(program, one), stops_after(program, other)
+  claim one == other
+
+  stays_stopped(program, start(), min(one, other), max(one, other))
+}
+
 pub proof fn endless_from_start(program: Program, state: State) {
   require is_reached(program, state), never_stops(program, snapshot(state))
   claim never_stops(program, start())
