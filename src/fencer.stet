@@ -108,6 +108,7 @@ pub fn Fencer.encloses(
   first: Size = 0,
   end: Size = grains.size,
 ) -> Bool {
+  require program.size <= machine.max_lines, end <= grains.size
   claim @gain == old @gain
   claim if result and adds_only(program, @gain) { never_stops(program, snapshot(state)) }
 
@@ -132,6 +133,7 @@ pub fn Fencer.encloses(
 
     var values: [Value; counter_count] = [0; counter_count], multiple = 1
     for counter, value in state.counters {
+      invariant 0 <= multiple <= 1 << (8 * counter)
       invariant every done in 0..counter {
         values[done] == grains[index].blurred(state.counters[done])
       }
@@ -163,6 +165,7 @@ inline fn cell_of(line: machine.Line, values: [Value; counter_count]) -> Cell {
 
 // `skipped` has a bit for each counter that's to be left as it is.
 fn Fencer.load(edit self, program: Program, skipped: Int) {
+  require program.size <= machine.max_lines
   proved require every counter in 0..counter_count {
     if ((skipped >> counter) & 1) == 1 { not meaning.tests(program, counter) }
   }
@@ -186,9 +189,11 @@ fn Fencer.load(edit self, program: Program, skipped: Int) {
 
 // Returns how many cells can be reached. Returns none if a stop can, or if there are too many.
 fn Fencer.count_cells(edit self, start: Cell, grain: Size, program: Program) -> Int? {
+  require grain < grains.size
   proved require has_loaded(@jumps, program)
+  claim if result is some(cells) { 0 <= cells <= max_cells }
   claim if result is not none and adds_only(program, @gain) {
-    grain < grains.size and every now: Snapshot {
+    every now: Snapshot {
       if covers(program, grains[grain], start, now) { never_stops(program, now) }
     }
   }

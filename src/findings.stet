@@ -1,4 +1,5 @@
 // Collects the verdicts on the candidates of one length, in any order, with the same result.
+import ./checked
 import ./candidates { Candidate }
 import ./ledger { Entry, are_counts, is_program_of, stop_within }
 import ./machine { Count, Program }
@@ -50,19 +51,19 @@ pub fn Findings.challenge(edit self, program: Program, steps: Count, take rank: 
 pub inline fn Findings.add_stopping(edit self, program: ProofOnly<Program>, steps: Count) {
   proved require steps <= @most_steps
 
-  @stopping += 1
+  @stopping = checked.count(@stopping, 1)
   @judged = proof_only(@judged + [Entry { candidate: program, fate: :stops(steps) }])
 }
 
 pub inline fn Findings.add_endless(edit self, count: Count, entries: ProofOnly<[Entry]>) {
   proved require entries.size == count, every entry in entries { entry.fate == :endless }
 
-  @endless += count
+  @endless = checked.count(@endless, count)
   @judged = proof_only(@judged + entries)
 }
 
 pub fn Findings.add_undecided(edit self, program: Program, limit: Limit, take rank: Rank) {
-  @undecided += 1
+  @undecided = checked.count(@undecided, 1)
   @judged = proof_only(@judged + [Entry { candidate: program, fate: :undecided }])
   @holdouts.push(RankedHoldout { rank, holdout: Holdout { program, limit } })
   if @holdouts.size / 2 > @listed { @trim() }
@@ -79,9 +80,9 @@ pub fn Findings.merge(edit self, take other: Findings) {
   }
 
   if other.leader is some(rival) { @challenge(rival.program, other.most_steps, rival.rank) }
-  @stopping += other.stopping
-  @endless += other.endless
-  @undecided += other.undecided
+  @stopping = checked.count(@stopping, other.stopping)
+  @endless = checked.count(@endless, other.endless)
+  @undecided = checked.count(@undecided, other.undecided)
   @judged = proof_only(@judged + other.judged)
   @holdouts.append(take other.holdouts)
   if @holdouts.size / 2 > @listed { @trim() }

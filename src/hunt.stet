@@ -2,6 +2,7 @@
 part promises, proofs/hunt
 
 import parallel
+import ./checked
 import ./candidates { Candidate, Length, Space }
 import ./findings { Findings, Holdout }
 import ./hunter { Hunter, Parent, Plan, are_true_for, share_below, share_found }
@@ -58,10 +59,13 @@ pub spec fn are_complete(tallies: [Tally], space: Space) -> Bool {
     }
 }
 
-pub fn Tally.candidates(self) -> Int { @stopping + @endless + @undecided }
+pub fn Tally.candidates(self) -> Int {
+  checked.count(checked.count(@stopping, @endless), @undecided)
+}
 
 // The slowest program is run again, as the report will run it, to see that it's within the budget.
 fn Tally.new(take found: Findings, budget: Count) -> Tally {
+  proved require if found.slowest() is some(program) { 1 <= program.size <= machine.max_lines }
   claim result.judged == found.judged
   claim every lines: Int {
     every gain: Int {
@@ -107,9 +111,9 @@ fn Tally.merge(edit self, other: Tally, listed: Count) {
   claim if (old self).is_true() and other.is_true() { @is_true() }
 
   @judged = proof_only(@judged + other.judged)
-  @stopping += other.stopping
-  @endless += other.endless
-  @undecided += other.undecided
+  @stopping = checked.count(@stopping, other.stopping)
+  @endless = checked.count(@endless, other.endless)
+  @undecided = checked.count(@undecided, other.undecided)
   if other.champion is some(rival) { @challenge(rival.program, rival.steps) }
   @holdouts.extend(other.holdouts)
   if @holdouts.size > listed { @holdouts.truncate(listed) }
@@ -246,8 +250,10 @@ fn has_broad_grandchildren(plan: Plan, parents: [Parent]) -> Bool {
   for parent in parents {
     var children = List<Parent>()
     scout.extend(parent, edit children)
-    count += children.sum(child => plan.space.extension_count(child.program))
-    if count >= order.broad_size { return true }
+    for child in children {
+      count += plan.space.extension_count(child.program)
+      if count >= order.broad_size { return true }
+    }
   }
 
   false

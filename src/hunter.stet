@@ -31,13 +31,11 @@ pub spec fn share_below(parents: [Parent], space: Space, other: Program) -> Int 
 
 // Returns the state from which it takes its last step.
 pub fn Parent.before_stop(self) -> State {
-  claim if stops_at(@program, @exit, @end.steps) and is_reached(@program, @end) {
-    is_reached(@program, result) and result.steps == @end.steps - 1
-  } by {
-    counter = @program[@exit.line].counter()
-    meaning.never_negative(@program, start(), @end.steps - 1, counter)
-  }
+  proved require stops_at(@program, @exit, @end.steps), is_reached(@program, @end)
+  proved require every value in @end.counters { value < Int.max_value() }
+  claim is_reached(@program, result) and result.steps == @end.steps - 1
 
+  proof meaning.never_negative(@program, start(), @end.steps - 1, @program[@exit.line].counter())
   var state = State { ..@end, line: @exit.line, steps: @end.steps - 1 }
   match @program[@exit.line] {
     :add(counter, amount, _) => state.counters[counter] -= amount
@@ -271,6 +269,7 @@ pub inline fn Hunter.add_endless(
   count: Count,
   entries: ProofOnly<[Entry]>,
 ) {
+  proved require 1 <= lines <= @plan.space.length
   proved require entries.size == count,
     every entry in entries {
       entry.fate == :endless and entry.is_true_for(lines, @plan.space.gain)

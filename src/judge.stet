@@ -41,7 +41,9 @@ pub fn Judge.new(gain: Amount, budget: Count) -> Judge {
 // Returns true if the ruling is sure to be endless, which saves running the program. The runner has
 // to get at least as far as `reached`, unless it settles the run sooner.
 pub fn Judge.dismisses(edit self, program: Program, reached: State, first_grain: Size = 0) -> Bool {
-  proved require adds_only(program, @gain()), program.size > 0, is_reached(program, reached)
+  proved require adds_only(program, @gain()),
+    1 <= program.size <= machine.max_lines,
+    is_reached(program, reached)
   claim @gain() == (old self).gain()
   claim if result { never_stops(program, meaning.start()) } by {
     if never_stops(program, meaning.snapshot(reached)) {
@@ -75,7 +77,7 @@ inline fn Judge.run_and_fence(
   moves: Count,
   first_grain: Size,
 ) -> Ruling {
-  proved require adds_only(program, @gain())
+  proved require adds_only(program, @gain()), program.size <= machine.max_lines
   proved require @runner.is_true_of(program), @runner.state.line < program.size
   claim @gain() == (old self).gain()
   claim result.is_true_of(program)

@@ -21,6 +21,7 @@ pub data Order { broad_level: Size? = none }
 
 pub fn Order.rank(self, choices: [u8]) -> Rank {
   broad = @broad_level else Int.max_value()
-  if choices.size < broad { return [u8(choices.size)] + choices }
+  level = u8.of(choices.size) else panic("each choice fills in one of a program's few jumps")
+  if level < broad { return [level] + choices }
   [last] + choices[..broad] + choices[broad..].map(choice => last - choice)
 }

@@ -115,6 +115,7 @@ pub fn Waiting.redirected(self, line: Line) -> Run {
 
 // Returns the extension that goes to a new line.
 pub fn Waiting.lengthened(self, counter: Counter, is_add: Bool) -> Run {
+  require @run.size() < max_lines
   spec choice = @run.size() + 2 * counter + Int(not is_add)
   claim every space: Space {
     if @is_in(space) and choice < space.choice_count(@run.code(space.gain)) {
@@ -139,7 +140,12 @@ inline fn Waiting.chosen(self, line: Line, choice: Size) -> Run {
   }
 
   jumps = @run.jumps ^ (@exit *% u64(stop ^ line))
-  Run { ..@run, jumps, choices: (@run.choices << 4) | u64(choice) }
+  Run { ..@run, jumps, choices: with_choice(@run.choices, choice) }
+}
+
+// Each choice after the first fills in a jump, and a run that's started has a stop left.
+inline fn with_choice(choices: u64, choice: Size) -> u64 {
+  (choices.checked_mul(16) else panic("a run has at most 16 choices")) | u64(choice)
 }
 
 fn Run.set_line(edit self, line: Line, counter: Counter, is_add: Bool, targets: [Jump; 2]) {
@@ -189,9 +195,12 @@ pub fn Run.usable_counters(self) -> Int {
   min(used + 1, counter_count)
 }
 
-// The program and the state's numbers have to fit.
+fn fits(state: State) -> Bool {
+  state.steps <= max_number and state.counters.all(value => value <= max_number)
+}
+
 pub fn Run.new(program: Program, state: State, choices: [u8]) -> Run {
-  require state.line < program.size <= max_lines
+  require state.line < program.size <= max_lines, fits(state)
   claim result.state() == state
   claim every gain: Amount {
     if has_no_stray_jump(program) and adds_only(program, gain) {
@@ -219,13 +228,13 @@ pub fn Run.new(program: Program, state: State, choices: [u8]) -> Run {
   }
 
   run.set_state(state)
-  run.choices = 2 | u64(choices[0])
-  for choice in choices[1..] { run.choices = (run.choices << 4) | u64(choice) }
+  run.choices = 2 | u64(choices.first() else panic("each candidate began with a choice"))
+  for choice in choices[1..] { run.choices = with_choice(run.choices, choice) }
   run
 }
 
 fn Run.set_state(edit self, state: State) {
-  require state.line < max_lines
+  require state.line < max_lines, fits(state)
   claim @state() == state and @status >> 48 == 4 * state.line
   claim every line in 0..max_lines { @parts(line) == (old self).parts(line) }
 
@@ -259,7 +268,7 @@ pub fn Run.unpack(self, gain: Amount, edit program: Candidate) {
   }
 }
 
-fn unpacked_line(jump: Int) -> machine.Line {
+fn unpacked_line(jump: Place) -> machine.Line {
   if jump == stop { machine.stop } else { jump }
 }
 
@@ -268,7 +277,7 @@ pub fn Run.state(self) -> State {
 }
 
 pub fn Run.choice_list(self) -> Choices {
-  last = @choices.bit_width() / 4
+  last = (@choices >> 1).bit_width() / 4
   List.filled_by(
     last + 1,
     level => u8(nibble(@choices, last - level) % if level == 0 { 2 } else { 16 }),

@@ -13,8 +13,8 @@ import ./candidates { Candidate, Space }
 import ./findings { Findings }
 import ./hunter { Hunter, Parent, Plan }
 import ./ledger { Entry, share, tree_share }
-import ./machine { Count, Program }
-import ./meaning
+import ./machine { Count, Program, counter_count }
+import ./meaning { after, start }
 import ./order { Order }
 import ./packed { Run, Waiting, max_lines }
 import ./sieve
@@ -71,6 +71,15 @@ pub fn Sweeper.add(edit self, parent: Parent) {
   }
 
   if parent.end.steps > @horizon { return @hunter.search(parent) }
+  prove every counter in 0..counter_count {
+    parent.end.counters[counter] <= packed.max_number
+      and after(parent.program, start(), parent.end.steps - 1).counters[counter]
+        <= packed.max_number
+  } by {
+    meaning.grows_slowly(parent.program, @space().gain, parent.end.steps, counter)
+    meaning.grows_slowly(parent.program, @space().gain, parent.end.steps - 1, counter)
+  }
+
   run = Run.new(parent.program, parent.before_stop(), parent.choices)
   proof packed.takes_next_exit(run, @space().gain)
   @extend(run)
@@ -111,6 +120,7 @@ pub fn Sweeper.finish(take self) -> List<Findings> {
 
 // A full batch is better than a part of one. Later stages make less new work, so they go first.
 fn Sweeper.next_stage(self) -> Int? {
+  claim if result is some(stage) { 0 <= stage < stages.size and @queues[stage].size > 0 }
   claim if result is none {
     every stage in 0..stages.size { @queues[stage].size == 0 }
   }
@@ -120,6 +130,7 @@ fn Sweeper.next_stage(self) -> Int? {
 }
 
 fn Sweeper.run_batch(edit self, stage: Int) {
+  require 0 <= stage < stages.size, not @queues[stage].is_empty()
   claim every other: Candidate {
     if @space().has(other) { @share(other) == (old self).share(other) }
   }
@@ -297,6 +308,7 @@ fn Sweeper.hand_over(edit self, stage: Int, run: Run) {
 }
 
 fn Sweeper.cycle(edit self, stage: Int, run: Run) {
+  require 0 <= stage < stages.size
   proved require run.is_in(@space()), endless_entry(run, @space()).is_true()
   claim every other: Candidate {
     if @space().has(other) {

@@ -8,7 +8,7 @@ part of batch
 // Returns a step count by which the runner has found the loop, for a cycle that was seen in the
 // `watched` steps up to `end`. Three rounds may be spoiled by a leap that reaches back before the
 // cycle, but such a leap has few rounds, and none that's longer than the run up to then.
-pub fn found_by(end: Int, watched: Int) -> Int { 4 * (end + 2 * watched) }
+pub fn found_by(end: Size, watched: Size) -> Int { 4 * (end + 2 * watched) }
 
 // Like `advance`, and also returns a bit for each run that has gone round a cycle from where it
 // began.
