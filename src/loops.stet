@@ -1,4 +1,5 @@
 // Infers a loop from two rounds that followed the same path, and works out how long it goes on.
+import ./checked
 import ./machine { Amount, Counters, Program, State, counter_count }
 import ./meaning { never_stops, snapshot }
 import ./slide { Linear, Piece, Slide }
@@ -16,11 +17,19 @@ pub spec fn Pattern.holds(self, program: Program) -> Bool {
   }
 }
 
+pub spec fn Pattern.can_leap(self, rounds: Int) -> Bool {
+  rounds >= 1
+    and if self is :sliding(found) { found.ratio == 1 and found.round.rounds.includes(rounds - 1) }
+}
+
 // Its rounds are counted from the first of the two that were seen.
 pub data Loop { pattern: Pattern, rounds: Rounds }
 
 pub spec fn Loop.is_true_of(self, program: Program, start: State) -> Bool {
-  @pattern.holds(program) and if @rounds is :forever { never_stops(program, snapshot(start)) }
+  @pattern.holds(program) and match @rounds {
+    :forever => never_stops(program, snapshot(start))
+    :limited(count) => @pattern.can_leap(count)
+  }
 }
 
 // `end` has the counters after the second round. Returns none unless a loop is proved.
@@ -47,6 +56,7 @@ pub fn infer(program: Program, first: [Move], second: [Move], end: Counters) -> 
 
 // Summarizes moves that the run has just made.
 fn path_of(program: Program, moves: [Move]) -> Summary {
+  require moves.size > 0
   proved require every move in moves { move.is_true_of(program) }
   claim if succeeds { result.holds(program) }
 
@@ -109,19 +119,28 @@ fn least_needs(
   needs: [Linear; counter_count],
   rounds: Int,
 ) -> [Linear; counter_count] {
+  require pieces.size > 0, rounds >= 1
+
   first = round_at(pieces, 0)
   last = round_at(pieces, rounds - 1)
   var least = needs
   for i, seen in needs {
-    spare = min(seen.first - first.effects[i].needs, seen.at(rounds - 1) - last.effects[i].needs)
-    least[i].first -= spare
+    at_first = checked.difference(seen.first, first.effects[i].needs)
+    at_last = checked.difference(seen.at(rounds - 1), last.effects[i].needs)
+    least[i].first = checked.difference(seen.first, min(at_first, at_last))
   }
 
   least
 }
 
 fn round_at(pieces: [Piece], k: Int) -> Summary {
-  paths = pieces.map(piece => Stretch { round: piece.path, rounds: piece.times.at(k) }.whole())
+  require pieces.size > 0
+
+  paths = pieces.map(piece => {
+    rounds = Amount.of(piece.times.at(k)) else panic("this round was verified")
+    Stretch { round: piece.path, rounds }.whole()
+  })
+
   var round = paths[0]
   for path in paths[1..] {
     round = round.then(path) else panic("this round was verified")
@@ -133,7 +152,7 @@ fn round_at(pieces: [Piece], k: Int) -> Summary {
 // Returns the loop's first `rounds` rounds, as one move of an outer loop.
 pub fn Pattern.stretch(self, program: ProofOnly<Program>, rounds: Int) -> Stretch {
   require rounds >= 1
-  proved require @holds(program)
+  proved require @holds(program), @can_leap(rounds)
   claim if succeeds {
     result.round.holds(program) and result.round.from == result.round.to
   }

@@ -28,7 +28,7 @@ pub spec fn Verdict.is_true_of(self, program: Program, state: State) -> Bool {
 // The state is the last one that the run reached. A move is one step or one leap.
 pub data Outcome { verdict: Verdict, state: State, moves: Count }
 
-pub data Leap { pattern: Pattern, rounds: Int, depth: Size, before: State, after: State }
+pub data Leap { pattern: Pattern, rounds: Int, depth: Count, before: State, after: State }
 
 pub fn Leap.steps(self) -> Int { @after.steps - @before.steps }
 
@@ -145,7 +145,7 @@ fn Runner.move(edit self, program: Program, on_leap: fn(Leap)) -> Verdict? {
   }
 
   // The leap starts from the first round that was seen, so that it replaces the whole loop.
-  depth = 1 + (seen.max_by(move => move.depth)?.depth else 0)
+  depth = checked.sum(seen.max_by(move => move.depth)?.depth else 0, 1)
   stretch = found.pattern.stretch(proof_only(program), rounds)
   whole = stretch.whole()
   @state = whole.applied(before) else panic("the loop was proved from this state")

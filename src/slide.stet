@@ -9,7 +9,7 @@
 part proofs/slide
 
 import ./checked
-import ./machine { Amount, Line, Program, State, counter_count }
+import ./machine { Amount, Count, Line, Program, State, counter_count }
 import ./meaning { Number, Snapshot, after, is_running, never_stops, snapshot }
 import ./summary { Effect, Rounds, Summary }
 
@@ -32,7 +32,8 @@ fn Linear.total(self, rounds: Int) -> Int {
   claim if succeeds { result == @sum(rounds) }
 
   ends = i128(@first) + @at(rounds - 1)
-  Int.of(ends * rounds / 2) else fail checked.TooLarge {}
+  twice = ends.checked_mul(rounds) else fail checked.TooLarge {}
+  Int.of(twice / 2) else fail checked.TooLarge {}
 }
 
 fn Linear.rounds_in(self, effect: Effect) -> Rounds {
@@ -141,10 +142,23 @@ pub fn Slide.summary(self, rounds: Int) -> Summary {
   for i in 0..counter_count {
     lane = @round.lanes[i]
     leaves = checked.sum(lane.needs.first, lane.change.total(rounds))
-    effects[i] = Effect { needs: lane.needs.first, leaves, is_exact: lane.is_exact }
+    effects[i] = Effect {
+      needs: as_count(lane.needs.first),
+      leaves: as_count(leaves),
+      is_exact: lane.is_exact,
+    }
   }
 
-  Summary { from: @round.from, to: @round.from, effects, steps: @round.steps.total(rounds) }
+  Summary {
+    from: @round.from,
+    to: @round.from,
+    effects,
+    steps: as_count(@round.steps.total(rounds)),
+  }
+}
+
+fn as_count(n: Int) -> Count {
+  Count.of(n) else panic("no run has a negative counter or step count")
 }
 
 // Returns true if its round 0 applies to this state.

@@ -3,7 +3,7 @@
 // The rounds of a loop are replaced by the one move that leapt them. So the path of an outer loop
 // stays short, and looks the same in each round however long its inner loops ran.
 import splitmix
-import ./machine { Counter, Exit, Program, State }
+import ./machine { Count, Counter, Exit, Program, State }
 import ./meaning { is_reached }
 import ./summary { Summary }
 
@@ -20,16 +20,19 @@ pub fn Stretch.whole(self) -> Summary {
 }
 
 // Without a leap, it's a single step. Its depth is how many loops are nested in it.
-pub data Move { before: State, leap: Stretch? = none, depth: Size = 0 }
+pub data Move { before: State, leap: Stretch? = none, depth: Count = 0 }
 
 // It starts from a state that the run really reaches, and its summary holds.
 pub spec fn Move.is_true_of(self, program: Program) -> Bool {
-  is_reached(program, @before) and if @leap is some(leap) { leap.round.holds(program) }
+  is_reached(program, @before)
+    and @before.line < program.size
+    and if @leap is some(leap) { leap.round.holds(program) }
 }
 
 pub fn Move.rounds(self) -> Int { @leap?.rounds else 1 }
 
 pub fn Move.stretch(self, program: Program) -> Stretch {
+  require @before.line < program.size
   claim if @is_true_of(program) { result.round.holds(program) }
 
   @leap else Stretch { round: Summary.of_step(program, @before), rounds: 1 }
@@ -37,6 +40,8 @@ pub fn Move.stretch(self, program: Program) -> Stretch {
 
 // Returns true if the move depends on what the counter holds.
 pub fn Move.tests(self, program: Program, counter: Counter) -> Bool {
+  require @before.line < program.size
+
   if @leap is some(leap) {
     effect = leap.round.effects[counter]
     return effect.is_exact or effect.needs > 0
@@ -54,14 +59,29 @@ data Mark { shape: u64, echoes: u64, back: Int }
 
 const bucket_count = 128
 
+// A trail that gets this long forgets its older half.
+const max_moves = 8 * max_period
+
 fn bucket_of(shape: u64) -> Int { Int(shape % bucket_count) }
 
-// `latest` has the position of each bucket's last move, which is negative if it has none.
+// `latest` has the position of each bucket's last move, which is -1 if it has none.
 pub type Trail {
   pub readonly moves: List<Move> = [],
   marks: List<Mark> = [],
   latest: [Int; bucket_count] = [-1; bucket_count],
 } where moves.size == marks.size
+  claim @marks.size <= max_moves
+  claim every bucket in 0..bucket_count {
+    leads_into(@marks, @latest[bucket], bucket) and @latest[bucket] >= -1
+  }
+  claim every at, mark in @marks {
+    0 < mark.back <= max_moves and leads_into(@marks, at - mark.back, bucket_of(mark.shape))
+  }
+
+// The position is before the trail, or is that of a move in this bucket.
+spec fn leads_into(marks: [Mark], position: Int, bucket: Int) -> Bool {
+  position < 0 or (position < marks.size and bucket_of(marks[position].shape) == bucket)
+}
 
 pub fn Trail.new() -> Trail { Trail {} }
 
@@ -77,6 +97,8 @@ pub fn Trail.add_step(edit self, before: State, exit: Exit) {
 
 // Replaces the last `count` moves with a leap that starts where they did.
 pub fn Trail.fold(edit self, count: Size, leap: Move, round: Summary) {
+  require count <= @moves.size
+
   @truncate(@moves.size - count)
   @add(leap, shape_of(round))
 }
@@ -106,16 +128,19 @@ pub fn Trail.next_period(self, shorter: Size) -> Size? {
 }
 
 inline fn Trail.add(edit self, move: Move, shape: u64) {
-  if @moves.size == 8 * max_period { @forget(4 * max_period) }
+  if @moves.size == max_moves { @forget(max_moves / 2) }
   position = @marks.size
-  previous = replace(edit @latest[bucket_of(shape)], position)
+  previous = @latest[bucket_of(shape)]
   mark = Mark { shape, echoes: @echoes(shape, previous), back: position - previous }
+  @latest[bucket_of(shape)] = position
   @moves.push(move)
   @marks.push(mark)
 }
 
 // A new move echoes the last one of its shape, and all that that one echoes.
 fn Trail.echoes(self, shape: u64, last_in_bucket: Int) -> u64 {
+  require last_in_bucket < @marks.size
+
   var at = last_in_bucket
   while at >= max(@marks.size - max_period, 0) {
     mark = @marks[at]
@@ -127,15 +152,22 @@ fn Trail.echoes(self, shape: u64, last_in_bucket: Int) -> u64 {
 }
 
 fn Trail.forget(edit self, count: Size) {
+  require count <= @moves.size
+  claim @moves == (old @moves)[count..]
+
   @moves.remove_range(0, count)
   @marks.remove_range(0, count)
-  for edit position in @latest { position = max(position - count, -1) }
+  for bucket in 0..bucket_count { @latest[bucket] = max(@latest[bucket] - count, -1) }
 }
 
 fn Trail.truncate(edit self, size: Size) {
   for position in reverse size..@marks.size {
+    invariant every bucket in 0..bucket_count {
+      -1 <= @latest[bucket] < position and leads_into(@marks, @latest[bucket], bucket)
+    }
+
     mark = @marks[position]
-    @latest[bucket_of(mark.shape)] = position - mark.back
+    @latest[bucket_of(mark.shape)] = max(position - mark.back, -1)
   }
 
   @moves.truncate(size)
