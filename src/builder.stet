@@ -3,11 +3,16 @@ import ./machine { Amount, Counter, Exit, Instruction, Line, stop }
 
 // The loose ends are the jumps that will lead to whatever is built next. Until then, they stop.
 pub type Builder { lines: List<Instruction>, loose_ends: List<Exit> }
+  claim @lines.size <= machine.max_lines
+  claim every exit in @loose_ends { exit.line < @lines.size }
 
 // Returns the program that `body` builds, which stops when it gets to the end.
 pub fn build(body: fn(edit Builder)) -> List<Instruction> {
+  claim 1 <= result.size <= machine.max_lines
+
   var builder = Builder { lines: [], loose_ends: [] }
   body(edit builder)
+  if builder.lines.is_empty() { panic("a program needs a line") }
   builder.lines
 }
 
@@ -58,6 +63,8 @@ pub fn Builder.pour(edit self, from: Counter, into: [Counter]) {
 }
 
 fn Builder.append(edit self, instruction: Instruction) -> Line {
+  claim result < @lines.size
+
   line = @lines.size
   if line == machine.max_lines { panic("the program is too long") }
   @tie_to(line)

@@ -1,4 +1,6 @@
 // beaver hunts for the tiny counter machine program that runs longest and still stops.
+must only panic explicitly
+
 import cli
 import io
 import system
@@ -87,6 +89,8 @@ fn crown(plan: Plan, total: Tally) {
 
 // Runs a program, and prints it with its verdict and its longest leap.
 fn explain(program: Program, options: RunOptions) {
+  require 1 <= program.size <= machine.max_lines
+
   Console.print("{report.listing(program)}\n")
   var runner = Runner.new(), leaps = 0, longest: Leap? = none
   outcome = runner.run(program, options.budget, leap => {

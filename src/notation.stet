@@ -20,6 +20,8 @@ pub BadProgram is Shown {
 }
 
 pub fn parse(text: Str) -> List<Instruction> {
+  claim if succeeds { 1 <= result.size <= machine.max_lines }
+
   words = text.words().list()
   if words.is_empty() { fail BadProgram.empty }
   if words.size > machine.max_lines { fail BadProgram.too_long }

@@ -1,15 +1,18 @@
 // Words programs and their results for a person.
+import arrays
 import unicode
 import ./fence { Fence }
 import ./hunt { Tally }
 import ./loops { Pattern }
-import ./machine { Counters, Instruction, Line, Program }
+import ./machine { Counters, Instruction, Line, Program, counter_count }
 import ./notation { counter_name, line_name }
 import ./runner { Leap, Limit, Outcome, Proof }
 import ./slide { Lane, Linear }
 
 // Returns a row for each line, as it's written and in words.
 pub fn listing(program: Program) -> Text {
+  require program.size <= machine.max_lines
+
   words = program.map(notation.format_instruction)
   width = words.map(word => word.size).max() else 0
   List
@@ -112,7 +115,7 @@ pub fn leap_text(leap: Leap) -> Text {
 fn pattern_text(pattern: Pattern) -> Text {
   match pattern {
     :steady(round) => {
-      lanes = round.effects.map(effect => Lane {
+      lanes = arrays.map(round.effects, effect => Lane {
         needs: Linear { first: effect.needs },
         is_exact: effect.is_exact,
         change: Linear { first: effect.change() },
@@ -129,7 +132,7 @@ fn pattern_text(pattern: Pattern) -> Text {
   }
 }
 
-fn round_text(line: Line, lanes: [Lane], round: Str) -> Text {
+fn round_text(line: Line, lanes: [Lane; counter_count], round: Str) -> Text {
   conditions = each_counter(lanes, (name, lane) => {
     if lane.is_exact { return "{name} = {linear(lane.needs)}" }
     if lane.needs == Linear {} { none } else { "{name} >= {linear(lane.needs)}" }
@@ -151,7 +154,7 @@ fn linear(value: Linear) -> Text {
   "{first} {sign} {if factor == "1" { "" } else { factor }}k"
 }
 
-fn each_counter<T>(parts: [T], describe: fn(Char, T) -> Text?) -> List<Text> {
+fn each_counter<T>(parts: [T; counter_count], describe: fn(Char, T) -> Text?) -> List<Text> {
   var found = List<Text>()
   for counter, part in parts {
     if describe(counter_name(counter), part) is some(text) { found.push(text) }
