@@ -98,3 +98,40 @@ test "a random program of four lines is among the candidates" {
     expect distinct.has(notation.format(normal_form(program).0))
   }
 }
+
+// The candidate is the normal form, but for some jumps that it hasn't filled in yet.
+fn is_outline(candidate: Program, normal: Program) -> Bool {
+  candidate.size <= normal.size and every line, mine in candidate {
+    theirs = normal[line]
+    mine.counter() == theirs.counter()
+      and (mine is :add(_, _, _)) == (theirs is :add(_, _, _))
+      and every exit in 0..2 {
+        mine.targets()[exit] == stop or mine.targets()[exit] == theirs.targets()[exit]
+      }
+  }
+}
+
+// Follows the one line of descent that leads to the program's normal form, and returns that.
+fn descend_to(space: Space, program: Program) -> Candidate {
+  (normal, _) = normal_form(program)
+  var choices = List<Candidate>()
+  choices.extend(space.firsts())
+  loop {
+    outlines = choices.filter(choice => is_outline(choice, normal))
+    expect outlines.size == 1
+    if outlines[0] == normal { return normal }
+    exit = normal_form(outlines[0]).1 else panic("it has a jump left to fill in")
+    choices = space.extensions(outlines[0], exit)
+  }
+}
+
+test "just one line of descent leads to a longer program, even if it uses all four counters" {
+  var rng = random.new(1), using_all = 0
+  for _ in 0..3000 {
+    program = plain.with_gain(plain.random_program(edit rng), 2)
+    normal = descend_to(Space { length: program.size, gain: 2 }, program)
+    using_all += Int(normal.any(line => line.counter() == machine.counter_count - 1))
+  }
+
+  expect using_all >= 50
+}
