@@ -56,8 +56,6 @@ pub simd fn advance(edit batch: Batch, gain: u16, steps: u16) -> u64 {
 inline fn joined(low: u32, high: u32) -> u64 {
   claim every k in 0..size {
     has_bit(result, k) == if k < lanes { has_bit(low, k) } else { has_bit(high, k - lanes) }
-  } by {
-    cases k
   }
 
   u64(low) | (u64(high) << lanes)
@@ -79,7 +77,6 @@ inline fn Rows.step(edit self, gain: u16) -> Row {
     invariant every j in 0..k { @lane(j) == (old self).lane(j).stepped(gain) }
     invariant every j in k..lanes { @lane(j) == (old self).lane(j) }
 
-    spec before = @lane(k)
     shift = Int(@place[k] & 12)
     is_early = @place[k] < 16
     operation = (if is_early { @operations[0][k] } else { @operations[1][k] }) >> shift
@@ -103,7 +100,6 @@ inline fn Rows.step(edit self, gain: u16) -> Row {
     @counters[3][k] = if counter == 3 { kept } else { @counters[3][k] }
     @place[k] = if moves { target << 2 } else { @place[k] }
     @steps[k] = if moves { @steps[k] +% 1 } else { @steps[k] }
-    prove @lane(k) == before.stepped(gain)
   }
 
   exits

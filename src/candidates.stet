@@ -62,11 +62,7 @@ fn usable_counters(program: Program) -> Int {
   claim result == min(used_counters(program) + 1, counter_count)
 
   var used = 0
-  for line, instruction in program {
-    invariant used == used_counters(program[..line])
-
-    used = max(used, instruction.counter() + 1)
-  }
+  for instruction in program { used = max(used, instruction.counter() + 1) }
 
   min(used + 1, counter_count)
 }

@@ -56,11 +56,7 @@ pub fn Fencer.new(gain: Amount) -> Fencer {
   claim result.gain == gain
 
   var tables = [Tables { flips: [Flips {}; 256], orbits: [0; value_count] }; grains.size]
-  for index, grain in grains {
-    invariant every done in 0..index { follows(tables[done].flips, grains[done], gain) }
-
-    tables[index] = Tables.new(grain, gain)
-  }
+  for index, grain in grains { tables[index] = Tables.new(grain, gain) }
 
   Fencer { gain: proof_only(gain), tables }
 }
@@ -72,12 +68,6 @@ fn Tables.new(grain: Grain, gain: Amount) -> Tables {
   var flips = [Flips {}; 256], orbits = [u8(0); value_count]
   top = grain.exact_below + grain.modulus - 1
   for value in 0..top + 1 {
-    invariant every at in 0..256 {
-      flips[at].one < value_count and flips[at].other < value_count
-    }
-
-    invariant every done in 0..value { follows_at(flips, grain, gain, done) }
-
     more = grain.blur_sum(value, gain)
     less = max(value - 1, 0)
     flips[adding + value] = Flips.between(value, more, more)
@@ -114,7 +104,6 @@ pub fn Fencer.encloses(
 
   var added = 0, tested = 0
   for line, instruction in program {
-    invariant 0 <= added < 16 and 0 <= tested < 16
     invariant every counter in 0..counter_count {
       if meaning.tests(program[..line], counter) { ((tested >> counter) & 1) == 1 }
     }
@@ -133,11 +122,6 @@ pub fn Fencer.encloses(
 
     var values: [Value; counter_count] = [0; counter_count], multiple = 1
     for counter, value in state.counters {
-      invariant 0 <= multiple <= 1 << (8 * counter)
-      invariant every done in 0..counter {
-        values[done] == grains[index].blurred(state.counters[done])
-      }
-
       blurred = grains[index].blur(value)
       values[counter] = blurred
       multiple *= if ((untested >> counter) & 1) == 1 { @tables[index].orbits[blurred] } else { 1 }
@@ -173,8 +157,6 @@ fn Fencer.load(edit self, program: Program, skipped: Int) {
   claim has_loaded(@jumps, program)
 
   for line, instruction in program {
-    invariant line <= 32 and every done in 0..line { @jumps[done].stands_for(program, done) }
-
     counter = instruction.counter()
     [next, if_zero] = instruction.targets()
     kind = if instruction is :add(_, _, _) { adding } else { subtracting }
@@ -208,6 +190,8 @@ fn Fencer.count_cells(edit self, start: Cell, grain: Size, program: Program) -> 
     spec current = (line <<% line_shift) | values
 
     invariant line < 256 and values < 1 << line_shift and 0 <= forks <= cells <= max_cells
+
+    // The table only has cells that were visited, and the successors of those are all known.
     invariant holds_only(slots, number, inside)
     invariant inside.has(start) or current == start
     invariant every each in inside {

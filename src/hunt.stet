@@ -136,8 +136,6 @@ pub fn total(tallies: [Tally], listed: Count) -> Tally {
       if are_complete(tallies, space) { sum.is_within(space) }
     }
 
-    invariant if every each in tallies { each.is_true() } { sum.is_true() }
-
     sum.merge(tally, listed)
   }
 
@@ -190,15 +188,7 @@ fn merge(space: ProofOnly<Space>, edit found: List<Findings>, take part: List<Fi
     share_found(found, other) == share_found(old found, other) + share_found(part, other)
   }
 
-  for index, more in take part {
-    invariant are_true_for(found, space)
-    invariant every other: Candidate {
-      share_found(found, other)
-        == share_found(old found, other) + share_found((old part)[..index], other)
-    }
-
-    found[index].merge(more)
-  }
+  for index, more in take part { found[index].merge(more) }
 }
 
 // The findings for the top of the tree, and the candidates that stop on the last of its levels.
@@ -218,15 +208,9 @@ fn Top.new(plan: Plan) -> Top {
   var hunter = Hunter.new(plan, Order {}), parents = hunter.begin()
   while not parents.is_empty() and not has_broad_grandchildren(plan, parents) {
     invariant every parent in parents { parent.is_in(plan.space) }
-    invariant every other: Candidate {
-      if plan.space.has(other) {
-        hunter.share(other) + share_below(parents, plan.space, other) == 1
-      }
-    }
 
     level = replace(edit parents, [])
     for index, parent in level {
-      invariant every each in parents { each.is_in(plan.space) }
       invariant every other: Candidate {
         if plan.space.has(other) {
           hunter.share(other)

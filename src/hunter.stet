@@ -88,7 +88,6 @@ pub fn Hunter.begin(edit self) -> List<Parent> {
   var parents = List<Parent>()
   firsts = @plan.space.firsts()
   for choice, program in firsts {
-    invariant every parent in parents { parent.is_in(@plan.space) }
     invariant every other: Candidate {
       if @plan.space.has(other) {
         @share(other) + share_below(parents, @plan.space, other)
@@ -118,7 +117,6 @@ pub fn Hunter.extend(edit self, parent: Parent, edit parents: List<Parent>) {
   exit = parent.exit
   var choices = parent.choices + [0]
   for choice, program in take @plan.space.extensions(parent.program, exit) {
-    invariant every each in parents { each.is_in(@plan.space) }
     invariant every other: Candidate {
       if @plan.space.has(other) {
         @share(other) + share_below(parents, @plan.space, other)

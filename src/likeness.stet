@@ -96,7 +96,6 @@ pub proof fn endless_alike(candidate: Program, program: Program) {
     if matches(candidate, program, naming.lines) { never_stops(program, start()) }
   } by {
     prove every n: Number { is_running(program, after(program, start(), n.value)) } by {
-      prove is_running(candidate, after(candidate, start(), n.value))
       if n.value > 0 { keeps_in_step(candidate, program, naming.lines, n.value) }
     }
   }
@@ -137,7 +136,6 @@ pub proof fn renamed_alike(candidate: Program, program: Program, steps: Int) {
         and if stops_after(candidate, steps) { stops_after(program, steps) }
     }
   } by {
-    named(candidate, program, naming)
     if stops_after(candidate, steps) {
       meaning.ran_until(candidate, start(), steps - 1, steps)
       last = after(candidate, start(), steps - 1)

@@ -59,10 +59,7 @@ pub fn Run.idle_counter(self) -> Int {
   [a, b, c, d] = u32.wrap(@status).le_bytes()
   seen = operation_sets[a] | operation_sets[b] | operation_sets[c] | operation_sets[d]
   idle = (~(seen & (seen >> adds) & 15)).trailing_zeros()
-  proof {
-    prove idle == counter_count or not has_bit(seen, idle) or not has_bit(seen, adds + idle) by bits
-    sees_operations(self, seen)
-  }
+  proof { sees_operations(self, seen) }
 
   idle
 }
@@ -74,11 +71,7 @@ const operation_sets =
 // Has a bit for each counter that won't be 0 after the next step.
 pub fn Run.in_use_after_exit(self) -> Int {
   claim 0 <= result < 16
-  claim every each in 0..counter_count {
-    has_bit(u64(result), each) == @is_in_use_after_exit(each)
-  } by {
-    cases each
-  }
+  claim every each in 0..counter_count { has_bit(u64(result), each) == @is_in_use_after_exit(each) }
 
   var in_use = 0
   for counter in 0..counter_count { in_use |= Int(@value(counter) != 0) << counter }
@@ -91,7 +84,7 @@ pub fn Run.in_use_after_exit(self) -> Int {
 pub data Waiting { run: Run = Run {}, exit: u64 = 0 }
 
 pub inline fn Waiting.new(run: Run) -> Waiting {
-  claim result.run == run and result.marks_exit() by { cases run.line() }
+  claim result.run == run and result.marks_exit()
 
   line = run.line()
   is_zero = run.value(run.counter(line)) == 0
@@ -172,7 +165,7 @@ inline fn with_nibble(word: u64, index: Place, value: Int) -> u64 {
     cases index
   }
 
-  claim if nibble(word, index) == 0 { nibble(result, index) == value } by { cases index }
+  claim if nibble(word, index) == 0 { nibble(result, index) == value }
   claim if index < max_lines { result >> 32 == word >> 32 }
 
   word | (u64(value) << (4 * index))
@@ -214,7 +207,6 @@ pub fn Run.new(program: Program, state: State, choices: [u8]) -> Run {
 
   var run = Run {}
   for line, instruction in program {
-    invariant run.status >> 32 == 0
     invariant every each in 0..max_lines {
       run.parts(each) == if each < line { Parts.of(program[each]) } else { Parts {} }
     }

@@ -18,13 +18,11 @@ pub proof fn repeats_no_program(space: Space, total: Tally, one: Int, other: Int
   claim not is_renaming(judged[one].candidate, judged[other].candidate)
 
   program = judged[one].candidate
-  prove share(judged, program) == 1
   likeness.renames_itself(program)
   stands_for_renaming(judged[one], program)
-  if is_renaming(program, judged[other].candidate) {
-    stands_for_renaming(judged[other], program)
-    counts_both(judged, program, one, other)
-  }
+
+  // If it were a renaming of the other, both would stand for it.
+  if is_renaming(program, judged[other].candidate) { stands_for_renaming(judged[other], program) }
 }
 
 // A program can only take more steps than the champion, and stop, if it begins like a candidate
@@ -38,16 +36,12 @@ pub proof fn overlooks_no_champion(space: Space, total: Tally, program: Candidat
     entry.fate == :undecided and begins_like(program, entry.candidate)
   }
 
-  prove share(total.judged, program) == 1
   prove every entry in total.judged {
     if entry.stands_for(program) { entry.fate == :undecided }
   } by {
     match entry.fate {
       :stops(its_steps) => meaning.stops_once(program, its_steps, steps.value)
-      :endless => {
-        likeness.endless_alike(entry.candidate, program)
-        prove not never_stops(program, start())
-      }
+      :endless => likeness.endless_alike(entry.candidate, program)
       :undecided => {}
     }
   }
@@ -64,17 +58,4 @@ proof fn stands_for_renaming(entry: Entry, program: Program) {
     program,
     if entry.fate is :stops(steps) { steps } else { 0 },
   )
-}
-
-proof fn counts_both(entries: [Entry], program: Program, one: Int, other: Int) {
-  require 0 <= one < entries.size, 0 <= other < entries.size, one != other
-  require entries[one].stands_for(program), entries[other].stands_for(program)
-  claim share(entries, program) >= 2
-
-  later = max(one, other)
-  prove share(entries[..later], program) >= 1 by {
-    prove entries[..later][min(one, other)].stands_for(program)
-  }
-
-  prove share(entries[later..], program) >= 1 by { prove entries[later..][0].stands_for(program) }
 }

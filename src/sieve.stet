@@ -83,8 +83,6 @@ inline fn Cells.open_lines(self) -> u8 {
   proved require 0 <= @start < cell_count, @start % 8 == 0
   claim every line in 0..max_lines {
     has_bit(result, line) == has_bit(@can_stop[@start + line], line)
-  } by {
-    cases line
   }
 
   can_stop = @can_stop
@@ -140,16 +138,14 @@ inline fn first_cell(idle: Int, in_use: u8) -> Int {
     has_bit(in_use, 1),
     has_bit(in_use, 2),
     has_bit(in_use, 3),
-  ) by {
-    cases idle
-  }
+  )
 
   8 * ((in_use & 7 & ~(u8(1) << (idle & 3))) | (((in_use >> 3) << (idle & 3)) & 7))
 }
 
 // Gives each of the lowest 8 nibbles a byte of its own.
 inline fn by_line(word: u64) -> [u8; max_lines] {
-  claim every line in 0..max_lines { result[line] == nibble(word, line) } by { cases line }
+  claim every line in 0..max_lines { result[line] == nibble(word, line) }
 
   var spread = word & 0xffff_ffff
   spread = (spread | (spread << 16)) & 0x0000_ffff_0000_ffff
@@ -163,7 +159,6 @@ inline fn Cells.spread(edit self) {
   claim if @can_stop == old @can_stop { @are_settled() }
 
   for round in 0..4 {
-    invariant self == Cells { ..old self, can_stop: @can_stop }
     invariant every k in 0..cell_count { has_all(@can_stop[k], old @can_stop[k]) }
     invariant round == 0 or every k in 0..cell_count {
       has_all(@can_stop[k], @led_to(old @can_stop, k) & ~@is_exit[k])
@@ -181,17 +176,8 @@ inline fn Cells.spread(edit self) {
     @can_stop[k] |= (gathered[Int(@one[k] & 63)] | gathered[Int(@other[k] & 63)]) & @is_exit[k]
   }
 
-  prove every k in 0..cell_count {
-    @can_stop[k] == inside[k] | (@led_to(gathered, k) & @is_exit[k])
-  }
-
-  prove every k in 0..cell_count {
-    has_all(@can_stop[k], old @can_stop[k]) and has_all(@can_stop[k], inside[k])
-  }
-
   proof {
     if @can_stop == old @can_stop {
-      prove every k in 0..cell_count { inside[k] == @can_stop[k] }
       prove inside == @can_stop
       settles(self, gathered)
     }
@@ -207,17 +193,6 @@ inline fn gather(can_stop: Row) -> Row {
   pairs = shared(own, 1)
   fours = shared(pairs, 2)
   eights = shared(fours, 4)
-  prove every k in 0..cell_count {
-    every line in 0..max_lines { has_all(eights[k], own[k / 8 * 8 + line]) }
-  } by {
-    four = k / 8 * 8 + line / 4 * 4 + k % 4
-    pair = k / 8 * 8 + line / 2 * 2 + k % 2
-    prove four == k or four == k ^ 4
-    prove pair == four or pair == four ^ 2
-    prove k / 8 * 8 + line == pair or k / 8 * 8 + line == pair ^ 1
-    prove has_all(eights[k], fours[four]) and has_all(fours[four], pairs[pair])
-    prove has_all(pairs[pair], own[k / 8 * 8 + line])
-  }
 
   eights
 }

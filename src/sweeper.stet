@@ -76,7 +76,6 @@ pub fn Sweeper.add(edit self, parent: Parent) {
       and after(parent.program, start(), parent.end.steps - 1).counters[counter]
         <= packed.max_number
   } by {
-    meaning.grows_slowly(parent.program, @space().gain, parent.end.steps, counter)
     meaning.grows_slowly(parent.program, @space().gain, parent.end.steps - 1, counter)
   }
 
@@ -140,13 +139,7 @@ fn Sweeper.run_batch(edit self, stage: Int) {
   left = @queues[stage].size - count
   spec taken = @queues[stage][left..]
   runs[..count].copy_from(@queues[stage][left..])
-  prove every k in 0..count { runs[k] == taken[k] }
   @queues[stage].truncate(left)
-  prove every other: Candidate {
-    if @space().has(other) {
-      (old self).share(other) == @share(other) + runs_share(taken, @space(), other)
-    }
-  }
 
   used = first_bits(count)
   (gain, steps) = (u16(@space().gain), stages[stage].steps)
@@ -161,7 +154,6 @@ fn Sweeper.run_batch(edit self, stage: Int) {
     has_advanced(@space(), before[k], runs[k], has_bit(stopped, k), has_bit(cycled, k))
   } by {
     prove is_ready(before[k], @space(), @horizon - steps)
-    prove batch.has_room(before[k], @space().gain, steps)
   }
 
   (stopping, cycling, going) = sorted_bits(used, stopped, cycled)
@@ -223,7 +215,7 @@ fn Sweeper.run_batch(edit self, stage: Int) {
 
 inline fn first_bits(count: Size) -> u64 {
   require 1 <= count <= 64
-  claim every k in 0..64 { has_bit(result, k) == (k < count) } by { cases count }
+  claim every k in 0..64 { has_bit(result, k) == (k < count) }
 
   u64.max_value() >> (64 - count)
 }
@@ -235,8 +227,6 @@ inline fn sorted_bits(used: u64, stopped: u64, cycled: u64) -> (u64, u64, u64) {
     has_bit(result.0, k) == (is_used and has_stopped)
       and has_bit(result.1, k) == (is_used and has_cycled)
       and has_bit(result.2, k) == (is_used and not has_stopped and not has_cycled)
-  } by {
-    cases k
   }
 
   (used & stopped, used & cycled, used & ~(stopped | cycled))
@@ -414,13 +404,7 @@ inline fn Sweeper.sift(edit self, count: Size) {
   left = @unsifted.size - count
   spec taken = @unsifted[left..]
   group[..count].copy_from(@unsifted[left..])
-  prove every index in 0..count { group[index] == taken[index] }
   @unsifted.truncate(left)
-  prove every other: Candidate {
-    if @space().has(other) {
-      (old self).share(other) == @share(other) + waiting_share(taken, @space(), other)
-    }
-  }
 
   sifted = sieve.sift(group)
   var open: u64 = 0
@@ -494,10 +478,7 @@ inline fn Sweeper.rule_out(edit self, waiting: Waiting, open: u8) -> u8 {
 inline fn first_of(bits: u8, count: Size) -> u8 {
   require count <= 8
   claim every k in 0..8 { has_bit(result, k) == (has_bit(bits, k) and k < count) }
-  claim result.count_ones() == ones_below(bits, count) by {
-    cases count
-    unfold ones_below(bits, count) 9
-  }
+  claim result.count_ones() == ones_below(bits, count) by { unfold ones_below(bits, count) 9 }
 
   bits & u8((1 << count) - 1)
 }
@@ -506,9 +487,6 @@ inline fn with_byte(word: u64, index: Int, byte: u8) -> u64 {
   require 0 <= index < sieve.size
   claim every k in 0..64 {
     has_bit(result, k) == (has_bit(word, k) or has_bit(byte, k - 8 * index))
-  } by {
-    cases index
-    cases k
   }
 
   word | (u64(byte) << (8 * index))

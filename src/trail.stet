@@ -162,10 +162,6 @@ fn Trail.forget(edit self, count: Size) {
 
 fn Trail.truncate(edit self, size: Size) {
   for position in reverse size..@marks.size {
-    invariant every bucket in 0..bucket_count {
-      -1 <= @latest[bucket] < position and leads_into(@marks, @latest[bucket], bucket)
-    }
-
     mark = @marks[position]
     @latest[bucket_of(mark.shape)] = max(position - mark.back, -1)
   }

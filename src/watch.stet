@@ -26,12 +26,6 @@ pub simd fn advance_watching(edit batch: Batch, gain: u16, steps: u16) -> (u64, 
   var stopped = [u32(0); 2], cycled = [u32(0); 2]
   for half in 0..2 {
     invariant every k in half * lanes..size { batch[k] == old batch[k] }
-    invariant every k in 0..half * lanes {
-      (has_stopped, has_cycled) =
-        (has_bit(stopped[k / lanes], k % lanes), has_bit(cycled[k / lanes], k % lanes))
-      goes_on(old batch[k], batch[k], gain, steps, has_stopped)
-        and if has_cycled { not has_stopped and is_endless(old batch[k], gain, steps) }
-    }
 
     first = half * lanes
     var rows = Rows.of(batch[first..first + lanes])
@@ -53,9 +47,7 @@ pub simd fn advance_watching(edit batch: Batch, gain: u16, steps: u16) -> (u64, 
         and if has_bit(cycled[half], k) { not has_stopped and is_endless(before, gain, steps) }
     } by {
       advances(old batch[first + k], batch[first + k], gain, steps, has_bit(stopped[half], k))
-      prove has_bit(cycled[half], k) == (has_bit(found, k) and not has_bit(stopped[half], k)) by {
-        cases k
-      }
+      prove has_bit(cycled[half], k) == (has_bit(found, k) and not has_bit(stopped[half], k))
 
       if has_bit(cycled[half], k) { cycles(old batch[first + k], gain, steps) }
     }
@@ -74,7 +66,6 @@ inline fn Rows.watch(edit self, gain: u16, steps: u16, counts_moves: Bool) -> u3
   var once = [u16(0); lanes]
   for count in 0..steps {
     invariant every k in 0..lanes { @lane(k) == (old self).lane(k).advanced(gain, count) }
-    invariant bounds.place == old @place and bounds.least == old @counters
     invariant every counter in 0..counter_count {
       every k in 0..lanes {
         bounds.most[counter][k] == bounds.least[counter][k]
@@ -96,10 +87,6 @@ inline fn Rows.watch(edit self, gain: u16, steps: u16, counts_moves: Bool) -> u3
     }
 
     for k in 0..lanes {
-      invariant every j in 0..lanes {
-        once[j] == 0 or (old self).lane(j).repeats_within(gain, count + 1)
-      }
-
       excess = if counts_moves { moves.count[k].saturating_sub(max_period) } else { 0 }
       if (misses[k] | excess) == 0 { once[k] |= exits.taken[k] ^ exits.retaken[k] }
     }
@@ -142,8 +129,6 @@ inline fn Bounds.misses(self, rows: Rows) -> Row {
   var misses = [u16(0); lanes]
   for k in 0..lanes { misses[k] = rows.place[k] ^ @place[k] }
   for counter in 0..counter_count {
-    invariant every k in 0..lanes { misses[k] != 0 or @admit(rows, k, counter) }
-
     for k in 0..lanes {
       invariant every j in 0..lanes { misses[j] != 0 or @admit(rows, j, counter + Int(j < k)) }
 

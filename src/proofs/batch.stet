@@ -110,18 +110,6 @@ spec fn spells(operations: [u16; 2], next: [u16; 2], if_zero: [u16; 2], program:
     }
 }
 
-proof fn looks_up(run: Run, line: Int) {
-  require 0 <= line < max_lines
-
-  spec lane = Lane.of(run)
-  claim looked_up(lane.operations, u16(4 * line)) & 15 == run.parts(line).operation by {
-    cases line
-  }
-
-  claim looked_up(lane.next, u16(4 * line)) & 15 == run.parts(line).next by { cases line }
-  claim looked_up(lane.if_zero, u16(4 * line)) & 15 == run.parts(line).if_zero by { cases line }
-}
-
 proof fn loads(run: Run, gain: Amount) {
   require run.is_well_formed()
   claim Lane.of(run).spells(run.code(gain)) and Lane.of(run).now() == snapshot(run.state())
@@ -136,8 +124,6 @@ proof fn loads(run: Run, gain: Amount) {
         next: looked_up(lane.next, place) & 15,
         if_zero: looked_up(lane.if_zero, place) & 15,
       }
-    } by {
-      looks_up(run, line)
     }
   }
 }
@@ -153,10 +139,7 @@ proof fn stores(run: Run, gain: Amount, lane: Lane) {
     and end.status >> 48 == lane.place
     and end.steps() == lane.steps
   prove end.line() == lane.place / 4
-  prove end.value(0) == lane.counters[0] and end.value(1) == lane.counters[1]
-  prove end.value(2) == lane.counters[2] and end.value(3) == lane.counters[3]
-  prove every line in 0..max_lines { end.parts(line) == run.parts(line) } by { cases line }
-  prove every line in 0..run.size() { end.code(gain)[line] == run.code(gain)[line] }
+  prove every line in 0..max_lines { end.parts(line) == run.parts(line) }
 }
 
 // A lane takes its program's next step, unless that would stop it.
@@ -174,9 +157,7 @@ proof fn steps_once(lane: Lane, program: Program, gain: u16) {
 
   line = Int(lane.place / 4)
   operation = looked_up(lane.operations, lane.place)
-  prove u16(4 * line) == lane.place and operation & 15 == Parts.of(program[line]).operation
   prove operation & 3 == program[line].counter()
-  prove ((operation & adds) != 0) == (program[line] is :add(_, _, _))
 }
 
 proof fn steps_on(run: Run, gain: u16, steps: Int) {
@@ -196,7 +177,6 @@ proof fn steps_on(run: Run, gain: u16, steps: Int) {
   } else {
     steps_on(run, gain, steps - 1)
     last = Lane.of(run).advanced(gain, steps - 1)
-    packed.packs_back(run, gain)
     prove (last.steps + 1) * gain <= max_number
     prove every counter in 0..counter_count { last.counters[counter] + gain <= max_number } by {
       meaning.grows_slowly(program, gain, last.steps, counter)

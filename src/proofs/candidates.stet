@@ -68,18 +68,10 @@ pub proof fn extension_is_candidate(space: Space, parent: Program, exit: Exit, c
   claim space.has_candidate(space.extension(parent, exit, choice))
 
   child = space.extension(parent, exit, choice)
-  prove every line in 0..parent.size { child[line].counter() == parent[line].counter() }
   prove every line in 1..parent.size { is_led_to(parent, line) }
-  prove every line in 1..child.size { is_led_to(child, line) } by {
-    prove jump(child[exit.line], exit.found_zero) == min(choice, parent.size)
-    if line < parent.size { prove is_led_to(parent, line) }
-  }
 
   prove every counter in 0..used_counters(parent) { uses(parent, counter) }
-  prove used_counters(child) <= used_counters(parent) + 1
-  prove every counter in 0..used_counters(child) { uses(child, counter) } by {
-    if counter < used_counters(parent) { prove uses(parent, counter) }
-  }
+  prove every counter in 0..used_counters(child) { uses(child, counter) }
 }
 
 // Until its parent stops, an extension runs in just the same way.
@@ -107,10 +99,7 @@ proof fn same_naming(candidate: Program, program: Program, one: [Int], other: [I
   claim every line in 0..end { one[line] == other[line] }
   decreases end
 
-  if end > 1 {
-    same_naming(candidate, program, one, other, end - 1)
-    prove is_led_to(candidate, end - 1)
-  }
+  if end > 1 { same_naming(candidate, program, one, other, end - 1) }
 }
 
 proof fn matches_parent(
@@ -126,13 +115,6 @@ proof fn matches_parent(
   claim lines.size > min(choice, parent.size) and lines.size >= parent.size
   claim matches(parent, program, lines[..parent.size])
   claim jump(program[lines[exit.line]], exit.found_zero) == lines[min(choice, parent.size)]
-
-  child = space.extension(parent, exit, choice)
-  prove every line in 0..parent.size {
-    child[line].counter() == parent[line].counter() and gift(child[line]) == gift(parent[line])
-  }
-
-  prove jump(child[exit.line], exit.found_zero) == min(choice, parent.size)
 }
 
 proof fn same_choice(
@@ -211,7 +193,6 @@ proof fn has_spare_counter(
 
   if used_counters(parent) == counter_count {
     prove uses(parent, 0) and uses(parent, 1) and uses(parent, 2) and uses(parent, 3)
-    prove every line in 0..parent.size { program[lines[line]].counter() != counter }
   }
 }
 
@@ -225,13 +206,7 @@ proof fn makes_choice(space: Space, parent: Program, exit: Exit, program: Progra
 
   target = jump(program[lines[exit.line]], exit.found_zero)
   child = space.extension(parent, exit, choice)
-  if lines.find(target) is not none {
-    prove every line in 0..parent.size {
-      child[line].counter() == parent[line].counter() and gift(child[line]) == gift(parent[line])
-    }
-
-    likeness.named(child, program, Naming { lines })
-  } else {
+  if lines.find(target) is not none {} else {
     longer = lines + [target]
     pigeonhole_in_range(longer, line => line, 0, program.size)
     if line_using(program, lines, program[target].counter()) is none {
@@ -307,28 +282,18 @@ pub proof fn stops_or_chooses(
   spec goes_on = begins_like(program, parent) and not stops_after(program, steps)
   claim (chosen >= 0) == goes_on
 
-  prove space.is_open_at(parent, exit)
   if chosen >= 0 {
     makes_one_choice(space, parent, exit, chosen, program)
     prove every naming: Naming {
       if matches(space.extension(parent, exit, chosen), program, naming.lines) { goes_on }
     } by {
       matches_parent(space, parent, exit, chosen, program, naming.lines)
-      likeness.named(parent, program, Naming { lines: naming.lines[..parent.size] })
       likeness.stops_alike(parent, program, naming.lines[..parent.size], exit, steps)
     }
   } else if goes_on {
     prove every naming: Naming { not matches(parent, program, naming.lines) } by {
       if matches(parent, program, naming.lines) {
-        likeness.stops_alike(parent, program, naming.lines, exit, steps)
         makes_choice(space, parent, exit, program, naming.lines)
-        makes_one_choice(
-          space,
-          parent,
-          exit,
-          choice_made(parent, exit, program, naming.lines),
-          program,
-        )
       }
     }
   }

@@ -137,8 +137,6 @@ proof fn successors_cover(
   flips_one_field(cell, line, counter, flip.one)
   flips_one_field(cell, line, counter, flip.other)
   prove jump.kind | u8(value) == jump.kind + value
-  prove successor(jumps, flips, cell, false) == flipped(cell, line, counter * value_bits, flip.one)
-  prove successor(jumps, flips, cell, true) == flipped(cell, line, counter * value_bits, flip.other)
   if meaning.tests(program, counter) {
     blurs_step(grain, now.counters[counter], gain)
     prove follows_at(flips, grain, gain, value)

@@ -51,7 +51,6 @@ proof fn deals_from(parents: [Parent], space: Space, other: Program, from: Int, 
 
   if from < parents.size {
     deals_from(parents, space, other, from + 1, jobs)
-    deals_last(parents, space, other, from + 1, from + jobs, jobs)
   } else {
     deals_last(parents, space, other, from, from + jobs, jobs)
   }

@@ -145,8 +145,6 @@ pub proof fn takes_next_exit(run: Run, gain: Amount) {
   claim run.is_waiting() == (jump(code[run.line()], run.next_exit().found_zero) == machine.stop)
 
   packs_back(run, gain)
-  reads_operation(run, run.line())
-  prove now.counters[run.counter(run.line())] == run.value(run.counter(run.line()))
 }
 
 // A run that's waiting stops at its next step.
@@ -175,10 +173,8 @@ proof fn turns_nibble(jumps: u64, exit: u64, to: Line, index: Int) {
   require exit & nibble_ones == exit, 0 <= index < 16
 
   spec turned = nibble(jumps ^ (exit *% u64(stop ^ to)), index)
-  claim if nibble(exit, index) == 0 { turned == nibble(jumps, index) } by { cases index }
-  claim if nibble(exit, index) == 1 and nibble(jumps, index) == stop { turned == to } by {
-    cases index
-  }
+  claim if nibble(exit, index) == 0 { turned == nibble(jumps, index) }
+  claim if nibble(exit, index) == 1 and nibble(jumps, index) == stop { turned == to }
 }
 
 proof fn turns_exit(waiting: Waiting, to: Line, child: Run) {
@@ -228,9 +224,7 @@ proof fn extends(space: Space, waiting: Waiting, choice: Int, child: Run) {
 
 proof fn marks_stop(jumps: u64, index: Int) {
   require 0 <= index < 16
-  claim nibble((jumps >> 3) & nibble_ones, index) == Int(nibble(jumps, index) >= stop) by {
-    cases index
-  }
+  claim nibble((jumps >> 3) & nibble_ones, index) == Int(nibble(jumps, index) >= stop)
 }
 
 // If its exit is its only stop, then no redirection has one.
@@ -266,16 +260,6 @@ pub spec fn Run.lacks(self, operation: Int) -> Bool {
   every line in 0..max_lines { @parts(line).operation != operation }
 }
 
-proof fn sets_operations(pair: u8) {
-  claim if pair % 16 >= exists { has_bit(operation_sets[pair], pair % 16 - exists) } by {
-    cases pair
-  }
-
-  claim if pair / 16 >= exists { has_bit(operation_sets[pair], pair / 16 - exists) } by {
-    cases pair
-  }
-}
-
 proof fn sees_operations(run: Run, seen: u8) {
   spec pairs = u32.wrap(run.status).le_bytes()
 
@@ -290,11 +274,6 @@ proof fn sees_operations(run: Run, seen: u8) {
     operation < exists or has_bit(seen, operation - exists)
   } by {
     pair = pairs[line / 2]
-    sets_operations(pair)
-    prove run.parts(line).operation == if line % 2 == 0 { pair % 16 } else { pair / 16 } by {
-      cases line
-    }
-
-    prove operation_sets[pair] & ~seen == 0 by { cases line / 2 }
+    prove run.parts(line).operation == if line % 2 == 0 { pair % 16 } else { pair / 16 }
   }
 }

@@ -122,11 +122,6 @@ spec fn Cells.are_settled(self) -> Bool {
   }
 }
 
-proof fn passes_bit(set: u8, one: u8, other: u8, line: Int) {
-  require has_all(set, one | other), not has_bit(set, line)
-  claim not has_bit(one, line) and not has_bit(other, line)
-}
-
 proof fn settles(cells: Cells, gathered: Row) {
   require has_gathered(gathered, cells.can_stop)
   require every k in 0..cell_count {
@@ -135,19 +130,6 @@ proof fn settles(cells: Cells, gathered: Row) {
   }
 
   claim cells.are_settled()
-
-  prove every k in 0..cell_count {
-    every line in 0..max_lines {
-      if (cells.is_exit[k] == 0 or cells.is_exit[k] == 255)
-          and not has_bit(cells.can_stop[k], line) {
-        not has_bit(cells.can_stop[cells.resolve(k, cells.one[k], line)], line)
-          and not has_bit(cells.can_stop[cells.resolve(k, cells.other[k], line)], line)
-      }
-    }
-  } by {
-    row = if cells.is_exit[k] == 0 { cells.can_stop } else { gathered }
-    passes_bit(cells.can_stop[k], row[Int(cells.one[k] & 63)], row[Int(cells.other[k] & 63)], line)
-  }
 }
 
 // The machine is running, and is in a cell from which no stop can be reached.
@@ -183,11 +165,9 @@ proof fn changes_pattern(idle: Int, now: Snapshot, next: Snapshot, counter: Coun
 }
 
 proof fn marks_jump(jumps: u64, exit: u64, line: Line) {
-  claim nibble(jumps | exit, line) == nibble(jumps, line) | nibble(exit, line) by { cases line }
+  claim nibble(jumps | exit, line) == nibble(jumps, line) | nibble(exit, line)
   claim nibble((jumps | exit) >> 32, line)
-      == nibble(jumps, max_lines + line) | nibble(exit, max_lines + line) by {
-    cases line
-  }
+    == nibble(jumps, max_lines + line) | nibble(exit, max_lines + line)
 }
 
 proof fn splits_cell(pattern: u8, line: Int) {
@@ -284,8 +264,6 @@ proof fn holds_on(cells: Cells, space: Space, waiting: Waiting, line: Line, step
 
   run = waiting.run
   idle = run.idle_counter()
-  prove has_all(cells.can_stop[cells.start + line], Cell.of(waiting, cells.start + line).can_stop)
-  prove idle < counter_count
   last = after(program, start(), steps - 1)
   if steps == run.steps() + 1 {
     packed.takes_next_exit(run, space.gain)
@@ -297,11 +275,7 @@ proof fn holds_on(cells: Cells, space: Space, waiting: Waiting, line: Line, step
     prove next.line == line
     prove every counter in 0..counter_count {
       (next.counters[counter] > 0) == run.is_in_use_after_exit(counter)
-    } by {
-      cases counter
     }
-
-    prove pattern_at(idle, next) == cells.start
   } else {
     holds_on(cells, space, waiting, line, steps - 1)
     prove every counter in 0..counter_count { last.counters[counter] >= 0 } by {

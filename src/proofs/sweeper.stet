@@ -263,8 +263,6 @@ proof fn closes_line(group: [Waiting; sieve.size], before: u64, k: Int, open: u6
     open_share(group, before, space, other)
       == open_share(group, open, space, other)
         + tree_share(redirection(space, waiting, k % max_lines).candidate, other)
-  } by {
-    cases k / max_lines
   }
 
   shares_by_choice(space, waiting, k % max_lines)

@@ -108,9 +108,7 @@ proof fn keeps_up(run: Run, gain: u16, steps: Int) {
 
   decreases steps
 
-  loads(run, gain)
   steps_on(run, gain, steps)
-  meaning.after_both(program, start(), run.steps(), steps)
   if steps > 0 {
     steps_on(run, gain, steps - 1)
     keeps_up(run, gain, steps - 1)
@@ -119,7 +117,6 @@ proof fn keeps_up(run: Run, gain: u16, steps: Int) {
     }
 
     if Lane.of(run).repeats_after(gain, steps) {
-      prove has_surplus(program, now, steps, after(program, now, steps))
       prove every n: Number { is_running(program, after(program, now, n.value)) } by {
         goes_round(program, now, steps, now, n.value)
       }
