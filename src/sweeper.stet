@@ -4,8 +4,11 @@
 // Every verdict is the one that the runner would give. Each of its leaps shortens its trail, so it
 // takes fewer leaps than single steps, and gets through half its budget in steps at the very least.
 // While numbers have 16 bits, no leap can overflow either. So within that horizon, a run that stops
-// is one that the runner sees stop, and any state is one that it gets to.
-part proofs/sweeper
+// is one that the runner sees stop, and any state is one that it gets to. That's only tested.
+//
+// What's proved is that every verdict is true, and that no work is lost or done twice: each method
+// says how it changes the share of any `other` program, as src/ledger.stet defines it.
+part bit_sets, proofs/sweeper
 
 import masks
 import ./batch { Batch }
@@ -213,35 +216,7 @@ fn Sweeper.run_batch(edit self, stage: Int) {
   }
 }
 
-inline fn first_bits(count: Size) -> u64 {
-  require 1 <= count <= 64
-  claim every k in 0..64 { has_bit(result, k) == (k < count) }
-
-  u64.max_value() >> (64 - count)
-}
-
-// Returns the lanes in use that stopped, those that cycled, and the rest.
-inline fn sorted_bits(used: u64, stopped: u64, cycled: u64) -> (u64, u64, u64) {
-  claim every k in 0..64 {
-    (is_used, has_stopped, has_cycled) = (has_bit(used, k), has_bit(stopped, k), has_bit(cycled, k))
-    has_bit(result.0, k) == (is_used and has_stopped)
-      and has_bit(result.1, k) == (is_used and has_cycled)
-      and has_bit(result.2, k) == (is_used and not has_stopped and not has_cycled)
-  }
-
-  (used & stopped, used & cycled, used & ~(stopped | cycled))
-}
-
-// Clears a mask's lowest bit, and returns its position.
-inline fn take_first_bit(edit mask: u64) -> Int {
-  require mask != 0
-  claim is_without(mask, old mask, result)
-
-  position = masks.first_set_bit(mask)
-  mask = masks.clear_first_set_bit(mask)
-  position
-}
-
+// Takes the lowest lane out of a mask.
 inline fn take_lane(edit mask: u64, runs: ProofOnly<Batch>, space: ProofOnly<Space>) -> Int {
   require mask != 0
   claim is_without(mask, old mask, result)
@@ -473,21 +448,4 @@ inline fn Sweeper.rule_out(edit self, waiting: Waiting, open: u8) -> u8 {
     proof_only(ruled_out(@space(), waiting, open, size)),
   )
   lines
-}
-
-inline fn first_of(bits: u8, count: Size) -> u8 {
-  require count <= 8
-  claim every k in 0..8 { has_bit(result, k) == (has_bit(bits, k) and k < count) }
-  claim result.count_ones() == ones_below(bits, count) by { unfold ones_below(bits, count) 9 }
-
-  bits & u8((1 << count) - 1)
-}
-
-inline fn with_byte(word: u64, index: Int, byte: u8) -> u64 {
-  require 0 <= index < sieve.size
-  claim every k in 0..64 {
-    has_bit(result, k) == (has_bit(word, k) or has_bit(byte, k - 8 * index))
-  }
-
-  word | (u64(byte) << (8 * index))
 }

@@ -1,4 +1,4 @@
-// Why the jobs do all of the work between them, and what follows for the champion.
+// Why the jobs do all of the work between them.
 part of hunt
 
 // The share of every `jobs`th parent, from `first` on.
