@@ -4,7 +4,6 @@
 // has to change that jump and go on.
 part proofs/packed
 
-import arrays
 import ./candidates { Candidate, Space, has_no_stray_jump, used_counters }
 import ./likeness { jump }
 import ./machine { Amount, Counter, Exit, Instruction, Program, State, counter_count }
@@ -230,8 +229,8 @@ fn Run.set_state(edit self, state: State) {
   claim @state() == state and @status >> 48 == 4 * state.line
   claim every line in 0..max_lines { @parts(line) == (old self).parts(line) }
 
-  [a, b, c, d] = arrays.map(state.counters, value => u64(u16(value)))
-  @counters = a | (b << 16) | (c << 32) | (d << 48)
+  [a, b, c, d] = state.counters
+  @counters = u64(u16(a)) | (u64(u16(b)) << 16) | (u64(u16(c)) << 32) | (u64(u16(d)) << 48)
   @status = (@status & 0xffff_ffff) | (u64(u16(state.steps)) << 32) | (u64(state.line) << 50)
 }
 

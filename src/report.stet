@@ -1,5 +1,4 @@
 // Words programs and their results for a person.
-import arrays
 import unicode
 import ./fence { Fence }
 import ./hunt { Tally }
@@ -115,7 +114,7 @@ pub fn leap_text(leap: Leap) -> Text {
 fn pattern_text(pattern: Pattern) -> Text {
   match pattern {
     :steady(round) => {
-      lanes = arrays.map(round.effects, effect => Lane {
+      lanes = round.effects.map(effect => Lane {
         needs: Linear { first: effect.needs },
         is_exact: effect.is_exact,
         change: Linear { first: effect.change() },
@@ -132,7 +131,9 @@ fn pattern_text(pattern: Pattern) -> Text {
   }
 }
 
-fn round_text(line: Line, lanes: [Lane; counter_count], round: Str) -> Text {
+fn round_text(line: Line, lanes: [Lane], round: Str) -> Text {
+  require lanes.size == counter_count
+
   conditions = each_counter(lanes, (name, lane) => {
     if lane.is_exact { return "{name} = {linear(lane.needs)}" }
     if lane.needs == Linear {} { none } else { "{name} >= {linear(lane.needs)}" }
@@ -154,7 +155,9 @@ fn linear(value: Linear) -> Text {
   "{first} {sign} {if factor == "1" { "" } else { factor }}k"
 }
 
-fn each_counter<T>(parts: [T; counter_count], describe: fn(Char, T) -> Text?) -> List<Text> {
+fn each_counter<T>(parts: [T], describe: fn(Char, T) -> Text?) -> List<Text> {
+  require parts.size == counter_count
+
   var found = List<Text>()
   for counter, part in parts {
     if describe(counter_name(counter), part) is some(text) { found.push(text) }
