@@ -60,6 +60,8 @@ pub spec fn are_complete(tallies: [Tally], space: Space) -> Bool {
 }
 
 pub fn Tally.candidates(self) -> Int {
+  claim if @is_true() { result == @judged.size }
+
   checked.count(checked.count(@stopping, @endless), @undecided)
 }
 
