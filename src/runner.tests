@@ -87,6 +87,14 @@ test "a counter that outgrows 64 bits in a leap makes the run undecided" {
   expect outcome_of("a+4000000000B a-C. b+4000000000B").verdict == :undecided(:number_size)
 }
 
+test "a sliding loop can count down from the largest number" {
+  // This adds up the numbers to 1,000, and takes 1 from d for each.
+  text = "d+{Int.max_value()}B a+1000C a-DF b+1E c+1C b-GH a+1F a-I. d-C."
+  outcome = outcome_of(text)
+  expect outcome.verdict is :stops(_)
+  expect outcome.state == plain.run(notation.parse(text), State {}, Int.max_value())
+}
+
 test "an outer loop with no summary is run a round at a time" {
   // This doubles a 55 times, so no two rounds of its outer loop are alike.
   outcome = outcome_of("c+55B a+1C c-D. a-EF b+2D b-GC a+1F", budget: 10_000)
