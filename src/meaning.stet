@@ -87,6 +87,27 @@ pub spec fn never_stops(program: Program, now: Snapshot) -> Bool {
   every steps: Number { is_running(program, after(program, now, steps.value)) }
 }
 
+// Its counters and its step count are all below 2^63.
+pub spec fn Snapshot.fits(self) -> Bool {
+  @steps <= Int.max_value() and every i in 0..counter_count { @counters[i] <= Int.max_value() }
+}
+
+// Sooner or later, a counter or the step count passes 2^63 - 1.
+pub spec fn outgrows(program: Program) -> Bool {
+  opaque
+
+  any steps: Number { not after(program, start(), steps.value).fits() }
+}
+
+pub proof fn outgrows_from(program: Program, state: State, steps: Int) {
+  require is_reached(program, state), steps >= 0
+  claim after(program, snapshot(state), steps).fits() or outgrows(program)
+
+  all = Number { value: state.steps + steps }
+  after_both(program, start(), state.steps, steps)
+  prove after(program, start(), all.value) == after(program, snapshot(state), steps)
+}
+
 pub proof fn after_both(program: Program, now: Snapshot, first: Int, second: Int) {
   require first >= 0, second >= 0
   claim after(program, after(program, now, first), second) == after(program, now, first + second)

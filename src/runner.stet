@@ -3,7 +3,7 @@ import ./checked { TooLarge }
 import ./fence { Fence, grains }
 import ./loops { Loop, Pattern }
 import ./machine { Count, Exit, Program, State }
-import ./meaning { is_reached, never_stops }
+import ./meaning { is_reached, never_stops, outgrows }
 import ./summary
 import ./trail { Move, Trail }
 
@@ -21,7 +21,8 @@ pub spec fn Verdict.is_true_of(self, program: Program, state: State) -> Bool {
   match self {
     :stops(exit) => state.line >= program.size and meaning.stops_at(program, exit, state.steps)
     :endless(_) => never_stops(program, meaning.start())
-    :undecided(_) => state.line < program.size
+    :undecided(:budget) => state.line < program.size
+    :undecided(:number_size) => state.line < program.size and outgrows(program)
   }
 }
 
