@@ -1,5 +1,5 @@
 // Infers a loop from two rounds that followed the same path, and works out how long it goes on.
-import ./checked
+import ./checked { TooLarge }
 import ./machine { Amount, Counters, Program, State, counter_count }
 import ./meaning { never_stops, snapshot }
 import ./slide { Linear, Piece, Slide }
@@ -32,18 +32,21 @@ pub spec fn Loop.is_true_of(self, program: Program, start: State) -> Bool {
   }
 }
 
-// `end` has the counters after the second round. Returns none unless a loop is proved.
+// `end` has the counters after the second round. Returns none unless a loop is proved. It can't
+// fail, as a guess whose numbers are too large says nothing about the run's.
 pub fn infer(program: Program, first: [Move], second: [Move], end: Counters) -> Loop? {
   require first.size == second.size, first.size > 0
   proved require every move in first { move.is_true_of(program) }
-  claim if succeeds and result is some(found) { found.is_true_of(program, first[0].before) }
+  claim if result is some(found) { found.is_true_of(program, first[0].before) }
 
   for i, move in first {
-    if move.rounds() != second[i].rounds() { return infer_sliding(program, first, second, end) }
+    if move.rounds() != second[i].rounds() {
+      return infer_sliding(program, first, second, end) catch TooLarge {} { none }
+    }
   }
 
   start = first[0].before
-  round = path_of(program, first)
+  round = path_of(program, first) catch TooLarge {} { panic("the run has taken this path") }
   if round.from != start.line or round.to != start.line { return none }
   rounds = round.rounds_from(start.counters)
   if rounds is :limited(count) and count < 2 { return none }
@@ -98,7 +101,11 @@ fn infer_sliding(program: Program, first: [Move], second: [Move], end: Counters)
     // Any two rounds lie on a straight line. And a loop that multiplies needs no leap, as it can't
     // have many rounds before its numbers are too large.
     if count <= 2 or found.ratio > 1 { return none }
-    found = try Slide.verify(proof_only(program), pieces, least_needs(pieces, needs, count))
+
+    // If the last round is too large, it's still a loop, and the leap will find whether its end
+    // fits.
+    least = least_needs(pieces, needs, count) catch TooLarge {} { needs }
+    found = try Slide.verify(proof_only(program), pieces, least)
     if found.round.rounds.fewer(rounds) != rounds { return none }
   }
 

@@ -159,7 +159,7 @@ fn Runner.move(edit self, program: Program, on_leap: fn(Leap)) -> Verdict? {
 // Returns the shortest loop that the trail ends in, and the number of moves in its round.
 fn Runner.find_loop(self, program: Program) -> (Loop, Size)? {
   proved require @is_true_of(program)
-  claim if succeeds and result is some((found, period)) {
+  claim if result is some((found, period)) {
     0 < 2 * period <= @trail.moves.size
       and found.is_true_of(program, @trail.moves[@trail.moves.size - 2 * period].before)
   }

@@ -95,6 +95,11 @@ test "a sliding loop can count down from the largest number" {
   expect outcome.state == plain.run(notation.parse(text), State {}, Int.max_value())
 }
 
+test "a sliding loop whose last round is too large is given up at once" {
+  text = "a+1000000000B a-CD b+1B b-EF a+1D d+1000000000000G d-H. a-B."
+  expect outcome_of(text, budget: 100).verdict == :undecided(:number_size)
+}
+
 test "an outer loop with no summary is run a round at a time" {
   // This doubles a 55 times, so no two rounds of its outer loop are alike.
   outcome = outcome_of("c+55B a+1C c-D. a-EF b+2D b-GC a+1F", budget: 10_000)

@@ -37,10 +37,8 @@ fn Linear.total(self, rounds: Int) -> Int {
 }
 
 fn Linear.rounds_in(self, effect: Effect) -> Rounds {
-  claim if succeeds {
-    every k: Number {
-      if result.includes(k.value) { effect.allows(@value(k.value)) }
-    }
+  claim every k: Number {
+    if result.includes(k.value) { effect.allows(@value(k.value)) }
   }
 
   effect.rounds_admitted(@first, @growth)

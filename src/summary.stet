@@ -43,20 +43,20 @@ pub fn Effect.admits(self, value: Int) -> Bool {
 }
 
 // Returns for how many rounds it admits a counter that starts at `value`, and moves by `drift` in
-// each.
+// each. If that's 2^63, it returns one fewer, as no run has the steps for more.
 pub fn Effect.rounds_admitted(self, value: Int, drift: Int) -> Rounds {
-  claim if succeeds {
-    every k: Number {
-      if result.includes(k.value) { @allows(value + k.value * drift) }
-    }
+  claim every k: Number {
+    if result.includes(k.value) { @allows(value + k.value * drift) }
   }
 
-  claim if succeeds and result is :limited(count) { not @allows(value + count * drift) }
+  claim if result is :limited(count) and count < Int.max_value() {
+    not @allows(value + count * drift)
+  }
 
   if not @admits(value) { return :limited(0) }
   if @is_exact and drift != 0 { return :limited(1) }
   if drift >= 0 { return :forever }
-  :limited(checked.sum(-((value - @needs) / drift), 1))
+  :limited((-((value - @needs) / drift)).saturating_add(1))
 }
 
 // Returns none if no value could pass through both.
@@ -160,7 +160,7 @@ pub fn Summary.repeated(self, rounds: Int) -> Summary? {
 // Returns how many times in a row the machine follows this loop, if it starts with these counters.
 pub fn Summary.rounds_from(self, counters: Counters) -> Rounds {
   require @from == @to
-  claim if succeeds and result is :forever { @renews(counters) }
+  claim if result is :forever { @renews(counters) }
 
   var rounds = Rounds.forever
   for i, effect in @effects {
