@@ -1,7 +1,7 @@
 // Infers a loop from two rounds that followed the same path, and works out how long it goes on.
 import ./checked { TooLarge }
 import ./machine { Amount, Counters, Program, State, counter_count }
-import ./meaning { never_stops, snapshot }
+import ./meaning { Snapshot, after, never_stops, snapshot }
 import ./slide { Linear, Piece, Slide }
 import ./summary { Rounds, Summary }
 import ./trail { Move, Stretch }
@@ -17,9 +17,22 @@ pub spec fn Pattern.holds(self, program: Program) -> Bool {
   }
 }
 
-pub spec fn Pattern.can_leap(self, rounds: Int) -> Bool {
-  rounds >= 1
-    and if self is :sliding(found) { found.ratio == 1 and found.round.rounds.includes(rounds - 1) }
+pub spec fn Pattern.can_leap(self, start: State, rounds: Int) -> Bool {
+  rounds >= 1 and match self {
+    :steady(round) =>
+      round.applies(snapshot(start)) and round.admits_round(start.counters, rounds - 1)
+    :sliding(found) => found.ratio == 1
+      and found.round.is_ready(snapshot(start), 0)
+      and found.round.rounds.includes(rounds - 1)
+  }
+}
+
+// Where its first `rounds` rounds end.
+pub spec fn Pattern.end(self, now: Snapshot, rounds: Int) -> Snapshot {
+  match self {
+    :steady(round) => round.end(now, rounds)
+    :sliding(found) => found.round.end_of_all(now, rounds)
+  }
 }
 
 // Its rounds are counted from the first of the two that were seen.
@@ -28,7 +41,7 @@ pub data Loop { pattern: Pattern, rounds: Rounds }
 pub spec fn Loop.is_true_of(self, program: Program, start: State) -> Bool {
   @pattern.holds(program) and match @rounds {
     :forever => never_stops(program, snapshot(start))
-    :limited(count) => @pattern.can_leap(count)
+    :limited(count) => @pattern.can_leap(start, count)
   }
 }
 
@@ -156,20 +169,51 @@ fn round_at(pieces: [Piece], k: Int) -> Summary {
   round
 }
 
-// Returns the loop's first `rounds` rounds, as one move of an outer loop.
-pub fn Pattern.stretch(self, program: ProofOnly<Program>, rounds: Int) -> Stretch {
+// Returns the loop's first `rounds` rounds, as one move of an outer loop, and the state after them.
+// It only fails if that state doesn't fit.
+pub fn Pattern.leap(
+  self,
+  program: ProofOnly<Program>,
+  start: State,
+  rounds: Int,
+) -> (Stretch, State) {
   require rounds >= 1
-  proved require @holds(program), @can_leap(rounds)
+  proved require @holds(program), @can_leap(start, rounds)
+
+  spec end = @end(snapshot(start), rounds)
   claim if succeeds {
-    result.round.holds(program) and result.round.from == result.round.to
+    result.0.round.holds(program) and snapshot(result.1) == end
+  } else {
+    not end.fits()
   }
 
-  match self {
+  proof runs_to_end(program, self, start, rounds)
+  stretch = match self {
     :steady(round) => Stretch { round, rounds }
     :sliding(found) => {
       all = found.summary(rounds)
       proof slide.total_holds(program, found, rounds, all)
       Stretch { round: all, rounds: 1 }
     }
+  }
+
+  (stretch, stretch.whole().applied(start) else panic("the loop was proved from this state"))
+}
+
+// Single steps get to just where its rounds end.
+pub proof fn runs_to_end(program: Program, pattern: Pattern, start: State, rounds: Int) {
+  require pattern.holds(program), pattern.can_leap(start, rounds)
+
+  spec end = pattern.end(snapshot(start), rounds)
+  claim end.steps > start.steps and after(program, snapshot(start), end.steps - start.steps) == end
+  claim every i in 0..counter_count { end.counters[i] >= 0 }
+
+  match pattern {
+    :steady(round) => summary.rounds_run(program, round, snapshot(start), rounds)
+    :sliding(found) => slide.first_rounds(program, found, snapshot(start), rounds)
+  }
+
+  prove every i in 0..counter_count { end.counters[i] >= 0 } by {
+    meaning.never_negative(program, snapshot(start), end.steps - start.steps, i)
   }
 }

@@ -68,7 +68,9 @@ pub fn State.step(edit self, program: Program) {
     meaning.snapshot(self) == meaning.step(program, meaning.snapshot(old self))
   }
 
-  claim if fails { self == old self }
+  claim if fails {
+    self == old self and not meaning.step(program, meaning.snapshot(self)).fits()
+  }
 
   steps = checked.sum(@steps, 1)
   match program[@line] {

@@ -137,6 +137,8 @@ fn Runner.move(edit self, program: Program, on_leap: fn(Leap)) -> Verdict? {
     @state.line < program.size
   }
 
+  claim if fails { outgrows(program) }
+
   (found, period) = @find_loop(program) else return @step(program)
   seen = @trail.moves.last_items(2 * period)
   before = seen[0].before
@@ -146,11 +148,14 @@ fn Runner.move(edit self, program: Program, on_leap: fn(Leap)) -> Verdict? {
   }
 
   // The leap starts from the first round that was seen, so that it replaces the whole loop.
-  depth = checked.sum(seen.max_by(move => move.depth)?.depth else 0, 1)
-  stretch = found.pattern.stretch(proof_only(program), rounds)
-  whole = stretch.whole()
-  @state = whole.applied(before) else panic("the loop was proved from this state")
-  proof summary.end_is_reached(program, whole, before, @state)
+  spec steps = found.pattern.end(meaning.snapshot(before), rounds).steps - before.steps
+  proof loops.runs_to_end(program, found.pattern, before, rounds)
+  proof meaning.outgrows_from(program, before, steps)
+  proof meaning.after_both(program, meaning.start(), before.steps, steps)
+  (stretch, end) = found.pattern.leap(proof_only(program), before, rounds)
+  @state = end
+  inner_depth = seen.max_by(move => move.depth)?.depth else 0
+  depth = inner_depth.checked_add(1) else panic("each level of nesting took a move")
   @trail.fold(2 * period, Move { before, leap: stretch, depth }, stretch.round)
   on_leap(Leap { pattern: found.pattern, rounds, depth, before, after: @state })
   none
@@ -183,6 +188,9 @@ fn Runner.step(edit self, program: Program) -> Verdict? {
     @state.line < program.size
   }
 
+  claim if fails { outgrows(program) }
+
+  proof meaning.outgrows_from(program, @state, 1)
   exit = @state.next_exit(program)
   @trail.add_step(@state, exit)
   @state.step(program)

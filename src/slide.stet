@@ -29,9 +29,9 @@ fn Linear.times(self, factor: Int) -> Linear {
 // Adds up its values in the first `rounds` rounds.
 fn Linear.total(self, rounds: Int) -> Int {
   require rounds >= 1
-  claim if succeeds { result == @sum(rounds) }
+  claim if succeeds { result == @sum(rounds) } else { overflows(@sum(rounds)) }
 
-  ends = i128(@first) + @at(rounds - 1)
+  ends = 2 * i128(@first) + i128(rounds - 1) * @growth
   twice = ends.checked_mul(rounds) else fail checked.TooLarge {}
   Int.of(twice / 2) else fail checked.TooLarge {}
 }
@@ -134,17 +134,14 @@ pub fn Slide.verify(
 // Summarizes its first `rounds` rounds as one path.
 pub fn Slide.summary(self, rounds: Int) -> Summary {
   require @ratio == 1, rounds >= 1, @round.rounds.fewer(:limited(rounds)) == :limited(rounds)
-  claim if succeeds { @adds_up_to(result, rounds) }
+  claim if succeeds { @adds_up_to(result, rounds) } else { @round.overflows_in(rounds) }
 
   var effects = [Effect {}; counter_count]
   for i in 0..counter_count {
     lane = @round.lanes[i]
-    leaves = checked.sum(lane.needs.first, lane.change.total(rounds))
-    effects[i] = Effect {
-      needs: as_count(lane.needs.first),
-      leaves: as_count(leaves),
-      is_exact: lane.is_exact,
-    }
+    needs = as_count(lane.needs.first)
+    leaves = as_count(checked.sum(needs, lane.change.total(rounds)))
+    effects[i] = Effect { needs, leaves, is_exact: lane.is_exact }
   }
 
   Summary {

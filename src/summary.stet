@@ -76,6 +76,7 @@ fn Effect.then(self, next: Effect) -> Effect? {
 // Returns none if no value could pass through it that many times.
 fn Effect.repeated(self, rounds: Int) -> Effect? {
   require rounds >= 1
+  claim if fails { @overflows_in(rounds) }
   claim if succeeds and result is some(all) { all.repeats(self, rounds) }
 
   later_change = checked.product(@change().abs(), rounds - 1)
@@ -148,6 +149,7 @@ pub fn Summary.then(self, next: Summary) -> Summary? {
 // Summarizes this path taken `rounds` times in a row. Returns none if no run could do that.
 pub fn Summary.repeated(self, rounds: Int) -> Summary? {
   require rounds >= 1
+  claim if fails { @overflows_in(rounds) }
   claim if succeeds and result is some(all) { all.repeats(self, rounds) }
 
   if rounds == 1 { return self }
@@ -161,6 +163,9 @@ pub fn Summary.repeated(self, rounds: Int) -> Summary? {
 pub fn Summary.rounds_from(self, counters: Counters) -> Rounds {
   require @from == @to
   claim if result is :forever { @renews(counters) }
+  claim every k: Number {
+    if result.includes(k.value) { @admits_round(counters, k.value) }
+  }
 
   var rounds = Rounds.forever
   for i, effect in @effects {
@@ -174,6 +179,7 @@ pub fn Summary.rounds_from(self, counters: Counters) -> Rounds {
 pub fn Summary.applied(self, state: State) -> State? {
   claim if succeeds { (result is not none) == @applies(snapshot(state)) }
   claim if succeeds and result is some(end) { snapshot(end) == @end(snapshot(state), 1) }
+  claim if fails { not @end(snapshot(state), 1).fits() }
 
   if state.line != @from { return none }
   var counters = state.counters

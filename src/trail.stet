@@ -14,7 +14,7 @@ pub const max_period = 64
 pub data Stretch { round: Summary, rounds: Int } where rounds >= 1
 
 pub fn Stretch.whole(self) -> Summary {
-  claim if succeeds { result.repeats(@round, @rounds) }
+  claim if succeeds { result.repeats(@round, @rounds) } else { @round.overflows_in(@rounds) }
 
   @round.repeated(@rounds) else panic("a stretch is made only of rounds that can run")
 }

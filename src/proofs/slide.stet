@@ -69,7 +69,7 @@ pub spec fn Family.end(self, now: Snapshot, k: Int) -> Snapshot {
 }
 
 // Where the first `rounds` rounds end, if they all apply.
-spec fn Family.end_of_all(self, now: Snapshot, rounds: Int) -> Snapshot {
+pub spec fn Family.end_of_all(self, now: Snapshot, rounds: Int) -> Snapshot {
   now.moved(Snapshot {
     line: @to,
     counters: [
@@ -80,6 +80,16 @@ spec fn Family.end_of_all(self, now: Snapshot, rounds: Int) -> Snapshot {
     ],
     steps: @steps.sum(rounds),
   })
+}
+
+spec fn overflows(n: Int) -> Bool { n < Int.min_value() or n > Int.max_value() }
+
+// Some total over its first `rounds` rounds doesn't fit in an Int.
+pub spec fn Family.overflows_in(self, rounds: Int) -> Bool {
+  overflows(@steps.sum(rounds)) or any i in 0..counter_count {
+    change = @lanes[i].change.sum(rounds)
+    overflows(change) or @lanes[i].needs.first + change > Int.max_value()
+  }
 }
 
 pub spec fn Family.runs(self, program: Program, least_steps: Int, now: Snapshot, k: Int) -> Bool {
@@ -193,7 +203,7 @@ proof fn next_round(program: Program, slide: Slide, now: Snapshot, k: Int) {
   }
 }
 
-proof fn first_rounds(program: Program, slide: Slide, now: Snapshot, rounds: Int) {
+pub proof fn first_rounds(program: Program, slide: Slide, now: Snapshot, rounds: Int) {
   require slide.holds(program), slide.ratio == 1, slide.round.is_ready(now, 0)
   require rounds == 0 or slide.round.rounds.includes(rounds - 1)
   claim slide.round.steps.sum(rounds) >= rounds

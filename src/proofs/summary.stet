@@ -42,6 +42,22 @@ pub spec fn Summary.renews(self, counters: Counters) -> Bool {
   }
 }
 
+// It admits what k of its rounds would make of these counters.
+pub spec fn Summary.admits_round(self, counters: Counters, k: Int) -> Bool {
+  every i in 0..counter_count { @effects[i].allows(counters[i] + k * @effects[i].change()) }
+}
+
+// That many rounds need or leave more than an Int can hold.
+pub spec fn Effect.overflows_in(self, rounds: Int) -> Bool {
+  later_change = (rounds - 1) * @change()
+  max(@needs - later_change, @leaves + later_change) > Int.max_value()
+}
+
+pub spec fn Summary.overflows_in(self, rounds: Int) -> Bool {
+  rounds * @steps > Int.max_value()
+    or any i in 0..counter_count { @effects[i].overflows_in(rounds) }
+}
+
 pub proof fn holds_at(program: Program, path: Summary, now: Snapshot) {
   require path.holds(program)
   claim path.steps >= 1
@@ -106,15 +122,4 @@ pub proof fn renewed_forever(program: Program, round: Summary, state: State) {
     rounds_run(program, round, now, steps + 1)
     meaning.ran_until(program, now, steps, (steps + 1) * round.steps)
   }
-}
-
-// Applying a summary to a state that the run reaches gives another one.
-pub proof fn end_is_reached(program: Program, path: Summary, before: State, end: State) {
-  require path.holds(program), meaning.is_reached(program, before)
-  require path.applies(snapshot(before)), snapshot(end) == path.end(snapshot(before), 1)
-  claim meaning.is_reached(program, end)
-  claim before.line < program.size
-
-  meaning.after_both(program, meaning.start(), before.steps, path.steps)
-  meaning.ran_until(program, snapshot(before), 0, path.steps)
 }
