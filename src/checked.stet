@@ -5,8 +5,6 @@ pub data TooLarge {}
 
 pub fn sum(a: Int, b: Int) -> Int { a.checked_add(b) else fail TooLarge {} }
 
-pub fn difference(a: Int, b: Int) -> Int { a.checked_sub(b) else fail TooLarge {} }
-
 pub fn product(a: Int, b: Int) -> Int { a.checked_mul(b) else fail TooLarge {} }
 
 // Adds up counts of candidates, of which no hunt could get through 2^63.

@@ -1,9 +1,9 @@
 // Infers a loop from two rounds that followed the same path, and works out how long it goes on.
 import ./checked { TooLarge }
-import ./machine { Amount, Counters, Program, State, counter_count }
+import ./machine { Amount, Count, Counters, Program, State, counter_count }
 import ./meaning { Snapshot, after, never_stops, snapshot }
 import ./slide { Linear, Piece, Slide }
-import ./summary { Rounds, Summary }
+import ./summary { Effect, Rounds, Summary }
 import ./trail { Move, Stretch }
 
 // Every round of a steady loop has the same summary. In a sliding one, the inner loops get longer
@@ -145,12 +145,18 @@ fn least_needs(
   last = round_at(pieces, rounds - 1)
   var least = needs
   for i, seen in needs {
-    at_first = checked.difference(seen.first, first.effects[i].needs)
-    at_last = checked.difference(seen.at(rounds - 1), last.effects[i].needs)
-    least[i].first = checked.difference(seen.first, min(at_first, at_last))
+    at_first = surplus(seen.first, first.effects[i])
+    at_last = surplus(seen.at(rounds - 1), last.effects[i])
+    least[i].first = seen.first - min(at_first, at_last)
   }
 
   least
+}
+
+// Returns how much more a counter holds than the round needs of it.
+fn surplus(value: Int, round: Effect) -> Count {
+  if value < round.needs { panic("this round was verified") }
+  value - round.needs
 }
 
 fn round_at(pieces: [Piece], k: Int) -> Summary {
