@@ -3,7 +3,7 @@ import ./checked { TooLarge }
 import ./fence { Fence, grains }
 import ./loops { Loop, Pattern }
 import ./machine { Count, Exit, Program, State }
-import ./meaning { is_reached, never_stops, outgrows }
+import ./meaning { is_reached, never_stops, outgrows, snapshot }
 import ./summary
 import ./trail { Move, Trail }
 
@@ -20,7 +20,8 @@ pub type Verdict = stops(Exit) | endless(Proof) | undecided(Limit)
 pub spec fn Verdict.is_true_of(self, program: Program, state: State) -> Bool {
   match self {
     :stops(exit) => state.line >= program.size and meaning.stops_at(program, exit, state.steps)
-    :endless(_) => never_stops(program, meaning.start())
+    :endless(reason) => never_stops(program, meaning.start())
+      and if reason is :endless_loop(pattern) { pattern.holds(program) }
     :undecided(:budget) => state.line < program.size
     :undecided(:number_size) => state.line < program.size and outgrows(program)
   }
@@ -30,6 +31,15 @@ pub spec fn Verdict.is_true_of(self, program: Program, state: State) -> Bool {
 pub data Outcome { verdict: Verdict, state: State, moves: Count }
 
 pub data Leap { pattern: Pattern, rounds: Int, depth: Count, before: State, after: State }
+
+// Its pattern holds, and that many rounds of it lead from one state of the run to the other.
+pub spec fn Leap.is_true_of(self, program: Program) -> Bool {
+  is_reached(program, @before)
+    and is_reached(program, @after)
+    and @pattern.holds(program)
+    and @pattern.can_leap(@before, @rounds)
+    and snapshot(@after) == @pattern.end(snapshot(@before), @rounds)
+}
 
 pub fn Leap.steps(self) -> Int { @after.steps - @before.steps }
 
@@ -140,25 +150,46 @@ fn Runner.move(edit self, program: Program, on_leap: fn(Leap)) -> Verdict? {
   claim if fails { outgrows(program) }
 
   (found, period) = @find_loop(program) else return @step(program)
-  seen = @trail.moves.last_items(2 * period)
-  before = seen[0].before
   :limited(rounds) = found.rounds else {
-    proof meaning.endless_from_start(program, before)
+    proof meaning.endless_from_start(program, @trail.moves[@trail.moves.size - 2 * period].before)
     return :endless(:endless_loop(found.pattern))
   }
 
-  // The leap starts from the first round that was seen, so that it replaces the whole loop.
-  spec steps = found.pattern.end(meaning.snapshot(before), rounds).steps - before.steps
-  proof loops.runs_to_end(program, found.pattern, before, rounds)
-  proof meaning.outgrows_from(program, before, steps)
-  proof meaning.after_both(program, meaning.start(), before.steps, steps)
-  (stretch, end) = found.pattern.leap(proof_only(program), before, rounds)
-  @state = end
+  on_leap(@leap(proof_only(program), found.pattern, rounds, period))
+  none
+}
+
+// The leap starts from the first of the two rounds that were seen, so that it replaces the whole
+// loop.
+fn Runner.leap(
+  edit self,
+  program: ProofOnly<Program>,
+  pattern: Pattern,
+  rounds: Int,
+  period: Size,
+) -> Leap {
+  proved require @is_true_of(program), 0 < 2 * period <= @trail.moves.size, pattern.holds(program)
+  proved require pattern.can_leap(@trail.moves[@trail.moves.size - 2 * period].before, rounds)
+  claim @is_true_of(program)
+  claim if succeeds {
+    result.is_true_of(program) and @state == result.after and @state.line < program.size
+  } else {
+    @state == old @state and outgrows(program)
+  }
+
+  seen = @trail.moves.last_items(2 * period)
+  before = seen[0].before
   inner_depth = seen.max_by(move => move.depth)?.depth else 0
   depth = inner_depth.checked_add(1) else panic("each level of nesting took a move")
+
+  spec steps = pattern.end(snapshot(before), rounds).steps - before.steps
+  proof loops.runs_to_end(program, pattern, before, rounds)
+  proof meaning.outgrows_from(program, before, steps)
+  proof meaning.after_both(program, meaning.start(), before.steps, steps)
+  (stretch, after) = pattern.leap(program, before, rounds)
+  @state = after
   @trail.fold(2 * period, Move { before, leap: stretch, depth }, stretch.round)
-  on_leap(Leap { pattern: found.pattern, rounds, depth, before, after: @state })
-  none
+  Leap { pattern, rounds, depth, before, after }
 }
 
 // Returns the shortest loop that the trail ends in, and the number of moves in its round.
