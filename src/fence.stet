@@ -55,6 +55,7 @@ pub data Fence { grain: Grain, cells: Size }
 // Returns none if a stop can't be ruled out at this grain.
 pub fn Fence.around(program: Program, state: State, grain: Grain) -> Fence? {
   claim if result is not none { never_stops(program, snapshot(state)) }
+  claim terminates
 
   start = grain.cell(state)
   var inside = Set.of([start]), waiting: List<Cell> = [start]

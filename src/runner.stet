@@ -127,6 +127,9 @@ pub fn Runner.run_until(edit self, program: Program, moves: Count, on_leap: fn(L
   claim result.is_true_of(program, @state)
   claim if old @moves <= moves { @has_kept_to(moves, result) }
 
+  // Every move is counted, so the budget limits the work and not just the count.
+  claim Runner.move.calls.size == @moves - old @moves
+
   while @moves < moves {
     @moves += 1
     verdict = @move(program, on_leap) catch TooLarge {} { return :undecided(:number_size) }
@@ -170,6 +173,7 @@ fn Runner.leap(
 ) -> Leap {
   proved require @is_true_of(program), 0 < 2 * period <= @trail.moves.size, pattern.holds(program)
   proved require pattern.can_leap(@trail.moves[@trail.moves.size - 2 * period].before, rounds)
+  claim terminates
   claim @is_true_of(program)
   claim if succeeds {
     result.is_true_of(program) and @state == result.after and @state.line < program.size
@@ -200,8 +204,12 @@ fn Runner.find_loop(self, program: Program) -> (Loop, Size)? {
       and found.is_true_of(program, @trail.moves[@trail.moves.size - 2 * period].before)
   }
 
+  claim terminates
+
   var period = 0
   loop {
+    decreases trail.max_period - period
+
     period = try @trail.next_period(period)
     seen = @trail.moves.last_items(2 * period)
     if loops.infer(program, seen[..period], seen[period..], @state.counters) is some(found) {
@@ -220,6 +228,7 @@ fn Runner.step(edit self, program: Program) -> Verdict? {
   }
 
   claim if fails { outgrows(program) }
+  claim terminates
 
   proof meaning.outgrows_from(program, @state, 1)
   exit = @state.next_exit(program)

@@ -105,7 +105,7 @@ pub fn Trail.fold(edit self, count: Size, leap: Move, round: Summary) {
 
 // Returns the smallest period above `shorter` for which the trail ends with the same path twice.
 pub fn Trail.next_period(self, shorter: Size) -> Size? {
-  claim if result is some(period) { 0 < 2 * period <= @moves.size }
+  claim if result is some(period) { shorter < period <= max_period and 2 * period <= @moves.size }
 
   if shorter >= max_period { return none }
 
