@@ -87,6 +87,13 @@ test "a counter that outgrows 64 bits in a leap makes the run undecided" {
   expect outcome_of("a+4000000000B a-C. b+4000000000B").verdict == :undecided(:number_size)
 }
 
+test "a leap is exact even if a counter passes the largest number on the way" {
+  // Each round adds 3 to a and takes 2, so in the last one it's 2 over.
+  outcome = outcome_of("a+{Int.max_value() - 10}B b+10C b-D. a+3E a-F. a-C.")
+  expect outcome.verdict is :stops(_)
+  expect outcome.state.counters == [Int.max_value(), 0, 0, 0] and outcome.state.steps == 43
+}
+
 test "a sliding loop can count down from the largest number" {
   // This adds up the numbers to 1,000, and takes 1 from d for each.
   text = "d+{Int.max_value()}B a+1000C a-DF b+1E c+1C b-GH a+1F a-I. d-C."
