@@ -103,9 +103,7 @@ pub proof fn outgrows_from(program: Program, state: State, steps: Int) {
   require is_reached(program, state), steps >= 0
   claim after(program, snapshot(state), steps).fits() or outgrows(program)
 
-  all = Number { value: state.steps + steps }
   after_both(program, start(), state.steps, steps)
-  prove after(program, start(), all.value) == after(program, snapshot(state), steps)
 }
 
 pub proof fn after_both(program: Program, now: Snapshot, first: Int, second: Int) {
