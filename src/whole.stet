@@ -1,0 +1,88 @@
+// The whole numbers that a run counts with. The same code runs on an Int, which is quick, and on an
+// Integer, which has any size. Arithmetic is exact or else fails, and on an Integer it never fails.
+import big { Integer }
+import ./checked { TooLarge }
+
+pub spec fn overflows(n: Int) -> Bool { n < Int.min_value() or n > Int.max_value() }
+
+pub trait Whole: Copy + Equal + Owned {
+  // It's an Int, and so can overflow.
+  spec is_narrow() -> Bool
+  spec value(self) -> Int
+
+  from_int(n: Int) -> Self uses nothing
+    claim result.value() == n
+
+  is_negative(self) -> Bool uses nothing
+    claim result == (@value() < 0)
+
+  is_zero(self) -> Bool uses nothing
+    claim result == (@value() == 0)
+
+  is_positive(self) -> Bool uses nothing
+    claim result == (@value() > 0)
+
+  is_below(self, other: Self) -> Bool uses nothing
+    claim result == (@value() < other.value())
+
+  equals(self, other: Self) -> Bool uses nothing
+    claim result == (@value() == other.value())
+
+  // Subtracts one count from another, which can't overflow.
+  difference(self, other: Self) -> Self uses nothing
+    proved require @value() >= 0, other.value() >= 0
+    claim result.value() == @value() - other.value()
+
+  plus(self, other: Self) -> Self fails TooLarge uses nothing
+    claim fails == (Self.is_narrow() and overflows(@value() + other.value()))
+    claim if succeeds { result.value() == @value() + other.value() }
+
+  minus(self, other: Self) -> Self fails TooLarge uses nothing
+    claim fails == (Self.is_narrow() and overflows(@value() - other.value()))
+    claim if succeeds { result.value() == @value() - other.value() }
+
+  times(self, other: Self) -> Self fails TooLarge uses nothing
+    claim fails == (Self.is_narrow() and overflows(@value() * other.value()))
+    claim if succeeds { result.value() == @value() * other.value() }
+
+  // Divides, and rounds toward 0.
+  over(self, divisor: Self) -> Self fails TooLarge uses nothing
+    proved require divisor.value() != 0
+    claim fails == (Self.is_narrow() and overflows(@value() / divisor.value()))
+    claim if succeeds { result.value() == @value() / divisor.value() }
+}
+
+pub Int is Whole {
+  spec fn is_narrow() -> Bool { true }
+  spec fn value(self) -> Int { self }
+  fn from_int(n: Int) -> Int { n }
+  fn is_negative(self) -> Bool { self < 0 }
+  fn is_zero(self) -> Bool { self == 0 }
+  fn is_positive(self) -> Bool { self > 0 }
+  fn is_below(self, other: Int) -> Bool { self < other }
+  fn equals(self, other: Int) -> Bool { self == other }
+  fn difference(self, other: Int) -> Int { self - other }
+  fn plus(self, other: Int) -> Int { @checked_add(other) else fail TooLarge {} }
+  fn minus(self, other: Int) -> Int { @checked_sub(other) else fail TooLarge {} }
+  fn times(self, other: Int) -> Int { @checked_mul(other) else fail TooLarge {} }
+  fn over(self, divisor: Int) -> Int { @checked_div(divisor) else fail TooLarge {} }
+}
+
+pub Integer is Whole {
+  spec fn is_narrow() -> Bool { false }
+  spec fn value(self) -> Int { Integer.value(self) }
+  fn from_int(n: Int) -> Integer { Integer.from_int(n) }
+  fn is_negative(self) -> Bool { @sign() < 0 }
+  fn is_zero(self) -> Bool { @sign() == 0 }
+  fn is_positive(self) -> Bool { @sign() > 0 }
+  fn is_below(self, other: Integer) -> Bool { @compare(other) < 0 }
+  fn equals(self, other: Integer) -> Bool { @compare(other) == 0 }
+  fn difference(self, other: Integer) -> Integer { @sub(other) }
+  fn plus(self, other: Integer) -> Integer { @add(other) }
+  fn minus(self, other: Integer) -> Integer { @sub(other) }
+  fn times(self, other: Integer) -> Integer { @mul(other) }
+
+  fn over(self, divisor: Integer) -> Integer {
+    (@div_rem_truncated(divisor) else panic("the divisor isn't 0")).quotient
+  }
+}
