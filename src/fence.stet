@@ -8,6 +8,7 @@ part proofs/fence
 
 import ./machine { Amount, Count, Counters, Line, Program, State, counter_count }
 import ./meaning { Number, Snapshot, after, is_running, never_stops, snapshot }
+import ./whole { Whole }
 
 // Past this, a fence is given up.
 pub const max_cells = 5000
@@ -33,6 +34,15 @@ pub fn Grain.blur(self, value: Count) -> Count {
   if value < @exact_below { value } else { @exact_below + (value - @exact_below) % @modulus }
 }
 
+// Blurs a count of any size.
+fn Grain.blur_whole<N: Whole>(self, count: N) -> Count {
+  proved require count.value() >= 0
+  claim result == @blurred(count.value())
+
+  if count.to_int() is some(value) { return @blur(value) }
+  @exact_below + count.difference(N.from_int(@exact_below)).remainder(@modulus)
+}
+
 // Returns the blur of a sum, without forming a sum that may be too large.
 pub fn Grain.blur_sum(self, value: Count, amount: Count) -> Count {
   claim result == @blurred(@blurred(value) + @blurred(amount))
@@ -40,20 +50,20 @@ pub fn Grain.blur_sum(self, value: Count, amount: Count) -> Count {
   @blur(@blur(value) + @blur(amount))
 }
 
-data Cell { line: Line, counters: Counters }
+data Cell { line: Line, counters: [Count; counter_count] }
 
-fn Grain.cell(self, state: State) -> Cell {
+fn Grain.cell<N: Whole>(self, state: State<N>) -> Cell {
   claim @covers(result, snapshot(state))
 
-  var counters = state.counters
-  for i in 0..counter_count { counters[i] = @blur(state.counters[i]) }
+  var counters: [Count; counter_count] = [0; counter_count]
+  for i in 0..counter_count { counters[i] = @blur_whole(state.counters[i]) }
   Cell { line: state.line, counters }
 }
 
 pub data Fence { grain: Grain, cells: Size }
 
 // Returns none if a stop can't be ruled out at this grain.
-pub fn Fence.around(program: Program, state: State, grain: Grain) -> Fence? {
+pub fn Fence.around<N: Whole>(program: Program, state: State<N>, grain: Grain) -> Fence? {
   claim if result is not none { never_stops(program, snapshot(state)) }
   claim terminates
 

@@ -1,3 +1,4 @@
+import big { Integer }
 import random
 import ./notation
 import ./plain
@@ -40,4 +41,14 @@ test "each real step lands in a cell that the fence expects" (seed: u64) {
   }
 
   expect not (has_fence and state.has_stopped(program))
+}
+
+test "a counter past 64 bits is known by its remainder" {
+  // This takes from a in threes, and would stop if just one were left over.
+  program = notation.parse("a-BA a-C. a-AA")
+  extra = each(0..6)
+  var state = State<Integer> {}
+  state.counters[0] = Integer.from_int(3).pow(100).add_int(extra)
+  fence = Fence.around(program, state, Grain { exact_below: 4, modulus: 12 })
+  expect (fence is none) == (extra % 3 == 1)
 }

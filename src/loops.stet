@@ -190,7 +190,7 @@ pub fn Pattern.leap(
   claim if succeeds {
     result.0.round.holds(program) and snapshot(result.1) == end
   } else {
-    not end.fits()
+    not end.fits(Int.max_value())
   }
 
   proof runs_to_end(program, self, start, rounds)

@@ -2,8 +2,9 @@
 //
 // It has four counters, which start at 0, and runs a program from its first line. A line either
 // adds to a counter or subtracts 1 from one, and then names the line to run next.
-import ./checked
+import ./checked { TooLarge }
 import ./meaning
+import ./whole { Whole }
 
 pub const counter_count = 4
 pub const max_lines = 26  // Each line is named by a letter.
@@ -15,7 +16,7 @@ pub type Counter = Int where 0 <= it < counter_count
 pub type Line = Int where 0 <= it <= stop
 pub type Count = Int where it >= 0
 pub type Amount = Int where it >= 1
-pub type Counters = [Count; counter_count]
+pub type Counters<N = Int> = [N; counter_count]
 
 // Subtracting from a counter that's 0 leaves it alone, and jumps to `if_zero` in place of `next`.
 pub type Instruction =
@@ -47,7 +48,16 @@ pub fn Instruction.redirected(self, found_zero: Bool, target: Line) -> Instructi
 
 pub type Program = [Instruction]
 
-pub data State { line: Line = 0, counters: Counters = [0; counter_count], steps: Count = 0 }
+pub data State<N: Whole = Int> {
+  line: Line = 0,
+  counters: Counters<N> = [N.from_int(0); counter_count],
+  steps: N = N.from_int(0),
+} where not steps.is_negative(), are_counts(counters)
+
+pub inline fn are_counts<N: Whole>(counters: Counters<N>) -> Bool {
+  [a, b, c, d] = counters
+  not (a.is_negative() or b.is_negative() or c.is_negative() or d.is_negative())
+}
 
 pub fn State.has_stopped(self, program: Program) -> Bool { @line >= program.size }
 
@@ -57,33 +67,44 @@ pub data Exit { line: Line, found_zero: Bool }
 pub fn State.next_exit(self, program: Program) -> Exit {
   require @line < program.size
 
-  found_zero = program[@line] is :subtract(counter, _, _) and @counters[counter] == 0
+  found_zero = program[@line] is :subtract(counter, _, _) and @counters[counter].is_zero()
   Exit { line: @line, found_zero }
 }
 
-// Takes one step. If a number would be too large, it fails and changes nothing.
-pub fn State.step(edit self, program: Program) {
+// Takes one step. If a number would be above `largest`, it fails and changes nothing.
+pub fn State.step(edit self, program: Program, largest: N) {
   require @line < program.size
   claim if succeeds {
     meaning.snapshot(self) == meaning.step(program, meaning.snapshot(old self))
   }
 
   claim if fails {
-    self == old self and not meaning.step(program, meaning.snapshot(self)).fits()
+    self == old self and not meaning.step(program, meaning.snapshot(self)).fits(largest.value())
   }
 
-  steps = checked.sum(@steps, 1)
+  claim if meaning.snapshot(old self).fits(largest.value()) {
+    meaning.snapshot(self).fits(largest.value())
+  }
+
+  steps = sum_within(@steps, N.from_int(1), largest)
   match program[@line] {
     :add(counter, amount, next) => {
-      @counters[counter] = checked.sum(@counters[counter], amount)
+      @counters[counter] = sum_within(@counters[counter], N.from_int(amount), largest)
       @line = next
     }
-    :subtract(counter, _, if_zero) if @counters[counter] == 0 => @line = if_zero
+    :subtract(counter, _, if_zero) if @counters[counter].is_zero() => @line = if_zero
     :subtract(counter, next, _) => {
-      @counters[counter] -= 1
+      @counters[counter] = @counters[counter].difference(N.from_int(1))
       @line = next
     }
   }
 
   @steps = steps
+}
+
+// Adds to a counter or a step count. It fails if the sum is above `largest`.
+pub inline fn sum_within<N: Whole>(count: N, change: N, largest: N) -> N {
+  sum = count.plus(change)
+  if largest.is_below(sum) { fail TooLarge {} }
+  sum
 }

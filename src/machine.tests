@@ -1,9 +1,9 @@
-import ./checked { TooLarge }
+import big { Integer }
 import ./notation
 
-fn State.stepped(self, program: Program) -> State {
+fn State.stepped(self, program: Program) -> State<N> {
   var after = self
-  after.step(program)
+  after.step(program, N.from_int(Int.max_value()))
   after
 }
 
@@ -31,6 +31,21 @@ test "a step fails rather than overflow" {
 test "a step that fails changes nothing" {
   start = each(State { steps: Int.max_value() }, State { counters: [Int.max_value(), 0, 0, 0] })
   var state = copy start
-  expect state.step(notation.parse("a+7.")) fails TooLarge {}
+  expect state.step(notation.parse("a+7."), Int.max_value()) fails TooLarge {}
   expect state == start
+}
+
+test "a step may reach the largest number, however large that is, and can't pass it" {
+  program = notation.parse("a+1A")
+  largest = Integer.from_int(10).pow(30)
+  var state = State<Integer> {}
+  if each(false, true) {
+    state.steps = largest.sub_int(1)
+  } else {
+    state.counters[0] = largest.sub_int(1)
+  }
+
+  state.step(program, largest)
+  expect state.steps == largest or state.counters[0] == largest
+  expect state.step(program, largest) fails TooLarge {}
 }

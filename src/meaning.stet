@@ -1,18 +1,19 @@
 // What it means to run a program, one step at a time and with numbers that have no limit. The
 // claims about leaps and verdicts are stated in these terms. None of this is ever run.
 import ./machine { Exit, Program, State, counter_count }
+import ./whole { Whole }
 
 pub spec data Snapshot { line: Int, counters: [Int; counter_count], steps: Int }
 
 // A number with no limit, for a claim to range over.
 pub spec data Number { value: Int }
 
-pub spec fn snapshot(state: State) -> Snapshot {
+pub spec fn snapshot<N: Whole>(state: State<N>) -> Snapshot {
   values = state.counters
   Snapshot {
     line: state.line,
-    counters: [values[0], values[1], values[2], values[3]],
-    steps: state.steps,
+    counters: [values[0].value(), values[1].value(), values[2].value(), values[3].value()],
+    steps: state.steps.value(),
   }
 }
 
@@ -59,8 +60,8 @@ pub spec fn after(program: Program, now: Snapshot, steps: Int) -> Snapshot {
 pub spec fn start() -> Snapshot { Snapshot { line: 0, counters: [0, 0, 0, 0], steps: 0 } }
 
 // Single steps from the start give just this line, these counters and this step count.
-pub spec fn is_reached(program: Program, state: State) -> Bool {
-  after(program, start(), state.steps) == snapshot(state)
+pub spec fn is_reached<N: Whole>(program: Program, state: State<N>) -> Bool {
+  after(program, start(), state.steps.value()) == snapshot(state)
 }
 
 pub spec fn stops_after(program: Program, steps: Int) -> Bool {
@@ -87,23 +88,23 @@ pub spec fn never_stops(program: Program, now: Snapshot) -> Bool {
   every steps: Number { is_running(program, after(program, now, steps.value)) }
 }
 
-// Its counters and its step count are all below 2^63.
-pub spec fn Snapshot.fits(self) -> Bool {
-  @steps <= Int.max_value() and every i in 0..counter_count { @counters[i] <= Int.max_value() }
+// Its counters and its step count are all at most `largest`.
+pub spec fn Snapshot.fits(self, largest: Int) -> Bool {
+  @steps <= largest and every i in 0..counter_count { @counters[i] <= largest }
 }
 
-// Sooner or later, a counter or the step count passes 2^63 - 1.
-pub spec fn outgrows(program: Program) -> Bool {
+// Sooner or later, a counter or the step count passes `largest`.
+pub spec fn outgrows(program: Program, largest: Int) -> Bool {
   opaque
 
-  any steps: Number { not after(program, start(), steps.value).fits() }
+  any steps: Number { not after(program, start(), steps.value).fits(largest) }
 }
 
-pub proof fn outgrows_from(program: Program, state: State, steps: Int) {
+pub proof fn outgrows_from<N: Whole>(program: Program, state: State<N>, steps: Int, largest: Int) {
   require is_reached(program, state), steps >= 0
-  claim after(program, snapshot(state), steps).fits() or outgrows(program)
+  claim after(program, snapshot(state), steps).fits(largest) or outgrows(program, largest)
 
-  after_both(program, start(), state.steps, steps)
+  after_both(program, start(), state.steps.value(), steps)
 }
 
 pub proof fn after_both(program: Program, now: Snapshot, first: Int, second: Int) {
@@ -123,15 +124,15 @@ pub proof fn stops_once(program: Program, one: Int, other: Int) {
   stays_stopped(program, start(), min(one, other), max(one, other))
 }
 
-pub proof fn endless_from_start(program: Program, state: State) {
+pub proof fn endless_from_start<N: Whole>(program: Program, state: State<N>) {
   require is_reached(program, state), never_stops(program, snapshot(state))
   claim never_stops(program, start())
 
   prove every n: Number { is_running(program, after(program, start(), n.value)) } by {
     later = Number { value: max(n.value, 0) }
-    after_both(program, start(), state.steps, later.value)
+    after_both(program, start(), state.steps.value(), later.value)
     if not is_running(program, after(program, start(), n.value)) {
-      stays_stopped(program, start(), n.value, state.steps + later.value)
+      stays_stopped(program, start(), n.value, state.steps.value() + later.value)
     }
   }
 }

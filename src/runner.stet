@@ -23,7 +23,7 @@ pub spec fn Verdict.is_true_of(self, program: Program, state: State) -> Bool {
     :endless(reason) => never_stops(program, meaning.start())
       and if reason is :endless_loop(pattern) { pattern.holds(program) }
     :undecided(:budget) => state.line < program.size
-    :undecided(:number_size) => state.line < program.size and outgrows(program)
+    :undecided(:number_size) => state.line < program.size and outgrows(program, Int.max_value())
   }
 }
 
@@ -150,7 +150,7 @@ fn Runner.move(edit self, program: Program, on_leap: fn(Leap)) -> Verdict? {
     @state.line < program.size
   }
 
-  claim if fails { outgrows(program) }
+  claim if fails { outgrows(program, Int.max_value()) }
 
   (found, period) = @find_loop(program) else return @step(program)
   :limited(rounds) = found.rounds else {
@@ -178,7 +178,7 @@ fn Runner.leap(
   claim if succeeds {
     result.is_true_of(program) and @state == result.after and @state.line < program.size
   } else {
-    @state == old @state and outgrows(program)
+    @state == old @state and outgrows(program, Int.max_value())
   }
 
   seen = @trail.moves.last_items(2 * period)
@@ -188,7 +188,7 @@ fn Runner.leap(
 
   spec steps = pattern.end(snapshot(before), rounds).steps - before.steps
   proof loops.runs_to_end(program, pattern, before, rounds)
-  proof meaning.outgrows_from(program, before, steps)
+  proof meaning.outgrows_from(program, before, steps, Int.max_value())
   proof meaning.after_both(program, meaning.start(), before.steps, steps)
   (stretch, after) = pattern.leap(program, before, rounds)
   @state = after
@@ -227,12 +227,12 @@ fn Runner.step(edit self, program: Program) -> Verdict? {
     @state.line < program.size
   }
 
-  claim if fails { outgrows(program) }
+  claim if fails { outgrows(program, Int.max_value()) }
   claim terminates
 
-  proof meaning.outgrows_from(program, @state, 1)
+  proof meaning.outgrows_from(program, @state, 1, Int.max_value())
   exit = @state.next_exit(program)
   @trail.add_step(@state, exit)
-  @state.step(program)
+  @state.step(program, Int.max_value())
   if @state.has_stopped(program) { :stops(exit) } else { none }
 }

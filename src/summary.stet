@@ -179,7 +179,7 @@ pub fn Summary.rounds_from(self, counters: Counters) -> Rounds {
 pub fn Summary.applied(self, state: State) -> State? {
   claim if succeeds { (result is not none) == @applies(snapshot(state)) }
   claim if succeeds and result is some(end) { snapshot(end) == @end(snapshot(state), 1) }
-  claim if fails { not @end(snapshot(state), 1).fits() }
+  claim if fails { not @end(snapshot(state), 1).fits(Int.max_value()) }
 
   if state.line != @from { return none }
   var counters = state.counters

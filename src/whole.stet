@@ -50,6 +50,13 @@ pub trait Whole: Copy + Equal + Owned {
     proved require divisor.value() != 0
     claim fails == (Self.is_narrow() and overflows(@value() / divisor.value()))
     claim if succeeds { result.value() == @value() / divisor.value() }
+
+  remainder(self, modulus: Int) -> Int uses nothing
+    proved require @value() >= 0, modulus >= 1
+    claim result == @value() % modulus
+
+  to_int(self) -> Int? uses nothing
+    claim if result is some(n) { n == @value() } else { overflows(@value()) }
 }
 
 pub Int is Whole {
@@ -66,6 +73,8 @@ pub Int is Whole {
   fn minus(self, other: Int) -> Int { @checked_sub(other) else fail TooLarge {} }
   fn times(self, other: Int) -> Int { @checked_mul(other) else fail TooLarge {} }
   fn over(self, divisor: Int) -> Int { @checked_div(divisor) else fail TooLarge {} }
+  fn remainder(self, modulus: Int) -> Int { self % modulus }
+  fn to_int(self) -> Int? { self }
 }
 
 pub Integer is Whole {
@@ -85,4 +94,11 @@ pub Integer is Whole {
   fn over(self, divisor: Integer) -> Integer {
     (@div_rem_truncated(divisor) else panic("the divisor isn't 0")).quotient
   }
+
+  fn remainder(self, modulus: Int) -> Int {
+    division = @div_rem_floor(Integer.from_int(modulus)) else panic("the modulus isn't 0")
+    division.remainder.to_int() else panic("a remainder is below its modulus")
+  }
+
+  fn to_int(self) -> Int? { Integer.to_int(self) }
 }
