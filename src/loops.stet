@@ -203,7 +203,11 @@ pub fn Pattern.leap(
     }
   }
 
-  (stretch, stretch.whole().applied(start) else panic("the loop was proved from this state"))
+  (
+    stretch,
+    stretch.whole().applied(start, Int.max_value())
+      else panic("the loop was proved from this state"),
+  )
 }
 
 // Single steps get to just where its rounds end.

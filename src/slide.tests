@@ -41,7 +41,7 @@ test "inner loops that shrink are added up exactly" {
   found = counting_down(1_000_000) else panic("it's a loop")
   expect found.round.rounds == :limited(1_000_000)
   expect found.round.steps == Linear { first: 5_000_003, growth: -5 }
-  expect found.summary(1_000_000).applied(State { counters: [1_000_000, 0, 4, 9] })
+  expect found.summary(1_000_000).applied(State { counters: [1_000_000, 0, 4, 9] }, Int.max_value())
     == State { counters: [0, 0, 500_000_500_004, 9], steps: 5 * 500_000_500_000 + 3_000_000 }
 }
 
@@ -76,7 +76,8 @@ test "however wrong the guess, each round that's accepted agrees with single ste
     for count in 1..=rounds {
       start = State { counters: [guesses[2].first, 0, rng.below(5), 0] }
       whole = found.summary(count)
-      expect whole.applied(start) == plain.run(notation.parse(triangle), start, whole.steps)
+      expect whole.applied(start, Int.max_value())
+        == plain.run(notation.parse(triangle), start, whole.steps)
     }
   }
 }

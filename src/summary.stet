@@ -4,23 +4,24 @@
 // path that contains whole loops is summarized in the same way as one that doesn't.
 part proofs/summary
 
-import ./checked
-import ./machine { Count, Counters, Line, Program, State, counter_count }
+import ./checked { TooLarge }
+import ./machine { Count, Counters, Line, Program, State, counter_count, sum_within }
 import ./meaning { Number, Snapshot, after, is_running, never_stops, snapshot }
+import ./whole { Whole }
 
 // How many rounds of a loop can run.
-pub type Rounds = limited(Count) | forever
+pub type Rounds<N: Whole = Int> = limited(N) | forever
 
 pub spec fn Rounds.includes(self, k: Int) -> Bool {
   match self {
-    :limited(count) => 0 <= k < count
+    :limited(count) => 0 <= k < count.value()
     :forever => 0 <= k
   }
 }
 
-pub fn Rounds.fewer(self, other: Rounds) -> Rounds {
+pub fn Rounds.fewer(self, other: Rounds<N>) -> Rounds<N> {
   match (self, other) {
-    (:limited(a), :limited(b)) => :limited(min(a, b))
+    (:limited(a), :limited(b)) => if b.is_below(a) { other } else { self }
     (:forever, _) => other
     (_, :forever) => self
   }
@@ -28,69 +29,85 @@ pub fn Rounds.fewer(self, other: Rounds) -> Rounds {
 
 // What a path does to one counter: if it holds `needs`, the path leaves it holding `leaves`. Any
 // surplus is carried along, unless `is_exact`, when a surplus would lead down another path.
-pub data Effect { needs: Count = 0, leaves: Count = 0, is_exact: Bool = false }
+pub data Effect<N: Whole = Int> {
+  needs: N = N.from_int(0),
+  leaves: N = N.from_int(0),
+  is_exact: Bool = false,
+} where not needs.is_negative(), not leaves.is_negative()
 
-pub fn Effect.change(self) -> Int { @leaves - @needs }
+pub fn Effect.change(self) -> N {
+  claim result.value() == @net()
+
+  @leaves.difference(@needs)
+}
+
+pub spec fn Effect.net(self) -> Int { @leaves.value() - @needs.value() }
 
 pub spec fn Effect.allows(self, value: Int) -> Bool {
-  value == @needs or (value > @needs and not @is_exact)
+  value == @needs.value() or (value > @needs.value() and not @is_exact)
 }
 
-pub fn Effect.admits(self, value: Int) -> Bool {
-  claim result == @allows(value)
+pub fn Effect.admits(self, count: N) -> Bool {
+  claim result == @allows(count.value())
 
-  if @is_exact { value == @needs } else { value >= @needs }
+  if @is_exact { count.equals(@needs) } else { not count.is_below(@needs) }
 }
 
-// Returns for how many rounds it admits a counter that starts at `value`, and moves by `drift` in
-// each. If that's 2^63, it returns one fewer, as no run has the steps for more.
-pub fn Effect.rounds_admitted(self, value: Int, drift: Int) -> Rounds {
+// Returns for how many rounds it admits a counter that starts at `start`, and moves by `drift` in
+// each. If that's 2^63, an Int has one fewer, as no run that counts in Ints has the steps for more.
+pub fn Effect.rounds_admitted(self, start: N, drift: N) -> Rounds<N> {
   claim every k: Number {
-    if result.includes(k.value) { @allows(value + k.value * drift) }
+    if result.includes(k.value) { @allows(start.value() + k.value * drift.value()) }
   }
 
-  claim if result is :limited(count) and count < Int.max_value() {
-    not @allows(value + count * drift)
+  claim if result is :limited(count) and not (N.is_narrow() and count.value() == Int.max_value()) {
+    count.value() >= 0 and not @allows(start.value() + count.value() * drift.value())
   }
 
-  if not @admits(value) { return :limited(0) }
-  if @is_exact and drift != 0 { return :limited(1) }
-  if drift >= 0 { return :forever }
-  :limited((-((value - @needs) / drift)).saturating_add(1))
+  if not @admits(start) { return :limited(N.from_int(0)) }
+  if @is_exact and not drift.is_zero() { return :limited(N.from_int(1)) }
+  if not drift.is_negative() { return :forever }
+  surplus = start.difference(@needs)
+  :limited(N.from_int(1).minus(surplus.over(drift)) catch TooLarge {} {
+    N.from_int(Int.max_value())
+  })
 }
 
 // Returns none if no value could pass through both.
-fn Effect.then(self, next: Effect) -> Effect? {
+fn Effect.then(self, next: Effect<N>) -> Effect<N>? {
   claim if succeeds and result is some(both) { both.joins(self, next) }
 
   is_exact = @is_exact or next.is_exact
-  surplus = @leaves - next.needs
-  if (surplus < 0 and @is_exact) or (surplus > 0 and next.is_exact) { return none }
-  if surplus < 0 {
-    return Effect { needs: checked.sum(@needs, -surplus), leaves: next.leaves, is_exact }
+  surplus = @leaves.difference(next.needs)
+  if surplus.is_negative() {
+    if @is_exact { return none }
+    return Effect { needs: @needs.minus(surplus), leaves: next.leaves, is_exact }
   }
 
-  Effect { needs: @needs, leaves: checked.sum(next.leaves, surplus), is_exact }
+  if surplus.is_positive() and next.is_exact { return none }
+  Effect { needs: @needs, leaves: next.leaves.plus(surplus), is_exact }
 }
 
 // Returns none if no value could pass through it that many times.
-fn Effect.repeated(self, rounds: Int) -> Effect? {
-  require rounds >= 1
-  claim if fails { @overflows_in(rounds) }
-  claim if succeeds and result is some(all) { all.repeats(self, rounds) }
+fn Effect.repeated(self, rounds: N) -> Effect<N>? {
+  require rounds.is_positive()
+  claim if fails { N.is_narrow() and @overflows_in(rounds.value()) }
+  claim if succeeds and result is some(all) { all.repeats(self, rounds.value()) }
 
-  later_change = checked.product(@change().abs(), rounds - 1)
-  if @is_exact and later_change != 0 { return none }
-  if @change() < 0 {
-    return Effect { ..self, needs: checked.sum(@needs, later_change) }
-  }
-
-  Effect { ..self, leaves: checked.sum(@leaves, later_change) }
+  later_change = @change().times(rounds.difference(N.from_int(1)))
+  if @is_exact and not later_change.is_zero() { return none }
+  if later_change.is_negative() { return Effect { ..self, needs: @needs.minus(later_change) } }
+  Effect { ..self, leaves: @leaves.plus(later_change) }
 }
 
 // If the machine is at line `from` and each effect admits its counter, then after `steps` steps
 // it's at line `to`, with the counters that the effects leave.
-pub data Summary { from: Line, to: Line, effects: [Effect; counter_count], steps: Count }
+pub data Summary<N: Whole = Int> {
+  from: Line,
+  to: Line,
+  effects: [Effect<N>; counter_count],
+  steps: N,
+} where not steps.is_negative()
 
 pub spec fn Summary.applies(self, now: Snapshot) -> Bool {
   now.line == @from and every i in 0..counter_count { @effects[i].allows(now.counters[i]) }
@@ -101,12 +118,12 @@ pub spec fn Summary.end(self, now: Snapshot, rounds: Int) -> Snapshot {
   now.moved(Snapshot {
     line: @to,
     counters: [
-      rounds * @effects[0].change(),
-      rounds * @effects[1].change(),
-      rounds * @effects[2].change(),
-      rounds * @effects[3].change(),
+      rounds * @effects[0].net(),
+      rounds * @effects[1].net(),
+      rounds * @effects[2].net(),
+      rounds * @effects[3].net(),
     ],
-    steps: rounds * @steps,
+    steps: rounds * @steps.value(),
   })
 }
 
@@ -114,60 +131,60 @@ pub spec fn Summary.end(self, now: Snapshot, rounds: Int) -> Snapshot {
 pub spec fn Summary.holds(self, program: Program) -> Bool {
   opaque
 
-  @steps >= 1 and every now: Snapshot {
-    if @applies(now) { after(program, now, @steps) == @end(now, 1) }
+  @steps.value() >= 1 and every now: Snapshot {
+    if @applies(now) { after(program, now, @steps.value()) == @end(now, 1) }
   }
 }
 
 // Summarizes the step that the machine takes next.
-pub fn Summary.of_step(program: Program, state: State) -> Summary {
+pub fn Summary.of_step(program: Program, state: State<N>) -> Summary<N> {
   require state.line < program.size
   claim result.holds(program)
 
   (counter, effect, to) = match program[state.line] {
-    :add(counter, amount, next) => (counter, Effect { leaves: amount }, next)
-    :subtract(counter, _, if_zero) if state.counters[counter] == 0 =>
-      (counter, Effect { is_exact: true }, if_zero)
-    :subtract(counter, next, _) => (counter, Effect { needs: 1 }, next)
+    :add(counter, amount, next) => (counter, Effect { leaves: N.from_int(amount) }, next)
+    :subtract(counter, _, if_zero) if state.counters[counter].is_zero() =>
+      (counter, Effect<N> { is_exact: true }, if_zero)
+    :subtract(counter, next, _) => (counter, Effect { needs: N.from_int(1) }, next)
   }
 
-  var effects = [Effect {}; counter_count]
+  var effects = [Effect<N> {}; counter_count]
   effects[counter] = effect
-  Summary { from: state.line, to, effects, steps: 1 }
+  Summary { from: state.line, to, effects, steps: N.from_int(1) }
 }
 
 // Summarizes this path followed by the next. Returns none if no run could follow both.
-pub fn Summary.then(self, next: Summary) -> Summary? {
+pub fn Summary.then(self, next: Summary<N>) -> Summary<N>? {
   claim if succeeds and result is some(both) { both.joins(self, next) }
 
   if @to != next.from { return none }
   var effects = @effects
   for i in 0..counter_count { effects[i] = try @effects[i].then(next.effects[i]) }
-  Summary { from: @from, to: next.to, effects, steps: checked.sum(@steps, next.steps) }
+  Summary { from: @from, to: next.to, effects, steps: @steps.plus(next.steps) }
 }
 
 // Summarizes this path taken `rounds` times in a row. Returns none if no run could do that.
-pub fn Summary.repeated(self, rounds: Int) -> Summary? {
-  require rounds >= 1
-  claim if fails { @overflows_in(rounds) }
-  claim if succeeds and result is some(all) { all.repeats(self, rounds) }
+pub fn Summary.repeated(self, rounds: N) -> Summary<N>? {
+  require rounds.is_positive()
+  claim if fails { N.is_narrow() and @overflows_in(rounds.value()) }
+  claim if succeeds and result is some(all) { all.repeats(self, rounds.value()) }
 
-  if rounds == 1 { return self }
+  if rounds.equals(N.from_int(1)) { return self }
   if @to != @from { return none }
   var effects = @effects
   for i in 0..counter_count { effects[i] = try @effects[i].repeated(rounds) }
-  Summary { ..self, effects, steps: checked.product(@steps, rounds) }
+  Summary { ..self, effects, steps: @steps.times(rounds) }
 }
 
 // Returns how many times in a row the machine follows this loop, if it starts with these counters.
-pub fn Summary.rounds_from(self, counters: Counters) -> Rounds {
+pub fn Summary.rounds_from(self, counters: Counters<N>) -> Rounds<N> {
   require @from == @to
   claim if result is :forever { @renews(counters) }
   claim every k: Number {
     if result.includes(k.value) { @admits_round(counters, k.value) }
   }
 
-  var rounds = Rounds.forever
+  var rounds: Rounds<N> = :forever
   for i, effect in @effects {
     rounds = rounds.fewer(effect.rounds_admitted(counters[i], effect.change()))
   }
@@ -176,17 +193,21 @@ pub fn Summary.rounds_from(self, counters: Counters) -> Rounds {
 }
 
 // Returns the state at the end of the path, or none if the machine wouldn't follow it from there.
-pub fn Summary.applied(self, state: State) -> State? {
+// It fails if that state has a number above `largest`.
+pub fn Summary.applied(self, state: State<N>, largest: N) -> State<N>? {
   claim if succeeds { (result is not none) == @applies(snapshot(state)) }
-  claim if succeeds and result is some(end) { snapshot(end) == @end(snapshot(state), 1) }
-  claim if fails { not @end(snapshot(state), 1).fits(Int.max_value()) }
+  claim if succeeds and result is some(end) {
+    snapshot(end) == @end(snapshot(state), 1) and snapshot(end).fits(largest.value())
+  }
+
+  claim if fails { not @end(snapshot(state), 1).fits(largest.value()) }
 
   if state.line != @from { return none }
   var counters = state.counters
   for i, effect in @effects {
     if not effect.admits(state.counters[i]) { return none }
-    counters[i] = checked.sum(state.counters[i], effect.change())
+    counters[i] = sum_within(state.counters[i], effect.change(), largest)
   }
 
-  State { line: @to, counters, steps: checked.sum(state.steps, @steps) }
+  State { line: @to, counters, steps: sum_within(state.steps, @steps, largest) }
 }

@@ -1,5 +1,5 @@
+import big { Integer }
 import random
-import ./checked { TooLarge }
 import ./notation
 import ./plain
 
@@ -41,7 +41,10 @@ test "a summary fails rather than overflow" {
   path = path_from(notation.parse("a+7A"), State {}, 1)
   expect path.repeated(Int.max_value() / 7)?.steps == Int.max_value() / 7
   expect path.repeated(Int.max_value() / 7 + 1) fails TooLarge {}
-  expect path.applied(State { counters: [Int.max_value() - 6, 0, 0, 0] }) fails TooLarge {}
+  expect path.applied(
+    State { counters: [Int.max_value() - 6, 0, 0, 0] },
+    Int.max_value(),
+  ) fails TooLarge {}
 }
 
 test "wherever a summary applies, it gives what single steps give" (seed: u64) {
@@ -49,11 +52,12 @@ test "wherever a summary applies, it gives what single steps give" (seed: u64) {
   program = plain.random_program(edit rng)
   start = State { counters: plain.random_counters(edit rng) }
   path = path_from(program, start, 1 + rng.below(12))
-  expect path.applied(start) == plain.run(program, start, path.steps)
+  expect path.applied(start, Int.max_value()) == plain.run(program, start, path.steps)
 
   for _ in 0..20 {
     other = State { counters: plain.random_counters(edit rng), steps: 5 }
-    if path.repeated(1 + rng.below(4)) is some(longer) and longer.applied(other) is some(end) {
+    if path.repeated(1 + rng.below(4)) is some(longer)
+        and longer.applied(other, Int.max_value()) is some(end) {
       expect end == plain.run(program, other, longer.steps)
     }
   }
@@ -67,13 +71,25 @@ test "a loop runs for as many rounds as its summary says, and no more" (seed: u6
     round = path_from(program, start, steps)
     if round.to != round.from { continue }
     var state = start, rounds = 0
-    while rounds < 50 and round.applied(state) is some(end) {
+    while rounds < 50 and round.applied(state, Int.max_value()) is some(end) {
       state = end
       rounds += 1
     }
 
     expect round.rounds_from(start.counters)
       == if rounds < 50 { :limited(rounds) } else { :forever }
-    expect round.repeated(rounds)?.applied(start) == state
+    expect round.repeated(rounds)?.applied(start, Int.max_value()) == state
   }
+}
+
+test "a loop of Integers can have more than 2^63 rounds, and only its end has to fit" {
+  many = Integer.from_int(10).pow(30)
+  var start = State<Integer> {}
+  start.counters[0] = many
+  round = Summary.of_step(notation.parse("a-A."), start)
+  expect round.rounds_from(start.counters) == :limited(many)
+
+  all = round.repeated(many) else panic("it's a loop")
+  expect all.applied(start, many) == State { steps: many }
+  expect all.applied(start, many.sub_int(1)) fails TooLarge {}
 }
