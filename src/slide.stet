@@ -8,35 +8,38 @@
 // to round 1 + ratio * k. If the conditions hold all along the lines, that loop is endless too.
 part proofs/slide
 
-import ./checked
+import ./checked { TooLarge }
 import ./machine { Amount, Count, Line, Program, State, counter_count }
 import ./meaning { Number, Snapshot, after, is_running, never_stops, snapshot }
 import ./summary { Effect, Rounds, Summary }
+import ./whole { Whole, overflows }
 
 // A quantity that's `first + k * growth` in round k.
-pub data Linear { first: Int = 0, growth: Int = 0 }
+pub data Linear<N: Whole = Int> { first: N = N.from_int(0), growth: N = N.from_int(0) }
 
-pub fn Linear.at(self, k: Int) -> Int { checked.sum(@first, checked.product(k, @growth)) }
+pub fn Linear.at(self, k: N) -> N { @first.plus(k.times(@growth)) }
 
-fn Linear.plus(self, other: Linear) -> Linear {
-  Linear { first: checked.sum(@first, other.first), growth: checked.sum(@growth, other.growth) }
+pub fn Linear.is_always(self, n: Int) -> Bool { @first.equals(N.from_int(n)) and @growth.is_zero() }
+
+fn Linear.plus(self, other: Linear<N>) -> Linear<N> {
+  Linear { first: @first.plus(other.first), growth: @growth.plus(other.growth) }
 }
 
-fn Linear.times(self, factor: Int) -> Linear {
-  Linear { first: checked.product(@first, factor), growth: checked.product(@growth, factor) }
+fn Linear.times(self, factor: N) -> Linear<N> {
+  Linear { first: @first.times(factor), growth: @growth.times(factor) }
 }
 
 // Adds up its values in the first `rounds` rounds.
-fn Linear.total(self, rounds: Int) -> Int {
-  require rounds >= 1
-  claim if succeeds { result == @sum(rounds) } else { overflows(@sum(rounds)) }
+fn Linear.total(self, rounds: N) -> N {
+  require rounds.is_positive()
 
-  ends = 2 * i128(@first) + i128(rounds - 1) * @growth
-  twice = ends.checked_mul(rounds) else fail checked.TooLarge {}
-  Int.of(twice / 2) else fail checked.TooLarge {}
+  spec sum = @sum(rounds.value())
+  claim if succeeds { result.value() == sum } else { N.is_narrow() and overflows(sum) }
+
+  @first.series(@growth, rounds)
 }
 
-fn Linear.rounds_in(self, effect: Effect) -> Rounds {
+fn Linear.rounds_in(self, effect: Effect<N>) -> Rounds<N> {
   claim every k: Number {
     if result.includes(k.value) { effect.allows(@value(k.value)) }
   }
@@ -45,18 +48,22 @@ fn Linear.rounds_in(self, effect: Effect) -> Rounds {
 }
 
 // One piece of a round, which is a step or an inner loop that's repeated `times` times.
-pub data Piece { path: Summary, times: Linear }
+pub data Piece<N: Whole = Int> { path: Summary<N>, times: Linear<N> }
 
 // What a round does to one counter. As in an Effect, a surplus is carried along unless `is_exact`.
-pub data Lane { needs: Linear, is_exact: Bool = false, change: Linear = Linear {} }
+pub data Lane<N: Whole = Int> {
+  needs: Linear<N>,
+  is_exact: Bool = false,
+  change: Linear<N> = Linear {},
+}
 
 // Extends a lane by a piece, and also returns for how many rounds the piece admits the counter. The
 // counter moves steadily within the piece, so it's enough to test its first and last repeats.
-fn Lane.then(self, effect: Effect, times: Linear) -> (Lane, Rounds) {
+fn Lane.then(self, effect: Effect<N>, times: Linear<N>) -> (Lane<N>, Rounds<N>) {
   claim if succeeds { result.0.extends(self, effect, times, result.1) }
 
   at_first = @needs.plus(@change)
-  at_last = at_first.plus(times.plus(Linear { first: -1 }).times(effect.change()))
+  at_last = at_first.plus(times.plus(Linear { first: N.from_int(-1) }).times(effect.change()))
   change = @change.plus(times.times(effect.change()))
   longer = Lane { needs: @needs, is_exact: @is_exact or effect.is_exact, change }
   (longer, at_first.rounds_in(effect).fewer(at_last.rounds_in(effect)))
@@ -64,31 +71,33 @@ fn Lane.then(self, effect: Effect, times: Linear) -> (Lane, Rounds) {
 
 // Returns true if each round leaves the counter ready for the next. That's so if it moves in step
 // with what's needed, or if nothing is needed of it.
-fn Lane.closes(self, ratio: Amount) -> Bool {
-  claim result == @is_closed(ratio)
+fn Lane.closes(self, ratio: N) -> Bool {
+  require ratio.is_positive()
+  claim result == @is_closed(ratio.value())
 
-  if @needs == Linear {} and not @is_exact { return true }
+  if @needs.is_always(0) and not @is_exact { return true }
   drift = @needs.growth
-  @change.first == drift and @change.growth == i128(ratio - 1) * drift
+  growth = ratio.difference(N.from_int(1)).times(drift) catch TooLarge {} { return false }
+  @change.first.equals(drift) and @change.growth.equals(growth)
 }
 
 // A path for each k below `rounds`. If the machine is at line `from`, and each counter has what its
 // lane needs for that k, then after `steps` steps it's at line `to`, with the lanes' changes made.
-pub data Family {
+pub data Family<N: Whole = Int> {
   from: Line,
   to: Line,
-  lanes: [Lane; counter_count],
-  steps: Linear = Linear {},
-  rounds: Rounds = :forever,
+  lanes: [Lane<N>; counter_count],
+  steps: Linear<N> = Linear {},
+  rounds: Rounds<N> = :forever,
 }
 
 // Returns none if the piece doesn't start where the paths end, or is repeated and isn't a loop.
-fn Family.then(self, piece: Piece) -> Family? {
+fn Family.then(self, piece: Piece<N>) -> Family<N>? {
   claim if succeeds and result is some(longer) { longer.extends(self, piece) }
 
   if piece.path.from != @to { return none }
-  if piece.path.to != @to and piece.times != Linear { first: 1 } { return none }
-  var lanes = @lanes, rounds = @rounds.fewer(piece.times.rounds_in(Effect { needs: 1 }))
+  if piece.path.to != @to and not piece.times.is_always(1) { return none }
+  var lanes = @lanes, rounds = @rounds.fewer(piece.times.rounds_in(Effect { needs: N.from_int(1) }))
   for i in 0..counter_count {
     (lane, admitted) = @lanes[i].then(piece.path.effects[i], piece.times)
     lanes[i] = lane
@@ -100,21 +109,24 @@ fn Family.then(self, piece: Piece) -> Family? {
 }
 
 // A family of rounds, in which round k leaves what round 1 + ratio * k needs.
-pub data Slide { round: Family, ratio: Amount }
+pub data Slide<N: Whole = Int> { round: Family<N>, ratio: N } where ratio.is_positive()
 
 // Follows the pieces from counters that have what's needed, for all rounds at once. Returns none if
 // they don't make a loop, or if one round doesn't lead into the next.
 pub fn Slide.verify(
   program: ProofOnly<Program>,
-  pieces: [Piece],
-  needs: [Linear; counter_count],
-  ratio: Amount = 1,
-) -> Slide? {
+  pieces: [Piece<N>],
+  needs: [Linear<N>; counter_count],
+  ratio: N = N.from_int(1),
+) -> Slide<N>? {
+  require ratio.is_positive()
   proved require every piece in pieces { piece.path.holds(program) }
-  claim if succeeds and result is some(found) { found.holds(program) and found.ratio == ratio }
+  claim if succeeds and result is some(found) {
+    found.holds(program) and found.ratio.value() == ratio.value()
+  }
 
   line = (try pieces.first()).path.from
-  var lanes = [Lane { needs: Linear {} }; counter_count]
+  var lanes = [Lane<N> { needs: Linear {} }; counter_count]
   for i in 0..counter_count { lanes[i].needs = needs[i] }
 
   var round = Family { from: line, to: line, lanes }
@@ -132,15 +144,19 @@ pub fn Slide.verify(
 }
 
 // Summarizes its first `rounds` rounds as one path.
-pub fn Slide.summary(self, rounds: Int) -> Summary {
-  require @ratio == 1, rounds >= 1, @round.rounds.fewer(:limited(rounds)) == :limited(rounds)
-  claim if succeeds { @adds_up_to(result, rounds) } else { @round.overflows_in(rounds) }
+pub fn Slide.summary(self, rounds: N) -> Summary<N> {
+  proved require @ratio.value() == 1, @round.rounds.includes(rounds.value() - 1)
+  claim if succeeds {
+    @adds_up_to(result, rounds.value())
+  } else {
+    N.is_narrow() and @round.overflows_in(rounds.value())
+  }
 
-  var effects = [Effect {}; counter_count]
+  var effects = [Effect<N> {}; counter_count]
   for i in 0..counter_count {
     lane = @round.lanes[i]
     needs = as_count(lane.needs.first)
-    leaves = as_count(checked.sum(needs, lane.change.total(rounds)))
+    leaves = as_count(needs.plus(lane.change.total(rounds)))
     effects[i] = Effect { needs, leaves, is_exact: lane.is_exact }
   }
 
@@ -152,17 +168,20 @@ pub fn Slide.summary(self, rounds: Int) -> Summary {
   }
 }
 
-fn as_count(n: Int) -> Count {
-  Count.of(n) else panic("no run has a negative counter or step count")
+fn as_count<N: Whole>(take n: N) -> N {
+  if n.is_negative() { panic("no run has a negative counter or step count") }
+  n
 }
 
 // Returns true if its round 0 applies to this state.
-pub fn Slide.starts_at(self, state: State) -> Bool {
+pub fn Slide.starts_at(self, state: State<N>) -> Bool {
   claim result == @round.is_ready(snapshot(state), 0)
 
   for i, lane in @round.lanes {
     value = state.counters[i]
-    if value < lane.needs.first or (lane.is_exact and value > lane.needs.first) { return false }
+    if value.is_below(lane.needs.first) or (lane.is_exact and lane.needs.first.is_below(value)) {
+      return false
+    }
   }
 
   state.line == @round.from

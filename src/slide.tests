@@ -1,3 +1,4 @@
+import big { Integer }
 import random
 import ./notation
 import ./plain
@@ -50,6 +51,12 @@ test "a total fails only if it doesn't fit" {
     == 8_000_000_002_000_000_000
   expect Linear { first: 5_000_000_000, growth: -1 }.total(5_000_000_000) fails checked.TooLarge {}
   expect Linear { first: Int.max_value() }.total(Int.max_value()) fails checked.TooLarge {}
+}
+
+test "a total of Integers has no limit" {
+  many = Integer.from_int(10).pow(20)
+  expect Linear { first: many, growth: Integer.from_int(-1) }.total(many).decimal()
+    == "5000000000000000000050000000000000000000"
 }
 
 test "pieces that don't join up aren't a loop" {

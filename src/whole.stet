@@ -5,6 +5,10 @@ import ./checked { TooLarge }
 
 pub spec fn overflows(n: Int) -> Bool { n < Int.min_value() or n > Int.max_value() }
 
+pub spec fn series_sum(first: Int, growth: Int, count: Int) -> Int {
+  (2 * first + (count - 1) * growth) * count / 2
+}
+
 pub trait Whole: Copy + Equal + Owned {
   // It's an Int, and so can overflow.
   spec is_narrow() -> Bool
@@ -55,6 +59,15 @@ pub trait Whole: Copy + Equal + Owned {
     proved require @value() >= 0, modulus >= 1
     claim result == @value() % modulus
 
+  // Adds up `count` terms, which start with this number and go up by `growth`.
+  series(self, growth: Self, count: Self) -> Self fails TooLarge uses nothing
+    proved require count.value() >= 1
+    claim fails
+      == (Self.is_narrow() and overflows(series_sum(@value(), growth.value(), count.value())))
+    claim if succeeds {
+      result.value() == series_sum(@value(), growth.value(), count.value())
+    }
+
   to_int(self) -> Int? uses nothing
     claim if result is some(n) { n == @value() } else { overflows(@value()) }
 }
@@ -75,6 +88,12 @@ pub Int is Whole {
   fn over(self, divisor: Int) -> Int { @checked_div(divisor) else fail TooLarge {} }
   fn remainder(self, modulus: Int) -> Int { self % modulus }
   fn to_int(self) -> Int? { self }
+
+  fn series(self, growth: Int, count: Int) -> Int {
+    ends = 2 * i128(self) + i128(count - 1) * growth
+    twice = ends.checked_mul(count) else fail TooLarge {}
+    Int.of(twice / 2) else fail TooLarge {}
+  }
 }
 
 pub Integer is Whole {
@@ -98,6 +117,11 @@ pub Integer is Whole {
   fn remainder(self, modulus: Int) -> Int {
     division = @div_rem_floor(Integer.from_int(modulus)) else panic("the modulus isn't 0")
     division.remainder.to_int() else panic("a remainder is below its modulus")
+  }
+
+  fn series(self, growth: Integer, count: Integer) -> Integer {
+    ends = @mul_int(2).add(count.sub_int(1).mul(growth))
+    ends.mul(count).over(Integer.from_int(2))
   }
 
   fn to_int(self) -> Int? { Integer.to_int(self) }

@@ -1,10 +1,10 @@
 // Why a slide that was verified gives what single steps give.
 part of slide
 
-pub spec fn Linear.value(self, k: Int) -> Int { @first + k * @growth }
+pub spec fn Linear.value(self, k: Int) -> Int { @first.value() + k * @growth.value() }
 
 pub spec fn Linear.sum(self, rounds: Int) -> Int {
-  claim if rounds >= 0 { 2 * result == rounds * (@first + @value(rounds - 1)) }
+  claim if rounds >= 0 { 2 * result == rounds * (@first.value() + @value(rounds - 1)) }
 
   if rounds <= 0 { 0 } else { @sum(rounds - 1) + @value(rounds - 1) }
 }
@@ -14,33 +14,43 @@ pub spec fn Lane.allows(self, value: Int, k: Int) -> Bool {
 }
 
 pub spec fn Lane.is_closed(self, ratio: Int) -> Bool {
-  (@needs.first == 0 and @needs.growth == 0 and not @is_exact)
-    or (@change.first == @needs.growth and @change.growth == (ratio - 1) * @needs.growth)
+  (@needs.first.value() == 0 and @needs.growth.value() == 0 and not @is_exact)
+    or (@change.first.value() == @needs.growth.value()
+      and @change.growth.value() == (ratio - 1) * @needs.growth.value())
 }
 
 // In round k, the effect allows what the lane brings to its first repeat and to its last.
-spec fn Lane.feeds(self, effect: Effect, times: Linear, k: Int) -> Bool {
+spec fn Lane.feeds(self, effect: Effect<N>, times: Linear<N>, k: Int) -> Bool {
   value = @needs.value(k) + @change.value(k)
-  effect.allows(value) and effect.allows(value + (times.value(k) - 1) * effect.change())
+  effect.allows(value) and effect.allows(value + (times.value(k) - 1) * effect.net())
 }
 
-spec fn Lane.extends(self, shorter: Lane, effect: Effect, times: Linear, rounds: Rounds) -> Bool {
+spec fn Lane.extends(
+  self,
+  shorter: Lane<N>,
+  effect: Effect<N>,
+  times: Linear<N>,
+  rounds: Rounds<N>,
+) -> Bool {
   @needs == shorter.needs
     and @is_exact == (shorter.is_exact or effect.is_exact)
-    and @change.first == shorter.change.first + times.first * effect.change()
-    and @change.growth == shorter.change.growth + times.growth * effect.change()
+    and @change.first.value() == shorter.change.first.value() + times.first.value() * effect.net()
+    and @change.growth.value()
+      == shorter.change.growth.value() + times.growth.value() * effect.net()
     and every k: Number {
       if rounds.includes(k.value) { shorter.feeds(effect, times, k.value) }
     }
 }
 
-spec fn Family.extends(self, shorter: Family, piece: Piece) -> Bool {
+spec fn Family.extends(self, shorter: Family<N>, piece: Piece<N>) -> Bool {
   @from == shorter.from
     and shorter.to == piece.path.from
     and @to == piece.path.to
-    and (@to == shorter.to or (piece.times.first == 1 and piece.times.growth == 0))
-    and @steps.first == shorter.steps.first + piece.times.first * piece.path.steps
-    and @steps.growth == shorter.steps.growth + piece.times.growth * piece.path.steps
+    and (@to == shorter.to or (piece.times.first.value() == 1 and piece.times.growth.value() == 0))
+    and @steps.first.value()
+      == shorter.steps.first.value() + piece.times.first.value() * piece.path.steps.value()
+    and @steps.growth.value()
+      == shorter.steps.growth.value() + piece.times.growth.value() * piece.path.steps.value()
     and (every k: Number {
       if @rounds.includes(k.value) {
         shorter.rounds.includes(k.value) and piece.times.value(k.value) >= 1
@@ -82,13 +92,11 @@ pub spec fn Family.end_of_all(self, now: Snapshot, rounds: Int) -> Snapshot {
   })
 }
 
-spec fn overflows(n: Int) -> Bool { n < Int.min_value() or n > Int.max_value() }
-
 // Some total over its first `rounds` rounds doesn't fit in an Int.
 pub spec fn Family.overflows_in(self, rounds: Int) -> Bool {
   overflows(@steps.sum(rounds)) or any i in 0..counter_count {
     change = @lanes[i].change.sum(rounds)
-    overflows(change) or @lanes[i].needs.first + change > Int.max_value()
+    overflows(change) or @lanes[i].needs.first.value() + change > Int.max_value()
   }
 }
 
@@ -112,42 +120,55 @@ pub spec fn Family.holds(self, program: Program, least_steps: Int) -> Bool {
 pub spec fn Slide.holds(self, program: Program) -> Bool {
   @round.holds(program, 1)
     and @round.from == @round.to
-    and every i in 0..counter_count { @round.lanes[i].is_closed(@ratio) }
+    and every i in 0..counter_count { @round.lanes[i].is_closed(@ratio.value()) }
 }
 
-pub spec fn Slide.adds_up_to(self, all: Summary, rounds: Int) -> Bool {
-  @ratio == 1
+pub spec fn Slide.adds_up_to(self, all: Summary<N>, rounds: Int) -> Bool {
+  @ratio.value() == 1
     and @round.rounds.includes(rounds - 1)
     and all.from == @round.from
     and all.to == @round.from
-    and all.steps == @round.steps.sum(rounds)
+    and all.steps.value() == @round.steps.sum(rounds)
     and every i in 0..counter_count {
-      all.effects[i].needs == @round.lanes[i].needs.first
+      all.effects[i].needs.value() == @round.lanes[i].needs.first.value()
         and all.effects[i].is_exact == @round.lanes[i].is_exact
-        and all.effects[i].change() == @round.lanes[i].change.sum(rounds)
+        and all.effects[i].net() == @round.lanes[i].change.sum(rounds)
     }
 }
 
-proof fn holds_at(program: Program, family: Family, least_steps: Int, now: Snapshot, k: Int) {
+proof fn holds_at<N: Whole>(
+  program: Program,
+  family: Family<N>,
+  least_steps: Int,
+  now: Snapshot,
+  k: Int,
+) {
   require family.holds(program, least_steps)
   claim family.runs(program, least_steps, now, k)
 }
 
 // In round k, the value passes through the shorter lane, and then through each repeat of the
 // effect.
-spec fn Lane.carries(self, shorter: Lane, effect: Effect, times: Int, value: Int, k: Int) -> Bool {
+spec fn Lane.carries(
+  self,
+  shorter: Lane<N>,
+  effect: Effect<N>,
+  times: Int,
+  value: Int,
+  k: Int,
+) -> Bool {
   shorter.allows(value, k)
     and effect.allows(value + shorter.change.value(k))
-    and effect.allows(value + shorter.change.value(k) + (times - 1) * effect.change())
-    and @change.value(k) == shorter.change.value(k) + times * effect.change()
+    and effect.allows(value + shorter.change.value(k) + (times - 1) * effect.net())
+    and @change.value(k) == shorter.change.value(k) + times * effect.net()
 }
 
-proof fn extended_runs(
+proof fn extended_runs<N: Whole>(
   program: Program,
-  shorter: Family,
+  shorter: Family<N>,
   least_steps: Int,
-  piece: Piece,
-  longer: Family,
+  piece: Piece<N>,
+  longer: Family<N>,
   now: Snapshot,
   k: Int,
 ) {
@@ -166,16 +187,16 @@ proof fn extended_runs(
 
   holds_at(program, shorter, least_steps, now, k)
   summary.rounds_run(program, piece.path, shorter.end(now, k), times)
-  mul_monotonic(1, piece.path.steps, times)
-  meaning.after_both(program, now, shorter.steps.value(k), times * piece.path.steps)
+  mul_monotonic(1, piece.path.steps.value(), times)
+  meaning.after_both(program, now, shorter.steps.value(k), times * piece.path.steps.value())
 }
 
-proof fn extended_holds(
+proof fn extended_holds<N: Whole>(
   program: Program,
-  shorter: Family,
+  shorter: Family<N>,
   least_steps: Int,
-  piece: Piece,
-  longer: Family,
+  piece: Piece<N>,
+  longer: Family<N>,
 ) {
   require least_steps >= 0, shorter.holds(program, least_steps), piece.path.holds(program)
   require longer.extends(shorter, piece)
@@ -189,22 +210,22 @@ proof fn extended_holds(
 }
 
 // Round k runs, and leaves the machine ready for the round that follows it.
-proof fn next_round(program: Program, slide: Slide, now: Snapshot, k: Int) {
+proof fn next_round<N: Whole>(program: Program, slide: Slide<N>, now: Snapshot, k: Int) {
   require slide.holds(program), slide.round.rounds.includes(k), slide.round.is_ready(now, k)
   claim slide.round.steps.value(k) >= 1
   claim after(program, now, slide.round.steps.value(k)) == slide.round.end(now, k)
-  claim slide.round.is_ready(slide.round.end(now, k), 1 + slide.ratio * k)
+  claim slide.round.is_ready(slide.round.end(now, k), 1 + slide.ratio.value() * k)
 
   round = slide.round
   prove every i in 0..counter_count {
-    round.lanes[i].allows(round.end(now, k).counters[i], 1 + slide.ratio * k)
+    round.lanes[i].allows(round.end(now, k).counters[i], 1 + slide.ratio.value() * k)
   } by {
     meaning.never_negative(program, now, round.steps.value(k), i)
   }
 }
 
-pub proof fn first_rounds(program: Program, slide: Slide, now: Snapshot, rounds: Int) {
-  require slide.holds(program), slide.ratio == 1, slide.round.is_ready(now, 0)
+pub proof fn first_rounds<N: Whole>(program: Program, slide: Slide<N>, now: Snapshot, rounds: Int) {
+  require slide.holds(program), slide.ratio.value() == 1, slide.round.is_ready(now, 0)
   require rounds == 0 or slide.round.rounds.includes(rounds - 1)
   claim slide.round.steps.sum(rounds) >= rounds
   claim after(program, now, slide.round.steps.sum(rounds)) == slide.round.end_of_all(now, rounds)
@@ -218,30 +239,41 @@ pub proof fn first_rounds(program: Program, slide: Slide, now: Snapshot, rounds:
   meaning.after_both(program, now, round.steps.sum(rounds - 1), round.steps.value(rounds - 1))
 }
 
-pub proof fn total_holds(program: Program, slide: Slide, rounds: Int, all: Summary) {
+pub proof fn total_holds<N: Whole>(
+  program: Program,
+  slide: Slide<N>,
+  rounds: Int,
+  all: Summary<N>,
+) {
   require slide.holds(program), slide.adds_up_to(all, rounds)
   claim all.holds(program)
 
   least = Snapshot {
     line: all.from,
     counters: [
-      all.effects[0].needs,
-      all.effects[1].needs,
-      all.effects[2].needs,
-      all.effects[3].needs,
+      all.effects[0].needs.value(),
+      all.effects[1].needs.value(),
+      all.effects[2].needs.value(),
+      all.effects[3].needs.value(),
     ],
     steps: 0,
   }
 
   first_rounds(program, slide, least, rounds)
   prove every now: Snapshot {
-    if all.applies(now) { after(program, now, all.steps) == all.end(now, 1) }
+    if all.applies(now) { after(program, now, all.steps.value()) == all.end(now, 1) }
   } by {
     first_rounds(program, slide, now, rounds)
   }
 }
 
-proof fn still_running(program: Program, slide: Slide, now: Snapshot, k: Int, steps: Int) {
+proof fn still_running<N: Whole>(
+  program: Program,
+  slide: Slide<N>,
+  now: Snapshot,
+  k: Int,
+  steps: Int,
+) {
   require slide.holds(program), slide.round.rounds is :forever, k >= 0, steps >= 0
   require slide.round.is_ready(now, k)
   claim is_running(program, after(program, now, steps))
@@ -252,12 +284,18 @@ proof fn still_running(program: Program, slide: Slide, now: Snapshot, k: Int, st
   if steps < taken {
     meaning.ran_until(program, now, steps, taken)
   } else {
-    still_running(program, slide, slide.round.end(now, k), 1 + slide.ratio * k, steps - taken)
+    still_running(
+      program,
+      slide,
+      slide.round.end(now, k),
+      1 + slide.ratio.value() * k,
+      steps - taken,
+    )
     meaning.after_both(program, now, taken, steps - taken)
   }
 }
 
-pub proof fn slides_forever(program: Program, slide: Slide, now: Snapshot) {
+pub proof fn slides_forever<N: Whole>(program: Program, slide: Slide<N>, now: Snapshot) {
   require slide.holds(program), slide.round.rounds is :forever, slide.round.is_ready(now, 0)
   claim never_stops(program, now)
 
