@@ -5,10 +5,11 @@ import ./meaning { Snapshot, after, never_stops, snapshot }
 import ./slide { Linear, Piece, Slide }
 import ./summary { Effect, Rounds, Summary }
 import ./trail { Move, Stretch }
+import ./whole { Whole }
 
 // Every round of a steady loop has the same summary. In a sliding one, the inner loops get longer
 // or shorter from round to round.
-pub type Pattern = steady(Summary) | sliding(Slide)
+pub type Pattern<N: Whole = Int> = steady(Summary<N>) | sliding(Slide<N>)
 
 pub spec fn Pattern.holds(self, program: Program) -> Bool {
   match self {
@@ -17,11 +18,11 @@ pub spec fn Pattern.holds(self, program: Program) -> Bool {
   }
 }
 
-pub spec fn Pattern.can_leap(self, start: State, rounds: Int) -> Bool {
+pub spec fn Pattern.can_leap(self, start: State<N>, rounds: Int) -> Bool {
   rounds >= 1 and match self {
     :steady(round) =>
       round.applies(snapshot(start)) and round.admits_round(start.counters, rounds - 1)
-    :sliding(found) => found.ratio == 1
+    :sliding(found) => found.ratio.value() == 1
       and found.round.is_ready(snapshot(start), 0)
       and found.round.rounds.includes(rounds - 1)
   }
@@ -36,24 +37,29 @@ pub spec fn Pattern.end(self, now: Snapshot, rounds: Int) -> Snapshot {
 }
 
 // Its rounds are counted from the first of the two that were seen.
-pub data Loop { pattern: Pattern, rounds: Rounds }
+pub data Loop<N: Whole = Int> { pattern: Pattern<N>, rounds: Rounds<N> }
 
-pub spec fn Loop.is_true_of(self, program: Program, start: State) -> Bool {
+pub spec fn Loop.is_true_of(self, program: Program, start: State<N>) -> Bool {
   @pattern.holds(program) and match @rounds {
     :forever => never_stops(program, snapshot(start))
-    :limited(count) => @pattern.can_leap(start, count)
+    :limited(count) => @pattern.can_leap(start, count.value())
   }
 }
 
 // `end` has the counters after the second round. Returns none unless a loop is proved. It can't
 // fail, as a guess whose numbers are too large says nothing about the run's.
-pub fn infer(program: Program, first: [Move], second: [Move], end: Counters) -> Loop? {
-  require first.size == second.size, first.size > 0
+pub fn infer<N: Whole>(
+  program: Program,
+  first: [Move<N>],
+  second: [Move<N>],
+  end: Counters<N>,
+) -> Loop<N>? {
+  require first.size == second.size, first.size > 0, machine.are_counts(end)
   proved require every move in first { move.is_true_of(program) }
   claim if result is some(found) { found.is_true_of(program, first[0].before) }
 
   for i, move in first {
-    if move.rounds() != second[i].rounds() {
+    if not move.rounds().equals(second[i].rounds()) {
       return infer_sliding(program, first, second, end) catch TooLarge {} { none }
     }
   }
@@ -62,7 +68,7 @@ pub fn infer(program: Program, first: [Move], second: [Move], end: Counters) -> 
   round = path_of(program, first) catch TooLarge {} { panic("the run has taken this path") }
   if round.from != start.line or round.to != start.line { return none }
   rounds = round.rounds_from(start.counters)
-  if rounds is :limited(count) and count < 2 { return none }
+  if rounds is :limited(count) and count.is_below(N.from_int(2)) { return none }
   proof {
     if rounds is :forever { summary.renewed_forever(program, round, start) }
   }
@@ -71,7 +77,7 @@ pub fn infer(program: Program, first: [Move], second: [Move], end: Counters) -> 
 }
 
 // Summarizes moves that the run has just made.
-fn path_of(program: Program, moves: [Move]) -> Summary {
+fn path_of<N: Whole>(program: Program, moves: [Move<N>]) -> Summary<N> {
   require moves.size > 0
   proved require every move in moves { move.is_true_of(program) }
   claim if succeeds { result.holds(program) }
@@ -86,40 +92,55 @@ fn path_of(program: Program, moves: [Move]) -> Summary {
 
 // Guesses that the inner loops, and the counters that the round tests, will go on changing as they
 // did from the first round to the second, or that those changes are multiplied in each round.
-fn infer_sliding(program: Program, first: [Move], second: [Move], end: Counters) -> Loop? {
-  require first.size == second.size, first.size > 0
+fn infer_sliding<N: Whole>(
+  program: Program,
+  first: [Move<N>],
+  second: [Move<N>],
+  end: Counters<N>,
+) -> Loop<N>? {
+  require first.size == second.size, first.size > 0, machine.are_counts(end)
   proved require every move in first { move.is_true_of(program) }
   claim if succeeds and result is some(found) { found.is_true_of(program, first[0].before) }
 
+  one = N.from_int(1)
   start = first[0].before.counters
   middle = second[0].before.counters
-  var needs = [Linear {}; counter_count], ratio: Amount? = none
+  var needs = [Linear<N> {}; counter_count], ratio: N? = none
   for i in 0..counter_count {
     if not first.any(move => move.tests(program, i)) { continue }
-    drift = middle[i] - start[i]
-    next_drift = end[i] - middle[i]
-    if drift != 0 and ratio is none { ratio = try Amount.of(next_drift / drift) }
-    if i128(ratio else 1) * drift != next_drift { return none }
+    drift = middle[i].difference(start[i])
+    next_drift = end[i].difference(middle[i])
+    if not drift.is_zero() and ratio is none {
+      factor = next_drift.over(drift)
+      if not factor.is_positive() { return none }
+      ratio = factor
+    }
+
+    if not drift.times(ratio else one).equals(next_drift) { return none }
     needs[i] = Linear { first: start[i], growth: drift }
   }
 
   pieces = List.filled_by(first.size, i => {
-    times = Linear { first: first[i].rounds(), growth: second[i].rounds() - first[i].rounds() }
+    times = Linear {
+      first: first[i].rounds(),
+      growth: second[i].rounds().difference(first[i].rounds()),
+    }
+
     Piece { path: first[i].stretch(program).round, times }
   })
 
-  var found = try Slide.verify(proof_only(program), pieces, needs, ratio else 1)
+  var found = try Slide.verify(proof_only(program), pieces, needs, ratio else one)
   rounds = found.round.rounds
   if rounds is :limited(count) {
     // Any two rounds lie on a straight line. And a loop that multiplies needs no leap, as it can't
     // have many rounds before its numbers are too large.
-    if count <= 2 or found.ratio > 1 { return none }
+    if count.is_below(N.from_int(3)) or one.is_below(found.ratio) { return none }
 
     // If the last round is too large, it's still a loop, and the leap will find whether its end
     // fits.
     least = least_needs(pieces, needs, count) catch TooLarge {} { needs }
     found = try Slide.verify(proof_only(program), pieces, least)
-    if found.round.rounds.fewer(rounds) != rounds { return none }
+    if found.round.rounds is :limited(verified) and verified.is_below(count) { return none }
   }
 
   if not found.starts_at(first[0].before) { panic("the needs were taken from this state") }
@@ -134,36 +155,39 @@ fn infer_sliding(program: Program, first: [Move], second: [Move], end: Counters)
 
 // Lowers what's needed from what the counters happen to hold to what the rounds really use.
 // Otherwise the summary wouldn't apply again when an outer loop has counted one of them down.
-fn least_needs(
-  pieces: [Piece],
-  needs: [Linear; counter_count],
-  rounds: Int,
-) -> [Linear; counter_count] {
-  require pieces.size > 0, rounds >= 1
+fn least_needs<N: Whole>(
+  pieces: [Piece<N>],
+  needs: [Linear<N>; counter_count],
+  rounds: N,
+) -> [Linear<N>; counter_count] {
+  require pieces.size > 0, rounds.is_positive()
 
-  first = round_at(pieces, 0)
-  last = round_at(pieces, rounds - 1)
+  last_round = rounds.difference(N.from_int(1))
+  first = round_at(pieces, N.from_int(0))
+  last = round_at(pieces, last_round)
   var least = needs
   for i, seen in needs {
     at_first = surplus(seen.first, first.effects[i])
-    at_last = surplus(seen.at(rounds - 1), last.effects[i])
-    least[i].first = seen.first - min(at_first, at_last)
+    at_last = surplus(seen.at(last_round), last.effects[i])
+    least[i].first =
+      seen.first.difference(if at_last.is_below(at_first) { at_last } else { at_first })
   }
 
   least
 }
 
 // Returns how much more a counter holds than the round needs of it.
-fn surplus(value: Int, round: Effect) -> Count {
-  if value < round.needs { panic("this round was verified") }
-  value - round.needs
+fn surplus<N: Whole>(count: N, round: Effect<N>) -> N {
+  if count.is_below(round.needs) { panic("this round was verified") }
+  count.difference(round.needs)
 }
 
-fn round_at(pieces: [Piece], k: Int) -> Summary {
+fn round_at<N: Whole>(pieces: [Piece<N>], k: N) -> Summary<N> {
   require pieces.size > 0
 
   paths = pieces.map(piece => {
-    rounds = Amount.of(piece.times.at(k)) else panic("this round was verified")
+    rounds = piece.times.at(k)
+    if not rounds.is_positive() { panic("this round was verified") }
     Stretch { round: piece.path, rounds }.whole()
   })
 
@@ -176,46 +200,51 @@ fn round_at(pieces: [Piece], k: Int) -> Summary {
 }
 
 // Returns the loop's first `rounds` rounds, as one move of an outer loop, and the state after them.
-// It only fails if that state doesn't fit.
+// It only fails if that state has a number above `largest`.
 pub fn Pattern.leap(
   self,
   program: ProofOnly<Program>,
-  start: State,
-  rounds: Int,
-) -> (Stretch, State) {
-  require rounds >= 1
-  proved require @holds(program), @can_leap(start, rounds)
+  start: State<N>,
+  rounds: N,
+  largest: N,
+) -> (Stretch<N>, State<N>) {
+  proved require @holds(program), @can_leap(start, rounds.value())
 
-  spec end = @end(snapshot(start), rounds)
+  spec end = @end(snapshot(start), rounds.value())
   claim if succeeds {
-    result.0.round.holds(program) and snapshot(result.1) == end
+    result.0.round.holds(program) and snapshot(result.1) == end and end.fits(largest.value())
   } else {
-    not end.fits(Int.max_value())
+    not end.fits(largest.value())
   }
 
-  proof runs_to_end(program, self, start, rounds)
+  proof runs_to_end(program, self, start, rounds.value())
   stretch = match self {
     :steady(round) => Stretch { round, rounds }
     :sliding(found) => {
       all = found.summary(rounds)
-      proof slide.total_holds(program, found, rounds, all)
-      Stretch { round: all, rounds: 1 }
+      proof slide.total_holds(program, found, rounds.value(), all)
+      Stretch { round: all, rounds: N.from_int(1) }
     }
   }
 
   (
     stretch,
-    stretch.whole().applied(start, Int.max_value())
-      else panic("the loop was proved from this state"),
+    stretch.whole().applied(start, largest) else panic("the loop was proved from this state"),
   )
 }
 
 // Single steps get to just where its rounds end.
-pub proof fn runs_to_end(program: Program, pattern: Pattern, start: State, rounds: Int) {
+pub proof fn runs_to_end<N: Whole>(
+  program: Program,
+  pattern: Pattern<N>,
+  start: State<N>,
+  rounds: Int,
+) {
   require pattern.holds(program), pattern.can_leap(start, rounds)
 
   spec end = pattern.end(snapshot(start), rounds)
-  claim end.steps > start.steps and after(program, snapshot(start), end.steps - start.steps) == end
+  claim end.steps > start.steps.value()
+    and after(program, snapshot(start), end.steps - start.steps.value()) == end
   claim every i in 0..counter_count { end.counters[i] >= 0 }
 
   match pattern {
@@ -224,6 +253,6 @@ pub proof fn runs_to_end(program: Program, pattern: Pattern, start: State, round
   }
 
   prove every i in 0..counter_count { end.counters[i] >= 0 } by {
-    meaning.never_negative(program, snapshot(start), end.steps - start.steps, i)
+    meaning.never_negative(program, snapshot(start), end.steps - start.steps.value(), i)
   }
 }

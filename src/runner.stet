@@ -190,7 +190,7 @@ fn Runner.leap(
   proof loops.runs_to_end(program, pattern, before, rounds)
   proof meaning.outgrows_from(program, before, steps, Int.max_value())
   proof meaning.after_both(program, meaning.start(), before.steps, steps)
-  (stretch, after) = pattern.leap(program, before, rounds)
+  (stretch, after) = pattern.leap(program, before, rounds, Int.max_value())
   @state = after
   @trail.fold(2 * period, Move { before, leap: stretch, depth }, stretch.round)
   Leap { pattern, rounds, depth, before, after }

@@ -6,21 +6,26 @@ import splitmix
 import ./machine { Count, Counter, Exit, Program, State }
 import ./meaning { is_reached }
 import ./summary { Summary }
+import ./whole { Whole }
 
 // The most moves that a round can have and still be noticed.
 pub const max_period = 64
 
 // A summary that's applied `rounds` times in a row.
-pub data Stretch { round: Summary, rounds: Int } where rounds >= 1
+pub data Stretch<N: Whole = Int> { round: Summary<N>, rounds: N } where rounds.is_positive()
 
-pub fn Stretch.whole(self) -> Summary {
-  claim if succeeds { result.repeats(@round, @rounds) } else { @round.overflows_in(@rounds) }
+pub fn Stretch.whole(self) -> Summary<N> {
+  claim if succeeds {
+    result.repeats(@round, @rounds.value())
+  } else {
+    N.is_narrow() and @round.overflows_in(@rounds.value())
+  }
 
   @round.repeated(@rounds) else panic("a stretch is made only of rounds that can run")
 }
 
 // Without a leap, it's a single step. Its depth is how many loops are nested in it.
-pub data Move { before: State, leap: Stretch? = none, depth: Count = 0 }
+pub data Move<N: Whole = Int> { before: State<N>, leap: Stretch<N>? = none, depth: Count = 0 }
 
 // It starts from a state that the run really reaches, and its summary holds.
 pub spec fn Move.is_true_of(self, program: Program) -> Bool {
@@ -29,13 +34,13 @@ pub spec fn Move.is_true_of(self, program: Program) -> Bool {
     and if @leap is some(leap) { leap.round.holds(program) }
 }
 
-pub fn Move.rounds(self) -> Int { @leap?.rounds else 1 }
+pub fn Move.rounds(self) -> N { @leap?.rounds else N.from_int(1) }
 
-pub fn Move.stretch(self, program: Program) -> Stretch {
+pub fn Move.stretch(self, program: Program) -> Stretch<N> {
   require @before.line < program.size
   claim if @is_true_of(program) { result.round.holds(program) }
 
-  @leap else Stretch { round: Summary.of_step(program, @before), rounds: 1 }
+  @leap else Stretch { round: Summary.of_step(program, @before), rounds: N.from_int(1) }
 }
 
 // Returns true if the move depends on what the counter holds.
@@ -44,7 +49,7 @@ pub fn Move.tests(self, program: Program, counter: Counter) -> Bool {
 
   if @leap is some(leap) {
     effect = leap.round.effects[counter]
-    return effect.is_exact or effect.needs > 0
+    return effect.is_exact or effect.needs.is_positive()
   }
 
   program[@before.line] is :subtract(tested, _, _) and tested == counter
@@ -65,8 +70,8 @@ const max_moves = 8 * max_period
 fn bucket_of(shape: u64) -> Int { Int(shape % bucket_count) }
 
 // `latest` has the position of each bucket's last move, which is -1 if it has none.
-pub type Trail {
-  pub readonly moves: List<Move> = [],
+pub type Trail<N: Whole = Int> {
+  pub readonly moves: List<Move<N>> = [],
   marks: List<Mark> = [],
   latest: [Int; bucket_count] = [-1; bucket_count],
 } where moves.size == marks.size
@@ -83,7 +88,7 @@ spec fn leads_into(marks: [Mark], position: Int, bucket: Int) -> Bool {
   position < 0 or (position < marks.size and bucket_of(marks[position].shape) == bucket)
 }
 
-pub fn Trail.new() -> Trail { Trail {} }
+pub fn Trail.new() -> Trail<N> { Trail {} }
 
 pub spec fn Trail.is_true_of(self, program: Program) -> Bool {
   every move in @moves { move.is_true_of(program) }
@@ -91,12 +96,12 @@ pub spec fn Trail.is_true_of(self, program: Program) -> Bool {
 
 pub fn Trail.clear(edit self) { @truncate(0) }
 
-pub fn Trail.add_step(edit self, before: State, exit: Exit) {
+pub fn Trail.add_step(edit self, before: State<N>, exit: Exit) {
   @add(Move { before }, u64(2 * exit.line + Int(exit.found_zero)))
 }
 
 // Replaces the last `count` moves with a leap that starts where they did.
-pub fn Trail.fold(edit self, count: Size, leap: Move, round: Summary) {
+pub fn Trail.fold(edit self, count: Size, leap: Move<N>, round: Summary<N>) {
   require count <= @moves.size
 
   @truncate(@moves.size - count)
@@ -127,7 +132,7 @@ pub fn Trail.next_period(self, shorter: Size) -> Size? {
   if period <= min(@marks.size / 2, max_period) { period } else { none }
 }
 
-inline fn Trail.add(edit self, move: Move, shape: u64) {
+inline fn Trail.add(edit self, move: Move<N>, shape: u64) {
   if @moves.size == max_moves { @forget(max_moves / 2) }
   position = @marks.size
   previous = @latest[bucket_of(shape)]
@@ -170,7 +175,7 @@ fn Trail.truncate(edit self, size: Size) {
   @marks.truncate(size)
 }
 
-fn shape_of(round: Summary) -> u64 {
+fn shape_of<N: Whole>(round: Summary<N>) -> u64 {
   var hash = mix(u64(round.from), round.steps)
   for effect in round.effects {
     hash = mix(mix(hash ^ u64(Int(effect.is_exact)), effect.needs), effect.leaves)
@@ -179,4 +184,6 @@ fn shape_of(round: Summary) -> u64 {
   hash
 }
 
-fn mix(hash: u64, n: Int) -> u64 { splitmix.mix(hash +% splitmix.increment +% u64.wrap(n)) }
+fn mix(hash: u64, count: any Whole) -> u64 {
+  splitmix.mix(hash +% splitmix.increment +% count.digest())
+}

@@ -1,6 +1,7 @@
 // The whole numbers that a run counts with. The same code runs on an Int, which is quick, and on an
 // Integer, which has any size. Arithmetic is exact or else fails, and on an Integer it never fails.
 import big { Integer }
+import splitmix
 import ./checked { TooLarge }
 
 pub spec fn overflows(n: Int) -> Bool { n < Int.min_value() or n > Int.max_value() }
@@ -70,6 +71,9 @@ pub trait Whole: Copy + Equal + Owned {
 
   to_int(self) -> Int? uses nothing
     claim if result is some(n) { n == @value() } else { overflows(@value()) }
+
+  // Returns a word to hash a count by. It's the count itself, if that fits.
+  digest(self) -> u64 uses nothing
 }
 
 pub Int is Whole {
@@ -88,6 +92,7 @@ pub Int is Whole {
   fn over(self, divisor: Int) -> Int { @checked_div(divisor) else fail TooLarge {} }
   fn remainder(self, modulus: Int) -> Int { self % modulus }
   fn to_int(self) -> Int? { self }
+  fn digest(self) -> u64 { u64.wrap(self) }
 
   fn series(self, growth: Int, count: Int) -> Int {
     ends = 2 * i128(self) + i128(count - 1) * growth
@@ -125,4 +130,14 @@ pub Integer is Whole {
   }
 
   fn to_int(self) -> Int? { Integer.to_int(self) }
+
+  // Every limb counts, since a counter that keeps doubling soon has only zeros in its lowest.
+  fn digest(self) -> u64 {
+    var word: u64 = 0
+    for at, limb in @magnitude.limbs {
+      word = if at == 0 { limb } else { splitmix.mix(word +% splitmix.increment) +% limb }
+    }
+
+    word
+  }
 }

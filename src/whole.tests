@@ -27,3 +27,11 @@ test "an Integer goes on where an Int fails" {
   expect least.over(Integer.from_int(-1)).decimal() == "9223372036854775808"
   expect least.times(least).decimal() == "85070591730234615865843651857942052864"
 }
+
+test "a count has the same digest in either form" (n: Int) {
+  if n >= 0 { expect Integer.from_int(n).digest() == n.digest() }
+}
+
+test "counts that differ only past 64 bits have different digests" {
+  expect Set.of(List.filled_by(500, bits => Integer.from_int(1).shl(bits).digest())).size == 500
+}
