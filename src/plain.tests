@@ -1,5 +1,6 @@
 // What the tests compare with: a machine that only ever takes one step at a time. It shares no code
 // with the real one. This file also makes programs for it to run.
+import big { Integer }
 import random
 import ./machine { Instruction, Program, State }
 
@@ -24,6 +25,26 @@ pub fn run(program: Program, start: State, steps: Int) -> State {
   State { line, counters, steps: start.steps + taken }
 }
 
+// Like `run` from the start, but its counters have no limit.
+pub fn run_wide(program: Program, steps: Int) -> State<Integer> {
+  var line = 0, counters = [Integer.from_int(0); machine.counter_count], taken = 0
+  while taken < steps and line < program.size {
+    taken += 1
+    match program[line] {
+      :add(counter, amount, next) => {
+        counters[counter] = counters[counter].add_int(amount)
+        line = next
+      }
+      :subtract(counter, next, if_zero) => {
+        line = if counters[counter].sign() > 0 { next } else { if_zero }
+        counters[counter] = counters[counter].sub_int(counters[counter].sign())
+      }
+    }
+  }
+
+  State { line, counters, steps: Integer.from_int(taken) }
+}
+
 // Most jumps go to the next line, so that the program has long paths and loops inside loops.
 pub fn random_program(edit rng: random.Rng) -> List<Instruction> {
   size = 2 + rng.below(9)
@@ -37,6 +58,18 @@ pub fn random_program(edit rng: random.Rng) -> List<Instruction> {
       4 => :subtract(counter, next, machine.stop)
       else => :subtract(counter, next, rng.below(size))
     })
+  }
+
+  program
+}
+
+// About half of its amounts are of any size up to the largest.
+pub fn random_large_program(edit rng: random.Rng) -> List<Instruction> {
+  var program = random_program(edit rng)
+  for edit instruction in program {
+    if instruction is :add(counter, _, next) and rng.below(2) == 0 {
+      instruction = :add(counter, Int.max_value() >> rng.below(63), next)
+    }
   }
 
   program

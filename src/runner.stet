@@ -1,4 +1,5 @@
 // Runs a program, and leaps over each loop that it can summarize.
+import big { Integer }
 import ./checked { TooLarge }
 import ./fence { Fence, grains }
 import ./loops { Loop, Pattern }
@@ -6,65 +7,94 @@ import ./machine { Count, Exit, Program, State }
 import ./meaning { is_reached, never_stops, outgrows, snapshot }
 import ./summary
 import ./trail { Move, Trail }
+import ./whole { Whole }
 
 // Few runs last this many moves, and most of those that do can be fenced in.
 const early_moves = 100
 
 // Why a program can never stop.
-pub type Proof = no_stop | endless_loop(Pattern) | fenced(Fence)
+pub type Proof<N: Whole = Int> = no_stop | endless_loop(Pattern<N>) | fenced(Fence)
 
 pub type Limit = budget | number_size
-pub type Verdict = stops(Exit) | endless(Proof) | undecided(Limit)
+pub type Verdict<N: Whole = Int> = stops(Exit) | endless(Proof<N>) | undecided(Limit)
 
-// The verdict is right about a run that has got to this state.
-pub spec fn Verdict.is_true_of(self, program: Program, state: State) -> Bool {
+// The verdict is right about a run that has got to this state, and whose numbers may reach
+// `largest`.
+pub spec fn Verdict.is_true_of(self, program: Program, state: State<N>, largest: N) -> Bool {
   match self {
-    :stops(exit) => state.line >= program.size and meaning.stops_at(program, exit, state.steps)
+    :stops(exit) =>
+      state.line >= program.size and meaning.stops_at(program, exit, state.steps.value())
     :endless(reason) => never_stops(program, meaning.start())
       and if reason is :endless_loop(pattern) { pattern.holds(program) }
     :undecided(:budget) => state.line < program.size
-    :undecided(:number_size) => state.line < program.size and outgrows(program, Int.max_value())
+    :undecided(:number_size) => state.line < program.size and outgrows(program, largest.value())
   }
 }
 
 // The state is the last one that the run reached. A move is one step or one leap.
-pub data Outcome { verdict: Verdict, state: State, moves: Count }
+pub data Outcome<N: Whole = Int> { verdict: Verdict<N>, state: State<N>, moves: Count }
 
-pub data Leap { pattern: Pattern, rounds: Int, depth: Count, before: State, after: State }
+pub data Leap<N: Whole = Int> {
+  pattern: Pattern<N>,
+  rounds: N,
+  depth: Count,
+  before: State<N>,
+  after: State<N>,
+}
 
 // Its pattern holds, and that many rounds of it lead from one state of the run to the other.
 pub spec fn Leap.is_true_of(self, program: Program) -> Bool {
   is_reached(program, @before)
     and is_reached(program, @after)
     and @pattern.holds(program)
-    and @pattern.can_leap(@before, @rounds)
-    and snapshot(@after) == @pattern.end(snapshot(@before), @rounds)
+    and @pattern.can_leap(@before, @rounds.value())
+    and snapshot(@after) == @pattern.end(snapshot(@before), @rounds.value())
 }
 
-pub fn Leap.steps(self) -> Int { @after.steps - @before.steps }
+pub fn Leap.steps(self) -> N { @after.steps.difference(@before.steps) }
 
 // One runner can be used for many programs, which saves allocating a trail for each.
-pub type Runner {
-  pub readonly state: State = State {},
+pub type Runner<N: Whole = Int> {
+  pub readonly largest: N,  // what each counter and the step count may reach
+  pub readonly state: State<N> = State {},
   moves: Count = 0,
-  trail: Trail = Trail.new(),
+  trail: Trail<N> = Trail.new(),
 }
+  claim @largest.value() >= 0
 
 pub spec fn Runner.is_true_of(self, program: Program) -> Bool {
-  is_reached(program, @state) and @trail.is_true_of(program)
+  is_reached(program, @state)
+    and snapshot(@state).fits(@largest.value())
+    and @trail.is_true_of(program)
 }
 
-pub spec fn Runner.has_kept_to(self, budget: Int, verdict: Verdict) -> Bool {
+pub spec fn Runner.has_kept_to(self, budget: Int, verdict: Verdict<N>) -> Bool {
   @moves <= budget and if verdict == :undecided(:budget) { @moves == budget }
 }
 
-pub fn Runner.new() -> Runner { Runner {} }
+// Its numbers have 64 bits.
+pub fn Runner.new() -> Runner<N> {
+  claim result.largest.value() == 0x7fff_ffff_ffff_ffff
+
+  Runner { largest: N.from_int(Int.max_value()) }
+}
+
+// Even the fewest digits hold every Int.
+pub type Digits = Int where 19 <= it <= 10_000
+
+// Returns a runner whose numbers may have that many digits.
+pub fn wide_runner(digits: Digits) -> Runner<Integer> {
+  claim result.largest.value() == big.power(10, digits) - 1
+
+  Runner { largest: Integer.from_int(10).pow(digits).sub_int(1) }
+}
 
 // Runs the program from its start, for at most `budget` moves.
-pub fn Runner.run(edit self, program: Program, budget: Count, on_leap: fn(Leap)) -> Outcome {
+pub fn Runner.run(edit self, program: Program, budget: Count, on_leap: fn(Leap<N>)) -> Outcome<N> {
   require 1 <= program.size <= machine.max_lines
   claim is_reached(program, result.state)
-  claim result.verdict.is_true_of(program, result.state)
+  claim result.verdict.is_true_of(program, result.state, @largest)
+  claim snapshot(result.state).fits(@largest.value())
 
   // It keeps to its budget, and only blames the budget when that's used up.
   claim result.moves <= budget
@@ -91,10 +121,10 @@ pub fn can_stop(program: Program) -> Bool {
   program.any(instruction => instruction.targets().any(line => line >= program.size))
 }
 
-fn Runner.decide(edit self, program: Program, budget: Count, on_leap: fn(Leap)) -> Verdict {
+fn Runner.decide(edit self, program: Program, budget: Count, on_leap: fn(Leap<N>)) -> Verdict<N> {
   proved require @is_true_of(program), @state.line < program.size, @moves == 0
   claim @is_true_of(program)
-  claim result.is_true_of(program, @state)
+  claim result.is_true_of(program, @state, @largest)
   claim @has_kept_to(budget, result)
 
   early = @run_and_fence(program, min(budget, early_moves), on_leap)
@@ -102,10 +132,15 @@ fn Runner.decide(edit self, program: Program, budget: Count, on_leap: fn(Leap)) 
   @run_and_fence(program, budget, on_leap)
 }
 
-fn Runner.run_and_fence(edit self, program: Program, moves: Count, on_leap: fn(Leap)) -> Verdict {
+fn Runner.run_and_fence(
+  edit self,
+  program: Program,
+  moves: Count,
+  on_leap: fn(Leap<N>),
+) -> Verdict<N> {
   proved require @is_true_of(program), @state.line < program.size
   claim @is_true_of(program)
-  claim result.is_true_of(program, @state)
+  claim result.is_true_of(program, @state, @largest)
   claim if old @moves <= moves { @has_kept_to(moves, result) }
 
   verdict = @run_until(program, moves, on_leap)
@@ -121,10 +156,15 @@ fn Runner.run_and_fence(edit self, program: Program, moves: Count, on_leap: fn(L
 }
 
 // Goes on until the run is settled or has made that many moves in all. It tries no fence.
-pub fn Runner.run_until(edit self, program: Program, moves: Count, on_leap: fn(Leap)) -> Verdict {
+pub fn Runner.run_until(
+  edit self,
+  program: Program,
+  moves: Count,
+  on_leap: fn(Leap<N>),
+) -> Verdict<N> {
   proved require @is_true_of(program), @state.line < program.size
   claim @is_true_of(program)
-  claim result.is_true_of(program, @state)
+  claim result.is_true_of(program, @state, @largest)
   claim if old @moves <= moves { @has_kept_to(moves, result) }
 
   // Every move is counted, so the budget limits the work and not just the count.
@@ -141,16 +181,16 @@ pub fn Runner.run_until(edit self, program: Program, moves: Count, on_leap: fn(L
 
 // Takes a leap if the trail ends in a loop, and otherwise a step. Returns a verdict if that settles
 // the run.
-fn Runner.move(edit self, program: Program, on_leap: fn(Leap)) -> Verdict? {
+fn Runner.move(edit self, program: Program, on_leap: fn(Leap<N>)) -> Verdict<N>? {
   proved require @is_true_of(program), @state.line < program.size
   claim @is_true_of(program)
   claim if succeeds and result is some(verdict) {
-    verdict is not :undecided(_) and verdict.is_true_of(program, @state)
+    verdict is not :undecided(_) and verdict.is_true_of(program, @state, @largest)
   } else {
     @state.line < program.size
   }
 
-  claim if fails { outgrows(program, Int.max_value()) }
+  claim if fails { outgrows(program, @largest.value()) }
 
   (found, period) = @find_loop(program) else return @step(program)
   :limited(rounds) = found.rounds else {
@@ -167,18 +207,21 @@ fn Runner.move(edit self, program: Program, on_leap: fn(Leap)) -> Verdict? {
 fn Runner.leap(
   edit self,
   program: ProofOnly<Program>,
-  pattern: Pattern,
-  rounds: Int,
+  pattern: Pattern<N>,
+  rounds: N,
   period: Size,
-) -> Leap {
+) -> Leap<N> {
   proved require @is_true_of(program), 0 < 2 * period <= @trail.moves.size, pattern.holds(program)
-  proved require pattern.can_leap(@trail.moves[@trail.moves.size - 2 * period].before, rounds)
+  proved require pattern.can_leap(
+    @trail.moves[@trail.moves.size - 2 * period].before,
+    rounds.value(),
+  )
   claim terminates
   claim @is_true_of(program)
   claim if succeeds {
     result.is_true_of(program) and @state == result.after and @state.line < program.size
   } else {
-    @state == old @state and outgrows(program, Int.max_value())
+    @state == old @state and outgrows(program, @largest.value())
   }
 
   seen = @trail.moves.last_items(2 * period)
@@ -186,18 +229,18 @@ fn Runner.leap(
   inner_depth = seen.max_by(move => move.depth)?.depth else 0
   depth = inner_depth.checked_add(1) else panic("each level of nesting took a move")
 
-  spec steps = pattern.end(snapshot(before), rounds).steps - before.steps
-  proof loops.runs_to_end(program, pattern, before, rounds)
-  proof meaning.outgrows_from(program, before, steps, Int.max_value())
-  proof meaning.after_both(program, meaning.start(), before.steps, steps)
-  (stretch, after) = pattern.leap(program, before, rounds, Int.max_value())
+  spec steps = pattern.end(snapshot(before), rounds.value()).steps - before.steps.value()
+  proof loops.runs_to_end(program, pattern, before, rounds.value())
+  proof meaning.outgrows_from(program, before, steps, @largest.value())
+  proof meaning.after_both(program, meaning.start(), before.steps.value(), steps)
+  (stretch, after) = pattern.leap(program, before, rounds, @largest)
   @state = after
   @trail.fold(2 * period, Move { before, leap: stretch, depth }, stretch.round)
   Leap { pattern, rounds, depth, before, after }
 }
 
 // Returns the shortest loop that the trail ends in, and the number of moves in its round.
-fn Runner.find_loop(self, program: Program) -> (Loop, Size)? {
+fn Runner.find_loop(self, program: Program) -> (Loop<N>, Size)? {
   proved require @is_true_of(program)
   claim if result is some((found, period)) {
     0 < 2 * period <= @trail.moves.size
@@ -218,21 +261,21 @@ fn Runner.find_loop(self, program: Program) -> (Loop, Size)? {
   }
 }
 
-fn Runner.step(edit self, program: Program) -> Verdict? {
+fn Runner.step(edit self, program: Program) -> Verdict<N>? {
   proved require @is_true_of(program), @state.line < program.size
   claim @is_true_of(program)
   claim if succeeds and result is some(verdict) {
-    verdict is not :undecided(_) and verdict.is_true_of(program, @state)
+    verdict is not :undecided(_) and verdict.is_true_of(program, @state, @largest)
   } else {
     @state.line < program.size
   }
 
-  claim if fails { outgrows(program, Int.max_value()) }
+  claim if fails { outgrows(program, @largest.value()) }
   claim terminates
 
-  proof meaning.outgrows_from(program, @state, 1, Int.max_value())
+  proof meaning.outgrows_from(program, @state, 1, @largest.value())
   exit = @state.next_exit(program)
   @trail.add_step(@state, exit)
-  @state.step(program, Int.max_value())
+  @state.step(program, @largest)
   if @state.has_stopped(program) { :stops(exit) } else { none }
 }

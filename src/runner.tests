@@ -143,13 +143,122 @@ test "every leap and every verdict agrees with single steps" (seed: u64) {
 test "no program makes the runner panic, however large its amounts" (seed: u64) {
   var rng = random.new(seed), runner = Runner.new()
   for _ in 0..10 {
-    var program = plain.random_program(edit rng)
-    for edit instruction in program {
-      if instruction is :add(counter, _, next) and rng.below(2) == 0 {
-        instruction = :add(counter, Int.max_value() >> rng.below(63), next)
+    program = plain.random_large_program(edit rng)
+    expect runner.run(program, 300, _ => {}).moves <= 300
+  }
+}
+
+fn wide_outcome_of(text: Str, digits: Digits, budget: Count = 10_000) -> Outcome<Integer> {
+  var runner = wide_runner(digits)
+  runner.run(notation.parse(text), budget, _ => {})
+}
+
+const quintillion = 1_000_000_000_000_000_000
+
+test "a leap may take a counter to 10^N - 1, and otherwise the run ends before it" {
+  // The loop adds 9 * 10^18 to what a starts with.
+  rest = "b+9C b-D. a+{quintillion}C"
+  fitting = wide_outcome_of("a+{quintillion - 1}B {rest}", 19)
+  expect fitting.verdict is :stops(_) and fitting.state.counters[0].decimal() == "9".repeat(19)
+
+  over = wide_outcome_of("a+{quintillion}B {rest}", 19)
+  expect over.verdict == :undecided(:number_size)
+  expect over.state == plain.run_wide(notation.parse("a+{quintillion}B {rest}"), 6)
+}
+
+test "the step count may reach 10^N - 1, and one more is undecided" {
+  half = 5 * quintillion
+  fitting = wide_outcome_of("a+{half}B a+{half - 4}C a-C.", 19)
+  expect fitting.verdict is :stops(_) and fitting.state.steps.decimal() == "9".repeat(19)
+  expect wide_outcome_of("a+{half}B a+{half - each(2, 3)}C a-C.", 19).verdict
+    == :undecided(:number_size)
+}
+
+test "a number that only arises inside a leap doesn't count against the digits" {
+  // Each round adds 3 to a and takes 2, so in the last one it's 2 over.
+  half = 5 * quintillion
+  outcome = wide_outcome_of("a+{half}B a+{half - 11}C b+10D b-E. a+3F a-G. a-D.", 19)
+  expect outcome.verdict is :stops(_) and outcome.state.counters[0].decimal() == "9".repeat(19)
+}
+
+// This leaves 10^36 in a after 2 * 10^18 + 2 steps, and goes to line D.
+const loading = "b+{quintillion}B b-CD a+{quintillion}B"
+
+test "a sliding loop is leapt though it has more than 2^63 rounds" {
+  // This adds up the numbers to 10^36.
+  outcome = wide_outcome_of("{loading} a-EG b+1F c+1D b-HI a+1G a-D.", 73, budget: 100)
+  n = Integer.from_int(10).pow(36)
+  total = n.mul(n.add_int(1)).shr(1)
+  expect outcome.verdict is :stops(_) and outcome.state.counters[2] == total
+  expect outcome.state.steps == total.mul_int(5).add(n.mul_int(3)).add_int(2 * quintillion + 5)
+}
+
+test "loops inside loops are leapt as one past 64 bits" {
+  n = quintillion
+  outcome = wide_outcome_of("a+{n}B a-C. b+{n}D b-EB c+{n}F c-GD d+1F", 55, budget: 200)
+  expect outcome.verdict is :stops(_) and outcome.state.counters[3] == Integer.from_int(n).pow(3)
+}
+
+test "a loop that's only reached past 64 bits is proved endless" {
+  // These carry a to b and back, and the last two add 1 to it or double it.
+  expect wide_outcome_of("{loading} a-EF b+1D b-GH a+1F c-.D", 40).verdict
+    is :endless(:endless_loop(:steady(_)))
+  rest = each("a-EF b+1D b-GH a+1F c-.I a+1D", "a-EF b+2D b-GH a+1F c-.D")
+  expect wide_outcome_of("{loading} {rest}", 40).verdict is :endless(:endless_loop(:sliding(_)))
+}
+
+test "a run that outgrows its digits can still be fenced in" {
+  expect wide_outcome_of("{loading} c-.A", 19).verdict is :endless(:fenced(_))
+}
+
+// Runs a program, and also returns its leaps as text, which is the same for both kinds of number.
+fn Runner.history(edit self, program: Program, budget: Count) -> (List<Text>, Outcome<N>) {
+  var events = List<Text>()
+  outcome = @run(program, budget, leap => events.push("{leap}"))
+  (events, outcome)
+}
+
+test "more digits change nothing about a run until it outgrows the fewer" (seed: u64) {
+  var rng = random.new(seed), narrow = Runner.new()
+  digits = 19 + rng.below(40)
+  var wide = wide_runner(digits), wider = wide_runner(digits + 1 + rng.below(40))
+  for _ in 0..5 {
+    program = plain.random_large_program(edit rng)
+    budget = rng.below(300)
+    expect_no_loss(edit narrow, edit wide, program, budget)
+    expect_no_loss(edit wide, edit wider, program, budget)
+  }
+}
+
+fn expect_no_loss<N: Whole>(
+  edit fewer: Runner<N>,
+  edit more: Runner<Integer>,
+  program: Program,
+  budget: Count,
+) {
+  (leaps, outcome) = fewer.history(program, budget)
+  (more_leaps, further) = more.history(program, budget)
+  expect more_leaps.first_items(leaps.size) == leaps and further.moves >= outcome.moves
+  match outcome.verdict {
+    :undecided(:number_size) => {}
+    :endless(:fenced(_)) => expect further.verdict is :endless(_)
+    else => expect "{further}" == "{outcome}" and more_leaps == leaps
+  }
+}
+
+test "with counters past 64 bits, every leap and verdict agrees with single steps" (seed: u64) {
+  var rng = random.new(seed), runner = wide_runner(19 + rng.below(5))
+  for _ in 0..5 {
+    program = plain.random_large_program(edit rng)
+    var states = List<State<Integer>>()
+    outcome = runner.run(program, 300, leap => states.push(leap.after))
+    states.push(outcome.state)
+    for state in states {
+      if state.steps.to_int() is some(steps) and steps <= 2000 {
+        expect state == plain.run_wide(program, steps)
       }
     }
 
-    expect runner.run(program, 300, _ => {}).moves <= 300
+    if outcome.verdict is :endless(_) { expect plain.run_wide(program, 2000).line != machine.stop }
   }
 }

@@ -10,7 +10,7 @@ pub spec fn series_sum(first: Int, growth: Int, count: Int) -> Int {
   (2 * first + (count - 1) * growth) * count / 2
 }
 
-pub trait Whole: Copy + Equal + Owned {
+pub trait Whole: Copy + Equal + Owned + Shown {
   // It's an Int, and so can overflow.
   spec is_narrow() -> Bool
   spec value(self) -> Int
