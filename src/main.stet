@@ -11,7 +11,8 @@ import ./hunter { Plan }
 import ./machine { Amount, Count, Program }
 import ./notation
 import ./report
-import ./runner { Leap, Runner }
+import ./runner { Digits, Leap, Runner, wide_runner }
+import ./whole { Whole }
 
 // Hunts for the tiny counter machine program that runs longest and still stops.
 type Command =
@@ -30,7 +31,9 @@ data HuntOptions {
 
 data RunOptions {
   budget: Count = 10_000_000,  // give up after N moves, each of which is one step or one leap
-  trace: Bool,                 // print every leap
+  // let numbers have up to N digits, from 19 to 10,000, in place of 64 bits
+  digits: Digits? = none,
+  trace: Bool,  // print every leap
 }
 
 Command is cli.Cli
@@ -39,7 +42,7 @@ HuntOptions is cli.Cli {
   gain as "--gain N", budget as "--budget N", list as "--list N"
 }
 
-RunOptions is cli.Cli { budget as "--budget N" }
+RunOptions is cli.Cli { budget as "--budget N", digits as "--digits N" }
 
 fn main() -> u8 {
   command = cli.read<Command>("beaver") catch e { return cli.report(e) }
@@ -92,15 +95,24 @@ fn explain(program: Program, options: RunOptions) {
   require 1 <= program.size <= machine.max_lines
 
   Console.print("{report.listing(program)}\n")
-  var runner = Runner.new(), leaps = 0, longest: Leap? = none
+  match options.digits {
+    none => follow(Runner.new(), program, options)
+    some(digits) => follow(wide_runner(digits), program, options)
+  }
+}
+
+fn follow<N: Whole>(take runner: Runner<N>, program: Program, options: RunOptions) {
+  require 1 <= program.size <= machine.max_lines
+
+  var leaps = 0, longest: Leap<N>? = none
   outcome = runner.run(program, options.budget, leap => {
     leaps += 1
     if options.trace { Console.print("Leap {leaps}: {report.leap_text(leap)}") }
-    if leap.steps() > (longest?.steps() else 0) { longest = leap }
+    if (longest?.steps() else N.from_int(0)).is_below(leap.steps()) { longest = leap }
   })
 
   if options.trace and leaps > 0 { Console.print("") }
-  Console.print(report.verdict(outcome))
+  Console.print(report.verdict(outcome, options.digits))
   if longest is some(leap) {
     moves = outcome.moves.with_commas()
     Console.print("\nThe run took {moves} moves, with {leaps.with_noun("leap", "leaps")}.")

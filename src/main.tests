@@ -112,3 +112,138 @@ test "demo lists the demonstrations, or runs one" with scenarios {
     expect run_command("demo nonsense").exit_code == 2
   })
 }
+
+test "with --digits, a verdict has its numbers in full, and a leap has long ones shortened"
+    with scenarios {
+  expected = """
+      A  a-DB  take 1 from a and go to D, or if it's 0, go to B
+      B  a+7C  add 7 to a and go to C
+      C  b-BD  take 1 from b and go to B, or if it's 0, go to D
+      D  b+7E  add 7 to b and go to E
+      E  c-AF  take 1 from c and go to A, or if it's 0, go to F
+      F  c+7G  add 7 to c and go to G
+      G  a-E.  take 1 from a and go to E, or if it's 0, stop
+
+    It stops after 5,347,940,017,201,576,100,223,727,484,837,567,702,824,945,117,616,991,326,153,537,870,749 steps, with a = 0, b = 9,736,738,618,274,608,660,733,416,888,155,354,241,556,285,947,835,283,120,986,060,797,353, c = 7, d = 0.
+
+    The run took 1,805 moves, with 217 leaps.
+    Longest leap: 476901...002768 (67 digits) steps from step 578925...867978 (66 digits), in 198708...791782 (66 digits) rounds of loops nested 2 deep
+      at E, if a >= 8 and c = 0, a round of 24 steps gives a -8, b +49
+
+    """
+  with_tool(() => {
+    expect run_command("run a-DB a+7C b-BD b+7E c-AF c+7G a-E. --digits 67")
+      == CommandResult { stdout: expected }
+  })
+}
+
+test "a run ends before a leap that would outgrow its digits" with scenarios {
+  expected = """
+      A  a+7B  add 7 to a and go to B
+      B  b-EC  take 1 from b and go to E, or if it's 0, go to C
+      C  b+7D  add 7 to b and go to D
+      D  c-FE  take 1 from c and go to F, or if it's 0, go to E
+      E  c+7B  add 7 to c and go to B
+      F  c-CG  take 1 from c and go to C, or if it's 0, go to G
+      G  a-C.  take 1 from a and go to C, or if it's 0, stop
+
+    It's undecided: its numbers were about to outgrow 29 digits after 26,937,207,668,690,119,788,899,286,253 steps, with a = 0, b = 50,641,950,417,137,425,203,130,658,222, c = 14, d = 0.
+
+    The run took 357 moves, with 40 leaps.
+    Longest leap: 21,703,693,035,916,039,372,770,282,093 steps from step 5,233,514,632,774,080,416,129,004,154, in 7,234,564,345,305,346,457,590,094,031 rounds
+      at C, if c >= 2, a round of 3 steps gives b +7, c -2
+
+    """
+  with_tool(() => {
+    expect run_command("run a+7B b-EC b+7D c-FE c+7B c-CG a-C. --digits 29")
+      == CommandResult { stdout: expected }
+  })
+}
+
+test "a run ends before a step that would outgrow its digits" with scenarios {
+  expected = """
+      A  a+9223372036854775807B  add 9,223,372,036,854,775,807 to a and go to B
+      B  a+776627963145224192C   add 776,627,963,145,224,192 to a and go to C
+      C  a+1.                    add 1 to a and stop
+
+    It's undecided: its numbers were about to outgrow 19 digits after 2 steps, with a = 9,999,999,999,999,999,999, b = 0, c = 0, d = 0.
+
+    """
+  with_tool(() => {
+    expect run_command("run a+9223372036854775807B a+776627963145224192C a+1. --digits 19")
+      == CommandResult { stdout: expected }
+  })
+}
+
+test "one more digit lets that run stop" with scenarios {
+  expected = """
+      A  a+9223372036854775807B  add 9,223,372,036,854,775,807 to a and go to B
+      B  a+776627963145224192C   add 776,627,963,145,224,192 to a and go to C
+      C  a+1.                    add 1 to a and stop
+
+    It stops after 3 steps, with a = 10,000,000,000,000,000,000, b = 0, c = 0, d = 0.
+
+    """
+  with_tool(() => {
+    expect run_command("run a+9223372036854775807B a+776627963145224192C a+1. --digits 20")
+      == CommandResult { stdout: expected }
+  })
+}
+
+test "a sliding loop is leapt past 64 bits" with scenarios {
+  expected = """
+      A  a+1000000000000000000B  add 1,000,000,000,000,000,000 to a and go to B
+      B  a-CE                    take 1 from a and go to C, or if it's 0, go to E
+      C  b+1D                    add 1 to b and go to D
+      D  c+1B                    add 1 to c and go to B
+      E  b-FG                    take 1 from b and go to F, or if it's 0, go to G
+      F  a+1E                    add 1 to a and go to E
+      G  a-B.                    take 1 from a and go to B, or if it's 0, stop
+
+    It stops after 2,500,000,000,000,000,005,500,000,000,000,000,004 steps, with a = 0, b = 0, c = 500,000,000,000,000,000,500,000,000,000,000,000, d = 0.
+
+    The run took 35 moves, with 5 leaps.
+    Longest leap: 2,500,000,000,000,000,005,500,000,000,000,000,000 steps from step 1, in 1,000,000,000,000,000,000 rounds of loops nested 2 deep
+      at B, if a = 1,000,000,000,000,000,000 - k and b = 0, round k (from 0) of 5,000,000,000,000,000,003 - 5k steps gives a -1, c +(1,000,000,000,000,000,000 - k)
+
+    """
+  with_tool(() => {
+    expect run_command("run a+1000000000000000000B a-CE b+1D c+1B b-FG a+1E a-B. --digits 10000")
+      == CommandResult { stdout: expected }
+  })
+}
+
+test "the number of digits has commas" with scenarios {
+  with_tool(() => {
+    // This multiplies a by 10^18, a hundred times.
+    expect run_command(
+      "run c+100B a+1C c-D. a-EF b+1000000000000000000D b-GC a+1F --digits 1000"
+    ).stdout.contains("It's undecided: its numbers were about to outgrow 1,000 digits after ")
+  })
+}
+
+test "an endless loop has its long numbers shortened" with scenarios {
+  // This puts 10^54 in a, and then carries it to and fro.
+  program = "c+3B a+1C c-DH a-EF b+1000000000000000000D b-GC a+1F a-IJ b+1H b-KL a+1J c-.H"
+  with_tool(() => {
+    expect run_command("run {program} --digits 60").stdout.contains(
+      "if a = 100000...000000 (55 digits) and b = 0 and c = 0, "
+        + "a round of 400000...000003 (55 digits) steps changes nothing\n"
+    )
+  })
+}
+
+test "a demonstration gives the same leaps and verdict with --digits" with scenarios {
+  command = "demo {each(Demo.all).name} --trace"
+  with_tool(() => {
+    expect run_command("{command} --digits 19") == run_command(command)
+  })
+}
+
+test "digits that are out of range are refused, by the option's name" with scenarios {
+  command = "{each("run a+7.", "demo square")} --digits {each("18", "10001", "-1", "x")}"
+  with_tool(() => {
+    refusal = run_command(command)
+    expect refusal.exit_code == 2 and refusal.stdout == "" and refusal.stderr.contains("--digits")
+  })
+}

@@ -5,8 +5,10 @@ import ./hunt { Tally }
 import ./loops { Pattern }
 import ./machine { Counters, Instruction, Line, Program, counter_count }
 import ./notation { counter_name, line_name }
-import ./runner { Leap, Limit, Outcome, Proof }
+import ./numerals { in_brief, in_full }
+import ./runner { Digits, Leap, Limit, Outcome, Proof }
 import ./slide { Lane, Linear }
+import ./whole { Whole }
 
 // Returns a row for each line, as it's written and in words.
 pub fn listing(program: Program) -> Text {
@@ -34,16 +36,17 @@ fn jump(line: Line) -> Text {
   if line == machine.stop { "stop" } else { "go to {line_name(line)}" }
 }
 
-pub fn verdict(outcome: Outcome) -> Text {
-  position = "{steps(outcome.state.steps)}, with {counters(outcome.state.counters)}"
+pub fn verdict<N: Whole>(outcome: Outcome<N>, digits: Digits?) -> Text {
+  count = outcome.state.steps
+  position = "{in_full(count)} {step_noun(count)}, with {counters(outcome.state.counters)}"
   match outcome.verdict {
     :stops(_) => "It stops after {position}."
     :endless(proof) => "It never stops: {proof_text(proof)}"
-    :undecided(limit) => "It's undecided: {limit_text(limit)} after {position}."
+    :undecided(limit) => "It's undecided: {limit_text(limit, digits)} after {position}."
   }
 }
 
-fn proof_text(proof: Proof) -> Text {
+fn proof_text<N: Whole>(proof: Proof<N>) -> Text {
   match proof {
     :no_stop => "none of its jumps is a stop."
     :endless_loop(pattern) =>
@@ -59,9 +62,12 @@ fn fence_text(found: Fence) -> Text {
     + "  A state is a line and the counters, with values from {grain.exact_below} up taken {large}."
 }
 
-table limit_text(limit: Limit) -> Str {
-  :budget      => "the budget ran out"
-  :number_size => "its numbers were about to outgrow 64 bits"
+fn limit_text(limit: Limit, digits: Digits?) -> Text {
+  room = if digits is some(count) { "{count.with_commas()} digits" } else { "64 bits" }
+  match limit {
+    :budget => "the budget ran out"
+    :number_size => "its numbers were about to outgrow {room}"
+  }
 }
 
 // Returns a row for each length, and one for them all.
@@ -94,7 +100,7 @@ pub fn holdouts(tally: Tally) -> Text {
   var text = "Undecided: {tally.undecided.with_noun("candidate", "candidates")}. "
   text += "One of those, or a program that extends one, may yet run longer and stop."
   for holdout in tally.holdouts {
-    text += "\n  {notation.format(holdout.program)}  ({limit_text(holdout.limit)})"
+    text += "\n  {notation.format(holdout.program)}  ({limit_text(holdout.limit, none)})"
   }
 
   unlisted = tally.undecided - tally.holdouts.size
@@ -105,13 +111,13 @@ pub fn holdouts(tally: Tally) -> Text {
   text
 }
 
-pub fn leap_text(leap: Leap) -> Text {
+pub fn leap_text<N: Whole>(leap: Leap<N>) -> Text {
   nesting = if leap.depth > 1 { " of loops nested {leap.depth} deep" } else { "" }
-  span = "{steps(leap.steps())} from step {leap.before.steps.with_commas()}"
-  "{span}, in {leap.rounds.with_commas()} rounds{nesting}\n{pattern_text(leap.pattern)}"
+  span = "{steps(leap.steps())} from step {in_brief(leap.before.steps)}"
+  "{span}, in {in_brief(leap.rounds)} rounds{nesting}\n{pattern_text(leap.pattern)}"
 }
 
-fn pattern_text(pattern: Pattern) -> Text {
+fn pattern_text<N: Whole>(pattern: Pattern<N>) -> Text {
   match pattern {
     :steady(round) => {
       lanes = round.effects.map(effect => Lane {
@@ -125,33 +131,33 @@ fn pattern_text(pattern: Pattern) -> Text {
     :sliding(found) => {
       round = found.round
       text = round_text(round.from, round.lanes, "round k (from 0) of {linear(round.steps)} steps")
-      if found.ratio == 1 { return text }
-      "{text},\n  which leads to round {linear(Linear { first: 1, growth: found.ratio })}"
+      if found.ratio.equals(N.from_int(1)) { return text }
+      "{text},\n  which leads to round {linear(Linear { first: N.from_int(1), growth: found.ratio })}"
     }
   }
 }
 
-fn round_text(line: Line, lanes: [Lane], round: Str) -> Text {
+fn round_text<N: Whole>(line: Line, lanes: [Lane<N>], round: Str) -> Text {
   require lanes.size == counter_count
 
   conditions = each_counter(lanes, (name, lane) => {
     if lane.is_exact { return "{name} = {linear(lane.needs)}" }
-    if lane.needs == Linear {} { none } else { "{name} >= {linear(lane.needs)}" }
+    if lane.needs.is_always(0) { none } else { "{name} >= {linear(lane.needs)}" }
   })
 
   changes = each_counter(lanes, (name, lane) => {
-    if lane.change.growth != 0 { return "{name} +({linear(lane.change)})" }
-    if lane.change.first == 0 { none } else { "{name} {signed(lane.change.first)}" }
+    if not lane.change.growth.is_zero() { return "{name} +({linear(lane.change)})" }
+    if lane.change.first.is_zero() { none } else { "{name} {signed(lane.change.first)}" }
   })
 
   "  at {line_name(line)}, {condition_text(conditions)}, {round} {change_text(changes)}"
 }
 
-fn linear(value: Linear) -> Text {
-  first = value.first.with_commas()
-  if value.growth == 0 { return first }
-  sign = if value.growth > 0 { "+" } else { "-" }
-  factor = value.growth.with_commas().trim_prefix("-")
+fn linear<N: Whole>(value: Linear<N>) -> Text {
+  first = in_brief(value.first)
+  if value.growth.is_zero() { return first }
+  sign = if value.growth.is_positive() { "+" } else { "-" }
+  factor = in_brief(value.growth).trim_prefix("-")
   "{first} {sign} {if factor == "1" { "" } else { factor }}k"
 }
 
@@ -174,12 +180,16 @@ fn change_text(changes: [Text]) -> Text {
   if changes.is_empty() { "changes nothing" } else { "gives {changes.join(", ")}" }
 }
 
-fn signed(n: Int) -> Text {
-  if n > 0 { "+{n.with_commas()}" } else { n.with_commas() }
+fn signed(n: any Whole) -> Text {
+  if n.is_positive() { "+{in_brief(n)}" } else { in_brief(n) }
 }
 
-fn steps(count: Int) -> Text { count.with_noun("step", "steps") }
+fn steps(count: any Whole) -> Text { "{in_brief(count)} {step_noun(count)}" }
 
-fn counters(values: Counters) -> Text {
-  each_counter(values, (name, value) => "{name} = {value.with_commas()}").join(", ")
+fn step_noun(count: any Whole) -> Str {
+  if count.to_int() == 1 { "step" } else { "steps" }
+}
+
+fn counters<N: Whole>(values: Counters<N>) -> Text {
+  each_counter(values, (name, value) => "{name} = {in_full(value)}").join(", ")
 }

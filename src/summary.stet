@@ -158,7 +158,7 @@ pub fn Summary.then(self, next: Summary<N>) -> Summary<N>? {
   claim if succeeds and result is some(both) { both.joins(self, next) }
 
   if @to != next.from { return none }
-  var effects = @effects
+  var effects = copy @effects
   for i in 0..counter_count { effects[i] = try @effects[i].then(next.effects[i]) }
   Summary { from: @from, to: next.to, effects, steps: @steps.plus(next.steps) }
 }
