@@ -1,4 +1,5 @@
 // Collects the verdicts on the candidates of one length, in any order, with the same result.
+import big { Integer }
 import ./checked
 import ./candidates { Candidate }
 import ./ledger { Entry, are_counts, is_program_of, stop_within }
@@ -6,6 +7,7 @@ import ./machine { Count, Program }
 import ./meaning { stops_after }
 import ./order { Rank }
 import ./runner { Limit }
+import ./whole { Whole }
 
 pub data Holdout { program: Candidate, limit: Limit }
 
@@ -18,41 +20,42 @@ pub type Findings {
   pub readonly stopping: Count = 0,
   pub readonly endless: Count = 0,
   pub readonly undecided: Count = 0,
-  pub readonly most_steps: Count = 0,
+  pub readonly most_steps: Integer = Integer.from_int(0),
   leader: Leader? = none,
   holdouts: List<RankedHoldout> = [],
   pub readonly judged: ProofOnly<List<Entry>> = proof_only([]),
 }
   claim are_counts(@judged, @stopping, @endless, @undecided)
-  claim stop_within(@judged, @most_steps)
-  claim @leader is not none or @most_steps == 0
+  claim stop_within(@judged, @most_steps.value()) and @most_steps.value() >= 0
+  claim @leader is not none or @most_steps.value() == 0
 
 // Its entries are true, its leader stops after the most steps, and all are programs of this kind.
 pub spec fn Findings.are_true_for(self, lines: Int, gain: Int) -> Bool {
   (every entry in @judged { entry.is_true_for(lines, gain) })
     and if @leader is some(leader) {
-      stops_after(leader.program, @most_steps) and is_program_of(leader.program, lines, gain)
+      stops_after(leader.program, @most_steps.value())
+        and is_program_of(leader.program, lines, gain)
     }
 }
 
 pub fn Findings.new(listed: Count) -> Findings { Findings { listed } }
 
 // Makes a program that stops the leader, if it's slower, or as slow and earlier in the order.
-pub fn Findings.challenge(edit self, program: Program, steps: Count, take rank: Rank) {
-  claim @most_steps == max(old @most_steps, steps)
+pub fn Findings.challenge(edit self, program: Program, steps: Integer, take rank: Rank) {
+  claim @most_steps.value() == max((old @most_steps).value(), steps.value())
 
-  if steps < @most_steps { return }
-  if steps == @most_steps and @leader is some(holder) and holder.rank < rank { return }
+  if steps.is_below(@most_steps) { return }
+  if steps.equals(@most_steps) and @leader is some(holder) and holder.rank < rank { return }
   @most_steps = steps
   @leader = Leader { rank, program }
 }
 
 // If the program might be the slowest, it has to have challenged the leader first.
-pub inline fn Findings.add_stopping(edit self, program: ProofOnly<Program>, steps: Count) {
-  proved require steps <= @most_steps
+pub inline fn Findings.add_stopping(edit self, program: ProofOnly<Program>, steps: any Whole) {
+  proved require steps.value() <= @most_steps.value()
 
   @stopping = checked.count(@stopping, 1)
-  @judged = proof_only(@judged + [Entry { candidate: program, fate: :stops(steps) }])
+  @judged = proof_only(@judged + [Entry { candidate: program, fate: :stops(steps.value()) }])
 }
 
 pub inline fn Findings.add_endless(edit self, count: Count, entries: ProofOnly<[Entry]>) {

@@ -6,11 +6,12 @@ fn program_for(rank: u8) -> Candidate { notation.parse("a+{Int(rank) + 1}.") }
 test "the result doesn't depend on how the work was ordered or shared" (
   entries: List<(u8, Bool, Bool)>,
   listed: u8,
+  bits: u8,
 ) {
   var left = Findings.new(listed % 4), right = Findings.new(listed % 4)
   for (rank, is_slow, goes_left) in entries {
     edit found = if goes_left { left } else { right }
-    found.challenge(program_for(rank), 1 + Int(is_slow), [rank])
+    found.challenge(program_for(rank), Integer.from_int(1).shl(bits).add_int(Int(is_slow)), [rank])
     found.add_undecided(program_for(rank), :budget, [rank])
   }
 

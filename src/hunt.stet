@@ -1,6 +1,7 @@
 // Runs every candidate, on all cores, and keeps count of the verdicts.
 part promises, proofs/hunt
 
+import big { Integer }
 import parallel
 import ./checked
 import ./candidates { Candidate, Length, Space }
@@ -13,13 +14,14 @@ import ./meaning { Number, never_stops, start, stops_after }
 import ./order { Order }
 import ./runner { Runner }
 import ./sweeper { Sweeper }
+import ./whole { Whole }
 
 // Returns how many jobs to split a search into. The results don't depend on it. A small job leaves
 // its batches part empty, so a short hunt has few.
 fn job_count(length: Length) -> Size { 1 << (2 * length - 7).clamp(0, 10) }
 
-pub type Champion { pub readonly program: Candidate, pub readonly steps: Count }
-  claim stops_after(@program, @steps)
+pub type Champion { pub readonly program: Candidate, pub readonly steps: Integer }
+  claim stops_after(@program, @steps.value())
 
 // The results for the candidates of one length.
 pub data Tally {
@@ -36,7 +38,7 @@ pub data Tally {
 pub spec fn Tally.is_true(self) -> Bool {
   (every entry in @judged { entry.is_true() })
     and are_counts(@judged, @stopping, @endless, @undecided)
-    and stop_within(@judged, @champion?.steps else 0)
+    and stop_within(@judged, @champion?.steps.value() else 0)
 }
 
 // Its candidates and its champion have just this many lines, whose adds give this gain.
@@ -85,11 +87,12 @@ fn Tally.new(take found: Findings, budget: Count) -> Tally {
   if found.slowest() is some(program) {
     var runner = Runner.new()
     outcome = runner.run(program, budget, _ => {})
-    if outcome.verdict is not :stops(_) or outcome.state.steps != found.most_steps {
+    steps = Integer.from_int(outcome.state.steps)
+    if outcome.verdict is not :stops(_) or not steps.equals(found.most_steps) {
       panic("the hunt and the runner agree on every candidate")
     }
 
-    tally.challenge(program, outcome.state.steps)
+    tally.challenge(program, steps)
   }
 
   tally.holdouts = found.into_holdouts()
@@ -97,10 +100,10 @@ fn Tally.new(take found: Findings, budget: Count) -> Tally {
 }
 
 // In a tie, the champion keeps its title.
-fn Tally.challenge(edit self, program: Program, steps: Count) {
-  proved require stops_after(program, steps)
+fn Tally.challenge(edit self, program: Program, steps: Integer) {
+  proved require stops_after(program, steps.value())
 
-  if @champion is some(holder) and holder.steps >= steps { return }
+  if @champion is some(holder) and not holder.steps.is_below(steps) { return }
   @champion = Champion { program, steps }
 }
 

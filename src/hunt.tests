@@ -8,7 +8,9 @@ fn plan_for(length: Int, gain: Int, budget: Count = 1000) -> Plan {
   Plan { space: Space { length, gain }, budget, listed: 3 }
 }
 
-fn longest_runs(tallies: [Tally]) -> List<Int?> { tallies.map(tally => tally.champion?.steps) }
+fn longest_runs(tallies: [Tally]) -> List<Int?> {
+  tallies.map(tally => tally.champion?.steps.to_int())
+}
 
 // With a gain of 1 this is Minsky's register machine, for which these numbers are known.
 test "it finds the busy beavers of the classic register machine" {
@@ -17,7 +19,7 @@ test "it finds the busy beavers of the classic register machine" {
 
 test "it decides every program of up to five lines" {
   sum = total(hunt(plan_for(5, 7)), 3)
-  expect sum.undecided == 0 and sum.champion?.steps == 33_567_114
+  expect sum.undecided == 0 and sum.champion?.steps.to_int() == 33_567_114
 }
 
 test "its counts and champions are those that single steps give" {
@@ -46,20 +48,20 @@ test "its counts and champions are those that single steps give" {
   for tally in tallies {
     champion = tally.champion else panic("every length has a program that stops")
     end = plain.run(champion.program, State {}, 3000)
-    expect end.line == machine.stop and end.steps == champion.steps
+    expect end.line == machine.stop and end.steps == champion.steps.to_int()
   }
 }
 
 test "a small budget leaves programs undecided, and they can't be champion" {
   sum = total(hunt(plan_for(3, 7, budget: 2)), 3)
-  expect sum.champion?.steps == 2 and sum.undecided > 3
+  expect sum.champion?.steps.to_int() == 2 and sum.undecided > 3
   expect sum.holdouts.map(holdout => holdout.limit) == [:budget, :budget, :budget]
   expect total(hunt(plan_for(3, 7, budget: 0)), 3).champion is none
 }
 
 test "in a tie the shorter program is champion" {
-  short = Champion { program: notation.parse("a+3B a-B."), steps: 5 }
-  long = Champion { program: notation.parse("a+2B a-BC a+2."), steps: 5 }
+  short = Champion { program: notation.parse("a+3B a-B."), steps: Integer.from_int(5) }
+  long = Champion { program: notation.parse("a+2B a-BC a+2."), steps: Integer.from_int(5) }
   expect total([Tally { champion: short }, Tally { champion: long }], 0).champion == short
 }
 

@@ -1,4 +1,5 @@
 // Walks the tree of candidates, and has each one judged.
+import big { Integer }
 import ./candidates { Candidate, Space }
 import ./findings { Findings }
 import ./judge { Judge }
@@ -7,6 +8,7 @@ import ./machine { Count, Exit, Program, State }
 import ./meaning { after, is_reached, start, stops_after, stops_at }
 import ./order { Choices, Order }
 import ./runner { Limit }
+import ./whole { Whole }
 
 // `listed` is how many of each length's undecided programs to keep.
 pub data Plan { space: Space, budget: Count, listed: Count }
@@ -217,7 +219,10 @@ fn Hunter.examine(edit self, take program: Candidate, choices: [u8]) -> Parent? 
 
   match @judge.rule(program) {
     :stops(exit, end) => {
-      if @may_lead(program.size, end.steps) { @challenge(program, end.steps, choices) }
+      if @may_lead(program.size, end.steps) {
+        @challenge(program, Integer.from_int(end.steps), choices)
+      }
+
       @add_stopping(program.size, proof_only(program), end.steps)
       proof ledger.splits_share(@plan.space, program, exit, end.steps)
       return Parent { program, choices, exit, end }
@@ -232,12 +237,12 @@ fn Hunter.examine(edit self, take program: Candidate, choices: [u8]) -> Parent? 
 
 // Returns true if no candidate with this many lines has yet taken more steps.
 pub inline fn Hunter.may_lead(self, lines: Size, steps: Count) -> Bool {
-  steps >= @found[lines - 1].most_steps
+  @found[lines - 1].most_steps.to_int() is some(most) and steps >= most
 }
 
-pub fn Hunter.challenge(edit self, program: Program, steps: Count, choices: [u8]) {
-  proved require @plan.space.has(program), stops_after(program, steps)
-  claim steps <= @found[program.size - 1].most_steps
+pub fn Hunter.challenge(edit self, program: Program, steps: Integer, choices: [u8]) {
+  proved require @plan.space.has(program), stops_after(program, steps.value())
+  claim steps.value() <= @found[program.size - 1].most_steps.value()
   claim every other: Candidate { @share(other) == (old self).share(other) }
 
   @found[program.size - 1].challenge(program, steps, @order.rank(choices))
@@ -248,14 +253,16 @@ pub inline fn Hunter.add_stopping(
   edit self,
   lines: Size,
   program: ProofOnly<Program>,
-  steps: Count,
+  steps: any Whole,
 ) {
-  proved require @plan.space.has(program), program.size == lines, stops_after(program, steps)
-  proved require steps <= @found[lines - 1].most_steps
+  proved require @plan.space.has(program),
+    program.size == lines,
+    stops_after(program, steps.value())
+  proved require steps.value() <= @found[lines - 1].most_steps.value()
   claim every other: Candidate {
     @share(other)
       == (old self).share(other)
-        + Int(Entry { candidate: program, fate: :stops(steps) }.stands_for(other))
+        + Int(Entry { candidate: program, fate: :stops(steps.value()) }.stands_for(other))
   }
 
   @found[lines - 1].add_stopping(program, steps)

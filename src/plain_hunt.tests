@@ -1,4 +1,5 @@
 // What the hunt is compared with: one that runs each candidate from its start, one at a time.
+import big { Integer }
 import ./candidates { Candidate }
 import ./findings { Holdout }
 import ./hunt { Tally }
@@ -14,7 +15,7 @@ pub data Results {
   stopping: Int = 0,
   endless: Int = 0,
   undecided: Int = 0,
-  champion: (Candidate, Int)? = none,
+  champion: (Candidate, Integer)? = none,
   holdouts: List<Holdout> = [],
 }
 
@@ -23,7 +24,7 @@ pub fn results(tallies: [Tally]) -> List<Results> {
     stopping: tally.stopping,
     endless: tally.endless,
     undecided: tally.undecided,
-    champion: tally.champion.map(champion => (copy champion.program, Int(champion.steps))),
+    champion: tally.champion.map(champion => (copy champion.program, copy champion.steps)),
     holdouts: tally.holdouts,
   })
 }
@@ -60,8 +61,11 @@ fn Hunter.examine(edit self, program: Candidate, edit waiting: List<Candidate>) 
   match outcome.verdict {
     :stops(exit) => {
       found.stopping += 1
-      steps = Int(outcome.state.steps)
-      if steps > (found.champion?.1 else 0) { found.champion = (program, steps) }
+      steps = Integer.from_int(outcome.state.steps)
+      if steps.compare(found.champion?.1 else Integer.from_int(0)) > 0 {
+        found.champion = (program, steps)
+      }
+
       waiting.append(@plan.space.extensions(program, exit))
     }
     :endless(_) => found.endless += 1

@@ -29,7 +29,7 @@ pub proof fn repeats_no_program(space: Space, total: Tally, one: Int, other: Int
 // that was counted as undecided. So if there are none, the champion is the slowest of all.
 pub proof fn overlooks_no_champion(space: Space, total: Tally, program: Candidate, steps: Number) {
   require total.accounts_for(space), space.has(program), stops_after(program, steps.value)
-  require steps.value > (total.champion?.steps else 0)
+  require steps.value > (total.champion?.steps.value() else 0)
 
   claim total.undecided > 0
   claim any entry in total.judged {

@@ -78,7 +78,7 @@ pub fn tally_table(tallies: [Tally]) -> Text {
   for index, tally in tallies {
     var row = tally_row("{index + 1}", tally)
     if tally.champion is some(champion) {
-      row.extend([champion.steps.with_commas(), notation.format(champion.program)])
+      row.extend([in_brief(champion.steps), notation.format(champion.program)])
     }
 
     rows.push(row)

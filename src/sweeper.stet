@@ -10,6 +10,7 @@
 // says how it changes the share of any `other` program, as src/ledger.stet defines it.
 part bit_sets, proofs/sweeper
 
+import big { Integer }
 import masks
 import ./batch { Batch }
 import ./candidates { Candidate, Space }
@@ -305,12 +306,16 @@ inline fn Sweeper.stop(edit self, run: Run) {
 
 fn Sweeper.challenge(edit self, run: Run) {
   proved require run.is_in(@space()), meaning.stops_after(run.code(@space().gain), run.steps() + 1)
-  claim run.steps() + 1 <= @hunter.found[run.size() - 1].most_steps
+  claim run.steps() + 1 <= @hunter.found[run.size() - 1].most_steps.value()
   claim every other: Candidate {
     if @space().has(other) { @share(other) == (old self).share(other) }
   }
 
-  @hunter.challenge(run.program(@space().gain), run.steps() + 1, run.choice_list())
+  @hunter.challenge(
+    run.program(@space().gain),
+    Integer.from_int(run.steps() + 1),
+    run.choice_list(),
+  )
 }
 
 // Starts each extension of a run that's waiting at a stop.

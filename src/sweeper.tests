@@ -46,7 +46,7 @@ fn expect_plain_results(plan: Plan, parent: Parent) {
     stopping: found.stopping,
     endless: found.endless,
     undecided: found.undecided,
-    champion: found.slowest().map(program => (copy program, Int(found.most_steps))),
+    champion: found.slowest().map(program => (copy program, copy found.most_steps)),
     holdouts: found.into_holdouts(),
   })
 
