@@ -12,7 +12,7 @@ import ./likeness { begins_like, is_renaming }
 import ./machine { Count, Program }
 import ./meaning { Number, never_stops, start, stops_after }
 import ./order { Order }
-import ./runner { Runner }
+import ./runner { Runner, wide_runner }
 import ./sweeper { Sweeper }
 import ./whole { Whole }
 
@@ -68,7 +68,7 @@ pub fn Tally.candidates(self) -> Int {
 }
 
 // The slowest program is run again, as the report will run it, to see that it's within the budget.
-fn Tally.new(take found: Findings, budget: Count) -> Tally {
+fn Tally.new(take found: Findings, plan: Plan) -> Tally {
   proved require if found.slowest() is some(program) { 1 <= program.size <= machine.max_lines }
   claim result.judged == found.judged
   claim every lines: Int {
@@ -85,18 +85,30 @@ fn Tally.new(take found: Findings, budget: Count) -> Tally {
   }
 
   if found.slowest() is some(program) {
-    var runner = Runner.new()
-    outcome = runner.run(program, budget, _ => {})
-    steps = Integer.from_int(outcome.state.steps)
-    if outcome.verdict is not :stops(_) or not steps.equals(found.most_steps) {
-      panic("the hunt and the runner agree on every candidate")
+    is_confirmed = match plan.digits {
+      none => sees_stop(Runner.new(), program, plan.budget, found.most_steps)
+      some(digits) => sees_stop(wide_runner(digits), program, plan.budget, found.most_steps)
     }
 
-    tally.challenge(program, steps)
+    if not is_confirmed { panic("the hunt and the runner agree on every candidate") }
+    tally.challenge(program, found.most_steps)
   }
 
   tally.holdouts = found.into_holdouts()
   tally
+}
+
+fn sees_stop<N: Whole>(
+  take runner: Runner<N>,
+  program: Program,
+  budget: Count,
+  steps: Integer,
+) -> Bool {
+  require 1 <= program.size <= machine.max_lines
+  claim if result { stops_after(program, steps.value()) }
+
+  outcome = runner.run(program, budget, _ => {})
+  outcome.verdict is :stops(_) and outcome.state.steps.widened().equals(steps)
 }
 
 // In a tie, the champion keeps its title.
@@ -176,7 +188,7 @@ fn hunt_in_jobs(plan: Plan, jobs: Size) -> List<Tally> {
     }
   }
 
-  tallies = found.map(each => Tally.new(each, plan.budget))
+  tallies = found.map(each => Tally.new(each, plan))
   prove every other: Candidate {
     tallies.sum(tally => share(tally.judged, other)) == share_found(found, other)
   } by {

@@ -81,3 +81,26 @@ test "it lists the same undecided programs as the plain hunt, and breaks ties in
   (gain, budget) = each((1, 12), (7, 10_000), (5000, 10_000))
   expect_plain_results(Plan { space: Space { length: 5, gain }, budget, listed: 1_000_000 })
 }
+
+test "with digits, it gives the plain hunt's results at any gain and budget" {
+  set_time_limit(120s)
+  space = Space { length: 4, gain: each(7, 1 << 40, Int.max_value()) }
+  (budget, digits) = (each(3, 11, 40, 10_000), each(19, 20, 40, 10_000))
+  expect_plain_results(Plan { space, budget, listed: 1_000_000, digits })
+}
+
+test "with digits, it orders ties and undecided programs as the plain hunt does" {
+  set_time_limit(120s)
+  (gain, budget, digits) = each((Int.max_value(), 30, 38), (1 << 40, 10_000, 100))
+  expect_plain_results(Plan { space: Space { length: 5, gain }, budget, listed: 1_000_000, digits })
+}
+
+test "past 64 bits, one more step takes the title, and a tie doesn't" {
+  (most, extra) = (Int.max_value(), each(-1, 0, 1))
+  steps = Integer.from_int(most).mul_int(2).add_int(1)
+  short = Champion { program: notation.parse("a+{most}B a+{most - 2}C a-C."), steps }
+  program = notation.parse("a+{most}B a+{most - 3 + extra}C a-CD a+1.")
+  long = Champion { program, steps: steps.add_int(extra) }
+  expect total([Tally { champion: short }, Tally { champion: long }], 0).champion
+    == if extra > 0 { long } else { short }
+}

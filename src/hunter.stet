@@ -2,24 +2,23 @@
 import big { Integer }
 import ./candidates { Candidate, Space }
 import ./findings { Findings }
-import ./judge { Judge }
+import ./judge { End, Judge }
 import ./ledger { Entry, share, tree_share }
 import ./machine { Count, Exit, Program, State }
 import ./meaning { after, is_reached, start, stops_after, stops_at }
 import ./order { Choices, Order }
-import ./runner { Limit }
+import ./runner { Digits, Limit }
 import ./whole { Whole }
 
-// `listed` is how many of each length's undecided programs to keep.
-pub data Plan { space: Space, budget: Count, listed: Count }
+// `listed` is how many of each length's undecided programs to keep. Without `digits`, numbers
+// have 64 bits.
+pub data Plan { space: Space, budget: Count, listed: Count, digits: Digits? = none }
 
 // A candidate that stops, with the exit at which it does and the state that it's left in.
-pub data Parent { program: Candidate, choices: Choices, exit: Exit, end: State }
+pub data Parent { program: Candidate, choices: Choices, exit: Exit, end: End }
 
 pub spec fn Parent.is_in(self, space: Space) -> Bool {
-  space.has_candidate(@program)
-    and stops_at(@program, @exit, @end.steps)
-    and is_reached(@program, @end)
+  space.has_candidate(@program) and @end.is_true_of(@program, @exit)
 }
 
 // The share of all that descend from it.
@@ -31,14 +30,14 @@ pub spec fn share_below(parents: [Parent], space: Space, other: Program) -> Int 
   parents.sum(parent => parent.share(space, other))
 }
 
-// Returns the state from which it takes its last step.
-pub fn Parent.before_stop(self) -> State {
-  proved require stops_at(@program, @exit, @end.steps), is_reached(@program, @end)
-  proved require every value in @end.counters { value < Int.max_value() }
-  claim is_reached(@program, result) and result.steps == @end.steps - 1
+// Returns the state from which it takes its last step, to `end`.
+pub fn Parent.before_stop(self, end: State) -> State {
+  proved require stops_at(@program, @exit, end.steps), is_reached(@program, end)
+  proved require every value in end.counters { value < Int.max_value() }
+  claim is_reached(@program, result) and result.steps == end.steps - 1
 
-  proof meaning.never_negative(@program, start(), @end.steps - 1, @program[@exit.line].counter())
-  var state = State { ..@end, line: @exit.line, steps: @end.steps - 1 }
+  proof meaning.never_negative(@program, start(), end.steps - 1, @program[@exit.line].counter())
+  var state = State { ..end, line: @exit.line, steps: end.steps - 1 }
   match @program[@exit.line] {
     :add(counter, amount, _) => state.counters[counter] -= amount
     :subtract(counter, _, _) => state.counters[counter] += Int(not @exit.found_zero)
@@ -72,7 +71,7 @@ pub fn Hunter.new(plan: Plan, order: Order) -> Hunter {
   claim result.plan == plan
   claim every other: Candidate { result.share(other) == 0 }
 
-  judge = Judge.new(plan.space.gain, plan.budget)
+  judge = Judge.new(plan.space.gain, plan.budget, plan.digits)
   Hunter { plan, order, judge, found: List.filled(plan.space.length, Findings.new(plan.listed)) }
 }
 
@@ -129,12 +128,15 @@ pub fn Hunter.extend(edit self, parent: Parent, edit parents: List<Parent>) {
     }
 
     choices[parent.choices.size] = u8(choice)
-    reached = State { ..parent.end, line: program[exit.line].targets()[Int(exit.found_zero)] }
-    proof goes_past_stop(@plan.space, parent, choice, reached)
+    proof candidates.extension_is_candidate(@plan.space, parent.program, exit, choice)
     proof ledger.shares_by_choice(@plan.space, parent.program, exit, choice)
-    if not @dismiss(program, reached) and @examine(program, choices) is some(next) {
-      parents.push(next)
+    if parent.end is :narrow(end) {
+      reached = State { ..end, line: program[exit.line].targets()[Int(exit.found_zero)] }
+      proof goes_past_stop(@plan.space, parent, choice, reached)
+      if @dismiss(program, reached) { continue }
     }
+
+    if @examine(program, choices) is some(next) { parents.push(next) }
   }
 }
 
@@ -143,13 +145,15 @@ proof fn goes_past_stop(space: Space, parent: Parent, choice: Int, reached: Stat
   spec child = space.extension(parent.program, parent.exit, choice)
 
   require parent.is_in(space), 0 <= choice < space.choice_count(parent.program)
-  require reached.counters == parent.end.counters, reached.steps == parent.end.steps
+  require parent.end is :narrow(end)
+    and reached.counters == end.counters
+    and reached.steps == end.steps
   require reached.line == min(choice, parent.program.size)
 
-  claim space.has_candidate(child) and is_reached(child, reached)
+  claim is_reached(child, reached)
 
   candidates.extension_is_candidate(space, parent.program, parent.exit, choice)
-  candidates.runs_as_parent(space, parent.program, parent.exit, choice, parent.end.steps - 1)
+  candidates.runs_as_parent(space, parent.program, parent.exit, choice, reached.steps - 1)
 }
 
 // Judges all the candidates that descend from this one.
@@ -219,12 +223,8 @@ fn Hunter.examine(edit self, take program: Candidate, choices: [u8]) -> Parent? 
 
   match @judge.rule(program) {
     :stops(exit, end) => {
-      if @may_lead(program.size, end.steps) {
-        @challenge(program, Integer.from_int(end.steps), choices)
-      }
-
-      @add_stopping(program.size, proof_only(program), end.steps)
-      proof ledger.splits_share(@plan.space, program, exit, end.steps)
+      @record_stop(program, end, choices)
+      proof ledger.splits_share(@plan.space, program, exit, end.steps())
       return Parent { program, choices, exit, end }
     }
     :endless =>
@@ -233,6 +233,27 @@ fn Hunter.examine(edit self, take program: Candidate, choices: [u8]) -> Parent? 
   }
 
   none
+}
+
+// Counts a candidate that stops, and lets it challenge the leader.
+inline fn Hunter.record_stop(edit self, program: Program, end: End, choices: [u8]) {
+  proved require @plan.space.has(program), stops_after(program, end.steps())
+  claim every other: Candidate {
+    @share(other)
+      == (old self).share(other)
+        + Int(Entry { candidate: program, fate: :stops(end.steps()) }.stands_for(other))
+  }
+
+  match end {
+    :narrow(State { steps, .. }) => {
+      if @may_lead(program.size, steps) { @challenge(program, Integer.from_int(steps), choices) }
+      @add_stopping(program.size, proof_only(program), steps)
+    }
+    :wide(steps) => {
+      @challenge(program, steps, choices)
+      @add_stopping(program.size, proof_only(program), steps)
+    }
+  }
 }
 
 // Returns true if no candidate with this many lines has yet taken more steps.

@@ -2,10 +2,14 @@
 //
 // A fence around one state of a run holds every later state, so a fence around any of those would
 // be no larger. So one that's found early is one that the runner would have found in the end.
+//
+// More digits change nothing about a run until its numbers outgrow an Int. So only the few
+// candidates that get that far are run again with Integers, just as `run --digits` runs them.
+import big { Integer }
 import ./fencer { Fencer }
 import ./machine { Amount, Count, Exit, Program, State }
 import ./meaning { adds_only, is_reached, never_stops, stops_at }
-import ./runner { Limit, Runner, can_stop }
+import ./runner { Digits, Limit, Runner, can_stop, wide_runner }
 
 // This many of the grains are quicker to try than the run itself.
 const quick_grains = 3
@@ -18,24 +22,38 @@ const pauses = [
   Pause { moves: 1000, first_grain: 0 },
 ]
 
-pub type Ruling = stops(Exit, State) | endless | undecided(Limit)
+// The state that a candidate stops in. If its run outgrew an Int, only the step count is kept.
+pub type End = narrow(State) | wide(steps: Integer)
 
-pub type Judge { budget: Count, runner: Runner, fencer: Fencer }
+pub spec fn End.steps(self) -> Int {
+  match self {
+    :narrow(state) => state.steps
+    :wide(steps) => steps.value()
+  }
+}
+
+pub spec fn End.is_true_of(self, program: Program, exit: Exit) -> Bool {
+  stops_at(program, exit, @steps()) and if self is :narrow(state) { is_reached(program, state) }
+}
+
+pub type Ruling = stops(Exit, End) | endless | undecided(Limit)
+
+pub type Judge { budget: Count, runner: Runner, wide: Runner<Integer>?, fencer: Fencer }
 
 pub spec fn Judge.gain(self) -> Amount { @fencer.gain }
 
 pub spec fn Ruling.is_true_of(self, program: Program) -> Bool {
   match self {
-    :stops(exit, end) => stops_at(program, exit, end.steps) and is_reached(program, end)
+    :stops(exit, end) => end.is_true_of(program, exit)
     :endless => never_stops(program, meaning.start())
     :undecided(_) => true
   }
 }
 
-pub fn Judge.new(gain: Amount, budget: Count) -> Judge {
+pub fn Judge.new(gain: Amount, budget: Count, digits: Digits?) -> Judge {
   claim result.gain() == gain
 
-  Judge { budget, runner: Runner.new(), fencer: Fencer.new(gain) }
+  Judge { budget, runner: Runner.new(), wide: digits.map(wide_runner), fencer: Fencer.new(gain) }
 }
 
 // Returns true if the ruling is sure to be endless, which saves running the program. The runner has
@@ -57,6 +75,23 @@ pub fn Judge.dismisses(edit self, program: Program, reached: State, first_grain:
 pub fn Judge.rule(edit self, program: Program) -> Ruling {
   require 1 <= program.size <= machine.max_lines
   proved require adds_only(program, @gain())
+  claim @gain() == (old self).gain()
+  claim result.is_true_of(program)
+
+  ruling = @rule_narrowly(program)
+  if ruling is not :undecided(:number_size) { return ruling }
+  edit wide = @wide else return ruling
+  outcome = wide.run(program, @budget, _ => {})
+  match outcome.verdict {
+    :stops(exit) => :stops(exit, :wide(outcome.state.steps))
+    :endless(_) => :endless
+    :undecided(limit) => :undecided(limit)
+  }
+}
+
+// Gives the ruling for numbers of 64 bits.
+fn Judge.rule_narrowly(edit self, program: Program) -> Ruling {
+  proved require adds_only(program, @gain()), 1 <= program.size <= machine.max_lines
   claim @gain() == (old self).gain()
   claim result.is_true_of(program)
 
@@ -86,7 +121,7 @@ inline fn Judge.run_and_fence(
   }
 
   match @runner.run_until(program, moves, _ => {}) {
-    :stops(exit) => :stops(exit, @runner.state)
+    :stops(exit) => :stops(exit, :narrow(@runner.state))
     :endless(_) => :endless
     :undecided(limit) => {
       // A run that overflows can't go on, so this is its last chance.

@@ -26,6 +26,8 @@ data HuntOptions {
   gain: Amount = 7,  // how much each add gives
   // give up on a program after N moves, each of which is one step or one leap
   budget: Count = 10_000,
+  // let numbers have up to N digits, from 19 to 10,000, in place of 64 bits
+  digits: Digits? = none,
   list: Count = 5,  // print the first N undecided programs
 }
 
@@ -39,7 +41,7 @@ data RunOptions {
 Command is cli.Cli
 
 HuntOptions is cli.Cli {
-  gain as "--gain N", budget as "--budget N", list as "--list N"
+  gain as "--gain N", budget as "--budget N", digits as "--digits N", list as "--list N"
 }
 
 RunOptions is cli.Cli { budget as "--budget N", digits as "--digits N" }
@@ -49,7 +51,12 @@ fn main() -> u8 {
   match command {
     :hunt(length, options) => {
       space = Space { length, gain: options.gain }
-      hold_hunt(Plan { space, budget: options.budget, listed: options.list })
+      hold_hunt(Plan {
+        space,
+        budget: options.budget,
+        listed: options.list,
+        digits: options.digits,
+      })
     }
     :run(words, options) => {
       program = notation.parse(words.join(" ")) catch e { return refuse("{e}") }
@@ -82,12 +89,12 @@ fn crown(plan: Plan, total: Tally) {
 
   if total.champion is some(champion) {
     Console.print("The champion is the slowest program that's known to stop:\n")
-    explain(champion.program, RunOptions { budget: plan.budget, trace: false })
+    explain(champion.program, RunOptions { budget: plan.budget, digits: plan.digits, trace: false })
   } else {
     Console.print("There's no champion, as no program stopped within the budget.")
   }
 
-  Console.print("\n{report.holdouts(total)}")
+  Console.print("\n{report.holdouts(total, plan.digits)}")
 }
 
 // Runs a program, and prints it with its verdict and its longest leap.

@@ -241,9 +241,26 @@ test "a demonstration gives the same leaps and verdict with --digits" with scena
 }
 
 test "digits that are out of range are refused, by the option's name" with scenarios {
-  command = "{each("run a+7.", "demo square")} --digits {each("18", "10001", "-1", "x")}"
+  command = "{each("hunt 1", "run a+7.", "demo square")} --digits {each("18", "10001", "-1", "x")}"
   with_tool(() => {
     refusal = run_command(command)
     expect refusal.exit_code == 2 and refusal.stdout == "" and refusal.stderr.contains("--digits")
+  })
+}
+
+test "each command's help describes --digits" with scenarios {
+  command = each("hunt", "run", "demo")
+  with_tool(() => {
+    expect run_command("{command} --help").stdout.contains("--digits N")
+  })
+}
+
+test "hunt crowns a champion past 64 bits, and lists the programs that outgrow its digits"
+    with scenarios {
+  with_tool(() => {
+    output = run_command("hunt 3 --gain {Int.max_value()} --digits 19").stdout
+    expect output.contains(" 9,223,372,036,854,775,809  a+{Int.max_value()}B a-B.\n")
+    expect output.contains("It stops after 9,223,372,036,854,775,810 steps")
+    expect output.contains("  (its numbers were about to outgrow 19 digits)\n")
   })
 }

@@ -1,10 +1,12 @@
-// What the hunt is compared with: one that runs each candidate from its start, one at a time.
+// What the hunt is compared with: one that runs each candidate from its start, one at a time. If
+// the plan has digits, it never counts in Ints.
 import big { Integer }
 import ./candidates { Candidate }
 import ./findings { Holdout }
 import ./hunt { Tally }
 import ./hunter { Parent, Plan }
-import ./runner { Runner }
+import ./runner { Outcome, Runner, wide_runner }
+import ./whole { Whole }
 
 // The order decides ties, and which undecided programs are listed. It's breadth first until a level
 // has this many candidates, and then depth first.
@@ -49,19 +51,38 @@ pub fn search(plan: Plan, parent: Parent) -> List<Results> {
   hunter.found
 }
 
-type Hunter { plan: Plan, runner: Runner, found: List<Results> }
+type Hunter { plan: Plan, runner: Runner, wide: Runner<Integer>?, found: List<Results> }
 
 fn Hunter.new(plan: Plan) -> Hunter {
-  Hunter { plan, runner: Runner.new(), found: List.filled(plan.space.length, Results {}) }
+  Hunter {
+    plan,
+    runner: Runner.new(),
+    wide: plan.digits.map(wide_runner),
+    found: List.filled(plan.space.length, Results {}),
+  }
 }
 
 fn Hunter.examine(edit self, program: Candidate, edit waiting: List<Candidate>) {
+  if edit @wide is some(wide) {
+    outcome = wide.run(program, @plan.budget, _ => {})
+    return @record(program, outcome, edit waiting)
+  }
+
   outcome = @runner.run(program, @plan.budget, _ => {})
+  @record(program, outcome, edit waiting)
+}
+
+fn Hunter.record(
+  edit self,
+  program: Candidate,
+  outcome: Outcome<any Whole>,
+  edit waiting: List<Candidate>,
+) {
   edit found = @found[program.size - 1]
   match outcome.verdict {
     :stops(exit) => {
       found.stopping += 1
-      steps = Integer.from_int(outcome.state.steps)
+      steps = outcome.state.steps.widened()
       if steps.compare(found.champion?.1 else Integer.from_int(0)) > 0 {
         found.champion = (program, steps)
       }

@@ -95,12 +95,12 @@ fn tally_row(label: Str, tally: Tally) -> List<Text> {
   row
 }
 
-pub fn holdouts(tally: Tally) -> Text {
+pub fn holdouts(tally: Tally, digits: Digits?) -> Text {
   if tally.undecided == 0 { return "Every candidate was decided." }
   var text = "Undecided: {tally.undecided.with_noun("candidate", "candidates")}. "
   text += "One of those, or a program that extends one, may yet run longer and stop."
   for holdout in tally.holdouts {
-    text += "\n  {notation.format(holdout.program)}  ({limit_text(holdout.limit, none)})"
+    text += "\n  {notation.format(holdout.program)}  ({limit_text(holdout.limit, digits)})"
   }
 
   unlisted = tally.undecided - tally.holdouts.size

@@ -74,16 +74,16 @@ pub fn Sweeper.add(edit self, parent: Parent) {
     }
   }
 
-  if parent.end.steps > @horizon { return @hunter.search(parent) }
+  :narrow(end) = parent.end else return @hunter.search(parent)
+  if end.steps > @horizon { return @hunter.search(parent) }
   prove every counter in 0..counter_count {
-    parent.end.counters[counter] <= packed.max_number
-      and after(parent.program, start(), parent.end.steps - 1).counters[counter]
-        <= packed.max_number
+    end.counters[counter] <= packed.max_number
+      and after(parent.program, start(), end.steps - 1).counters[counter] <= packed.max_number
   } by {
-    meaning.grows_slowly(parent.program, @space().gain, parent.end.steps - 1, counter)
+    meaning.grows_slowly(parent.program, @space().gain, end.steps - 1, counter)
   }
 
-  run = Run.new(parent.program, parent.before_stop(), parent.choices)
+  run = Run.new(parent.program, parent.before_stop(end), parent.choices)
   proof packed.takes_next_exit(run, @space().gain)
   @extend(run)
 }

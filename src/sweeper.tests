@@ -4,7 +4,7 @@ import ./machine { Program, State }
 import ./notation
 import ./plain
 import ./plain_hunt { Results }
-import ./runner { Runner }
+import ./runner { Runner, wide_runner }
 
 // The runs are watched from various steps, so that cycles are entered at all sorts of places.
 test "the runner finds a loop in each cycle, with room to spare" (seed: u64) {
@@ -36,7 +36,7 @@ fn parent_of(program: Program, budget: Int) -> Parent? {
   var runner = Runner.new()
   outcome = runner.run(program, budget, _ => {})
   :stops(exit) = outcome.verdict else return none
-  Parent { program, choices: [0], exit, end: outcome.state }
+  Parent { program, choices: [0], exit, end: :narrow(outcome.state) }
 }
 
 fn expect_plain_results(plan: Plan, parent: Parent) {
@@ -71,7 +71,8 @@ fn random_parent(edit rng: random.Rng, plan: Plan) -> Parent {
 
     one = rng.choice(children) else break
     other = rng.choice(children) else break
-    parent = if one.end.steps > other.end.steps { one } else { other }
+    (:narrow(one_end), :narrow(other_end)) = (one.end, other.end) else panic("they ran on Ints")
+    parent = if one_end.steps > other_end.steps { one } else { other }
   }
 
   parent
@@ -101,4 +102,20 @@ test "it gives the plain hunt's results near the champions" {
   )
   plan = Plan { space: Space { length: 8, gain: 7 }, budget: 10_000, listed: 50 }
   expect_plain_results(plan, parent_of(program, plan.budget) else panic("it stops"))
+}
+
+test "a candidate that stops past 64 bits is extended like any other" {
+  set_time_limit(120s)
+  program = notation.parse("a+7B b-EC b+7D c-FE c+7B c-CG a-C.")
+  digits = each(31, 40)
+  plan = Plan { space: Space { length: 8, gain: 7 }, budget: 10_000, listed: 50, digits }
+  var runner = wide_runner(digits)
+  outcome = runner.run(program, plan.budget, _ => {})
+  :stops(exit) = outcome.verdict else panic("it stops")
+  expect_plain_results(plan, Parent {
+    program,
+    choices: [0],
+    exit,
+    end: :wide(outcome.state.steps),
+  })
 }

@@ -72,6 +72,9 @@ pub trait Whole: Copy + Equal + Owned + Shown {
   to_int(self) -> Int? uses nothing
     claim if result is some(n) { n == @value() } else { overflows(@value()) }
 
+  widened(self) -> Integer uses nothing
+    claim result.value() == @value()
+
   // Returns a word to hash a count by. It's the count itself, if that fits.
   digest(self) -> u64 uses nothing
 }
@@ -92,6 +95,7 @@ pub Int is Whole {
   fn over(self, divisor: Int) -> Int { @checked_div(divisor) else fail TooLarge {} }
   fn remainder(self, modulus: Int) -> Int { self % modulus }
   fn to_int(self) -> Int? { self }
+  fn widened(self) -> Integer { Integer.from_int(self) }
   fn digest(self) -> u64 { u64.wrap(self) }
 
   fn series(self, growth: Int, count: Int) -> Int {
@@ -130,6 +134,7 @@ pub Integer is Whole {
   }
 
   fn to_int(self) -> Int? { Integer.to_int(self) }
+  fn widened(self) -> Integer { self }
 
   // Every limb counts, since a counter that keeps doubling soon has only zeros in its lowest.
   fn digest(self) -> u64 {
