@@ -249,9 +249,13 @@ fn has_broad_grandchildren(plan: Plan, parents: [Parent]) -> Bool {
 
   var scout = Hunter.new(plan, Order {}), count = 0
   for parent in parents {
+    invariant 0 <= count < order.broad_size
+
     var children = List<Parent>()
     scout.extend(parent, edit children)
     for child in children {
+      invariant 0 <= count < order.broad_size
+
       count += plan.space.extension_count(child.program)
       if count >= order.broad_size { return true }
     }

@@ -56,7 +56,7 @@ pub fn Leap.steps(self) -> N { @after.steps.difference(@before.steps) }
 // One runner can be used for many programs, which saves allocating a trail for each.
 pub type Runner<N: Whole = Int> {
   pub readonly largest: N,  // what each counter and the step count may reach
-  pub readonly state: State<N> = State {},
+  pub readonly state: State<N>,
   moves: Count = 0,
   trail: Trail<N> = Trail.new(),
 }
@@ -76,7 +76,7 @@ pub spec fn Runner.has_kept_to(self, budget: Int, verdict: Verdict<N>) -> Bool {
 pub fn Runner.new() -> Runner<N> {
   claim result.largest.value() == 0x7fff_ffff_ffff_ffff
 
-  Runner { largest: N.from_int(Int.max_value()) }
+  Runner { largest: N.from_int(Int.max_value()), state: State {} }
 }
 
 // Even the fewest digits hold every Int.
@@ -86,7 +86,7 @@ pub type Digits = Int where 19 <= it <= 10_000
 pub fn wide_runner(digits: Digits) -> Runner<Integer> {
   claim result.largest.value() == big.power(10, digits) - 1
 
-  Runner { largest: Integer.from_int(10).pow(digits).sub_int(1) }
+  Runner { largest: Integer.from_int(10).pow(digits).sub_int(1), state: State {} }
 }
 
 // Runs the program from its start, for at most `budget` moves.

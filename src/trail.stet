@@ -103,6 +103,10 @@ pub fn Trail.add_step(edit self, before: State<N>, exit: Exit) {
 // Replaces the last `count` moves with a leap that starts where they did.
 pub fn Trail.fold(edit self, count: Size, leap: Move<N>, round: Summary<N>) {
   require count <= @moves.size
+  claim @moves.last() is some(last) and identical(last, leap)
+  claim every move in @moves {
+    identical(move, leap) or any earlier in old @moves { identical(move, earlier) }
+  }
 
   @truncate(@moves.size - count)
   @add(leap, shape_of(round))
