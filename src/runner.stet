@@ -106,6 +106,29 @@ pub fn Runner.run(edit self, program: Program, budget: Count, on_leap: fn(Leap<N
   Outcome { verdict, state: @state, moves: @moves }
 }
 
+// Two runs of a program never contradict each other, whatever their budgets and digits. It doesn't
+// follow that more digits never lose a verdict, which is only tested.
+pub proof fn verdicts_agree<N: Whole, M: Whole>(
+  program: Program,
+  one: Outcome<N>,
+  one_largest: N,
+  other: Outcome<M>,
+  other_largest: M,
+) {
+  // These are what `Runner.run` claims of each.
+  require is_reached(program, one.state), one.verdict.is_true_of(program, one.state, one_largest)
+  require is_reached(program, other.state),
+    other.verdict.is_true_of(program, other.state, other_largest)
+  require one.verdict is :stops(_)
+
+  claim other.verdict is not :endless(_)
+  claim if other.verdict is :stops(_) { snapshot(other.state) == snapshot(one.state) }
+
+  if other.verdict is :stops(_) {
+    meaning.stops_once(program, one.state.steps.value(), other.state.steps.value())
+  }
+}
+
 pub fn Runner.restart(edit self) {
   @state = State {}
   @moves = 0
