@@ -152,7 +152,6 @@ proof fn goes_past_stop(space: Space, parent: Parent, choice: Int, reached: Stat
 
   claim is_reached(child, reached)
 
-  candidates.extension_is_candidate(space, parent.program, parent.exit, choice)
   candidates.runs_as_parent(space, parent.program, parent.exit, choice, reached.steps - 1)
 }
 
