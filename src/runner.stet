@@ -95,6 +95,7 @@ pub fn Runner.run(edit self, program: Program, budget: Count, on_leap: fn(Leap<N
   claim is_reached(program, result.state)
   claim result.verdict.is_true_of(program, result.state, @largest)
   claim snapshot(result.state).fits(@largest.value())
+  claim @largest.value() == (old @largest).value()
 
   // It keeps to its budget, and only blames the budget when that's used up.
   claim result.moves <= budget
