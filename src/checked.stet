@@ -1,4 +1,4 @@
-// Arithmetic that's exact, or else fails.
+// What happens when a number gets too large.
 
 // A number doesn't fit in an Int, or is above a run's limit.
 pub data TooLarge {}

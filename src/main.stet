@@ -26,14 +26,14 @@ data HuntOptions {
   gain: Amount = 7,  // how much each add gives
   // give up on a program after N moves, each of which is one step or one leap
   budget: Count = 10_000,
-  // let numbers have up to N digits, from 19 to 10,000, in place of 64 bits
+  // let numbers have up to N digits, in place of 64 bits
   digits: Digits? = none,
   list: Count = 5,  // print the first N undecided programs
 }
 
 data RunOptions {
   budget: Count = 10_000_000,  // give up after N moves, each of which is one step or one leap
-  // let numbers have up to N digits, from 19 to 10,000, in place of 64 bits
+  // let numbers have up to N digits, in place of 64 bits
   digits: Digits? = none,
   trace: Bool,  // print every leap
 }
