@@ -1,7 +1,10 @@
 # Notes
 
 ## Open questions
-None.
+- Should `--from` keep a PROGRAM as it's typed, if a hunt would write it another way? The ticket
+  calls it the first candidate, "written as the table would write it". Extended as typed, `c+7.`
+  would lead to both `c+7B a+7.` and `c+7B b+7.`, against rule 5, and a line that never runs would
+  take up room that other programs need, against rule 4. So it's rewritten first, as described below.
 
 ## Rules that must always hold
 These hold with any `--digits`, and without it.
@@ -11,6 +14,7 @@ These hold with any `--digits`, and without it.
    leave a number above the limit, which is 2^63 - 1, or 10^N - 1 with `--digits N`. Its numbers are
    blamed only if single steps really pass that limit.
 4. The hunt misses no program: each one, up to the chosen length, runs like one of its candidates.
+   With `--from`, that goes for the programs that begin as the first candidate does, and no others.
 5. The hunt tries no program twice under different names for its lines or counters.
 6. The champion really stops, and no candidate that was shown to stop takes more steps.
 7. A run that uses up its budget with no proof either way is reported as undecided.
@@ -18,16 +22,25 @@ These hold with any `--digits`, and without it.
    `--digits`, or with a smaller N, gets the same verdict, and if it stops, the same steps and
    counters.
 9. A hunt leaves a candidate undecided just when `run` does, at the same budget and digits.
+10. A candidate gets the same verdict and step count with `--from` as in a whole hunt at the same
+    gain, budget and digits.
 
 ## Other rules
 - The demonstrations are assembled by calls to a builder. The machine has no call instruction.
 - Programs that differ only in their names, or in lines or jumps that never run, are one candidate.
+- So `--from` names PROGRAM's lines and counters in order of first use, drops the lines that never
+  run, and makes a stop of each jump that's never taken. The heading shows the result, and the table
+  starts at its length.
+- If the budget or the digits run out before that's settled, the jumps that weren't yet taken are
+  kept, with the lines that they lead to. So a program from any hunt's report is never changed.
+- `--from` checks the length and the gain of PROGRAM as it's typed, with any lines that never run.
 - A run whose next move would pass the limit ends at the state before that move. Numbers that only
   arise inside a leap, or in working out a loop, don't count against the limit.
 - A number of more than 40 digits is shortened in a hunt's table, and where a leap or a loop is
   described. A sign isn't a digit. "It stops after" and "It's undecided" give their numbers in full.
 - Of programs that tie for champion, a shorter one wins. At one length, the first that's found does,
-  and that's the same on any number of cores.
+  and that's the same on any number of cores. A hunt with `--from` has its own order, so it may
+  settle a tie differently from a whole hunt.
 - The step that jumps to a stop is counted, and so is a subtraction that finds 0.
 - A program that has used up its budget, or whose numbers were about to pass the limit, is still
   called endless if a fence proves that it is.
