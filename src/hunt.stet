@@ -52,12 +52,16 @@ pub spec fn Tally.is_within(self, space: Space) -> Bool {
     and if @champion is some(champion) { space.has(champion.program) }
 }
 
-// There's a true tally for each length, and just one of all their verdicts stands for each program.
-pub spec fn are_complete(tallies: [Tally], space: Space) -> Bool {
+// There's a true tally for each length. Just one of all their verdicts stands for each program that
+// the plan covers, and none for any other.
+pub spec fn are_complete(tallies: [Tally], plan: Plan) -> Bool {
+  space = plan.space
   tallies.size == space.length
     and (every index, tally in tallies { tally.is_true() and tally.is_for(index + 1, space.gain) })
     and every other: Candidate {
-      if space.has(other) { tallies.sum(tally => share(tally.judged, other)) == 1 }
+      if space.has(other) {
+        tallies.sum(tally => share(tally.judged, other)) == Int(plan.covers(other))
+      }
     }
 }
 
@@ -139,8 +143,8 @@ fn Tally.merge(edit self, other: Tally, listed: Count) {
 // Adds up the tallies. Of programs that tie, the shortest is the champion.
 pub fn total(tallies: [Tally], listed: Count) -> Tally {
   claim if every tally in tallies { tally.is_true() } { result.is_true() }
-  claim every space: Space {
-    if are_complete(tallies, space) { result.accounts_for(space) }
+  claim every plan: Plan {
+    if are_complete(tallies, plan) { result.accounts_for(plan) }
   }
 
   var sum = Tally {}
@@ -149,8 +153,8 @@ pub fn total(tallies: [Tally], listed: Count) -> Tally {
       share(sum.judged, other) == tallies[..index].sum(each => share(each.judged, other))
     }
 
-    invariant every space: Space {
-      if are_complete(tallies, space) { sum.is_within(space) }
+    invariant every plan: Plan {
+      if are_complete(tallies, plan) { sum.is_within(plan.space) }
     }
 
     sum.merge(tally, listed)
@@ -161,14 +165,16 @@ pub fn total(tallies: [Tally], listed: Count) -> Tally {
 
 // Returns a tally for each length, starting with one line.
 pub fn hunt(plan: Plan) -> List<Tally> {
-  claim are_complete(result, plan.space)
+  proved require plan.starts_in_space()
+  claim are_complete(result, plan)
 
   hunt_in_jobs(plan, job_count(plan.space.length))
 }
 
 fn hunt_in_jobs(plan: Plan, jobs: Size) -> List<Tally> {
   require jobs >= 1
-  claim are_complete(result, plan.space)
+  proved require plan.starts_in_space()
+  claim are_complete(result, plan)
 
   Top { found: above, parents } = take Top.new(plan)
   var found = above
@@ -180,7 +186,8 @@ fn hunt_in_jobs(plan: Plan, jobs: Size) -> List<Tally> {
       invariant are_true_for(found, plan.space)
       invariant every other: Candidate {
         if plan.space.has(other) {
-          share_found(found, other) + dealt_share(parents, plan.space, other, job, jobs, jobs) == 1
+          share_found(found, other) + dealt_share(parents, plan.space, other, job, jobs, jobs)
+            == Int(plan.covers(other))
         }
       }
 
@@ -214,11 +221,13 @@ data Top { found: List<Findings>, parents: List<Parent> }
 // Goes breadth first, until the broad level is two below. The jobs do the one between, as it would
 // take more memory than all the rest of the hunt.
 fn Top.new(plan: Plan) -> Top {
+  proved require plan.starts_in_space()
   claim are_true_for(result.found, plan.space)
   claim every parent in result.parents { parent.is_in(plan.space) }
   claim every other: Candidate {
     if plan.space.has(other) {
-      share_found(result.found, other) + share_below(result.parents, plan.space, other) == 1
+      share_found(result.found, other) + share_below(result.parents, plan.space, other)
+        == Int(plan.covers(other))
     }
   }
 
@@ -233,7 +242,7 @@ fn Top.new(plan: Plan) -> Top {
           hunter.share(other)
               + share_below(level[index..], plan.space, other)
               + share_below(parents, plan.space, other)
-            == 1
+            == Int(plan.covers(other))
         }
       }
 

@@ -104,3 +104,49 @@ test "past 64 bits, one more step takes the title, and a tie doesn't" {
   expect total([Tally { champion: short }, Tally { champion: long }], 0).champion
     == if extra > 0 { long } else { short }
 }
+
+// The second has levels that are broad enough to share out. The last has the most lines of all.
+test "from a given candidate, it gives the plain hunt's results, ties and undecided programs" {
+  set_time_limit(120s)
+  chain = List.filled_by(24, line => "a+7{notation.line_name(line + 1)}").join(" ")
+  (length, text) = each(
+    (6, "a+7B b+7C a-BD b-C."),
+    (8, "a+7B b-EC a-DE b+7C b-A."),
+    (9, "a-DB a+7C b-BD b+7E c-AF c+7G a-EH b-F."),
+    (3, "a+7B a-A."),
+    (26, "{chain} a-Y."),
+  )
+  (budget, digits) = each((0, none), (45, none), (2000, some(70)))
+  first = notation.parse(text)
+  expect_plain_results(Plan { ..plan_for(length, 7, budget), listed: 1_000_000, digits, first })
+}
+
+// Every candidate but the two that a whole hunt starts from descends from one of their extensions.
+test "hunts from the candidates of one level add up to the whole hunt" {
+  set_time_limit(120s)
+  plan = Plan {
+    ..plan_for(4, each(1, 7, 1 << 62), each(3, 11, 1000)),
+    digits: each(none, some(20)),
+  }
+
+  var parts = List<List<Tally>>()
+  for parent in plan.space.firsts() {
+    for first in plan.space.extensions(parent, State {}.next_exit(parent)) {
+      parts.push(hunt(Plan { ..plan, first }))
+    }
+  }
+
+  for index, whole in hunt(plan) {
+    sum = total(parts.map(part => copy part[index]), 0)
+    expect sum.stopping == whole.stopping - if index == 0 { 2 } else { 0 }
+    expect sum.endless == whole.endless and sum.undecided == whole.undecided
+    if index > 0 { expect sum.champion?.steps == whole.champion?.steps }
+  }
+}
+
+test "from a given candidate, the results don't depend on how the work is shared out" {
+  set_time_limit(120s)
+  first = notation.parse("a+3B b-.C a-..")
+  plan = Plan { ..plan_for(6, 3, budget: 20), listed: 50, first }
+  expect plain_hunt.results(hunt_in_jobs(plan, each(1, 7, 1024))) == plain_hunt.hunt(plan)
+}

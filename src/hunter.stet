@@ -4,6 +4,7 @@ import ./candidates { Candidate, Space }
 import ./findings { Findings }
 import ./judge { End, Judge }
 import ./ledger { Entry, share, tree_share }
+import ./likeness { begins_like }
 import ./machine { Count, Exit, Program, State }
 import ./meaning { after, is_reached, start, stops_after, stops_at }
 import ./order { Choices, Order }
@@ -11,8 +12,38 @@ import ./runner { Digits, Limit }
 import ./whole { Whole }
 
 // `listed` is how many of each length's undecided programs to keep. Without `digits`, numbers
-// have 64 bits.
-pub data Plan { space: Space, budget: Count, listed: Count, digits: Digits? = none }
+// have 64 bits. With `first`, the hunt starts from that candidate, and not from those of one line.
+pub data Plan {
+  space: Space,
+  budget: Count,
+  listed: Count,
+  digits: Digits? = none,
+  first: Candidate? = none,
+}
+
+pub spec fn Plan.starts_in_space(self) -> Bool {
+  if @first is some(first) { @space.has_candidate(first) }
+}
+
+// The hunt has to account for this program.
+pub spec fn Plan.covers(self, program: Program) -> Bool {
+  @space.has(program) and if @first is some(first) { begins_like(program, first) }
+}
+
+// Returns the candidates that the others all extend.
+fn Plan.firsts(self) -> List<Candidate> {
+  proved require @starts_in_space()
+  claim result.size <= 2 and every first in result { @space.has_candidate(first) }
+  claim every other: Candidate {
+    if @space.has(other) {
+      result.sum(first => tree_share(first, other)) == Int(@covers(other))
+    }
+  }
+
+  if @first is some(first) { return [first] }
+  [adding, subtracting] = @space.firsts()
+  [adding, subtracting]
+}
 
 // A candidate that stops, with the exit at which it does and the state that it's left in.
 pub data Parent { program: Candidate, choices: Choices, exit: Exit, end: End }
@@ -77,17 +108,19 @@ pub fn Hunter.new(plan: Plan, order: Order) -> Hunter {
 
 pub fn Hunter.into_found(take self) -> List<Findings> { take @found }
 
-// Judges the candidates that the others all extend, and returns those that stop.
+// Judges the first candidates, and returns those that stop.
 pub fn Hunter.begin(edit self) -> List<Parent> {
+  proved require @plan.starts_in_space()
   claim every parent in result { parent.is_in(@plan.space) }
   claim every other: Candidate {
     if @plan.space.has(other) {
-      @share(other) + share_below(result, @plan.space, other) == (old self).share(other) + 1
+      @share(other) + share_below(result, @plan.space, other)
+        == (old self).share(other) + Int(@plan.covers(other))
     }
   }
 
   var parents = List<Parent>()
-  firsts = @plan.space.firsts()
+  firsts = @plan.firsts()
   for choice, program in firsts {
     invariant every other: Candidate {
       if @plan.space.has(other) {

@@ -85,7 +85,7 @@ fn hold_hunt(plan: Plan) {
 
 fn crown(plan: Plan, total: Tally) {
   // So all that src/promises.stet shows is true of what's printed.
-  proved require total.accounts_for(plan.space)
+  proved require total.accounts_for(plan)
 
   if total.champion is some(champion) {
     Console.print("The champion is the slowest program that's known to stop:\n")

@@ -33,7 +33,7 @@ pub fn results(tallies: [Tally]) -> List<Results> {
 
 pub fn hunt(plan: Plan) -> List<Results> {
   var hunter = Hunter.new(plan), level = List<Candidate>()
-  level.extend(plan.space.firsts())
+  if plan.first is some(first) { level.push(first) } else { level.extend(plan.space.firsts()) }
   while 0 < level.size < broad_level {
     for program in replace(edit level, []) { hunter.examine(program, edit level) }
   }

@@ -2,18 +2,29 @@
 // run.
 part of hunt
 
-// It's true, it's about the programs of this space, and just one of its verdicts stands for each.
-pub spec fn Tally.accounts_for(self, space: Space) -> Bool {
-  @is_true() and @is_within(space) and every program: Candidate {
-    if space.has(program) { share(@judged, program) == 1 }
+// It's true, and it's about the programs of the plan's space. Just one of its verdicts stands for
+// each that the plan covers, and none for any other.
+pub spec fn Tally.accounts_for(self, plan: Plan) -> Bool {
+  @is_true() and @is_within(plan.space) and every program: Candidate {
+    if plan.space.has(program) { share(@judged, program) == Int(plan.covers(program)) }
   }
 }
 
+// A hunt from a given candidate counts none that doesn't begin like that one.
+pub proof fn never_strays(plan: Plan, total: Tally, index: Int) {
+  require total.accounts_for(plan), 0 <= index < total.judged.size
+  claim plan.covers(total.judged[index].candidate)
+
+  entry = total.judged[index]
+  likeness.renames_itself(entry.candidate)
+  stands_for_renaming(entry, entry.candidate)
+}
+
 // No candidate is counted twice, under the same names or others.
-pub proof fn repeats_no_program(space: Space, total: Tally, one: Int, other: Int) {
+pub proof fn repeats_no_program(plan: Plan, total: Tally, one: Int, other: Int) {
   spec judged = total.judged
 
-  require total.accounts_for(space), 0 <= one < judged.size, 0 <= other < judged.size, one != other
+  require total.accounts_for(plan), 0 <= one < judged.size, 0 <= other < judged.size, one != other
 
   claim not is_renaming(judged[one].candidate, judged[other].candidate)
 
@@ -25,10 +36,10 @@ pub proof fn repeats_no_program(space: Space, total: Tally, one: Int, other: Int
   if is_renaming(program, judged[other].candidate) { stands_for_renaming(judged[other], program) }
 }
 
-// A program can only take more steps than the champion, and stop, if it begins like a candidate
-// that was counted as undecided. So if there are none, the champion is the slowest of all.
-pub proof fn overlooks_no_champion(space: Space, total: Tally, program: Candidate, steps: Number) {
-  require total.accounts_for(space), space.has(program), stops_after(program, steps.value)
+// A program that's covered can only take more steps than the champion, and stop, if it begins like
+// a candidate that was counted as undecided. So if there are none, the champion is the slowest.
+pub proof fn overlooks_no_champion(plan: Plan, total: Tally, program: Candidate, steps: Number) {
+  require total.accounts_for(plan), plan.covers(program), stops_after(program, steps.value)
   require steps.value > (total.champion?.steps.value() else 0)
 
   claim total.undecided > 0
