@@ -51,6 +51,31 @@ pub fn Space.extensions(self, program: Program, exit: Exit) -> List<Candidate> {
   })
 }
 
+// Returns the extension that a program begins like, if it goes on where `parent` has a stop.
+// `lines` has the program's name for each of the parent's lines.
+pub fn Space.extension_like(
+  self,
+  parent: Program,
+  exit: Exit,
+  program: Program,
+  lines: [Int],
+) -> Candidate {
+  proved require @is_open_at(parent, exit), @has(program), matches(parent, program, lines)
+  proved require jump(program[lines[exit.line]], exit.found_zero) < program.size
+
+  extensions = @extensions(parent, exit)
+  target = program[lines[exit.line]].targets()[Int(exit.found_zero)]
+  if lines.find(target) is some(line) { return extensions[line] }
+
+  next = program[target]
+  counter = match lines.find_where(line => program[line].counter() == next.counter()) {
+    some(line) => parent[line].counter()
+    none => usable_counters(parent) - 1
+  }
+
+  extensions[parent.size + 2 * counter + Int(next is :subtract(_, _, _))]
+}
+
 pub fn Space.extension_count(self, program: Program) -> Int {
   claim result == @choice_count(program)
 

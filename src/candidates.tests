@@ -1,6 +1,8 @@
 import random
+import ./hunter { Plan }
 import ./machine { State }
 import ./notation
+import ./origin
 import ./plain
 
 // No program of up to four lines, with a gain of 1 or 2, finds anything new after this many steps.
@@ -134,4 +136,18 @@ test "just one line of descent leads to a longer program, even if it uses all fo
   }
 
   expect using_all >= 50
+}
+
+test "a hunt from a program that stops starts from its normal form" {
+  set_time_limit(120s)
+  var rng = random.new(1), stopping = 0
+  plan = Plan { space: Space { length: 10, gain: 2 }, budget: 1000, listed: 0 }
+  for _ in 0..2000 {
+    program = plain.with_gain(plain.random_program(edit rng), 2)
+    (normal, some(_)) = normal_form(program) else continue
+    expect origin.candidate_for(program, plan) == normal
+    stopping += 1
+  }
+
+  expect stopping >= 300
 }

@@ -1,0 +1,124 @@
+// Finds the candidate that a hunt starts from, when it's given a program.
+//
+// A program from a notebook may have any names, and code that never runs. Extending it as it stands
+// would try some programs twice, and miss others. So this goes down the tree of candidates, and
+// fills in each jump as the program has it.
+import ./candidates { Candidate, Space }
+import ./hunter { Plan }
+import ./judge { Judge }
+import ./likeness { Naming, begins_like, jump, matches }
+import ./machine { Amount, Exit, Instruction, Line, Program, stop }
+import ./meaning { Number, stops_after }
+import ./notation
+
+// Why a program isn't among those of a hunt.
+pub type Misfit = too_long(lines: Size, most: Size) | wrong_gain(add: Instruction, gain: Amount)
+
+pub Misfit is Shown {
+  fn text(self) -> Text {
+    match self {
+      :too_long(lines, most) => "the program has {lines} lines, but the hunt only goes up to {most}"
+      :wrong_gain(add, gain) =>
+        "{notation.format_instruction(add)} doesn't give the hunt's gain, which is {gain}"
+    }
+  }
+}
+
+// Returns the program as a hunt would write it. It fails if the program isn't in the plan's space.
+pub fn candidate_for(program: Program, plan: Plan) -> Candidate {
+  require program.size >= 1
+  claim succeeds == plan.space.has(program)
+  claim if succeeds {
+    plan.space.has_candidate(result) and can_stand_for(result, program)
+  }
+
+  Space { length, gain } = plan.space
+  if program.size > length { fail Misfit.too_long(program.size, length) }
+  for line in program {
+    if line is :add(_, amount, _) and amount != gain { fail Misfit.wrong_gain(line, gain) }
+  }
+
+  descend(program, plan)
+}
+
+// The program begins like the candidate, and if either stops, both do after the same steps.
+pub spec fn can_stand_for(candidate: Program, program: Program) -> Bool {
+  begins_like(program, candidate) and every steps: Number {
+    stops_after(candidate, steps.value) == stops_after(program, steps.value)
+  }
+}
+
+fn descend(program: Program, plan: Plan) -> Candidate {
+  proved require plan.space.has(program)
+  claim plan.space.has_candidate(result) and can_stand_for(result, program)
+
+  space = plan.space
+  var judge = Judge.new(space.gain, plan.budget, plan.digits), outline = Outline.new(program, space)
+  loop {
+    invariant outline.is_of(program, space) and judge.gain() == space.gain
+
+    match judge.rule(outline.candidate) {
+      :stops(exit, _) if outline.target(program, exit) < program.size =>
+        outline.fill_in(program, space, exit)
+      :stops(_, _) | :endless => return outline.candidate
+      :undecided(_) => break
+    }
+  }
+
+  // Any of the other jumps may yet be taken, so they're all kept.
+  while outline.next_gap(program) is some(exit) {
+    invariant outline.is_of(program, space)
+
+    outline.fill_in(program, space, exit)
+  }
+
+  outline.candidate
+}
+
+// A candidate that the program begins like, and the program's name for each of its lines.
+data Outline { candidate: Candidate, lines: List<Int> }
+
+spec fn Outline.is_of(self, program: Program, space: Space) -> Bool {
+  space.has(program) and space.has_candidate(@candidate) and matches(@candidate, program, @lines)
+}
+
+fn Outline.new(program: Program, space: Space) -> Outline {
+  proved require space.has(program)
+  claim result.is_of(program, space)
+
+  Outline { candidate: space.firsts()[Int(program[0] is :subtract(_, _, _))], lines: [0] }
+}
+
+// Returns where the program goes from one of the candidate's exits.
+fn Outline.target(self, program: Program, exit: Exit) -> Line {
+  proved require matches(@candidate, program, @lines), exit.line < @candidate.size
+
+  program[@lines[exit.line]].targets()[Int(exit.found_zero)]
+}
+
+// The candidate has a stop here, and the program goes on.
+fn Outline.has_gap(self, program: Program, exit: Exit) -> Bool {
+  proved require matches(@candidate, program, @lines), exit.line < @candidate.size
+
+  @candidate[exit.line].targets()[Int(exit.found_zero)] == stop
+    and @target(program, exit) < program.size
+}
+
+// Returns the gap that leads to the earliest line, so that lines which are in order stay that way.
+fn Outline.next_gap(self, program: Program) -> Exit? {
+  proved require matches(@candidate, program, @lines), @candidate.size <= machine.max_lines
+  claim if result is some(exit) { exit.line < @candidate.size and @has_gap(program, exit) }
+
+  exits = List.filled_by(2 * @candidate.size, k => Exit { line: k / 2, found_zero: k % 2 == 1 })
+  exits.filter(exit => @has_gap(program, exit)).min_by(exit => @target(program, exit))
+}
+
+// Goes on to the one extension that the program begins like.
+fn Outline.fill_in(edit self, program: Program, space: Space, exit: Exit) {
+  proved require @is_of(program, space), exit.line < @candidate.size, @has_gap(program, exit)
+  claim @is_of(program, space)
+
+  target = @target(program, exit)
+  @candidate = space.extension_like(@candidate, exit, program, @lines)
+  @lines.push_unique(target)
+}
