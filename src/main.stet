@@ -10,6 +10,7 @@ import ./hunt { Tally }
 import ./hunter { Plan }
 import ./machine { Amount, Count, Program }
 import ./notation
+import ./origin
 import ./report
 import ./runner { Digits, Leap, Runner, wide_runner }
 import ./whole { Whole }
@@ -29,6 +30,8 @@ data HuntOptions {
   // let numbers have up to N digits, in place of 64 bits
   digits: Digits? = none,
   list: Count = 5,  // print the first N undecided programs
+  // try just the programs that begin as PROGRAM does, such as: --from "a+7B a-B."
+  from: Text? = none,
 }
 
 data RunOptions {
@@ -41,7 +44,11 @@ data RunOptions {
 Command is cli.Cli
 
 HuntOptions is cli.Cli {
-  gain as "--gain N", budget as "--budget N", digits as "--digits N", list as "--list N"
+  gain as "--gain N",
+  budget as "--budget N",
+  digits as "--digits N",
+  list as "--list N",
+  from as "--from PROGRAM"
 }
 
 RunOptions is cli.Cli { budget as "--budget N", digits as "--digits N" }
@@ -51,12 +58,20 @@ fn main() -> u8 {
   match command {
     :hunt(length, options) => {
       space = Space { length, gain: options.gain }
-      hold_hunt(Plan {
+      var plan = Plan {
         space,
         budget: options.budget,
         listed: options.list,
         digits: options.digits,
-      })
+      }
+
+      if options.from is some(text) {
+        plan.first = origin.candidate_for(notation.parse(text), plan) catch e {
+          return refuse("--from: {e}")
+        }
+      }
+
+      hold_hunt(plan)
     }
     :run(words, options) => {
       program = notation.parse(words.join(" ")) catch e { return refuse("{e}") }
@@ -76,10 +91,18 @@ fn refuse(message: Str) -> u8 { io.report(2, "beaver: {system.unquoted_line(mess
 
 // Hunts, and prints the tallies, the champion and what's left undecided.
 fn hold_hunt(plan: Plan) {
+  proved require plan.starts_in_space()
+
   tallies = hunt.hunt(plan)
   lines = plan.space.length.with_noun("line", "lines")
-  Console.print("Programs of up to {lines}, in which each add gives {plan.space.gain}:\n")
-  Console.print(report.tally_table(tallies))
+  scope = if plan.first is some(first) {
+    " that begin as {notation.format(first)} does"
+  } else {
+    ""
+  }
+
+  Console.print("Programs of up to {lines}{scope}, in which each add gives {plan.space.gain}:\n")
+  Console.print(report.tally_table(tallies, plan.first?.size else 1))
   crown(plan, hunt.total(tallies, plan.listed))
 }
 

@@ -70,12 +70,13 @@ fn limit_text(limit: Limit, digits: Digits?) -> Text {
   }
 }
 
-// Returns a row for each length, and one for them all.
-pub fn tally_table(tallies: [Tally]) -> Text {
+// Returns a row for each length from `shortest` up, and one for them all.
+pub fn tally_table(tallies: [Tally], shortest: Size) -> Text {
   var rows: List<List<Text>> = [
     ["lines", "candidates", "stop", "endless", "undecided", "most steps", "taken by"],
   ]
   for index, tally in tallies {
+    if index + 1 < shortest { continue }
     var row = tally_row("{index + 1}", tally)
     if tally.champion is some(champion) {
       row.extend([in_brief(champion.steps), notation.format(champion.program)])
