@@ -62,18 +62,29 @@ pub fn Space.extension_like(
 ) -> Candidate {
   proved require @is_open_at(parent, exit), @has(program), matches(parent, program, lines)
   proved require jump(program[lines[exit.line]], exit.found_zero) < program.size
+  claim @has_candidate(result) and matches(result, program, lines_past(exit, program, lines))
 
-  extensions = @extensions(parent, exit)
+  proof makes_choice(self, parent, exit, program, lines)
+  choice = find_choice(parent, exit, program, lines)
+  proof extension_is_candidate(self, parent, exit, choice)
+  @extensions(parent, exit)[choice]
+}
+
+fn find_choice(parent: Program, exit: Exit, program: Program, lines: [Int]) -> Int {
+  proved require matches(parent, program, lines), exit.line < parent.size
+  proved require jump(program[lines[exit.line]], exit.found_zero) < program.size
+  claim result == choice_made(parent, exit, program, lines)
+
   target = program[lines[exit.line]].targets()[Int(exit.found_zero)]
-  if lines.find(target) is some(line) { return extensions[line] }
+  if lines.find(target) is some(line) { return line }
 
   next = program[target]
   counter = match lines.find_where(line => program[line].counter() == next.counter()) {
     some(line) => parent[line].counter()
-    none => usable_counters(parent) - 1
+    none => first_unused_counter(parent)
   }
 
-  extensions[parent.size + 2 * counter + Int(next is :subtract(_, _, _))]
+  parent.size + 2 * counter + Int(next is :subtract(_, _, _))
 }
 
 pub fn Space.extension_count(self, program: Program) -> Int {
@@ -86,10 +97,16 @@ pub fn Space.extension_count(self, program: Program) -> Int {
 fn usable_counters(program: Program) -> Int {
   claim result == min(used_counters(program) + 1, counter_count)
 
+  min(first_unused_counter(program) + 1, counter_count)
+}
+
+fn first_unused_counter(program: Program) -> Int {
+  claim result == used_counters(program)
+
   var used = 0
   for instruction in program { used = max(used, instruction.counter() + 1) }
 
-  min(used + 1, counter_count)
+  used
 }
 
 // The new lines are numbered by counter, with each add before its subtraction.

@@ -70,6 +70,17 @@ pub proof fn named(candidate: Program, program: Program, naming: Naming) {
   claim begins_like(program, candidate)
 }
 
+pub proof fn is_no_shorter(candidate: Program, program: Program) {
+  require begins_like(program, candidate)
+  claim program.size >= candidate.size
+
+  prove every naming: Naming {
+    if matches(candidate, program, naming.lines) { program.size >= candidate.size }
+  } by {
+    pigeonhole_in_range(naming.lines, line => line, 0, program.size)
+  }
+}
+
 // For as long as the candidate runs, the program is at the same line with the same counters.
 proof fn keeps_in_step(candidate: Program, program: Program, lines: [Int], steps: Int) {
   require matches(candidate, program, lines), steps >= 0
@@ -142,5 +153,96 @@ pub proof fn renamed_alike(candidate: Program, program: Program, steps: Int) {
       found_zero = candidate[last.line] is :subtract(counter, _, _) and last.counters[counter] <= 0
       stops_alike(candidate, program, naming.lines, Exit { line: last.line, found_zero }, steps)
     }
+  }
+}
+
+// The program begins like the candidate, and if either stops, both do after the same steps.
+pub spec fn can_stand_for(candidate: Program, program: Program) -> Bool {
+  opaque
+
+  begins_like(program, candidate) and every steps: Number {
+    stops_after(candidate, steps.value) == stops_after(program, steps.value)
+  }
+}
+
+pub proof fn stands_if_both_stop(
+  candidate: Program,
+  program: Program,
+  lines: [Int],
+  exit: Exit,
+  steps: Int,
+) {
+  require matches(candidate, program, lines), stops_at(candidate, exit, steps)
+  require jump(program[lines[exit.line]], exit.found_zero) >= program.size
+  claim can_stand_for(candidate, program)
+
+  named(candidate, program, Naming { lines })
+  stops_alike(candidate, program, lines, exit, steps)
+  prove every n: Number {
+    stops_after(candidate, n.value) == stops_after(program, n.value)
+  } by {
+    if stops_after(candidate, n.value) { meaning.stops_once(candidate, n.value, steps) }
+    if stops_after(program, n.value) { meaning.stops_once(program, n.value, steps) }
+  }
+}
+
+pub proof fn stands_if_endless(candidate: Program, program: Program, lines: [Int]) {
+  require matches(candidate, program, lines), never_stops(candidate, start())
+  claim can_stand_for(candidate, program)
+
+  named(candidate, program, Naming { lines })
+  endless_alike(candidate, program)
+}
+
+// The candidate has a stop at this exit, and the program goes on.
+pub spec fn is_gap(
+  candidate: Program,
+  program: Program,
+  lines: [Int],
+  line: Int,
+  found_zero: Bool,
+) -> Bool {
+  require matches(candidate, program, lines)
+
+  0 <= line < candidate.size
+    and jump(candidate[line], found_zero) >= candidate.size
+    and jump(program[lines[line]], found_zero) < program.size
+}
+
+pub spec fn has_no_gap(candidate: Program, program: Program, lines: [Int], end: Int) -> Bool {
+  require matches(candidate, program, lines)
+
+  every line in 0..end {
+    not is_gap(candidate, program, lines, line, false)
+      and not is_gap(candidate, program, lines, line, true)
+  }
+}
+
+proof fn stop_together(candidate: Program, program: Program, lines: [Int], steps: Int) {
+  require matches(candidate, program, lines), has_no_gap(candidate, program, lines, candidate.size)
+
+  spec mine = after(candidate, start(), steps)
+  spec theirs = after(program, start(), steps)
+  claim mine.steps == theirs.steps and is_running(candidate, mine) == is_running(program, theirs)
+
+  decreases steps
+
+  if steps > 0 {
+    stop_together(candidate, program, lines, steps - 1)
+    if is_running(candidate, after(candidate, start(), steps - 1)) {
+      keeps_in_step(candidate, program, lines, steps - 1)
+    }
+  }
+}
+
+pub proof fn stands_without_gaps(candidate: Program, program: Program, lines: [Int]) {
+  require matches(candidate, program, lines), has_no_gap(candidate, program, lines, candidate.size)
+  claim can_stand_for(candidate, program)
+
+  named(candidate, program, Naming { lines })
+  prove every n: Number {
+    stops_after(candidate, n.value) == stops_after(program, n.value)
+  } by {
+    stop_together(candidate, program, lines, n.value)
   }
 }

@@ -6,9 +6,8 @@
 import ./candidates { Candidate, Space }
 import ./hunter { Plan }
 import ./judge { Judge }
-import ./likeness { Naming, begins_like, jump, matches }
-import ./machine { Amount, Exit, Instruction, Line, Program, stop }
-import ./meaning { Number, stops_after }
+import ./likeness { can_stand_for, is_gap, jump, matches }
+import ./machine { Amount, Exit, Instruction, Line, Program }
 import ./notation
 
 // Why a program isn't among those of a hunt.
@@ -41,13 +40,6 @@ pub fn candidate_for(program: Program, plan: Plan) -> Candidate {
   descend(program, plan)
 }
 
-// The program begins like the candidate, and if either stops, both do after the same steps.
-pub spec fn can_stand_for(candidate: Program, program: Program) -> Bool {
-  begins_like(program, candidate) and every steps: Number {
-    stops_after(candidate, steps.value) == stops_after(program, steps.value)
-  }
-}
-
 fn descend(program: Program, plan: Plan) -> Candidate {
   proved require plan.space.has(program)
   claim plan.space.has_candidate(result) and can_stand_for(result, program)
@@ -60,7 +52,20 @@ fn descend(program: Program, plan: Plan) -> Candidate {
     match judge.rule(outline.candidate) {
       :stops(exit, _) if outline.target(program, exit) < program.size =>
         outline.fill_in(program, space, exit)
-      :stops(_, _) | :endless => return outline.candidate
+      :stops(exit, end) => {
+        proof likeness.stands_if_both_stop(
+          outline.candidate,
+          program,
+          outline.lines,
+          exit,
+          end.steps(),
+        )
+        return outline.candidate
+      }
+      :endless => {
+        proof likeness.stands_if_endless(outline.candidate, program, outline.lines)
+        return outline.candidate
+      }
       :undecided(_) => break
     }
   }
@@ -72,6 +77,7 @@ fn descend(program: Program, plan: Plan) -> Candidate {
     outline.fill_in(program, space, exit)
   }
 
+  proof likeness.stands_without_gaps(outline.candidate, program, outline.lines)
   outline.candidate
 }
 
@@ -92,33 +98,49 @@ fn Outline.new(program: Program, space: Space) -> Outline {
 // Returns where the program goes from one of the candidate's exits.
 fn Outline.target(self, program: Program, exit: Exit) -> Line {
   proved require matches(@candidate, program, @lines), exit.line < @candidate.size
+  claim result == jump(program[@lines[exit.line]], exit.found_zero)
 
   program[@lines[exit.line]].targets()[Int(exit.found_zero)]
 }
 
-// The candidate has a stop here, and the program goes on.
-fn Outline.has_gap(self, program: Program, exit: Exit) -> Bool {
-  proved require matches(@candidate, program, @lines), exit.line < @candidate.size
-
-  @candidate[exit.line].targets()[Int(exit.found_zero)] == stop
-    and @target(program, exit) < program.size
-}
-
-// Returns the gap that leads to the earliest line, so that lines which are in order stay that way.
+// Of the jumps that the candidate lacks, returns one that leads to the program's earliest line. So
+// lines that are in order stay that way.
 fn Outline.next_gap(self, program: Program) -> Exit? {
   proved require matches(@candidate, program, @lines), @candidate.size <= machine.max_lines
-  claim if result is some(exit) { exit.line < @candidate.size and @has_gap(program, exit) }
+  claim match result {
+    some(exit) => is_gap(@candidate, program, @lines, exit.line, exit.found_zero)
+    none => likeness.has_no_gap(@candidate, program, @lines, @candidate.size)
+  }
 
-  exits = List.filled_by(2 * @candidate.size, k => Exit { line: k / 2, found_zero: k % 2 == 1 })
-  exits.filter(exit => @has_gap(program, exit)).min_by(exit => @target(program, exit))
+  var gap: Exit? = none, earliest = program.size
+  for line, instruction in @candidate {
+    invariant match gap {
+      some(exit) => is_gap(@candidate, program, @lines, exit.line, exit.found_zero)
+      none => earliest == program.size and likeness.has_no_gap(@candidate, program, @lines, line)
+    }
+
+    invariant earliest <= program.size
+
+    for found_zero in [false, true] {
+      exit = Exit { line, found_zero }
+      target = @target(program, exit)
+      if instruction.targets()[Int(found_zero)] >= @candidate.size and target < earliest {
+        gap = exit
+        earliest = target
+      }
+    }
+  }
+
+  gap
 }
 
 // Goes on to the one extension that the program begins like.
 fn Outline.fill_in(edit self, program: Program, space: Space, exit: Exit) {
-  proved require @is_of(program, space), exit.line < @candidate.size, @has_gap(program, exit)
+  proved require @is_of(program, space),
+    is_gap(@candidate, program, @lines, exit.line, exit.found_zero)
   claim @is_of(program, space)
 
   target = @target(program, exit)
   @candidate = space.extension_like(@candidate, exit, program, @lines)
-  @lines.push_unique(target)
+  if not @lines.has(target) { @lines.push(target) }
 }

@@ -10,14 +10,37 @@ pub spec fn Tally.accounts_for(self, plan: Plan) -> Bool {
   }
 }
 
-// A hunt from a given candidate counts none that doesn't begin like that one.
+// A hunt from a given candidate only counts those that begin like it. None of them is shorter, so
+// the rows that its table leaves out are empty.
 pub proof fn never_strays(plan: Plan, total: Tally, index: Int) {
   require total.accounts_for(plan), 0 <= index < total.judged.size
   claim plan.covers(total.judged[index].candidate)
+  claim if plan.first is some(first) { first.size <= total.judged[index].candidate.size }
 
   entry = total.judged[index]
   likeness.renames_itself(entry.candidate)
   stands_for_renaming(entry, entry.candidate)
+  if plan.first is some(first) { likeness.is_no_shorter(first, entry.candidate) }
+}
+
+// Two hunts never contradict each other about a candidate, wherever they start. It doesn't follow
+// that they leave the same ones undecided, which is only tested.
+pub proof fn hunts_agree(one: Tally, here: Int, other: Tally, there: Int) {
+  require one.is_true(),
+    0 <= here < one.judged.size,
+    other.is_true(),
+    0 <= there < other.judged.size
+
+  spec mine = one.judged[here]
+  spec theirs = other.judged[there]
+
+  require mine.candidate == theirs.candidate, mine.fate != :undecided, theirs.fate != :undecided
+
+  claim mine.fate == theirs.fate
+
+  if mine.fate is :stops(my_steps) and theirs.fate is :stops(their_steps) {
+    meaning.stops_once(mine.candidate, my_steps, their_steps)
+  }
 }
 
 // No candidate is counted twice, under the same names or others.

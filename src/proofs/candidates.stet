@@ -196,12 +196,21 @@ proof fn has_spare_counter(
   }
 }
 
+// The program's name for each line of the extension that it begins like.
+pub spec fn lines_past(exit: Exit, program: Program, lines: [Int]) -> [Int] {
+  require exit.line < lines.size, 0 <= lines[exit.line] < program.size
+
+  target = jump(program[lines[exit.line]], exit.found_zero)
+  if lines.has(target) { lines } else { lines + [target] }
+}
+
 proof fn makes_choice(space: Space, parent: Program, exit: Exit, program: Program, lines: [Int]) {
   require space.is_open_at(parent, exit), space.has(program), matches(parent, program, lines)
   require jump(program[lines[exit.line]], exit.found_zero) < program.size
 
   spec choice = choice_made(parent, exit, program, lines)
   claim 0 <= choice < space.choice_count(parent)
+  claim matches(space.extension(parent, exit, choice), program, lines_past(exit, program, lines))
   claim begins_like(program, space.extension(parent, exit, choice))
 
   target = jump(program[lines[exit.line]], exit.found_zero)
