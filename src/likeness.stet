@@ -176,7 +176,6 @@ pub proof fn stands_if_both_stop(
   require jump(program[lines[exit.line]], exit.found_zero) >= program.size
   claim can_stand_for(candidate, program)
 
-  named(candidate, program, Naming { lines })
   stops_alike(candidate, program, lines, exit, steps)
   prove every n: Number {
     stops_after(candidate, n.value) == stops_after(program, n.value)
@@ -190,7 +189,6 @@ pub proof fn stands_if_endless(candidate: Program, program: Program, lines: [Int
   require matches(candidate, program, lines), never_stops(candidate, start())
   claim can_stand_for(candidate, program)
 
-  named(candidate, program, Naming { lines })
   endless_alike(candidate, program)
 }
 
@@ -239,7 +237,6 @@ pub proof fn stands_without_gaps(candidate: Program, program: Program, lines: [I
   require matches(candidate, program, lines), has_no_gap(candidate, program, lines, candidate.size)
   claim can_stand_for(candidate, program)
 
-  named(candidate, program, Naming { lines })
   prove every n: Number {
     stops_after(candidate, n.value) == stops_after(program, n.value)
   } by {

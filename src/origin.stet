@@ -71,11 +71,7 @@ fn descend(program: Program, plan: Plan) -> Candidate {
   }
 
   // Any of the other jumps may yet be taken, so they're all kept.
-  while outline.next_gap(program) is some(exit) {
-    invariant outline.is_of(program, space)
-
-    outline.fill_in(program, space, exit)
-  }
+  while outline.next_gap(program) is some(exit) { outline.fill_in(program, space, exit) }
 
   proof likeness.stands_without_gaps(outline.candidate, program, outline.lines)
   outline.candidate

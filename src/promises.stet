@@ -17,6 +17,7 @@ pub proof fn never_strays(plan: Plan, total: Tally, index: Int) {
   claim plan.covers(total.judged[index].candidate)
   claim if plan.first is some(first) { first.size <= total.judged[index].candidate.size }
 
+  // An entry stands for its own candidate, so that one's share isn't 0.
   entry = total.judged[index]
   likeness.renames_itself(entry.candidate)
   stands_for_renaming(entry, entry.candidate)
