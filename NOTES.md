@@ -32,7 +32,8 @@ These hold with any `--digits`, and without it.
   run, and makes a stop of each jump that's never taken. The heading shows the result, and the table
   starts at its length.
 - If the budget or the digits run out before that's settled, the jumps that weren't yet taken are
-  kept, with the lines that they lead to. So a program from any hunt's report is never changed.
+  kept, with the lines that they lead to. So a whole hunt's candidate is never changed, at any
+  budget or digits. What's kept gets `run`'s verdict, even if a whole hunt wouldn't get that far.
 - `--from` checks the length and the gain of PROGRAM as it's typed, with any lines that never run.
 - A run whose next move would pass the limit ends at the state before that move. Numbers that only
   arise inside a leap, or in working out a loop, don't count against the limit.
