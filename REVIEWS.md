@@ -31,3 +31,35 @@ Both follow from rules in NOTES.md, and neither gives a wrong answer.
    `run a+1000000000000B b-DC b+2D c-FE c+3F d-HG d+4H a-B.` repeats its path each time that `a` has
    gone down by 60, and stops after about 4.8 trillion steps. It's reported as undecided, as the
    budget ran out after 9,630,873. Is that limit high enough?
+
+## 2027-01-07, at 91710d3: no bug found
+
+### What was tried
+- **The printed explanations**: the `--trace` of 85,000 runs was read back by a separate program.
+  Each leap's steps were the sum of its rounds, and the longest leap was the right one. A million
+  rounds of up to 3,000 steps, from steady, sliding and multiplying loops, did what their words say
+  when single stepped. Each endless loop's rounds set up the next, and 3,700 fences were recounted.
+- **Nested loops near the limit**, which random programs seldom have: 75,000 programs made of
+  count-downs, pours and triangles, with amounts up to 2^63 - 1. None panicked, and at 19 and 60
+  digits each made the same leaps as with fewer, and kept its verdict.
+- **Whole hunts of eight lines**: `hunt 8` took under three minutes, and 800 MB to list all of its
+  918,516 undecided programs. With `--digits 100` it took twelve minutes. `run` agreed with both
+  hunts on 30,000 of those programs, and on the 421 that only the second hunt lists.
+- **The shortcuts, at the budgets where they switch on**: 144 whole hunts of six lines and three of
+  seven, against a scratch build that gave each candidate to the runner. Also `hunt 8`, and 16 hunts
+  of seven lines, against one that ignored the watch's cycles. The output was the same.
+- **Without AVX-512**: three hunts of six lines printed the same under valgrind, which lacks it.
+- **Time**: README.md's figures for seven lines held, at 64 bits, 100 digits and 10,000. The slowest
+  `run --digits 10000` that was found took 13 seconds to use up its budget.
+- **Options**: repeated, misplaced and oddly written ones, and output to a full disk, which is
+  reported.
+
+### For the owner to decide
+This adds to the second question above. It follows from a rule in NOTES.md, and no answer is wrong.
+
+1. **A program that comes back to the very same state can be left undecided, at any budget.**
+   `run a+7B b-AC a-DA a-EC b-CF b+7G a-D.` is back at A with every counter at 0 after 280 steps, so
+   it never stops. Its round has 65 moves, one over the limit, and it's reported as undecided after
+   18,064,499 steps. Of the 320 programs that `hunt 7` leaves undecided for lack of budget, at least
+   134 repeat a state exactly, in rounds of 280 to 2,793 steps. The report says that one of the
+   undecided "may yet run longer and stop". Should an exact repeat count as endless at any length?
