@@ -486,3 +486,126 @@ test "hunt's help describes --from, with an example" with scenarios {
     expect help.contains("--from PROGRAM") and help.contains(`--from "a+7B a-B."`)
   })
 }
+
+// Its round has 65 moves, which is one too many to be noticed as a loop.
+const circle = "a+7B b-AC a-DA a-EC b-CF b+7G a-D."
+
+test "a run that's back at its start within the budget is endless" with scenarios {
+  digits = each("", " --digits 19", " --digits 10000")
+  with_tool(() => {
+    expect run_command("run {circle} --budget 280{digits}").stdout.contains(
+      "\nIt never stops: it repeats every 280 steps from step 0, "
+        + "at A with a = 0, b = 0, c = 0, d = 0.\n"
+    )
+    expect run_command("run {circle} --budget 279{digits}").stdout
+      .contains("\nIt's undecided: the budget ran out after ")
+  })
+}
+
+test "a repeat is given by its shortest round and its earliest state" with scenarios {
+  expected = """
+      A  a+20B  add 20 to a and go to B
+      B  b-FC   take 1 from b and go to F, or if it's 0, go to C
+      C  b+20D  add 20 to b and go to D
+      D  a-CE   take 1 from a and go to C, or if it's 0, go to E
+      E  b-A.   take 1 from b and go to A, or if it's 0, stop
+      F  a-BD   take 1 from a and go to B, or if it's 0, go to D
+
+    It never stops: it repeats every 4,725 steps from step 493, at D with a = 0, b = 200, c = 0, d = 0.
+
+    The run took 5,218 moves, with 699 leaps.
+    Longest leap: 855 steps from step 43, in 19 rounds of loops nested 2 deep
+      at D, if a = 0 and b >= 22, a round of 45 steps gives b -22
+
+    """
+  with_tool(() => {
+    expect run_command("run a+20B b-FC b+20D a-CE b-A. a-BD --budget 5218 --digits 30")
+      == CommandResult { stdout: expected }
+  })
+}
+
+test "a repeat that takes one step more than the budget is undecided" with scenarios {
+  expected = """
+      A  a+20B  add 20 to a and go to B
+      B  b-FC   take 1 from b and go to F, or if it's 0, go to C
+      C  b+20D  add 20 to b and go to D
+      D  a-CE   take 1 from a and go to C, or if it's 0, go to E
+      E  b-A.   take 1 from b and go to A, or if it's 0, stop
+      F  a-BD   take 1 from a and go to B, or if it's 0, go to D
+
+    It's undecided: the budget ran out after 72,639 steps, with a = 17, b = 20, c = 0, d = 0.
+
+    The run took 5,217 moves, with 699 leaps.
+    Longest leap: 855 steps from step 43, in 19 rounds of loops nested 2 deep
+      at D, if a = 0 and b >= 22, a round of 45 steps gives b -22
+
+    """
+  with_tool(() => {
+    expect run_command("run a+20B b-FC b+20D a-CE b-A. a-BD --budget 5217")
+      == CommandResult { stdout: expected }
+  })
+}
+
+test "a hunt counts a candidate that repeats as endless" with scenarios {
+  expected = """
+    Programs of up to 8 lines that begin as a+7B b-AC a-DA a-EC b-CF b+7G a-D. does, in which each add gives 7:
+
+    lines  candidates  stop  endless  undecided  most steps  taken by
+        7           1     0        1          0
+        8           0     0        0          0
+      all           1     0        1          0
+
+    There's no champion, as no program stopped within the budget.
+
+    Every candidate was decided.
+
+    """
+  with_tool(() => {
+    expect run_command("hunt 8 --from '{circle}'") == CommandResult { stdout: expected }
+  })
+}
+
+test "a hunt leaves a candidate undecided if its repeat is past the budget" with scenarios {
+  expected = """
+    Programs of up to 8 lines that begin as a+7B b-AC a-DA a-EC b-CF b+7G a-D. does, in which each add gives 7:
+
+    lines  candidates  stop  endless  undecided  most steps  taken by
+        7           1     0        0          1
+        8           0     0        0          0
+      all           1     0        0          1
+
+    There's no champion, as no program stopped within the budget.
+
+    Undecided: 1 candidate. One of those, or a program that extends one, may yet run longer and stop.
+      a+7B b-AC a-DA a-EC b-CF b+7G a-D.  (the budget ran out)
+
+    """
+  with_tool(() => {
+    expect run_command("hunt 8 --from '{circle}' --budget 279")
+      == CommandResult { stdout: expected }
+  })
+}
+
+test "a loop whose round has too many moves stays undecided if no state comes back" with scenarios {
+  expected = """
+      A  a+1000000000000B  add 1,000,000,000,000 to a and go to B
+      B  b-DC              take 1 from b and go to D, or if it's 0, go to C
+      C  b+2D              add 2 to b and go to D
+      D  c-FE              take 1 from c and go to F, or if it's 0, go to E
+      E  c+3F              add 3 to c and go to F
+      F  d-HG              take 1 from d and go to H, or if it's 0, go to G
+      G  d+4H              add 4 to d and go to H
+      H  a-B.              take 1 from a and go to B, or if it's 0, stop
+
+    It's undecided: the budget ran out after 96,310 steps, with a = 999,999,979,866, b = 2, c = 2, d = 1.
+
+    The run took 100,000 moves, with 3,690 leaps.
+    Longest leap: 8 steps from step 7, in 2 rounds
+      at H, if a >= 1 and b >= 1 and c >= 1 and d >= 1, a round of 4 steps gives a -1, b -1, c -1, d -1
+
+    """
+  with_tool(() => {
+    expect run_command("run a+1000000000000B b-DC b+2D c-FE c+3F d-HG d+4H a-B. --budget 100000")
+      == CommandResult { stdout: expected }
+  })
+}
