@@ -8,7 +8,7 @@
 import big { Integer }
 import ./fencer { Fencer }
 import ./machine { Amount, Count, Exit, Program, State }
-import ./meaning { adds_only, is_reached, never_stops, stops_at }
+import ./meaning { adds_only, is_reached, never_stops, repeats_within, stops_at }
 import ./runner { Digits, Limit, Runner, can_stop, wide_runner }
 
 // This many of the grains are quicker to try than the run itself.
@@ -41,6 +41,9 @@ pub type Ruling = stops(Exit, End) | endless | undecided(Limit)
 pub type Judge { budget: Count, runner: Runner, wide: Runner<Integer>?, fencer: Fencer }
 
 pub spec fn Judge.gain(self) -> Amount { @fencer.gain }
+
+// What each counter and the step count may reach.
+spec fn Judge.largest(self) -> Int { @wide?.largest.value() else @runner.largest }
 
 pub spec fn Ruling.is_true_of(self, program: Program) -> Bool {
   match self {
@@ -77,6 +80,7 @@ pub fn Judge.rule(edit self, program: Program) -> Ruling {
   proved require adds_only(program, @gain())
   claim @gain() == (old self).gain()
   claim result.is_true_of(program)
+  claim if result == :undecided(:budget) { not repeats_within(program, @budget, @largest()) }
 
   ruling = @rule_narrowly(program)
   if ruling is not :undecided(:number_size) { return ruling }

@@ -100,6 +100,39 @@ pub spec fn outgrows(program: Program, largest: Int) -> Bool {
   any steps: Number { not after(program, start(), steps.value).fits(largest) }
 }
 
+// They have the same line and the same counters.
+pub spec fn Snapshot.is_like(self, other: Snapshot) -> Bool {
+  @line == other.line and every i in 0..counter_count { @counters[i] == other.counters[i] }
+}
+
+// After `later` steps it's still running, and is back in the state that it had after `earlier`.
+pub spec fn comes_back(program: Program, earlier: Int, later: Int) -> Bool {
+  0 <= earlier < later
+    and is_running(program, after(program, start(), later))
+    and after(program, start(), earlier).is_like(after(program, start(), later))
+}
+
+// No number passes `largest` in that many steps from the start.
+pub spec fn fits_for(program: Program, steps: Int, largest: Int) -> Bool {
+  every n: Number {
+    if 0 <= n.value <= steps { after(program, start(), n.value).fits(largest) }
+  }
+}
+
+// It comes back to an earlier state in at most that many steps, and no number passes `largest` on
+// the way.
+pub spec fn repeats_within(program: Program, steps: Int, largest: Int) -> Bool {
+  opaque
+
+  any earlier: Number {
+    any later: Number {
+      later.value <= steps
+        and comes_back(program, earlier.value, later.value)
+        and fits_for(program, later.value, largest)
+    }
+  }
+}
+
 pub proof fn outgrows_from<N: Whole>(program: Program, state: State<N>, steps: Int, largest: Int) {
   require is_reached(program, state), steps >= 0
   claim after(program, snapshot(state), steps).fits(largest) or outgrows(program, largest)

@@ -3,6 +3,7 @@
 import big { Integer }
 import random
 import ./machine { Instruction, Program, State }
+import ./notation
 
 // Returns the state after `steps` more steps, or the one in which the machine stops, if that's
 // sooner.
@@ -45,6 +46,20 @@ pub fn run_wide(program: Program, steps: Int) -> State<Integer> {
   State { line, counters, steps: Integer.from_int(taken) }
 }
 
+// Keeps every state of the first `steps` steps. If one comes back, returns how many steps it first
+// came after, and how many it came back after.
+pub fn first_repeat(program: Program, steps: Int) -> (Int, Int)? {
+  var state = State {}, seen = Map<(Int, machine.Counters), Int>()
+  while state.steps <= steps and state.line < program.size {
+    place = (Int(state.line), state.counters)
+    if seen.get(place) is some(earlier) { return (earlier, state.steps) }
+    seen[place] = state.steps
+    state = run(program, state, 1)
+  }
+
+  none
+}
+
 // Most jumps go to the next line, so that the program has long paths and loops inside loops.
 pub fn random_program(edit rng: random.Rng) -> List<Instruction> {
   size = 2 + rng.below(9)
@@ -73,6 +88,14 @@ pub fn random_large_program(edit rng: random.Rng) -> List<Instruction> {
   }
 
   program
+}
+
+// Few random programs come back to a state with no loop or fence to show for it. In these, a and b
+// count down and are refilled, each at its own rate, which makes for a long round. The stop needs d
+// to run out before c, and no fence can rule that out.
+pub fn random_circle(edit rng: random.Rng) -> List<Instruction> {
+  (first, a, b, both) = (1 + rng.below(20), 1 + rng.below(9), 1 + rng.below(9), 15 + rng.below(9))
+  notation.parse("a+{first}B a-DC a+{a}D b-FE b+{b}F c+{both}G d+{both}H c-IB d-H.")
 }
 
 pub fn random_counters(edit rng: random.Rng) -> machine.Counters {

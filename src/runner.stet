@@ -4,7 +4,7 @@ import ./checked { TooLarge }
 import ./fence { Fence, grains }
 import ./loops { Loop, Pattern }
 import ./machine { Count, Exit, Program, State }
-import ./meaning { is_reached, never_stops, outgrows, snapshot }
+import ./meaning { is_reached, never_stops, outgrows, repeats_within, snapshot }
 import ./summary
 import ./trail { Move, Trail }
 import ./whole { Whole }
@@ -100,6 +100,11 @@ pub fn Runner.run(edit self, program: Program, budget: Count, on_leap: fn(Leap<N
   // It keeps to its budget, and only blames the budget when that's used up.
   claim result.moves <= budget
   claim if result.verdict == :undecided(:budget) { result.moves == budget }
+
+  // Nor does it blame the budget if that many single steps would come back to a state.
+  claim if result.verdict == :undecided(:budget) {
+    not repeats_within(program, budget, @largest.value())
+  }
 
   @restart()
   verdict = if can_stop(program) { @decide(program, budget, on_leap) } else { :endless(:no_stop) }

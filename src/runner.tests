@@ -262,3 +262,10 @@ test "with counters past 64 bits, every leap and verdict agrees with single step
     if outcome.verdict is :endless(_) { expect plain.run_wide(program, 2000).line != machine.stop }
   }
 }
+
+test "a run that comes back to a state within its budget is endless" (seed: u64) {
+  var rng = random.new(seed), runner = Runner.new()
+  program = plain.random_circle(edit rng)
+  (_, later) = plain.first_repeat(program, 10_000) else panic("it goes round in a circle")
+  expect runner.run(program, later + rng.below(2), _ => {}).verdict is :endless(_)
+}
