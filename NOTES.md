@@ -24,6 +24,10 @@ These hold with any `--digits`, and without it.
 9. A hunt leaves a candidate undecided just when `run` does, at the same budget and digits.
 10. A candidate gets the same verdict and step count with `--from` as in a whole hunt at the same
     gain, budget and digits.
+11. A run that would otherwise be out of budget is endless just when single steps from the start come
+    back to an earlier line and counters, in at most as many steps as the budget allows moves, with
+    no number above the limit on the way. The repeat that's printed really happens, and has the
+    shortest round and the earliest step.
 
 ## Other rules
 - The demonstrations are assembled by calls to a builder. The machine has no call instruction.
@@ -45,6 +49,8 @@ These hold with any `--digits`, and without it.
 - The step that jumps to a stop is counted, and so is a subtraction that finds 0.
 - A program that has used up its budget, or whose numbers were about to pass the limit, is still
   called endless if a fence proves that it is.
+- A repeat is only looked for once the budget is used up and no fence holds, and costs no move. A
+  number that arises inside a leap does count against a repeat, which goes by single steps.
 - An undecided candidate isn't extended, so it stands for all the programs that begin as it does.
 - A loop is only noticed if its round has at most 64 moves, counting each inner loop as one.
 - Every verdict exits with 0. A bad program or option exits with 2.

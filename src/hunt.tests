@@ -150,3 +150,10 @@ test "from a given candidate, the results don't depend on how the work is shared
   plan = Plan { ..plan_for(6, 3, budget: 20), listed: 50, first }
   expect plain_hunt.results(hunt_in_jobs(plan, each(1, 7, 1024))) == plain_hunt.hunt(plan)
 }
+
+// Its extensions include one that's back at its start after 280 steps, with no loop to show for it.
+test "it calls the same repeats endless as the plain hunt" {
+  first = notation.parse("a+7B b-AC a-DA a-EC b-CF b+7G a-..")
+  plan = Plan { ..plan_for(7, 7, each(279, 280, 3000)), listed: 1_000_000, first }
+  expect_plain_results(Plan { ..plan, digits: each(none, some(19)) })
+}

@@ -9,6 +9,7 @@ import big { Integer }
 import ./fencer { Fencer }
 import ./machine { Amount, Count, Exit, Program, State }
 import ./meaning { adds_only, is_reached, never_stops, repeats_within, stops_at }
+import ./repeats
 import ./runner { Digits, Limit, Runner, can_stop, wide_runner }
 
 // This many of the grains are quicker to try than the run itself.
@@ -83,6 +84,7 @@ pub fn Judge.rule(edit self, program: Program) -> Ruling {
   claim if result == :undecided(:budget) { not repeats_within(program, @budget, @largest()) }
 
   ruling = @rule_narrowly(program)
+  if ruling is :undecided(:budget) and @sees_repeat(program) { return :endless }
   if ruling is not :undecided(:number_size) { return ruling }
   edit wide = @wide else return ruling
   outcome = wide.run(program, @budget, _ => {})
@@ -90,6 +92,17 @@ pub fn Judge.rule(edit self, program: Program) -> Ruling {
     :stops(exit) => :stops(exit, :wide(outcome.state.steps))
     :endless(_) => :endless
     :undecided(limit) => :undecided(limit)
+  }
+}
+
+// Single steps may pass 64 bits where a leap doesn't, so this goes by the digits if there are any.
+fn Judge.sees_repeat(self, program: Program) -> Bool {
+  claim result == repeats_within(program, @budget, @largest())
+  claim if result { never_stops(program, meaning.start()) }
+
+  match @wide {
+    none => repeats.find(program, @budget, @runner.largest) is not none
+    some(wide) => repeats.find(program, @budget, wide.largest) is not none
   }
 }
 

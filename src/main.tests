@@ -609,3 +609,31 @@ test "a loop whose round has too many moves stays undecided if no state comes ba
       == CommandResult { stdout: expected }
   })
 }
+
+// In the last round of its first loop, which is leapt, c is 12 above what it starts with. Then it
+// goes round in the same circle as above.
+fn overshooting(start: Int) -> Text {
+  "c+{start}B d+10C d-DG c+3E c-F. c-C. a+7H b-GI a-JG a-KI b-IL b+7M a-J."
+}
+
+test "a repeat only counts if no single step passes the limit, even inside a leap" with scenarios {
+  (fitting, over) = (overshooting(Int.max_value() - 12), overshooting(Int.max_value() - 11))
+  repeat = "It never stops: it repeats every 280 steps from step 43, at G with a = 0, b = 0, c = "
+  with_tool(() => {
+    expect run_command("run {fitting} --budget 323").stdout
+      .contains("{repeat}9,223,372,036,854,775,805, d = 0.\n")
+    expect run_command("run {over} --budget 323").stdout
+      .contains("It's undecided: the budget ran out after ")
+    expect run_command("run {over} --budget 323 --digits 19").stdout
+      .contains("{repeat}9,223,372,036,854,775,806, d = 0.\n")
+  })
+}
+
+test "a repeat's counters may be past 64 bits" with scenarios {
+  most = Int.max_value()
+  program = "c+{most}B c+{most}C c+{most}D a+7E b-DF a-GD a-HF b-FI b+7J a-G."
+  with_tool(() => {
+    expect run_command("run {program} --budget 283 --digits 20").stdout
+      .contains("from step 3, at D with a = 0, b = 0, c = 27,670,116,110,564,327,421, d = 0.\n")
+  })
+}

@@ -21,6 +21,10 @@ test "lines and jumps that never run are dropped, whether it stops or is endless
   expect rewritten("a-BC b+7. a+7.") == "a-.B a+7."
   expect rewritten("a-AB a+7.") == "a-.B a+7."
   expect rewritten("b+7B b-AC c+7.") == "a+7B a-A."
+
+  // This one is only known to be endless because it repeats.
+  expect rewritten("a+7B b-AC a-DA a-EC b-CF b+7G a-DH c+7.", plan_for(8, budget: 280))
+    == "a+7B b-AC a-DA a-EC b-CF b+7G a-D."
 }
 
 test "an undecided program keeps each jump that it may yet take" {

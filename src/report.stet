@@ -6,6 +6,7 @@ import ./loops { Pattern }
 import ./machine { Counters, Instruction, Line, Program, counter_count }
 import ./notation { counter_name, line_name }
 import ./numerals { in_brief, in_full }
+import ./repeats { Repeat }
 import ./runner { Digits, Leap, Limit, Outcome, Proof }
 import ./slide { Lane, Linear }
 import ./whole { Whole }
@@ -52,7 +53,14 @@ fn proof_text<N: Whole>(proof: Proof<N>) -> Text {
     :endless_loop(pattern) =>
       "it reaches a loop in which every round sets up the next.\n{pattern_text(pattern)}"
     :fenced(found) => fence_text(found)
+    :repeats(found) => repeat_text(found)
   }
+}
+
+fn repeat_text<N: Whole>(found: Repeat<N>) -> Text {
+  state = found.state
+  "it repeats every {found.round.with_noun("step", "steps")} from step {in_full(state.steps)}, "
+    + "at {line_name(state.line)} with {counters(state.counters)}."
 }
 
 fn fence_text(found: Fence) -> Text {

@@ -5,6 +5,7 @@ import ./fence { Fence, grains }
 import ./loops { Loop, Pattern }
 import ./machine { Count, Exit, Program, State }
 import ./meaning { is_reached, never_stops, outgrows, repeats_within, snapshot }
+import ./repeats { Repeat }
 import ./summary
 import ./trail { Move, Trail }
 import ./whole { Whole }
@@ -13,7 +14,11 @@ import ./whole { Whole }
 const early_moves = 100
 
 // Why a program can never stop.
-pub type Proof<N: Whole = Int> = no_stop | endless_loop(Pattern<N>) | fenced(Fence)
+pub type Proof<N: Whole = Int> =
+  | no_stop
+  | endless_loop(Pattern<N>)
+  | fenced(Fence)
+  | repeats(Repeat<N>)
 
 pub type Limit = budget | number_size
 pub type Verdict<N: Whole = Int> = stops(Exit) | endless(Proof<N>) | undecided(Limit)
@@ -24,8 +29,11 @@ pub spec fn Verdict.is_true_of(self, program: Program, state: State<N>, largest:
   match self {
     :stops(exit) =>
       state.line >= program.size and meaning.stops_at(program, exit, state.steps.value())
-    :endless(reason) => never_stops(program, meaning.start())
-      and if reason is :endless_loop(pattern) { pattern.holds(program) }
+    :endless(reason) => never_stops(program, meaning.start()) and match reason {
+      :endless_loop(pattern) => pattern.holds(program)
+      :repeats(found) => found.is_true_of(program)
+      :no_stop | :fenced(_) => true
+    }
     :undecided(:budget) => state.line < program.size
     :undecided(:number_size) => state.line < program.size and outgrows(program, largest.value())
   }
@@ -107,7 +115,11 @@ pub fn Runner.run(edit self, program: Program, budget: Count, on_leap: fn(Leap<N
   }
 
   @restart()
-  verdict = if can_stop(program) { @decide(program, budget, on_leap) } else { :endless(:no_stop) }
+  var verdict: Verdict<N> = :endless(:no_stop)
+  if can_stop(program) { verdict = @decide(program, budget, on_leap) }
+  if verdict == :undecided(:budget) and repeats.find(program, budget, @largest) is some(found) {
+    verdict = :endless(:repeats(found))
+  }
 
   Outcome { verdict, state: @state, moves: @moves }
 }

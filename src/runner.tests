@@ -268,4 +268,5 @@ test "a run that comes back to a state within its budget is endless" (seed: u64)
   program = plain.random_circle(edit rng)
   (_, later) = plain.first_repeat(program, 10_000) else panic("it goes round in a circle")
   expect runner.run(program, later + rng.below(2), _ => {}).verdict is :endless(_)
+  expect runner.run(program, later - 1, _ => {}).verdict is not :endless(:repeats(_))
 }

@@ -7,7 +7,7 @@ expect_text() {
 }
 
 "$PROGRAM" hunt 7 --digits 100 > record
-expect_text record 'all  115,790,510  16,148,525  99,636,890      5,095'
+expect_text record 'all  115,790,510  16,148,525  99,637,024      4,961'
 expect_text record '534794...870749 (67 digits)  a-DB a+7C b-BD b+7E c-AF c+7G a-E.'
 expect_text record '(its numbers were about to outgrow 100 digits)'
 
@@ -30,8 +30,8 @@ lines  candidates     stop    endless  undecided                   most steps  t
     3         282       78        204          0                           43  a+20B a+20C a-C.
     4       4,128      924      3,204          0                          884  a+20B b+20C a-BD b-C.
     5      87,419   16,339     71,080          0                        1,763  a+20B a+20C a-D. b-CE b+20B
-    6   2,608,202  416,428  2,191,738         36  487318...617746 (54 digits)  a+20B b+20C c-BD c+20E b-DF a-B.
-  all   2,700,063  433,781  2,266,246         36
+    6   2,608,202  416,428  2,191,761         13  487318...617746 (54 digits)  a+20B b+20C c-BD c+20E b-DF a-B.
+  all   2,700,063  433,781  2,266,269         13
 
 The champion is the slowest program that's known to stop:
 
@@ -48,10 +48,10 @@ The run took 311 moves, with 41 leaps.
 Longest leap: 462952...736840 (54 digits) steps from step 243659...880903 (53 digits), in 231476...368420 (54 digits) rounds
   at D, if b >= 1, a round of 2 steps gives b -1, c +20
 
-Undecided: 36 candidates. One of those, or a program that extends one, may yet run longer and stop.
-  a+20B a-C. b-AD b+20E a-FA b-EB  (the budget ran out)
+Undecided: 13 candidates. One of those, or a program that extends one, may yet run longer and stop.
   a+20B b+20C c-AD a-EB b-F. c+20D  (its numbers were about to outgrow 100 digits)
-  and 34 more
+  a+20B b+20C c-AD a-EB c+20F b-D.  (its numbers were about to outgrow 100 digits)
+  and 11 more
 END
 
 "$PROGRAM" hunt 6 --gain 10 --digits 21 --list 0 > hunted

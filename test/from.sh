@@ -14,11 +14,11 @@ undecided() { grep -hE '  \((the budget|its numbers) ' "$@" | sort; }
 "$PROGRAM" hunt 7 --list 10000 > whole
 "$PROGRAM" hunt 7 --list 10000 --from d+7. > adding
 "$PROGRAM" hunt 7 --list 10000 --from c-A. > subtracting
-[ "$(counts adding subtracting)" = "112946977 15691349 97250100 5528" ] &&
+[ "$(counts adding subtracting)" = "112946977 15691349 97250234 5394" ] &&
   [ "$(counts adding subtracting)" = "$(counts whole)" ] ||
   { echo "the parts count $(counts adding subtracting), and the whole $(counts whole)"; exit 1; }
 undecided whole > expected
-[ "$(wc -l < expected)" -eq 5541 ]
+[ "$(wc -l < expected)" -eq 5407 ]
 undecided adding subtracting | diff expected -
 grep -F '4,884,476,142,023,628,090  a+7B b-DC c-ED b-GE b+7F a-C. c+7A' adding
 

@@ -45,12 +45,12 @@ expect_champion sevens 4 130
 
 # These are the results of running every candidate from its start, as src/plain_hunt.tests does.
 "$PROGRAM" hunt 7 > longest
-expect_text longest 'all  115,787,829  16,148,142  99,634,146      5,541'
+expect_text longest 'all  115,787,829  16,148,142  99,634,280      5,407'
 expect_text longest '4,884,476,142,023,628,090  a+7B b-DC c-ED b-GE b+7F a-C. c+7A'
 expect_text longest '  a+7B b-FC b+7D a-E. c-CA c+7A  (its numbers were about to outgrow 64 bits)'
 
 "$PROGRAM" hunt 6 --gain 17 > seventeens
-expect_text seventeens 'all   2,842,866  457,127  2,385,628        111'
+expect_text seventeens 'all   2,842,866  457,127  2,385,690         49'
 
 # With a gain of 1 this is the classic register machine, whose record for six lines is 49.
 "$PROGRAM" hunt 6 --gain 1 > ones

@@ -1,0 +1,114 @@
+// Finds whether single steps bring a run back to a state that it has been in, which here is a line
+// and the four counters. It keeps no list of states, so a round can have any length.
+//
+// A run that repeats within its budget is on its round after that many steps. So the way back to
+// that one state gives the length of the round. Two runs that far apart then meet where it begins.
+import ./checked { TooLarge }
+import ./machine { Amount, Count, Counters, Line, Program, State, counter_count }
+import ./meaning {
+  Number, Snapshot, after, comes_back, fits_for, is_reached, is_running, never_stops,
+  repeats_within, snapshot, start,
+}
+import ./whole { Whole }
+
+// The state comes back every `round` steps.
+pub data Repeat<N: Whole = Int> { state: State<N>, round: Amount }
+
+// It really happens, no earlier state comes back, and no round is shorter.
+pub spec fn Repeat.is_true_of(self, program: Program) -> Bool {
+  from = @state.steps.value()
+  is_reached(program, @state)
+    and comes_back(program, from, from + @round)
+    and is_first(program, from, @round)
+}
+
+spec fn is_first(program: Program, from: Int, round: Int) -> Bool {
+  every earlier: Number {
+    every later: Number {
+      if comes_back(program, earlier.value, later.value) {
+        from <= earlier.value and round <= later.value - earlier.value
+      }
+    }
+  }
+}
+
+// Returns the repeat if a state comes back in at most `budget` steps, with no number above
+// `largest` on the way.
+pub fn find<N: Whole>(program: Program, budget: Count, largest: N) -> Repeat<N>? {
+  proved require largest.value() >= 0
+  claim (result is not none) == repeats_within(program, budget, largest.value())
+  claim if result is some(found) { found.is_true_of(program) and never_stops(program, start()) }
+  claim terminates
+
+  round = try shortest_round(program, budget)
+  state = try (first_to_return(program, round, budget, largest) catch TooLarge {} { none })
+  Repeat { state, round }
+}
+
+// Returns the fewest steps, up to `budget`, that bring back the state after `budget` steps.
+fn shortest_round(program: Program, budget: Count) -> Amount? {
+  var walker = Walker {}
+  for _ in 0..budget {
+    if walker.line >= program.size { return none }
+    walker.step(program)
+  }
+
+  mark = walker
+  for taken in 0..budget {
+    if walker.line >= program.size { return none }
+    walker.step(program)
+    if walker == mark { return taken + 1 }
+  }
+
+  none
+}
+
+// Returns the first state that's back `round` steps later, if it's back within the budget. It fails
+// if a number passes `largest` by then.
+fn first_to_return<N: Whole>(
+  program: Program,
+  round: Amount,
+  budget: Count,
+  largest: N,
+) -> State<N>? {
+  var behind = State<N> {}, ahead = State<N> {}
+  for taken in 0..budget {
+    if ahead.has_stopped(program) or behind.has_stopped(program) { return none }
+    ahead.step(program, largest)
+    if taken >= round { behind.step(program, largest) }
+    if taken + 1 >= round and are_alike(behind, ahead) { return behind }
+  }
+
+  none
+}
+
+fn are_alike<N: Whole>(one: State<N>, other: State<N>) -> Bool {
+  claim result == snapshot(one).is_like(snapshot(other))
+
+  if one.line != other.line { return false }
+  for i in 0..counter_count {
+    if not one.counters[i].equals(other.counters[i]) { return false }
+  }
+
+  true
+}
+
+// Most runs don't repeat, and this shows it quickly at any number of digits.
+data Walker { line: Line = 0, counters: Counters<i128> = [0; counter_count] }
+
+inline fn Walker.step(edit self, program: Program) {
+  require @line < program.size
+
+  match program[@line] {
+    :add(counter, amount, next) => {
+      @counters[counter] =
+        @counters[counter].checked_add(amount) else panic("twice a budget of adds fits in 128 bits")
+      @line = next
+    }
+    :subtract(counter, next, _) if @counters[counter] > 0 => {
+      @counters[counter] -= 1
+      @line = next
+    }
+    :subtract(_, _, if_zero) => @line = if_zero
+  }
+}
