@@ -3,6 +3,8 @@
 //
 // A run that repeats within its budget is on its round after that many steps. So the way back to
 // that one state gives the length of the round. Two runs that far apart then meet where it begins.
+part proofs/repeats
+
 import ./checked { TooLarge }
 import ./machine { Amount, Count, Counters, Line, Program, State, counter_count }
 import ./meaning {
@@ -40,45 +42,86 @@ pub fn find<N: Whole>(program: Program, budget: Count, largest: N) -> Repeat<N>?
   claim if result is some(found) { found.is_true_of(program) and never_stops(program, start()) }
   claim terminates
 
-  round = try shortest_round(program, budget)
-  state = try (first_to_return(program, round, budget, largest) catch TooLarge {} { none })
-  Repeat { state, round }
+  round = shortest_round(program, budget) else {
+    proof no_repeat_without_round(program, budget, largest.value())
+    return none
+  }
+
+  first_repeat(program, round, budget, largest)
 }
 
 // Returns the fewest steps, up to `budget`, that bring back the state after `budget` steps.
 fn shortest_round(program: Program, budget: Count) -> Amount? {
+  claim match result {
+    some(round) => is_round_at(program, budget, round)
+    none => stays_away(program, budget, budget)
+  }
+
   var walker = Walker {}
-  for _ in 0..budget {
-    if walker.line >= program.size { return none }
+  for taken in 0..budget {
+    invariant walker.is_at(after(program, start(), taken))
+
     walker.step(program)
   }
 
   mark = walker
   for taken in 0..budget {
-    if walker.line >= program.size { return none }
+    invariant walker.is_at(after(program, start(), budget + taken))
+    invariant stays_away(program, budget, taken)
+
     walker.step(program)
-    if walker == mark { return taken + 1 }
+    if walker == mark and walker.line < program.size { return taken + 1 }
   }
 
   none
 }
 
-// Returns the first state that's back `round` steps later, if it's back within the budget. It fails
-// if a number passes `largest` by then.
-fn first_to_return<N: Whole>(
+// Finds the first state that's back `round` steps later, unless the budget runs out or a number
+// passes `largest` by then.
+fn first_repeat<N: Whole>(
   program: Program,
   round: Amount,
   budget: Count,
   largest: N,
-) -> State<N>? {
+) -> Repeat<N>? {
+  proved require is_round_at(program, budget, round), largest.value() >= 0
+  claim (result is not none) == repeats_within(program, budget, largest.value())
+  claim if result is some(found) { found.is_true_of(program) and never_stops(program, start()) }
+
+  proof endless_if_back(program, budget, budget + round)
   var behind = State<N> {}, ahead = State<N> {}
   for taken in 0..budget {
-    if ahead.has_stopped(program) or behind.has_stopped(program) { return none }
-    ahead.step(program, largest)
-    if taken >= round { behind.step(program, largest) }
-    if taken + 1 >= round and are_alike(behind, ahead) { return behind }
+    invariant ahead.steps.value() == taken and is_reached(program, ahead)
+    invariant behind.steps.value() == max(taken - round, 0) and is_reached(program, behind)
+    invariant fits_for(program, taken, largest.value())
+    invariant none_before(program, taken + 1 - round, round)
+
+    spec from = taken + 1 - round
+    proof runs_on(program, budget, budget + round, taken)
+    proof runs_on(program, budget, budget + round, taken + 1)
+    proof runs_on(program, budget, budget + round, behind.steps.value())
+    {
+      ahead.step(program, largest)
+      if taken >= round { behind.step(program, largest) }
+    } catch TooLarge {} {
+      proof no_repeat_sooner(program, budget, from, round, budget, largest.value())
+      return none
+    }
+
+    if taken + 1 >= round and are_alike(behind, ahead) {
+      proof is_earliest(program, budget, from, round)
+      proof repeats_by(
+        program,
+        Number { value: from },
+        Number { value: taken + 1 },
+        budget,
+        largest.value(),
+      )
+      return Repeat { state: behind, round }
+    }
   }
 
+  proof no_repeat_sooner(program, budget, budget + 1 - round, round, budget, largest.value())
   none
 }
 
@@ -97,8 +140,11 @@ fn are_alike<N: Whole>(one: State<N>, other: State<N>) -> Bool {
 data Walker { line: Line = 0, counters: Counters<i128> = [0; counter_count] }
 
 inline fn Walker.step(edit self, program: Program) {
-  require @line < program.size
+  claim every now: Snapshot {
+    if (old self).is_at(now) { @is_at(meaning.step(program, now)) }
+  }
 
+  if @line >= program.size { return }
   match program[@line] {
     :add(counter, amount, next) => {
       @counters[counter] =
