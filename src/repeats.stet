@@ -67,6 +67,8 @@ fn shortest_round(program: Program, budget: Count) -> Amount? {
   mark = walker
   for taken in 0..budget {
     invariant walker.is_at(after(program, start(), budget + taken))
+
+    // No shorter round has brought the mark back.
     invariant stays_away(program, budget, taken)
 
     walker.step(program)
@@ -94,6 +96,8 @@ fn first_repeat<N: Whole>(
     invariant ahead.steps.value() == taken and is_reached(program, ahead)
     invariant behind.steps.value() == max(taken - round, 0) and is_reached(program, behind)
     invariant fits_for(program, taken, largest.value())
+
+    // No earlier state has come back.
     invariant none_before(program, taken + 1 - round, round)
 
     spec from = taken + 1 - round

@@ -1,27 +1,10 @@
 // Why the search finds every repeat, and finds it at its earliest and shortest.
 part of repeats
 
-proof fn stay_alike(program: Program, one: Snapshot, other: Snapshot, steps: Int) {
-  require one.is_like(other), steps >= 0
-  claim after(program, one, steps).is_like(after(program, other, steps))
-  decreases steps
-
-  if steps > 0 { stay_alike(program, one, other, steps - 1) }
-}
-
 // Once a state has come back, each later one is like the one that's a round after it.
 proof fn alike_from(program: Program, earlier: Int, later: Int, at: Int) {
   require comes_back(program, earlier, later), at >= earlier
   claim after(program, start(), at).is_like(after(program, start(), at + later - earlier))
-
-  stay_alike(
-    program,
-    after(program, start(), earlier),
-    after(program, start(), later),
-    at - earlier,
-  )
-  meaning.after_both(program, start(), earlier, at - earlier)
-  meaning.after_both(program, start(), later, at - earlier)
 }
 
 proof fn runs_on(program: Program, earlier: Int, later: Int, at: Int) {
@@ -55,12 +38,10 @@ proof fn shares_round(program: Program, from: Int, round: Int, earlier: Int, lat
   decreases max(from - at, 0)
 
   runs_on(program, earlier, later, at + round)
-  if at >= from {
-    alike_from(program, from, from + round, at)
-  } else {
+  if at < from {
+    // The state is like the one that's `later - earlier` steps on, which is nearer to `from`.
     shares_round(program, from, round, earlier, later, at + later - earlier)
     alike_from(program, earlier, later, at)
-    alike_from(program, earlier, later, at + round)
   }
 }
 
@@ -95,11 +76,7 @@ proof fn no_repeat_without_round(program: Program, budget: Int, largest: Int) {
     }
   } by {
     (e, l) = (earlier.value, later.value)
-    if l <= budget and comes_back(program, e, l) {
-      shares_round(program, e, l - e, e, l, budget)
-      back = Number { value: budget + l - e }
-      prove comes_back(program, budget, back.value)
-    }
+    if l <= budget and comes_back(program, e, l) { shares_round(program, e, l - e, e, l, budget) }
   }
 }
 
@@ -118,8 +95,6 @@ proof fn is_earliest(program: Program, at: Int, from: Int, round: Int) {
     if comes_back(program, e, l) {
       shares_round(program, at, round, e, l, e)
       shares_round(program, e, l - e, at, at + round, at)
-      back = Number { value: at + l - e }
-      prove comes_back(program, at, back.value)
     }
   }
 }
