@@ -53,6 +53,10 @@ HuntOptions is cli.Cli {
 
 RunOptions is cli.Cli { budget as "--budget N", digits as "--digits N" }
 
+// No search starts in silence: something has been printed first, and then sent on its way.
+claim before hunt.hunt(_) { Stdout.flush called }
+claim before Stdout.flush() { Console.print called }
+
 fn main() -> u8 {
   command = cli.read<Command>("beaver") catch e { return cli.report(e) }
   match command {
