@@ -53,4 +53,6 @@ These hold with any `--digits`, and without it.
   number that arises inside a leap does count against a repeat, which goes by single steps.
 - An undecided candidate isn't extended, so it stands for all the programs that begin as it does.
 - A loop is only noticed if its round has at most 64 moves, counting each inner loop as one.
+- A hunt's heading is sent before its search starts, to a terminal, a pipe or a file. With `--from`,
+  PROGRAM is first run within the budget, to find the candidate that the heading shows.
 - Every verdict exits with 0. A bad program or option exits with 2.

@@ -93,11 +93,10 @@ fn main() -> u8 {
 
 fn refuse(message: Str) -> u8 { io.report(2, "beaver: {system.unquoted_line(message)}") }
 
-// Hunts, and prints the tallies, the champion and what's left undecided.
+// Prints the heading, hunts, and prints the tallies, the champion and what's left undecided.
 fn hold_hunt(plan: Plan) {
   proved require plan.starts_in_space()
 
-  tallies = hunt.hunt(plan)
   lines = plan.space.length.with_noun("line", "lines")
   scope = if plan.first is some(first) {
     " that begin as {notation.format(first)} does"
@@ -106,6 +105,9 @@ fn hold_hunt(plan: Plan) {
   }
 
   Console.print("Programs of up to {lines}{scope}, in which each add gives {plan.space.gain}:\n")
+  _ = Stdout.flush()  // If output is lost, that's reported when the program exits.
+
+  tallies = hunt.hunt(plan)
   Console.print(report.tally_table(tallies, plan.first?.size else 1))
   crown(plan, hunt.total(tallies, plan.listed))
 }
