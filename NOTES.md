@@ -1,10 +1,7 @@
 # Notes
 
 ## Open questions
-- Should `--from` keep a PROGRAM as it's typed, if a hunt would write it another way? The ticket
-  calls it the first candidate, "written as the table would write it". Extended as typed, `c+7.`
-  would lead to both `c+7B a+7.` and `c+7B b+7.`, against rule 5, and a line that never runs would
-  take up room that other programs need, against rule 4. So it's rewritten first, as described below.
+None.
 
 ## Rules that must always hold
 These hold with any `--digits`, and without it.
@@ -24,9 +21,9 @@ These hold with any `--digits`, and without it.
 9. A hunt leaves a candidate undecided just when `run` does, at the same budget and digits.
 10. A candidate gets the same verdict and step count with `--from` as in a whole hunt at the same
     gain, budget and digits.
-11. A run that would otherwise be out of budget is endless just when single steps from the start come
-    back to an earlier line and counters, in at most as many steps as the budget allows moves, with
-    no number above the limit on the way. The repeat that's printed really happens, and has the
+11. A run that would otherwise be out of budget is endless just when single steps from the start
+    come back to an earlier line and counters, in at most as many steps as the budget allows moves,
+    with no number above the limit on the way. The repeat that's printed really happens, and has the
     shortest round and the earliest step.
 
 ## Other rules
@@ -40,9 +37,10 @@ These hold with any `--digits`, and without it.
   budget or digits. What's kept gets `run`'s verdict, even if a whole hunt wouldn't get that far.
 - `--from` checks the length and the gain of PROGRAM as it's typed, with any lines that never run.
 - A run whose next move would pass the limit ends at the state before that move. Numbers that only
-  arise inside a leap, or in working out a loop, don't count against the limit.
+  arise inside a leap, or in working out a loop, don't end a run.
 - A number of more than 40 digits is shortened in a hunt's table, and where a leap or a loop is
-  described. A sign isn't a digit. "It stops after" and "It's undecided" give their numbers in full.
+  described. A sign isn't a digit. "It stops after", "It's undecided" and a repeat give their
+  numbers in full.
 - Of programs that tie for champion, a shorter one wins. At one length, the first that's found does,
   and that's the same on any number of cores. A hunt with `--from` has its own order, so it may
   settle a tie differently from a whole hunt.
@@ -52,7 +50,6 @@ These hold with any `--digits`, and without it.
 - A repeat is only looked for once the budget is used up and no fence holds, and costs no move. A
   number that arises inside a leap does count against a repeat, which goes by single steps.
 - An undecided candidate isn't extended, so it stands for all the programs that begin as it does.
-- A loop is only noticed if its round has at most 64 moves, counting each inner loop as one.
-- A hunt's heading is sent before its search starts, to a terminal, a pipe or a file. With `--from`,
-  PROGRAM is first run within the budget, to find the candidate that the heading shows.
+- With `--from`, the heading waits until PROGRAM has been run within the budget, as that decides
+  which candidate it shows.
 - Every verdict exits with 0. A bad program or option exits with 2.
