@@ -7,12 +7,14 @@ import ./expected { expect_printed, listing }
 const all_decided = "Every candidate was decided."
 const no_champion = "There's no champion, as no program stopped within the budget."
 
-data Hunt { lines: Int, from: Text, gain: Int = 7, options: Text = "" }
+// `shown_as` is how the heading writes the program, if that's not as it was typed.
+data Hunt { lines: Int, from: Text, shown_as: Text? = none, gain: Int = 7, options: Text = "" }
 
 // The hunt prints its heading, and then just these paragraphs.
 fn expect_hunt(hunt: Hunt, paragraphs: [Str]) {
   gain = if hunt.gain == 7 { "" } else { "--gain {hunt.gain}" }
-  heading = "Programs of up to {hunt.lines} lines that begin as {hunt.from} does, "
+  first = hunt.shown_as else hunt.from
+  heading = "Programs of up to {hunt.lines} lines that begin as {first} does, "
     + "in which each add gives {hunt.gain}:"
   expect_printed("hunt {hunt.lines} --from '{hunt.from}' {gain} {hunt.options}", [
     heading,
@@ -103,6 +105,12 @@ test "--from extends a record past 64 bits" with scenarios {
   })
 }
 
+// This empties the counter that the champion of five lines leaves full.
+const emptying_leap = """
+  Longest leap: 126,212,338 steps from step 33,567,113, in 63,106,169 rounds
+    at E, if a >= 1 and b = 0, a round of 2 steps gives a -1
+  """
+
 test "--from reaches lengths that no whole hunt could" with scenarios {
   start = "a+7B b-EC a-DE b+7C b-AF a-EG a+7H a-HI a+7J a-JK"
   rows = """
@@ -115,8 +123,7 @@ test "--from reaches lengths that no whole hunt could" with scenarios {
     It stops after 159,779,480 steps, with a = 0, b = 0, c = 0, d = 0.
 
     The run took 101 moves, with 14 leaps.
-    Longest leap: 126,212,338 steps from step 33,567,113, in 63,106,169 rounds
-      at E, if a >= 1 and b = 0, a round of 2 steps gives a -1
+    {emptying_leap}
     """
   champion = "{start} a+7L a-L."
   with_tool(() => {
@@ -157,6 +164,24 @@ test "an undecided program is the only candidate of its hunt, even if it would r
   with_tool(() => {
     expect_hunt(Hunt { lines: 8, from, options }, [rows, no_champion, one_undecided(from, reason)])
   })
+}
+
+test "--from renames its program's lines and counters, and drops what never runs" with scenarios {
+  rows = """
+    lines  candidates  stop  endless  undecided   most steps  taken by
+        5           6     1        5          0   33,567,114  a+7B b-EC a-DE b+7C b-A.
+        6          54     8       46          0  159,779,453  a+7B b-EC a-DE b+7C b-AF a-E.
+      all          60     9       51          0
+    """
+  result = """
+    It stops after 159,779,453 steps, with a = 0, b = 0, c = 0, d = 0.
+
+    The run took 86 moves, with 11 leaps.
+    {emptying_leap}
+    """
+  champion = "a+7B b-EC a-DE b+7C b-AF a-E."
+  hunt = Hunt { lines: 6, from: "d+7F a+7A c-A. c+7E d-DC c-CE", shown_as: five_line_champion }
+  with_tool(() => expect_hunt(hunt, [rows, crowned(champion, result), all_decided]))
 }
 
 test "--from gives the same report however its program is written" with scenarios {

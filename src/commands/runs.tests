@@ -23,12 +23,28 @@ test "run explains a program that stops" with scenarios {
   })
 }
 
-test "run gives the reason for each other verdict" with scenarios {
+test "run says why a program never stops" with scenarios {
+  by_loop = """
+    It never stops: it reaches a loop in which every round sets up the next.
+      at A, if b = 0, a round of 2 steps gives a +2
+    """
+  by_fence = """
+    It never stops: it's fenced in to 17 states, none of which leads to a stop.
+      A state is a line and the counters, with values from 1 up taken as alike.
+
+    The run took 100 moves, with 10 leaps.
+    Longest leap: 36,060,668 steps from step 6,905,239, in 9,015,167 rounds
+      at E, if b >= 2 and c = 0, a round of 4 steps gives a +7, b -2
+    """
   with_tool(() => {
-    expect run_command("run a+1A").stdout.ends_with("never stops: none of its jumps is a stop.\n")
-    expect run_command("run b-.B a+2A").stdout
-      .ends_with("sets up the next.\n  at A, if b = 0, a round of 2 steps gives a +2\n")
-    expect run_command("run {fenced}").stdout.contains("It never stops: it's fenced in to ")
+    expect_run("a+1A", "", "It never stops: none of its jumps is a stop.")
+    expect_run("b-.B a+2A", "", by_loop)
+    expect_run(fenced, "", by_fence)
+  })
+}
+
+test "run says why a program is undecided" with scenarios {
+  with_tool(() => {
     expect run_command("run a+1B a+1. --budget 1").stdout.ends_with(
       "It's undecided: the budget ran out after 1 step, with a = 1, b = 0, c = 0, d = 0.\n"
     )
@@ -46,9 +62,17 @@ test "run shows how a sliding loop changes from round to round" with scenarios {
 }
 
 test "--trace prints every leap" with scenarios {
-  with_tool(() => {
-    output = run_command("run a+7B a-CD b+7B b-D. --trace").stdout
-    expect output.contains("Leap 1: 14 steps from step 1, in 7 rounds\n")
-    expect output.contains("Leap 2: 49 steps from step 16, in 49 rounds\n")
-  })
+  result = """
+    Leap 1: 14 steps from step 1, in 7 rounds
+      at B, if a >= 1, a round of 2 steps gives a -1, b +7
+    Leap 2: 49 steps from step 16, in 49 rounds
+      at D, if b >= 1, a round of 1 step gives b -1
+
+    It stops after 66 steps, with a = 0, b = 0, c = 0, d = 0.
+
+    The run took 11 moves, with 2 leaps.
+    Longest leap: 49 steps from step 16, in 49 rounds
+      at D, if b >= 1, a round of 1 step gives b -1
+    """
+  with_tool(() => expect_run("a+7B a-CD b+7B b-D.", "--trace", result))
 }
