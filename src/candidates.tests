@@ -1,9 +1,9 @@
 import random
-import ./hunter { Plan }
 import ./machine { State }
 import ./notation
 import ./origin
 import ./plain
+import ./samples { plan_for }
 
 // No program of up to four lines, with a gain of 1 or 2, finds anything new after this many steps.
 const plain_steps = 60
@@ -141,7 +141,7 @@ test "just one line of descent leads to a longer program, even if it uses all fo
 test "a hunt from a program that stops starts from its normal form" {
   set_time_limit(120s)
   var rng = random.new(1), stopping = 0
-  plan = Plan { space: Space { length: 10, gain: 2 }, budget: 1000, listed: 0 }
+  plan = plan_for(10, 2, budget: 1000)
   for _ in 0..2000 {
     program = plain.with_gain(plain.random_program(edit rng), 2)
     (normal, some(_)) = normal_form(program) else continue

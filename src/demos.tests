@@ -1,14 +1,10 @@
 import ./machine { State }
+import ./notation
 import ./plain
-import ./runner { Outcome, Runner }
-
-fn outcome_of(program: [Instruction], budget: Int = 100_000) -> Outcome {
-  var runner = Runner.new()
-  runner.run(program, budget, _ => {})
-}
+import ./runner { outcome_of }
 
 fn answer(demo: Demo, counter: Int, budget: Int) -> Int {
-  outcome = outcome_of(demo.program(), budget)
+  outcome = outcome_of(notation.format(demo.program()), budget: budget)
   expect outcome.verdict is :stops(_) and outcome.state.steps > 1_000_000_000_000
   outcome.state.counters[counter]
 }
@@ -23,13 +19,15 @@ test "each demonstration crosses trillions of steps in few moves, and gets its a
 }
 
 test "the treadmill is proved endless" {
-  expect outcome_of(Demo.treadmill.program()).verdict is :endless(:endless_loop(:sliding(_)))
+  outcome = outcome_of(notation.format(Demo.treadmill.program()), budget: 100_000)
+  expect outcome.verdict is :endless(:endless_loop(:sliding(_)))
 }
 
 test "a small demonstration ends just as it does in single steps" {
   demo = each(Demo.all.filter(demo => demo != :treadmill))
   for n in 1..=if demo == :factorial { 8 } else { 20 } {
     program = demo.program_for(n)
-    expect outcome_of(program).state == plain.run(program, State {}, Int.max_value())
+    outcome = outcome_of(notation.format(program), budget: 100_000)
+    expect outcome.state == plain.run(program, State {}, Int.max_value())
   }
 }

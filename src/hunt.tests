@@ -1,12 +1,8 @@
-import ./candidates { Space }
 import ./machine { State }
 import ./notation
 import ./plain
 import ./plain_hunt
-
-fn plan_for(length: Int, gain: Int, budget: Count = 1000) -> Plan {
-  Plan { space: Space { length, gain }, budget, listed: 3 }
-}
+import ./samples { five_line_champion, plan_for }
 
 fn longest_runs(tallies: [Tally]) -> List<Int?> {
   tallies.map(tally => tally.champion?.steps.to_int())
@@ -14,16 +10,16 @@ fn longest_runs(tallies: [Tally]) -> List<Int?> {
 
 // With a gain of 1 this is Minsky's register machine, for which these numbers are known.
 test "it finds the busy beavers of the classic register machine" {
-  expect longest_runs(hunt(plan_for(5, 1))) == [1, 3, 5, 10, 24]
+  expect longest_runs(hunt(plan_for(5, 1, budget: 1000))) == [1, 3, 5, 10, 24]
 }
 
 test "it decides every program of up to five lines" {
-  sum = total(hunt(plan_for(5, 7)), 3)
+  sum = total(hunt(plan_for(5, 7, budget: 1000)), 3)
   expect sum.undecided == 0 and sum.champion?.steps.to_int() == 33_567_114
 }
 
 test "its counts and champions are those that single steps give" {
-  plan = plan_for(4, each(2, 7))
+  plan = plan_for(4, each(2, 7), budget: 1000)
   var stopping = [0; 4], others = [0; 4], longest: List<Int?> = [0, 0, 0, 0]
   var waiting = List<Candidate>()
   waiting.extend(plan.space.firsts())
@@ -72,27 +68,27 @@ fn expect_plain_results(plan: Plan) {
 test "it gives the plain hunt's results at any gain and budget" {
   gain = each(1, 2, 7, 20, 300, 70_000, 1 << 40, Int.max_value())
   budget = each(0, 3, 11, 40, 10_000)
-  expect_plain_results(Plan { space: Space { length: 4, gain }, budget, listed: 9 })
+  expect_plain_results(plan_for(4, gain, budget, listed: 9))
 }
 
 // These have enough candidates for the order to change from breadth first to depth first.
 test "it lists the same undecided programs as the plain hunt, and breaks ties in the same way" {
   set_time_limit(120s)
   (gain, budget) = each((1, 12), (7, 10_000), (5000, 10_000))
-  expect_plain_results(Plan { space: Space { length: 5, gain }, budget, listed: 1_000_000 })
+  expect_plain_results(plan_for(5, gain, budget, listed: 1_000_000))
 }
 
 test "with digits, it gives the plain hunt's results at any gain and budget" {
   set_time_limit(120s)
-  space = Space { length: 4, gain: each(7, 1 << 40, Int.max_value()) }
+  gain = each(7, 1 << 40, Int.max_value())
   (budget, digits) = (each(3, 11, 40, 10_000), each(19, 20, 40, 10_000))
-  expect_plain_results(Plan { space, budget, listed: 1_000_000, digits })
+  expect_plain_results(Plan { ..plan_for(4, gain, budget, listed: 1_000_000), digits })
 }
 
 test "with digits, it orders ties and undecided programs as the plain hunt does" {
   set_time_limit(120s)
   (gain, budget, digits) = each((Int.max_value(), 30, 38), (1 << 40, 10_000, 100))
-  expect_plain_results(Plan { space: Space { length: 5, gain }, budget, listed: 1_000_000, digits })
+  expect_plain_results(Plan { ..plan_for(5, gain, budget, listed: 1_000_000), digits })
 }
 
 test "past 64 bits, one more step takes the title, and a tie doesn't" {
@@ -111,14 +107,14 @@ test "from a given candidate, it gives the plain hunt's results, ties and undeci
   chain = List.filled_by(24, line => "a+7{notation.line_name(line + 1)}").join(" ")
   (length, text) = each(
     (6, "a+7B b+7C a-BD b-C."),
-    (8, "a+7B b-EC a-DE b+7C b-A."),
+    (8, five_line_champion),
     (9, "a-DB a+7C b-BD b+7E c-AF c+7G a-EH b-F."),
     (3, "a+7B a-A."),
     (26, "{chain} a-Y."),
   )
   (budget, digits) = each((0, none), (45, none), (2000, some(70)))
   first = notation.parse(text)
-  expect_plain_results(Plan { ..plan_for(length, 7, budget), listed: 1_000_000, digits, first })
+  expect_plain_results(Plan { ..plan_for(length, 7, budget, listed: 1_000_000), digits, first })
 }
 
 // Every candidate but the two that a whole hunt starts from descends from one of their extensions.
@@ -147,13 +143,13 @@ test "hunts from the candidates of one level add up to the whole hunt" {
 test "from a given candidate, the results don't depend on how the work is shared out" {
   set_time_limit(120s)
   first = notation.parse("a+3B b-.C a-..")
-  plan = Plan { ..plan_for(6, 3, budget: 20), listed: 50, first }
+  plan = Plan { ..plan_for(6, 3, budget: 20, listed: 50), first }
   expect plain_hunt.results(hunt_in_jobs(plan, each(1, 7, 1024))) == plain_hunt.hunt(plan)
 }
 
 // Its extensions include one that's back at its start after 280 steps, with no loop to show for it.
 test "it calls the same repeats endless as the plain hunt" {
   first = notation.parse("a+7B b-AC a-DA a-EC b-CF b+7G a-..")
-  plan = Plan { ..plan_for(7, 7, each(279, 280, 3000)), listed: 1_000_000, first }
+  plan = Plan { ..plan_for(7, 7, each(279, 280, 3000), listed: 1_000_000), first }
   expect_plain_results(Plan { ..plan, digits: each(none, some(19)) })
 }

@@ -1,10 +1,7 @@
 import random
 import ./plain
 import ./runner { Runner }
-
-fn plan_for(length: Int, budget: Int = 10_000) -> Plan {
-  Plan { space: Space { length, gain: 7 }, budget, listed: 0 }
-}
+import ./samples { circle, plan_for }
 
 fn rewritten(text: Str, plan: Plan = plan_for(9)) -> Text {
   notation.format(candidate_for(notation.parse(text), plan))
@@ -23,8 +20,7 @@ test "lines and jumps that never run are dropped, whether it stops or is endless
   expect rewritten("b+7B b-AC c+7.") == "a+7B a-A."
 
   // This one is only known to be endless because it repeats.
-  expect rewritten("a+7B b-AC a-DA a-EC b-CF b+7G a-DH c+7.", plan_for(8, budget: 280))
-    == "a+7B b-AC a-DA a-EC b-CF b+7G a-D."
+  expect rewritten("a+7B b-AC a-DA a-EC b-CF b+7G a-DH c+7.", plan_for(8, budget: 280)) == circle
 }
 
 test "an undecided program keeps each jump that it may yet take" {

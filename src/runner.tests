@@ -1,9 +1,13 @@
 import random
 import ./notation
 import ./plain
+import ./samples
 
-fn outcome_of(text: Str, budget: Count = 1000) -> Outcome {
-  var runner = Runner.new()
+pub fn outcome_of<N: Whole>(
+  text: Str,
+  take runner: Runner<N> = Runner.new(),
+  budget: Count = 1000,
+) -> Outcome<N> {
   runner.run(notation.parse(text), budget, _ => {})
 }
 
@@ -66,7 +70,7 @@ test "a loop that multiplies isn't endless if it counts something down" {
 }
 
 test "a run that multiplies along no fixed path is fenced in" {
-  expect outcome_of("a+7B b-FC a-DE b+7C c-.A b-EB").verdict is :endless(:fenced(_))
+  expect outcome_of(samples.fenced).verdict is :endless(:fenced(_))
 }
 
 test "a run that uses up its budget is undecided" {
@@ -148,36 +152,31 @@ test "no program makes the runner panic, however large its amounts" (seed: u64) 
   }
 }
 
-fn wide_outcome_of(text: Str, digits: Digits, budget: Count = 10_000) -> Outcome<Integer> {
-  var runner = wide_runner(digits)
-  runner.run(notation.parse(text), budget, _ => {})
-}
-
 const quintillion = 1_000_000_000_000_000_000
 
 test "a leap may take a counter to 10^N - 1, and otherwise the run ends before it" {
   // The loop adds 9 * 10^18 to what a starts with.
   rest = "b+9C b-D. a+{quintillion}C"
-  fitting = wide_outcome_of("a+{quintillion - 1}B {rest}", 19)
+  fitting = outcome_of("a+{quintillion - 1}B {rest}", wide_runner(19))
   expect fitting.verdict is :stops(_) and fitting.state.counters[0].decimal() == "9".repeat(19)
 
-  over = wide_outcome_of("a+{quintillion}B {rest}", 19)
+  over = outcome_of("a+{quintillion}B {rest}", wide_runner(19))
   expect over.verdict == :undecided(:number_size)
   expect over.state == plain.run_wide(notation.parse("a+{quintillion}B {rest}"), 6)
 }
 
 test "the step count may reach 10^N - 1, and one more is undecided" {
   half = 5 * quintillion
-  fitting = wide_outcome_of("a+{half}B a+{half - 4}C a-C.", 19)
+  fitting = outcome_of("a+{half}B a+{half - 4}C a-C.", wide_runner(19))
   expect fitting.verdict is :stops(_) and fitting.state.steps.decimal() == "9".repeat(19)
-  expect wide_outcome_of("a+{half}B a+{half - each(2, 3)}C a-C.", 19).verdict
+  expect outcome_of("a+{half}B a+{half - each(2, 3)}C a-C.", wide_runner(19)).verdict
     == :undecided(:number_size)
 }
 
 test "a number that only arises inside a leap doesn't count against the digits" {
   // Each round adds 3 to a and takes 2, so in the last one it's 2 over.
   half = 5 * quintillion
-  outcome = wide_outcome_of("a+{half}B a+{half - 11}C b+10D b-E. a+3F a-G. a-D.", 19)
+  outcome = outcome_of("a+{half}B a+{half - 11}C b+10D b-E. a+3F a-G. a-D.", wide_runner(19))
   expect outcome.verdict is :stops(_) and outcome.state.counters[0].decimal() == "9".repeat(19)
 }
 
@@ -186,7 +185,7 @@ const loading = "b+{quintillion}B b-CD a+{quintillion}B"
 
 test "a sliding loop is leapt though it has more than 2^63 rounds" {
   // This adds up the numbers to 10^36.
-  outcome = wide_outcome_of("{loading} a-EG b+1F c+1D b-HI a+1G a-D.", 73, budget: 100)
+  outcome = outcome_of("{loading} a-EG b+1F c+1D b-HI a+1G a-D.", wide_runner(73), budget: 100)
   n = Integer.from_int(10).pow(36)
   total = n.mul(n.add_int(1)).shr(1)
   expect outcome.verdict is :stops(_) and outcome.state.counters[2] == total
@@ -195,20 +194,21 @@ test "a sliding loop is leapt though it has more than 2^63 rounds" {
 
 test "loops inside loops are leapt as one past 64 bits" {
   n = quintillion
-  outcome = wide_outcome_of("a+{n}B a-C. b+{n}D b-EB c+{n}F c-GD d+1F", 55, budget: 200)
+  outcome = outcome_of("a+{n}B a-C. b+{n}D b-EB c+{n}F c-GD d+1F", wide_runner(55), budget: 200)
   expect outcome.verdict is :stops(_) and outcome.state.counters[3] == Integer.from_int(n).pow(3)
 }
 
 test "a loop that's only reached past 64 bits is proved endless" {
   // These carry a to b and back, and the last two add 1 to it or double it.
-  expect wide_outcome_of("{loading} a-EF b+1D b-GH a+1F c-.D", 40).verdict
+  expect outcome_of("{loading} a-EF b+1D b-GH a+1F c-.D", wide_runner(40)).verdict
     is :endless(:endless_loop(:steady(_)))
   rest = each("a-EF b+1D b-GH a+1F c-.I a+1D", "a-EF b+2D b-GH a+1F c-.D")
-  expect wide_outcome_of("{loading} {rest}", 40).verdict is :endless(:endless_loop(:sliding(_)))
+  expect outcome_of("{loading} {rest}", wide_runner(40)).verdict
+    is :endless(:endless_loop(:sliding(_)))
 }
 
 test "a run that outgrows its digits can still be fenced in" {
-  expect wide_outcome_of("{loading} c-.A", 19).verdict is :endless(:fenced(_))
+  expect outcome_of("{loading} c-.A", wide_runner(19)).verdict is :endless(:fenced(_))
 }
 
 // Runs a program, and also returns its leaps as text, which is the same for both kinds of number.

@@ -1,4 +1,7 @@
-// Programs that tests in several files use.
+// The programs and plans that tests in several files use.
+import ./candidates { Space }
+import ./hunter { Plan }
+import ./machine { Count }
 
 // Each of these is the champion of its length, at a gain of 7. The last needs 67 digits.
 pub const five_line_champion = "a+7B b-EC a-DE b+7C b-A."
@@ -13,3 +16,7 @@ pub const fenced = "a+7B b-FC a-DE b+7C c-.A b-EB"
 
 // It stops, but only if its numbers may have more than 29 digits.
 pub const past_64_bits = "a+7B b-EC b+7D c-FE c+7B c-CG a-C."
+
+pub fn plan_for(length: Int, gain: Int = 7, budget: Count = 10_000, listed: Count = 3) -> Plan {
+  Plan { space: Space { length, gain }, budget, listed }
+}

@@ -2,29 +2,19 @@ import big { Integer }
 import random
 import ./notation
 import ./plain
+import ./summary { path_from }
 
 // Each round moves a to b and back, adding it to c on the way, and then takes 1 from it.
 const triangle = "a-BD b+1C c+1A b-EF a+1D a-A."
 
-// Returns the summary of the next steps, from these counters.
-fn path(line: Line, counters: machine.Counters, steps: Int) -> Summary {
-  program = notation.parse(triangle)
-  var state = State { line, counters }, found = Summary.of_step(program, state)
-  for _ in 1..steps {
-    state = plain.run(program, state, 1)
-    found = found.then(Summary.of_step(program, state)) else panic("the run took this path")
-  }
-
-  found
-}
-
 fn triangle_pieces(out: Linear, back: Linear) -> List<Piece> {
+  program = notation.parse(triangle)
   once = Linear { first: 1 }
   [
-    Piece { path: path(0, [1, 0, 0, 0], 3), times: out },
-    Piece { path: path(0, [0, 0, 0, 0], 1), times: once },
-    Piece { path: path(3, [0, 1, 0, 0], 2), times: back },
-    Piece { path: path(3, [1, 0, 0, 0], 2), times: once },
+    Piece { path: path_from(program, State { line: 0, counters: [1, 0, 0, 0] }, 3), times: out },
+    Piece { path: path_from(program, State { line: 0, counters: [0, 0, 0, 0] }, 1), times: once },
+    Piece { path: path_from(program, State { line: 3, counters: [0, 1, 0, 0] }, 2), times: back },
+    Piece { path: path_from(program, State { line: 3, counters: [1, 0, 0, 0] }, 2), times: once },
   ]
 }
 

@@ -4,7 +4,7 @@ import ./notation
 import ./plain
 
 // Summarizes the next steps of a run, or fewer if it stops.
-fn path_from(program: Program, start: State, steps: Int) -> Summary {
+pub fn path_from(program: Program, start: State, steps: Int) -> Summary {
   var path = Summary.of_step(program, start), state = plain.run(program, start, 1)
   while path.steps < steps and not state.has_stopped(program) {
     path = path.then(Summary.of_step(program, state)) else panic("the run took this path")

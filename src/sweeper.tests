@@ -1,10 +1,10 @@
 import random
-import ./candidates { Space }
 import ./machine { Program, State }
 import ./notation
 import ./plain
 import ./plain_hunt { Results }
-import ./runner { Runner, wide_runner }
+import ./runner { Runner, outcome_of, wide_runner }
+import ./samples { past_64_bits, plan_for }
 
 // The runs are watched from various steps, so that cycles are entered at all sorts of places.
 test "the runner finds a loop in each cycle, with room to spare" (seed: u64) {
@@ -33,8 +33,7 @@ test "the runner finds a loop in each cycle, with room to spare" (seed: u64) {
 }
 
 fn parent_of(program: Program, budget: Int) -> Parent? {
-  var runner = Runner.new()
-  outcome = runner.run(program, budget, _ => {})
+  outcome = outcome_of(notation.format(program), budget: budget)
   :stops(exit) = outcome.verdict else return none
   Parent { program, choices: [0], exit, end: :narrow(outcome.state) }
 }
@@ -80,13 +79,9 @@ fn random_parent(edit rng: random.Rng, plan: Plan) -> Parent {
 
 test "deep in a long hunt, it gives the plain hunt's results" (seed: u64) {
   var rng = random.new(seed)
-  space = Space { length: 6 + rng.below(4), gain: 1 + rng.below(2 << rng.below(9)) }
-  plan = Plan {
-    space,
-    budget: if rng.below(2) == 0 { 10_000 } else { 1 + rng.below(4000) },
-    listed: 5,
-  }
-
+  (length, gain) = (6 + rng.below(4), 1 + rng.below(2 << rng.below(9)))
+  budget = if rng.below(2) == 0 { 10_000 } else { 1 + rng.below(4000) }
+  plan = plan_for(length, gain, budget, listed: 5)
   for _ in 0..5 { expect_plain_results(plan, random_parent(edit rng, plan)) }
 }
 
@@ -100,17 +95,16 @@ test "it gives the plain hunt's results near the champions" {
       "a+7B b+7C c+7D d+7E a-EF b-FG c-GH d-..",
     )
   )
-  plan = Plan { space: Space { length: 8, gain: 7 }, budget: 10_000, listed: 50 }
+  plan = plan_for(8, listed: 50)
   expect_plain_results(plan, parent_of(program, plan.budget) else panic("it stops"))
 }
 
 test "a candidate that stops past 64 bits is extended like any other" {
   set_time_limit(120s)
-  program = notation.parse("a+7B b-EC b+7D c-FE c+7B c-CG a-C.")
+  program = notation.parse(past_64_bits)
   digits = each(31, 40)
-  plan = Plan { space: Space { length: 8, gain: 7 }, budget: 10_000, listed: 50, digits }
-  var runner = wide_runner(digits)
-  outcome = runner.run(program, plan.budget, _ => {})
+  plan = Plan { ..plan_for(8, listed: 50), digits }
+  outcome = outcome_of(past_64_bits, wide_runner(digits), plan.budget)
   :stops(exit) = outcome.verdict else panic("it stops")
   expect_plain_results(plan, Parent {
     program,
