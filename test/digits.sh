@@ -1,15 +1,13 @@
 #!/bin/sh
 # Runs the built program past 64 bits, at its real size.
 set -eu
-
-expect_text() {
-  grep -qF -- "$2" "$1" || { echo "expected '$2' in $1, but got: $(cat "$1")"; exit 1; }
-}
+. "$(dirname "$0")/helpers.sh"
 
 "$PROGRAM" hunt 7 --digits 100 > record
 expect_text record 'all  115,790,510  16,148,525  99,637,024      4,961'
 expect_text record '534794...870749 (67 digits)  a-DB a+7C b-BD b+7E c-AF c+7G a-E.'
 expect_text record '(its numbers were about to outgrow 100 digits)'
+expect_text record '  and 4,956 more'
 
 # This multiplies a by 10, as many times as c starts with.
 powers='a+1C c-D. a-EF b+10D b-GC a+1F'
@@ -84,3 +82,8 @@ Longest leap: 256,065,441,432,266,817,864 steps from step 47,517,298,410,111,368
 
 Undecided: 27 candidates. One of those, or a program that extends one, may yet run longer and stop.
 END
+
+# A program of the greatest length, at the most digits, can only have its last jump filled in.
+chain=$(for line in B C D E F G H I J K L M N O P Q R S T U V W X Y Z; do printf "a+7$line "; done)
+"$PROGRAM" hunt 26 --digits 10000 --from "${chain}a-Z." > longest
+expect_text longest "   26          27     1       26          0         201  ${chain}a-Z."
