@@ -21,7 +21,7 @@ test "it agrees with the plain fence at every grain" (seed: u64) {
 }
 
 test "it gives up on a fence with too many cells, just as the plain one does" {
-  // It has no stop, but it makes the triangular numbers, whose remainders seldom repeat.
+  // It has no stop, but it makes the triangular numbers, whose remainders seldom recur.
   program = notation.parse("a+1B a-CE b+1D c+1B b-FA a+1E")
   var fencer = Fencer.new(1)
   expect not fencer.encloses(program, State {}, grains.size - 1)

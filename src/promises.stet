@@ -45,7 +45,7 @@ pub proof fn hunts_agree(one: Tally, here: Int, other: Tally, there: Int) {
 }
 
 // No candidate is counted twice, under the same names or others.
-pub proof fn repeats_no_program(plan: Plan, total: Tally, one: Int, other: Int) {
+pub proof fn counts_none_twice(plan: Plan, total: Tally, one: Int, other: Int) {
   spec judged = total.judged
 
   require total.accounts_for(plan), 0 <= one < judged.size, 0 <= other < judged.size, one != other

@@ -8,7 +8,7 @@ import ./notation { counter_name, line_name }
 import ./numerals { in_brief, in_full }
 import ./repeats { Repeat }
 import ./runner { Digits, Leap, Limit, Outcome, Proof }
-import ./slide { Lane, Linear }
+import ./slide { LinearEffect, Linear }
 import ./whole { Whole }
 
 // Returns a row for each line, as it's written and in words.
@@ -129,34 +129,35 @@ pub fn leap_text<N: Whole>(leap: Leap<N>) -> Text {
 fn pattern_text<N: Whole>(pattern: Pattern<N>) -> Text {
   match pattern {
     :steady(round) => {
-      lanes = round.effects.map(effect => Lane {
+      effects = round.effects.map(effect => LinearEffect {
         needs: Linear { first: effect.needs },
         is_exact: effect.is_exact,
         change: Linear { first: effect.change() },
       })
 
-      round_text(round.from, lanes, "a round of {steps(round.steps)}")
+      round_text(round.from, effects, "a round of {steps(round.steps)}")
     }
     :sliding(found) => {
       round = found.round
-      text = round_text(round.from, round.lanes, "round k (from 0) of {linear(round.steps)} steps")
+      text =
+        round_text(round.from, round.effects, "round k (from 0) of {linear(round.steps)} steps")
       if found.ratio.equals(N.from_int(1)) { return text }
       "{text},\n  which leads to round {linear(Linear { first: N.from_int(1), growth: found.ratio })}"
     }
   }
 }
 
-fn round_text<N: Whole>(line: Line, lanes: [Lane<N>], round: Str) -> Text {
-  require lanes.size == counter_count
+fn round_text<N: Whole>(line: Line, effects: [LinearEffect<N>], round: Str) -> Text {
+  require effects.size == counter_count
 
-  conditions = each_counter(lanes, (name, lane) => {
-    if lane.is_exact { return "{name} = {linear(lane.needs)}" }
-    if lane.needs.is_always(0) { none } else { "{name} >= {linear(lane.needs)}" }
+  conditions = each_counter(effects, (name, effect) => {
+    if effect.is_exact { return "{name} = {linear(effect.needs)}" }
+    if effect.needs.is_always(0) { none } else { "{name} >= {linear(effect.needs)}" }
   })
 
-  changes = each_counter(lanes, (name, lane) => {
-    if not lane.change.growth.is_zero() { return "{name} +({linear(lane.change)})" }
-    if lane.change.first.is_zero() { none } else { "{name} {signed(lane.change.first)}" }
+  changes = each_counter(effects, (name, effect) => {
+    if not effect.change.growth.is_zero() { return "{name} +({linear(effect.change)})" }
+    if effect.change.first.is_zero() { none } else { "{name} {signed(effect.change.first)}" }
   })
 
   "  at {line_name(line)}, {condition_text(conditions)}, {round} {change_text(changes)}"

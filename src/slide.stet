@@ -47,31 +47,31 @@ fn Linear.rounds_in(self, effect: Effect<N>) -> Rounds<N> {
   effect.rounds_admitted(@first, @growth)
 }
 
-// One piece of a round, which is a step or an inner loop that's repeated `times` times.
+// One piece of a round, which is a step or an inner loop that runs `times` times.
 pub data Piece<N: Whole = Int> { path: Summary<N>, times: Linear<N> }
 
-// What a round does to one counter. As in an Effect, a surplus is carried along unless `is_exact`.
-pub data Lane<N: Whole = Int> {
+// What round k does to one counter. As in an Effect, a surplus is carried along unless `is_exact`.
+pub data LinearEffect<N: Whole = Int> {
   needs: Linear<N>,
   is_exact: Bool = false,
   change: Linear<N> = Linear {},
 }
 
-// Extends a lane by a piece, and also returns for how many rounds the piece admits the counter. The
-// counter moves steadily within the piece, so it's enough to test its first and last repeats.
-fn Lane.then(self, effect: Effect<N>, times: Linear<N>) -> (Lane<N>, Rounds<N>) {
+// Extends it by a piece, and also returns for how many rounds the piece admits the counter. The
+// counter moves steadily within the piece, so it's enough to test its first pass and its last.
+fn LinearEffect.then(self, effect: Effect<N>, times: Linear<N>) -> (LinearEffect<N>, Rounds<N>) {
   claim if succeeds { result.0.extends(self, effect, times, result.1) }
 
   at_first = @needs.plus(@change)
   at_last = at_first.plus(times.plus(Linear { first: N.from_int(-1) }).times(effect.change()))
   change = @change.plus(times.times(effect.change()))
-  longer = Lane { needs: @needs, is_exact: @is_exact or effect.is_exact, change }
+  longer = LinearEffect { needs: @needs, is_exact: @is_exact or effect.is_exact, change }
   (longer, at_first.rounds_in(effect).fewer(at_last.rounds_in(effect)))
 }
 
 // Returns true if each round leaves the counter ready for the next. That's so if it moves in step
 // with what's needed, or if nothing is needed of it.
-fn Lane.closes(self, ratio: N) -> Bool {
+fn LinearEffect.closes(self, ratio: N) -> Bool {
   require ratio.is_positive()
   claim result == @is_closed(ratio.value())
 
@@ -82,30 +82,31 @@ fn Lane.closes(self, ratio: N) -> Bool {
 }
 
 // A path for each k below `rounds`. If the machine is at line `from`, and each counter has what its
-// lane needs for that k, then after `steps` steps it's at line `to`, with the lanes' changes made.
+// effect needs for that k, then after `steps` steps it's at line `to`, with their changes made.
 pub data Family<N: Whole = Int> {
   from: Line,
   to: Line,
-  lanes: [Lane<N>; counter_count],
+  effects: [LinearEffect<N>; counter_count],
   steps: Linear<N> = Linear {},
   rounds: Rounds<N> = :forever,
 }
 
-// Returns none if the piece doesn't start where the paths end, or is repeated and isn't a loop.
+// Returns none if the piece doesn't start where the paths end, or runs again and isn't a loop.
 fn Family.then(self, piece: Piece<N>) -> Family<N>? {
   claim if succeeds and result is some(longer) { longer.extends(self, piece) }
 
   if piece.path.from != @to { return none }
   if piece.path.to != @to and not piece.times.is_always(1) { return none }
-  var lanes = @lanes, rounds = @rounds.fewer(piece.times.rounds_in(Effect { needs: N.from_int(1) }))
+  var effects = @effects
+  var rounds = @rounds.fewer(piece.times.rounds_in(Effect { needs: N.from_int(1) }))
   for i in 0..counter_count {
-    (lane, admitted) = @lanes[i].then(piece.path.effects[i], piece.times)
-    lanes[i] = lane
+    (longer, admitted) = @effects[i].then(piece.path.effects[i], piece.times)
+    effects[i] = longer
     rounds = rounds.fewer(admitted)
   }
 
   steps = @steps.plus(piece.times.times(piece.path.steps))
-  Family { from: @from, to: piece.path.to, lanes, steps, rounds }
+  Family { from: @from, to: piece.path.to, effects, steps, rounds }
 }
 
 // A family of rounds, in which round k leaves what round 1 + ratio * k needs.
@@ -126,10 +127,10 @@ pub fn Slide.verify(
   }
 
   line = (try pieces.first()).path.from
-  var lanes = [Lane<N> { needs: Linear {} }; counter_count]
-  for i in 0..counter_count { lanes[i].needs = needs[i] }
+  var effects = [LinearEffect<N> { needs: Linear {} }; counter_count]
+  for i in 0..counter_count { effects[i].needs = needs[i] }
 
-  var round = Family { from: line, to: line, lanes }
+  var round = Family { from: line, to: line, effects }
   for index, piece in pieces {
     // The pieces so far hold in every round that's left, and take a step once there are any.
     invariant round.holds(program, min(index, 1))
@@ -139,7 +140,7 @@ pub fn Slide.verify(
     round = longer
   }
 
-  if round.to != round.from or not round.lanes.all(lane => lane.closes(ratio)) { return none }
+  if round.to != round.from or not round.effects.all(effect => effect.closes(ratio)) { return none }
   Slide { round, ratio }
 }
 
@@ -154,10 +155,10 @@ pub fn Slide.summary(self, rounds: N) -> Summary<N> {
 
   var effects = [Effect<N> {}; counter_count]
   for i in 0..counter_count {
-    lane = @round.lanes[i]
-    needs = as_count(lane.needs.first)
-    leaves = as_count(needs.plus(lane.change.total(rounds)))
-    effects[i] = Effect { needs, leaves, is_exact: lane.is_exact }
+    linear = @round.effects[i]
+    needs = as_count(linear.needs.first)
+    leaves = as_count(needs.plus(linear.change.total(rounds)))
+    effects[i] = Effect { needs, leaves, is_exact: linear.is_exact }
   }
 
   Summary {
@@ -177,11 +178,10 @@ fn as_count<N: Whole>(take n: N) -> N {
 pub fn Slide.starts_at(self, state: State<N>) -> Bool {
   claim result == @round.is_ready(snapshot(state), 0)
 
-  for i, lane in @round.lanes {
+  for i, effect in @round.effects {
     value = state.counters[i]
-    if value.is_below(lane.needs.first) or (lane.is_exact and lane.needs.first.is_below(value)) {
-      return false
-    }
+    needs = effect.needs.first
+    if value.is_below(needs) or (effect.is_exact and needs.is_below(value)) { return false }
   }
 
   state.line == @round.from

@@ -1,6 +1,6 @@
 // A summary says what a path through a program does, and when the machine is sure to follow it.
 //
-// One step has a summary, and so do two summaries in a row, and a summary that's repeated. So a
+// One step has a summary, and so do two summaries in a row, and many rounds of one summary. So a
 // path that contains whole loops is summarized in the same way as one that doesn't.
 part proofs/summary
 
@@ -89,10 +89,10 @@ fn Effect.then(self, next: Effect<N>) -> Effect<N>? {
 }
 
 // Returns none if no value could pass through it that many times.
-fn Effect.repeated(self, rounds: N) -> Effect<N>? {
+fn Effect.for_rounds(self, rounds: N) -> Effect<N>? {
   require rounds.is_positive()
   claim if fails { N.is_narrow() and @overflows_in(rounds.value()) }
-  claim if succeeds and result is some(all) { all.repeats(self, rounds.value()) }
+  claim if succeeds and result is some(all) { all.is_rounds_of(self, rounds.value()) }
 
   later_change = @change().times(rounds.difference(N.from_int(1)))
   if @is_exact and not later_change.is_zero() { return none }
@@ -164,15 +164,15 @@ pub fn Summary.then(self, next: Summary<N>) -> Summary<N>? {
 }
 
 // Summarizes this path taken `rounds` times in a row. Returns none if no run could do that.
-pub fn Summary.repeated(self, rounds: N) -> Summary<N>? {
+pub fn Summary.for_rounds(self, rounds: N) -> Summary<N>? {
   require rounds.is_positive()
   claim if fails { N.is_narrow() and @overflows_in(rounds.value()) }
-  claim if succeeds and result is some(all) { all.repeats(self, rounds.value()) }
+  claim if succeeds and result is some(all) { all.is_rounds_of(self, rounds.value()) }
 
   if rounds.equals(N.from_int(1)) { return self }
   if @to != @from { return none }
   var effects = @effects
-  for i in 0..counter_count { effects[i] = try @effects[i].repeated(rounds) }
+  for i in 0..counter_count { effects[i] = try @effects[i].for_rounds(rounds) }
   Summary { ..self, effects, steps: @steps.times(rounds) }
 }
 

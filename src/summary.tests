@@ -25,10 +25,10 @@ test "a path's summary has its conditions and its changes" {
   expect path.rounds_from([9, 0, 1, 0]) == :limited(0)
 }
 
-test "a path that needs an exact value and changes it can't be repeated" {
+test "a path that needs an exact value and changes it can't have a second round" {
   path = path_from(notation.parse("a-.B a+1A"), State {}, 2)
   expect path.rounds_from([0, 0, 0, 0]) == :limited(1)
-  expect path.repeated(2) is none and path.then(path) is none
+  expect path.for_rounds(2) is none and path.then(path) is none
 }
 
 test "a loop that uses nothing up runs forever" {
@@ -39,8 +39,8 @@ test "a loop that uses nothing up runs forever" {
 
 test "a summary fails rather than overflow" {
   path = path_from(notation.parse("a+7A"), State {}, 1)
-  expect path.repeated(Int.max_value() / 7)?.steps == Int.max_value() / 7
-  expect path.repeated(Int.max_value() / 7 + 1) fails TooLarge {}
+  expect path.for_rounds(Int.max_value() / 7)?.steps == Int.max_value() / 7
+  expect path.for_rounds(Int.max_value() / 7 + 1) fails TooLarge {}
   expect path.applied(
     State { counters: [Int.max_value() - 6, 0, 0, 0] },
     Int.max_value(),
@@ -56,7 +56,7 @@ test "wherever a summary applies, it gives what single steps give" (seed: u64) {
 
   for _ in 0..20 {
     other = State { counters: plain.random_counters(edit rng), steps: 5 }
-    if path.repeated(1 + rng.below(4)) is some(longer)
+    if path.for_rounds(1 + rng.below(4)) is some(longer)
         and longer.applied(other, Int.max_value()) is some(end) {
       expect end == plain.run(program, other, longer.steps)
     }
@@ -78,7 +78,7 @@ test "a loop runs for as many rounds as its summary says, and no more" (seed: u6
 
     expect round.rounds_from(start.counters)
       == if rounds < 50 { :limited(rounds) } else { :forever }
-    expect round.repeated(rounds)?.applied(start, Int.max_value()) == state
+    expect round.for_rounds(rounds)?.applied(start, Int.max_value()) == state
   }
 }
 
@@ -89,7 +89,7 @@ test "a loop of Integers can have more than 2^63 rounds, and only its end has to
   round = Summary.of_step(notation.parse("a-A."), start)
   expect round.rounds_from(start.counters) == :limited(many)
 
-  all = round.repeated(many) else panic("it's a loop")
+  all = round.for_rounds(many) else panic("it's a loop")
   expect all.applied(start, many) == State { steps: many }
   expect all.applied(start, many.sub_int(1)) fails TooLarge {}
 }

@@ -16,12 +16,12 @@ pub data Stretch<N: Whole = Int> { round: Summary<N>, rounds: N } where rounds.i
 
 pub fn Stretch.whole(self) -> Summary<N> {
   claim if succeeds {
-    result.repeats(@round, @rounds.value())
+    result.is_rounds_of(@round, @rounds.value())
   } else {
     N.is_narrow() and @round.overflows_in(@rounds.value())
   }
 
-  @round.repeated(@rounds) else panic("a stretch is made only of rounds that can run")
+  @round.for_rounds(@rounds) else panic("a stretch is made only of rounds that can run")
 }
 
 // Without a leap, it's a single step. Its depth is how many loops are nested in it.

@@ -1,8 +1,9 @@
 // Watches lanes for cycles in which the runner is sure to find an endless loop.
 //
-// A cycle is a path that will be repeated forever, takes some exit just once, and leaves at most
+// A cycle is a path that the run follows forever, takes some exit just once, and leaves at most
 // `max_period` moves in the runner's trail. No inner loop can include that exit, so each round from
-// there leaves the same moves, and the runner sees them twice within three rounds.
+// there leaves the same moves, and the runner sees them twice within three rounds. Unlike a repeat
+// (src/repeats.stet), a cycle may leave more in its counters after each round.
 part of batch
 
 // Returns a step count by which the runner has found the loop, for a cycle that was seen in the
@@ -59,7 +60,7 @@ pub simd fn advance_watching(edit batch: Batch, gain: u16, steps: u16) -> (u64, 
 inline fn Rows.watch(edit self, gain: u16, steps: u16, counts_moves: Bool) -> u32 {
   claim every k in 0..lanes { @lane(k) == (old self).lane(k).advanced(gain, steps) }
   claim every k in 0..lanes {
-    if has_bit(result, k) { (old self).lane(k).repeats_within(gain, steps) }
+    if has_bit(result, k) { (old self).lane(k).cycles_within(gain, steps) }
   }
 
   var bounds = Bounds { place: @place, least: @counters }, exits = ExitSet {}, moves = MoveCount {}
@@ -74,7 +75,7 @@ inline fn Rows.watch(edit self, gain: u16, steps: u16, counts_moves: Bool) -> u3
     }
 
     invariant every k in 0..lanes {
-      once[k] == 0 or (old self).lane(k).repeats_within(gain, count)
+      once[k] == 0 or (old self).lane(k).cycles_within(gain, count)
     }
 
     bounds.narrow(self)
@@ -83,7 +84,7 @@ inline fn Rows.watch(edit self, gain: u16, steps: u16, counts_moves: Bool) -> u3
     if counts_moves { moves.add(taken) }
     misses = bounds.misses(self)
     prove every k in 0..lanes {
-      misses[k] != 0 or (old self).lane(k).repeats_after(gain, count + 1)
+      misses[k] != 0 or (old self).lane(k).cycles_after(gain, count + 1)
     }
 
     for k in 0..lanes {
@@ -95,7 +96,7 @@ inline fn Rows.watch(edit self, gain: u16, steps: u16, counts_moves: Bool) -> u3
   masks.bitmask_x32(k => once[k] != 0)
 }
 
-// A path is repeated if it ends on the line where it began, and each counter is between its bounds.
+// A path comes round again if it ends on its first line, and each counter is between its bounds.
 // None can have fallen, and one that has been 0 on the way can't have risen either.
 data Bounds {
   place: Row,

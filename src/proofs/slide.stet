@@ -9,25 +9,25 @@ pub spec fn Linear.sum(self, rounds: Int) -> Int {
   if rounds <= 0 { 0 } else { @sum(rounds - 1) + @value(rounds - 1) }
 }
 
-pub spec fn Lane.allows(self, value: Int, k: Int) -> Bool {
+pub spec fn LinearEffect.allows(self, value: Int, k: Int) -> Bool {
   value == @needs.value(k) or (value > @needs.value(k) and not @is_exact)
 }
 
-pub spec fn Lane.is_closed(self, ratio: Int) -> Bool {
+pub spec fn LinearEffect.is_closed(self, ratio: Int) -> Bool {
   (@needs.first.value() == 0 and @needs.growth.value() == 0 and not @is_exact)
     or (@change.first.value() == @needs.growth.value()
       and @change.growth.value() == (ratio - 1) * @needs.growth.value())
 }
 
-// In round k, the effect allows what the lane brings to its first repeat and to its last.
-spec fn Lane.feeds(self, effect: Effect<N>, times: Linear<N>, k: Int) -> Bool {
+// In round k, a piece's effect allows what this brings to its first pass and to its last.
+spec fn LinearEffect.feeds(self, effect: Effect<N>, times: Linear<N>, k: Int) -> Bool {
   value = @needs.value(k) + @change.value(k)
   effect.allows(value) and effect.allows(value + (times.value(k) - 1) * effect.net())
 }
 
-spec fn Lane.extends(
+spec fn LinearEffect.extends(
   self,
-  shorter: Lane<N>,
+  shorter: LinearEffect<N>,
   effect: Effect<N>,
   times: Linear<N>,
   rounds: Rounds<N>,
@@ -57,22 +57,22 @@ spec fn Family.extends(self, shorter: Family<N>, piece: Piece<N>) -> Bool {
       }
     })
     and every i in 0..counter_count {
-      @lanes[i].extends(shorter.lanes[i], piece.path.effects[i], piece.times, @rounds)
+      @effects[i].extends(shorter.effects[i], piece.path.effects[i], piece.times, @rounds)
     }
 }
 
 pub spec fn Family.is_ready(self, now: Snapshot, k: Int) -> Bool {
-  now.line == @from and every i in 0..counter_count { @lanes[i].allows(now.counters[i], k) }
+  now.line == @from and every i in 0..counter_count { @effects[i].allows(now.counters[i], k) }
 }
 
 pub spec fn Family.end(self, now: Snapshot, k: Int) -> Snapshot {
   now.moved(Snapshot {
     line: @to,
     counters: [
-      @lanes[0].change.value(k),
-      @lanes[1].change.value(k),
-      @lanes[2].change.value(k),
-      @lanes[3].change.value(k),
+      @effects[0].change.value(k),
+      @effects[1].change.value(k),
+      @effects[2].change.value(k),
+      @effects[3].change.value(k),
     ],
     steps: @steps.value(k),
   })
@@ -83,10 +83,10 @@ pub spec fn Family.end_of_all(self, now: Snapshot, rounds: Int) -> Snapshot {
   now.moved(Snapshot {
     line: @to,
     counters: [
-      @lanes[0].change.sum(rounds),
-      @lanes[1].change.sum(rounds),
-      @lanes[2].change.sum(rounds),
-      @lanes[3].change.sum(rounds),
+      @effects[0].change.sum(rounds),
+      @effects[1].change.sum(rounds),
+      @effects[2].change.sum(rounds),
+      @effects[3].change.sum(rounds),
     ],
     steps: @steps.sum(rounds),
   })
@@ -95,8 +95,8 @@ pub spec fn Family.end_of_all(self, now: Snapshot, rounds: Int) -> Snapshot {
 // Some total over its first `rounds` rounds doesn't fit in an Int.
 pub spec fn Family.overflows_in(self, rounds: Int) -> Bool {
   overflows(@steps.sum(rounds)) or any i in 0..counter_count {
-    change = @lanes[i].change.sum(rounds)
-    overflows(change) or @lanes[i].needs.first.value() + change > Int.max_value()
+    change = @effects[i].change.sum(rounds)
+    overflows(change) or @effects[i].needs.first.value() + change > Int.max_value()
   }
 }
 
@@ -120,7 +120,7 @@ pub spec fn Family.holds(self, program: Program, least_steps: Int) -> Bool {
 pub spec fn Slide.holds(self, program: Program) -> Bool {
   @round.holds(program, 1)
     and @round.from == @round.to
-    and every i in 0..counter_count { @round.lanes[i].is_closed(@ratio.value()) }
+    and every i in 0..counter_count { @round.effects[i].is_closed(@ratio.value()) }
 }
 
 pub spec fn Slide.adds_up_to(self, all: Summary<N>, rounds: Int) -> Bool {
@@ -130,9 +130,9 @@ pub spec fn Slide.adds_up_to(self, all: Summary<N>, rounds: Int) -> Bool {
     and all.to == @round.from
     and all.steps.value() == @round.steps.sum(rounds)
     and every i in 0..counter_count {
-      all.effects[i].needs.value() == @round.lanes[i].needs.first.value()
-        and all.effects[i].is_exact == @round.lanes[i].is_exact
-        and all.effects[i].net() == @round.lanes[i].change.sum(rounds)
+      all.effects[i].needs.value() == @round.effects[i].needs.first.value()
+        and all.effects[i].is_exact == @round.effects[i].is_exact
+        and all.effects[i].net() == @round.effects[i].change.sum(rounds)
     }
 }
 
@@ -147,11 +147,10 @@ proof fn holds_at<N: Whole>(
   claim family.runs(program, least_steps, now, k)
 }
 
-// In round k, the value passes through the shorter lane, and then through each repeat of the
-// effect.
-spec fn Lane.carries(
+// In round k, the value passes through `shorter`, and then through `effect` that many times.
+spec fn LinearEffect.carries(
   self,
-  shorter: Lane<N>,
+  shorter: LinearEffect<N>,
   effect: Effect<N>,
   times: Int,
   value: Int,
@@ -182,7 +181,7 @@ proof fn extended_runs<N: Whole>(
   times = piece.times.value(k)
   effects = piece.path.effects
   prove every i in 0..counter_count {
-    longer.lanes[i].carries(shorter.lanes[i], effects[i], times, now.counters[i], k)
+    longer.effects[i].carries(shorter.effects[i], effects[i], times, now.counters[i], k)
   }
 
   holds_at(program, shorter, least_steps, now, k)
@@ -218,7 +217,7 @@ proof fn next_round<N: Whole>(program: Program, slide: Slide<N>, now: Snapshot, 
 
   round = slide.round
   prove every i in 0..counter_count {
-    round.lanes[i].allows(round.end(now, k).counters[i], 1 + slide.ratio.value() * k)
+    round.effects[i].allows(round.end(now, k).counters[i], 1 + slide.ratio.value() * k)
   } by {
     meaning.never_negative(program, now, round.steps.value(k), i)
   }

@@ -10,7 +10,7 @@ pub spec fn Effect.joins(self, first: Effect<N>, second: Effect<N>) -> Bool {
 }
 
 // It allows only values that pass through the first round and the last.
-pub spec fn Effect.repeats(self, round: Effect<N>, rounds: Int) -> Bool {
+pub spec fn Effect.is_rounds_of(self, round: Effect<N>, rounds: Int) -> Bool {
   @net() == rounds * round.net()
     and round.allows(@needs.value())
     and round.allows(@needs.value() + (rounds - 1) * round.net())
@@ -25,12 +25,12 @@ pub spec fn Summary.joins(self, first: Summary<N>, second: Summary<N>) -> Bool {
     and every i in 0..counter_count { @effects[i].joins(first.effects[i], second.effects[i]) }
 }
 
-pub spec fn Summary.repeats(self, round: Summary<N>, rounds: Int) -> Bool {
+pub spec fn Summary.is_rounds_of(self, round: Summary<N>, rounds: Int) -> Bool {
   @from == round.from
     and @to == round.to
     and (rounds == 1 or @from == @to)
     and @steps.value() == rounds * round.steps.value()
-    and every i in 0..counter_count { @effects[i].repeats(round.effects[i], rounds) }
+    and every i in 0..counter_count { @effects[i].is_rounds_of(round.effects[i], rounds) }
 }
 
 // It admits these counters, and uses none of them up.
@@ -106,15 +106,15 @@ pub proof fn rounds_run<N: Whole>(program: Program, round: Summary<N>, now: Snap
   }
 }
 
-pub proof fn repeated_holds<N: Whole>(
+pub proof fn rounds_hold<N: Whole>(
   program: Program,
   round: Summary<N>,
   rounds: Int,
   all: Summary<N>,
 ) {
-  require round.holds(program), rounds >= 1, all.repeats(round, rounds)
+  require round.holds(program), rounds >= 1, all.is_rounds_of(round, rounds)
 
-  about round.holds(program), all.repeats(round, rounds)
+  about round.holds(program), all.is_rounds_of(round, rounds)
   claim all.holds(program)
 
   prove every now: Snapshot {

@@ -31,7 +31,7 @@ spec fn Lane.spares(self, gain: u16, counter: Int, steps: Int) -> Bool {
     or (@spares(gain, counter, steps - 1) and @advanced(gain, steps - 1).counters[counter] != 0)
 }
 
-spec fn Lane.repeats_after(self, gain: u16, steps: Int) -> Bool {
+spec fn Lane.cycles_after(self, gain: u16, steps: Int) -> Bool {
   end = @advanced(gain, steps)
   end.place == @place and every counter in 0..counter_count {
     end.counters[counter] == @counters[counter]
@@ -39,8 +39,8 @@ spec fn Lane.repeats_after(self, gain: u16, steps: Int) -> Bool {
   }
 }
 
-spec fn Lane.repeats_within(self, gain: u16, steps: Int) -> Bool {
-  steps > 0 and (@repeats_after(gain, steps) or @repeats_within(gain, steps - 1))
+spec fn Lane.cycles_within(self, gain: u16, steps: Int) -> Bool {
+  steps > 0 and (@cycles_after(gain, steps) or @cycles_within(gain, steps - 1))
 }
 
 // The same, of the real machine.
@@ -104,7 +104,7 @@ proof fn keeps_up(run: Run, gain: u16, steps: Int) {
     if Lane.of(run).spares(gain, counter, steps) { spares(program, now, counter, steps) }
   }
 
-  claim if Lane.of(run).repeats_within(gain, steps) { never_stops(program, now) }
+  claim if Lane.of(run).cycles_within(gain, steps) { never_stops(program, now) }
 
   decreases steps
 
@@ -116,7 +116,7 @@ proof fn keeps_up(run: Run, gain: u16, steps: Int) {
       if Lane.of(run).spares(gain, counter, steps) { spares(program, now, counter, steps) }
     }
 
-    if Lane.of(run).repeats_after(gain, steps) {
+    if Lane.of(run).cycles_after(gain, steps) {
       prove every n: Number { is_running(program, after(program, now, n.value)) } by {
         goes_round(program, now, steps, now, n.value)
       }
@@ -125,7 +125,7 @@ proof fn keeps_up(run: Run, gain: u16, steps: Int) {
 }
 
 proof fn cycles(run: Run, gain: u16, steps: u16) {
-  require Lane.of(run).repeats_within(gain, steps)
+  require Lane.of(run).cycles_within(gain, steps)
   require Lane.of(run).advanced(gain, steps).steps -% Lane.of(run).steps == steps
   claim is_endless(run, gain, steps)
 
