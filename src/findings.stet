@@ -6,10 +6,10 @@ import ./ledger { Entry, are_counts, is_program_of, stop_within }
 import ./machine { Count, Program }
 import ./meaning { stops_after }
 import ./order { Rank }
-import ./runner { Limit }
+import ./runner { Obstacle }
 import ./whole { Whole }
 
-pub data Holdout { program: Candidate, limit: Limit }
+pub data Holdout { program: Candidate, obstacle: Obstacle }
 
 data Leader { rank: Rank, program: Candidate }
 data RankedHoldout { rank: Rank, holdout: Holdout }
@@ -65,10 +65,10 @@ pub inline fn Findings.add_endless(edit self, count: Count, entries: ProofOnly<[
   @judged = proof_only(@judged + entries)
 }
 
-pub fn Findings.add_undecided(edit self, program: Program, limit: Limit, take rank: Rank) {
+pub fn Findings.add_undecided(edit self, program: Program, obstacle: Obstacle, take rank: Rank) {
   @undecided = checked.count(@undecided, 1)
   @judged = proof_only(@judged + [Entry { candidate: program, fate: :undecided }])
-  @holdouts.push(RankedHoldout { rank, holdout: Holdout { program, limit } })
+  @holdouts.push(RankedHoldout { rank, holdout: Holdout { program, obstacle: obstacle } })
   if @holdouts.size / 2 > @listed { @trim() }
 }
 

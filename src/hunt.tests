@@ -51,7 +51,7 @@ test "its counts and champions are those that single steps give" {
 test "a small budget leaves programs undecided, and they can't be champion" {
   sum = total(hunt(plan_for(3, 7, budget: 2)), 3)
   expect sum.champion?.steps.to_int() == 2 and sum.undecided > 3
-  expect sum.holdouts.map(holdout => holdout.limit) == [:budget, :budget, :budget]
+  expect sum.holdouts.map(holdout => holdout.obstacle) == [:budget, :budget, :budget]
   expect total(hunt(plan_for(3, 7, budget: 0)), 3).champion is none
 }
 

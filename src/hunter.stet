@@ -8,7 +8,7 @@ import ./likeness { begins_like }
 import ./machine { Count, Exit, Program, State }
 import ./meaning { after, is_reached, start, stops_after, stops_at }
 import ./order { Choices, Order }
-import ./runner { Digits, Limit }
+import ./runner { Digits, Obstacle }
 import ./whole { Whole }
 
 // `listed` is how many of each length's undecided programs to keep. Without `digits`, numbers
@@ -261,7 +261,7 @@ fn Hunter.examine(edit self, take program: Candidate, choices: [u8]) -> Parent? 
     }
     :endless =>
       @add_endless(program.size, 1, proof_only([Entry { candidate: program, fate: :endless }]))
-    :undecided(limit) => @add_undecided(program, limit, choices)
+    :undecided(obstacle) => @add_undecided(program, obstacle, choices)
   }
 
   none
@@ -340,11 +340,11 @@ pub inline fn Hunter.add_endless(
   @found[lines - 1].add_endless(count, entries)
 }
 
-fn Hunter.add_undecided(edit self, program: Program, limit: Limit, choices: [u8]) {
+fn Hunter.add_undecided(edit self, program: Program, obstacle: Obstacle, choices: [u8]) {
   proved require @plan.space.has(program)
   claim every other: Candidate {
     @share(other) == (old self).share(other) + tree_share(program, other)
   }
 
-  @found[program.size - 1].add_undecided(program, limit, @order.rank(choices))
+  @found[program.size - 1].add_undecided(program, obstacle, @order.rank(choices))
 }

@@ -10,7 +10,7 @@ import ./fencer { Fencer }
 import ./machine { Amount, Count, Exit, Program, State }
 import ./meaning { adds_only, is_reached, never_stops, repeats_within, stops_at }
 import ./repeats
-import ./runner { Digits, Limit, Runner, can_stop, wide_runner }
+import ./runner { Digits, Obstacle, Runner, can_stop, wide_runner }
 
 // This many of the grains are quicker to try than the run itself.
 const quick_grains = 3
@@ -37,14 +37,14 @@ pub spec fn End.is_true_of(self, program: Program, exit: Exit) -> Bool {
   stops_at(program, exit, @steps()) and if self is :narrow(state) { is_reached(program, state) }
 }
 
-pub type Ruling = stops(Exit, End) | endless | undecided(Limit)
+pub type Ruling = stops(Exit, End) | endless | undecided(Obstacle)
 
 pub type Judge { budget: Count, runner: Runner, wide: Runner<Integer>?, fencer: Fencer }
 
 pub spec fn Judge.gain(self) -> Amount { @fencer.gain }
 
 // What each counter and the step count may reach.
-spec fn Judge.largest(self) -> Int { @wide?.largest.value() else @runner.largest }
+spec fn Judge.limit(self) -> Int { @wide?.limit.value() else @runner.limit }
 
 pub spec fn Ruling.is_true_of(self, program: Program) -> Bool {
   match self {
@@ -81,7 +81,7 @@ pub fn Judge.rule(edit self, program: Program) -> Ruling {
   proved require adds_only(program, @gain())
   claim @gain() == (old self).gain()
   claim result.is_true_of(program)
-  claim if result == :undecided(:budget) { not repeats_within(program, @budget, @largest()) }
+  claim if result == :undecided(:budget) { not repeats_within(program, @budget, @limit()) }
 
   ruling = @rule_narrowly(program)
   if ruling is :undecided(:budget) and @sees_repeat(program) { return :endless }
@@ -91,18 +91,18 @@ pub fn Judge.rule(edit self, program: Program) -> Ruling {
   match outcome.verdict {
     :stops(exit) => :stops(exit, :wide(outcome.state.steps))
     :endless(_) => :endless
-    :undecided(limit) => :undecided(limit)
+    :undecided(obstacle) => :undecided(obstacle)
   }
 }
 
 // Single steps may pass 64 bits where a leap doesn't, so this goes by the digits if there are any.
 fn Judge.sees_repeat(self, program: Program) -> Bool {
-  claim result == repeats_within(program, @budget, @largest())
+  claim result == repeats_within(program, @budget, @limit())
   claim if result { never_stops(program, meaning.start()) }
 
   match @wide {
-    none => repeats.find(program, @budget, @runner.largest) is not none
-    some(wide) => repeats.find(program, @budget, wide.largest) is not none
+    none => repeats.find(program, @budget, @runner.limit) is not none
+    some(wide) => repeats.find(program, @budget, wide.limit) is not none
   }
 }
 
@@ -140,10 +140,10 @@ inline fn Judge.run_and_fence(
   match @runner.run_until(program, moves, _ => {}) {
     :stops(exit) => :stops(exit, :narrow(@runner.state))
     :endless(_) => :endless
-    :undecided(limit) => {
+    :undecided(obstacle) => {
       // A run that overflows can't go on, so this is its last chance.
-      first = if limit is :number_size { 0 } else { first_grain }
-      if not @fencer.encloses(program, @runner.state, first) { return :undecided(limit) }
+      first = if obstacle is :number_size { 0 } else { first_grain }
+      if not @fencer.encloses(program, @runner.state, first) { return :undecided(obstacle) }
       proof meaning.endless_from_start(program, @runner.state)
       :endless
     }

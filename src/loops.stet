@@ -200,21 +200,21 @@ fn round_at<N: Whole>(pieces: [Piece<N>], k: N) -> Summary<N> {
 }
 
 // Returns the loop's first `rounds` rounds, as one move of an outer loop, and the state after them.
-// It only fails if that state has a number above `largest`.
+// It only fails if that state has a number above `limit`.
 pub fn Pattern.leap(
   self,
   program: ProofOnly<Program>,
   start: State<N>,
   rounds: N,
-  largest: N,
+  limit: N,
 ) -> (Stretch<N>, State<N>) {
   proved require @holds(program), @can_leap(start, rounds.value())
 
   spec end = @end(snapshot(start), rounds.value())
   claim if succeeds {
-    result.0.round.holds(program) and snapshot(result.1) == end and end.fits(largest.value())
+    result.0.round.holds(program) and snapshot(result.1) == end and end.fits(limit.value())
   } else {
-    not end.fits(largest.value())
+    not end.fits(limit.value())
   }
 
   proof runs_to_end(program, self, start, rounds.value())
@@ -227,10 +227,7 @@ pub fn Pattern.leap(
     }
   }
 
-  (
-    stretch,
-    stretch.whole().applied(start, largest) else panic("the loop was proved from this state"),
-  )
+  (stretch, stretch.whole().applied(start, limit) else panic("the loop was proved from this state"))
 }
 
 // Single steps get to just where its rounds end.

@@ -71,25 +71,25 @@ pub fn State.next_exit(self, program: Program) -> Exit {
   Exit { line: @line, found_zero }
 }
 
-// Takes one step. If a number would be above `largest`, it fails and changes nothing.
-pub fn State.step(edit self, program: Program, largest: N) {
+// Takes one step. If a number would be above `limit`, it fails and changes nothing.
+pub fn State.step(edit self, program: Program, limit: N) {
   require @line < program.size
   claim if succeeds {
     meaning.snapshot(self) == meaning.step(program, meaning.snapshot(old self))
   }
 
   claim if fails {
-    self == old self and not meaning.step(program, meaning.snapshot(self)).fits(largest.value())
+    self == old self and not meaning.step(program, meaning.snapshot(self)).fits(limit.value())
   }
 
-  claim if meaning.snapshot(old self).fits(largest.value()) {
-    meaning.snapshot(self).fits(largest.value())
+  claim if meaning.snapshot(old self).fits(limit.value()) {
+    meaning.snapshot(self).fits(limit.value())
   }
 
-  steps = sum_within(@steps, N.from_int(1), largest)
+  steps = sum_within(@steps, N.from_int(1), limit)
   match program[@line] {
     :add(counter, amount, next) => {
-      @counters[counter] = sum_within(@counters[counter], N.from_int(amount), largest)
+      @counters[counter] = sum_within(@counters[counter], N.from_int(amount), limit)
       @line = next
     }
     :subtract(counter, _, if_zero) if @counters[counter].is_zero() => @line = if_zero
@@ -102,9 +102,9 @@ pub fn State.step(edit self, program: Program, largest: N) {
   @steps = steps
 }
 
-// Adds to a counter or a step count. It fails if the sum is above `largest`.
-pub inline fn sum_within<N: Whole>(count: N, change: N, largest: N) -> N {
+// Adds to a counter or a step count. It fails if the sum is above `limit`.
+pub inline fn sum_within<N: Whole>(count: N, change: N, limit: N) -> N {
   sum = count.plus(change)
-  if largest.is_below(sum) { fail TooLarge {} }
+  if limit.is_below(sum) { fail TooLarge {} }
   sum
 }

@@ -22,10 +22,10 @@ test "a subtraction takes 1, or else takes its other jump" {
 
 test "a step fails rather than overflow" {
   program = notation.parse("a+7A")
-  largest = Int.max_value()
-  expect State { counters: [largest - 7, 0, 0, 0] }.stepped(program).counters[0] == largest
-  expect State { counters: [largest - 6, 0, 0, 0] }.stepped(program) fails TooLarge {}
-  expect State { steps: largest }.stepped(program) fails TooLarge {}
+  limit = Int.max_value()
+  expect State { counters: [limit - 7, 0, 0, 0] }.stepped(program).counters[0] == limit
+  expect State { counters: [limit - 6, 0, 0, 0] }.stepped(program) fails TooLarge {}
+  expect State { steps: limit }.stepped(program) fails TooLarge {}
 }
 
 test "a step that fails changes nothing" {
@@ -35,17 +35,17 @@ test "a step that fails changes nothing" {
   expect state == start
 }
 
-test "a step may reach the largest number, however large that is, and can't pass it" {
+test "a step may reach the limit, however large that is, and can't pass it" {
   program = notation.parse("a+1A")
-  largest = Integer.from_int(10).pow(30)
+  limit = Integer.from_int(10).pow(30)
   var state = State<Integer> {}
   if each(false, true) {
-    state.steps = largest.sub_int(1)
+    state.steps = limit.sub_int(1)
   } else {
-    state.counters[0] = largest.sub_int(1)
+    state.counters[0] = limit.sub_int(1)
   }
 
-  state.step(program, largest)
-  expect state.steps == largest or state.counters[0] == largest
-  expect state.step(program, largest) fails TooLarge {}
+  state.step(program, limit)
+  expect state.steps == limit or state.counters[0] == limit
+  expect state.step(program, limit) fails TooLarge {}
 }

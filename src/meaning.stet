@@ -88,16 +88,16 @@ pub spec fn never_stops(program: Program, now: Snapshot) -> Bool {
   every steps: Number { is_running(program, after(program, now, steps.value)) }
 }
 
-// Its counters and its step count are all at most `largest`.
-pub spec fn Snapshot.fits(self, largest: Int) -> Bool {
-  @steps <= largest and every i in 0..counter_count { @counters[i] <= largest }
+// Its counters and its step count are all at most `limit`.
+pub spec fn Snapshot.fits(self, limit: Int) -> Bool {
+  @steps <= limit and every i in 0..counter_count { @counters[i] <= limit }
 }
 
-// Sooner or later, a counter or the step count passes `largest`.
-pub spec fn outgrows(program: Program, largest: Int) -> Bool {
+// Sooner or later, a counter or the step count passes `limit`.
+pub spec fn outgrows(program: Program, limit: Int) -> Bool {
   opaque
 
-  any steps: Number { not after(program, start(), steps.value).fits(largest) }
+  any steps: Number { not after(program, start(), steps.value).fits(limit) }
 }
 
 // They have the same line and the same counters.
@@ -112,30 +112,30 @@ pub spec fn comes_back(program: Program, earlier: Int, later: Int) -> Bool {
     and after(program, start(), earlier).is_like(after(program, start(), later))
 }
 
-// No number passes `largest` in that many steps from the start.
-pub spec fn fits_for(program: Program, steps: Int, largest: Int) -> Bool {
+// No number passes `limit` in that many steps from the start.
+pub spec fn fits_for(program: Program, steps: Int, limit: Int) -> Bool {
   every n: Number {
-    if 0 <= n.value <= steps { after(program, start(), n.value).fits(largest) }
+    if 0 <= n.value <= steps { after(program, start(), n.value).fits(limit) }
   }
 }
 
-// It comes back to an earlier state in at most that many steps, and no number passes `largest` on
+// It comes back to an earlier state in at most that many steps, and no number passes `limit` on
 // the way.
-pub spec fn repeats_within(program: Program, steps: Int, largest: Int) -> Bool {
+pub spec fn repeats_within(program: Program, steps: Int, limit: Int) -> Bool {
   opaque
 
   any earlier: Number {
     any later: Number {
       later.value <= steps
         and comes_back(program, earlier.value, later.value)
-        and fits_for(program, later.value, largest)
+        and fits_for(program, later.value, limit)
     }
   }
 }
 
-pub proof fn outgrows_from<N: Whole>(program: Program, state: State<N>, steps: Int, largest: Int) {
+pub proof fn outgrows_from<N: Whole>(program: Program, state: State<N>, steps: Int, limit: Int) {
   require is_reached(program, state), steps >= 0
-  claim after(program, snapshot(state), steps).fits(largest) or outgrows(program, largest)
+  claim after(program, snapshot(state), steps).fits(limit) or outgrows(program, limit)
 
   after_both(program, start(), state.steps.value(), steps)
 }

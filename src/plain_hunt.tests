@@ -90,9 +90,11 @@ fn Hunter.record(
       waiting.append(@plan.space.extensions(program, exit))
     }
     :endless(_) => found.endless += 1
-    :undecided(limit) => {
+    :undecided(obstacle) => {
       found.undecided += 1
-      if found.holdouts.size < @plan.listed { found.holdouts.push(Holdout { program, limit }) }
+      if found.holdouts.size < @plan.listed {
+        found.holdouts.push(Holdout { program, obstacle: obstacle })
+      }
     }
   }
 }

@@ -35,19 +35,19 @@ spec fn is_first(program: Program, from: Int, round: Int) -> Bool {
 }
 
 // Returns the repeat if a state comes back in at most `budget` steps, with no number above
-// `largest` on the way.
-pub fn find<N: Whole>(program: Program, budget: Count, largest: N) -> Repeat<N>? {
-  proved require largest.value() >= 0
-  claim (result is not none) == repeats_within(program, budget, largest.value())
+// `limit` on the way.
+pub fn find<N: Whole>(program: Program, budget: Count, limit: N) -> Repeat<N>? {
+  proved require limit.value() >= 0
+  claim (result is not none) == repeats_within(program, budget, limit.value())
   claim if result is some(found) { found.is_true_of(program) and never_stops(program, start()) }
   claim terminates
 
   round = shortest_round(program, budget) else {
-    proof no_repeat_without_round(program, budget, largest.value())
+    proof no_repeat_without_round(program, budget, limit.value())
     return none
   }
 
-  first_repeat(program, round, budget, largest)
+  first_repeat(program, round, budget, limit)
 }
 
 // Returns the fewest steps, up to `budget`, that bring back the state after `budget` steps.
@@ -79,15 +79,10 @@ fn shortest_round(program: Program, budget: Count) -> Amount? {
 }
 
 // Finds the first state that's back `round` steps later, unless the budget runs out or a number
-// passes `largest` by then.
-fn first_repeat<N: Whole>(
-  program: Program,
-  round: Amount,
-  budget: Count,
-  largest: N,
-) -> Repeat<N>? {
-  proved require is_round_at(program, budget, round), largest.value() >= 0
-  claim (result is not none) == repeats_within(program, budget, largest.value())
+// passes `limit` by then.
+fn first_repeat<N: Whole>(program: Program, round: Amount, budget: Count, limit: N) -> Repeat<N>? {
+  proved require is_round_at(program, budget, round), limit.value() >= 0
+  claim (result is not none) == repeats_within(program, budget, limit.value())
   claim if result is some(found) { found.is_true_of(program) and never_stops(program, start()) }
 
   proof endless_if_back(program, budget, budget + round)
@@ -95,7 +90,7 @@ fn first_repeat<N: Whole>(
   for taken in 0..budget {
     invariant ahead.steps.value() == taken and is_reached(program, ahead)
     invariant behind.steps.value() == max(taken - round, 0) and is_reached(program, behind)
-    invariant fits_for(program, taken, largest.value())
+    invariant fits_for(program, taken, limit.value())
 
     // No earlier state has come back.
     invariant none_before(program, taken + 1 - round, round)
@@ -105,10 +100,10 @@ fn first_repeat<N: Whole>(
     proof runs_on(program, budget, budget + round, taken + 1)
     proof runs_on(program, budget, budget + round, behind.steps.value())
     {
-      ahead.step(program, largest)
-      if taken >= round { behind.step(program, largest) }
+      ahead.step(program, limit)
+      if taken >= round { behind.step(program, limit) }
     } catch TooLarge {} {
-      proof no_repeat_sooner(program, budget, from, round, budget, largest.value())
+      proof no_repeat_sooner(program, budget, from, round, budget, limit.value())
       return none
     }
 
@@ -119,13 +114,13 @@ fn first_repeat<N: Whole>(
         Number { value: from },
         Number { value: taken + 1 },
         budget,
-        largest.value(),
+        limit.value(),
       )
       return Repeat { state: behind, round }
     }
   }
 
-  proof no_repeat_sooner(program, budget, budget + 1 - round, round, budget, largest.value())
+  proof no_repeat_sooner(program, budget, budget + 1 - round, round, budget, limit.value())
   none
 }
 

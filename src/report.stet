@@ -7,7 +7,7 @@ import ./machine { Counters, Instruction, Line, Program, counter_count }
 import ./notation { counter_name, line_name }
 import ./numerals { in_brief, in_full }
 import ./repeats { Repeat }
-import ./runner { Digits, Leap, Limit, Outcome, Proof }
+import ./runner { Digits, Leap, Obstacle, Outcome, Proof }
 import ./slide { LinearEffect, Linear }
 import ./whole { Whole }
 
@@ -43,7 +43,7 @@ pub fn verdict<N: Whole>(outcome: Outcome<N>, digits: Digits?) -> Text {
   match outcome.verdict {
     :stops(_) => "It stops after {position}."
     :endless(proof) => "It never stops: {proof_text(proof)}"
-    :undecided(limit) => "It's undecided: {limit_text(limit, digits)} after {position}."
+    :undecided(obstacle) => "It's undecided: {obstacle_text(obstacle, digits)} after {position}."
   }
 }
 
@@ -70,9 +70,9 @@ fn fence_text(found: Fence) -> Text {
     + "  A state is a line and the counters, with values from {grain.exact_below} up taken {large}."
 }
 
-fn limit_text(limit: Limit, digits: Digits?) -> Text {
+fn obstacle_text(obstacle: Obstacle, digits: Digits?) -> Text {
   room = if digits is some(count) { "{count.with_commas()} digits" } else { "64 bits" }
-  match limit {
+  match obstacle {
     :budget => "the budget ran out"
     :number_size => "its numbers were about to outgrow {room}"
   }
@@ -109,7 +109,7 @@ pub fn holdouts(tally: Tally, digits: Digits?) -> Text {
   var text = "Undecided: {tally.undecided.with_noun("candidate", "candidates")}. "
   text += "One of those, or a program that extends one, may yet run longer and stop."
   for holdout in tally.holdouts {
-    text += "\n  {notation.format(holdout.program)}  ({limit_text(holdout.limit, digits)})"
+    text += "\n  {notation.format(holdout.program)}  ({obstacle_text(holdout.obstacle, digits)})"
   }
 
   unlisted = tally.undecided - tally.holdouts.size

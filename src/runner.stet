@@ -20,12 +20,13 @@ pub type Proof<N: Whole = Int> =
   | fenced(Fence)
   | repeats(Repeat<N>)
 
-pub type Limit = budget | number_size
-pub type Verdict<N: Whole = Int> = stops(Exit) | endless(Proof<N>) | undecided(Limit)
+// Why a run is undecided: it has used up its moves, or its next would take a number past the limit.
+pub type Obstacle = budget | number_size
+pub type Verdict<N: Whole = Int> = stops(Exit) | endless(Proof<N>) | undecided(Obstacle)
 
 // The verdict is right about a run that has got to this state, and whose numbers may reach
-// `largest`.
-pub spec fn Verdict.is_true_of(self, program: Program, state: State<N>, largest: N) -> Bool {
+// `limit`.
+pub spec fn Verdict.is_true_of(self, program: Program, state: State<N>, limit: N) -> Bool {
   match self {
     :stops(exit) =>
       state.line >= program.size and meaning.stops_at(program, exit, state.steps.value())
@@ -35,7 +36,7 @@ pub spec fn Verdict.is_true_of(self, program: Program, state: State<N>, largest:
       :no_stop | :fenced(_) => true
     }
     :undecided(:budget) => state.line < program.size
-    :undecided(:number_size) => state.line < program.size and outgrows(program, largest.value())
+    :undecided(:number_size) => state.line < program.size and outgrows(program, limit.value())
   }
 }
 
@@ -63,16 +64,16 @@ pub fn Leap.steps(self) -> N { @after.steps.difference(@before.steps) }
 
 // One runner can be used for many programs, which saves allocating a trail for each.
 pub type Runner<N: Whole = Int> {
-  pub readonly largest: N,  // what each counter and the step count may reach
+  pub readonly limit: N,  // what each counter and the step count may reach
   pub readonly state: State<N>,
   moves: Count = 0,
   trail: Trail<N> = Trail.new(),
 }
-  claim @largest.value() >= 0
+  claim @limit.value() >= 0
 
 pub spec fn Runner.is_true_of(self, program: Program) -> Bool {
   is_reached(program, @state)
-    and snapshot(@state).fits(@largest.value())
+    and snapshot(@state).fits(@limit.value())
     and @trail.is_true_of(program)
 }
 
@@ -82,9 +83,9 @@ pub spec fn Runner.has_kept_to(self, budget: Int, verdict: Verdict<N>) -> Bool {
 
 // Its numbers have 64 bits.
 pub fn Runner.new() -> Runner<N> {
-  claim result.largest.value() == 0x7fff_ffff_ffff_ffff
+  claim result.limit.value() == 0x7fff_ffff_ffff_ffff
 
-  Runner { largest: N.from_int(Int.max_value()), state: State {} }
+  Runner { limit: N.from_int(Int.max_value()), state: State {} }
 }
 
 // Even the fewest digits hold every Int.
@@ -92,18 +93,18 @@ pub type Digits = Int where 19 <= it <= 10_000
 
 // Returns a runner whose numbers may have that many digits.
 pub fn wide_runner(digits: Digits) -> Runner<Integer> {
-  claim result.largest.value() == big.power(10, digits) - 1
+  claim result.limit.value() == big.power(10, digits) - 1
 
-  Runner { largest: Integer.from_int(10).pow(digits).sub_int(1), state: State {} }
+  Runner { limit: Integer.from_int(10).pow(digits).sub_int(1), state: State {} }
 }
 
 // Runs the program from its start, for at most `budget` moves.
 pub fn Runner.run(edit self, program: Program, budget: Count, on_leap: fn(Leap<N>)) -> Outcome<N> {
   require 1 <= program.size <= machine.max_lines
   claim is_reached(program, result.state)
-  claim result.verdict.is_true_of(program, result.state, @largest)
-  claim snapshot(result.state).fits(@largest.value())
-  claim @largest.value() == (old @largest).value()
+  claim result.verdict.is_true_of(program, result.state, @limit)
+  claim snapshot(result.state).fits(@limit.value())
+  claim @limit.value() == (old @limit).value()
 
   // It keeps to its budget, and only blames the budget when that's used up.
   claim result.moves <= budget
@@ -111,13 +112,13 @@ pub fn Runner.run(edit self, program: Program, budget: Count, on_leap: fn(Leap<N
 
   // Nor does it blame the budget if that many single steps would come back to a state.
   claim if result.verdict == :undecided(:budget) {
-    not repeats_within(program, budget, @largest.value())
+    not repeats_within(program, budget, @limit.value())
   }
 
   @restart()
   var verdict: Verdict<N> = :endless(:no_stop)
   if can_stop(program) { verdict = @decide(program, budget, on_leap) }
-  if verdict == :undecided(:budget) and repeats.find(program, budget, @largest) is some(found) {
+  if verdict == :undecided(:budget) and repeats.find(program, budget, @limit) is some(found) {
     verdict = :endless(:repeats(found))
   }
 
@@ -129,14 +130,14 @@ pub fn Runner.run(edit self, program: Program, budget: Count, on_leap: fn(Leap<N
 pub proof fn verdicts_agree<N: Whole, M: Whole>(
   program: Program,
   one: Outcome<N>,
-  one_largest: N,
+  one_limit: N,
   other: Outcome<M>,
-  other_largest: M,
+  other_limit: M,
 ) {
   // These are what `Runner.run` claims of each.
-  require is_reached(program, one.state), one.verdict.is_true_of(program, one.state, one_largest)
+  require is_reached(program, one.state), one.verdict.is_true_of(program, one.state, one_limit)
   require is_reached(program, other.state),
-    other.verdict.is_true_of(program, other.state, other_largest)
+    other.verdict.is_true_of(program, other.state, other_limit)
   require one.verdict is :stops(_)
 
   claim other.verdict is not :endless(_)
@@ -165,7 +166,7 @@ pub fn can_stop(program: Program) -> Bool {
 fn Runner.decide(edit self, program: Program, budget: Count, on_leap: fn(Leap<N>)) -> Verdict<N> {
   proved require @is_true_of(program), @state.line < program.size, @moves == 0
   claim @is_true_of(program)
-  claim result.is_true_of(program, @state, @largest)
+  claim result.is_true_of(program, @state, @limit)
   claim @has_kept_to(budget, result)
 
   early = @run_and_fence(program, min(budget, early_moves), on_leap)
@@ -181,7 +182,7 @@ fn Runner.run_and_fence(
 ) -> Verdict<N> {
   proved require @is_true_of(program), @state.line < program.size
   claim @is_true_of(program)
-  claim result.is_true_of(program, @state, @largest)
+  claim result.is_true_of(program, @state, @limit)
   claim if old @moves <= moves { @has_kept_to(moves, result) }
 
   verdict = @run_until(program, moves, on_leap)
@@ -205,7 +206,7 @@ pub fn Runner.run_until(
 ) -> Verdict<N> {
   proved require @is_true_of(program), @state.line < program.size
   claim @is_true_of(program)
-  claim result.is_true_of(program, @state, @largest)
+  claim result.is_true_of(program, @state, @limit)
   claim if old @moves <= moves { @has_kept_to(moves, result) }
 
   // Every move is counted, so the budget limits the work and not just the count.
@@ -226,12 +227,12 @@ fn Runner.move(edit self, program: Program, on_leap: fn(Leap<N>)) -> Verdict<N>?
   proved require @is_true_of(program), @state.line < program.size
   claim @is_true_of(program)
   claim if succeeds and result is some(verdict) {
-    verdict is not :undecided(_) and verdict.is_true_of(program, @state, @largest)
+    verdict is not :undecided(_) and verdict.is_true_of(program, @state, @limit)
   } else {
     @state.line < program.size
   }
 
-  claim if fails { outgrows(program, @largest.value()) }
+  claim if fails { outgrows(program, @limit.value()) }
 
   (found, period) = @find_loop(program) else return @step(program)
   :limited(rounds) = found.rounds else {
@@ -262,7 +263,7 @@ fn Runner.leap(
   claim if succeeds {
     result.is_true_of(program) and @state == result.after and @state.line < program.size
   } else {
-    @state == old @state and outgrows(program, @largest.value())
+    @state == old @state and outgrows(program, @limit.value())
   }
 
   seen = @trail.moves.last_items(2 * period)
@@ -272,9 +273,9 @@ fn Runner.leap(
 
   spec steps = pattern.end(snapshot(before), rounds.value()).steps - before.steps.value()
   proof loops.runs_to_end(program, pattern, before, rounds.value())
-  proof meaning.outgrows_from(program, before, steps, @largest.value())
+  proof meaning.outgrows_from(program, before, steps, @limit.value())
   proof meaning.after_both(program, meaning.start(), before.steps.value(), steps)
-  (stretch, after) = pattern.leap(program, before, rounds, @largest)
+  (stretch, after) = pattern.leap(program, before, rounds, @limit)
   @state = after
   @trail.fold(2 * period, Move { before, leap: stretch, depth }, stretch.round)
   Leap { pattern, rounds, depth, before, after }
@@ -306,17 +307,17 @@ fn Runner.step(edit self, program: Program) -> Verdict<N>? {
   proved require @is_true_of(program), @state.line < program.size
   claim @is_true_of(program)
   claim if succeeds and result is some(verdict) {
-    verdict is not :undecided(_) and verdict.is_true_of(program, @state, @largest)
+    verdict is not :undecided(_) and verdict.is_true_of(program, @state, @limit)
   } else {
     @state.line < program.size
   }
 
-  claim if fails { outgrows(program, @largest.value()) }
+  claim if fails { outgrows(program, @limit.value()) }
   claim terminates
 
-  proof meaning.outgrows_from(program, @state, 1, @largest.value())
+  proof meaning.outgrows_from(program, @state, 1, @limit.value())
   exit = @state.next_exit(program)
   @trail.add_step(@state, exit)
-  @state.step(program, @largest)
+  @state.step(program, @limit)
   if @state.has_stopped(program) { :stops(exit) } else { none }
 }

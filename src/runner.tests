@@ -80,18 +80,18 @@ test "a run that uses up its budget is undecided" {
 }
 
 test "the largest step count is exact, and one more is undecided" {
-  largest = Int.max_value()
-  expect outcome_of("a+{largest - 2}B a-B.").state.steps == largest
-  expect outcome_of("a+{largest - 2}B a-B.").verdict is :stops(_)
-  expect outcome_of("a+{largest - 1}B a-B.").verdict == :undecided(:number_size)
-  expect outcome_of("a+{largest}B a-B.").verdict == :undecided(:number_size)
+  limit = Int.max_value()
+  expect outcome_of("a+{limit - 2}B a-B.").state.steps == limit
+  expect outcome_of("a+{limit - 2}B a-B.").verdict is :stops(_)
+  expect outcome_of("a+{limit - 1}B a-B.").verdict == :undecided(:number_size)
+  expect outcome_of("a+{limit}B a-B.").verdict == :undecided(:number_size)
 }
 
 test "a counter that outgrows 64 bits in a leap makes the run undecided" {
   expect outcome_of("a+4000000000B a-C. b+4000000000B").verdict == :undecided(:number_size)
 }
 
-test "a leap is exact even if a counter passes the largest number on the way" {
+test "a leap is exact even if a counter passes the limit on the way" {
   // Each round adds 3 to a and takes 2, so in the last one it's 2 over.
   outcome = outcome_of("a+{Int.max_value() - 10}B b+10C b-D. a+3E a-F. a-C.")
   expect outcome.verdict is :stops(_)

@@ -193,21 +193,21 @@ pub fn Summary.rounds_from(self, counters: Counters<N>) -> Rounds<N> {
 }
 
 // Returns the state at the end of the path, or none if the machine wouldn't follow it from there.
-// It fails if that state has a number above `largest`.
-pub fn Summary.applied(self, state: State<N>, largest: N) -> State<N>? {
+// It fails if that state has a number above `limit`.
+pub fn Summary.applied(self, state: State<N>, limit: N) -> State<N>? {
   claim if succeeds { (result is not none) == @applies(snapshot(state)) }
   claim if succeeds and result is some(end) {
-    snapshot(end) == @end(snapshot(state), 1) and snapshot(end).fits(largest.value())
+    snapshot(end) == @end(snapshot(state), 1) and snapshot(end).fits(limit.value())
   }
 
-  claim if fails { not @end(snapshot(state), 1).fits(largest.value()) }
+  claim if fails { not @end(snapshot(state), 1).fits(limit.value()) }
 
   if state.line != @from { return none }
   var counters = state.counters
   for i, effect in @effects {
     if not effect.admits(state.counters[i]) { return none }
-    counters[i] = sum_within(state.counters[i], effect.change(), largest)
+    counters[i] = sum_within(state.counters[i], effect.change(), limit)
   }
 
-  State { line: @to, counters, steps: sum_within(state.steps, @steps, largest) }
+  State { line: @to, counters, steps: sum_within(state.steps, @steps, limit) }
 }

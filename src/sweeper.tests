@@ -26,9 +26,9 @@ test "the runner finds a loop in each cycle, with room to spare" (seed: u64) {
   for k in 0..batch.size {
     if ((cycled >> k) & 1) == 0 { continue }
     runner.restart()
-    limit = batch.found_by(runs[k].steps(), watched)
-    expect runner.run_until(runs[k].program(gain), 2 * limit, _ => {}) is :endless(_)
-    expect runner.state.steps <= limit / 2
+    found_by = batch.found_by(runs[k].steps(), watched)
+    expect runner.run_until(runs[k].program(gain), 2 * found_by, _ => {}) is :endless(_)
+    expect runner.state.steps <= found_by / 2
   }
 }
 

@@ -66,9 +66,9 @@ spec fn is_round_at(program: Program, at: Int, round: Int) -> Bool {
   comes_back(program, at, at + round) and stays_away(program, at, round - 1)
 }
 
-proof fn no_repeat_without_round(program: Program, budget: Int, largest: Int) {
+proof fn no_repeat_without_round(program: Program, budget: Int, limit: Int) {
   require stays_away(program, budget, budget)
-  claim not repeats_within(program, budget, largest)
+  claim not repeats_within(program, budget, limit)
 
   prove every earlier: Number {
     every later: Number {
@@ -107,19 +107,19 @@ proof fn no_repeat_sooner(
   from: Int,
   round: Int,
   budget: Int,
-  largest: Int,
+  limit: Int,
 ) {
   require is_round_at(program, at, round), none_before(program, from, round)
-  require from + round > budget or not fits_for(program, from + round, largest)
-  claim not repeats_within(program, budget, largest)
+  require from + round > budget or not fits_for(program, from + round, limit)
+  claim not repeats_within(program, budget, limit)
 
   is_earliest(program, at, from, round)
 }
 
-proof fn repeats_by(program: Program, earlier: Number, later: Number, budget: Int, largest: Int) {
+proof fn repeats_by(program: Program, earlier: Number, later: Number, budget: Int, limit: Int) {
   require comes_back(program, earlier.value, later.value), later.value <= budget
-  require fits_for(program, later.value, largest)
-  claim repeats_within(program, budget, largest)
+  require fits_for(program, later.value, limit)
+  claim repeats_within(program, budget, limit)
 }
 
 spec fn Walker.is_at(self, now: Snapshot) -> Bool {
