@@ -5,7 +5,7 @@ import masks
 import ./candidates
 import ./machine { Amount, Program, counter_count }
 import ./meaning { Number, Snapshot, adds_only, after, is_running, never_stops, snapshot, start }
-import ./packed { Parts, Run, adds, max_lines, max_number, stop }
+import ./packed { Parts, Run, adds, max_packed_lines, max_number, packed_stop }
 import ./trail { max_period }
 
 const lanes = 32
@@ -88,7 +88,7 @@ inline fn Rows.step(edit self, gain: u16) -> Row {
     c_or_d = if counter == 2 { @counters[2][k] } else { @counters[3][k] }
     value = if counter < 2 { a_or_b } else { c_or_d }
     target = ((if value == 0 { if_zero } else { next }) >> shift) & 15
-    moves = target < stop
+    moves = target < packed_stop
 
     is_add = (operation & adds) != 0
     exits[k] = (@place[k] >> 1) | if is_add or value != 0 { 0 } else { 1 }

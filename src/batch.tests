@@ -7,7 +7,7 @@ fn random_batch(edit rng: random.Rng, gain: Int) -> Batch {
   var runs: Batch = [Run {}; size]
   for edit run in runs {
     var program = plain.random_program(edit rng)
-    while program.size > packed.max_lines { program = plain.random_program(edit rng) }
+    while program.size > packed.max_packed_lines { program = plain.random_program(edit rng) }
     state = State { counters: plain.random_counters(edit rng), steps: rng.below(1000) }
     run = Run.new(plain.with_gain(program, gain), state, [0])
   }

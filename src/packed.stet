@@ -10,21 +10,23 @@ import ./machine { Amount, Counter, Exit, Instruction, Program, State, counter_c
 import ./meaning { adds_only, is_reached, is_running, snapshot, stops_at }
 import ./order { Choices }
 
-pub const max_lines = 8
+pub const max_packed_lines = 8
 
 // Counters and step counts have 16 bits.
 pub const max_number = 0xffff
 
-// A jump is a line or `stop`, and an operation is a counter with these flags. Each has 4 bits.
-pub const stop = 8
+// A jump has 4 bits, which can't hold `machine.stop`. So it's a line or this.
+pub const packed_stop = 8
+
+// An operation has 4 bits too, and is a counter with these flags.
 pub const adds = 4
 pub const exists = 8
 
 const nibble_ones = 0x1111_1111_1111_1111
 
-pub type Line = Int where 0 <= it < max_lines
+pub type PackedLine = Int where 0 <= it < max_packed_lines
 pub type Place = Int where 0 <= it < 16
-type Jump = Int where 0 <= it <= stop
+type Jump = Int where 0 <= it <= packed_stop
 
 pub data Run {
   // The low half has each line's `next`, and the high half its `if_zero`. An add's are the same.
@@ -40,15 +42,15 @@ pub fn Run.size(self) -> Int { u32.wrap(@status).bit_width() / 4 }
 
 pub fn Run.steps(self) -> Int { u16.wrap(@status >> 32) }
 
-pub fn Run.line(self) -> Int { Int(@status >> 50) % max_lines }
+pub fn Run.line(self) -> Int { Int(@status >> 50) % max_packed_lines }
 
 pub fn Run.value(self, counter: Counter) -> Int { u16.wrap(@counters >> (16 * counter)) }
 
 pub fn nibble(word: u64, index: Place) -> Int { Int((word >> (4 * index)) & 15) }
 
-fn Run.counter(self, line: Line) -> Counter { nibble(@status, line) % counter_count }
+fn Run.counter(self, line: PackedLine) -> Counter { nibble(@status, line) % counter_count }
 
-fn Run.is_add(self, line: Line) -> Bool { (nibble(@status, line) & adds) != 0 }
+fn Run.is_add(self, line: PackedLine) -> Bool { (nibble(@status, line) & adds) != 0 }
 
 // Returns the first counter that's never added to or never tested, or `counter_count` if none is.
 pub fn Run.idle_counter(self) -> Int {
@@ -95,7 +97,7 @@ pub inline fn Waiting.new(run: Run) -> Waiting {
 pub fn Waiting.has_other_stop(self) -> Bool { ((@run.jumps >> 3) & nibble_ones) != @exit }
 
 // Returns the extension that goes to `line` instead of stopping.
-pub fn Waiting.redirected(self, line: Line) -> Run {
+pub fn Waiting.redirected(self, line: PackedLine) -> Run {
   claim every space: Space {
     if @is_in(space) and line < @run.size() { @leads_to(space, line, result) }
   } by {
@@ -107,7 +109,7 @@ pub fn Waiting.redirected(self, line: Line) -> Run {
 
 // Returns the extension that goes to a new line.
 pub fn Waiting.lengthened(self, counter: Counter, is_add: Bool) -> Run {
-  require @run.size() < max_lines
+  require @run.size() < max_packed_lines
   spec choice = @run.size() + 2 * counter + Int(not is_add)
   claim every space: Space {
     if @is_in(space) and choice < space.choice_count(@run.code(space.gain)) {
@@ -119,19 +121,19 @@ pub fn Waiting.lengthened(self, counter: Counter, is_add: Bool) -> Run {
 
   line = @run.size()
   var longer = @chosen(line, line + 2 * counter + Int(not is_add))
-  longer.set_line(line, counter, is_add, [stop, stop])
+  longer.set_line(line, counter, is_add, [packed_stop, packed_stop])
   longer
 }
 
-inline fn Waiting.chosen(self, line: Line, choice: Size) -> Run {
+inline fn Waiting.chosen(self, line: PackedLine, choice: Size) -> Run {
   claim result.status == @run.status and result.counters == @run.counters
   claim if @is_well_formed() {
-    every each in 0..max_lines { result.parts(each) == @turned(each, line) }
+    every each in 0..max_packed_lines { result.parts(each) == @turned(each, line) }
   } by {
     turns_exit(self, line, result)
   }
 
-  jumps = @run.jumps ^ (@exit *% u64(stop ^ line))
+  jumps = @run.jumps ^ (@exit *% u64(packed_stop ^ line))
   Run { ..@run, jumps, choices: with_choice(@run.choices, choice) }
 }
 
@@ -140,9 +142,12 @@ inline fn with_choice(choices: u64, choice: Size) -> u64 {
   (choices.checked_mul(16) else panic("a run has at most 16 choices")) | u64(choice)
 }
 
-fn Run.set_line(edit self, line: Line, counter: Counter, is_add: Bool, targets: [Jump; 2]) {
+fn Run.set_line(edit self, line: PackedLine, counter: Counter, is_add: Bool, targets: [Jump; 2]) {
   claim @counters == old @counters and @status >> 32 == old @status >> 32
-  claim every other in 0..max_lines { other == line or @parts(other) == (old self).parts(other) }
+  claim every other in 0..max_packed_lines {
+    other == line or @parts(other) == (old self).parts(other)
+  }
+
   claim if (old self).parts(line) == Parts {} {
     @parts(line) == Parts {
       operation: exists + counter + adds * Int(is_add),
@@ -152,7 +157,7 @@ fn Run.set_line(edit self, line: Line, counter: Counter, is_add: Bool, targets: 
   }
 
   @status = with_nibble(@status, line, exists | counter | if is_add { adds } else { 0 })
-  @jumps = with_nibble(with_nibble(@jumps, line, targets[0]), max_lines + line, targets[1])
+  @jumps = with_nibble(with_nibble(@jumps, line, targets[0]), max_packed_lines + line, targets[1])
 }
 
 // The nibble has to be 0 so far.
@@ -165,7 +170,7 @@ inline fn with_nibble(word: u64, index: Place, value: Int) -> u64 {
   }
 
   claim if nibble(word, index) == 0 { nibble(result, index) == value }
-  claim if index < max_lines { result >> 32 == word >> 32 }
+  claim if index < max_packed_lines { result >> 32 == word >> 32 }
 
   word | (u64(value) << (4 * index))
 }
@@ -177,7 +182,7 @@ pub fn Run.usable_counters(self) -> Int {
   }
 
   var used = 0
-  for line in 0..max_lines {
+  for line in 0..max_packed_lines {
     invariant every done in 0..line { @counter(done) < used }
     invariant used == 0 or any done in 0..line { @counter(done) == used - 1 }
 
@@ -192,7 +197,7 @@ fn fits(state: State) -> Bool {
 }
 
 pub fn Run.new(program: Program, state: State, choices: [u8]) -> Run {
-  require state.line < program.size <= max_lines, fits(state)
+  require state.line < program.size <= max_packed_lines, fits(state)
   claim result.state() == state
   claim every gain: Amount {
     if has_no_stray_jump(program) and adds_only(program, gain) {
@@ -206,15 +211,15 @@ pub fn Run.new(program: Program, state: State, choices: [u8]) -> Run {
 
   var run = Run {}
   for line, instruction in program {
-    invariant every each in 0..max_lines {
+    invariant every each in 0..max_packed_lines {
       run.parts(each) == if each < line { Parts.of(program[each]) } else { Parts {} }
     }
 
     targets = instruction.targets()
     is_add = instruction is :add(_, _, _)
     run.set_line(line, instruction.counter(), is_add, [
-      min(targets[0], stop),
-      min(targets[1], stop),
+      min(targets[0], packed_stop),
+      min(targets[1], packed_stop),
     ])
   }
 
@@ -225,9 +230,9 @@ pub fn Run.new(program: Program, state: State, choices: [u8]) -> Run {
 }
 
 fn Run.set_state(edit self, state: State) {
-  require state.line < max_lines, fits(state)
+  require state.line < max_packed_lines, fits(state)
   claim @state() == state and @status >> 48 == 4 * state.line
-  claim every line in 0..max_lines { @parts(line) == (old self).parts(line) }
+  claim every line in 0..max_packed_lines { @parts(line) == (old self).parts(line) }
 
   [a, b, c, d] = state.counters
   @counters = u64(u16(a)) | (u64(u16(b)) << 16) | (u64(u16(c)) << 32) | (u64(u16(d)) << 48)
@@ -251,7 +256,7 @@ pub fn Run.unpack(self, gain: Amount, edit program: Candidate) {
       and every done in 0..line { program[done] == @parts(done).instruction(gain) }
 
     next = unpacked_line(nibble(@jumps, line))
-    if_zero = unpacked_line(nibble(@jumps, max_lines + line))
+    if_zero = unpacked_line(nibble(@jumps, max_packed_lines + line))
     counter = @counter(line)
     program.push(
       if @is_add(line) { :add(counter, gain, next) } else { :subtract(counter, next, if_zero) }
@@ -260,7 +265,7 @@ pub fn Run.unpack(self, gain: Amount, edit program: Candidate) {
 }
 
 fn unpacked_line(jump: Place) -> machine.Line {
-  if jump == stop { machine.stop } else { jump }
+  if jump == packed_stop { machine.stop } else { jump }
 }
 
 pub fn Run.state(self) -> State {

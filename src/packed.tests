@@ -6,7 +6,7 @@ import ./plain
 // Follows random choices down the tree, in both forms.
 test "a packed run has the same extensions as a candidate" (seed: u64) {
   var rng = random.new(seed)
-  space = Space { length: max_lines, gain: 1 + rng.below(3) }
+  space = Space { length: max_packed_lines, gain: 1 + rng.below(3) }
   var program: Candidate = [:add(0, space.gain, machine.stop)], choices: Choices = [0]
   for _ in 0..200 {
     state = plain.run(program, State {}, plain.run(program, State {}, 500).steps - 1)
@@ -19,7 +19,7 @@ test "a packed run has the same extensions as a candidate" (seed: u64) {
     expect waiting.has_other_stop() == expected[0].any(line => line.targets().has(machine.stop))
 
     var extensions = List.filled_by(run.size(), line => waiting.redirected(line))
-    for counter in 0..if run.size() < max_lines { run.usable_counters() } else { 0 } {
+    for counter in 0..if run.size() < max_packed_lines { run.usable_counters() } else { 0 } {
       extensions.extend([waiting.lengthened(counter, true), waiting.lengthened(counter, false)])
     }
 

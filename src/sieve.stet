@@ -12,7 +12,7 @@ import ./candidates { Space }
 import ./likeness
 import ./machine { Counter, Program, counter_count }
 import ./meaning { Number, Snapshot, after, is_running, never_stops, snapshot, start }
-import ./packed { Line, Parts, Waiting, nibble, adds, exists, max_lines, stop }
+import ./packed { PackedLine, Parts, Waiting, nibble, adds, exists, max_packed_lines, packed_stop }
 
 // This many runs are sifted together, as each spends most of its time waiting for results.
 pub const size = 4
@@ -28,7 +28,7 @@ data Cells { one: Row, other: Row, is_exit: Row, can_stop: Row, start: Int }
 // gives a program that's fenced in.
 pub simd fn sift(runs: [Waiting; size]) -> [u8; size] {
   claim every index in 0..size {
-    every line in 0..max_lines {
+    every line in 0..max_packed_lines {
       has_bit(result[index], line) or is_hopeless(runs[index], line)
     }
   }
@@ -57,11 +57,13 @@ pub simd fn sift(runs: [Waiting; size]) -> [u8; size] {
   var open = [u8(0); size]
   for index in 0..size {
     invariant every done in 0..index {
-      every line in 0..max_lines { has_bit(open[done], line) or is_hopeless(runs[done], line) }
+      every line in 0..max_packed_lines {
+        has_bit(open[done], line) or is_hopeless(runs[done], line)
+      }
     }
 
     open[index] = all[index].open_lines()
-    prove every line in 0..max_lines {
+    prove every line in 0..max_packed_lines {
       has_bit(open[index], line) or is_hopeless(runs[index], line)
     } by {
       if not has_bit(open[index], line) { fenced_forever(all[index], runs[index], line) }
@@ -81,7 +83,7 @@ inline fn note_changes(edit changes: Row, before: Row, now: Row) {
 
 inline fn Cells.open_lines(self) -> u8 {
   proved require 0 <= @start < cell_count, @start % 8 == 0
-  claim every line in 0..max_lines {
+  claim every line in 0..max_packed_lines {
     has_bit(result, line) == has_bit(@can_stop[@start + line], line)
   }
 
@@ -98,7 +100,7 @@ inline fn Cells.of(waiting: Waiting) -> Cells {
   // Counter d takes the place in a pattern of one that doesn't matter.
   idle = run.idle_counter()
   spare = u8(8) << (idle & 3)
-  jumps = run.jumps | waiting.exit  // So the exit is the only jump that's above `stop`.
+  jumps = run.jumps | waiting.exit  // So the exit is the only jump that's above `packed_stop`.
   (next, if_zero, operations) = (by_line(jumps), by_line(jumps >> 32), by_line(run.status))
   gives_up = if idle == counter_count { u8.max_value() } else { 0 }
 
@@ -119,8 +121,8 @@ inline fn Cells.of(waiting: Waiting) -> Cells {
     added = if (operation & adds) != 0 { bit } else { 0 }
     one[k] = (jump & 7) | pattern | added
     other[k] = (jump & 7) | (pattern & ~bit) | added
-    is_exit[k] = if jump > stop { u8.max_value() } else { 0 }
-    can_stop[k] = if jump == stop { u8.max_value() } else { gives_up }
+    is_exit[k] = if jump > packed_stop { u8.max_value() } else { 0 }
+    can_stop[k] = if jump == packed_stop { u8.max_value() } else { gives_up }
     prove Cell { one: one[k], other: other[k], is_exit: is_exit[k], can_stop: can_stop[k] }
       == Cell.of(waiting, k)
   }
@@ -144,8 +146,8 @@ inline fn first_cell(idle: Int, in_use: u8) -> Int {
 }
 
 // Gives each of the lowest 8 nibbles a byte of its own.
-inline fn by_line(word: u64) -> [u8; max_lines] {
-  claim every line in 0..max_lines { result[line] == nibble(word, line) }
+inline fn by_line(word: u64) -> [u8; max_packed_lines] {
+  claim every line in 0..max_packed_lines { result[line] == nibble(word, line) }
 
   var spread = word & 0xffff_ffff
   spread = (spread | (spread << 16)) & 0x0000_ffff_0000_ffff
@@ -198,7 +200,7 @@ inline fn gather(can_stop: Row) -> Row {
 }
 
 inline fn shared(row: Row, distance: Int) -> Row {
-  require 0 <= distance < max_lines
+  require 0 <= distance < max_packed_lines
   claim every k in 0..cell_count { result[k] == row[k] | row[k ^ distance] }
 
   var both = [u8(0); cell_count]

@@ -12,7 +12,7 @@ fn waiting_run(edit rng: random.Rng) -> Waiting {
     line = rng.below(program.size)
     program[line] = program[line].redirected(rng.below(2) == 0, machine.stop)
     end = plain.run(program, State {}, 100)
-    if program.size <= max_lines and end.line == machine.stop {
+    if program.size <= max_packed_lines and end.line == machine.stop {
       return Waiting.new(Run.new(program, plain.run(program, State {}, end.steps - 1), [0]))
     }
   }

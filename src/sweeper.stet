@@ -20,7 +20,7 @@ import ./ledger { Entry, share, tree_share }
 import ./machine { Count, Program, counter_count }
 import ./meaning { after, start }
 import ./order { Order }
-import ./packed { Run, Waiting, max_lines }
+import ./packed { Run, Waiting, max_packed_lines }
 import ./sieve
 
 // A run that outlasts one stage goes on to the next.
@@ -46,7 +46,7 @@ pub type Sweeper {
 }
   // No number outgrows 16 bits within the horizon, and no stage takes a run past it.
   claim @horizon * @hunter.plan.space.gain <= packed.max_number
-  claim @horizon == 0 or @hunter.plan.space.length <= max_lines
+  claim @horizon == 0 or @hunter.plan.space.length <= max_packed_lines
   claim every waiting in @unsifted { waiting.is_in(@hunter.plan.space) }
   claim every stage in 0..stages.size {
     every run in @queues[stage] {
@@ -58,7 +58,7 @@ pub fn Sweeper.new(plan: Plan, order: Order) -> Sweeper {
   claim result.hunter.plan == plan
   claim every other: Candidate { result.share(other) == 0 }
 
-  fits = plan.space.length <= max_lines
+  fits = plan.space.length <= max_packed_lines
   horizon = if fits { min(plan.budget / 2, packed.max_number / plan.space.gain) } else { 0 }
   Sweeper { horizon, hunter: Hunter.new(plan, order) }
 }
@@ -391,7 +391,8 @@ inline fn Sweeper.sift(edit self, count: Size) {
   for index in 0..count {
     invariant every k in 0..64 {
       if has_bit(open, k) {
-        k / max_lines < index and k % max_lines < group[k / max_lines].run.size()
+        k / max_packed_lines < index
+          and k % max_packed_lines < group[k / max_packed_lines].run.size()
       }
     }
 
@@ -421,18 +422,18 @@ inline fn Sweeper.sift(edit self, count: Size) {
     spec earlier = rest
     k = take_first_bit(edit rest)
     proof closes_line(group, earlier, k, rest, @space())
-    @pass_to(0, group[k / max_lines].redirected(k % max_lines))
+    @pass_to(0, group[k / max_packed_lines].redirected(k % max_packed_lines))
   }
 }
 
 // Counts the redirections whose bits are clear as endless, and returns the others' bits.
 inline fn Sweeper.rule_out(edit self, waiting: Waiting, open: u8) -> u8 {
   proved require waiting.is_in(@space())
-  proved require every line in 0..max_lines {
+  proved require every line in 0..max_packed_lines {
     has_bit(open, line) or sieve.is_hopeless(waiting, line)
   }
 
-  claim every line in 0..max_lines {
+  claim every line in 0..max_packed_lines {
     has_bit(result, line) == (has_bit(open, line) and line < waiting.run.size())
   }
 

@@ -15,7 +15,7 @@ test "the runner finds a loop in each cycle, with room to spare" (seed: u64) {
     loop {
       program = plain.with_gain(plain.random_program(edit rng), gain)
       state = plain.run(program, State {}, rng.below(200))
-      if program.size > packed.max_lines or state.has_stopped(program) { continue }
+      if program.size > packed.max_packed_lines or state.has_stopped(program) { continue }
       run = Run.new(program, state, [0])
       break
     }

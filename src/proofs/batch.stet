@@ -73,7 +73,7 @@ spec fn Lane.stepped(self, gain: u16) -> Lane {
   operation = looked_up(@operations, @place)
   value = @counters[Int(operation & 3)]
   target = looked_up(if value == 0 { @if_zero } else { @next }, @place) & 15
-  if target >= stop { return self }
+  if target >= packed_stop { return self }
   var next = Lane { ..self, steps: @steps +% 1, place: target <<% 2 }
   next.counters[Int(operation & 3)] = if (operation & adds) != 0 {
     value +% gain
@@ -98,7 +98,7 @@ spec fn Lane.spells(self, program: Program) -> Bool {
 }
 
 spec fn spells(operations: [u16; 2], next: [u16; 2], if_zero: [u16; 2], program: Program) -> Bool {
-  program.size <= max_lines
+  program.size <= max_packed_lines
     and candidates.has_no_stray_jump(program)
     and every line in 0..program.size {
       place = u16(4 * line)
@@ -139,7 +139,7 @@ proof fn stores(run: Run, gain: Amount, lane: Lane) {
     and end.status >> 48 == lane.place
     and end.steps() == lane.steps
   prove end.line() == lane.place / 4
-  prove every line in 0..max_lines { end.parts(line) == run.parts(line) }
+  prove every line in 0..max_packed_lines { end.parts(line) == run.parts(line) }
 }
 
 // A lane takes its program's next step, unless that would stop it.

@@ -5,25 +5,25 @@ part of packed
 pub spec data Parts { operation: Int = 0, next: Int = 0, if_zero: Int = 0 }
 
 pub spec fn Run.parts(self, line: Int) -> Parts {
-  require 0 <= line < max_lines
+  require 0 <= line < max_packed_lines
 
   Parts {
     operation: nibble(@status, line),
     next: nibble(@jumps, line),
-    if_zero: nibble(@jumps, max_lines + line),
+    if_zero: nibble(@jumps, max_packed_lines + line),
   }
 }
 
 pub spec fn Parts.of(instruction: Instruction) -> Parts {
   Parts {
     operation: exists + instruction.counter() + if instruction is :add(_, _, _) { adds } else { 0 },
-    next: min(jump(instruction, false), stop),
-    if_zero: min(jump(instruction, true), stop),
+    next: min(jump(instruction, false), packed_stop),
+    if_zero: min(jump(instruction, true), packed_stop),
   }
 }
 
 spec fn target(nibble: Int) -> machine.Line {
-  if 0 <= nibble < 16 and nibble != stop { nibble } else { machine.stop }
+  if 0 <= nibble < 16 and nibble != packed_stop { nibble } else { machine.stop }
 }
 
 pub spec fn Parts.instruction(self, gain: Amount) -> Instruction {
@@ -42,19 +42,19 @@ pub spec fn Run.code(self, gain: Amount) -> [Instruction] {
   claim result.size == @size()
   claim every line in 0..result.size { result[line] == @parts(line).instruction(gain) }
 
-  range_list(0, @size()).map(line => @parts(line.clamp(0, max_lines - 1)).instruction(gain))
+  range_list(0, @size()).map(line => @parts(line.clamp(0, max_packed_lines - 1)).instruction(gain))
 }
 
 pub spec fn Parts.is_line_of(self, size: Int) -> Bool {
   @operation >= exists
-    and (@next < size or @next == stop)
-    and (@if_zero < size or @if_zero == stop)
+    and (@next < size or @next == packed_stop)
+    and (@if_zero < size or @if_zero == packed_stop)
     and if @operation >= exists + adds { @next == @if_zero }
 }
 
 // It's at one of its lines, and there's nothing past the last of them.
 pub spec fn Run.is_well_formed(self) -> Bool {
-  @line() < @size() and @status >> 48 == 4 * @line() and every line in 0..max_lines {
+  @line() < @size() and @status >> 48 == 4 * @line() and every line in 0..max_packed_lines {
     if line < @size() { @parts(line).is_line_of(@size()) } else { @parts(line) == Parts {} }
   }
 }
@@ -70,20 +70,22 @@ pub spec fn Run.next_exit(self) -> Exit {
 
 pub spec fn Run.is_waiting(self) -> Bool {
   parts = @parts(@line())
-  (if @next_exit().found_zero { parts.if_zero } else { parts.next }) == stop
+  (if @next_exit().found_zero { parts.if_zero } else { parts.next }) == packed_stop
 }
 
 // It's a true run of one of the space's candidates.
 pub spec fn Run.is_in(self, space: Space) -> Bool {
-  @is_true(space.gain) and space.length <= max_lines and space.has_candidate(@code(space.gain))
+  @is_true(space.gain)
+    and space.length <= max_packed_lines
+    and space.has_candidate(@code(space.gain))
 }
 
 // An add's exit is both of its jumps.
 pub spec fn Waiting.marks_exit(self) -> Bool {
   exit = @run.next_exit()
-  @exit & nibble_ones == @exit and every line in 0..max_lines {
+  @exit & nibble_ones == @exit and every line in 0..max_packed_lines {
     nibble(@exit, line) == Int(line == exit.line and not exit.found_zero)
-      and nibble(@exit, max_lines + line)
+      and nibble(@exit, max_packed_lines + line)
         == Int(line == exit.line and (exit.found_zero or @run.is_add(line)))
   }
 }
@@ -101,8 +103,8 @@ pub spec fn Waiting.leads_to(self, space: Space, choice: Int, child: Run) -> Boo
 }
 
 proof fn sized(run: Run, size: Int) {
-  require 1 <= size <= max_lines
-  require every line in 0..max_lines {
+  require 1 <= size <= max_packed_lines
+  require every line in 0..max_packed_lines {
     if line < size { run.parts(line).operation >= exists } else { run.parts(line).operation == 0 }
   }
 
@@ -111,8 +113,8 @@ proof fn sized(run: Run, size: Int) {
 
 proof fn spelled_out(run: Run, program: Program, gain: Amount) {
   require has_no_stray_jump(program), adds_only(program, gain)
-  require run.line() < program.size <= max_lines, run.status >> 48 == 4 * run.line()
-  require every line in 0..max_lines {
+  require run.line() < program.size <= max_packed_lines, run.status >> 48 == 4 * run.line()
+  require every line in 0..max_packed_lines {
     run.parts(line) == if line < program.size { Parts.of(program[line]) } else { Parts {} }
   }
 
@@ -130,7 +132,7 @@ pub proof fn packs_back(run: Run, gain: Amount) {
 }
 
 pub proof fn reads_operation(run: Run, line: Int) {
-  require 0 <= line < max_lines
+  require 0 <= line < max_packed_lines
   claim run.is_add(line) == (run.parts(line).operation % exists >= adds)
 }
 
@@ -157,7 +159,7 @@ pub proof fn stops_next(run: Run, gain: Amount) {
 
 // The nibbles of a line, once the exit has been turned to `to`.
 pub spec fn Waiting.turned(self, line: Int, to: Int) -> Parts {
-  require 0 <= line < max_lines
+  require 0 <= line < max_packed_lines
 
   parts = @run.parts(line)
   if line != @run.line() { return parts }
@@ -169,21 +171,21 @@ pub spec fn Waiting.turned(self, line: Int, to: Int) -> Parts {
   }
 }
 
-proof fn turns_nibble(jumps: u64, exit: u64, to: Line, index: Int) {
+proof fn turns_nibble(jumps: u64, exit: u64, to: PackedLine, index: Int) {
   require exit & nibble_ones == exit, 0 <= index < 16
 
-  spec turned = nibble(jumps ^ (exit *% u64(stop ^ to)), index)
+  spec turned = nibble(jumps ^ (exit *% u64(packed_stop ^ to)), index)
   claim if nibble(exit, index) == 0 { turned == nibble(jumps, index) }
-  claim if nibble(exit, index) == 1 and nibble(jumps, index) == stop { turned == to }
+  claim if nibble(exit, index) == 1 and nibble(jumps, index) == packed_stop { turned == to }
 }
 
-proof fn turns_exit(waiting: Waiting, to: Line, child: Run) {
+proof fn turns_exit(waiting: Waiting, to: PackedLine, child: Run) {
   require waiting.is_well_formed(), child.status == waiting.run.status
-  require child.jumps == waiting.run.jumps ^ (waiting.exit *% u64(stop ^ to))
-  claim every line in 0..max_lines { child.parts(line) == waiting.turned(line, to) } by {
+  require child.jumps == waiting.run.jumps ^ (waiting.exit *% u64(packed_stop ^ to))
+  claim every line in 0..max_packed_lines { child.parts(line) == waiting.turned(line, to) } by {
     reads_operation(waiting.run, line)
     turns_nibble(waiting.run.jumps, waiting.exit, to, line)
-    turns_nibble(waiting.run.jumps, waiting.exit, to, max_lines + line)
+    turns_nibble(waiting.run.jumps, waiting.exit, to, max_packed_lines + line)
   }
 }
 
@@ -192,7 +194,7 @@ proof fn extends(space: Space, waiting: Waiting, choice: Int, child: Run) {
   require waiting.is_in(space)
   require 0 <= choice < space.choice_count(waiting.run.code(space.gain))
   require child.counters == waiting.run.counters, child.status >> 32 == waiting.run.status >> 32
-  require every line in 0..max_lines {
+  require every line in 0..max_packed_lines {
     size = waiting.run.size()
     child.parts(line)
       == if line == size and choice >= size {
@@ -215,7 +217,7 @@ proof fn extends(space: Space, waiting: Waiting, choice: Int, child: Run) {
   prove child.status >> 48 == run.status >> 48
     and child.line() == run.line()
     and child.steps() == run.steps()
-  prove every line in 0..max_lines {
+  prove every line in 0..max_packed_lines {
     child.parts(line) == if line < extension.size { Parts.of(extension[line]) } else { Parts {} }
   }
 
@@ -224,7 +226,7 @@ proof fn extends(space: Space, waiting: Waiting, choice: Int, child: Run) {
 
 proof fn marks_stop(jumps: u64, index: Int) {
   require 0 <= index < 16
-  claim nibble((jumps >> 3) & nibble_ones, index) == Int(nibble(jumps, index) >= stop)
+  claim nibble((jumps >> 3) & nibble_ones, index) == Int(nibble(jumps, index) >= packed_stop)
 }
 
 // If its exit is its only stop, then no redirection has one.
@@ -241,7 +243,7 @@ pub proof fn has_no_stop_left(space: Space, waiting: Waiting, to: Int) {
   } by {
     reads_operation(waiting.run, line)
     marks_stop(waiting.run.jumps, line)
-    marks_stop(waiting.run.jumps, max_lines + line)
+    marks_stop(waiting.run.jumps, max_packed_lines + line)
   }
 
   meaning.endless_without_stop(child)
@@ -257,7 +259,7 @@ pub spec fn Run.is_in_use_after_exit(self, counter: Counter) -> Bool {
 
 // No line has this operation.
 pub spec fn Run.lacks(self, operation: Int) -> Bool {
-  every line in 0..max_lines { @parts(line).operation != operation }
+  every line in 0..max_packed_lines { @parts(line).operation != operation }
 }
 
 proof fn sees_operations(run: Run, seen: u8) {
@@ -269,7 +271,7 @@ proof fn sees_operations(run: Run, seen: u8) {
       | operation_sets[pairs[2]]
       | operation_sets[pairs[3]]
 
-  claim every line in 0..max_lines {
+  claim every line in 0..max_packed_lines {
     operation = run.parts(line).operation
     operation < exists or has_bit(seen, operation - exists)
   } by {

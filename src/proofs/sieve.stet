@@ -25,7 +25,7 @@ spec fn bit_of(idle: Int, counter: Int) -> u8 {
 // What the rows hold of one cell.
 spec data Cell { one: u8, other: u8, is_exit: u8, can_stop: u8 }
 
-// The same before any bits have spread. The exit's jump is one more than `stop`.
+// The same before any bits have spread. The exit's jump is one more than `packed_stop`.
 spec fn Cell.of(waiting: Waiting, k: Int) -> Cell {
   require 0 <= k < cell_count
 
@@ -42,8 +42,8 @@ spec fn Cell.new(idle: Int, pattern: u8, operation: u8, next: u8, if_zero: u8) -
   Cell {
     one: (jump & 7) | pattern | added,
     other: (jump & 7) | (pattern & ~bit) | added,
-    is_exit: if jump > stop { 255 } else { 0 },
-    can_stop: if jump == stop or idle == counter_count { 255 } else { 0 },
+    is_exit: if jump > packed_stop { 255 } else { 0 },
+    can_stop: if jump == packed_stop or idle == counter_count { 255 } else { 0 },
   }
 }
 
@@ -95,7 +95,7 @@ spec fn Cells.led_to(self, row: Row, k: Int) -> u8 {
 
 spec fn has_gathered(gathered: Row, can_stop: Row) -> Bool {
   every k in 0..cell_count {
-    every line in 0..max_lines {
+    every line in 0..max_packed_lines {
       if has_bit(can_stop[k / 8 * 8 + line], line) { has_bit(gathered[k], line) }
     }
   }
@@ -103,7 +103,7 @@ spec fn has_gathered(gathered: Row, can_stop: Row) -> Bool {
 
 // The cell that a step leads to, if the exit is redirected to `line`.
 spec fn Cells.resolve(self, k: Int, next: u8, line: Int) -> Int {
-  require 0 <= k < cell_count, 0 <= line < max_lines
+  require 0 <= k < cell_count, 0 <= line < max_packed_lines
 
   if @is_exit[k] == 0 { next & 63 } else { Int(next & 63) / 8 * 8 + line }
 }
@@ -113,7 +113,7 @@ spec fn Cells.are_settled(self) -> Bool {
   opaque
 
   every k in 0..cell_count {
-    every line in 0..max_lines {
+    every line in 0..max_packed_lines {
       if (@is_exit[k] == 0 or @is_exit[k] == 255) and not has_bit(@can_stop[k], line) {
         not has_bit(@can_stop[@resolve(k, @one[k], line)], line)
           and not has_bit(@can_stop[@resolve(k, @other[k], line)], line)
@@ -164,14 +164,14 @@ proof fn changes_pattern(idle: Int, now: Snapshot, next: Snapshot, counter: Coun
     }
 }
 
-proof fn marks_jump(jumps: u64, exit: u64, line: Line) {
+proof fn marks_jump(jumps: u64, exit: u64, line: PackedLine) {
   claim nibble(jumps | exit, line) == nibble(jumps, line) | nibble(exit, line)
   claim nibble((jumps | exit) >> 32, line)
-    == nibble(jumps, max_lines + line) | nibble(exit, max_lines + line)
+    == nibble(jumps, max_packed_lines + line) | nibble(exit, max_packed_lines + line)
 }
 
 proof fn splits_cell(pattern: u8, line: Int) {
-  require pattern & 56 == pattern, 0 <= line < max_lines
+  require pattern & 56 == pattern, 0 <= line < max_packed_lines
   claim pattern + line < cell_count
     and (pattern + line) & 7 == line
     and (pattern + line) & 56 == pattern
@@ -185,15 +185,21 @@ proof fn joins_cell(idle: Int, pattern: u8, operation: u8, next: u8, if_zero: u8
   spec bit = bit_of(idle, operation % 4)
   spec jump = if pattern & bit == 0 { if_zero } else { next }
   spec is_add = operation >= exists + adds
-  claim cell.is_exit == if jump > stop { 255 } else { 0 }
-  claim if jump == stop { cell.can_stop == 255 }
+  claim cell.is_exit == if jump > packed_stop { 255 } else { 0 }
+  claim if jump == packed_stop { cell.can_stop == 255 }
   claim cell.one & 63 == (if is_add { pattern | bit } else { pattern }) + jump % 8 by bits
   claim cell.other & 63 == (if is_add { pattern | bit } else { pattern & ~bit }) + jump % 8 by bits
   claim (pattern | bit) % 8 == 0 and (pattern & ~bit) % 8 == 0 and pattern % 8 == 0
 }
 
 // The jump that the cell has for a state is the one that the redirection takes.
-proof fn takes_jump(space: Space, waiting: Waiting, line: Line, at: Line, found_zero: Bool) {
+proof fn takes_jump(
+  space: Space,
+  waiting: Waiting,
+  line: PackedLine,
+  at: PackedLine,
+  found_zero: Bool,
+) {
   require waiting.is_in(space), line < waiting.run.size(), at < waiting.run.size()
 
   spec program = redirection(space, waiting, line)
@@ -201,17 +207,17 @@ proof fn takes_jump(space: Space, waiting: Waiting, line: Line, at: Line, found_
   spec jump = nibble(if found_zero { jumps >> 32 } else { jumps }, at)
   claim program.size == waiting.run.size()
   claim waiting.run.parts(at).operation == Parts.of(program[at]).operation
-  claim jump == stop
-    or (jump <= stop + 1
-      and likeness.jump(program[at], found_zero) == if jump > stop { line } else { jump })
-  claim jump >= stop or jump < program.size
+  claim jump == packed_stop
+    or (jump <= packed_stop + 1
+      and likeness.jump(program[at], found_zero) == if jump > packed_stop { line } else { jump })
+  claim jump >= packed_stop or jump < program.size
 
   packed.packs_back(waiting.run, space.gain)
   packed.reads_operation(waiting.run, at)
   marks_jump(waiting.run.jumps, waiting.exit, at)
 }
 
-proof fn holds_next(cells: Cells, space: Space, waiting: Waiting, line: Line, now: Snapshot) {
+proof fn holds_next(cells: Cells, space: Space, waiting: Waiting, line: PackedLine, now: Snapshot) {
   require cells.describe(waiting),
     cells.are_settled(),
     waiting.is_in(space),
@@ -250,7 +256,7 @@ proof fn holds_next(cells: Cells, space: Space, waiting: Waiting, line: Line, no
     or reached == cells.resolve(k, cells.other[k], line)
 }
 
-proof fn holds_on(cells: Cells, space: Space, waiting: Waiting, line: Line, steps: Int) {
+proof fn holds_on(cells: Cells, space: Space, waiting: Waiting, line: PackedLine, steps: Int) {
   require cells.describe(waiting),
     cells.are_settled(),
     waiting.is_in(space),
@@ -304,7 +310,7 @@ proof fn stays_empty(program: Program, idle: Counter, steps: Int) {
   claim after(program, start(), steps).counters[idle] == 0
 }
 
-proof fn fenced_forever(cells: Cells, waiting: Waiting, line: Line) {
+proof fn fenced_forever(cells: Cells, waiting: Waiting, line: PackedLine) {
   require cells.describe(waiting),
     cells.are_settled(),
     not has_bit(cells.can_stop[cells.start + line], line)

@@ -212,7 +212,7 @@ spec fn is_open(
   require 0 <= index < sieve.size
 
   choice = choice_of(group[index].run, space, other)
-  0 <= choice < max_lines and has_bit(open, max_lines * index + choice)
+  0 <= choice < max_packed_lines and has_bit(open, max_packed_lines * index + choice)
 }
 
 spec fn open_share(group: [Waiting; sieve.size], open: u64, space: Space, other: Program) -> Int {
@@ -236,7 +236,7 @@ proof fn opens_lines(
 ) {
   require 0 <= index < sieve.size
   require every k in 0..64 {
-    if has_bit(before, k) { k / max_lines < index }
+    if has_bit(before, k) { k / max_packed_lines < index }
   }
 
   require every k in 0..64 {
@@ -253,17 +253,17 @@ proof fn opens_lines(
 }
 
 proof fn closes_line(group: [Waiting; sieve.size], before: u64, k: Int, open: u64, space: Space) {
-  require is_without(open, before, k), k < max_lines * sieve.size
+  require is_without(open, before, k), k < max_packed_lines * sieve.size
 
-  spec waiting = group[k / max_lines]
+  spec waiting = group[k / max_packed_lines]
 
-  require waiting.is_in(space), k % max_lines < waiting.run.size()
+  require waiting.is_in(space), k % max_packed_lines < waiting.run.size()
 
   claim every other: Candidate {
     open_share(group, before, space, other)
       == open_share(group, open, space, other)
-        + tree_share(redirection(space, waiting, k % max_lines).candidate, other)
+        + tree_share(redirection(space, waiting, k % max_packed_lines).candidate, other)
   }
 
-  shares_by_choice(space, waiting, k % max_lines)
+  shares_by_choice(space, waiting, k % max_packed_lines)
 }
