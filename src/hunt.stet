@@ -1,19 +1,21 @@
-// Runs every candidate, on all cores, and keeps count of the verdicts.
+// A whole hunt. It searches the top of the tree of candidates, deals the rest out as jobs for all
+// the cores, and adds up what they find. Each job is done by a Sweeper and its TreeSearch.
 part promises, proofs/hunt
 
 import big { Integer }
 import parallel
-import ./checked
 import ./candidates { Candidate, Length, Space }
+import ./checked
 import ./findings { Findings, Holdout }
-import ./hunter { Hunter, Parent, Plan, are_true_for, share_below, share_found }
 import ./ledger { Entry, are_counts, is_program_of, share, stop_within }
 import ./likeness { begins_like, is_renaming }
 import ./machine { Count, Program }
 import ./meaning { Number, never_stops, start, stops_after }
 import ./order { Order }
+import ./plan { Plan }
 import ./runner { Runner, wide_runner }
 import ./sweeper { Sweeper }
+import ./tree_search { Parent, TreeSearch, are_true_for, share_below, share_found }
 import ./whole { Whole }
 
 // Returns how many jobs to split a search into. The results don't depend on it. A small job leaves
@@ -231,7 +233,7 @@ fn Top.new(plan: Plan) -> Top {
     }
   }
 
-  var hunter = Hunter.new(plan, Order {}), parents = hunter.begin()
+  var tree = TreeSearch.new(plan, Order {}), parents = tree.begin()
   while not parents.is_empty() and not has_broad_grandchildren(plan, parents) {
     invariant every parent in parents { parent.is_in(plan.space) }
 
@@ -239,24 +241,24 @@ fn Top.new(plan: Plan) -> Top {
     for index, parent in level {
       invariant every other: Candidate {
         if plan.space.has(other) {
-          hunter.share(other)
+          tree.share(other)
               + share_below(level[index..], plan.space, other)
               + share_below(parents, plan.space, other)
             == Int(plan.covers(other))
         }
       }
 
-      hunter.extend(parent, edit parents)
+      tree.extend(parent, edit parents)
     }
   }
 
-  Top { found: hunter.into_found(), parents }
+  Top { found: tree.into_found(), parents }
 }
 
 fn has_broad_grandchildren(plan: Plan, parents: [Parent]) -> Bool {
   proved require every parent in parents { parent.is_in(plan.space) }
 
-  var scout = Hunter.new(plan, Order {}), count = 0
+  var scout = TreeSearch.new(plan, Order {}), count = 0
   for parent in parents {
     invariant 0 <= count < order.broad_size
 

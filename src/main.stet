@@ -7,10 +7,10 @@ import system
 import ./candidates { Length, Space }
 import ./demos { Demo }
 import ./hunt { Tally }
-import ./hunter { Plan }
 import ./machine { Amount, Count, Program }
 import ./notation
 import ./origin
+import ./plan { Plan }
 import ./report
 import ./runner { Digits, Leap, Runner, wide_runner }
 import ./whole { Whole }

@@ -4,11 +4,11 @@
 // would try some programs twice, and miss others. So this goes down the tree of candidates, and
 // fills in each jump as the program has it.
 import ./candidates { Candidate, Space }
-import ./hunter { Plan }
 import ./judge { Judge }
 import ./likeness { can_stand_for, is_gap, jump, matches }
 import ./machine { Amount, Exit, Instruction, Line, Program }
 import ./notation
+import ./plan { Plan }
 
 // Why a program isn't among those of a hunt.
 pub type Misfit = too_long(lines: Size, most: Size) | wrong_gain(add: Instruction, gain: Amount)

@@ -4,8 +4,9 @@ import big { Integer }
 import ./candidates { Candidate }
 import ./findings { Holdout }
 import ./hunt { Tally }
-import ./hunter { Parent, Plan }
+import ./plan { Plan }
 import ./runner { Outcome, Runner, wide_runner }
+import ./tree_search { Parent }
 import ./whole { Whole }
 
 // The order decides ties, and which undecided programs are listed. It's breadth first until a level

@@ -1,7 +1,7 @@
 // The programs and plans that tests in several files use.
 import ./candidates { Space }
-import ./hunter { Plan }
 import ./machine { Count }
+import ./plan { Plan }
 
 // Each of these is the champion of its length, at a gain of 7. The last needs 67 digits.
 pub const five_line_champion = "a+7B b-EC a-DE b+7C b-A."

@@ -1,5 +1,5 @@
 // Settles the candidates that are short and have small numbers, many at a time, and leaves the rest
-// to a Hunter.
+// to a TreeSearch.
 //
 // Every verdict is the one that the runner would give. Each of its leaps shortens its trail, so it
 // takes fewer leaps than single steps, and gets through half its budget in steps at the very least.
@@ -15,13 +15,14 @@ import masks
 import ./batch { Batch }
 import ./candidates { Candidate, Space }
 import ./findings { Findings }
-import ./hunter { Hunter, Parent, Plan }
 import ./ledger { Entry, share, tree_share }
 import ./machine { Count, Program, counter_count }
 import ./meaning { after, start }
 import ./order { Order }
 import ./packed { Run, Waiting, max_packed_lines }
+import ./plan { Plan }
 import ./sieve
+import ./tree_search { Parent, TreeSearch }
 
 // A run that outlasts one stage goes on to the next.
 data Stage { steps: u16, is_watched: Bool = false }
@@ -39,31 +40,31 @@ const fenced_stage = 4
 
 pub type Sweeper {
   horizon: Count,
-  pub readonly hunter: Hunter,
+  pub readonly tree: TreeSearch,
   program: Candidate = [],  // This is room to unpack one.
   unsifted: List<Waiting> = [],
   queues: [List<Run>; stages.size] = [[]; stages.size],
 }
   // No number outgrows 16 bits within the horizon, and no stage takes a run past it.
-  claim @horizon * @hunter.plan.space.gain <= packed.max_number
-  claim @horizon == 0 or @hunter.plan.space.length <= max_packed_lines
-  claim every waiting in @unsifted { waiting.is_in(@hunter.plan.space) }
+  claim @horizon * @tree.plan.space.gain <= packed.max_number
+  claim @horizon == 0 or @tree.plan.space.length <= max_packed_lines
+  claim every waiting in @unsifted { waiting.is_in(@tree.plan.space) }
   claim every stage in 0..stages.size {
     every run in @queues[stage] {
-      is_ready(run, @hunter.plan.space, @horizon - stages[stage].steps)
+      is_ready(run, @tree.plan.space, @horizon - stages[stage].steps)
     }
   }
 
 pub fn Sweeper.new(plan: Plan, order: Order) -> Sweeper {
-  claim result.hunter.plan == plan
+  claim result.tree.plan == plan
   claim every other: Candidate { result.share(other) == 0 }
 
   fits = plan.space.length <= max_packed_lines
   horizon = if fits { min(plan.budget / 2, packed.max_number / plan.space.gain) } else { 0 }
-  Sweeper { horizon, hunter: Hunter.new(plan, order) }
+  Sweeper { horizon, tree: TreeSearch.new(plan, order) }
 }
 
-pub inline fn Sweeper.space(self) -> Space { @hunter.plan.space }
+pub inline fn Sweeper.space(self) -> Space { @tree.plan.space }
 
 // Adds all the candidates that descend from this one to the work.
 pub fn Sweeper.add(edit self, parent: Parent) {
@@ -74,8 +75,8 @@ pub fn Sweeper.add(edit self, parent: Parent) {
     }
   }
 
-  :narrow(end) = parent.end else return @hunter.search(parent)
-  if end.steps > @horizon { return @hunter.search(parent) }
+  :narrow(end) = parent.end else return @tree.search(parent)
+  if end.steps > @horizon { return @tree.search(parent) }
   prove every counter in 0..counter_count {
     end.counters[counter] <= packed.max_number
       and after(parent.program, start(), end.steps - 1).counters[counter] <= packed.max_number
@@ -90,9 +91,11 @@ pub fn Sweeper.add(edit self, parent: Parent) {
 
 // Does the work, and returns the findings for each length.
 pub fn Sweeper.finish(take self) -> List<Findings> {
-  claim hunter.are_true_for(result, @space())
+  claim tree_search.are_true_for(result, @space())
   claim every other: Candidate {
-    if @space().has(other) { hunter.share_found(result, other) == (old self).share(other) }
+    if @space().has(other) {
+      tree_search.share_found(result, other) == (old self).share(other)
+    }
   }
 
   spec all = self
@@ -118,7 +121,7 @@ pub fn Sweeper.finish(take self) -> List<Findings> {
     prove every runs in @queues { runs_share(runs, @space(), other) == 0 }
   }
 
-  (take @hunter).into_found()
+  (take @tree).into_found()
 }
 
 // A full batch is better than a part of one. Later stages make less new work, so they go first.
@@ -258,7 +261,7 @@ fn Sweeper.dismiss(edit self, run: Run) -> Bool {
   }
 
   run.unpack(@space().gain, edit @program)
-  @hunter.dismiss(@program, run.state(), first_grain: 1)
+  @tree.dismiss(@program, run.state(), first_grain: 1)
 }
 
 fn Sweeper.hand_over(edit self, stage: Int, run: Run) {
@@ -270,7 +273,7 @@ fn Sweeper.hand_over(edit self, stage: Int, run: Run) {
   }
 
   if stage < fenced_stage and @dismiss(run) { return }
-  @hunter.take_over(run.program(@space().gain), run.choice_list())
+  @tree.take_over(run.program(@space().gain), run.choice_list())
 }
 
 fn Sweeper.cycle(edit self, stage: Int, run: Run) {
@@ -282,11 +285,11 @@ fn Sweeper.cycle(edit self, stage: Int, run: Run) {
     }
   }
 
-  if batch.found_by(run.steps(), stages[stage].steps) > @hunter.plan.budget / 2 {
+  if batch.found_by(run.steps(), stages[stage].steps) > @tree.plan.budget / 2 {
     return @pass_to(stage + 1, run)
   }
 
-  @hunter.add_endless(run.size(), 1, proof_only([endless_entry(run, @space())]))
+  @tree.add_endless(run.size(), 1, proof_only([endless_entry(run, @space())]))
 }
 
 inline fn Sweeper.stop(edit self, run: Run) {
@@ -299,23 +302,19 @@ inline fn Sweeper.stop(edit self, run: Run) {
 
   proof packed.stops_next(run, @space().gain)
   proof ledger.splits_share(@space(), run.code(@space().gain), run.next_exit(), run.steps() + 1)
-  if @hunter.may_lead(run.size(), run.steps() + 1) { @challenge(run) }
-  @hunter.add_stopping(run.size(), proof_only(run.code(@space().gain)), run.steps() + 1)
+  if @tree.may_lead(run.size(), run.steps() + 1) { @challenge(run) }
+  @tree.add_stopping(run.size(), proof_only(run.code(@space().gain)), run.steps() + 1)
   @extend(run)
 }
 
 fn Sweeper.challenge(edit self, run: Run) {
   proved require run.is_in(@space()), meaning.stops_after(run.code(@space().gain), run.steps() + 1)
-  claim run.steps() + 1 <= @hunter.found[run.size() - 1].most_steps.value()
+  claim run.steps() + 1 <= @tree.found[run.size() - 1].most_steps.value()
   claim every other: Candidate {
     if @space().has(other) { @share(other) == (old self).share(other) }
   }
 
-  @hunter.challenge(
-    run.program(@space().gain),
-    Integer.from_int(run.steps() + 1),
-    run.choice_list(),
-  )
+  @tree.challenge(run.program(@space().gain), Integer.from_int(run.steps() + 1), run.choice_list())
 }
 
 // Starts each extension of a run that's waiting at a stop.
@@ -338,7 +337,7 @@ inline fn Sweeper.extend(edit self, run: Run) {
 
   spec entries = ruled_out(@space(), waiting, 0, size * has_no_stop)
   proof shares_ruled_out(@space(), waiting, 0, size * has_no_stop)
-  @hunter.add_endless(size, size * has_no_stop, proof_only(entries))
+  @tree.add_endless(size, size * has_no_stop, proof_only(entries))
   @unsifted.push(waiting)
   @unsifted.truncate(@unsifted.size - has_no_stop)
 
@@ -448,7 +447,7 @@ inline fn Sweeper.rule_out(edit self, waiting: Waiting, open: u8) -> u8 {
   lines = first_of(open, size)
   proof rules_out(@space(), waiting, open, size)
   proof shares_ruled_out(@space(), waiting, open, size)
-  @hunter.add_endless(
+  @tree.add_endless(
     size,
     size - lines.count_ones(),
     proof_only(ruled_out(@space(), waiting, open, size)),

@@ -105,7 +105,7 @@ spec fn waiting_share(unsifted: [Waiting], space: Space, other: Program) -> Int 
 
 // The share of what it has judged, and of all that it has yet to.
 pub spec fn Sweeper.share(self, other: Program) -> Int {
-  @hunter.share(other)
+  @tree.share(other)
     + waiting_share(@unsifted, @space(), other)
     + @queues.sum(runs => runs_share(runs, @space(), other))
 }

@@ -1,4 +1,5 @@
-// Walks the tree of candidates, and has each one judged.
+// Searches a part of the tree of candidates, on one core. It has each one judged in turn, counts
+// the verdict, and goes on to the extensions of those that stop.
 import big { Integer }
 import ./candidates { Candidate, Space }
 import ./findings { Findings }
@@ -8,42 +9,9 @@ import ./likeness { begins_like }
 import ./machine { Count, Exit, Program, State }
 import ./meaning { after, is_reached, start, stops_after, stops_at }
 import ./order { Choices, Order }
+import ./plan { Plan }
 import ./runner { Digits, Obstacle }
 import ./whole { Whole }
-
-// `listed` is how many of each length's undecided programs to keep. Without `digits`, numbers
-// have 64 bits. With `first`, the hunt starts from that candidate, and not from those of one line.
-pub data Plan {
-  space: Space,
-  budget: Count,
-  listed: Count,
-  digits: Digits? = none,
-  first: Candidate? = none,
-}
-
-pub spec fn Plan.starts_in_space(self) -> Bool {
-  if @first is some(first) { @space.has_candidate(first) }
-}
-
-// The hunt has to account for this program.
-pub spec fn Plan.covers(self, program: Program) -> Bool {
-  @space.has(program) and if @first is some(first) { begins_like(program, first) }
-}
-
-// Returns the candidates that the others all extend.
-fn Plan.firsts(self) -> List<Candidate> {
-  proved require @starts_in_space()
-  claim result.size <= 2 and every first in result { @space.has_candidate(first) }
-  claim every other: Candidate {
-    if @space.has(other) {
-      result.sum(first => tree_share(first, other)) == Int(@covers(other))
-    }
-  }
-
-  if @first is some(first) { return [first] }
-  [adding, subtracting] = @space.firsts()
-  [adding, subtracting]
-}
 
 // A candidate that stops, with the exit at which it does and the state that it's left in.
 pub data Parent { program: Candidate, choices: Choices, exit: Exit, end: End }
@@ -87,7 +55,7 @@ pub spec fn share_found(found: [Findings], other: Program) -> Int {
   found.sum(findings => share(findings.judged, other))
 }
 
-pub type Hunter {
+pub type TreeSearch {
   pub readonly plan: Plan,
   order: Order,
   judge: Judge,
@@ -96,20 +64,25 @@ pub type Hunter {
   claim are_true_for(@found, @plan.space)
   claim @judge.gain() == @plan.space.gain
 
-pub spec fn Hunter.share(self, other: Program) -> Int { share_found(@found, other) }
+pub spec fn TreeSearch.share(self, other: Program) -> Int { share_found(@found, other) }
 
-pub fn Hunter.new(plan: Plan, order: Order) -> Hunter {
+pub fn TreeSearch.new(plan: Plan, order: Order) -> TreeSearch {
   claim result.plan == plan
   claim every other: Candidate { result.share(other) == 0 }
 
   judge = Judge.new(plan.space.gain, plan.budget, plan.digits)
-  Hunter { plan, order, judge, found: List.filled(plan.space.length, Findings.new(plan.listed)) }
+  TreeSearch {
+    plan,
+    order,
+    judge,
+    found: List.filled(plan.space.length, Findings.new(plan.listed)),
+  }
 }
 
-pub fn Hunter.into_found(take self) -> List<Findings> { take @found }
+pub fn TreeSearch.into_found(take self) -> List<Findings> { take @found }
 
 // Judges the first candidates, and returns those that stop.
-pub fn Hunter.begin(edit self) -> List<Parent> {
+pub fn TreeSearch.begin(edit self) -> List<Parent> {
   proved require @plan.starts_in_space()
   claim every parent in result { parent.is_in(@plan.space) }
   claim every other: Candidate {
@@ -136,7 +109,7 @@ pub fn Hunter.begin(edit self) -> List<Parent> {
 }
 
 // Judges each extension of a candidate, and adds those that stop to `parents`.
-pub fn Hunter.extend(edit self, parent: Parent, edit parents: List<Parent>) {
+pub fn TreeSearch.extend(edit self, parent: Parent, edit parents: List<Parent>) {
   proved require parent.is_in(@plan.space), every each in parents { each.is_in(@plan.space) }
   claim every each in parents { each.is_in(@plan.space) }
   claim every other: Candidate {
@@ -189,7 +162,7 @@ proof fn goes_past_stop(space: Space, parent: Parent, choice: Int, reached: Stat
 }
 
 // Judges all the candidates that descend from this one.
-pub fn Hunter.search(edit self, take first: Parent) {
+pub fn TreeSearch.search(edit self, take first: Parent) {
   proved require first.is_in(@plan.space)
   claim every other: Candidate {
     if @plan.space.has(other) {
@@ -213,7 +186,7 @@ pub fn Hunter.search(edit self, take first: Parent) {
 }
 
 // Judges a candidate and all that descend from it.
-pub fn Hunter.take_over(edit self, take program: Candidate, choices: [u8]) {
+pub fn TreeSearch.take_over(edit self, take program: Candidate, choices: [u8]) {
   proved require @plan.space.has_candidate(program)
   claim every other: Candidate {
     if @plan.space.has(other) {
@@ -225,7 +198,12 @@ pub fn Hunter.take_over(edit self, take program: Candidate, choices: [u8]) {
 }
 
 // Counts a candidate as endless, if that's quick to show from a state that its run gets to.
-pub fn Hunter.dismiss(edit self, program: Program, reached: State, first_grain: Size = 0) -> Bool {
+pub fn TreeSearch.dismiss(
+  edit self,
+  program: Program,
+  reached: State,
+  first_grain: Size = 0,
+) -> Bool {
   proved require @plan.space.has(program), is_reached(program, reached)
   claim every other: Candidate {
     @share(other) == (old self).share(other) + if result { tree_share(program, other) } else { 0 }
@@ -243,7 +221,7 @@ pub fn Hunter.dismiss(edit self, program: Program, reached: State, first_grain: 
 }
 
 // Judges a candidate. Returns none unless it stops.
-fn Hunter.examine(edit self, take program: Candidate, choices: [u8]) -> Parent? {
+fn TreeSearch.examine(edit self, take program: Candidate, choices: [u8]) -> Parent? {
   proved require @plan.space.has_candidate(program)
   claim if result is some(parent) { parent.is_in(@plan.space) }
   claim every other: Candidate {
@@ -268,7 +246,7 @@ fn Hunter.examine(edit self, take program: Candidate, choices: [u8]) -> Parent? 
 }
 
 // Counts a candidate that stops, and lets it challenge the leader.
-inline fn Hunter.record_stop(edit self, program: Program, end: End, choices: [u8]) {
+inline fn TreeSearch.record_stop(edit self, program: Program, end: End, choices: [u8]) {
   proved require @plan.space.has(program), stops_after(program, end.steps())
   claim every other: Candidate {
     @share(other)
@@ -289,11 +267,11 @@ inline fn Hunter.record_stop(edit self, program: Program, end: End, choices: [u8
 }
 
 // Returns true if no candidate with this many lines has yet taken more steps.
-pub inline fn Hunter.may_lead(self, lines: Size, steps: Count) -> Bool {
+pub inline fn TreeSearch.may_lead(self, lines: Size, steps: Count) -> Bool {
   @found[lines - 1].most_steps.to_int() is some(most) and steps >= most
 }
 
-pub fn Hunter.challenge(edit self, program: Program, steps: Integer, choices: [u8]) {
+pub fn TreeSearch.challenge(edit self, program: Program, steps: Integer, choices: [u8]) {
   proved require @plan.space.has(program), stops_after(program, steps.value())
   claim steps.value() <= @found[program.size - 1].most_steps.value()
   claim every other: Candidate { @share(other) == (old self).share(other) }
@@ -302,7 +280,7 @@ pub fn Hunter.challenge(edit self, program: Program, steps: Integer, choices: [u
 }
 
 // Every verdict is counted by one of these three, and its caller has to prove that it's true.
-pub inline fn Hunter.add_stopping(
+pub inline fn TreeSearch.add_stopping(
   edit self,
   lines: Size,
   program: ProofOnly<Program>,
@@ -321,7 +299,7 @@ pub inline fn Hunter.add_stopping(
   @found[lines - 1].add_stopping(program, steps)
 }
 
-pub inline fn Hunter.add_endless(
+pub inline fn TreeSearch.add_endless(
   edit self,
   lines: Size,
   count: Count,
@@ -340,7 +318,7 @@ pub inline fn Hunter.add_endless(
   @found[lines - 1].add_endless(count, entries)
 }
 
-fn Hunter.add_undecided(edit self, program: Program, obstacle: Obstacle, choices: [u8]) {
+fn TreeSearch.add_undecided(edit self, program: Program, obstacle: Obstacle, choices: [u8]) {
   proved require @plan.space.has(program)
   claim every other: Candidate {
     @share(other) == (old self).share(other) + tree_share(program, other)
