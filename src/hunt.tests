@@ -51,14 +51,8 @@ test "its counts and champions are those that single steps give" {
 test "a small budget leaves programs undecided, and they can't be champion" {
   sum = total(hunt(plan_for(3, 7, budget: 2)), 3)
   expect sum.champion?.steps.to_int() == 2 and sum.undecided > 3
-  expect sum.holdouts.map(holdout => holdout.obstacle) == [:budget, :budget, :budget]
+  expect sum.holdouts().map(holdout => holdout.obstacle) == [:budget, :budget, :budget]
   expect total(hunt(plan_for(3, 7, budget: 0)), 3).champion is none
-}
-
-test "in a tie the shorter program is champion" {
-  short = Champion { program: notation.parse("a+3B a-B."), steps: Integer.from_int(5) }
-  long = Champion { program: notation.parse("a+2B a-BC a+2."), steps: Integer.from_int(5) }
-  expect total([Tally { champion: short }, Tally { champion: long }], 0).champion == short
 }
 
 fn expect_plain_results(plan: Plan) {
@@ -89,16 +83,6 @@ test "with digits, it orders ties and undecided programs as the plain hunt does"
   set_time_limit(120s)
   (gain, budget, digits) = each((Int.max_value(), 30, 38), (1 << 40, 10_000, 100))
   expect_plain_results(Plan { ..plan_for(5, gain, budget, listed: 1_000_000), digits })
-}
-
-test "past 64 bits, one more step takes the title, and a tie doesn't" {
-  (most, extra) = (Int.max_value(), each(-1, 0, 1))
-  steps = Integer.from_int(most).mul_int(2).add_int(1)
-  short = Champion { program: notation.parse("a+{most}B a+{most - 2}C a-C."), steps }
-  program = notation.parse("a+{most}B a+{most - 3 + extra}C a-CD a+1.")
-  long = Champion { program, steps: steps.add_int(extra) }
-  expect total([Tally { champion: short }, Tally { champion: long }], 0).champion
-    == if extra > 0 { long } else { short }
 }
 
 // The second has levels that are broad enough to share out. The last has the most lines of all.

@@ -6,13 +6,14 @@ import io
 import system
 import ./candidates { Length, Space }
 import ./demos { Demo }
-import ./hunt { Tally }
+import ./hunt
 import ./machine { Amount, Count, Program }
 import ./notation
 import ./origin
 import ./plan { Plan }
 import ./report
 import ./runner { Digits, Leap, Runner, wide_runner }
+import ./tally { Tally }
 import ./whole { Whole }
 
 // Hunts for the tiny counter machine program that runs longest and still stops.
@@ -108,13 +109,14 @@ fn hold_hunt(plan: Plan) {
   _ = Stdout.flush()  // If output is lost, that's reported when the program exits.
 
   tallies = hunt.hunt(plan)
-  Console.print(report.tally_table(tallies, plan.first?.size else 1))
-  crown(plan, hunt.total(tallies, plan.listed))
+  total = hunt.total(tallies, plan.listed)
+  Console.print(report.tally_table(tallies, total, plan.first?.size else 1))
+  crown(plan, total)
 }
 
 fn crown(plan: Plan, total: Tally) {
   // So all that src/promises.stet shows is true of what's printed.
-  proved require total.accounts_for(plan)
+  proved require hunt.accounts_for(total, plan)
 
   if total.champion is some(champion) {
     Console.print("The champion is the slowest program that's known to stop:\n")

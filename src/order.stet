@@ -1,8 +1,9 @@
 // The order of the candidates, which breaks ties and says which undecided programs are listed.
 //
-// It's breadth first until a level of the tree is broad, and from there it's depth first, with the
-// last extension first. The hunt visits candidates in whatever order is fastest, and ranks the few
-// that matter.
+// A shorter candidate always comes first. At one length, it's breadth first until a level of the
+// tree is broad, and from there it's depth first, with the last extension first. The hunt visits
+// candidates in whatever order is fastest, and ranks the few that matter.
+import ./candidates { Length }
 
 // A level is broad if it has this many candidates.
 pub const broad_size = 4096
@@ -19,9 +20,9 @@ const last = u8.max_value()
 // looked for, any candidate is above it.
 pub data Order { broad_level: Size? = none }
 
-pub fn Order.rank(self, choices: [u8]) -> Rank {
+pub fn Order.rank(self, lines: Length, choices: [u8]) -> Rank {
   broad = @broad_level else Int.max_value()
   level = u8.of(choices.size) else panic("each choice fills in one of a program's few jumps")
-  if level < broad { return [level] + choices }
-  [last] + choices[..broad] + choices[broad..].map(choice => last - choice)
+  if level < broad { return [u8(lines), level] + choices }
+  [u8(lines), last] + choices[..broad] + choices[broad..].map(choice => last - choice)
 }

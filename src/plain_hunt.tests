@@ -2,10 +2,9 @@
 // the plan has digits, it never counts in Ints.
 import big { Integer }
 import ./candidates { Candidate }
-import ./findings { Holdout }
-import ./hunt { Tally }
 import ./plan { Plan }
 import ./runner { Outcome, Runner, wide_runner }
+import ./tally { Holdout, Tally }
 import ./tree_search { Parent }
 import ./whole { Whole }
 
@@ -28,7 +27,7 @@ pub fn results(tallies: [Tally]) -> List<Results> {
     endless: tally.endless,
     undecided: tally.undecided,
     champion: tally.champion.map(champion => (copy champion.program, copy champion.steps)),
-    holdouts: tally.holdouts,
+    holdouts: tally.holdouts(),
   })
 }
 

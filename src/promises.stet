@@ -2,18 +2,18 @@
 // run.
 part of hunt
 
-// It's true, and it's about the programs of the plan's space. Just one of its verdicts stands for
-// each that the plan covers, and none for any other.
-pub spec fn Tally.accounts_for(self, plan: Plan) -> Bool {
-  @is_true() and @is_within(plan.space) and every program: Candidate {
-    if plan.space.has(program) { share(@judged, program) == Int(plan.covers(program)) }
+// The total is true, and it's about the programs of the plan's space. Just one of its verdicts
+// stands for each that the plan covers, and none for any other.
+pub spec fn accounts_for(total: Tally, plan: Plan) -> Bool {
+  total.is_true() and total.is_within(plan.space) and every program: Candidate {
+    if plan.space.has(program) { share(total.judged, program) == Int(plan.covers(program)) }
   }
 }
 
 // A hunt from a given candidate only counts those that begin like it. None of them is shorter, so
 // the rows that its table leaves out are empty.
 pub proof fn never_strays(plan: Plan, total: Tally, index: Int) {
-  require total.accounts_for(plan), 0 <= index < total.judged.size
+  require accounts_for(total, plan), 0 <= index < total.judged.size
   claim plan.covers(total.judged[index].candidate)
   claim if plan.first is some(first) { first.size <= total.judged[index].candidate.size }
 
@@ -48,7 +48,7 @@ pub proof fn hunts_agree(one: Tally, here: Int, other: Tally, there: Int) {
 pub proof fn counts_none_twice(plan: Plan, total: Tally, one: Int, other: Int) {
   spec judged = total.judged
 
-  require total.accounts_for(plan), 0 <= one < judged.size, 0 <= other < judged.size, one != other
+  require accounts_for(total, plan), 0 <= one < judged.size, 0 <= other < judged.size, one != other
 
   claim not is_renaming(judged[one].candidate, judged[other].candidate)
 
@@ -63,8 +63,8 @@ pub proof fn counts_none_twice(plan: Plan, total: Tally, one: Int, other: Int) {
 // A program that's covered can only take more steps than the champion, and stop, if it begins like
 // a candidate that was counted as undecided. So if there are none, the champion is the slowest.
 pub proof fn overlooks_no_champion(plan: Plan, total: Tally, program: Candidate, steps: Number) {
-  require total.accounts_for(plan), plan.covers(program), stops_after(program, steps.value)
-  require steps.value > (total.champion?.steps.value() else 0)
+  require accounts_for(total, plan), plan.covers(program), stops_after(program, steps.value)
+  require steps.value > total.most_steps()
 
   claim total.undecided > 0
   claim any entry in total.judged {

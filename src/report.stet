@@ -1,7 +1,6 @@
 // Words programs and their results for a person.
 import unicode
 import ./fence { Fence }
-import ./hunt { Tally }
 import ./loops { Pattern }
 import ./machine { Counters, Instruction, Line, Program, counter_count }
 import ./notation { counter_name, line_name }
@@ -9,6 +8,7 @@ import ./numerals { in_brief, in_full }
 import ./repeats { Repeat }
 import ./runner { Digits, Leap, Obstacle, Outcome, Proof }
 import ./slide { LinearEffect, Linear }
+import ./tally { Tally }
 import ./whole { Whole }
 
 // Returns a row for each line, as it's written and in words.
@@ -79,7 +79,7 @@ fn obstacle_text(obstacle: Obstacle, digits: Digits?) -> Text {
 }
 
 // Returns a row for each length from `shortest` up, and one for them all.
-pub fn tally_table(tallies: [Tally], shortest: Size) -> Text {
+pub fn tally_table(tallies: [Tally], total: Tally, shortest: Size) -> Text {
   var rows: List<List<Text>> = [
     ["lines", "candidates", "stop", "endless", "undecided", "most steps", "taken by"],
   ]
@@ -93,7 +93,7 @@ pub fn tally_table(tallies: [Tally], shortest: Size) -> Text {
     rows.push(row)
   }
 
-  rows.push(tally_row("all", hunt.total(tallies, 0)))
+  rows.push(tally_row("all", total))
   unicode.format_table(rows, [:right; 6])
 }
 
@@ -108,14 +108,13 @@ pub fn holdouts(tally: Tally, digits: Digits?) -> Text {
   if tally.undecided == 0 { return "Every candidate was decided." }
   var text = "Undecided: {tally.undecided.with_noun("candidate", "candidates")}. "
   text += "One of those, or a program that extends one, may yet run longer and stop."
-  for holdout in tally.holdouts {
+  listed = tally.holdouts()
+  for holdout in listed {
     text += "\n  {notation.format(holdout.program)}  ({obstacle_text(holdout.obstacle, digits)})"
   }
 
-  unlisted = tally.undecided - tally.holdouts.size
-  if unlisted > 0 and not tally.holdouts.is_empty() {
-    text += "\n  and {unlisted.with_commas()} more"
-  }
+  unlisted = tally.undecided - listed.size
+  if unlisted > 0 and not listed.is_empty() { text += "\n  and {unlisted.with_commas()} more" }
 
   text
 }

@@ -14,7 +14,6 @@ import big { Integer }
 import masks
 import ./batch { Batch }
 import ./candidates { Candidate, Space }
-import ./findings { Findings }
 import ./ledger { Entry, share, tree_share }
 import ./machine { Count, Program, counter_count }
 import ./meaning { after, start }
@@ -22,6 +21,7 @@ import ./order { Order }
 import ./packed { Run, Waiting, max_packed_lines }
 import ./plan { Plan }
 import ./sieve
+import ./tally { Tally }
 import ./tree_search { Parent, TreeSearch }
 
 // A run that outlasts one stage goes on to the next.
@@ -89,12 +89,12 @@ pub fn Sweeper.add(edit self, parent: Parent) {
   @extend(run)
 }
 
-// Does the work, and returns the findings for each length.
-pub fn Sweeper.finish(take self) -> List<Findings> {
+// Does the work, and returns the tallies for each length.
+pub fn Sweeper.finish(take self) -> List<Tally> {
   claim tree_search.are_true_for(result, @space())
   claim every other: Candidate {
     if @space().has(other) {
-      tree_search.share_found(result, other) == (old self).share(other)
+      tree_search.share_tallied(result, other) == (old self).share(other)
     }
   }
 
@@ -121,7 +121,7 @@ pub fn Sweeper.finish(take self) -> List<Findings> {
     prove every runs in @queues { runs_share(runs, @space(), other) == 0 }
   }
 
-  (take @tree).into_found()
+  (take @tree).into_tallies()
 }
 
 // A full batch is better than a part of one. Later stages make less new work, so they go first.
@@ -309,7 +309,7 @@ inline fn Sweeper.stop(edit self, run: Run) {
 
 fn Sweeper.challenge(edit self, run: Run) {
   proved require run.is_in(@space()), meaning.stops_after(run.code(@space().gain), run.steps() + 1)
-  claim run.steps() + 1 <= @tree.found[run.size() - 1].most_steps.value()
+  claim run.steps() + 1 <= @tree.tallies[run.size() - 1].most_steps()
   claim every other: Candidate {
     if @space().has(other) { @share(other) == (old self).share(other) }
   }

@@ -2,7 +2,7 @@ import random
 import ./machine { Program, State }
 import ./notation
 import ./plain
-import ./plain_hunt { Results }
+import ./plain_hunt
 import ./runner { Runner, outcome_of, wide_runner }
 import ./samples { past_64_bits, plan_for }
 
@@ -38,18 +38,11 @@ fn parent_of(program: Program, budget: Int) -> Parent? {
   Parent { program, choices: [0], exit, end: :narrow(outcome.state) }
 }
 
-fn expect_plain_results(plan: Plan, parent: Parent) {
+// Returns the results for all that descend from the parent, in the plain hunt's terms.
+fn swept(plan: Plan, parent: Parent) -> List<plain_hunt.Results> {
   var sweeper = Sweeper.new(plan, Order { broad_level: 1 })
   sweeper.add(parent)
-  results = sweeper.finish().map(found => Results {
-    stopping: found.stopping,
-    endless: found.endless,
-    undecided: found.undecided,
-    champion: found.slowest().map(program => (copy program, copy found.most_steps)),
-    holdouts: found.into_holdouts(),
-  })
-
-  expect results == plain_hunt.search(plan, parent)
+  plain_hunt.results(sweeper.finish())
 }
 
 fn stop_count(program: Program) -> Int {
@@ -82,7 +75,10 @@ test "deep in a long hunt, it gives the plain hunt's results" (seed: u64) {
   (length, gain) = (6 + rng.below(4), 1 + rng.below(2 << rng.below(9)))
   budget = if rng.below(2) == 0 { 10_000 } else { 1 + rng.below(4000) }
   plan = plan_for(length, gain, budget, listed: 5)
-  for _ in 0..5 { expect_plain_results(plan, random_parent(edit rng, plan)) }
+  for _ in 0..5 {
+    parent = random_parent(edit rng, plan)
+    expect swept(plan, parent) == plain_hunt.search(plan, parent)
+  }
 }
 
 // The first two have numbers too large to pack, and in the last all four counters matter.
@@ -96,7 +92,8 @@ test "it gives the plain hunt's results near the champions" {
     )
   )
   plan = plan_for(8, listed: 50)
-  expect_plain_results(plan, parent_of(program, plan.budget) else panic("it stops"))
+  parent = parent_of(program, plan.budget) else panic("it stops")
+  expect swept(plan, parent) == plain_hunt.search(plan, parent)
 }
 
 test "a candidate that stops past 64 bits is extended like any other" {
@@ -106,10 +103,6 @@ test "a candidate that stops past 64 bits is extended like any other" {
   plan = Plan { ..plan_for(8, listed: 50), digits }
   outcome = outcome_of(past_64_bits, wide_runner(digits), plan.budget)
   :stops(exit) = outcome.verdict else panic("it stops")
-  expect_plain_results(plan, Parent {
-    program,
-    choices: [0],
-    exit,
-    end: :wide(outcome.state.steps),
-  })
+  parent = Parent { program, choices: [0], exit, end: :wide(outcome.state.steps) }
+  expect swept(plan, parent) == plain_hunt.search(plan, parent)
 }

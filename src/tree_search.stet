@@ -2,7 +2,6 @@
 // the verdict, and goes on to the extensions of those that stop.
 import big { Integer }
 import ./candidates { Candidate, Space }
-import ./findings { Findings }
 import ./judge { End, Judge }
 import ./ledger { Entry, share, tree_share }
 import ./likeness { begins_like }
@@ -11,6 +10,7 @@ import ./meaning { after, is_reached, start, stops_after, stops_at }
 import ./order { Choices, Order }
 import ./plan { Plan }
 import ./runner { Digits, Obstacle }
+import ./tally { Tally }
 import ./whole { Whole }
 
 // A candidate that stops, with the exit at which it does and the state that it's left in.
@@ -45,41 +45,36 @@ pub fn Parent.before_stop(self, end: State) -> State {
   state
 }
 
-// These are true findings for each of the space's lengths, starting with one line.
-pub spec fn are_true_for(found: [Findings], space: Space) -> Bool {
-  found.size == space.length
-    and every index, findings in found { findings.are_true_for(index + 1, space.gain) }
+// These are true tallies for each of the space's lengths, starting with one line.
+pub spec fn are_true_for(tallies: [Tally], space: Space) -> Bool {
+  tallies.size == space.length
+    and every index, tally in tallies { tally.is_true_for(index + 1, space.gain) }
 }
 
-pub spec fn share_found(found: [Findings], other: Program) -> Int {
-  found.sum(findings => share(findings.judged, other))
+pub spec fn share_tallied(tallies: [Tally], other: Program) -> Int {
+  tallies.sum(tally => share(tally.judged, other))
 }
 
 pub type TreeSearch {
   pub readonly plan: Plan,
   order: Order,
   judge: Judge,
-  pub readonly found: List<Findings>,
+  pub readonly tallies: List<Tally>,
 }
-  claim are_true_for(@found, @plan.space)
+  claim are_true_for(@tallies, @plan.space)
   claim @judge.gain() == @plan.space.gain
 
-pub spec fn TreeSearch.share(self, other: Program) -> Int { share_found(@found, other) }
+pub spec fn TreeSearch.share(self, other: Program) -> Int { share_tallied(@tallies, other) }
 
 pub fn TreeSearch.new(plan: Plan, order: Order) -> TreeSearch {
   claim result.plan == plan
   claim every other: Candidate { result.share(other) == 0 }
 
   judge = Judge.new(plan.space.gain, plan.budget, plan.digits)
-  TreeSearch {
-    plan,
-    order,
-    judge,
-    found: List.filled(plan.space.length, Findings.new(plan.listed)),
-  }
+  TreeSearch { plan, order, judge, tallies: List.filled(plan.space.length, Tally.new(plan.listed)) }
 }
 
-pub fn TreeSearch.into_found(take self) -> List<Findings> { take @found }
+pub fn TreeSearch.into_tallies(take self) -> List<Tally> { take @tallies }
 
 // Judges the first candidates, and returns those that stop.
 pub fn TreeSearch.begin(edit self) -> List<Parent> {
@@ -245,7 +240,7 @@ fn TreeSearch.examine(edit self, take program: Candidate, choices: [u8]) -> Pare
   none
 }
 
-// Counts a candidate that stops, and lets it challenge the leader.
+// Counts a candidate that stops, and lets it challenge the champion.
 inline fn TreeSearch.record_stop(edit self, program: Program, end: End, choices: [u8]) {
   proved require @plan.space.has(program), stops_after(program, end.steps())
   claim every other: Candidate {
@@ -268,15 +263,15 @@ inline fn TreeSearch.record_stop(edit self, program: Program, end: End, choices:
 
 // Returns true if no candidate with this many lines has yet taken more steps.
 pub inline fn TreeSearch.may_lead(self, lines: Size, steps: Count) -> Bool {
-  @found[lines - 1].most_steps.to_int() is some(most) and steps >= most
+  @tallies[lines - 1].may_be_led_by(steps)
 }
 
 pub fn TreeSearch.challenge(edit self, program: Program, steps: Integer, choices: [u8]) {
   proved require @plan.space.has(program), stops_after(program, steps.value())
-  claim steps.value() <= @found[program.size - 1].most_steps.value()
+  claim steps.value() <= @tallies[program.size - 1].most_steps()
   claim every other: Candidate { @share(other) == (old self).share(other) }
 
-  @found[program.size - 1].challenge(program, steps, @order.rank(choices))
+  @tallies[program.size - 1].challenge(program, steps, @order.rank(program.size, choices))
 }
 
 // Every verdict is counted by one of these three, and its caller has to prove that it's true.
@@ -289,14 +284,14 @@ pub inline fn TreeSearch.add_stopping(
   proved require @plan.space.has(program),
     program.size == lines,
     stops_after(program, steps.value())
-  proved require steps.value() <= @found[lines - 1].most_steps.value()
+  proved require steps.value() <= @tallies[lines - 1].most_steps()
   claim every other: Candidate {
     @share(other)
       == (old self).share(other)
         + Int(Entry { candidate: program, fate: :stops(steps.value()) }.stands_for(other))
   }
 
-  @found[lines - 1].add_stopping(program, steps)
+  @tallies[lines - 1].add_stopping(program, steps)
 }
 
 pub inline fn TreeSearch.add_endless(
@@ -315,7 +310,7 @@ pub inline fn TreeSearch.add_endless(
     @share(other) == (old self).share(other) + share(entries, other)
   }
 
-  @found[lines - 1].add_endless(count, entries)
+  @tallies[lines - 1].add_endless(count, entries)
 }
 
 fn TreeSearch.add_undecided(edit self, program: Program, obstacle: Obstacle, choices: [u8]) {
@@ -324,5 +319,5 @@ fn TreeSearch.add_undecided(edit self, program: Program, obstacle: Obstacle, cho
     @share(other) == (old self).share(other) + tree_share(program, other)
   }
 
-  @found[program.size - 1].add_undecided(program, obstacle, @order.rank(choices))
+  @tallies[program.size - 1].add_undecided(program, obstacle, @order.rank(program.size, choices))
 }

@@ -64,12 +64,3 @@ proof fn deals_out(parents: [Parent], space: Space, jobs: Int) {
     deals_from(parents, space, other, 0, jobs)
   }
 }
-
-proof fn same_shares(found: [Findings], tallies: [Tally], other: Program) {
-  require found.size == tallies.size,
-    every index in 0..found.size { tallies[index].judged == found[index].judged }
-  claim tallies.sum(tally => share(tally.judged, other)) == share_found(found, other)
-  decreases found.size
-
-  if found.size > 0 { same_shares(found[1..], tallies[1..], other) }
-}
