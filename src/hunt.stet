@@ -2,8 +2,8 @@
 // the cores, and adds up what they find. Each job is done by a Sweeper and its TreeSearch.
 part promises, proofs/hunt
 
-import big { Integer }
 import parallel
+import ./any_runner { AnyRunner }
 import ./candidates { Candidate, Length, Space }
 import ./ledger { Entry, are_counts, is_program_of, share, stop_within }
 import ./likeness { begins_like, is_renaming }
@@ -11,11 +11,9 @@ import ./machine { Count, Program }
 import ./meaning { Number, never_stops, start, stops_after }
 import ./order { Order }
 import ./plan { Plan }
-import ./runner { Runner, wide_runner }
 import ./sweeper { Sweeper }
 import ./tally { Champion, Tally }
 import ./tree_search { Parent, TreeSearch, are_true_for, share_below, share_tallied }
-import ./whole { Whole }
 
 // Returns how many jobs to split a search into. The results don't depend on it. A small job leaves
 // its batches part empty, so a short hunt has few.
@@ -33,25 +31,10 @@ pub spec fn are_complete(tallies: [Tally], plan: Plan) -> Bool {
 fn confirm(champion: Champion, plan: Plan) {
   proved require 1 <= champion.program.size <= machine.max_lines
 
-  is_confirmed = match plan.digits {
-    none => sees_stop(Runner.new(), champion.program, plan.budget, champion.steps)
-    some(digits) => sees_stop(wide_runner(digits), champion.program, plan.budget, champion.steps)
+  runner = AnyRunner.new(plan.digits)
+  if not runner.sees_stop(champion.program, plan.budget, champion.steps) {
+    panic("the hunt and the runner agree on every candidate")
   }
-
-  if not is_confirmed { panic("the hunt and the runner agree on every candidate") }
-}
-
-fn sees_stop<N: Whole>(
-  take runner: Runner<N>,
-  program: Program,
-  budget: Count,
-  steps: Integer,
-) -> Bool {
-  require 1 <= program.size <= machine.max_lines
-  claim if result { stops_after(program, steps.value()) }
-
-  outcome = runner.run(program, budget, _ => {})
-  outcome.verdict is :stops(_) and outcome.state.steps.widened().equals(steps)
 }
 
 // Adds up the tallies of all the lengths.

@@ -6,11 +6,11 @@
 // More digits change nothing about a run until its numbers outgrow an Int. So only the few
 // candidates that get that far are run again with Integers, just as `run --digits` runs them.
 import big { Integer }
+import ./any_runner { AnyRunner }
 import ./fencer { Fencer }
 import ./machine { Amount, Count, Exit, Program, State }
 import ./meaning { adds_only, is_reached, never_stops, repeats_within, stops_at }
-import ./repeats
-import ./runner { Digits, Obstacle, Runner, can_stop, wide_runner }
+import ./runner { Digits, Obstacle, Runner, can_stop }
 
 // This many of the grains are quicker to try than the run itself.
 const quick_grains = 3
@@ -39,12 +39,14 @@ pub spec fn End.is_true_of(self, program: Program, exit: Exit) -> Bool {
 
 pub type Ruling = stops(Exit, End) | endless | undecided(Obstacle)
 
-pub type Judge { budget: Count, runner: Runner, wide: Runner<Integer>?, fencer: Fencer }
+pub type Judge {
+  budget: Count,
+  runner: Runner,   // Every candidate is run on Ints first.
+  full: AnyRunner,  // This is the one that `run` would use, at the same digits.
+  fencer: Fencer,
+}
 
 pub spec fn Judge.gain(self) -> Amount { @fencer.gain }
-
-// What each counter and the step count may reach.
-spec fn Judge.limit(self) -> Int { @wide?.limit.value() else @runner.limit }
 
 pub spec fn Ruling.is_true_of(self, program: Program) -> Bool {
   match self {
@@ -57,7 +59,7 @@ pub spec fn Ruling.is_true_of(self, program: Program) -> Bool {
 pub fn Judge.new(gain: Amount, budget: Count, digits: Digits?) -> Judge {
   claim result.gain() == gain
 
-  Judge { budget, runner: Runner.new(), wide: digits.map(wide_runner), fencer: Fencer.new(gain) }
+  Judge { budget, runner: Runner.new(), full: AnyRunner.new(digits), fencer: Fencer.new(gain) }
 }
 
 // Returns true if the ruling is sure to be endless, which saves running the program. The runner has
@@ -81,28 +83,17 @@ pub fn Judge.rule(edit self, program: Program) -> Ruling {
   proved require adds_only(program, @gain())
   claim @gain() == (old self).gain()
   claim result.is_true_of(program)
-  claim if result == :undecided(:budget) { not repeats_within(program, @budget, @limit()) }
+  claim if result == :undecided(:budget) { not repeats_within(program, @budget, @full.limit()) }
 
   ruling = @rule_narrowly(program)
-  if ruling is :undecided(:budget) and @sees_repeat(program) { return :endless }
+  if ruling is :undecided(:budget) and @full.sees_repeat(program, @budget) { return :endless }
   if ruling is not :undecided(:number_size) { return ruling }
-  edit wide = @wide else return ruling
+  :wide(wide) = edit @full else return ruling
   outcome = wide.run(program, @budget, _ => {})
   match outcome.verdict {
     :stops(exit) => :stops(exit, :wide(outcome.state.steps))
     :endless(_) => :endless
     :undecided(obstacle) => :undecided(obstacle)
-  }
-}
-
-// Single steps may pass 64 bits where a leap doesn't, so this goes by the digits if there are any.
-fn Judge.sees_repeat(self, program: Program) -> Bool {
-  claim result == repeats_within(program, @budget, @limit())
-  claim if result { never_stops(program, meaning.start()) }
-
-  match @wide {
-    none => repeats.find(program, @budget, @runner.limit) is not none
-    some(wide) => repeats.find(program, @budget, wide.limit) is not none
   }
 }
 

@@ -4,6 +4,7 @@ must only panic explicitly
 import cli
 import io
 import system
+import ./any_runner { AnyRunner }
 import ./candidates { Length, Space }
 import ./demos { Demo }
 import ./hunt
@@ -12,7 +13,7 @@ import ./notation
 import ./origin
 import ./plan { Plan }
 import ./report
-import ./runner { Digits, Leap, Runner, wide_runner }
+import ./runner { Digits, Leap, Runner }
 import ./tally { Tally }
 import ./whole { Whole }
 
@@ -133,9 +134,9 @@ fn explain(program: Program, options: RunOptions) {
   require 1 <= program.size <= machine.max_lines
 
   Console.print("{report.listing(program)}\n")
-  match options.digits {
-    none => follow(Runner.new(), program, options)
-    some(digits) => follow(wide_runner(digits), program, options)
+  match AnyRunner.new(options.digits) {
+    :narrow(runner) => follow(runner, program, options)
+    :wide(runner) => follow(runner, program, options)
   }
 }
 
