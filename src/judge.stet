@@ -1,10 +1,14 @@
 // Gives a candidate the verdict that `Runner.run` would, without the details that a hunt ignores.
 //
-// A fence around one state of a run holds every later state, so a fence around any of those would
-// be no larger. So one that's found early is one that the runner would have found in the end.
+// It makes the same checks as `Runner.decide`: for a stop, then by a run and its fences, and last
+// for a repeat if the budget ran out. Two shortcuts make that quicker, and change no verdict.
 //
-// More digits change nothing about a run until its numbers outgrow an Int. So only the few
-// candidates that get that far are run again with Integers, just as `run --digits` runs them.
+// Fences are tried sooner. A fence around one state of a run holds every later state, so a fence
+// around any of those would be no larger. So one that's found early is one that the runner would
+// have found in the end.
+//
+// Every run starts on Ints, since more digits change nothing about it until its numbers outgrow
+// one. Only the few that get that far are run again on Integers, just as `run --digits` runs them.
 import big { Integer }
 import ./any_runner { AnyRunner }
 import ./fencer { Fencer }
@@ -85,27 +89,27 @@ pub fn Judge.rule(edit self, program: Program) -> Ruling {
   claim result.is_true_of(program)
   claim if result == :undecided(:budget) { not repeats_within(program, @budget, @full.limit()) }
 
-  ruling = @rule_narrowly(program)
-  if ruling is :undecided(:budget) and @full.sees_repeat(program, @budget) { return :endless }
-  if ruling is not :undecided(:number_size) { return ruling }
-  :wide(wide) = edit @full else return ruling
-  outcome = wide.run(program, @budget, _ => {})
-  match outcome.verdict {
-    :stops(exit) => :stops(exit, :wide(outcome.state.steps))
-    :endless(_) => :endless
-    :undecided(obstacle) => :undecided(obstacle)
+  if not can_stop(program) { return :endless }
+  ruling = @run_on_ints(program)
+  match ruling {
+    :stops(_, _) | :endless => ruling
+    // Single steps may pass 64 bits where a leap doesn't, so a repeat goes by the full limit.
+    :undecided(:budget) => if @full.sees_repeat(program, @budget) { :endless } else { ruling }
+    :undecided(:number_size) => @rerun_on_integers(program) else ruling
   }
 }
 
-// Gives the ruling for numbers of 64 bits.
-fn Judge.rule_narrowly(edit self, program: Program) -> Ruling {
+// Runs it within 64 bits, and tries the fences at each pause and at the end. It seeks no repeat.
+fn Judge.run_on_ints(edit self, program: Program) -> Ruling {
   proved require adds_only(program, @gain()), 1 <= program.size <= machine.max_lines
   claim @gain() == (old self).gain()
   claim result.is_true_of(program)
 
-  if not can_stop(program) { return :endless }
   @runner.restart()
   for pause in pauses {
+    invariant @runner.is_true_of(program) and @runner.state.line < program.size
+    invariant @gain() == (old self).gain()
+
     if pause.moves >= @budget { break }
     ruling = @run_and_fence(program, pause.moves, pause.first_grain)
     if ruling != :undecided(:budget) { return ruling }
@@ -138,5 +142,21 @@ inline fn Judge.run_and_fence(
       proof meaning.endless_from_start(program, @runner.state)
       :endless
     }
+  }
+}
+
+// Starts again, and makes all of the runner's checks. Returns none if the hunt has no digits.
+fn Judge.rerun_on_integers(edit self, program: Program) -> Ruling? {
+  proved require 1 <= program.size <= machine.max_lines
+  claim @gain() == (old self).gain()
+  claim if result is some(ruling) { ruling.is_true_of(program) }
+  claim if result == :undecided(:budget) { not repeats_within(program, @budget, @full.limit()) }
+
+  :wide(wide) = edit @full else return none
+  outcome = wide.run(program, @budget, _ => {})
+  match outcome.verdict {
+    :stops(exit) => :stops(exit, :wide(outcome.state.steps))
+    :endless(_) => :endless
+    :undecided(obstacle) => :undecided(obstacle)
   }
 }

@@ -135,7 +135,12 @@ fn are_alike<N: Whole>(one: State<N>, other: State<N>) -> Bool {
   true
 }
 
-// Most runs don't repeat, and this shows it quickly at any number of digits.
+// A second stepper, for `shortest_round`. Most runs have no repeat, and it takes twice the budget
+// in single steps to show that. `State.step` would be many times slower with digits, as it would
+// count in Integers. So this keeps no step count, and leaves the limit to `first_repeat`.
+//
+// Its counters still have to be exact, since with digits a repeat may have numbers past 64 bits.
+// It takes fewer than 2^64 steps, which each add less than 2^63, so 128 bits are always enough.
 data Walker { line: Line = 0, counters: Counters<i128> = [0; counter_count] }
 
 inline fn Walker.step(edit self, program: Program) {

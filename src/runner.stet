@@ -1,4 +1,5 @@
-// Runs a program, and leaps over each loop that it can summarize.
+// Runs a program, and leaps over each loop that it can summarize. `Runner.decide` has the checks
+// that give it a verdict.
 import big { Integer }
 import ./checked { TooLarge }
 import ./fence { Fence, grains }
@@ -116,13 +117,33 @@ pub fn Runner.run(edit self, program: Program, budget: Count, on_leap: fn(Leap<N
   }
 
   @restart()
-  var verdict: Verdict<N> = :endless(:no_stop)
-  if can_stop(program) { verdict = @decide(program, budget, on_leap) }
-  if verdict == :undecided(:budget) and repeats.find(program, budget, @limit) is some(found) {
-    verdict = :endless(:repeats(found))
+  verdict = @decide(program, budget, on_leap)
+  Outcome { verdict, state: @state, moves: @moves }
+}
+
+// Makes each check in turn, with the quicker ones first, until one of them settles the run.
+fn Runner.decide(edit self, program: Program, budget: Count, on_leap: fn(Leap<N>)) -> Verdict<N> {
+  proved require @is_true_of(program), @state.line < program.size, @moves == 0
+  claim @is_true_of(program)
+  claim result.is_true_of(program, @state, @limit)
+  claim @has_kept_to(budget, result)
+  claim if result == :undecided(:budget) { not repeats_within(program, budget, @limit.value()) }
+
+  // A program with no stop needn't be run at all.
+  if not can_stop(program) { return :endless(:no_stop) }
+
+  // A short run and a fence settle most programs, and save spending the whole budget on them.
+  if early_moves < budget {
+    early = @run_and_fence(program, early_moves, on_leap)
+    if early != :undecided(:budget) { return early }
   }
 
-  Outcome { verdict, state: @state, moves: @moves }
+  verdict = @run_and_fence(program, budget, on_leap)
+  if verdict != :undecided(:budget) { return verdict }
+
+  // A repeat comes last, since the search for one starts again, and can only take single steps.
+  repeat = repeats.find(program, budget, @limit) else return verdict
+  :endless(:repeats(repeat))
 }
 
 // Two runs of a program never contradict each other, whatever their budgets and digits. It doesn't
@@ -163,17 +184,7 @@ pub fn can_stop(program: Program) -> Bool {
   program.any(instruction => instruction.targets().any(line => line >= program.size))
 }
 
-fn Runner.decide(edit self, program: Program, budget: Count, on_leap: fn(Leap<N>)) -> Verdict<N> {
-  proved require @is_true_of(program), @state.line < program.size, @moves == 0
-  claim @is_true_of(program)
-  claim result.is_true_of(program, @state, @limit)
-  claim @has_kept_to(budget, result)
-
-  early = @run_and_fence(program, min(budget, early_moves), on_leap)
-  if early != :undecided(:budget) or budget <= early_moves { return early }
-  @run_and_fence(program, budget, on_leap)
-}
-
+// Goes on until the run has made that many moves in all, and tries each fence if it's undecided.
 fn Runner.run_and_fence(
   edit self,
   program: Program,
