@@ -4,18 +4,17 @@ must only panic explicitly
 import cli
 import io
 import system
-import ./any_runner { AnyRunner }
 import ./candidates { Length, Space }
 import ./demos { Demo }
+import ./explain { explain }
 import ./hunt
-import ./machine { Amount, Count, Program }
+import ./machine { Amount, Count }
 import ./notation
 import ./origin
 import ./plan { Plan }
 import ./report
-import ./runner { Digits, Leap, Runner }
+import ./runner { Digits }
 import ./tally { Tally }
-import ./whole { Whole }
 
 // Hunts for the tiny counter machine program that runs longest and still stops.
 type Command =
@@ -63,30 +62,17 @@ fn main() -> u8 {
   command = cli.read<Command>("beaver") catch e { return cli.report(e) }
   match command {
     :hunt(length, options) => {
-      space = Space { length, gain: options.gain }
-      var plan = Plan {
-        space,
-        budget: options.budget,
-        listed: options.list,
-        digits: options.digits,
-      }
-
-      if options.from is some(text) {
-        plan.first = origin.candidate_for(notation.parse(text), plan) catch e {
-          return refuse("--from: {e}")
-        }
-      }
-
+      plan = options.plan(length) catch e { return refuse("--from: {e}") }
       hold_hunt(plan)
     }
     :run(words, options) => {
       program = notation.parse(words.join(" ")) catch e { return refuse("{e}") }
-      explain(program, options)
+      explain(program, options.budget, options.digits, options.trace)
     }
-    :demo(none, _) => for demo in Demo.all { Console.print("{demo.name.pad_end(10)} {demo.about}") }
+    :demo(none, _) => Console.print(report.demo_list())
     :demo(some(demo), options) => {
-      Console.print("This {demo.about}:\n")
-      explain(demo.program(), options)
+      Console.print("{report.demo_heading(demo)}\n")
+      explain(demo.program(), options.budget, options.digits, options.trace)
     }
   }
 
@@ -95,18 +81,21 @@ fn main() -> u8 {
 
 fn refuse(message: Str) -> u8 { io.report(2, "beaver: {system.unquoted_line(message)}") }
 
+// It fails if the program after `--from` can't be read, or isn't among those of the hunt.
+fn HuntOptions.plan(self, length: Length) -> Plan {
+  claim if succeeds { result.starts_in_space() }
+
+  space = Space { length, gain: @gain }
+  whole = Plan { space, budget: @budget, listed: @list, digits: @digits }
+  text = @from else return whole
+  Plan { ..whole, first: origin.candidate_for(notation.parse(text), whole) }
+}
+
 // Prints the heading, hunts, and prints the tallies, the champion and what's left undecided.
 fn hold_hunt(plan: Plan) {
   proved require plan.starts_in_space()
 
-  lines = plan.space.length.with_noun("line", "lines")
-  scope = if plan.first is some(first) {
-    " that begin as {notation.format(first)} does"
-  } else {
-    ""
-  }
-
-  Console.print("Programs of up to {lines}{scope}, in which each add gives {plan.space.gain}:\n")
+  Console.print("{report.hunt_heading(plan)}\n")
   _ = Stdout.flush()  // If output is lost, that's reported when the program exits.
 
   tallies = hunt.hunt(plan)
@@ -120,41 +109,11 @@ fn crown(plan: Plan, total: Tally) {
   proved require hunt.accounts_for(total, plan)
 
   if total.champion is some(champion) {
-    Console.print("The champion is the slowest program that's known to stop:\n")
-    explain(champion.program, RunOptions { budget: plan.budget, digits: plan.digits, trace: false })
+    Console.print("{report.champion_heading}\n")
+    explain(champion.program, plan.budget, plan.digits, trace: false)
   } else {
-    Console.print("There's no champion, as no program stopped within the budget.")
+    Console.print(report.no_champion)
   }
 
   Console.print("\n{report.holdouts(total, plan.digits)}")
-}
-
-// Runs a program, and prints it with its verdict and its longest leap.
-fn explain(program: Program, options: RunOptions) {
-  require 1 <= program.size <= machine.max_lines
-
-  Console.print("{report.listing(program)}\n")
-  match AnyRunner.new(options.digits) {
-    :narrow(runner) => follow(runner, program, options)
-    :wide(runner) => follow(runner, program, options)
-  }
-}
-
-fn follow<N: Whole>(take runner: Runner<N>, program: Program, options: RunOptions) {
-  require 1 <= program.size <= machine.max_lines
-
-  var leaps = 0, longest: Leap<N>? = none
-  outcome = runner.run(program, options.budget, leap => {
-    leaps += 1
-    if options.trace { Console.print("Leap {leaps}: {report.leap_text(leap)}") }
-    if (longest?.steps() else N.from_int(0)).is_below(leap.steps()) { longest = leap }
-  })
-
-  if options.trace and leaps > 0 { Console.print("") }
-  Console.print(report.verdict(outcome, options.digits))
-  if longest is some(leap) {
-    moves = outcome.moves.with_commas()
-    Console.print("\nThe run took {moves} moves, with {leaps.with_noun("leap", "leaps")}.")
-    Console.print("Longest leap: {report.leap_text(leap)}")
-  }
 }

@@ -1,15 +1,26 @@
 // Words programs and their results for a person.
 import unicode
+import ./demos { Demo }
 import ./fence { Fence }
 import ./loops { Pattern }
-import ./machine { Counters, Instruction, Line, Program, counter_count }
+import ./machine { Count, Counters, Instruction, Line, Program, counter_count }
 import ./notation { counter_name, line_name }
 import ./numerals { in_brief, in_full }
+import ./plan { Plan }
 import ./repeats { Repeat }
 import ./runner { Digits, Leap, Obstacle, Outcome, Proof }
 import ./slide { LinearEffect, Linear }
 import ./tally { Tally }
 import ./whole { Whole }
+
+pub const champion_heading = "The champion is the slowest program that's known to stop:"
+pub const no_champion = "There's no champion, as no program stopped within the budget."
+
+pub fn demo_list() -> Text {
+  Demo.all.map(demo => "{demo.name.pad_end(10)} {demo.about}").join("\n")
+}
+
+pub fn demo_heading(demo: Demo) -> Text { "This {demo.about}:" }
 
 // Returns a row for each line, as it's written and in words.
 pub fn listing(program: Program) -> Text {
@@ -78,6 +89,12 @@ fn obstacle_text(obstacle: Obstacle, digits: Digits?) -> Text {
   }
 }
 
+pub fn hunt_heading(plan: Plan) -> Text {
+  lines = plan.space.length.with_noun("line", "lines")
+  scope = plan.first.map(first => " that begin as {notation.format(first)} does") else ""
+  "Programs of up to {lines}{scope}, in which each add gives {plan.space.gain}:"
+}
+
 // Returns a row for each length from `shortest` up, and one for them all.
 pub fn tally_table(tallies: [Tally], total: Tally, shortest: Size) -> Text {
   var rows: List<List<Text>> = [
@@ -119,7 +136,17 @@ pub fn holdouts(tally: Tally, digits: Digits?) -> Text {
   text
 }
 
-pub fn leap_text<N: Whole>(leap: Leap<N>) -> Text {
+pub fn traced_leap<N: Whole>(number: Int, leap: Leap<N>) -> Text {
+  "Leap {number}: {leap_text(leap)}"
+}
+
+// Says how many moves and leaps a run took, and describes the longest.
+pub fn effort<N: Whole>(moves: Count, leaps: Int, longest: Leap<N>) -> Text {
+  "The run took {moves.with_commas()} moves, with {leaps.with_noun("leap", "leaps")}.\n"
+    + "Longest leap: {leap_text(longest)}"
+}
+
+fn leap_text<N: Whole>(leap: Leap<N>) -> Text {
   nesting = if leap.depth > 1 { " of loops nested {leap.depth} deep" } else { "" }
   span = "{steps(leap.steps())} from step {in_brief(leap.before.steps)}"
   "{span}, in {in_brief(leap.rounds)} rounds{nesting}\n{pattern_text(leap.pattern)}"
