@@ -24,19 +24,31 @@ import ./sieve
 import ./tally { Tally }
 import ./tree_search { Parent, TreeSearch }
 
-// A run that outlasts one stage goes on to the next.
+// A run that outlasts one stage goes on to the next, and after the last, to the TreeSearch.
 data Stage { steps: u16, is_watched: Bool = false }
 
+// The sizes are tuned for speed, and no verdict should depend on them. A lane that has stopped is
+// idle until its stage ends, so the first stages are short. Watching makes each step slower, so
+// it's only done where it settles many runs. The fractions below were counted in `hunt 7`.
 const stages = [
+  // Over half of all runs stop this soon. Watching them too saves no time.
   Stage { steps: 16 },
+  // Over half of the rest are in a short cycle. The watch needn't count moves here, as there are
+  // no more steps than `trail.max_period`.
   Stage { steps: 48, is_watched: true },
+  // A cycle has to fit in one stage to be seen, and a third of these runs are in a longer one.
   Stage { steps: 176, is_watched: true },
+  // This spares a few runs the fences. From here on, watching costs more than it saves.
   Stage { steps: 128 },
+  // Nearly half of the runs that no quick fence holds stop here, and are spared the runner.
   Stage { steps: 1024 },
 ]
 
 // Few of the runs that get this far will stop, so the quick fences are tried first.
 const fenced_stage = 4
+
+// How a run comes out of a stage.
+type Progress = stopped | cycled | going
 
 pub type Sweeper {
   horizon: Count,
@@ -135,6 +147,7 @@ fn Sweeper.next_stage(self) -> Int? {
     else @queues.find_where(runs => not runs.is_empty())
 }
 
+// Takes a batch of runs through a stage, and then deals with each by how it came out.
 fn Sweeper.run_batch(edit self, stage: Int) {
   require 0 <= stage < stages.size, not @queues[stage].is_empty()
   claim every other: Candidate {
@@ -148,75 +161,77 @@ fn Sweeper.run_batch(edit self, stage: Int) {
   runs[..count].copy_from(@queues[stage][left..])
   @queues[stage].truncate(left)
 
-  used = first_bits(count)
-  (gain, steps) = (u16(@space().gain), stages[stage].steps)
-  spec before = runs
-  (stopped, cycled) = if stages[stage].is_watched {
-    batch.advance_watching(edit runs, gain, steps)
+  (stopping, cycling, going) = stages[stage].advance(edit runs, count, @space(), proof_only(taken))
+  @settle(stage, runs, stopping, :stopped)
+  @settle(stage, runs, cycling, :cycled)
+  @settle(stage, runs, going, :going)
+}
+
+// Steps the first `count` runs, which were `taken` from its queue. Returns the lanes that stopped,
+// those that cycled, and the rest.
+inline fn Stage.advance(
+  self,
+  edit runs: Batch,
+  count: Size,
+  space: Space,
+  taken: ProofOnly<[Run]>,
+) -> (u64, u64, u64) {
+  proved require 1 <= count <= batch.size, taken.size == count, space.gain <= packed.max_number
+  proved require every k in 0..count {
+    runs[k] == taken[k] and runs[k].is_in(space) and batch.has_room(runs[k], space.gain, @steps)
+  }
+
+  claim are_all(runs, result.0, :stopped, space)
+  claim are_all(runs, result.1, :cycled, space)
+  claim are_all(runs, result.2, :going, space)
+  claim every other: Candidate {
+    runs_share(taken, space, other)
+      == lanes_share(runs, result.0, space, other)
+        + lanes_share(runs, result.1, space, other)
+        + lanes_share(runs, result.2, space, other)
+  } by {
+    sorts_lanes(taken, runs, [result.0, result.1, result.2], space, other, batch.size)
+  }
+
+  (stopped, cycled) = if @is_watched {
+    batch.advance_watching(edit runs, u16(space.gain), @steps)
   } else {
-    (batch.advance(edit runs, gain, steps), 0)
+    (batch.advance(edit runs, u16(space.gain), @steps), 0)
   }
 
   prove every k in 0..count {
-    has_advanced(@space(), before[k], runs[k], has_bit(stopped, k), has_bit(cycled, k))
-  } by {
-    prove is_ready(before[k], @space(), @horizon - steps)
+    has_advanced(space, taken[k], runs[k], has_bit(stopped, k), has_bit(cycled, k))
   }
 
-  (stopping, cycling, going) = sorted_bits(used, stopped, cycled)
-  prove every other: Candidate {
-    runs_share(taken, @space(), other)
-      == lanes_share(runs, stopping, @space(), other)
-        + lanes_share(runs, cycling, @space(), other)
-        + lanes_share(runs, going, @space(), other)
-  } by {
-    sorts_lanes(taken, runs, [stopping, cycling, going], @space(), other, batch.size)
+  sorted_bits(first_bits(count), stopped, cycled)
+}
+
+// Deals with the runs in these lanes, which all came out of the stage in the same way.
+inline fn Sweeper.settle(edit self, stage: Int, runs: Batch, lanes: u64, progress: Progress) {
+  require 0 <= stage < stages.size
+  proved require are_all(runs, lanes, progress, @space())
+  claim every other: Candidate {
+    if @space().has(other) {
+      @share(other) == (old self).share(other) + lanes_share(runs, lanes, @space(), other)
+    }
   }
 
-  var rest = stopping
+  var rest = lanes
   while rest != 0 {
-    invariant is_part_of(rest, stopping)
+    invariant is_part_of(rest, lanes)
     invariant every other: Candidate {
       if @space().has(other) {
-        (old self).share(other)
-          == @share(other)
-            + lanes_share(runs, rest, @space(), other)
-            + lanes_share(runs, cycling, @space(), other)
-            + lanes_share(runs, going, @space(), other)
+        @share(other) + lanes_share(runs, rest, @space(), other)
+          == (old self).share(other) + lanes_share(runs, lanes, @space(), other)
       }
     }
 
     k = take_lane(edit rest, proof_only(runs), proof_only(@space()))
-    @stop(runs[k])
-  }
-
-  rest = cycling
-  while rest != 0 {
-    invariant is_part_of(rest, cycling)
-    invariant every other: Candidate {
-      if @space().has(other) {
-        (old self).share(other)
-          == @share(other)
-            + lanes_share(runs, rest, @space(), other)
-            + lanes_share(runs, going, @space(), other)
-      }
+    match progress {
+      :stopped => @count_stop(runs[k])
+      :cycled => @count_cycle(stage, runs[k])
+      :going => @pass_to(stage + 1, runs[k])
     }
-
-    k = take_lane(edit rest, proof_only(runs), proof_only(@space()))
-    @cycle(stage, runs[k])
-  }
-
-  rest = going
-  while rest != 0 {
-    invariant is_part_of(rest, going)
-    invariant every other: Candidate {
-      if @space().has(other) {
-        (old self).share(other) == @share(other) + lanes_share(runs, rest, @space(), other)
-      }
-    }
-
-    k = take_lane(edit rest, proof_only(runs), proof_only(@space()))
-    @pass_to(stage + 1, runs[k])
   }
 }
 
@@ -276,7 +291,8 @@ fn Sweeper.hand_over(edit self, stage: Int, run: Run) {
   @tree.take_over(run.program(@space().gain), run.choice_list())
 }
 
-fn Sweeper.cycle(edit self, stage: Int, run: Run) {
+// Counts it as endless, unless the runner might use up its budget before it found the loop.
+fn Sweeper.count_cycle(edit self, stage: Int, run: Run) {
   require 0 <= stage < stages.size
   proved require run.is_in(@space()), endless_entry(run, @space()).is_true()
   claim every other: Candidate {
@@ -292,7 +308,7 @@ fn Sweeper.cycle(edit self, stage: Int, run: Run) {
   @tree.add_endless(run.size(), 1, proof_only([endless_entry(run, @space())]))
 }
 
-inline fn Sweeper.stop(edit self, run: Run) {
+inline fn Sweeper.count_stop(edit self, run: Run) {
   proved require run.is_in(@space()), run.is_waiting()
   claim every other: Candidate {
     if @space().has(other) {

@@ -29,6 +29,19 @@ spec fn has_advanced(
     and if has_cycled { endless_entry(run, space).is_true() }
 }
 
+// The run in each of these lanes has come out of its stage in this way.
+spec fn are_all(runs: Batch, lanes: u64, progress: Progress, space: Space) -> Bool {
+  every k in 0..batch.size {
+    if has_bit(lanes, k) {
+      runs[k].is_in(space) and match progress {
+        :stopped => runs[k].is_waiting()
+        :cycled => endless_entry(runs[k], space).is_true()
+        :going => true
+      }
+    }
+  }
+}
+
 spec fn ones_below(bits: u8, end: Int) -> Int {
   claim if bits == 0 { result == 0 }
 
