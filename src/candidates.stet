@@ -75,7 +75,7 @@ fn find_choice(parent: Program, exit: Exit, program: Program, lines: [Int]) -> I
   proved require jump(program[lines[exit.line]], exit.found_zero) < program.size
   claim result == choice_made(parent, exit, program, lines)
 
-  target = program[lines[exit.line]].targets()[Int(exit.found_zero)]
+  target = program[lines[exit.line]].target(exit.found_zero)
   if lines.find(target) is some(line) { return line }
 
   next = program[target]

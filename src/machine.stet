@@ -37,6 +37,9 @@ pub fn Instruction.targets(self) -> [Line; 2] {
   }
 }
 
+// Returns the line that one of its jumps goes to.
+pub fn Instruction.target(self, found_zero: Bool) -> Line { @targets()[Int(found_zero)] }
+
 // Returns it with one of its jumps changed.
 pub fn Instruction.redirected(self, found_zero: Bool, target: Line) -> Instruction {
   match self {

@@ -96,7 +96,7 @@ fn Outline.target(self, program: Program, exit: Exit) -> Line {
   proved require matches(@candidate, program, @lines), exit.line < @candidate.size
   claim result == jump(program[@lines[exit.line]], exit.found_zero)
 
-  program[@lines[exit.line]].targets()[Int(exit.found_zero)]
+  program[@lines[exit.line]].target(exit.found_zero)
 }
 
 // Of the jumps that the candidate lacks, returns one that leads to the program's earliest line. So
@@ -120,7 +120,7 @@ fn Outline.next_gap(self, program: Program) -> Exit? {
     for found_zero in [false, true] {
       exit = Exit { line, found_zero }
       target = @target(program, exit)
-      if instruction.targets()[Int(found_zero)] >= @candidate.size and target < earliest {
+      if instruction.target(found_zero) >= @candidate.size and target < earliest {
         gap = exit
         earliest = target
       }

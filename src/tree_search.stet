@@ -132,7 +132,7 @@ pub fn TreeSearch.extend(edit self, parent: Parent, edit parents: List<Parent>) 
     proof candidates.extension_is_candidate(@plan.space, parent.program, exit, choice)
     proof ledger.shares_by_choice(@plan.space, parent.program, exit, choice)
     if parent.end is :narrow(end) {
-      reached = State { ..end, line: program[exit.line].targets()[Int(exit.found_zero)] }
+      reached = State { ..end, line: program[exit.line].target(exit.found_zero) }
       proof goes_past_stop(@plan.space, parent, choice, reached)
       if @dismiss(program, reached) { continue }
     }
