@@ -7,8 +7,8 @@
 part proofs/candidates
 
 import ./likeness { Naming, begins_like, gift, jump, matches }
-import ./machine { Amount, Exit, Instruction, Program, State, counter_count, stop }
-import ./meaning { adds_only, after, is_reached, is_running, start, stops_after, stops_at }
+import ./machine { Amount, Exit, Instruction, Program, counter_count, stop }
+import ./meaning { adds_only, after, is_running, start, stops_after, stops_at }
 
 pub type Length = Int where 1 <= it <= machine.max_lines
 

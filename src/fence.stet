@@ -6,7 +6,7 @@
 // whichever values the cells stand for, then the real machine can't reach one either.
 part proofs/fence
 
-import ./machine { Amount, Count, Counters, Line, Program, State, counter_count }
+import ./machine { Amount, Count, Line, Program, State, counter_count }
 import ./meaning { Number, Snapshot, after, is_running, never_stops, snapshot }
 import ./whole { Whole }
 

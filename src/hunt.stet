@@ -5,10 +5,10 @@ part promises, proofs/hunt
 import parallel
 import ./any_runner { AnyRunner }
 import ./candidates { Candidate, Length, Space }
-import ./ledger { Entry, are_counts, is_program_of, share, stop_within }
+import ./ledger { Entry, share }
 import ./likeness { begins_like, is_renaming }
 import ./machine { Count, Program }
-import ./meaning { Number, never_stops, start, stops_after }
+import ./meaning { Number, stops_after }
 import ./order { Order }
 import ./plan { Plan }
 import ./sweeper { Sweeper }

@@ -1,6 +1,6 @@
 // Infers a loop from two rounds that followed the same path, and works out how long it goes on.
 import ./checked { TooLarge }
-import ./machine { Amount, Count, Counters, Program, State, counter_count }
+import ./machine { Counters, Program, State, counter_count }
 import ./meaning { Snapshot, after, never_stops, snapshot }
 import ./slide { Linear, Piece, Slide }
 import ./summary { Effect, Rounds, Summary }

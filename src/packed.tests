@@ -1,6 +1,4 @@
 import random
-import ./candidates { Space }
-import ./machine { Exit }
 import ./plain
 
 // Follows random choices down the tree, in both forms.

@@ -7,7 +7,6 @@ import ./loops { Loop, Pattern }
 import ./machine { Count, Exit, Program, State }
 import ./meaning { is_reached, never_stops, outgrows, repeats_within, snapshot }
 import ./repeats { Repeat }
-import ./summary
 import ./trail { Move, Trail }
 import ./whole { Whole }
 

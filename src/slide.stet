@@ -9,7 +9,7 @@
 part proofs/slide
 
 import ./checked { TooLarge }
-import ./machine { Amount, Count, Line, Program, State, counter_count }
+import ./machine { Line, Program, State, counter_count }
 import ./meaning { Number, Snapshot, after, is_running, never_stops, snapshot }
 import ./summary { Effect, Rounds, Summary }
 import ./whole { Whole, overflows }

@@ -5,7 +5,7 @@
 part proofs/summary
 
 import ./checked { TooLarge }
-import ./machine { Count, Counters, Line, Program, State, counter_count, sum_within }
+import ./machine { Counters, Line, Program, State, counter_count, sum_within }
 import ./meaning { Number, Snapshot, after, is_running, never_stops, snapshot }
 import ./whole { Whole }
 

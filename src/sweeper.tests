@@ -1,5 +1,5 @@
 import random
-import ./machine { Program, State }
+import ./machine { State }
 import ./notation
 import ./plain
 import ./plain_hunt

@@ -4,12 +4,11 @@ import big { Integer }
 import ./candidates { Candidate, Space }
 import ./judge { End, Judge }
 import ./ledger { Entry, share, tree_share }
-import ./likeness { begins_like }
 import ./machine { Count, Exit, Program, State }
-import ./meaning { after, is_reached, start, stops_after, stops_at }
+import ./meaning { is_reached, start, stops_after, stops_at }
 import ./order { Choices, Order }
 import ./plan { Plan }
-import ./runner { Digits, Obstacle }
+import ./runner { Obstacle }
 import ./tally { Tally }
 import ./whole { Whole }
 

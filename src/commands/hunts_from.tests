@@ -1,5 +1,5 @@
 // What a hunt prints when it starts from a given program.
-import server/scenarios { CommandResult, run_command }
+import server/scenarios { run_command }
 import ../main { with_tool }
 import ../samples { circle, five_line_champion, wide_champion }
 import ./expected { expect_printed, listing }

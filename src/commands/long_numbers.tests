@@ -1,5 +1,5 @@
 // How far the numbers of a run may go with `--digits`, and how long ones are printed.
-import server/scenarios { CommandResult, run_command }
+import server/scenarios { run_command }
 import ../main { with_tool }
 import ../samples { past_64_bits, wide_champion }
 import ./expected { expect_run }

@@ -1,5 +1,5 @@
 // When `run` calls a program endless because a state comes back.
-import server/scenarios { CommandResult, run_command }
+import server/scenarios { run_command }
 import ../main { with_tool }
 import ../samples { circle }
 import ./expected { expect_run }
