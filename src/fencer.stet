@@ -118,8 +118,6 @@ pub fn Fencer.encloses(
   untested = added & ~tested
   @load(program, untested)
   for index in first..end {
-    invariant has_loaded(@jumps, program) and @gain == old @gain
-
     var values: [Value; counter_count] = [0; counter_count], multiple = 1
     for counter, value in state.counters {
       blurred = grains[index].blur(value)

@@ -127,8 +127,6 @@ fn Top.new(plan: Plan) -> Top {
 
   var tree = TreeSearch.new(plan, Order {}), parents = tree.begin()
   while not parents.is_empty() and not has_broad_grandchildren(plan, parents) {
-    invariant every parent in parents { parent.is_in(plan.space) }
-
     level = replace(edit parents, [])
     for index, parent in level {
       invariant every other: Candidate {
@@ -152,13 +150,9 @@ fn has_broad_grandchildren(plan: Plan, parents: [Parent]) -> Bool {
 
   var scout = TreeSearch.new(plan, Order {}), count = 0
   for parent in parents {
-    invariant 0 <= count < order.broad_size
-
     var children = List<Parent>()
     scout.extend(parent, edit children)
     for child in children {
-      invariant 0 <= count < order.broad_size
-
       count += plan.space.extension_count(child.program)
       if count >= order.broad_size { return true }
     }

@@ -108,7 +108,6 @@ fn Judge.run_on_ints(edit self, program: Program) -> Ruling {
   @runner.restart()
   for pause in pauses {
     invariant @runner.is_true_of(program) and @runner.state.line < program.size
-    invariant @gain() == (old self).gain()
 
     if pause.moves >= @budget { break }
     ruling = @run_and_fence(program, pause.moves, pause.first_grain)

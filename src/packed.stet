@@ -165,8 +165,6 @@ inline fn with_nibble(word: u64, index: Place, value: Int) -> u64 {
   require 0 <= value < 16
   claim every other in 0..16 {
     other == index or nibble(result, other) == nibble(word, other)
-  } by {
-    cases index
   }
 
   claim if nibble(word, index) == 0 { nibble(result, index) == value }

@@ -17,9 +17,10 @@ pub proof fn never_strays(plan: Plan, total: Tally, index: Int) {
   claim plan.covers(total.judged[index].candidate)
   claim if plan.first is some(first) { first.size <= total.judged[index].candidate.size }
 
-  // An entry stands for its own candidate, so that one's share isn't 0.
   entry = total.judged[index]
   likeness.renames_itself(entry.candidate)
+
+  // An entry stands for its own candidate, so that one's share isn't 0.
   stands_for_renaming(entry, entry.candidate)
   if plan.first is some(first) { likeness.is_no_shorter(first, entry.candidate) }
 }
@@ -54,7 +55,6 @@ pub proof fn counts_none_twice(plan: Plan, total: Tally, one: Int, other: Int) {
 
   program = judged[one].candidate
   likeness.renames_itself(program)
-  stands_for_renaming(judged[one], program)
 
   // If it were a renaming of the other, both would stand for it.
   if is_renaming(program, judged[other].candidate) { stands_for_renaming(judged[other], program) }

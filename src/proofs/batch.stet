@@ -116,16 +116,7 @@ proof fn loads(run: Run, gain: Amount) {
 
   packed.packs_back(run, gain)
   lane = Lane.of(run)
-  prove spells(lane.operations, lane.next, lane.if_zero, run.code(gain)) by {
-    prove every line in 0..run.size() {
-      place = u16(4 * line)
-      run.parts(line) == Parts {
-        operation: looked_up(lane.operations, place) & 15,
-        next: looked_up(lane.next, place) & 15,
-        if_zero: looked_up(lane.if_zero, place) & 15,
-      }
-    }
-  }
+  prove spells(lane.operations, lane.next, lane.if_zero, run.code(gain))
 }
 
 proof fn stores(run: Run, gain: Amount, lane: Lane) {
@@ -177,7 +168,6 @@ proof fn steps_on(run: Run, gain: u16, steps: Int) {
   } else {
     steps_on(run, gain, steps - 1)
     last = Lane.of(run).advanced(gain, steps - 1)
-    prove (last.steps + 1) * gain <= max_number
     prove every counter in 0..counter_count { last.counters[counter] + gain <= max_number } by {
       meaning.grows_slowly(program, gain, last.steps, counter)
     }

@@ -145,16 +145,12 @@ pub proof fn takes_next_exit(run: Run, gain: Amount) {
   claim meaning.takes(code, now, run.next_exit())
   claim run.is_waiting() == not is_running(code, meaning.step(code, now))
   claim run.is_waiting() == (jump(code[run.line()], run.next_exit().found_zero) == machine.stop)
-
-  packs_back(run, gain)
 }
 
 // A run that's waiting stops at its next step.
 pub proof fn stops_next(run: Run, gain: Amount) {
   require run.is_true(gain), run.is_waiting()
   claim stops_at(run.code(gain), run.next_exit(), run.steps() + 1)
-
-  takes_next_exit(run, gain)
 }
 
 // The nibbles of a line, once the exit has been turned to `to`.
@@ -274,8 +270,5 @@ proof fn sees_operations(run: Run, seen: u8) {
   claim every line in 0..max_packed_lines {
     operation = run.parts(line).operation
     operation < exists or has_bit(seen, operation - exists)
-  } by {
-    pair = pairs[line / 2]
-    prove run.parts(line).operation == if line % 2 == 0 { pair % 16 } else { pair / 16 }
   }
 }
